@@ -1,0 +1,129 @@
+// The state of a kitchen, and what one move does to it. A Kitchen is 23 bytes with no pointers, so
+// the search copies one for every move that it tries.
+import ./level {
+  Action, Amount, Condition, CookId, Level, PotId, Test, ToolId, max_cooks, max_pots,
+}
+
+// A set of cooks or of tools, with a bit for each.
+pub type Bits = u8
+
+pub inline fn bit(id: u8) -> Bits {
+  require id < 8
+
+  u8(1) << id
+}
+
+// A suspended coroutine: where it resumes, its one local variable and the locks that it holds.
+pub data Cook { step: u8 = 0, memory: Amount = 0, tools: Bits = 0 }
+
+pub type Kitchen { pub readonly pots: [Amount; max_pots], pub readonly cooks: [Cook; max_cooks] }
+  // Two cooks never hold the same tool.
+  claim every a in 0..max_cooks {
+    every b in 0..max_cooks { a == b or @cooks[a].tools & @cooks[b].tools == 0 }
+  }
+
+pub type Disaster =
+  | broke_rule(index: Size)
+  | deadlock
+  | boiled_over(PotId)
+  | burned_dry(PotId)
+  | fumbled(CookId, ToolId)  // The cook put back a tool without holding it.
+  | unmet_need(CookId)
+
+pub type Outcome = cooking | served | ruined(Disaster)
+
+pub fn Kitchen.new(level: Level) -> Kitchen {
+  var pots = [Amount(0); max_pots]
+  for id, pot in level.pots { pots[id] = pot.start }
+  Kitchen { pots, cooks: [Cook {}; max_cooks] }
+}
+
+// Returns none if the cook has finished, or isn't in this level.
+pub inline fn Kitchen.next_action(self, level: Level, cook: CookId) -> Action? {
+  recipe = try level.recipes.get(cook)
+  step = try recipe.steps.get(@cooks[cook].step)
+  step.action
+}
+
+pub inline fn Kitchen.can_move(self, level: Level, cook: CookId) -> Bool {
+  action = @next_action(level, cook) else return false
+  match action {
+    :grab(tool) => @tools_in_use() & bit(tool) == 0
+    :wait(condition) => @meets(condition)
+    else => true
+  }
+}
+
+pub inline fn Kitchen.ready_cooks(self, level: Level) -> Bits {
+  var ready: Bits = 0
+  for cook in 0..max_cooks {
+    if @can_move(level, CookId(cook)) { ready |= bit(u8(cook)) }
+  }
+
+  ready
+}
+
+// Resumes a cook for one step. If the step itself goes wrong, this returns how and changes nothing.
+pub inline fn Kitchen.advance(edit self, level: Level, cook: CookId) -> Disaster? {
+  require @can_move(level, cook)
+  claim if result is not none { self == old self }
+  claim every other in 0..max_cooks { other == cook or @cooks[other] == (old @cooks)[other] }
+  claim never allocates
+
+  action = @next_action(level, cook) else panic("a cook who can move has a step left")
+  var next = @cooks[cook]
+  next.step += 1
+  match action {
+    :look(pot) => next.memory = @pots[pot]
+    :add(pot, change) | :set_from_memory(pot, change) => {
+      amount = Int(if action is :add(_, _) { @pots[pot] } else { next.memory }) + change
+      if amount < 0 { return :burned_dry(pot) }
+      @pots[pot] = Amount.of(amount) else return :boiled_over(pot)
+    }
+    :set(pot, amount) => @pots[pot] = amount
+    :grab(tool) => next.tools |= bit(tool)
+    :put_back(tool) => {
+      if next.tools & bit(tool) == 0 { return :fumbled(cook, tool) }
+      next.tools &= ~bit(tool)
+    }
+    :wait(_) => {}
+    :need(condition) => if not @meets(condition) { return :unmet_need(cook) }
+    :jump(test, to) => if next.would_jump(test) { next.step = to }
+  }
+
+  @cooks[cook] = next
+  none
+}
+
+// If several rules are broken, the first one counts, and it counts before a deadlock.
+pub inline fn Kitchen.outcome(self, level: Level) -> Outcome {
+  var is_over = true, is_stuck = true
+  for cook in 0..level.recipes.size {
+    if @next_action(level, CookId(cook)) is not none { is_over = false }
+    if @can_move(level, CookId(cook)) {
+      is_stuck = false
+      break
+    }
+  }
+
+  for index, rule in level.rules {
+    applies = is_over or rule.timing is :at_any_time
+    if applies and rule.conditions.all(each => @meets(each)) { return :ruined(:broke_rule(index)) }
+  }
+
+  if is_over { :served } else if is_stuck { :ruined(:deadlock) } else { :cooking }
+}
+
+pub inline fn Cook.would_jump(self, test: Test?) -> Bool {
+  if test is some(given) { given.passes(@memory) } else { true }
+}
+
+inline fn Kitchen.meets(self, condition: Condition) -> Bool {
+  condition.test.passes(@pots[condition.pot])
+}
+
+inline fn Kitchen.tools_in_use(self) -> Bits {
+  var tools: Bits = 0
+  for cook in @cooks { tools |= cook.tools }
+  tools
+}

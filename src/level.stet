@@ -1,0 +1,70 @@
+// A level is everything about a dinner that doesn't change while it's cooked: the pots, the tools,
+// each cook's recipe and the rules that say when it's ruined.
+
+// These limits are what let a whole kitchen fit in 23 bytes.
+pub const max_cooks = 5
+pub const max_pots = 8
+pub const max_tools = 8
+pub const max_steps = 255
+
+pub type CookId = u8 where it < max_cooks
+pub type PotId = u8 where it < max_pots
+pub type ToolId = u8 where it < max_tools
+
+// What a pot holds, or a cook remembers.
+pub type Amount = u8
+
+pub table Comparison | symbol: Str {
+  equal              | "="
+  unequal            | "!="
+  less               | "<"
+  greater            | ">"
+}
+
+pub data Test { comparison: Comparison, amount: Amount }
+
+pub inline fn Test.passes(self, amount: Amount) -> Bool {
+  match @comparison {
+    :equal => amount == @amount
+    :unequal => amount != @amount
+    :less => amount < @amount
+    :greater => amount > @amount
+  }
+}
+
+pub data Condition { pot: PotId, test: Test }
+
+// What a cook does in one move. Nobody can get in partway through an action.
+pub type Action =
+  | look(PotId)              // Remember what the pot holds.
+  | add(PotId, change: i16)  // Change what it holds now.
+  | set(PotId, Amount)
+  | set_from_memory(PotId, change: i16)  // Overwrite it with what was remembered, plus the change.
+  | grab(ToolId)                         // Wait until the tool is free, and take it.
+  | put_back(ToolId)
+  | wait(Condition)
+  | need(Condition)              // Ruin dinner unless this is so.
+  | jump(memory: Test?, to: u8)  // Go to a step, counted from 0, unless the test fails.
+
+// `text` is the action as the recipe words it, and `narration` is empty if the level gives none.
+pub data Step { action: Action, text: Text = "", narration: Text = "" }
+
+pub data Recipe { cook: Text, steps: List<Step> = [] } where steps.size <= max_steps
+
+// A pot is anything shared that holds a number, such as a soup, an oven or a chalkboard.
+pub data Pot { name: Text, start: Amount }
+
+pub type Timing = at_any_time | at_the_end
+
+// Dinner is ruined if all of a rule's conditions hold.
+pub data Rule { timing: Timing, conditions: List<Condition>, text: Text = "", narration: Text = "" }
+
+pub data Level {
+  title: Text = "",
+  story: Text = "",
+  lesson: Text = "",
+  pots: List<Pot> = [],
+  tools: List<Text> = [],
+  recipes: List<Recipe> = [],
+  rules: List<Rule> = [],
+} where pots.size <= max_pots, tools.size <= max_tools, recipes.size <= max_cooks
