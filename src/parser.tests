@@ -1,0 +1,85 @@
+const opening = "pot oven 200\npot salt 0\ntool whisk\ntool knife\ncook Ada\n"
+
+fn action_of(line: Str) -> Action { parse("{opening}{line}").recipes[0].steps[0].action }
+
+test action_of {
+  "taste salt"               => :look(1)
+  "\tcheck  oven : peers in" => :look(0)
+  "salt += 255"              => :add(1, 255)
+  "salt -= 255"              => :add(1, -255)
+  "salt = 3"                 => :set(1, 3)
+  "salt = seen"              => :set_from_memory(1, 0)
+  "salt = seen + 2"          => :set_from_memory(1, 2)
+  "salt = seen - 2"          => :set_from_memory(1, -2)
+  "grab knife"               => :grab(1)
+  "drop whisk"               => :put_back(0)
+  "await salt != 4"          => :wait(Condition { pot: 1, test: Test { comparison: :unequal, amount: 4 } })
+  "need oven < 9"            => :need(Condition { pot: 0, test: Test { comparison: :less, amount: 9 } })
+  "if seen > 0 stop"         => :jump(Test { comparison: :greater, amount: 0 }, 255)
+  "if seen = 7 go to 1"      => :jump(Test { comparison: :equal, amount: 7 }, 0)
+  "go to 1"                  => :jump(none, 0)
+}
+
+test "a whole level" {
+  level = parse("""
+    # A comment.
+    title: Soup
+    story: One line,
+    story: and another: with a colon.
+    pot pot 1
+    pot salt 0
+    ruined if salt > 1 and pot = 1: Brine.
+    ruined at the end if salt = 0
+
+    cook Ada Bo
+      taste salt: sips
+      pot += 1
+    cook Cy
+      stop
+    """)
+  expect level.title == "Soup" and level.story == "One line, and another: with a colon."
+  expect level.pots == [Pot { name: "pot", start: 1 }, Pot { name: "salt", start: 0 }]
+  expect level.rules.map(rule => "{rule.timing.name} {rule.conditions.size} {rule.narration}")
+    == ["at_any_time 2 Brine.", "at_the_end 1 "]
+  expect level.recipes.map(recipe => "{recipe.cook} {recipe.steps.size}")
+    == ["Ada 2", "Bo 2", "Cy 1"]
+  expect level.recipes[1].steps[0]
+    == Step { action: :look(1), text: "taste salt", narration: "sips" }
+}
+
+fn complaint(lines: Str) -> Text {
+  _ = parse("{opening}{lines}") catch e { return "{e.line}: {e.message}" }
+  "accepted"
+}
+
+test complaint {
+  "juggle eggs"                  => "6: no cook knows how to \"juggle eggs\""
+  "taste knife"                  => "6: there's no pot named knife"
+  "grab salt"                    => "6: there's no tool named salt"
+  "salt += 256"                  => "6: expected a number from 0 to 255, but found 256"
+  "pot jam -1"                   => "6: expected a number from 0 to 255, but found -1"
+  "await salt >= 1"              => "6: expected =, !=, < or >, but found >="
+  "ruined if"                    => "6: expected a condition, such as \"salt > 1\""
+  "ruined if salt > 1 and"       => "6: expected a condition, such as \"salt > 1\""
+  "if seen = 1"                  => "6: expected \"stop\" or \"go to STEP\""
+  "go to 0"                      => "6: this recipe has no step 0"
+  "go to 2\nstop"                => "accepted"
+  "go to 2\ncook Bo\nstop\nstop" => "6: this recipe has no step 2"
+  "pot salt 1"                   => "6: there's already a pot named salt"
+  "cook Bo Cy Di Ed"             => "accepted"
+  "cook Bo Cy Di Ed Flo"         => "6: a kitchen has room for 5 cooks"
+  "stop: \x1b[2J"                => "6: the line has a control character"
+}
+
+test "the largest kitchen is accepted, and a larger one isn't" {
+  pots = List.filled_by(7, i => "pot p{i} 0")
+  tools = List.filled_by(7, i => "tool t{i}")
+  expect complaint(pots[..6].join("\n")) == "accepted"
+  expect complaint(pots.join("\n")) == "12: a kitchen has room for 8 pots"
+  expect complaint(tools[..6].join("\n")) == "accepted"
+  expect complaint(tools.join("\n")) == "12: a kitchen has room for 8 tools"
+  expect complaint("stop\n".repeat(255)) == "accepted"
+  expect complaint("stop\n".repeat(256)) == "261: a recipe has room for 255 steps"
+}
+
+expect parse("") fails ParseError { line: 1, message: "a kitchen needs a cook" }
