@@ -65,7 +65,7 @@ pub inline fn Kitchen.ready_cooks(self, level: Level) -> Bits {
 
 // Resumes a cook for one step. If the step itself goes wrong, this returns how and changes nothing.
 pub inline fn Kitchen.advance(edit self, level: Level, cook: CookId) -> Disaster? {
-  require @can_move(level, cook)
+  proved require @can_move(level, cook)
   claim if result is not none { self == old self }
   claim every other in 0..max_cooks { other == cook or @cooks[other] == (old @cooks)[other] }
   claim never allocates
@@ -81,7 +81,10 @@ pub inline fn Kitchen.advance(edit self, level: Level, cook: CookId) -> Disaster
       @pots[pot] = Amount.of(amount) else return :boiled_over(pot)
     }
     :set(pot, amount) => @pots[pot] = amount
-    :grab(tool) => next.tools |= bit(tool)
+    :grab(tool) => {
+      prove every other in 0..max_cooks { @cooks[other].tools & bit(tool) == 0 } by { cases other }
+      next.tools |= bit(tool)
+    }
     :put_back(tool) => {
       if next.tools & bit(tool) == 0 { return :fumbled(cook, tool) }
       next.tools &= ~bit(tool)
@@ -91,6 +94,7 @@ pub inline fn Kitchen.advance(edit self, level: Level, cook: CookId) -> Disaster
     :jump(test, to) => if next.would_jump(test) { next.step = to }
   }
 
+  prove every other in 0..max_cooks { other == cook or @cooks[other].tools & next.tools == 0 }
   @cooks[cook] = next
   none
 }

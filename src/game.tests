@@ -1,0 +1,51 @@
+import random
+import ./model { Model }
+import ./parser
+
+const one_knife = """
+  pot salt 0
+  tool knife
+  cook Ada Bo
+    salt += 1
+    grab knife
+    drop knife
+  """
+
+fn cost(schedule: [CookId]) -> Int { Game.replay(parser.parse(one_knife), schedule).interruptions }
+
+test "the first move is free, and so is carrying on" { expect cost([1, 1, 1]) == 0 }
+test "leaving a cook who has finished is free" { expect cost([0, 0, 0, 1]) == 0 }
+test "leaving a cook who has to wait is free" { expect cost([0, 0, 1, 0]) == cost([0, 0, 1]) }
+test "leaving a cook who could carry on costs one each time" { expect cost([0, 1, 0]) == 2 }
+
+test "a replay names the first move that can't be made" {
+  expect cost([2]) fails IllegalMove { number: 1, cook: 2, refusal: :no_such_cook }
+  expect cost([0, 0, 1, 1]) fails IllegalMove { number: 4, cook: 1, refusal: :waiting }
+  expect cost([0, 0, 0, 0]) fails IllegalMove { number: 4, cook: 0, refusal: :finished }
+  expect cost([0, 0, 0, 1, 1, 1, 1]) fails IllegalMove { number: 7, refusal: :dinner_is_over, .. }
+}
+
+test "every move agrees with the model, with a replay, and with undoing it" (seed: u64) {
+  var rng = random.new(seed)
+  level = model.tiny_level(edit rng, has_loops: true)
+  var game = Game.new(level), plain = Model.new(level)
+  while game.outcome is :cooking and game.schedule.size < 30 {
+    movers = plain.movers(level)
+    for cook in 0..5 {
+      expect (game.refusal(CookId(cook)) is none) == movers.has(CookId(cook))
+    }
+
+    before = game
+    mover = movers[rng.below(movers.size)]
+    game.play(mover)
+    plain.play(level, mover)
+    expect game.interruptions == plain.interruptions
+    expect (game.outcome is :ruined(_)) == plain.is_ruined(level)
+    expect plain.is_ruined(level) or game.kitchen.pots[..2].map(amount => Int(amount)) == plain.pots
+
+    var again = Game.replay(level, game.schedule)
+    expect again == game
+    again.undo()
+    expect again == before
+  }
+}

@@ -1,0 +1,125 @@
+// A slow, plain version of the game for tests to compare with, and tiny levels to try it on. It
+// reads a Level's fields, and calls none of the code that it checks.
+import random
+import ./level { CookId, Level, Test }
+import ./parser
+
+pub data Model {
+  pots: List<Int>,
+  holders: List<CookId?>,
+  places: List<Int>,
+  memories: List<Int>,
+  last: CookId? = none,
+  interruptions: Int = 0,
+  had_mishap: Bool = false,
+}
+
+pub fn Model.new(level: Level) -> Model {
+  Model {
+    pots: level.pots.map(pot => Int(pot.start)),
+    holders: List.filled(level.tools.size, none),
+    places: List.filled(level.recipes.size, 0),
+    memories: List.filled(level.recipes.size, 0),
+  }
+}
+
+fn holds(test: Test, value: Int) -> Bool {
+  match test.comparison {
+    :equal => value == test.amount
+    :unequal => value != test.amount
+    :less => value < test.amount
+    :greater => value > test.amount
+  }
+}
+
+pub fn Model.movers(self, level: Level) -> List<CookId> {
+  var movers = List<CookId>()
+  for cook, recipe in level.recipes {
+    if @places[cook] >= recipe.steps.size { continue }
+    action = recipe.steps[@places[cook]].action
+    if action is :grab(tool) and @holders[tool] is not none { continue }
+    if action is :wait(until) and not holds(until.test, @pots[until.pot]) { continue }
+    movers.push(CookId(cook))
+  }
+
+  movers
+}
+
+pub fn Model.play(edit self, level: Level, cook: CookId) {
+  if @last is some(last) and last != cook and @movers(level).has(last) { @interruptions += 1 }
+  @last = cook
+  action = level.recipes[cook].steps[@places[cook]].action
+  @places[cook] += 1
+  match action {
+    :look(pot) => @memories[cook] = @pots[pot]
+    :add(pot, change) => @pots[pot] += change
+    :set(pot, amount) => @pots[pot] = amount
+    :set_from_memory(pot, change) => @pots[pot] = @memories[cook] + change
+    :grab(tool) => @holders[tool] = cook
+    :put_back(tool) => @had_mishap = replace(edit @holders[tool], none) != cook
+    :wait(_) => {}
+    :need(needed) => @had_mishap = not holds(needed.test, @pots[needed.pot])
+    :jump(none, to) => @places[cook] = to
+    :jump(some(test), to) => if holds(test, @memories[cook]) { @places[cook] = to }
+  }
+}
+
+pub fn Model.is_ruined(self, level: Level) -> Bool {
+  if @had_mishap or @pots.any(amount => amount < 0 or amount > 255) { return true }
+  var is_over = true
+  for cook, recipe in level.recipes {
+    if @places[cook] < recipe.steps.size { is_over = false }
+  }
+
+  if not is_over and @movers(level).is_empty() { return true }
+  level.rules.any(rule => {
+    (is_over or rule.timing == :at_any_time)
+      and rule.conditions.all(each => holds(each.test, @pots[each.pot]))
+  })
+}
+
+// Recipes are made of these pieces. Steps drawn one at a time would nearly always ruin dinner with
+// no interruptions, or never.
+const pieces: List<Text> = [
+  "taste P\nP = seen + 1",
+  "taste P\nP = seen + 1",
+  "taste P\nif seen > 0 stop\nP += 1",
+  "taste P\nQ = seen",
+  "P += 1\nP -= 1",
+  "P += 1\nP -= 1",
+  "P += 100\nP -= 100",
+  "P = 1\nP = 0",
+  "P = 2\nneed P != 1",
+  "grab P\ngrab Q\ndrop P\ndrop Q",
+  "grab P\nP += 1\ndrop P",
+  "await P < 2",
+  "P += 1",
+]
+
+const rare_pieces: List<Text> = ["grab P", "drop P", "P -= 1", "await P = 1", "stop"]
+const looping_pieces: List<Text> = ["taste P\nif seen = 1 go to 1", "go to 1"]
+
+// Returns the text of a level that has two or three cooks, and about ten steps in all.
+pub fn tiny_source(edit rng: random.Rng, has_loops: Bool = false) -> Text {
+  var source = "pot a 0\npot b 0\ntool a\ntool b\n"
+  source.add("ruined if a > {1 + rng.below(2)} and b != {rng.below(3)}\n")
+  source.add("ruined at the end if a = {rng.below(3)} and b = {rng.below(3)}\n")
+  cook_count = 2 + rng.below(2)
+  for cook in 0..cook_count {
+    var recipe = ""
+    while recipe.count("\n") < if cook_count == 2 { 4 } else { 2 } {
+      choices = if rng.below(20) == 0 { rare_pieces } else { pieces }
+      recipe.add(choices[rng.below(choices.size)] + "\n")
+    }
+
+    if has_loops and rng.below(2) == 0 { recipe.add(looping_pieces[rng.below(2)] + "\n") }
+    (first, second) = if rng.below(4) == 0 { ("b", "a") } else { ("a", "b") }
+    source.add("cook c{cook}\n{recipe.replace("P", first).replace("Q", second)}")
+  }
+
+  source
+}
+
+pub fn tiny_level(edit rng: random.Rng, has_loops: Bool = false) -> Level {
+  parser.parse(tiny_source(edit rng, has_loops))
+}
