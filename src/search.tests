@@ -1,0 +1,142 @@
+import random
+import ./model { Model }
+import ./parser
+
+const plenty = 1_000_000
+
+// Tries every interleaving to its end, remembering nothing. The level can't have loops.
+fn cheapest_of_all(level: Level, from: Model) -> Int? {
+  if from.is_ruined(level) { return from.interruptions }
+  costs = from.movers(level).filter_map(cook => {
+    var next = copy from
+    next.play(level, cook)
+    cheapest_of_all(level, next)
+  })
+
+  costs.min()
+}
+
+// A level with loops has endless interleavings. This tries them all, but drops one that comes back
+// to a position at no lower cost than before.
+fn cheapest_with_loops(level: Level) -> Int? {
+  var lowest = Map<Model, Int>(), costs = List<Int>(), pending = Deque<Model>()
+  pending.push_back(Model.new(level))
+  while pending.pop_front() is some(from) {
+    position = Model { ..from, interruptions: 0 }
+    if lowest.get(position) is some(cost) and cost <= from.interruptions { continue }
+    lowest[position] = from.interruptions
+    if from.is_ruined(level) {
+      costs.push(from.interruptions)
+      continue
+    }
+
+    for cook in from.movers(level) {
+      var next = from
+      next.play(level, cook)
+      pending.push_back(next)
+    }
+  }
+
+  costs.min()
+}
+
+// Returns the search's par, or none if it's safe, and checks its solution on the model.
+fn checked_par(level: Level) -> Int? {
+  par = find_par(level, plenty).par
+  if par is :safe { return none }
+  :found(interruptions, schedule) = par else panic("the budget ran out")
+  var plain = Model.new(level)
+  for cook in schedule {
+    expect not plain.is_ruined(level) and plain.movers(level).has(cook)
+    plain.play(level, cook)
+  }
+
+  expect plain.is_ruined(level) and plain.interruptions == interruptions
+  interruptions
+}
+
+test "par agrees with trying every interleaving" (seed: u64) {
+  var rng = random.new(seed)
+  level = model.tiny_level(edit rng)
+  expect checked_par(level) == cheapest_of_all(level, Model.new(level))
+}
+
+test "par agrees with a plain search when recipes loop" (seed: u64) {
+  var rng = random.new(seed)
+  level = model.tiny_level(edit rng, has_loops: true)
+  expect checked_par(level) == cheapest_with_loops(level)
+}
+
+test "the tiny levels include safe ones, and pars from 0 to 2" {
+  var rng = random.new(1), counts = Map<Int, Int>()
+  for _ in 0..500 {
+    counts.increment(checked_par(model.tiny_level(edit rng)) else -1)
+  }
+
+  for par in -1..=2 { expect counts.get(par) is some(count) and count >= 10 }
+}
+
+// Each update adds its own power of two, so the total says which ones were lost. That takes more
+// interruptions than a random level does.
+fn lossy_level(cooks: [List<Int>], total: Int) -> Level {
+  var source = "pot a 0\nruined at the end if a = {total}\n"
+  for cook, amounts in cooks {
+    source.add("cook c{cook}\n")
+    for amount in amounts { source.add("taste a\na = seen + {amount}\n") }
+  }
+
+  parser.parse(source)
+}
+
+test "par is right for every way to lose updates" {
+  set_time_limit(120s)
+  var highest = 0
+  for total in 0..64 {
+    pair = lossy_level([[1, 2, 4], [8, 16, 32]], total)
+    trio = lossy_level([[1, 2], [4, 8], [16, 32]], total)
+    par = checked_par(pair)
+    expect par == cheapest_of_all(pair, Model.new(pair))
+    expect checked_par(trio) == cheapest_with_loops(trio)
+    if par is some(found) { highest = max(highest, found) }
+  }
+
+  expect highest == 7
+}
+
+test "a small budget gives the same answer, or says unknown" (seed: u64) {
+  var rng = random.new(seed)
+  level = model.tiny_level(edit rng)
+  full = find_par(level, plenty)
+  budget = 1 + rng.below(full.states + 2)
+  short = find_par(level, budget)
+  if short.par is :unknown(at_least) {
+    expect full.states > budget and short.states == budget + 1
+    if full.par is :found(par, _) { expect at_least <= par }
+  } else {
+    expect short == full and full.states <= budget + 1
+  }
+}
+
+test "a kitchen is called safe only if the budget covers all of its states" {
+  level = parser.parse("pot salt 0\ncook Ada Bo\nsalt += 1\nsalt += 1")
+  expect find_par(level, 9) == Report { par: :safe, states: 9 }
+  expect find_par(level, 8).par == :unknown(1)
+  expect find_par(level, 1).par == :unknown(0)
+}
+
+test "a dinner may be ruined before it starts" {
+  level = parser.parse("pot salt 1\nruined if salt = 1\ncook Ada\nsalt = 0")
+  expect find_par(level, 1).par == :found(0, [])
+}
+
+test "cooks who loop forever haven't ruined dinner" {
+  expect find_par(parser.parse("cook Ada Bo\ngo to 1"), plenty).par == :safe
+}
+
+test "the check on a solution rejects a wrong count, a good dinner and an illegal move" {
+  level = parser.parse("pot salt 0\nruined if salt = 2\ncook Ada Bo\nsalt += 1\nsalt -= 1")
+  expect ruins_dinner(level, [0, 1], 1)
+  expect not ruins_dinner(level, [0, 1], 0)
+  expect not ruins_dinner(level, [0, 0, 1, 1], 0)
+  expect not ruins_dinner(level, [0, 1, 1], 1)
+}
