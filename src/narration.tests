@@ -1,0 +1,44 @@
+import ./parser
+
+fn played(source: Str, schedule: [CookId]) -> Game {
+  Game.replay(parser.parse("pot salt 0\ntool knife\n{source}"), schedule)
+}
+
+test "the story tells each move, which way it went, and who was interrupted" {
+  source = "cook Ada Bo\ntaste salt: sips\nif seen > 0 stop: nods | frowns\nsalt += 1"
+  expect story(played(source, [0, 0, 0, 1, 1])).map(line => line.text) == [
+    "Ada sips. (sees 0)",
+    "Ada frowns.",
+    "Ada: salt += 1 (salt is 1)",
+    "Bo sips. (sees 1)",
+    "Bo nods.",
+  ]
+  expect story(played(source, [0, 1]))[1]
+    == Line { cook: 0, text: "Ada is cornered by a man selling napkins.", is_interruption: true }
+}
+
+fn after_one_move(source: Str) -> Text? { ending(played(source, [0])) }
+
+test after_one_move {
+  "cook Ada Bo\nstop"                              => none
+  "cook Ada\nstop"                                 => "Dinner is served. It is, regrettably, delicious."
+  "ruined if salt = 1: Brine.\ncook Ada\nsalt = 1" => "RUINED! Brine."
+  "ruined if salt = 1\ncook Ada\nsalt = 1"         => "RUINED! It has come to this: salt = 1."
+  "cook Ada\nsalt -= 1"                            => "RUINED! The salt pot goes below 0, and the bottom burns out."
+  "pot jam 255\ncook Ada\njam += 1"                => "RUINED! The jam pot goes past 255, and boils over."
+  "cook Ada\nneed salt > 0"                        => "RUINED! Ada really did need salt > 0."
+  "cook Ada\ndrop knife"                           => "RUINED! Ada drops the knife without holding it, and falls in the trifle."
+}
+
+test "a deadlock names everyone who's waiting" {
+  expect after_one_move("cook Ada Bo\ngrab knife\ncook Cy\nawait salt = 1")
+    == "RUINED! Deadlock: Bo waits for Ada's knife, Cy waits for the salt. The guests send out for pizza."
+}
+
+test "a refusal says why" {
+  game = played("cook Ada Bo\ngrab knife\ncook Cy\nstop", [0])
+  expect refusal(game, 0, :finished) == "Ada has finished."
+  expect refusal(game, 1, :waiting) == "Bo waits for Ada's knife."
+  expect refusal(game, 3, :no_such_cook) == "There's no cook 4."
+  expect counter(game) == "[salt 0] [knife: Ada]"
+}
