@@ -1,0 +1,59 @@
+// What the commands other than `play` print.
+import unicode
+import ./game { Game }
+import ./level { CookId, Level }
+import ./menu { Course }
+import ./narration
+import ./search { Report }
+
+// A schedule is written with a digit for each move, and its cooks are counted from 1.
+pub fn schedule_text(schedule: [CookId]) -> Text { schedule.map(cook => "{cook + 1}").join("") }
+
+pub fn parse_schedule(text: Str) -> List<CookId>? {
+  var schedule = List<CookId>()
+  for digit in text.bytes { schedule.push(try CookId.of(Int(digit) - Int('1'))) }
+  schedule
+}
+
+pub fn level_list(courses: [Course]) -> Text {
+  unicode.format_table(courses.map(course => [course.name, course.level.title]), [:left, :left])
+}
+
+pub fn puzzle(level: Level) -> Text {
+  var out = ""
+  for paragraph in [level.title, level.story] {
+    if not paragraph.is_empty() { out.add("{paragraph}\n\n") }
+  }
+
+  out.add("{narration.counter(Game.new(level))}\n")
+  for rule in level.rules { out.add("{narration.goal(rule)}\n") }
+  for cook, recipe in level.recipes {
+    out.add("\nCook {cook + 1}, {recipe.cook}\n")
+    for index, step in recipe.steps { out.add("{"{index + 1}".pad_start(3)} {step.text}\n") }
+  }
+
+  out
+}
+
+pub fn dinner(game: Game) -> Text {
+  var out = ""
+  for line in narration.story(game) {
+    out.add(
+      if line.is_interruption { "  ! {line.text}\n" } else { "  {line.cook + 1} {line.text}\n" }
+    )
+  }
+
+  out.add("{narration.ending(game) else "Dinner is still cooking."}\n")
+  out.add("That took {narration.interruptions(game.interruptions)}.\n")
+  out
+}
+
+pub fn solution(level: Level, report: Report) -> Text {
+  var out = "{narration.par(report.par)} States searched: {report.states.with_commas()}.\n"
+  if report.par is :found(_, schedule) {
+    game = Game.replay(level, schedule) catch _ { panic("the search has replayed this already") }
+    out.add("Schedule: {schedule_text(schedule)}\n{dinner(game)}")
+  }
+
+  out
+}
