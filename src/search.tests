@@ -1,4 +1,5 @@
 import random
+import ./menu
 import ./model { Model }
 import ./parser
 
@@ -139,4 +140,17 @@ test "the check on a solution rejects a wrong count, a good dinner and an illega
   expect not ruins_dinner(level, [0, 1], 0)
   expect not ruins_dinner(level, [0, 0, 1, 1], 0)
   expect not ruins_dinner(level, [0, 1, 1], 1)
+}
+
+// The banquet is too large for a plain search, so test/large.sh solves that one.
+test "the built-in levels have the pars that they were written for" {
+  var pars = List<Int?>()
+  for course in menu.courses() {
+    if course.name == "banquet" { continue }
+    par = checked_par(course.level)
+    expect par == cheapest_with_loops(course.level)
+    pars.push(par)
+  }
+
+  expect pars == [1, 1, 0, 1, 2, 2, 1, 2, 1, 4, none]
 }
