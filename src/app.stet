@@ -1,0 +1,86 @@
+// A player's sitting: which level is open, and what each key does. It knows nothing of the screen.
+import ./game { Game }
+import ./level { CookId }
+import ./menu { Course }
+import ./narration
+import ./search { Budget, Par }
+
+pub type App {
+  pub readonly courses: List<Course>,
+  pub readonly current: Size,
+  pub readonly game: Game,
+  pub readonly notice: Text = "",  // A reply to the last key.
+  budget: Budget,
+  pars: Map<Size, Par> = Map(),
+}
+
+pub fn App.new(take courses: List<Course>, current: Size, budget: Budget) -> App {
+  require current < courses.size
+
+  game = Game.new(courses[current].level)
+  App { courses, current, game, budget }
+}
+
+// Returns none until `find_par` has been called for this level.
+pub fn App.par(self) -> Par? { @pars.get(@current) }
+
+// Each level is searched just once.
+pub fn App.find_par(edit self) -> Par {
+  if @par() is some(known) { return known }
+  par = search.find_par(@game.level, @budget).par
+  @pars[@current] = par
+  par
+}
+
+pub fn App.move_cook(edit self, cook: CookId) {
+  @notice = ""
+  @game.play(cook) catch reason { @notice = narration.refusal(@game, cook, reason) }
+}
+
+pub fn App.undo(edit self) {
+  @notice = ""
+  @game.undo()
+}
+
+pub fn App.restart(edit self) {
+  @notice = ""
+  @game = Game.new(@courses[@current].level)
+}
+
+// The first level comes after the last.
+pub fn App.change_level(edit self, offset: Int) {
+  @current = (@current + offset).floor_mod(@courses.size)
+  @restart()
+}
+
+// Makes the solution's next move. If the player has left the solution, it starts over.
+pub fn App.step_solution(edit self) {
+  par = @find_par()
+  :found(_, schedule) = par else {
+    @notice = narration.par(par)
+    return
+  }
+
+  if schedule.first_items(@game.schedule.size) != @game.schedule { @restart() }
+  if schedule.get(@game.schedule.size) is some(cook) { @move_cook(cook) }
+  if @game.outcome is :cooking {
+    @notice = "The solution: move {@game.schedule.size} of {schedule.size}."
+  }
+}
+
+// Compares a ruined dinner with par.
+pub fn App.score(self) -> Text? {
+  if @game.outcome is not :ruined(_) { return none }
+  cost = narration.interruptions(@game.interruptions)
+  match try @par() {
+    :found(par, _) if par == @game.interruptions => "{cost}: that's par. Nobody could do worse."
+    :found(par, _) => "{cost}: {@game.interruptions - par} over par. A true menace needs fewer."
+    :unknown(_) => "{cost}, and par is unknown."
+    :safe => panic("a dinner that the search called safe was ruined")
+  }
+}
+
+// The lesson would spoil the puzzle, so it waits until there's nothing left to find out.
+pub fn App.has_earned_lesson(self) -> Bool {
+  @game.outcome is :ruined(_) or (@game.outcome is :served and @par() == :safe)
+}

@@ -1,0 +1,55 @@
+fn app_after(name: Str, schedule: [CookId], budget: Budget = 10_000) -> App {
+  courses = menu.courses()
+  index = courses.find_where(course => course.name == name) else panic("there's no such level")
+  var app = App.new(courses, index, budget)
+  _ = app.find_par()
+  for cook in schedule { app.move_cook(cook) }
+  app
+}
+
+test "a ruined dinner is scored against par" {
+  expect app_after("soup", [0, 1, 1, 1, 0, 0]).score()
+    == "1 interruption: that's par. Nobody could do worse."
+  expect app_after("soup", [0, 1, 0, 1, 0, 1]).score()
+    == "4 interruptions: 3 over par. A true menace needs fewer."
+  expect app_after("soup", [0, 1, 1, 1, 0, 0], 3).score() == "1 interruption, and par is unknown."
+  expect app_after("soup", [0, 0, 0, 1, 1]).score() is none
+}
+
+test "the solution carries on from the player's moves, or else starts over" {
+  var app = app_after("soup", [0, 0])
+  app.step_solution()
+  expect app.game.schedule == [0, 0, 1] and app.notice == "The solution: move 3 of 6."
+  app.move_cook(0)
+  app.step_solution()
+  expect app.game.schedule == [0]
+  for _ in 0..9 { app.step_solution() }
+  expect app.game.outcome is :ruined(_) and app.game.interruptions == 1
+}
+
+test "there's no solution to show when par is unknown" {
+  var app = app_after("soup", [1], 3)
+  app.step_solution()
+  expect app.game.schedule == [1] and app.notice.starts_with("Par is unknown")
+}
+
+test "a refused move costs nothing, and the next key clears its notice" {
+  var app = app_after("inspection", [0, 1])
+  expect app.notice == "Bo waits for Ada's spoon." and app.game.interruptions == 0
+  app.undo()
+  expect app.notice == "" and app.game.schedule.is_empty()
+}
+
+test "each level has its own par, and they go round in a circle" {
+  var app = app_after("soup", [0])
+  app.change_level(-1)
+  expect app.game.schedule.is_empty() and app.par() is none
+  expect app.find_par() == :safe
+  app.change_level(1)
+  expect app.par() is some(:found(1, _))
+}
+
+test "serving dinner earns the lesson only if it can't be ruined" {
+  expect not app_after("soup", [0, 0, 0, 1, 1]).has_earned_lesson()
+  expect app_after("inspection", [0, 0, 0, 0, 0, 1, 1, 1, 1, 2, 2, 2, 2]).has_earned_lesson()
+}
