@@ -73,9 +73,11 @@ pub fn App.score(self) -> Text? {
   if @game.outcome is not :ruined(_) { return none }
   cost = narration.interruptions(@game.interruptions)
   match try @par() {
-    :found(par, _) if par == @game.interruptions => "{cost}: that's par. Nobody could do worse."
-    :found(par, _) => "{cost}: {@game.interruptions - par} over par. A true menace needs fewer."
-    :unknown(_) => "{cost}, and par is unknown."
+    :found(par, _) if par == @game.interruptions =>
+      "That took {cost}, and that's par. A model of efficiency."
+    :found(par, _) =>
+      "That took {cost}, {@game.interruptions - par} over par. A true menace needs fewer."
+    :unknown(_) => "That took {cost}, and par is unknown."
     :safe => panic("a dinner that the search called safe was ruined")
   }
 }

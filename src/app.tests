@@ -9,10 +9,11 @@ fn app_after(name: Str, schedule: [CookId], budget: Budget = 10_000) -> App {
 
 test "a ruined dinner is scored against par" {
   expect app_after("soup", [0, 1, 1, 1, 0, 0]).score()
-    == "1 interruption: that's par. Nobody could do worse."
+    == "That took 1 interruption, and that's par. A model of efficiency."
   expect app_after("soup", [0, 1, 0, 1, 0, 1]).score()
-    == "4 interruptions: 3 over par. A true menace needs fewer."
-  expect app_after("soup", [0, 1, 1, 1, 0, 0], 3).score() == "1 interruption, and par is unknown."
+    == "That took 4 interruptions, 3 over par. A true menace needs fewer."
+  expect app_after("soup", [0, 1, 1, 1, 0, 0], 3).score()
+    == "That took 1 interruption, and par is unknown."
   expect app_after("soup", [0, 0, 0, 1, 1]).score() is none
 }
 

@@ -42,10 +42,10 @@ pub fn Game.replay(level: Level, schedule: [CookId]) -> Game uses nothing {
   game
 }
 
-// Returns the cook who moved last, if that cook could carry on.
-pub fn Game.running_cook(self) -> CookId? {
+// Returns the cook who would be interrupted if this one moved next.
+pub fn Game.interrupted_by(self, cook: CookId) -> CookId? {
   last = try @schedule.last()
-  if @kitchen.can_move(@level, last) { last } else { none }
+  if last != cook and @kitchen.can_move(@level, last) { last } else { none }
 }
 
 pub fn Game.refusal(self, cook: CookId) -> Refusal? {
@@ -71,7 +71,7 @@ pub fn Game.play(edit self, cook: CookId) uses nothing {
   }
 
   if @refusal(cook) is some(reason) { fail reason }
-  if @running_cook() is some(running) and running != cook { @interruptions += 1 }
+  if @interrupted_by(cook) is not none { @interruptions += 1 }
   @schedule.push(cook)
   mishap = @kitchen.advance(@level, cook)
   @outcome = if mishap is some(disaster) { :ruined(disaster) } else { @kitchen.outcome(@level) }

@@ -3,23 +3,29 @@
 // Reads the command line, finds the level that it names, and runs the command.
 import cli
 import io
+import screen_io { ScreenIo }
 import system
+import terminal
+import extra/term_ui as ui
+import ./app { App }
 import ./game { Game }
 import ./level { Level, max_cooks }
-import ./menu
+import ./menu { Course }
 import ./narration
 import ./parser
 import ./printout
 import ./search { Budget }
+import ./view
 
 // Schedule the cooks so as to ruin dinner in few interruptions. LEVEL is a built-in level's name,
-// or else a file.
+// or else a file. With no command, the game starts at the first level.
 data Options {
   budget: Budget = 10_000_000,  // give up on par after N kitchen states
-  command: Command,
+  command: Command?,
 }
 
 type Command =
+  | play(level: cli.File?)                   // play, starting at this level
   | levels                                   // list the built-in levels
   | show(level: cli.File)                    // print a level's recipes
   | solve(level: cli.File)                   // find par, and a schedule that makes it
@@ -28,13 +34,16 @@ type Command =
 Options is cli.Cli { command as "COMMAND" }
 
 // Each case holds the message for the user.
-type Failure = illegal_move(Text) | bad_input(Text)
+type Failure = illegal_move(Text) | no_terminal(Text) | bad_input(Text)
+
+// How long the game has to put the terminal back after a signal such as SIGTERM.
+const time_to_stop = 5s
 
 fn main() -> u8 {
   options = cli.read<Options>("ruin-dinner") catch e { return cli.report(e) }
   run(options) catch failure {
     return match failure {
-      :illegal_move(message) => report_error(1, message)
+      :illegal_move(message) | :no_terminal(message) => report_error(1, message)
       :bad_input(message) => report_error(2, message)
     }
   }
@@ -43,7 +52,8 @@ fn main() -> u8 {
 }
 
 fn run(options: Options) {
-  match options.command {
+  match options.command else :play(none) {
+    :play(name) => play(new_app(name, options.budget))
     :levels => print(printout.level_list(menu.courses()))
     :show(name) => print(printout.puzzle(load(name)))
     :solve(name) => {
@@ -52,6 +62,28 @@ fn run(options: Options) {
     }
     :replay(name, schedule) => print(printout.dinner(replay(load(name), schedule)))
   }
+}
+
+fn new_app(name: cli.File?, budget: Budget) -> App {
+  courses = menu.courses()
+  given = name else return App.new(courses, 0, budget)
+  if courses.find_where(course => course.name == given.text()) is some(index) {
+    return App.new(courses, index, budget)
+  }
+
+  App.new([Course { name: given.text(), level: load(given) }], 0, budget)
+}
+
+fn play(take app: App) {
+  (_, received) = terminal.full_screen(time_to_stop, screen => with ScreenIo = screen.io() {
+    ui.run(edit app, (edit draft, edit provider) => with ui.View = edit provider {
+      view.show(edit draft)
+    })
+  }) catch e {
+    fail Failure.no_terminal("can't use the terminal: {e}")
+  }
+
+  if received is some(signal) { Signals.exit_with_signal(signal) }
 }
 
 fn load(name: cli.File) -> Level {

@@ -23,7 +23,7 @@ pub data Line { cook: CookId, text: Text, is_interruption: Bool = false }
 pub fn story(game: Game) -> List<Line> {
   var lines = List<Line>(), so_far = Game.new(game.level)
   for index, cook in game.schedule {
-    if so_far.running_cook() is some(running) and running != cook {
+    if so_far.interrupted_by(cook) is some(running) {
       distraction = distractions[(index + so_far.interruptions) % distractions.size]
       text = "{game.level.recipes[running].cook} {distraction}."
       lines.push(Line { cook: running, text, is_interruption: true })

@@ -21,3 +21,8 @@ code=0
 "$PROGRAM" solve missing 2> err || code=$?
 [ "$code" = 2 ]
 grep -q 'no level or file named missing' err
+
+code=0
+"$PROGRAM" play < /dev/null > out 2> err || code=$?
+[ "$code" = 1 ]
+grep -q "can't use the terminal" err
