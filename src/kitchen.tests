@@ -17,9 +17,15 @@ fn soup_is(amount: Amount) -> Condition {
   Condition { pot: 0, test: Test { comparison: :equal, amount } }
 }
 
+fn move(edit kitchen: Kitchen, level: Level, cook: CookId) -> Disaster? {
+  require kitchen.can_move(level, cook)
+
+  kitchen.advance(level, cook)
+}
+
 fn after(level: Level, schedule: [CookId]) -> Kitchen {
   var kitchen = Kitchen.new(level)
-  for cook in schedule { expect kitchen.advance(level, cook) is none }
+  for cook in schedule { expect move(edit kitchen, level, cook) is none }
   kitchen
 }
 
@@ -62,7 +68,7 @@ test "a rule for the end waits until every cook has finished" {
 fn mishap(action: Action) -> Disaster? {
   level = level_of([[action]])
   var kitchen = Kitchen.new(level)
-  kitchen.advance(level, 0)
+  move(edit kitchen, level, 0)
 }
 
 test mishap {
