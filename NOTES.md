@@ -14,3 +14,18 @@
 5. A search that runs out of budget says that par is unknown. It never guesses.
 6. Two cooks never hold the same tool.
 7. A level with a few cooks and a few million states is solved in seconds.
+
+## Other rules
+- Every line of a recipe is one move, even an `if`. `seen` starts at 0.
+- Only the cook who moved last can be interrupted, so the first move is free.
+- A cook who finishes while holding a tool keeps it.
+- Dinner ends at the first disaster. A step that goes wrong leaves the kitchen as it was. If several
+  rules break at once the first is reported, and a broken rule is reported ahead of a deadlock.
+- A search that has tried every schedule without a disaster says that there's no par, which isn't
+  the same as unknown. One that runs out of budget says how many interruptions it has ruled out.
+- A search stops at the first state past its budget. If that state is a disaster, it still gives par.
+- `s` starts the level again if the player's moves aren't the start of the solution.
+- A built-in level's name wins over a file's. Write `./soup` for the file.
+- Nothing is saved between runs.
+- The exit code is 1 for a move that can't be made or for playing with no terminal, and 2 for a bad
+  level or command line. Otherwise it's 0, even if par is unknown or the player leaves by Ctrl-C.
