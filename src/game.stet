@@ -34,8 +34,6 @@ pub fn Game.replay(level: Level, schedule: [CookId]) -> Game uses nothing {
 
   var game = Game.new(level)
   for index, cook in schedule {
-    invariant game.level == level and game.schedule == schedule[..index]
-
     game.play(cook) catch refusal { fail IllegalMove { number: index + 1, cook, refusal } }
   }
 

@@ -82,7 +82,7 @@ pub inline fn Kitchen.advance(edit self, level: Level, cook: CookId) -> Disaster
     }
     :set(pot, amount) => @pots[pot] = amount
     :grab(tool) => {
-      prove every other in 0..max_cooks { @cooks[other].tools & bit(tool) == 0 } by { cases other }
+      prove every other in 0..max_cooks { @cooks[other].tools & bit(tool) == 0 }
       next.tools |= bit(tool)
     }
     :put_back(tool) => {
