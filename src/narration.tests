@@ -42,3 +42,11 @@ test "a refusal says why" {
   expect refusal(game, 3, :no_such_cook) == "There's no cook 4."
   expect counter(game) == "[salt 0] [knife: Ada]"
 }
+
+fn first_line(step: Str) -> Text { story(played("cook Ada\n{step}", [0]))[0].text }
+
+test first_line {
+  "need salt = 0: beams | faints" => "Ada beams."
+  "need salt = 1: beams | faints" => "Ada faints."
+  "if seen = 1 stop: ponders"     => "Ada ponders."
+}

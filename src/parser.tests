@@ -83,3 +83,4 @@ test "the largest kitchen is accepted, and a larger one isn't" {
 }
 
 expect parse("") fails ParseError { line: 1, message: "a kitchen needs a cook" }
+expect parse("stop") fails ParseError { line: 1, message: "name a cook before the first step" }
