@@ -1,4 +1,4 @@
-// A slow, plain version of the game for tests to compare with, and tiny levels to try it on. It
+// A slow, plain version of the game for tests to compare with, and random levels to try it on. It
 // reads a Level's fields, and calls none of the code that it checks.
 import random
 import ./level { CookId, Level, Test }
@@ -122,4 +122,77 @@ pub fn tiny_source(edit rng: random.Rng, has_loops: Bool = false) -> Text {
 
 pub fn tiny_level(edit rng: random.Rng, has_loops: Bool = false) -> Level {
   parser.parse(tiny_source(edit rng, has_loops))
+}
+
+// These seldom ruin dinner by themselves, so that a search goes on for some rounds.
+const busy_pieces: List<Text> = [
+  "taste P\nP = seen + N",
+  "taste P\nP = seen + 1",
+  "taste P\nQ = seen + N",
+  "taste P\nQ = seen",
+  "P += N",
+  "P += N\nP -= N",
+  "P = N",
+  "grab P\ntaste Q\nQ = seen + 1\ndrop P",
+  "grab P\ndrop P",
+  "taste P\nif seen > N stop",
+  "taste P\nif seen = N go to 1",
+  "taste P\nif seen < N go to HERE",
+  "await P != N",
+]
+
+const risky_pieces: List<Text> = [
+  "need P != N",
+  "need P < 9",
+  "P -= 1",
+  "taste P\nQ = seen - N",
+  "P += 100",
+  "taste P\nQ = seen + 120",
+  "grab P\ngrab Q\ndrop Q\ndrop P",
+  "grab P",
+  "drop P",
+  "await P > N",
+  "await P < 0",
+  "need P > 255",
+  "await P != 255",
+  "go to 1",
+]
+
+// Returns a level of any shape, with up to five cooks and eight pots. Cooks often share a recipe.
+pub fn busy_level(edit rng: random.Rng) -> Level {
+  pot_count = [1, 1, 2, 2, 3, 4, 8][rng.below(7)]
+  var source = ""
+  for pot in 0..pot_count {
+    start = if rng.below(if pot_count == 8 { 2 } else { 20 }) == 0 { 130 } else { rng.below(3) }
+    source.add("pot p{pot} {start}\ntool p{pot}\n")
+  }
+
+  for _ in 0..rng.below(3) {
+    timing = if rng.below(3) == 0 { "" } else { "at the end " }
+    source.add("ruined {timing}if p{rng.below(pot_count)} = {3 + rng.below(6)}")
+    source.add(" and p{rng.below(pot_count)} {["<", ">", "!="][rng.below(3)]} {rng.below(9)}\n")
+  }
+
+  recipes = List.filled_by(1 + rng.below(4), _ => busy_recipe(edit rng, pot_count))
+  for cook in 0..[1, 2, 3, 3, 3, 4, 4, 5][rng.below(8)] {
+    source.add("cook c{cook}\n{recipes[rng.below(recipes.size)]}")
+  }
+
+  parser.parse(source)
+}
+
+fn busy_recipe(edit rng: random.Rng, pot_count: Int) -> Text {
+  var recipe = ""
+  for _ in 0..if rng.below(30) == 0 { 0 } else { 1 + rng.below(4) } {
+    choices = if rng.below(8) == 0 { risky_pieces } else { busy_pieces }
+    piece = choices[rng.below(choices.size)]
+      .replace("HERE", "{recipe.count("\n") + 1}")
+      .replace("P", "p{rng.below(pot_count)}")
+      .replace("Q", "p{rng.below(pot_count)}")
+      .replace("N", "{1 + rng.below(4)}")
+
+    recipe.add("{piece}\n")
+  }
+
+  recipe
 }

@@ -2,6 +2,7 @@ import random
 import ./menu
 import ./model { Model }
 import ./parser
+import ./plain_search
 
 const plenty = 1_000_000
 
@@ -153,4 +154,24 @@ test "the built-in levels have the pars that they were written for" {
   }
 
   expect pars == [1, 1, 0, 1, 2, 2, 1, 2, 1, 4, none]
+}
+
+fn expect_plain_report(level: Level, budget: Budget) {
+  expect find_par(level, budget) == plain_search.find_par(level, budget)
+}
+
+test "the report is exactly the plain search's, on levels of any shape" (seed: u64) {
+  var rng = random.new(seed)
+  level = model.busy_level(edit rng)
+  expect_plain_report(level, 3000)
+
+  // Stop it anywhere, and then on each side of where it ended.
+  states = find_par(level, 3000).states
+  for budget in [1 + rng.below(states + 1), states - 2, states - 1, states] {
+    if budget >= 1 { expect_plain_report(level, budget) }
+  }
+}
+
+test "the report is exactly the plain search's, on the built-in levels" {
+  for course in menu.courses() { expect_plain_report(course.level, 20_000) }
 }
