@@ -1,0 +1,197 @@
+// Chooses where each part of a level's kitchens goes in a few 64-bit words. Most levels need one.
+//
+// Nothing can tell in advance how full a pot in a loop will get, so a layout may be a guess. If a
+// pot outgrows it, the search starts again with a `Room` that asks for more.
+import ./kitchen { Bits, Kitchen, bit }
+import ./level { Level, PotId, Recipe, max_cooks, max_pots }
+
+// The lowest bits of the first word aren't part of the kitchen. They hold a set of cooks.
+pub const mark_bits: u64 = (1 << max_cooks) - 1
+
+// Four words are enough for any level, with every pot at its full width.
+const word_counts = [1, 2, 4]
+const full_width = 8
+
+// Where a cook resumes, and the tools that it holds there. The step nearly always decides the
+// tools, so numbering the pairs takes fewer bits than storing both.
+pub data Place { step: u8, tools: Bits }
+
+pub data Field { word: Size = 0, shift: Size = 0, width: Size = 0 }
+
+pub fn Field.largest(self) -> Int { (1 << @width) - 1 }
+
+pub fn Field.holding<n>(self, value: Int) -> [u64; n] {
+  require 0 <= value <= @largest()
+
+  var words = [u64(0); n]
+  words[@word] = u64(value) << @shift
+  words
+}
+
+pub fn Field.mask<n>(self) -> [u64; n] { @holding<n>(@largest()) }
+
+// A cook's record has the number of its place in the low bits, and its memory above them.
+pub data CookLayout { places: List<Place>, record: Field = Field {} }
+
+pub fn CookLayout.place(self) -> Field { Field { ..@record, width: bits_for(@places.size - 1) } }
+
+pub fn CookLayout.memory(self) -> Field {
+  below = @place().width
+  if below == @record.width { return Field {} }
+  Field { word: @record.word, shift: @record.shift + below, width: @record.width - below }
+}
+
+// The least that a layout has to offer: how many words, and how many bits for each pot.
+pub data Room { words: Size = 1, widths: [Size; max_pots] = [0; max_pots] }
+
+pub data Layout {
+  words: Size,
+  cooks: List<CookLayout>,  // There are always `max_cooks`. One who isn't in the level has no bits.
+  pots: [Field; max_pots] = [Field {}; max_pots],
+  tools_in_use: Field = Field {},
+}
+
+// Uses as few words as it can, and shares their spare bits among the pots that could use them.
+pub fn Layout.new(level: Level, room: Room) -> Layout {
+  cooks = List.filled_by(max_cooks, cook => CookLayout {
+    places: places_of(level.recipes.get(cook) else Recipe { cook: "" }),
+  })
+
+  var widths = room.widths
+  for pot in 0..level.pots.size {
+    widths[pot] = max(widths[pot], bits_for(largest_given(level, PotId(pot))))
+  }
+
+  for words in word_counts {
+    var layout = Layout { words, cooks }
+    if words < room.words or not layout.arrange(level, widths) { continue }
+    layout.spend_spare_bits(level, widths)
+    return layout
+  }
+
+  panic("four words hold any kitchen")
+}
+
+fn Layout.spend_spare_bits(edit self, level: Level, least: [Size; max_pots]) {
+  wanted = List.filled_by(level.pots.size, pot => bits_for(ceiling(level, PotId(pot))))
+  var widths = least
+  for width in 1..=full_width {
+    for pot, most in wanted {
+      if widths[pot] + 1 != width or width > most { continue }
+      widths[pot] += 1
+      if not @arrange(level, widths) { widths[pot] -= 1 }
+    }
+  }
+
+  _ = @arrange(level, widths)
+}
+
+// Puts each field in the first word that has space for it. Returns false if none has.
+fn Layout.arrange(edit self, level: Level, widths: [Size; max_pots]) -> Bool {
+  var used = List<Size>.filled(@words, 0)
+  used[0] = max_cooks
+  for cook, recipe in level.recipes {
+    var memory = 0
+    for step in recipe.steps {
+      if step.action is :look(pot) { memory = max(memory, widths[pot]) }
+    }
+
+    width = @cooks[cook].place().width + memory
+    @cooks[cook].record = allot(edit used, width) else return false
+  }
+
+  for pot, width in widths { @pots[pot] = allot(edit used, width) else return false }
+  @tools_in_use = allot(edit used, level.tools.size) else return false
+  true
+}
+
+fn allot(edit used: [Size], width: Size) -> Field? {
+  if width == 0 { return Field {} }
+  word = try used.find_where(bits => bits + width <= 64)
+  used[word] += width
+  Field { word, shift: used[word] - width, width }
+}
+
+// Returns none if a pot or a memory is too large for its field.
+pub fn Layout.pack<n>(self, kitchen: Kitchen) -> [u64; n]? {
+  require n == @words
+
+  var values = List<(Field, Int)>(), tools: Bits = 0
+  for pot, amount in kitchen.pots { values.push((@pots[pot], amount)) }
+  for id, cook in kitchen.cooks {
+    place = try @cooks[id].places.find(Place { step: cook.step, tools: cook.tools })
+    values.push((@cooks[id].place(), place))
+    values.push((@cooks[id].memory(), cook.memory))
+    tools |= cook.tools
+  }
+
+  values.push((@tools_in_use, tools))
+  var words = [u64(0); n]
+  for (field, value) in values {
+    if value > field.largest() { return none }
+    words[field.word] |= field.holding<n>(value)[field.word]
+  }
+
+  words
+}
+
+// The places that a cook might reach, starting with the one that it begins in.
+fn places_of(recipe: Recipe) -> List<Place> {
+  var places: List<Place> = [Place { step: 0, tools: 0 }], next = 0
+  var seen = Set.of(places)
+  while next < places.size {
+    for place in places_after(recipe, places[next]) {
+      if seen.add(place) { places.push(place) }
+    }
+
+    next += 1
+  }
+
+  places
+}
+
+fn places_after(recipe: Recipe, place: Place) -> List<Place> {
+  step = recipe.steps.get(place.step) else return []
+  next = Place { ..place, step: place.step + 1 }
+  match step.action {
+    :grab(tool) => [Place { ..next, tools: place.tools | bit(tool) }]
+    :put_back(tool) => [Place { ..next, tools: place.tools & ~bit(tool) }]
+    :jump(none, to) => [Place { ..place, step: to }]
+    :jump(some(_), to) => [next, Place { ..place, step: to }]
+    else => [next]
+  }
+}
+
+// The most that the pot starts with, or is set to.
+fn largest_given(level: Level, pot: PotId) -> Int {
+  var largest = Int(level.pots[pot].start)
+  for recipe in level.recipes {
+    for step in recipe.steps {
+      if step.action is :set(target, amount) and target == pot { largest = max(largest, amount) }
+    }
+  }
+
+  largest
+}
+
+// The most that the pot could ever hold. With no loops, each step adds its amount at most once.
+fn ceiling(level: Level, pot: PotId) -> Int {
+  var can_grow = false, most = 0
+  for other in 0..level.pots.size { most = max(most, largest_given(level, PotId(other))) }
+  for recipe in level.recipes {
+    for index, step in recipe.steps {
+      match step.action {
+        :add(target, change) | :set_from_memory(target, change) => {
+          most += max(Int(change), 0)
+          if target == pot and (change > 0 or step.action is not :add(_, _)) { can_grow = true }
+        }
+        :jump(_, to) if to <= index => most += 255
+        else => {}
+      }
+    }
+  }
+
+  if can_grow { min(most, 255) } else { largest_given(level, pot) }
+}
+
+fn bits_for(value: Int) -> Size { u64(value).bit_width() }

@@ -1,0 +1,53 @@
+import random
+import ./level { CookId }
+import ./menu
+import ./model
+import ./parser
+
+fn widths_of(source: Str, room: Room = Room {}) -> List<Int> {
+  level = parser.parse(source)
+  Layout.new(level, room).pots[..level.pots.size].map(field => field.width)
+}
+
+test "each built-in level fits in one word" {
+  for course in menu.courses() { expect Layout.new(course.level, Room {}).words == 1 }
+}
+
+test "a pot gets only the bits that it could use" {
+  expect widths_of("pot a 0\npot b 0\npot c 9\ncook Ada Bo\nb = 3\nc -= 1") == [0, 2, 4]
+  expect widths_of("pot a 1\ncook Ada Bo\na += 3") == [3]
+  expect widths_of("pot a 1\ncook Ada\na += 1\ngo to 1") == [8]
+}
+
+test "pots share a word's spare bits, unless they're given more room" {
+  source = "pot a 0\npot b 0\ncook Ada Bo Cy Di Ed\ntaste a\nb = seen\na += 1\nb += 1\ngo to 1"
+  expect widths_of(source) == [6, 8]
+  expect widths_of(source, Room { widths: [7, 0, 0, 0, 0, 0, 0, 0] }) == [7, 2]
+  expect widths_of(source, Room { words: 2 }) == [8, 8]
+}
+
+test "a cook who may skip any grab has a place for each set of tools, and still fits" {
+  var source = "", recipe = "cook Ada Bo Cy Di Ed\n"
+  for id in 0..8 {
+    source.add("pot p{id} 255\ntool t{id}\n")
+    recipe.add("taste p{id}\nif seen = 0 go to {3 * id + 4}\ngrab t{id}\n")
+  }
+
+  layout = Layout.new(parser.parse(source + recipe + "taste p0\n".repeat(231)), Room {})
+  expect layout.words == 4 and layout.cooks[0].record.width == 24
+}
+
+test "two kitchens pack alike only if they're the same" (seed: u64) {
+  var rng = random.new(seed), seen = Map<[u64; 4], Kitchen>()
+  level = model.busy_level(edit rng)
+  layout = Layout.new(level, Room { words: 4 })
+  for _ in 0..10 {
+    var kitchen = Kitchen.new(level)
+    for _ in 0..40 {
+      packed = layout.pack<4>(kitchen) else panic("four words are never outgrown")
+      expect packed[0] & mark_bits == 0 and seen.get_or_insert(packed, kitchen) == kitchen
+      cook = CookId(rng.below(level.recipes.size))
+      if kitchen.can_move(level, cook) { _ = kitchen.advance(level, cook) }
+    }
+  }
+}
