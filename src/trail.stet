@@ -1,0 +1,144 @@
+// The record of a search, at one byte for each move, from which any schedule can be worked out.
+//
+// A round begins with a seed for each kitchen that the round before it discovered, and goes on with
+// an entry for each move that it makes. Every entry has the set of cooks who were queued to move
+// next from there. Moves are made in the order that they were queued, so a round's nth move comes
+// from the nth cook in its entries, and counting takes the place of a pointer back.
+import ./kitchen { Bits }
+import ./level { CookId, max_cooks }
+
+// A set of cooks, and `new_bit` if the move discovered a kitchen.
+pub type Entry = u8
+
+pub const new_bit: Entry = 1 << max_cooks
+pub const cook_bits: Entry = new_bit - 1
+
+// A move is known by the position of its entry.
+pub type Move = Int
+
+// The cooks who move in each round of a schedule. Each round after the first costs an interruption.
+pub type Route = List<List<CookId>>
+
+// A kitchen and the cooks who were queued there make a visit. Visits are taken in groups of up to
+// this many, and all of a group's moves are made before any kitchen that they lead to is counted.
+pub const group_size = 32
+
+data Round { first_seed: Int, first_move: Move }
+
+pub type Trail { pub entries: List<Entry>, rounds: List<Round> }
+
+pub fn Trail.new(first_movers: Bits) -> Trail {
+  Trail { entries: [first_movers], rounds: [Round { first_seed: 0, first_move: 1 }] }
+}
+
+// How many interruptions the moves of the current round have cost.
+pub fn Trail.round(self) -> Size { @rounds.size - 1 }
+
+// Starts a round, and leaves its seeds for the caller to fill in.
+pub fn Trail.add_round(edit self, seed_count: Size) {
+  @rounds.push(Round { first_seed: @entries.size, first_move: @entries.size + seed_count })
+  @entries.grow_by(seed_count, 0)
+}
+
+// How many kitchens this move and the later ones discovered.
+pub fn Trail.discoveries_since(self, move: Move) -> Int { count(@entries[move..], :discoveries) }
+
+// The move that made one of the current round's discoveries, which are counted from 0.
+pub fn Trail.discoverer(self, number: Int) -> Move {
+  @skip(@rounds[@round()].first_move, number + 1, :discoveries) - 1
+}
+
+// The schedule that ends with this move of the current round.
+pub fn Trail.route(self, last: Move) -> Route {
+  var route = Route(), move = last
+  for number, round in reverse @rounds {
+    var cooks = List<CookId>(), cursor = @cursor(round, move)
+    while cursor.at >= round.first_move {
+      cooks.push(cursor.go_to_source(@entries, cursor.at - round.first_move))
+    }
+
+    route.push(cooks.reversed())
+    if number > 0 {
+      seed = cursor.at - round.first_seed
+      move = @skip(@rounds[number - 1].first_move, seed + 1, :discoveries) - 1
+    }
+  }
+
+  route.reverse()
+  route
+}
+
+// The first move of the group of visits that this move of the current round belongs to. A group is
+// short only if the queue was.
+pub fn Trail.start_of_group(self, move: Move) -> Move {
+  round = @rounds[@round()]
+  var source = @cursor(round, move)
+  _ = source.go_to_source(@entries, move - round.first_move)
+
+  var front = round.first_seed, next_move = round.first_move
+  loop {
+    queued = count(@entries[front..min(next_move, @entries.size)], :visits)
+    end = @skip(front, if queued < group_size { queued } else { whole_groups(queued) }, :visits)
+    if source.at < end {
+      start = @skip(front, whole_groups(count(@entries[front..source.at], :visits)), :visits)
+      return next_move + count(@entries[front..start], :cooks)
+    }
+
+    next_move += count(@entries[front..end], :cooks)
+    front = end
+  }
+}
+
+fn whole_groups(visits: Int) -> Int { visits - visits % group_size }
+
+// An entry, and how many cooks its round had queued before it.
+data Cursor { at: Int, queued: Int }
+
+fn Trail.cursor(self, round: Round, at: Int) -> Cursor {
+  Cursor { at, queued: count(@entries[round.first_seed..at], :cooks) }
+}
+
+// Goes back to the entry that queued the round's move with this number, and returns its cook.
+fn Cursor.go_to_source(edit self, entries: [Entry], number: Int) -> CookId {
+  while @queued > number {
+    stride = (@queued - number).ceil_div(max_cooks)  // This can't overshoot.
+    @queued -= count(entries[@at - stride..@at], :cooks)
+    @at -= stride
+  }
+
+  var cooks = entries[@at] & cook_bits
+  for _ in @queued..number { cooks &= cooks - 1 }
+  CookId(cooks.trailing_zeros())
+}
+
+type Counted = cooks | visits | discoveries
+
+// Returns the position just past that many visits or discoveries. An entry has at most one.
+fn Trail.skip(self, from: Int, how_many: Int, what: Counted) -> Int {
+  var at = from, left = how_many
+  while left > 0 {
+    (at, left) = (at + left, left - count(@entries[at..at + left], what))
+  }
+
+  at
+}
+
+simd fn count(entries: [Entry], what: Counted) -> Int {
+  var total = 0
+  whole = entries.size - entries.size % 8
+  for at in 0..whole by 8 { total += count_in_word(entries.load_le64(at), what) }
+  for entry in entries[whole..] { total += count_in_word(entry, what) }
+  total
+}
+
+inline fn count_in_word(eight: u64, what: Counted) -> Int {
+  each_byte = u64(0x0101_0101_0101_0101)
+  (cooks, news) = (each_byte * cook_bits, each_byte * new_bit)
+  bits = match what {
+    :cooks => eight & cooks
+    :visits => ((eight & cooks) + cooks) & news  // Any set but the empty one carries into that bit.
+    :discoveries => eight & news
+  }
+
+  bits.count_ones()
+}
