@@ -4,15 +4,17 @@
 // the round before it passed up, and then follows every free move from there. So round n tries
 // what takes exactly n interruptions, and the first disaster that turns up is at par.
 //
-// Where a move leads depends only on the kitchen and the cook, and not on who moved last. So each
-// move from each kitchen is tried just once, in the first round that can afford it.
+// The explorer makes moves in large batches, and so goes a little too far. The report is worked out
+// from its trail, and is exactly that of the search in plain_search.tests, which stops at once.
+import ./explorer { Explorer }
 import ./game { Game }
-import ./kitchen { Bits, Kitchen, bit }
-import ./level { CookId, Level }
-import ./state_table { Hash, StateId, StateTable }
+import ./kitchen { Kitchen }
+import ./layout { Layout, Room }
+import ./level { CookId, Level, PotId, max_cooks }
+import ./machine { Machine }
+import ./trail { Move, group_size }
 
-// How many different kitchens a search may look at. Each has at most one visit for each cook, so
-// this limit keeps the visits' ids inside a u32.
+// How many different kitchens a search may look at. This limit keeps their ids inside a u32.
 pub type Budget = Int where 1 <= it <= 500_000_000
 
 pub type Par =
@@ -25,13 +27,12 @@ pub data Report { par: Par, states: Size }
 pub fn find_par(level: Level, budget: Budget) -> Report uses nothing {
   claim if result.par is :found(par, schedule) { ruins_dinner(level, schedule, par) }
 
-  var search = Search { budget }
-  par = search.run(level)
-  if par is :found(interruptions, schedule) and not ruins_dinner(level, schedule, interruptions) {
+  report = search(level, budget)
+  if report.par is :found(par, schedule) and not ruins_dinner(level, schedule, par) {
     panic("the search's schedule doesn't ruin dinner at par")
   }
 
-  Report { par, states: search.states.kitchens.size }
+  report
 }
 
 // Plays the schedule as a player would.
@@ -40,112 +41,85 @@ fn ruins_dinner(level: Level, schedule: [CookId], interruptions: Size) -> Bool {
   game.outcome is :ruined(_) and game.interruptions == interruptions
 }
 
-type VisitId = u32
+// A pot needed more bits than the layout gave it, when the search had this many states.
+data Outgrown { pot: PotId, states: Size }
 
-// The last move of a schedule. The rest of it is the schedule that led to the visit `from`.
-data Move { from: VisitId, cook: CookId }
+// Up to here it's cheap to start again, so it's worth trying the same words shared out differently.
+const early_states = 100_000
 
-// A kitchen, a way to reach it, and the cooks to move from there. The start has no `arrival`.
-data Visit { state: StateId, arrival: Move?, movers: Bits }
-
-// Where a move led, before that's looked up in the table.
-data Successor { kitchen: Kitchen, hash: Hash, arrival: Move }
-
-// The table is far larger than the cache. So this many visits' moves are made, and their slots
-// fetched, before any of them is looked up.
-const batch_size = 32
-
-type Search {
-  budget: Budget,
-  round: Size = 0,
-  states: StateTable = StateTable.new(),
-  untried: List<Bits> = [],  // For each state, the cooks who can move and aren't in any visit yet.
-  visits: List<Visit> = [],  // This is both the queue of work and the record of how to get back.
-  batch: List<Successor> = [],
-}
-
-fn Search.run(edit self, level: Level) -> Par {
-  start = Kitchen.new(level)
-  if start.outcome(level) is :ruined(_) { return :found(0, []) }
-  state = @states.intern(start, state_table.hash_of(start))
-  @untried.push(0)
-  @visits.push(Visit { state, arrival: none, movers: start.ready_cooks(level) })
-
-  var next = 0
-  while next < @visits.size {
-    round_start = next
-    while next < @visits.size {
-      end = min(next + batch_size, @visits.size)
-      if @make_moves(level, next, end) is some(par) { return par }
-      if @queue_free_moves(level) is some(par) { return par }
-      next = end
-    }
-
-    @queue_interruptions(round_start, next)
-    @round += 1
+fn search(level: Level, budget: Budget) -> Report {
+  if Kitchen.new(level).outcome(level) is :ruined(_) {
+    return Report { par: :found(0, []), states: 0 }
   }
 
-  :safe
-}
-
-// Fills the batch from these visits. Like `queue_free_moves`, it returns none to carry on.
-fn Search.make_moves(edit self, level: Level, first: Int, end: Int) -> Par? {
-  @batch.clear()
-  for id in first..end {
-    visit = @visits[id]
-    var movers = visit.movers
-    while movers != 0 {
-      arrival = Move { from: VisitId(id), cook: CookId(movers.trailing_zeros()) }
-      movers &= movers - 1
-      var kitchen = @states.kitchens[visit.state]
-      if not kitchen.can_move(level, arrival.cook) { panic("only cooks who can move are queued") }
-      if kitchen.advance(level, arrival.cook) is not none { return @solution(arrival) }
-      hash = state_table.hash_of(kitchen)
-      @states.prefetch(hash)
-      @batch.push(Successor { kitchen, hash, arrival })
+  var room = Room {}
+  loop {
+    layout = Layout.new(level, room)
+    return search_in(layout, level, budget) catch Outgrown(outgrown) {
+      room.widths[outgrown.pot] = layout.pots[outgrown.pot].width + 1
+      if outgrown.states > early_states { room.words = layout.words + 1 }
+      continue
     }
   }
-
-  none
 }
 
-fn Search.queue_free_moves(edit self, level: Level) -> Par? {
-  for successor in @batch {
-    Successor { kitchen, hash, arrival } = successor
-    state = @states.intern(kitchen, hash)
-    if state == @untried.size {
-      if kitchen.outcome(level) is :ruined(_) { return @solution(arrival) }
-      if state >= @budget { return :unknown(@round) }
-      @untried.push(kitchen.ready_cooks(level))
+fn search_in(layout: Layout, level: Level, budget: Budget) -> Report {
+  match layout.words {
+    1 => search_packed<1>(layout, level, budget)
+    2 => search_packed<2>(layout, level, budget)
+    else => search_packed<4>(layout, level, budget)
+  }
+}
+
+fn search_packed<n>(layout: Layout, level: Level, budget: Budget) -> Report {
+  start = layout.pack<n>(Kitchen.new(level)) else panic("a layout has room for the start")
+  var explorer = Explorer.new<n>(Machine.new<n>(level, layout), start)
+  var earlier_states = explorer.states
+  while explorer.findings.is_empty() and explorer.states <= budget {
+    if explorer.queued() == 0 {
+      earlier_states = explorer.states
+      explorer.start_next_round()
+      if explorer.queued() == 0 { return Report { par: :safe, states: explorer.states } }
     }
 
-    var movers = @untried[state]
-    if kitchen.can_move(level, arrival.cook) { movers &= bit(arrival.cook) }
-    if movers != 0 {
-      @untried[state] &= ~movers
-      @visits.push(Visit { state, arrival, movers })
+    explorer.advance()
+  }
+
+  // A mishap comes ahead of everything else in its group of visits, so finish the last group.
+  end = explorer.trail.entries.size + group_size * max_cooks
+  while explorer.queued() > 0 and explorer.trail.entries.size < end { explorer.advance() }
+  if explorer.findings.outgrown is some(pot) { fail Outgrown { pot, states: explorer.states } }
+
+  past_budget: Move? = if explorer.states > budget {
+    explorer.trail.discoverer(budget - earlier_states)
+  } else {
+    none
+  }
+
+  conclude(explorer, budget, past_budget)
+}
+
+// Reports whichever came first: a mishap, a ruined kitchen or the first kitchen past the budget.
+fn conclude<n>(explorer: Explorer<n>, budget: Budget, past_budget: Move?) -> Report {
+  ruin = explorer.findings.ruin
+  if explorer.findings.mishap is some(mishap) {
+    start = explorer.trail.start_of_group(mishap)
+    if start <= (ruin else start) and start <= (past_budget else start) {
+      return solution(explorer, mishap, start)
     }
   }
 
-  none
-}
-
-// Once a round is over, any move that it left untried costs an interruption.
-fn Search.queue_interruptions(edit self, first: Int, end: Int) {
-  for id in first..end {
-    visit = @visits[id]
-    movers = replace(edit @untried[visit.state], 0)
-    if movers != 0 { @visits.push(Visit { ..visit, movers }) }
-  }
-}
-
-fn Search.solution(self, last: Move) -> Par {
-  var schedule = List<CookId>(), arrival: Move? = last
-  while arrival is some(move) {
-    schedule.push(move.cook)
-    arrival = @visits[move.from].arrival
+  if ruin is some(move) and move <= (past_budget else move) {
+    return solution(explorer, move, move + 1)
   }
 
-  schedule.reverse()
-  :found(@round, schedule)
+  Report { par: :unknown(explorer.trail.round()), states: budget + 1 }
+}
+
+// The states that are counted are those from before the move `end`.
+fn solution<n>(explorer: Explorer<n>, last: Move, end: Move) -> Report {
+  Report {
+    par: :found(explorer.trail.round(), explorer.trail.route(last).flatten()),
+    states: explorer.states - explorer.trail.discoveries_since(end),
+  }
 }

@@ -1,78 +1,151 @@
-// Gives each different kitchen a number, in the order that they're first seen. The kitchens are in
-// one flat list, and a hash table with open addressing finds them there.
-import ./kitchen { Cook, Kitchen }
+// The kitchens that a search has seen, each marked with the cooks who've been queued to move there.
+// They're divided among shards by their hashes, so that cores can work on different ones.
+//
+// A shard has its kitchens in one list, in the order that it saw them, and a hash table finds them
+// there. Each bucket is a cache line of slots, which are all compared at once.
+import masks
+import ./kitchen { Bits }
+import ./machine { marks, with_marks }
+import ./trail { Entry, cook_bits, new_bit }
 
+pub const shard_count = 8
+
+pub type ShardId = u8 where it < shard_count
+
+// A kitchen's index in its shard, times `shard_count`, plus the shard's id.
 pub type StateId = u32
 
-pub type Hash = u32
-
-// A slot has a kitchen's hash in its top half, and its id plus one in its bottom half. So a search
-// seldom reads a kitchen that isn't the right one, and growing the table reads none.
-type Slot = u64
-
-const empty: Slot = 0
-const initial_slots = 16
-
-// The number of slots is a power of two, and at least half of them are empty.
-pub type StateTable { slots: List<Slot>, pub readonly kitchens: List<Kitchen> }
-
-pub fn StateTable.new() -> StateTable {
-  StateTable { slots: List.filled(initial_slots, empty), kitchens: [] }
+pub inline fn state_id(shard: ShardId, index: Int) -> StateId {
+  StateId(index * shard_count + shard)
 }
 
-pub inline fn hash_of(kitchen: Kitchen) -> Hash {
-  var hash = mix(kitchen.pots.load_le64(0))
-  cooks = kitchen.cooks
-  hash = mix(hash ^ packed(cooks[0]) ^ (packed(cooks[1]) <<% 32))
-  hash = mix(hash ^ packed(cooks[2]) ^ (packed(cooks[3]) <<% 32))
-  u32.wrap(mix(hash ^ packed(cooks[4])))
+pub inline fn shard_of(state: StateId) -> ShardId { ShardId(state % shard_count) }
+
+pub inline fn index_of(state: StateId) -> Size { Int(state / shard_count) }
+
+// A kitchen and the cooks to move from there. The id is in bytes, so that there's no padding.
+pub data Visit { id: [u8; 4], entry: Entry }
+
+pub inline fn Visit.new(state: StateId, entry: Entry) -> Visit {
+  Visit { id: state.le_bytes(), entry }
 }
 
-inline fn packed(cook: Cook) -> u64 {
-  u64(cook.step) | (u64(cook.memory) << 8) | (u64(cook.tools) << 16)
+pub inline fn Visit.state(self) -> StateId { @id.load_le32(0) }
+
+pub inline fn Visit.cooks(self) -> Bits { @entry & cook_bits }
+
+// Its low bits choose a shard, its high bits a bucket, and some of those between make a tag.
+pub type Hash = u64
+
+pub inline fn hash_of<n>(kitchen: [u64; n]) -> Hash {
+  factor = u64(0x9e37_79b9_7f4a_7c15)  // This is 2^64 over the golden ratio.
+  var hash: Hash = 0
+  for word in with_marks(kitchen, 0) {
+    hash = ((hash ^ word) *% factor) ^ (hash ^ word).mul_high(factor)
+  }
+
+  hash
 }
 
-// The factor is 2^64 over the golden ratio.
-inline fn mix(word: u64) -> u64 {
-  factor = u64(0x9e37_79b9_7f4a_7c15)
-  (word *% factor) ^ word.mul_high(factor)
+pub inline fn shard_for(hash: Hash) -> ShardId { ShardId(hash % shard_count) }
+
+// A slot is 0, or has a kitchen's index in its low bits and a tag in all the rest. A tag's top bit
+// is always set. A bucket fills from its start, and then spills into the next.
+type Slot = u32
+
+const bucket_size = 16
+const most_per_bucket = 13  // On average. Past this, too many would spill.
+
+type Bucket = [Slot; bucket_size]
+
+pub type Shard<n> {
+  id: ShardId,
+  buckets: List<Bucket> = [[0; bucket_size]],
+  tag_bits: Slot = ~Slot(bucket_size - 1),
+  pub readonly kitchens: List<[u64; n]> = [],
+  pub readonly first_open: Size = 0,  // The kitchens before this have had all their moves queued.
 }
 
-// Starts loading the slot that `intern` will read first.
-pub inline fn StateTable.prefetch(self, hash: Hash) { @slots.prefetch(home(@slots, hash)) }
+pub fn Shard.new<n>(id: ShardId) -> Shard<n> { Shard<n> { id } }
 
-// Returns the kitchen's id, and adds it if it's new. `hash` has to be its `hash_of`.
-pub inline fn StateTable.intern(edit self, kitchen: Kitchen, hash: Hash) -> StateId {
-  var at = home(@slots, hash)
-  while @slots[at] != empty {
-    if hash_in(@slots[at]) == hash {
-      id = u32.wrap(@slots[at]) - 1
-      if @kitchens[id] == kitchen { return id }
+// From now on, no cook is free to move in any kitchen that's already here.
+pub fn Shard.close_all<n>(edit self) { @first_open = @kitchens.size }
+
+// Adds a kitchen if it's new. It comes marked with the cooks who may move next for free, and the
+// visit has those of them who haven't been queued there before. There has to be room for it.
+pub inline fn Shard.arrive<n>(edit self, kitchen: [u64; n], hash: Hash) -> Visit {
+  tag = @tag(hash)
+  var at = @home(hash)
+  loop {
+    var matches = @matches(at, tag)
+    while matches != 0 {
+      index = Int(@buckets[at][matches.trailing_zeros()] & ~@tag_bits)
+      known = @kitchens[index]
+      if is_same(known, kitchen) {
+        cooks = if index < @first_open { 0 } else { marks(kitchen) & ~marks(known) }
+        if cooks != 0 { @kitchens[index][0] |= u64(cooks) }
+        return Visit.new(state_id(@id, index), cooks)
+      }
+
+      matches &= matches - 1
     }
 
-    at = (at + 1) & (@slots.size - 1)
-  }
+    if try_to_store(edit @buckets[at], tag | Slot(@kitchens.size)) {
+      @kitchens.push(kitchen)
+      return Visit.new(state_id(@id, @kitchens.size - 1), marks(kitchen) | new_bit)
+    }
 
-  id = StateId(@kitchens.size)
-  @kitchens.push(kitchen)
-  @slots[at] = (u64(hash) << 32) | u64(id + 1)
-  if @kitchens.size > @slots.size / 2 { @slots = doubled(@slots) }
-  id
+    at = @after(at)
+  }
 }
 
-fn doubled(slots: [Slot]) -> List<Slot> {
-  var larger = List.filled(2 * slots.size, empty)
-  for slot in slots {
-    if slot == empty { continue }
-    var at = home(larger, hash_in(slot))
-    while larger[at] != empty { at = (at + 1) & (larger.size - 1) }
-    larger[at] = slot
-  }
-
-  larger
+pub inline fn Shard.make_room<n>(edit self, count: Size) {
+  if @kitchens.size + count > @buckets.size * most_per_bucket { @grow(@kitchens.size + count) }
 }
 
-inline fn hash_in(slot: Slot) -> Hash { u32(slot >> 32) }
+// How far ahead a loop asks for what it will read, so that it's in the cache by then.
+pub const lookahead = 16
 
-// The hash's top bits choose the slot, so `doubled` writes its table from one end to the other.
-inline fn home(slots: [Slot], hash: Hash) -> Int { Int((u64(hash) * u64(slots.size)) >> 32) }
+// The old table goes first, since the new one is made from the kitchens alone.
+simd fn Shard.grow<n>(edit self, room: Int) {
+  var size = @buckets.size
+  while size * most_per_bucket < room { size *= 2 }
+  @buckets = []
+  @buckets = List.filled(size, [0; bucket_size])
+  @tag_bits = ~Slot(size * bucket_size - 1)
+  for index, kitchen in @kitchens {
+    if @kitchens.get(index + lookahead) is some(later) { @prefetch_bucket(hash_of(later)) }
+    hash = hash_of(kitchen)
+    slot = @tag(hash) | Slot(index)
+    var at = @home(hash)
+    while not try_to_store(edit @buckets[at], slot) { at = @after(at) }
+  }
+}
+
+inline fn try_to_store(edit bucket: Bucket, slot: Slot) -> Bool {
+  empty = masks.bitmask_x16(index => bucket[index] == 0)
+  if empty == 0 { return false }
+  bucket[empty.trailing_zeros()] = slot
+  true
+}
+
+inline fn is_same<n>(a: [u64; n], b: [u64; n]) -> Bool {
+  var difference = (a[0] ^ b[0]) & ~u64(cook_bits)
+  for word in 1..n { difference |= a[word] ^ b[word] }
+  difference == 0
+}
+
+inline fn Shard.matches<n>(self, at: Int, tag: Slot) -> u16 {
+  (bucket, tag_bits) = (@buckets[at], @tag_bits)
+  masks.bitmask_x16(index => bucket[index] & tag_bits == tag)
+}
+
+inline fn Shard.prefetch_bucket<n>(self, hash: Hash) { @buckets.prefetch(@home(hash)) }
+
+inline fn Shard.tag<n>(self, hash: Hash) -> Slot { (Slot.wrap(hash) | (1 << 31)) & @tag_bits }
+
+inline fn Shard.home<n>(self, hash: Hash) -> Int { Int.wrap(hash.mul_high(u64(@buckets.size))) }
+
+inline fn Shard.after<n>(self, at: Int) -> Int {
+  if at + 1 == @buckets.size { 0 } else { at + 1 }
+}
