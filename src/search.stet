@@ -6,7 +6,7 @@
 //
 // The explorer makes moves in large batches, and so goes a little too far. The report is worked out
 // from its trail, and is exactly that of the search in plain_search.tests, which stops at once.
-import ./explorer { Explorer }
+import ./explorer { BatchSize, Explorer }
 import ./game { Game }
 import ./kitchen { Kitchen }
 import ./layout { Layout, Room }
@@ -27,7 +27,7 @@ pub data Report { par: Par, states: Size }
 pub fn find_par(level: Level, budget: Budget) -> Report uses nothing {
   claim if result.par is :found(par, schedule) { ruins_dinner(level, schedule, par) }
 
-  report = search(level, budget)
+  report = search(level, budget, BatchSize {})
   if report.par is :found(par, schedule) and not ruins_dinner(level, schedule, par) {
     panic("the search's schedule doesn't ruin dinner at par")
   }
@@ -47,7 +47,7 @@ data Outgrown { pot: PotId, states: Size }
 // Up to here it's cheap to start again, so it's worth trying the same words shared out differently.
 const early_states = 100_000
 
-fn search(level: Level, budget: Budget) -> Report {
+fn search(level: Level, budget: Budget, batch_size: BatchSize) -> Report {
   if Kitchen.new(level).outcome(level) is :ruined(_) {
     return Report { par: :found(0, []), states: 0 }
   }
@@ -55,7 +55,7 @@ fn search(level: Level, budget: Budget) -> Report {
   var room = Room {}
   loop {
     layout = Layout.new(level, room)
-    return search_in(layout, level, budget) catch Outgrown(outgrown) {
+    return search_in(layout, level, budget, batch_size) catch Outgrown(outgrown) {
       room.widths[outgrown.pot] = layout.pots[outgrown.pot].width + 1
       if outgrown.states > early_states { room.words = layout.words + 1 }
       continue
@@ -63,17 +63,17 @@ fn search(level: Level, budget: Budget) -> Report {
   }
 }
 
-fn search_in(layout: Layout, level: Level, budget: Budget) -> Report {
+fn search_in(layout: Layout, level: Level, budget: Budget, batch_size: BatchSize) -> Report {
   match layout.words {
-    1 => search_packed<1>(layout, level, budget)
-    2 => search_packed<2>(layout, level, budget)
-    else => search_packed<4>(layout, level, budget)
+    1 => search_packed<1>(layout, level, budget, batch_size)
+    2 => search_packed<2>(layout, level, budget, batch_size)
+    else => search_packed<4>(layout, level, budget, batch_size)
   }
 }
 
-fn search_packed<n>(layout: Layout, level: Level, budget: Budget) -> Report {
+fn search_packed<n>(layout: Layout, level: Level, budget: Budget, batch_size: BatchSize) -> Report {
   start = layout.pack<n>(Kitchen.new(level)) else panic("a layout has room for the start")
-  var explorer = Explorer.new<n>(Machine.new<n>(level, layout), start)
+  var explorer = Explorer.new<n>(Machine.new<n>(level, layout), start, batch_size)
   var earlier_states = explorer.states
   while explorer.findings.is_empty() and explorer.states <= budget {
     if explorer.queued() == 0 {

@@ -157,7 +157,9 @@ test "the built-in levels have the pars that they were written for" {
 }
 
 fn expect_plain_report(level: Level, budget: Budget) {
-  expect find_par(level, budget) == plain_search.find_par(level, budget)
+  plain = plain_search.find_par(level, budget)
+  expect find_par(level, budget) == plain
+  expect search(level, budget, BatchSize { least: 3, most: 50 }) == plain
 }
 
 test "the report is exactly the plain search's, on levels of any shape" (seed: u64) {

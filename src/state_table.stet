@@ -64,6 +64,8 @@ pub type Shard<n> {
   tag_bits: Slot = ~Slot(bucket_size - 1),
   pub readonly kitchens: List<[u64; n]> = [],
   pub readonly first_open: Size = 0,  // The kitchens before this have had all their moves queued.
+  inbox: List<[u64; n]> = [],
+  pub readonly replies: List<Visit> = [],
 }
 
 pub fn Shard.new<n>(id: ShardId) -> Shard<n> { Shard<n> { id } }
@@ -106,6 +108,31 @@ pub inline fn Shard.make_room<n>(edit self, count: Size) {
 // How far ahead a loop asks for what it will read, so that it's in the cache by then.
 pub const lookahead = 16
 
+pub fn Shard.receive<n>(edit self, kitchens: [[u64; n]]) { @inbox.extend(kitchens) }
+
+// Empties the inbox, and leaves a reply for each kitchen that was in it.
+pub simd fn Shard.reply<n>(edit self) {
+  var inbox = @inbox.take()
+  @make_room(inbox.size)
+  @replies.clear()
+  for at, kitchen in inbox {
+    if inbox.get(at + 2 * lookahead) is some(later) { @prefetch_bucket(hash_of(later)) }
+    if inbox.get(at + lookahead) is some(later) { @prefetch_kitchen(hash_of(later)) }
+    visit = @arrive(kitchen, hash_of(kitchen))
+    @replies.push(visit)
+  }
+
+  inbox.clear()
+  @inbox = inbox
+}
+
+inline fn Shard.prefetch_kitchen<n>(self, hash: Hash) {
+  at = @home(hash)
+  matches = @matches(at, @tag(hash))
+  slot = @buckets[at][matches.trailing_zeros() % bucket_size]
+  @kitchens.prefetch(Int(slot & ~@tag_bits) * Int(matches != 0))
+}
+
 // The old table goes first, since the new one is made from the kitchens alone.
 simd fn Shard.grow<n>(edit self, room: Int) {
   var size = @buckets.size
@@ -140,7 +167,7 @@ inline fn Shard.matches<n>(self, at: Int, tag: Slot) -> u16 {
   masks.bitmask_x16(index => bucket[index] & tag_bits == tag)
 }
 
-inline fn Shard.prefetch_bucket<n>(self, hash: Hash) { @buckets.prefetch(@home(hash)) }
+pub inline fn Shard.prefetch_bucket<n>(self, hash: Hash) { @buckets.prefetch(@home(hash)) }
 
 inline fn Shard.tag<n>(self, hash: Hash) -> Slot { (Slot.wrap(hash) | (1 << 31)) & @tag_bits }
 
