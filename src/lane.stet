@@ -1,14 +1,15 @@
 // One core's stretch of a batch. It makes the moves of some visits, sends the kitchens that they
 // lead to off to their shards, and puts the shards' replies back in order.
-import hint
-import ./kitchen { Bits }
-import ./level { CookId, PotId }
-import ./machine { Machine, marks, with_marks }
-import ./state_table {
-  Shard, ShardId, Visit, hash_of, index_of, lookahead, shard_count, shard_for, shard_of,
-}
-import ./trail { Entry, Move, new_bit }
-import ./visit_queue { VisitQueue }
+//
+// Each job is a short loop of its own, and counts where it could branch, since which cooks move and
+// which kitchens are new is too hard for the processor to guess.
+import arrays
+import masks
+import ./layout { mark_bits }
+import ./level { CookId, PotId, max_cooks }
+import ./machine { Block, Machine, block_size, marks, with_marks }
+import ./state_table { Shard, ShardId, hash_of, shard_count, shard_for }
+import ./trail { Entry, Move, cook_bits, new_bit }
 
 // The first move that led to a ruined kitchen, the first that went wrong by itself, and a pot that
 // has outgrown the layout. After that last one, nothing else here can be relied on.
@@ -23,104 +24,231 @@ pub fn Findings.add(edit self, later: Findings, first: Move) {
   @outgrown = @outgrown else later.outgrown
 }
 
+// What to do with each visit.
+pub type Job =
+  | make_moves  // Go on to the kitchen that each of its moves leads to.
+  | interrupt   // Arrive at its kitchen again, for every cook who can move there.
+
+// The lists keep their largest sizes, so that they needn't be filled again for each batch.
 pub type Lane<n> {
-  // The kitchen after each move, marked with the cooks who may move next for free.
-  pub readonly successors: List<[u64; n]> = [],
+  pub readonly block: Block<n> = Block.new<n>(),
+  pub readonly size: Size = 0,                    // How many arrivals it has made in this batch.
   pub readonly findings: Findings = Findings {},  // Its moves are counted from the lane's first.
-  homes: List<ShardId> = [],                      // Where each successor was sent.
-  pub readonly outboxes: [List<[u64; n]>; shard_count] = [[]; shard_count],
+  kept: List<[u64; n]> = [],
+  kept_count: Size = 0,
+
+  // Each shard has `stride` items of the outbox and of the replies, and uses them up to its end.
+  outbox: List<[u64; n]> = [],
+  replies: List<Entry> = [],
+  stride: Size = 0,
+  ends: [u32; shard_count] = [0; shard_count],
+  positions: List<u32> = [],  // Where each arrival went in the outbox.
+
+  // These are what `collect` finds. `visits` has the arrivals whose entries aren't empty.
+  pub readonly entries: List<Entry> = [],
+  pub readonly discoveries: Size = 0,
+  pub visits: List<[u64; n]> = [],
+  pub spent: List<[u64; n]> = [],
 }
 
 pub fn Lane.new<n>() -> Lane<n> { Lane<n> {} }
 
-pub fn Lane.make_moves<n>(
-  edit self,
-  machine: Machine<n>,
-  shards: [Shard<n>],
-  queue: VisitQueue,
-  first: Int,
-  end: Int,
-) {
-  @successors.clear()
+pub fn Lane.clear<n>(edit self) {
+  @size = 0
+  @kept_count = 0
   @findings = Findings {}
-  queue.each_run(first, end, visits => @follow(machine, shards, visits))
-  broken = @successors.find_where(kitchen => machine.breaks_a_rule(kitchen)) else return
-  @findings.ruin = min(broken, @findings.ruin else broken)
+  for id in 0..shard_count { @ends[id] = u32(id * @stride) }
 }
 
-simd fn Lane.follow<n>(edit self, machine: Machine<n>, shards: [Shard<n>], visits: [Visit]) {
-  for at, visit in visits {
-    if visits.get(at + lookahead) is some(later) {
-      shards[shard_of(later.state())].kitchens.prefetch(index_of(later.state()))
+// Does the job for as many of the visits as fit in a block, and returns how many that was. Each of
+// the block's kitchens is then an arrival, which is marked with the cooks who may move next.
+pub fn Lane.fill_block<n>(edit self, job: Job, machine: Machine, visits: [[u64; n]]) -> Size {
+  done = match job {
+    :make_moves => @make_moves(machine, visits)
+    :interrupt => {
+      @block.fill(visits.first_items(block_size))
+      machine.mark_ready(edit @block)
+      @block.size
+    }
+  }
+
+  @size += @block.size
+  done
+}
+
+fn Lane.make_moves<n>(edit self, machine: Machine, visits: [[u64; n]]) -> Size {
+  done = list_moves(visits, edit @block)
+  machine.advance(edit @block)
+  var findings = check_stops(machine, edit @block)
+  if machine.find_broken_rule(edit @block) is some(move) {
+    findings.ruin = min(move, findings.ruin else move)
+  }
+
+  @findings.add(findings, @size)
+  @kept.grow_to(@kept_count + done, [0; n])
+  @kept_count += keep_discoveries(visits[..done], edit @kept[@kept_count..@kept_count + done])
+  done
+}
+
+const row_size = 8
+
+// The cooks in each set, in order.
+const members: [[u64; row_size]; 32] = arrays.filled_by(set => {
+  var cooks = [u64(0); row_size], count = 0
+  for cook in 0..max_cooks {
+    if (set >> cook) & 1 == 0 { continue }
+    cooks[count] = u64(cook)
+    count += 1
+  }
+
+  cooks
+})
+
+// Fills the block with a copy of each kitchen for each of its cooks, with that cook's id in place
+// of its marks. Returns how many visits it had room for.
+simd fn list_moves<n>(visits: [[u64; n]], edit block: Block<n>) -> Size {
+  var count: Size = 0, index = 0
+  while index < visits.size and count <= block_size - row_size {
+    cooks = Int(visits[index][0] & cook_bits)
+    first = visits[index][0] & ~mark_bits
+    for k in 0..row_size { block.words[0][count + k] = first | members[cooks][k] }
+    for word in 1..n {
+      for k in 0..row_size { block.words[word][count + k] = visits[index][word] }
     }
 
-    kitchen = shards[shard_of(visit.state())].kitchens[index_of(visit.state())]
-    var cooks = visit.cooks()
-    while cooks != 0 {
-      cook = CookId(cooks.trailing_zeros())
-      cooks &= cooks - 1
-      var next = machine.advance(kitchen, cook)
-      if marks(next) == 0 {
-        @note_trouble(machine, kitchen, cook)
-        next = with_marks(kitchen, 0)  // So the move has an entry, and it leads to nothing.
-      } else if not machine.can_move(next, cook) {
-        ready: Bits = machine.ready_cooks(next)
-        if ready == 0 and machine.ends_badly(next) {
-          @findings.ruin = @findings.ruin else @successors.size
-        }
+    count += cooks.count_ones()
+    index += 1
+  }
 
-        next = with_marks(next, ready)
+  block.size = count
+  index
+}
+
+// Looks at the moves that couldn't be made, and those after which nobody can move.
+simd fn check_stops<n>(machine: Machine, edit block: Block<n>) -> Findings {
+  var findings = Findings {}
+  for first in 0..block.size by 32 {
+    column = block.words[0][first..first + 32]
+    var stops = masks.bitmask_x32(k => Int.wrap(column[k] & mark_bits) <= new_bit)
+    while stops != 0 {
+      move = first + stops.trailing_zeros()
+      stops &= stops - 1
+      if move >= block.size { break }
+      kitchen = block.kitchen(move)
+      if marks(kitchen) == new_bit {
+        if machine.ends_badly(kitchen) { findings.ruin = findings.ruin else move }
+        continue
       }
 
-      @successors.push(next)
+      match machine.trouble(kitchen, CookId(marks(kitchen))) {
+        :mishap => findings.mishap = findings.mishap else move
+        :outgrew(pot) => findings.outgrown = pot
+      }
+
+      block.words[0][move] &= ~mark_bits  // So it has an entry, and leads nowhere.
     }
   }
+
+  findings
 }
 
-fn Lane.note_trouble<n>(edit self, machine: Machine<n>, kitchen: [u64; n], cook: CookId) {
-  hint.no_inline()
-  match machine.trouble(kitchen, cook) {
-    :mishap => @findings.mishap = @findings.mishap else @successors.size
-    :outgrew(pot) => @findings.outgrown = pot
+simd fn keep_discoveries<n>(visits: [[u64; n]], edit kept: [[u64; n]]) -> Size {
+  var count: Size = 0
+  for at in 0..visits.size {
+    kept[count] = visits[at]
+    count += Int((visits[at][0] >> max_cooks) & 1)
+  }
+
+  count
+}
+
+// Of the visits whose moves it made in this batch, those that discovered their kitchens.
+pub fn Lane.spent_discoveries<n>(self) -> [[u64; n]] { @kept[..@kept_count] }
+
+// Does the job for all of the visits, and sorts their arrivals into the outbox.
+pub fn Lane.send<n>(edit self, job: Job, machine: Machine, visits: [[u64; n]]) {
+  var done = 0
+  while done < visits.size {
+    var fullest = 0
+    for id, end in @ends { fullest = max(fullest, Int(end) - id * @stride) }
+    first = @size
+    done += @fill_block(job, machine, visits[done..])
+    if fullest + @block.size > @stride { @widen((fullest + @block.size) * 5 / 4, first) }
+    @positions.grow_to(@size, 0)
+    scatter(@block, edit @outbox, edit @ends, edit @positions[first..@size])
   }
 }
 
-pub simd fn Lane.send<n>(edit self) {
-  for edit outbox in @outboxes { outbox.clear() }
-  @homes.clear()
-  for kitchen in @successors {
-    home = shard_for(hash_of(kitchen))
-    @homes.push(home)
-    @outboxes[home].push(kitchen)
+// Gives each shard more of the outbox, which has this many arrivals in it.
+fn Lane.widen<n>(edit self, stride: Size, sent: Size) {
+  var outbox = List.filled(stride * shard_count, [u64(0); n])
+  for id in 0..shard_count {
+    count = @sent_to(id).size
+    outbox[id * stride..id * stride + count].copy_from(@sent_to(id))
+    @ends[id] = u32(id * stride + count)
+  }
+
+  for edit position in @positions[..sent] {
+    position = u32(Int(position) / @stride * stride + Int(position) % @stride)
+  }
+
+  @outbox = outbox
+  @replies.grow_to(stride * shard_count, 0)
+  @stride = stride
+}
+
+simd fn scatter<n>(
+  block: Block<n>,
+  edit outbox: [[u64; n]],
+  edit ends: [u32; shard_count],
+  edit positions: [u32],
+) {
+  require positions.size == block.size
+
+  for at in 0..block.size { positions[at] = u32(shard_for(hash_of(block.kitchen(at)))) }
+  for at in 0..block.size {
+    edit end = ends[positions[at] % shard_count]
+    outbox[end] = block.kitchen(at)
+    positions[at] = end
+    end += 1
   }
 }
 
-// The visits to queue, and the shard of each kitchen that was discovered.
-pub data Harvest { visits: List<Visit>, discoveries: List<ShardId> }
+pub fn Lane.sent_to<n>(self, shard: Int) -> [[u64; n]] { @outbox[shard * @stride..@ends[shard]] }
 
-// `firsts` says where this lane's replies begin in each shard's. Each move gets one of `entries`.
-pub simd fn Lane.collect<n>(
-  self,
-  shards: [Shard<n>],
-  firsts: [Int; shard_count],
-  edit entries: [Entry],
-) -> Harvest {
-  require entries.size == @homes.size, shards.size == shard_count
-
-  var visits = List.filled(entries.size, Visit.new(0, 0)), visit_count = 0
-  var discoveries = List.filled(entries.size, ShardId(0)), discovery_count = 0
-  var next = firsts
-  for move, home in @homes {
-    visit = shards[home].replies[next[home]]
-    next[home] += 1
-    entries[move] = visit.entry
-
-    // Whether to keep them is too hard to predict for a branch.
-    visits[visit_count] = visit
-    visit_count += Int(visit.cooks() != 0)
-    discoveries[discovery_count] = home
-    discovery_count += Int(visit.entry & new_bit != 0)
+// `firsts` says where this lane's replies begin in each shard's.
+pub fn Lane.collect<n>(edit self, shards: [Shard<n>], firsts: [Int; shard_count]) {
+  for id, shard in shards {
+    edit mine = @replies[id * @stride..@ends[id]]
+    mine.copy_from(shard.replies[firsts[id]..firsts[id] + mine.size])
   }
 
-  Harvest { visits: copy visits[..visit_count], discoveries: copy discoveries[..discovery_count] }
+  @entries.grow_to(@size, 0)
+  edit entries = @entries[..@size]
+  count = gather_entries(@replies, edit @positions[..@size], edit entries)
+  @discoveries = trail.count_discoveries(entries)
+  @spent = copy @spent_discoveries()
+  @visits = gather_visits(@outbox, @replies, @positions[..count])
+}
+
+// Returns how many aren't empty, and leaves their positions at the front of `positions`.
+simd fn gather_entries(replies: [Entry], edit positions: [u32], edit entries: [Entry]) -> Size {
+  require entries.size == positions.size
+
+  var count: Size = 0
+  for at in 0..positions.size {
+    position = positions[at]
+    entry = replies[position]
+    entries[at] = entry
+    positions[count] = position
+    count += Int(entry != 0)
+  }
+
+  count
+}
+
+simd fn gather_visits<n>(outbox: [[u64; n]], replies: [Entry], positions: [u32]) -> List<[u64; n]> {
+  require replies.size == outbox.size
+
+  positions.map(position => with_marks(outbox[position], replies[position]))
 }

@@ -3,10 +3,13 @@
 // Nothing can tell in advance how full a pot in a loop will get, so a layout may be a guess. If a
 // pot outgrows it, the search starts again with a `Room` that asks for more.
 import ./kitchen { Bits, Kitchen, bit }
-import ./level { Level, PotId, Recipe, max_cooks, max_pots }
+import ./level { Action, Level, PotId, Recipe, max_cooks, max_pots }
 
-// The lowest bits of the first word aren't part of the kitchen. They hold a set of cooks.
-pub const mark_bits: u64 = (1 << max_cooks) - 1
+// The lowest bits of the first word aren't part of the kitchen. They're its marks, which are an
+// entry of the trail: a bit for each cook, and one more.
+const mark_width = max_cooks + 1
+
+pub const mark_bits: u64 = (1 << mark_width) - 1
 
 // Four words are enough for any level, with every pot at its full width.
 const word_counts = [1, 2, 4]
@@ -20,15 +23,10 @@ pub data Field { word: Size = 0, shift: Size = 0, width: Size = 0 }
 
 pub fn Field.largest(self) -> Int { (1 << @width) - 1 }
 
-pub fn Field.holding<n>(self, value: Int) -> [u64; n] {
-  require 0 <= value <= @largest()
+// Its lowest bit, counting through all of the words.
+pub fn Field.position(self) -> Int { 64 * @word + @shift }
 
-  var words = [u64(0); n]
-  words[@word] = u64(value) << @shift
-  words
-}
-
-pub fn Field.mask<n>(self) -> [u64; n] { @holding<n>(@largest()) }
+pub fn Field.bit(self, index: Size) -> Field { Field { ..self, shift: @shift + index, width: 1 } }
 
 // A cook's record has the number of its place in the low bits, and its memory above them.
 pub data CookLayout { places: List<Place>, record: Field = Field {} }
@@ -89,7 +87,7 @@ fn Layout.spend_spare_bits(edit self, level: Level, least: [Size; max_pots]) {
 // Puts each field in the first word that has space for it. Returns false if none has.
 fn Layout.arrange(edit self, level: Level, widths: [Size; max_pots]) -> Bool {
   var used = List<Size>.filled(@words, 0)
-  used[0] = max_cooks
+  used[0] = mark_width
   for cook, recipe in level.recipes {
     var memory = 0
     for step in recipe.steps {
@@ -129,35 +127,36 @@ pub fn Layout.pack<n>(self, kitchen: Kitchen) -> [u64; n]? {
   var words = [u64(0); n]
   for (field, value) in values {
     if value > field.largest() { return none }
-    words[field.word] |= field.holding<n>(value)[field.word]
+    words[field.word] |= u64(value) << field.shift
   }
 
   words
 }
 
-// The places that a cook might reach, starting with the one that it begins in.
+// The places that a cook might reach, in the order of their steps.
 fn places_of(recipe: Recipe) -> List<Place> {
-  var places: List<Place> = [Place { step: 0, tools: 0 }], next = 0
+  var places: List<Place> = [Place { step: 0, tools: 0 }], index = 0
   var seen = Set.of(places)
-  while next < places.size {
-    for place in places_after(recipe, places[next]) {
-      if seen.add(place) { places.push(place) }
+  while index < places.size {
+    place = places[index]
+    index += 1
+    step = recipe.steps.get(place.step) else continue
+    for next in place.next(step.action) {
+      if seen.add(next) { places.push(next) }
     }
-
-    next += 1
   }
 
-  places
+  places.sorted_by(place => place.step)
 }
 
-fn places_after(recipe: Recipe, place: Place) -> List<Place> {
-  step = recipe.steps.get(place.step) else return []
-  next = Place { ..place, step: place.step + 1 }
-  match step.action {
-    :grab(tool) => [Place { ..next, tools: place.tools | bit(tool) }]
-    :put_back(tool) => [Place { ..next, tools: place.tools & ~bit(tool) }]
-    :jump(none, to) => [Place { ..place, step: to }]
-    :jump(some(_), to) => [next, Place { ..place, step: to }]
+// Where a step leads. For a jump with a test, that's if it passes, and then if it fails.
+pub fn Place.next(self, action: Action) -> List<Place> {
+  next = Place { ..self, step: @step + 1 }
+  match action {
+    :grab(tool) => [Place { ..next, tools: @tools | bit(tool) }]
+    :put_back(tool) => [Place { ..next, tools: @tools & ~bit(tool) }]
+    :jump(none, to) => [Place { ..self, step: to }]
+    :jump(some(_), to) => [Place { ..self, step: to }, next]
     else => [next]
   }
 }

@@ -21,8 +21,8 @@ test "a pot gets only the bits that it could use" {
 
 test "pots share a word's spare bits, unless they're given more room" {
   source = "pot a 0\npot b 0\ncook Ada Bo Cy Di Ed\ntaste a\nb = seen\na += 1\nb += 1\ngo to 1"
-  expect widths_of(source) == [6, 8]
-  expect widths_of(source, Room { widths: [7, 0, 0, 0, 0, 0, 0, 0] }) == [7, 2]
+  expect widths_of(source) == [6, 7]
+  expect widths_of(source, Room { widths: [7, 0, 0, 0, 0, 0, 0, 0] }) == [7, 1]
   expect widths_of(source, Room { words: 2 }) == [8, 8]
 }
 

@@ -1,264 +1,347 @@
-// A level compiled for the search. It does what kitchen.stet does, but to packed kitchens, and
-// every kind of step is the same few instructions with different numbers, so there's no branch on
-// the kind for the processor to guess.
+// A level compiled for the search. It does what kitchen.stet does, but to a block of packed
+// kitchens at once. Every kind of step is the same few instructions with different numbers, so the
+// loops that run them are vectorized, and the loops that look the numbers up are kept apart.
+import arrays
+import cpu/simd512
 import ./kitchen { Bits, bit }
 import ./layout { Field, Layout, Place, mark_bits }
 import ./level { Action, CookId, Level, PotId, Test, Timing, max_cooks }
+import ./trail { Entry, cook_bits, new_bit }
 
-pub inline fn marks<n>(kitchen: [u64; n]) -> Bits { Bits(kitchen[0] & mark_bits) }
+pub inline fn marks<n>(kitchen: [u64; n]) -> Entry { Entry(kitchen[0] & mark_bits) }
 
-pub inline fn with_marks<n>(kitchen: [u64; n], cooks: Bits) -> [u64; n] {
+pub inline fn with_marks<n>(kitchen: [u64; n], entry: Entry) -> [u64; n] {
   var marked = kitchen
-  marked[0] = (marked[0] & ~mark_bits) | u64(cooks)
+  marked[0] = (marked[0] & ~mark_bits) | u64(entry)
   marked
 }
 
-// Returns one field, still in its position in its word.
-inline fn pick<n>(kitchen: [u64; n], mask: [u64; n]) -> u64 {
-  var bits: u64 = 0
-  for word in 0..n { bits |= kitchen[word] & mask[word] }
-  bits
-}
+pub const block_size = 512
 
-// Tests whether a field is in a range, which may wrap around.
-pub data Check<n> { mask: [u64; n], low: u64, span: u64 }
+type Column = [u64; block_size]
 
-inline fn Check.offset<n>(self, kitchen: [u64; n]) -> u64 { pick(kitchen, @mask) -% @low }
+// Some kitchens, with a column for each of their words, and space to work on them.
+pub type Block<n> {
+  pub words: [Column; n] = [[0; block_size]; n],
+  pub size: Size = 0,
+  positions: Column = [0; block_size],
+  ops: Column = [0; block_size],
+  jumps: Column = [0; block_size],
+  ready: Column = [0; block_size],
+} where size <= block_size
 
-pub inline fn Check.passes<n>(self, kitchen: [u64; n]) -> Bool { @offset(kitchen) < @span }
+pub fn Block.new<n>() -> Block<n> { Block<n> {} }
 
-// Both ends are included, and either may be outside what the field can hold.
-fn between<n>(field: Field, low: Int, high: Int) -> Check<n> {
-  (first, last) = (max(low, 0), min(high, field.largest()))
-  if first > last { return constant<n>(false) }
-  Check {
-    mask: field.mask<n>(),
-    low: u64(first) << field.shift,
-    span: (u64(last - first) << field.shift) + 1,
+pub simd fn Block.fill<n>(edit self, kitchens: [[u64; n]]) {
+  @size = kitchens.size
+  for at in 0..@size {
+    for word in 0..n { @words[word][at] = kitchens[at][word] }
   }
 }
 
-fn constant<n>(passes: Bool) -> Check<n> { Check { mask: [0; n], low: 0, span: u64(Int(passes)) } }
+pub inline fn Block.kitchen<n>(self, at: Int) -> [u64; n] {
+  arrays.filled_by(word => @words[word][at])
+}
 
-fn compile_test<n>(field: Field, test: Test) -> Check<n> {
+// Returns the bits of one of the kitchens, from this position up.
+inline fn bits_at<n>(words: [Column; n], at: Int, position: u64) -> u64 {
+  var word = words[0][at]
+  for index in 1..n {
+    word = if is_in_word<n>(position, index) { words[index][at] } else { word }
+  }
+
+  word >> (position & 63)
+}
+
+// Returns these bits in their position if that's in this word, and otherwise 0.
+inline fn placed<n>(bits: u64, position: u64, word: Int) -> u64 {
+  if is_in_word<n>(position, word) { bits <<% (position & 63) } else { 0 }
+}
+
+inline fn is_in_word<n>(position: u64, word: Int) -> Bool {
+  n == 1 or position & 0xc0 == u64.wrap(64 * word)
+}
+
+// Tests whether a field is in a range, which may wrap around from 255 to 0. Its two lowest bytes
+// are the field's position and mask, and its two highest the range's start and its size less one.
+type Check = u64
+
+fn check(field: Field, start: Int, size: Int) -> Check {
+  u64(field.position() | (field.largest() << 8)) | (u64((start << 8) | (size - 1)) << 48)
+}
+
+// How far the field is past the start of the range, in the top byte, where subtraction wraps.
+inline fn distance(bits: u64, given: Check) -> u64 {
+  ((bits & (given >> 8)) <<% 56) -% (given & (0xff << 56))
+}
+
+inline fn passes(bits: u64, given: Check) -> Bool { distance(bits, given) <= given <<% 8 }
+
+inline fn holds<n>(kitchen: [u64; n], given: Check) -> Bool {
+  passes(kitchen[Int((given >> 6) & 3)] >> (given & 63), given)
+}
+
+// Both ends are included, and either may be outside what a field can hold.
+fn between(field: Field, low: Int, high: Int) -> Check {
+  (first, last) = (max(low, 0), min(high, 255))
+  if first > last { constant(false) } else { check(field, first, last - first + 1) }
+}
+
+fn constant(passing: Bool) -> Check { check(Field {}, Int(not passing), 1) }
+
+fn compile_test(field: Field, test: Test) -> Check {
   amount = Int(test.amount)
   match test.comparison {
-    :equal => between<n>(field, amount, amount)
-    :less => between<n>(field, 0, amount - 1)
-    :greater => between<n>(field, amount + 1, 255)
-    :unequal if amount > field.largest() => constant<n>(true)
-    :unequal => Check {
-      mask: field.mask<n>(),
-      low: (u64(amount) << field.shift) + 1,
-      span: u64.max_value(),
-    }
+    :equal => between(field, amount, amount)
+    :less => between(field, 0, amount - 1)
+    :greater => between(field, amount + 1, 255)
+    :unequal => check(field, (amount + 1) % 256, 255)
   }
 }
 
-type Shift = u8 where it < 64
+// A step is a Check, whose next three bytes are a target field's position, its mask and a base. The
+// target is set to the base plus the checked field's distance from the start of the range.
+type Op = u64
 
-// A step checks one field, copies that field's offset in the range over `target`, and then adds one
-// of `changes`, which is the second if the check passed. A change moves the cook on, and marks it.
-data Op<n> {
-  check: Check<n>,
-  rotation: Shift = 0,
-  target: [u64; n] = [0; n],
-  changes: [[u64; n]; 2] = [[0; n]; 2],
+// Sets `to` to `from` plus the change, and checks that the sum fits there.
+fn assignment(to: Field, from: Field, change: Int) -> Op {
+  target = u64(to.position() | (to.largest() << 8) | (max(change, 0) << 16))
+  between(from, -change, to.largest() - change) | (target << 16)
 }
 
-// Finds a cook's place in the machine's tables.
-data Locator<n> { mask: [u64; n], shift: Shift, first: u32 }
+// The bits to flip in the number of the cook's place: the low half if the step's check passes, and
+// the high half if it fails. The top bit says that it mustn't fail.
+type Jumps = u64
+
+const must_pass: Jumps = 1 << 63
+
+data Step { op: Op = 0, jumps: Jumps = 0 }
 
 // A step that can't be made either ruins dinner, or needs more bits than the layout gave a pot.
 pub type Trouble = mishap | outgrew(PotId)
 
-// What's seldom needed about a place. If a step fails its check and passes `fits_a_pot`, it has
-// only outgrown the field of `pot`.
-data Details<n> { is_finished: Bool, pot: PotId, fits_a_pot: Check<n> }
+// If a step fails its check and passes this one, it has only outgrown the field of `pot`.
+data Limit { pot: PotId = 0, fits_a_pot: Check = constant(false) }
 
-pub type Machine<n> {
-  pub readonly layout: Layout,
-  locators: [Locator<n>; max_cooks],
-  gates: List<Check<n>> = [],  // Whether a cook in each place can move.
-  ops: List<Op<n>> = [],
-  details: List<Details<n>> = [],
-  pub readonly rules_at_any_time: List<List<Check<n>>>,
-  rules_at_the_end: List<List<Check<n>>>,
+// The places from `working` on are those where the cook has finished.
+data Cook { position: u64, mask: u64, working: u64, may_wait: Bool }
+
+// `steps` and `limits` have an item for each place of each cook, at the place's number times
+// `max_cooks` plus the cook's id.
+pub type Machine {
+  cooks: List<Cook> = [],
+  positions: u64 = 0,  // Each cook's byte of these says where its place is, and how wide.
+  widths: u64 = 0,
+  gates: List<List<Check>> = [],  // Whether each cook can move, in each of its places.
+  steps: List<Step>,
+  limits: List<Limit>,
+  rules_at_any_time: List<List<Check>>,
+  rules_at_the_end: List<List<Check>>,
 }
 
-// Makes a cook's move, and marks just that cook. If it marks nobody, the result is no kitchen, and
-// `trouble` says why.
-pub inline fn Machine.advance<n>(self, kitchen: [u64; n], cook: CookId) -> [u64; n] {
-  op = @ops[@place(kitchen, cook)]
-  offset = op.check.offset(kitchen)
-  copied = offset.rotate_left(op.rotation)
-  change = op.changes[Int(offset < op.check.span)]
-  var next = kitchen
-  for word in 0..n { next[word] ^= (next[word] ^ copied) & op.target[word] }
-  next[0] &= ~mark_bits
-  for word in 0..n { next[word] = next[word] +% change[word] }
-  next
+// Each kitchen comes with a cook's id in place of its marks. This makes that cook's move, and marks
+// the kitchen with `new_bit` and the cooks who may move next for free: the same one if it can, and
+// otherwise any that can. If the move can't be made, the kitchen is left as it came.
+pub simd fn Machine.advance<n>(self, edit block: Block<n>) {
+  simd512.enable()
+  (positions, widths) = (@positions, @widths)
+  for at in 0..block.size {
+    cook = block.words[0][at] & mark_bits
+    position = positions >> ((cook << 3) & 63)
+    mask = ~(u64.max_value() <<% ((widths >> ((cook << 3) & 63)) & 63))
+    place = bits_at(block.words, at, position) & mask
+    block.positions[at] = position
+    block.ops[at] = place *% max_cooks +% cook
+  }
+
+  for at in 0..block.size {
+    step = @steps[Int.wrap(block.ops[at])]
+    (block.ops[at], block.jumps[at]) = (step.op, step.jumps)
+  }
+
+  for at in 0..block.size {
+    (op, target) = (block.ops[at], block.ops[at] >> 16)
+    source = bits_at(block.words, at, op)
+    amount = (distance(source, op) >> 56) +% (op >> 32)
+    change = (bits_at(block.words, at, target) ^ amount) & (op >> 24) & 0xff
+    jump = if passes(source, op) { block.jumps[at] <<% 32 } else { block.jumps[at] }
+    is_made = Int.wrap(jump) >= 0
+    for word in 0..n {
+      var flips = placed<n>(change, target, word) | placed<n>(jump >> 32, block.positions[at], word)
+      if word == 0 { flips |= new_bit }
+      block.words[word][at] ^= if is_made { flips } else { 0 }
+    }
+  }
+
+  @find_ready(edit block)
+  for at in 0..block.size {
+    (first, ready) = (block.words[0][at], block.ready[at])
+    same = ready & (u64(1) <<% (first & cook_bits))
+    marked = (first & ~u64(cook_bits)) | if same != 0 { same } else { ready }
+    block.words[0][at] = if first & new_bit != 0 { marked } else { first }
+  }
+}
+
+// Marks each kitchen with every cook who can move there.
+pub simd fn Machine.mark_ready<n>(self, edit block: Block<n>) {
+  simd512.enable()
+  @find_ready(edit block)
+  for at in 0..block.size {
+    block.words[0][at] = (block.words[0][at] & ~u64(cook_bits)) | block.ready[at]
+  }
+}
+
+inline fn Machine.find_ready<n>(self, edit block: Block<n>) {
+  block.ready[..block.size].fill(0)
+  for id in 0..@cooks.size {
+    Cook { position, mask, working, may_wait } = @cooks[id]
+    own = u64(1) << id
+    word = Int(position >> 6)
+    if not may_wait {
+      for at in 0..block.size {
+        place = (block.words[word][at] >> (position & 63)) & mask
+        block.ready[at] |= if Int.wrap(place) < Int.wrap(working) { own } else { 0 }
+      }
+
+      continue
+    }
+
+    gates = @gates[id][..]
+    for at in 0..block.size {
+      block.ops[at] = gates[Int.wrap((block.words[word][at] >> (position & 63)) & mask)]
+    }
+
+    for at in 0..block.size {
+      gate = block.ops[at]
+      block.ready[at] |= if passes(bits_at(block.words, at, gate), gate) { own } else { 0 }
+    }
+  }
 }
 
 pub fn Machine.trouble<n>(self, kitchen: [u64; n], cook: CookId) -> Trouble {
-  details = @details[@place(kitchen, cook)]
-  if details.fits_a_pot.passes(kitchen) { :outgrew(details.pot) } else { :mishap }
+  limit = @limits[Int(@cooks[cook].place(kitchen)) * max_cooks + cook]
+  if holds(kitchen, limit.fits_a_pot) { :outgrew(limit.pot) } else { :mishap }
 }
 
-pub inline fn Machine.can_move<n>(self, kitchen: [u64; n], cook: CookId) -> Bool {
-  @gates[@place(kitchen, cook)].passes(kitchen)
-}
+// Returns the first kitchen that breaks a rule which holds at any time.
+pub simd fn Machine.find_broken_rule<n>(self, edit block: Block<n>) -> Int? {
+  simd512.enable()
+  var first: Int? = none
+  for rule in @rules_at_any_time {
+    block.ready[..block.size].fill(1)
+    var any: u64 = 1
+    for index in 0..rule.size {
+      condition = rule[index]
+      any = 0
+      for at in 0..block.size {
+        is_met = passes(bits_at(block.words, at, condition), condition)
+        block.ready[at] = if is_met { block.ready[at] } else { 0 }
+        any |= block.ready[at]
+      }
 
-pub inline fn Machine.ready_cooks<n>(self, kitchen: [u64; n]) -> Bits {
-  var ready: Bits = 0
-  for cook in 0..max_cooks { ready |= u8(Int(@can_move(kitchen, CookId(cook)))) << cook }
-  ready
-}
+      if any == 0 { break }
+    }
 
-pub inline fn Machine.breaks_a_rule<n>(self, kitchen: [u64; n]) -> Bool {
-  breaks_any(@rules_at_any_time, kitchen)
+    if any != 0 and block.ready[..first else block.size].find(1) is some(at) { first = at }
+  }
+
+  first
 }
 
 // For a kitchen where nobody can move: is it a deadlock, or does it break a rule for the end?
-pub fn Machine.ends_badly<n>(self, kitchen: [u64; n]) -> Bool {
-  for cook in 0..max_cooks {
-    if not @details[@place(kitchen, CookId(cook))].is_finished { return true }
+pub inline fn Machine.ends_badly<n>(self, kitchen: [u64; n]) -> Bool {
+  @cooks.any(cook => cook.place(kitchen) < cook.working)
+    or @rules_at_the_end.any(rule => rule.all(condition => holds(kitchen, condition)))
+}
+
+inline fn Cook.place<n>(self, kitchen: [u64; n]) -> u64 {
+  (kitchen[Int(@position >> 6)] >> (@position & 63)) & @mask
+}
+
+pub fn Machine.new(level: Level, layout: Layout) -> Machine {
+  size = max_cooks * (layout.cooks.map(cook => cook.places.size).max() else 0)
+  var machine = Machine {
+    steps: List.filled(size, Step {}),
+    limits: List.filled(size, Limit {}),
+    rules_at_any_time: compile_rules(level, layout, :at_any_time),
+    rules_at_the_end: compile_rules(level, layout, :at_the_end),
   }
 
-  breaks_any(@rules_at_the_end, kitchen)
-}
-
-inline fn breaks_any<n>(rules: [List<Check<n>>], kitchen: [u64; n]) -> Bool {
-  rules.any(rule => rule.all(check => check.passes(kitchen)))
-}
-
-inline fn Machine.place<n>(self, kitchen: [u64; n], cook: CookId) -> Int {
-  locator = @locators[cook]
-  Int(locator.first) + Int(u32.wrap(pick(kitchen, locator.mask) >> locator.shift))
-}
-
-pub fn Machine.new<n>(level: Level, layout: Layout) -> Machine<n> {
-  require n == layout.words
-
-  var machine = Machine<n> {
-    layout,
-    locators: [Locator<n> { mask: [0; n], shift: 0, first: 0 }; max_cooks],
-    rules_at_any_time: compile_rules<n>(level, layout, :at_any_time),
-    rules_at_the_end: compile_rules<n>(level, layout, :at_the_end),
-  }
-
-  for cook in 0..max_cooks {
-    steps = level.recipes.get(cook).map(recipe => recipe.steps.map(step => step.action)) else []
-    machine.add_cook(CookId(cook), steps)
+  for cook, recipe in level.recipes {
+    machine.add_cook(layout, CookId(cook), recipe.steps.map(step => step.action))
   }
 
   machine
 }
 
-fn compile_rules<n>(level: Level, layout: Layout, timing: Timing) -> List<List<Check<n>>> {
+fn compile_rules(level: Level, layout: Layout, timing: Timing) -> List<List<Check>> {
   level.rules.filter_map(rule => {
     if rule.timing != timing { return none }
-    rule.conditions.map(each => compile_test<n>(layout.pots[each.pot], each.test))
+    rule.conditions.map(each => compile_test(layout.pots[each.pot], each.test))
   })
 }
 
-fn Machine.add_cook<n>(edit self, cook: CookId, actions: [Action]) {
+fn Machine.add_cook(edit self, layout: Layout, cook: CookId, actions: [Action]) {
+  (places, field) = (layout.cooks[cook].places, layout.cooks[cook].place())
+  @positions |= u64(field.position()) << (8 * cook)
+  @widths |= u64(field.width) << (8 * cook)
+  @cooks.push(Cook {
+    position: u64(field.position()),
+    mask: u64(field.largest()),
+    working: u64(places.count(place => place.step < actions.size)),
+    may_wait: actions.any(action => action is :grab(_) | :wait(_)),
+  })
+
+  @gates.push(List.filled(places.size, constant(false)))
   var numbers = Map<Place, Int>()
-  for number, place in @layout.cooks[cook].places { numbers[place] = number }
-  field = @layout.cooks[cook].place()
-  @locators[cook] = Locator {
-    mask: field.mask<n>(),
-    shift: Shift(field.shift),
-    first: u32(@ops.size),
-  }
+  for number, place in places { numbers[place] = number }
+  for number, place in places {
+    action = actions.get(place.step) else continue
+    item = number * max_cooks + cook
+    @gates[cook][number] = compile_gate(layout, action)
+    @steps[item].op = compile_op(layout, cook, place, action)
+    @limits[item] = compile_limit(layout, cook, action)
 
-  for place in @layout.cooks[cook].places {
-    action = actions.get(place.step).map(each => each)
-    @gates.push(compile_gate<n>(@layout, action))
-    @details.push(compile_details<n>(@layout, cook, action))
-    @ops.push(match action {
-      some(given) => compile_op<n>(@layout, cook, place, numbers, given)
-      none => Op<n> { check: constant<n>(false) }
+    flips = place.next(action).map(next => {
+      u64(number ^ (numbers.get(next) else panic("every place has a number")))
     })
+
+    @steps[item].jumps = flips[0]
+      | if flips.get(1) is some(other) { other << 32 } else { must_pass }
   }
 }
 
-fn compile_gate<n>(layout: Layout, action: Action?) -> Check<n> {
+fn compile_gate(layout: Layout, action: Action) -> Check {
   match action {
-    none => constant<n>(false)
-    some(:grab(tool)) => Check { mask: layout.tools_in_use.holding<n>(bit(tool)), low: 0, span: 1 }
-    some(:wait(condition)) => compile_test<n>(layout.pots[condition.pot], condition.test)
-    else => constant<n>(true)
+    :grab(tool) => between(layout.tools_in_use.bit(tool), 0, 0)
+    :wait(condition) => compile_test(layout.pots[condition.pot], condition.test)
+    else => constant(true)
   }
 }
 
-fn compile_details<n>(layout: Layout, cook: CookId, action: Action?) -> Details<n> {
-  (pot, fits_a_pot) = match action {
-    some(:add(pot, change)) => (pot, between<n>(layout.pots[pot], -change, 255 - change))
-    some(:set_from_memory(pot, change)) =>
-      (pot, between<n>(layout.cooks[cook].memory(), -change, 255 - change))
-    else => (PotId(0), constant<n>(false))
-  }
-
-  Details { is_finished: action is none, pot, fits_a_pot }
-}
-
-// `numbers` gives the number of each of the cook's places.
-fn compile_op<n>(
-  layout: Layout,
-  cook: CookId,
-  place: Place,
-  numbers: Map<Place, Int>,
-  action: Action,
-) -> Op<n> {
+fn compile_op(layout: Layout, cook: CookId, place: Place, action: Action) -> Op {
   memory = layout.cooks[cook].memory()
-  var op = Op<n> { check: constant<n>(true) }
-  var next = Place { ..place, step: place.step + 1 }, otherwise: Place? = none
   match action {
-    :look(pot) => op.copy_field(layout.pots[pot], memory, 0)
-    :add(pot, change) => op.copy_field(layout.pots[pot], layout.pots[pot], change)
-    :set_from_memory(pot, change) => op.copy_field(memory, layout.pots[pot], change)
-    :set(pot, amount) => op.copy_field(Field {}, layout.pots[pot], amount)
-    :grab(tool) => {
-      next.tools |= bit(tool)
-      add(edit op.changes[1], layout.tools_in_use, bit(tool))
-    }
-    :put_back(tool) => {
-      op.check = constant<n>(place.tools & bit(tool) != 0)
-      next.tools &= ~bit(tool)
-      add(edit op.changes[1], layout.tools_in_use, -Int(bit(tool)))
-    }
-    :wait(_) => {}
-    :need(condition) => op.check = compile_test<n>(layout.pots[condition.pot], condition.test)
-    :jump(test, to) => {
-      if test is some(given) {
-        op.check = compile_test<n>(memory, given)
-        otherwise = next
-      }
-
-      next.step = to
-    }
+    :look(pot) => assignment(memory, layout.pots[pot], 0)
+    :add(pot, change) => assignment(layout.pots[pot], layout.pots[pot], change)
+    :set_from_memory(pot, change) => assignment(layout.pots[pot], memory, change)
+    :set(pot, amount) => assignment(layout.pots[pot], Field {}, amount)
+    :grab(tool) => assignment(layout.tools_in_use.bit(tool), Field {}, 1)
+    :put_back(tool) if place.tools & bit(tool) == 0 => constant(false)
+    :put_back(tool) => assignment(layout.tools_in_use.bit(tool), Field {}, 0)
+    :need(condition) => compile_test(layout.pots[condition.pot], condition.test)
+    :jump(some(test), _) => compile_test(memory, test)
+    :wait(_) | :jump(none, _) => constant(true)
   }
-
-  number = numbers.get(place) else panic("every place has a number")
-  for passed, destination in [otherwise, some(next)] {
-    there = numbers.get(destination else continue) else panic("every place has a number")
-    add(edit op.changes[passed], layout.cooks[cook].place(), there - number)
-    op.changes[passed][0] = op.changes[passed][0] +% u64(bit(cook))
-  }
-
-  op
 }
 
-// Makes the op set `to` to `from` plus the change, and check that the sum fits there.
-fn Op.copy_field<n>(edit self, from: Field, to: Field, change: Int) {
-  @check = between<n>(from, -change, to.largest() - change)
-  @rotation = Shift((to.shift - from.shift).floor_mod(64))
-  @target = to.mask<n>()
-  add(edit @changes[1], to, max(change, 0))
-}
-
-// A negative amount wraps around, so that adding the change to a kitchen subtracts it.
-fn add<n>(edit change: [u64; n], field: Field, amount: Int) {
-  change[field.word] = change[field.word] +% (u64.wrap(amount) <<% field.shift)
+fn compile_limit(layout: Layout, cook: CookId, action: Action) -> Limit {
+  match action {
+    :add(pot, change) => Limit { pot, fits_a_pot: between(layout.pots[pot], -change, 255 - change) }
+    :set_from_memory(pot, change) => Limit {
+      pot,
+      fits_a_pot: between(layout.cooks[cook].memory(), -change, 255 - change),
+    }
+    else => Limit {}
+  }
 }

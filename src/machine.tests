@@ -4,33 +4,60 @@ import ./layout { Room }
 import ./model
 import ./parser
 
-// Makes random moves on a Kitchen and on its packed form, and expects the same of both.
+// Walks some kitchens at random, as Kitchens and packed in a block, and expects the same of both.
 fn compare_walk<n>(level: Level, layout: Layout, edit rng: random.Rng) {
-  machine = Machine.new<n>(level, layout)
-  var kitchen = Kitchen.new(level)
-  var packed = layout.pack<n>(kitchen) else panic("the start always fits")
-  for _ in 0..80 {
-    ready = machine.ready_cooks(packed)
-    expect ready == kitchen.ready_cooks(level)
-    is_ruined = machine.breaks_a_rule(packed) or (ready == 0 and machine.ends_badly(packed))
-    expect is_ruined == (kitchen.outcome(level) is :ruined(_))
+  machine = Machine.new(level, layout)
+  var kitchens = List.filled(1 + rng.below(12), Kitchen.new(level)), block = Block.new<n>()
+  for _ in 0..30 {
+    kitchens.retain(kitchen => layout.pack<n>(kitchen) is not none)
+    packed = kitchens.filter_map(kitchen => layout.pack<n>(kitchen))
+    block.fill(packed)
+    machine.mark_ready(edit block)
+    expect machine.find_broken_rule(edit block)
+      == kitchens.find_where(kitchen => breaks_a_rule(kitchen, level))
 
-    cook = CookId(rng.below(level.recipes.size))
-    if not kitchen.can_move(level, cook) { continue }
-    next = machine.advance(packed, cook)
-    if kitchen.advance(level, cook) is not none {
-      expect marks(next) == 0 and machine.trouble(packed, cook) == :mishap
-    } else if layout.pack<n>(kitchen) is some(expected) {
-      expect next == with_marks(expected, bit(cook))
-      packed = next
-    } else {
-      expect marks(next) == 0
-        and machine.trouble(packed, cook) is :outgrew(pot)
-        and kitchen.pots[pot] > layout.pots[pot].largest()
+    var moves = List<(Kitchen, [u64; n], CookId)>()
+    for at, kitchen in kitchens {
+      ready = kitchen.ready_cooks(level)
+      expect block.kitchen(at) == with_marks(packed[at], ready)
+      if ready == 0 {
+        is_ruined = breaks_a_rule(kitchen, level) or machine.ends_badly(packed[at])
+        expect is_ruined == (kitchen.outcome(level) is :ruined(_))
+        continue
+      }
 
-      return
+      var cook = CookId(rng.below(max_cooks))
+      while ready & bit(cook) == 0 { cook = CookId(rng.below(max_cooks)) }
+      moves.push((kitchen, with_marks(packed[at], cook), cook))
+    }
+
+    block.fill(moves.map(move => move.1))
+    machine.advance(edit block)
+    kitchens.clear()
+    for at, (before, given, cook) in moves {
+      var kitchen = before
+      if not kitchen.can_move(level, cook) { panic("the cook was ready") }
+      if kitchen.advance(level, cook) is not none {
+        expect block.kitchen(at) == given and machine.trouble(given, cook) == :mishap
+      } else if layout.pack<n>(kitchen) is some(expected) {
+        free = if kitchen.can_move(level, cook) { bit(cook) } else { kitchen.ready_cooks(level) }
+        expect block.kitchen(at) == with_marks(expected, free | new_bit)
+      } else {
+        expect block.kitchen(at) == given
+          and machine.trouble(given, cook) is :outgrew(pot)
+          and kitchen.pots[pot] > layout.pots[pot].largest()
+      }
+
+      kitchens.push(kitchen)
     }
   }
+}
+
+fn breaks_a_rule(kitchen: Kitchen, level: Level) -> Bool {
+  level.rules.any(rule => {
+    rule.timing is :at_any_time
+      and rule.conditions.all(each => each.test.passes(kitchen.pots[each.pot]))
+  })
 }
 
 test "a packed kitchen does what a Kitchen does" (seed: u64) {

@@ -2,6 +2,7 @@
 //
 // Reads the command line, finds the level that it names, and runs the command.
 import cli
+import cores
 import io
 import screen_io { ScreenIo }
 import system
@@ -40,6 +41,7 @@ type Failure = illegal_move(Text) | no_terminal(Text) | bad_input(Text)
 const time_to_stop = 5s
 
 fn main() -> u8 {
+  cores.use_huge_pages()  // The search reads its table at random.
   options = cli.read<Options>("ruin-dinner") catch e { return cli.report(e) }
   run(options) catch failure {
     return match failure {

@@ -73,7 +73,7 @@ fn search_in(layout: Layout, level: Level, budget: Budget, batch_size: BatchSize
 
 fn search_packed<n>(layout: Layout, level: Level, budget: Budget, batch_size: BatchSize) -> Report {
   start = layout.pack<n>(Kitchen.new(level)) else panic("a layout has room for the start")
-  var explorer = Explorer.new<n>(Machine.new<n>(level, layout), start, batch_size)
+  var explorer = Explorer.new<n>(Machine.new(level, layout), start, batch_size)
   var earlier_states = explorer.states
   while explorer.findings.is_empty() and explorer.states <= budget {
     if explorer.queued() == 0 {

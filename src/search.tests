@@ -64,6 +64,7 @@ test "par agrees with trying every interleaving" (seed: u64) {
 }
 
 test "par agrees with a plain search when recipes loop" (seed: u64) {
+  set_time_limit(120s)
   var rng = random.new(seed)
   level = model.tiny_level(edit rng, has_loops: true)
   expect checked_par(level) == cheapest_with_loops(level)

@@ -1,47 +1,31 @@
 // The kitchens that a search has seen, each marked with the cooks who've been queued to move there.
 // They're divided among shards by their hashes, so that cores can work on different ones.
 //
-// A shard has its kitchens in one list, in the order that it saw them, and a hash table finds them
-// there. Each bucket is a cache line of slots, which are all compared at once.
-import masks
-import ./kitchen { Bits }
+// A shard is a hash table of buckets, whose slots are all compared at once. An empty slot is 0, and
+// a full one is marked with `new_bit`. So an arrival needs no branch: it's ORed into the first slot
+// that matches or is empty, and the marks that weren't there before are its entry for the trail.
+//
+// A bucket fills from its start. Once it's full, its kitchens spill into the buckets whose numbers
+// are its own XOR 1, 2, 3 and so on. The number of buckets is a power of two.
+import hint
+import ./layout { mark_bits }
 import ./machine { marks, with_marks }
-import ./trail { Entry, cook_bits, new_bit }
+import ./trail { Entry, new_bit }
 
-pub const shard_count = 8
+pub const shard_count = 16
 
 pub type ShardId = u8 where it < shard_count
 
-// A kitchen's index in its shard, times `shard_count`, plus the shard's id.
-pub type StateId = u32
-
-pub inline fn state_id(shard: ShardId, index: Int) -> StateId {
-  StateId(index * shard_count + shard)
-}
-
-pub inline fn shard_of(state: StateId) -> ShardId { ShardId(state % shard_count) }
-
-pub inline fn index_of(state: StateId) -> Size { Int(state / shard_count) }
-
-// A kitchen and the cooks to move from there. The id is in bytes, so that there's no padding.
-pub data Visit { id: [u8; 4], entry: Entry }
-
-pub inline fn Visit.new(state: StateId, entry: Entry) -> Visit {
-  Visit { id: state.le_bytes(), entry }
-}
-
-pub inline fn Visit.state(self) -> StateId { @id.load_le32(0) }
-
-pub inline fn Visit.cooks(self) -> Bits { @entry & cook_bits }
-
-// Its low bits choose a shard, its high bits a bucket, and some of those between make a tag.
+// Its low bits choose a shard, and its high bits a bucket.
 pub type Hash = u64
 
 pub inline fn hash_of<n>(kitchen: [u64; n]) -> Hash {
   factor = u64(0x9e37_79b9_7f4a_7c15)  // This is 2^64 over the golden ratio.
+  unmarked = with_marks(kitchen, 0)
   var hash: Hash = 0
-  for word in with_marks(kitchen, 0) {
-    hash = ((hash ^ word) *% factor) ^ (hash ^ word).mul_high(factor)
+  for word in 0..n {
+    hash ^= unmarked[word]
+    hash = (hash *% factor) ^ hash.mul_high(factor)
   }
 
   hash
@@ -49,130 +33,173 @@ pub inline fn hash_of<n>(kitchen: [u64; n]) -> Hash {
 
 pub inline fn shard_for(hash: Hash) -> ShardId { ShardId(hash % shard_count) }
 
-// A slot is 0, or has a kitchen's index in its low bits and a tag in all the rest. A tag's top bit
-// is always set. A bucket fills from its start, and then spills into the next.
-type Slot = u32
+const bucket_size = 8
+const most_per_bucket = 7   // On average. Past this, too many would spill.
+const large_table = 65_536  // In buckets.
 
-const bucket_size = 16
-const most_per_bucket = 13  // On average. Past this, too many would spill.
+// How far ahead a loop asks for a bucket, so that it's in the cache by the time it's read.
+const lookahead = 32
 
-type Bucket = [Slot; bucket_size]
+// Each word of the kitchens has a row, which is one cache line.
+data Bucket<n> { rows: [[u64; bucket_size]; n] = [[0; bucket_size]; n] }
+
+// One of the inbox's kitchens, and the bucket where it belongs.
+data Probe { index: u32, home: u32 }
 
 pub type Shard<n> {
-  id: ShardId,
-  buckets: List<Bucket> = [[0; bucket_size]],
-  tag_bits: Slot = ~Slot(bucket_size - 1),
-  pub readonly kitchens: List<[u64; n]> = [],
-  pub readonly first_open: Size = 0,  // The kitchens before this have had all their moves queued.
+  buckets: List<Bucket<n>> = [Bucket<n> {}],
+  size: Size = 0,
   inbox: List<[u64; n]> = [],
-  pub readonly replies: List<Visit> = [],
+  probes: List<Probe> = [],
+  pub readonly replies: List<Entry> = [],
 }
 
-pub fn Shard.new<n>(id: ShardId) -> Shard<n> { Shard<n> { id } }
+pub fn Shard.new<n>() -> Shard<n> { Shard<n> {} }
 
-// From now on, no cook is free to move in any kitchen that's already here.
-pub fn Shard.close_all<n>(edit self) { @first_open = @kitchens.size }
+pub inline fn Shard.prefetch<n>(self, hash: Hash) { @buckets.prefetch(home(@buckets, hash)) }
 
-// Adds a kitchen if it's new. It comes marked with the cooks who may move next for free, and the
-// visit has those of them who haven't been queued there before. There has to be room for it.
-pub inline fn Shard.arrive<n>(edit self, kitchen: [u64; n], hash: Hash) -> Visit {
-  tag = @tag(hash)
-  var at = @home(hash)
-  loop {
-    var matches = @matches(at, tag)
-    while matches != 0 {
-      index = Int(@buckets[at][matches.trailing_zeros()] & ~@tag_bits)
-      known = @kitchens[index]
-      if is_same(known, kitchen) {
-        cooks = if index < @first_open { 0 } else { marks(kitchen) & ~marks(known) }
-        if cooks != 0 { @kitchens[index][0] |= u64(cooks) }
-        return Visit.new(state_id(@id, index), cooks)
-      }
-
-      matches &= matches - 1
-    }
-
-    if try_to_store(edit @buckets[at], tag | Slot(@kitchens.size)) {
-      @kitchens.push(kitchen)
-      return Visit.new(state_id(@id, @kitchens.size - 1), marks(kitchen) | new_bit)
-    }
-
-    at = @after(at)
-  }
+// Adds a kitchen if it's new. It comes marked with `new_bit` and the cooks who may move next, and
+// this returns those of its marks that the kitchen didn't have yet.
+pub inline fn Shard.arrive<n>(edit self, kitchen: [u64; n], hash: Hash) -> Entry {
+  @make_room(1)
+  entry = store(edit @buckets, home(@buckets, hash), kitchen)
+  @size += Int(entry >= new_bit)
+  entry
 }
-
-pub inline fn Shard.make_room<n>(edit self, count: Size) {
-  if @kitchens.size + count > @buckets.size * most_per_bucket { @grow(@kitchens.size + count) }
-}
-
-// How far ahead a loop asks for what it will read, so that it's in the cache by then.
-pub const lookahead = 16
 
 pub fn Shard.receive<n>(edit self, kitchens: [[u64; n]]) { @inbox.extend(kitchens) }
 
-// Empties the inbox, and leaves a reply for each kitchen that was in it.
+// Empties the inbox, and leaves in `replies` what `arrive` would return for each kitchen in turn.
+//
+// Each pass tries one bucket for each kitchen, and leaves those that find theirs full for the next
+// pass. Any later arrival of such a kitchen finds it full too, so they stay in order.
 pub simd fn Shard.reply<n>(edit self) {
-  var inbox = @inbox.take()
-  @make_room(inbox.size)
-  @replies.clear()
-  for at, kitchen in inbox {
-    if inbox.get(at + 2 * lookahead) is some(later) { @prefetch_bucket(hash_of(later)) }
-    if inbox.get(at + lookahead) is some(later) { @prefetch_kitchen(hash_of(later)) }
-    visit = @arrive(kitchen, hash_of(kitchen))
-    @replies.push(visit)
+  @make_room(@inbox.size)
+  @replies.grow_to(@inbox.size, 0)
+  @replies.truncate(@inbox.size)
+  @probes.grow_to(@inbox.size + lookahead, Probe { index: 0, home: 0 })
+  list_probes(@buckets, @inbox, edit @probes[..@inbox.size])
+
+  var left = @inbox.size, attempt: u32 = 0
+  while left > 0 {
+    left =
+      probe_once(edit @buckets, @inbox, edit @replies, edit @probes[..left + lookahead], attempt)
+    attempt += 1
   }
 
-  inbox.clear()
-  @inbox = inbox
+  @size += trail.count_discoveries(@replies)
+  @inbox.clear()
 }
 
-inline fn Shard.prefetch_kitchen<n>(self, hash: Hash) {
-  at = @home(hash)
-  matches = @matches(at, @tag(hash))
-  slot = @buckets[at][matches.trailing_zeros() % bucket_size]
-  @kitchens.prefetch(Int(slot & ~@tag_bits) * Int(matches != 0))
+simd fn list_probes<n>(buckets: [Bucket<n>], kitchens: [[u64; n]], edit probes: [Probe]) {
+  require probes.size == kitchens.size
+
+  for at in 0..kitchens.size {
+    probes[at] = Probe { index: u32(at), home: u32(home(buckets, hash_of(kitchens[at]))) }
+  }
 }
 
-// The old table goes first, since the new one is made from the kitchens alone.
-simd fn Shard.grow<n>(edit self, room: Int) {
+// The last `lookahead` probes are only padding. Returns how many are left, at the front.
+simd fn probe_once<n>(
+  edit buckets: [Bucket<n>],
+  kitchens: [[u64; n]],
+  edit entries: [Entry],
+  edit probes: [Probe],
+  attempt: u32,
+) -> Size {
+  require kitchens.size == entries.size, probes.size >= lookahead
+
+  hint.no_inline()
+  count = probes.size - lookahead
+  for probe in probes[..min(lookahead, count)] { buckets.prefetch(probe.home ^ attempt) }
+  var left: Size = 0
+  for at in 0..count {
+    buckets.prefetch(probes[at + lookahead].home ^ attempt)
+    probe = probes[at]
+    edit bucket = buckets[probe.home ^ attempt]
+    slots = bucket.slots_for(kitchens[probe.index])
+    entries[probe.index] = bucket.merge(slots, kitchens[probe.index])
+    probes[left] = probe
+    left += Int(slots == 0)
+  }
+
+  left
+}
+
+inline fn store<n>(edit buckets: [Bucket<n>], first: Int, kitchen: [u64; n]) -> Entry {
+  for attempt in 0..buckets.size {
+    slots = buckets[first ^ attempt].slots_for(kitchen)
+    if slots != 0 { return buckets[first ^ attempt].merge(slots, kitchen) }
+  }
+
+  panic("a shard is never full")
+}
+
+// Returns a bit for each slot that's empty or has this kitchen.
+inline fn Bucket.slots_for<n>(self, kitchen: [u64; n]) -> u8 {
+  var difference = [u64(0); bucket_size], slots: u8 = 0
+  for slot in 0..bucket_size {
+    difference[slot] = (@rows[0][slot] ^ kitchen[0]) & ~mark_bits
+  }
+
+  for word in 1..n {
+    for slot in 0..bucket_size { difference[slot] |= @rows[word][slot] ^ kitchen[word] }
+  }
+
+  for slot in 0..bucket_size {
+    slots |= if (difference[slot] == 0) | (@rows[0][slot] == 0) { u8(1) << slot } else { 0 }
+  }
+
+  slots
+}
+
+// With no slots, this changes nothing, and its entry means nothing. The whole row is written back,
+// so that the processor knows where the write goes without waiting for the comparison.
+inline fn Bucket.merge<n>(edit self, slots: u8, kitchen: [u64; n]) -> Entry {
+  before = @rows[0][slots.trailing_zeros() % bucket_size]
+  first = slots & ~(slots -% 1)
+  for word in 0..n {
+    for slot in 0..bucket_size {
+      @rows[word][slot] |= if (first >> slot) & 1 != 0 { kitchen[word] } else { 0 }
+    }
+  }
+
+  marks([kitchen[0] & ~before])
+}
+
+inline fn Shard.make_room<n>(edit self, count: Size) {
+  if @size + count > @buckets.size * most_per_bucket { @grow(@size + count) }
+}
+
+// A small table grows faster, since its memory matters less than moving it again.
+fn Shard.grow<n>(edit self, room: Int) {
   var size = @buckets.size
-  while size * most_per_bucket < room { size *= 2 }
-  @buckets = []
-  @buckets = List.filled(size, [0; bucket_size])
-  @tag_bits = ~Slot(size * bucket_size - 1)
-  for index, kitchen in @kitchens {
-    if @kitchens.get(index + lookahead) is some(later) { @prefetch_bucket(hash_of(later)) }
-    hash = hash_of(kitchen)
-    slot = @tag(hash) | Slot(index)
-    var at = @home(hash)
-    while not try_to_store(edit @buckets[at], slot) { at = @after(at) }
+  while size * most_per_bucket < room {
+    size *= if size < large_table { 4 } else { 2 }
+  }
+
+  var larger = List.filled(size, Bucket<n> {})
+  move_all(@buckets, edit larger)
+  @buckets = larger
+}
+
+// The hash's top bits choose the bucket, so this writes `to` from one end to the other.
+simd fn move_all<n>(from: [Bucket<n>], edit to: [Bucket<n>]) {
+  var counts = List<u8>.filled(to.size, 0)
+  for bucket in from {
+    for slot in 0..bucket_size {
+      var kitchen = [u64(0); n]
+      for word in 0..n { kitchen[word] = bucket.rows[word][slot] }
+      if kitchen[0] == 0 { break }
+      first = home(to, hash_of(kitchen))
+      var at = first
+      while counts[at] >= bucket_size { at = first ^ ((at ^ first) + 1) }
+      for word in 0..n { to[at].rows[word][counts[at]] = kitchen[word] }
+      counts[at] += 1
+    }
   }
 }
 
-inline fn try_to_store(edit bucket: Bucket, slot: Slot) -> Bool {
-  empty = masks.bitmask_x16(index => bucket[index] == 0)
-  if empty == 0 { return false }
-  bucket[empty.trailing_zeros()] = slot
-  true
-}
-
-inline fn is_same<n>(a: [u64; n], b: [u64; n]) -> Bool {
-  var difference = (a[0] ^ b[0]) & ~u64(cook_bits)
-  for word in 1..n { difference |= a[word] ^ b[word] }
-  difference == 0
-}
-
-inline fn Shard.matches<n>(self, at: Int, tag: Slot) -> u16 {
-  (bucket, tag_bits) = (@buckets[at], @tag_bits)
-  masks.bitmask_x16(index => bucket[index] & tag_bits == tag)
-}
-
-pub inline fn Shard.prefetch_bucket<n>(self, hash: Hash) { @buckets.prefetch(@home(hash)) }
-
-inline fn Shard.tag<n>(self, hash: Hash) -> Slot { (Slot.wrap(hash) | (1 << 31)) & @tag_bits }
-
-inline fn Shard.home<n>(self, hash: Hash) -> Int { Int.wrap(hash.mul_high(u64(@buckets.size))) }
-
-inline fn Shard.after<n>(self, at: Int) -> Int {
-  if at + 1 == @buckets.size { 0 } else { at + 1 }
+inline fn home<n>(buckets: [Bucket<n>], hash: Hash) -> Int {
+  Int.wrap(hash.mul_high(u64(buckets.size)))
 }

@@ -1,47 +1,45 @@
-fn kitchen_with(amount: Int, cooks: Bits) -> [u64; 2] { [u64(cooks), u64(amount)] }
+import ./trail { cook_bits }
 
-type Arrival = arrive(amount: u8, cooks: Bits) | close
+fn kitchen_with(amount: Int, cooks: u8) -> [u64; 2] { [u64(cooks | new_bit), u64(amount)] }
 
-test "a kitchen's index is its place in a plain list, and no cook is queued there twice" (
-  arrivals: List<Arrival>,
-) {
-  var shard = Shard.new<2>(3), seen = List<u8>(), queued = Map<u8, Bits>()
-  for arrival in arrivals {
-    :arrive(amount, any_cooks) = arrival else {
-      shard.close_all()
-      for known in seen { queued[known] = cook_bits }
-      continue
+// Each batch is sent to one shard a kitchen at a time, and to another all together.
+fn expect_plain_entries(batches: [List<[u64; 2]>]) {
+  var single = Shard.new<2>(), batched = Shard.new<2>(), plain = Map<[u64; 2], Entry>()
+  for batch in batches {
+    var entries = List<Entry>()
+    for kitchen in batch {
+      edit known = plain.get_or_insert(with_marks(kitchen, 0), 0)
+      entry = marks(kitchen) & ~known
+      known |= entry
+      entries.push(entry)
+      expect single.arrive(kitchen, hash_of(kitchen)) == entry
     }
 
-    kitchen = kitchen_with(amount, any_cooks & cook_bits)
-    shard.make_room(1)
-    visit = shard.arrive(kitchen, hash_of(kitchen))
-    expect (visit.entry & new_bit == 0) == seen.has(amount)
-    seen.push_unique(amount)
-    expect shard_of(visit.state()) == 3 and index_of(visit.state()) == seen.find(amount)
-    expect visit.cooks() == marks(kitchen) & ~queued.get_or_insert(amount, 0)
-    queued.get_or_insert(amount, 0) |= visit.cooks()
+    batched.receive(batch)
+    batched.reply()
+    expect batched.replies == entries
   }
 }
 
-test "kitchens with one hash are told apart, as they spill and wrap around" {
-  var shard = Shard.new<2>(0)
-  shard.make_room(100)
-  hash = each(u64(0), u64.max_value())
-  for _ in 0..2 {
-    for amount in 0..100 {
-      expect index_of(shard.arrive(kitchen_with(amount, 0), hash).state()) == amount
-    }
+test "a kitchen is new once, and no cook is queued there twice" (batches: List<List<(u8, u8)>>) {
+  expect_plain_entries(
+    batches.map(batch => batch.map(((amount, cooks)) => kitchen_with(amount, cooks & cook_bits)))
+  )
+}
+
+test "kitchens with one bucket are told apart, as they spill and the table grows" {
+  top_bits = each(u64(0), 63)
+  var crowd = List<[u64; 2]>(), amount = 0
+  while crowd.size < 100 {
+    if hash_of(kitchen_with(amount, 0)) >> 58 == top_bits { crowd.push(kitchen_with(amount, 1)) }
+    amount += 1
   }
+
+  again = crowd.map(kitchen => with_marks(kitchen, 3 | new_bit))
+  expect_plain_entries([crowd[..20].list(), crowd + again, again])
 }
 
 test "every kitchen is found again after the table has grown" {
-  var shard = Shard.new<2>(0)
-  for _ in 0..2 {
-    for amount in 0..3000 {
-      kitchen = kitchen_with(amount, 0)
-      shard.make_room(1)
-      expect index_of(shard.arrive(kitchen, hash_of(kitchen)).state()) == amount
-    }
-  }
+  all = List.filled_by(3000, amount => kitchen_with(amount, 0))
+  expect_plain_entries(all.chunks(100).map(part => part.list()) + [all])
 }

@@ -34,10 +34,9 @@ pub fn Trail.new(first_movers: Bits) -> Trail {
 // How many interruptions the moves of the current round have cost.
 pub fn Trail.round(self) -> Size { @rounds.size - 1 }
 
-// Starts a round, and leaves its seeds for the caller to fill in.
+// Starts a round, whose seeds will be the next entries.
 pub fn Trail.add_round(edit self, seed_count: Size) {
   @rounds.push(Round { first_seed: @entries.size, first_move: @entries.size + seed_count })
-  @entries.grow_by(seed_count, 0)
 }
 
 // How many kitchens this move and the later ones discovered.
@@ -110,6 +109,8 @@ fn Cursor.go_to_source(edit self, entries: [Entry], number: Int) -> CookId {
   for _ in @queued..number { cooks &= cooks - 1 }
   CookId(cooks.trailing_zeros())
 }
+
+pub fn count_discoveries(entries: [Entry]) -> Int { count(entries, :discoveries) }
 
 type Counted = cooks | visits | discoveries
 

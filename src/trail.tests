@@ -56,8 +56,7 @@ test "counting finds the same routes and groups as keeping them does" (seed: u64
   for _ in 0..3 {
     routes = check_round(edit trail, seeds, edit rng)
     seeds = routes.map(route => Visit { route: route + [[]], cooks: some_cooks(edit rng) })
-    first = trail.entries.size
     trail.add_round(seeds.size)
-    for index, visit in seeds { trail.entries[first + index] = visit.cooks }
+    for visit in seeds { trail.entries.push(visit.cooks) }
   }
 }

@@ -1,22 +1,29 @@
-// The search's queue of work. It's kept in parcels, so that adding a list of visits copies nothing,
-// and memory is given back as the front is used up.
-import ./state_table { Visit }
+// A queue of marked kitchens. It's kept in parcels, so that adding a long list copies nothing, and
+// memory is given back as the front is used up.
 
-pub type VisitQueue {
-  parcels: Deque<List<Visit>> = Deque(),
+// Parcels are joined until they're this long.
+const least_parcel = 256
+
+pub type VisitQueue<n> {
+  parcels: Deque<List<[u64; n]>> = Deque(),
   used: Size = 0,  // How much of the first parcel is gone.
   pub readonly size: Size = 0,
 }
 
-pub fn VisitQueue.new() -> VisitQueue { VisitQueue {} }
+pub fn VisitQueue.new<n>() -> VisitQueue<n> { VisitQueue<n> {} }
 
-pub fn VisitQueue.add(edit self, take parcel: List<Visit>) {
+pub fn VisitQueue.add<n>(edit self, take parcel: List<[u64; n]>) {
+  if parcel.is_empty() { return }
   @size += parcel.size
-  if not parcel.is_empty() { @parcels.push_back(parcel) }
+  if edit @parcels.last() is some(last) and last.size + parcel.size < least_parcel {
+    last.extend(parcel)
+  } else {
+    @parcels.push_back(parcel)
+  }
 }
 
 // Passes on the visits from `first` up to `end`, in one or more runs.
-pub inline fn VisitQueue.each_run(self, first: Int, end: Int, handle: fn([Visit])) {
+pub inline fn VisitQueue.each_run<n>(self, first: Int, end: Int, handle: fn([[u64; n]])) {
   require 0 <= first <= end <= @size
 
   var from = @used + first, to = @used + end
@@ -28,13 +35,13 @@ pub inline fn VisitQueue.each_run(self, first: Int, end: Int, handle: fn([Visit]
   }
 }
 
-pub fn VisitQueue.remove_first(edit self, count: Size) {
+pub fn VisitQueue.remove_first<n>(edit self, count: Size) {
   require count <= @size
 
   @size -= count
   @used += count
-  while @parcels.first() is some(parcel) and parcel.size <= @used {
-    @used -= parcel.size
+  while @parcels.first() is some(first) and first.size <= @used {
+    @used -= first.size
     @parcels.pop_front()
   }
 }
