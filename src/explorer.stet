@@ -10,6 +10,7 @@
 import ./lane { Findings, Job, Lane }
 import ./machine { Block, Machine, marks, with_marks }
 import ./state_table { Shard, hash_of, shard_count, shard_for }
+import ./symmetry { Symmetry }
 import ./trail { Trail, new_bit }
 import ./visit_queue { VisitQueue }
 
@@ -21,6 +22,7 @@ pub data BatchSize { least: Size = 256, most: Size = 32_768 }
 
 pub type Explorer<n> {
   machine: Machine,
+  pub readonly symmetry: Symmetry,
   batch_size: BatchSize,
   shards: List<Shard<n>> = List.filled(shard_count, Shard.new<n>()),
   lanes: List<Lane<n>> = List.filled(lane_count, Lane.new<n>()),
@@ -31,11 +33,12 @@ pub type Explorer<n> {
   spent: VisitQueue<n> = VisitQueue.new<n>(),
   pub readonly trail: Trail,
   pub readonly findings: Findings = Findings {},
-  pub readonly states: Size = 1,
+  pub readonly states: Size = 1,  // This includes the kitchens that the sorted ones stand for.
 }
 
 pub fn Explorer.new<n>(
   take machine: Machine,
+  take symmetry: Symmetry,
   start: [u64; n],
   batch_size: BatchSize,
 ) -> Explorer<n> {
@@ -43,7 +46,7 @@ pub fn Explorer.new<n>(
   block.fill([start])
   machine.mark_ready(edit block)
   ready = marks(block.kitchen(0))
-  var explorer = Explorer<n> { machine, batch_size, trail: Trail.new(ready) }
+  var explorer = Explorer<n> { machine, symmetry, batch_size, trail: Trail.new(ready) }
   hash = hash_of(start)
   _ = explorer.shards[shard_for(hash)].arrive(with_marks(start, ready | new_bit), hash)
   explorer.queue.add([with_marks(start, ready)])
@@ -85,7 +88,7 @@ simd fn Explorer.run_alone<n>(edit self, job: Job, count: Size) {
   source.each_run(0, count, run => {
     var done = 0
     while done < run.size {
-      done += lane.fill_block(job, @machine, run[done..])
+      done += lane.fill_block(job, @machine, @symmetry, run[done..])
       for at in 0..lane.block.size {
         hash = hash_of(lane.block.kitchen(at))
         @shards[shard_for(hash)].prefetch(hash)
@@ -97,7 +100,7 @@ simd fn Explorer.run_alone<n>(edit self, job: Job, count: Size) {
         entry = @shards[shard_for(hash)].arrive(kitchen, hash)
         @trail.entries.push(entry)
         if entry != 0 { visits.push(with_marks(kitchen, entry)) }
-        @states += Int(entry >= new_bit)
+        if entry >= new_bit { @states += @symmetry.weight(kitchen) }
       }
     }
   })
@@ -112,7 +115,7 @@ fn Explorer.run_together<n>(edit self, job: Job, count: Size) {
     (first, end) = (count * index / lane_count, count * (index + 1) / lane_count)
     source = if job is :interrupt { @spent } else { @queue }
     lane.clear()
-    source.each_run(first, end, run => lane.send(job, @machine, run))
+    source.each_run(first, end, run => lane.send(job, @machine, @symmetry, run))
   })
 
   @shards.parallel_each((id, edit shard) => {
@@ -127,7 +130,7 @@ fn Explorer.run_together<n>(edit self, job: Job, count: Size) {
     }
   }
 
-  @lanes.parallel_each((index, edit lane) => lane.collect(@shards, firsts[index]))
+  @lanes.parallel_each((index, edit lane) => lane.collect(@symmetry, @shards, firsts[index]))
   for edit lane in @lanes {
     @findings.add(lane.findings, @trail.entries.size)
     @trail.entries.extend(lane.entries[..lane.size])

@@ -8,7 +8,8 @@ import masks
 import ./layout { mark_bits }
 import ./level { CookId, PotId, max_cooks }
 import ./machine { Block, Machine, block_size, marks, with_marks }
-import ./state_table { Shard, ShardId, hash_of, shard_count, shard_for }
+import ./state_table { Shard, hash_of, shard_count, shard_for }
+import ./symmetry { Symmetry }
 import ./trail { Entry, Move, cook_bits, new_bit }
 
 // The first move that led to a ruined kitchen, the first that went wrong by itself, and a pot that
@@ -62,9 +63,15 @@ pub fn Lane.clear<n>(edit self) {
 
 // Does the job for as many of the visits as fit in a block, and returns how many that was. Each of
 // the block's kitchens is then an arrival, which is marked with the cooks who may move next.
-pub fn Lane.fill_block<n>(edit self, job: Job, machine: Machine, visits: [[u64; n]]) -> Size {
+pub fn Lane.fill_block<n>(
+  edit self,
+  job: Job,
+  machine: Machine,
+  symmetry: Symmetry,
+  visits: [[u64; n]],
+) -> Size {
   done = match job {
-    :make_moves => @make_moves(machine, visits)
+    :make_moves => @make_moves(machine, symmetry, visits)
     :interrupt => {
       @block.fill(visits.first_items(block_size))
       machine.mark_ready(edit @block)
@@ -76,7 +83,7 @@ pub fn Lane.fill_block<n>(edit self, job: Job, machine: Machine, visits: [[u64; 
   done
 }
 
-fn Lane.make_moves<n>(edit self, machine: Machine, visits: [[u64; n]]) -> Size {
+fn Lane.make_moves<n>(edit self, machine: Machine, symmetry: Symmetry, visits: [[u64; n]]) -> Size {
   done = list_moves(visits, edit @block)
   machine.advance(edit @block)
   var findings = check_stops(machine, edit @block)
@@ -85,6 +92,7 @@ fn Lane.make_moves<n>(edit self, machine: Machine, visits: [[u64; n]]) -> Size {
   }
 
   @findings.add(findings, @size)
+  if not symmetry.is_empty() { symmetry.sort(edit @block) }
   @kept.grow_to(@kept_count + done, [0; n])
   @kept_count += keep_discoveries(visits[..done], edit @kept[@kept_count..@kept_count + done])
   done
@@ -166,13 +174,13 @@ simd fn keep_discoveries<n>(visits: [[u64; n]], edit kept: [[u64; n]]) -> Size {
 pub fn Lane.spent_discoveries<n>(self) -> [[u64; n]] { @kept[..@kept_count] }
 
 // Does the job for all of the visits, and sorts their arrivals into the outbox.
-pub fn Lane.send<n>(edit self, job: Job, machine: Machine, visits: [[u64; n]]) {
+pub fn Lane.send<n>(edit self, job: Job, machine: Machine, symmetry: Symmetry, visits: [[u64; n]]) {
   var done = 0
   while done < visits.size {
     var fullest = 0
     for id, end in @ends { fullest = max(fullest, Int(end) - id * @stride) }
     first = @size
-    done += @fill_block(job, machine, visits[done..])
+    done += @fill_block(job, machine, symmetry, visits[done..])
     if fullest + @block.size > @stride { @widen((fullest + @block.size) * 5 / 4, first) }
     @positions.grow_to(@size, 0)
     scatter(@block, edit @outbox, edit @ends, edit @positions[first..@size])
@@ -217,7 +225,12 @@ simd fn scatter<n>(
 pub fn Lane.sent_to<n>(self, shard: Int) -> [[u64; n]] { @outbox[shard * @stride..@ends[shard]] }
 
 // `firsts` says where this lane's replies begin in each shard's.
-pub fn Lane.collect<n>(edit self, shards: [Shard<n>], firsts: [Int; shard_count]) {
+pub fn Lane.collect<n>(
+  edit self,
+  symmetry: Symmetry,
+  shards: [Shard<n>],
+  firsts: [Int; shard_count],
+) {
   for id, shard in shards {
     edit mine = @replies[id * @stride..@ends[id]]
     mine.copy_from(shard.replies[firsts[id]..firsts[id] + mine.size])
@@ -226,9 +239,17 @@ pub fn Lane.collect<n>(edit self, shards: [Shard<n>], firsts: [Int; shard_count]
   @entries.grow_to(@size, 0)
   edit entries = @entries[..@size]
   count = gather_entries(@replies, edit @positions[..@size], edit entries)
-  @discoveries = trail.count_discoveries(entries)
   @spent = copy @spent_discoveries()
   @visits = gather_visits(@outbox, @replies, @positions[..count])
+  @discoveries = if symmetry.is_empty() {
+    trail.count_discoveries(@entries[..@size])
+  } else {
+    weigh_discoveries(symmetry, @visits)
+  }
+}
+
+simd fn weigh_discoveries<n>(symmetry: Symmetry, visits: [[u64; n]]) -> Size {
+  visits.sum(visit => Int(marks(visit) >= new_bit) * symmetry.weight(visit))
 }
 
 // Returns how many aren't empty, and leaves their positions at the front of `positions`.

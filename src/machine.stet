@@ -18,7 +18,7 @@ pub inline fn with_marks<n>(kitchen: [u64; n], entry: Entry) -> [u64; n] {
 
 pub const block_size = 512
 
-type Column = [u64; block_size]
+pub type Column = [u64; block_size]
 
 // Some kitchens, with a column for each of their words, and space to work on them.
 pub type Block<n> {
@@ -44,7 +44,7 @@ pub inline fn Block.kitchen<n>(self, at: Int) -> [u64; n] {
 }
 
 // Returns the bits of one of the kitchens, from this position up.
-inline fn bits_at<n>(words: [Column; n], at: Int, position: u64) -> u64 {
+pub inline fn bits_at<n>(words: [Column; n], at: Int, position: u64) -> u64 {
   var word = words[0][at]
   for index in 1..n {
     word = if is_in_word<n>(position, index) { words[index][at] } else { word }
@@ -53,8 +53,12 @@ inline fn bits_at<n>(words: [Column; n], at: Int, position: u64) -> u64 {
   word >> (position & 63)
 }
 
+pub inline fn bits_of<n>(kitchen: [u64; n], position: u64) -> u64 {
+  kitchen[if n == 1 { 0 } else { Int((position >> 6) & 3) }] >> (position & 63)
+}
+
 // Returns these bits in their position if that's in this word, and otherwise 0.
-inline fn placed<n>(bits: u64, position: u64, word: Int) -> u64 {
+pub inline fn placed<n>(bits: u64, position: u64, word: Int) -> u64 {
   if is_in_word<n>(position, word) { bits <<% (position & 63) } else { 0 }
 }
 
@@ -78,7 +82,7 @@ inline fn distance(bits: u64, given: Check) -> u64 {
 inline fn passes(bits: u64, given: Check) -> Bool { distance(bits, given) <= given <<% 8 }
 
 inline fn holds<n>(kitchen: [u64; n], given: Check) -> Bool {
-  passes(kitchen[Int((given >> 6) & 3)] >> (given & 63), given)
+  passes(bits_of(kitchen, given), given)
 }
 
 // Both ends are included, and either may be outside what a field can hold.
@@ -254,9 +258,7 @@ pub inline fn Machine.ends_badly<n>(self, kitchen: [u64; n]) -> Bool {
     or @rules_at_the_end.any(rule => rule.all(condition => holds(kitchen, condition)))
 }
 
-inline fn Cook.place<n>(self, kitchen: [u64; n]) -> u64 {
-  (kitchen[Int(@position >> 6)] >> (@position & 63)) & @mask
-}
+inline fn Cook.place<n>(self, kitchen: [u64; n]) -> u64 { bits_of(kitchen, @position) & @mask }
 
 pub fn Machine.new(level: Level, layout: Layout) -> Machine {
   size = max_cooks * (layout.cooks.map(cook => cook.places.size).max() else 0)

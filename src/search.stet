@@ -12,9 +12,10 @@ import ./kitchen { Kitchen }
 import ./layout { Layout, Room }
 import ./level { CookId, Level, PotId, max_cooks }
 import ./machine { Machine }
+import ./symmetry { Symmetry }
 import ./trail { Move, group_size }
 
-// How many different kitchens a search may look at. This limit keeps their ids inside a u32.
+// How many different kitchens a search may look at.
 pub type Budget = Int where 1 <= it <= 500_000_000
 
 pub type Par =
@@ -73,17 +74,16 @@ fn search_in(layout: Layout, level: Level, budget: Budget, batch_size: BatchSize
 
 fn search_packed<n>(layout: Layout, level: Level, budget: Budget, batch_size: BatchSize) -> Report {
   start = layout.pack<n>(Kitchen.new(level)) else panic("a layout has room for the start")
-  var explorer = Explorer.new<n>(Machine.new(level, layout), start, batch_size)
-  var earlier_states = explorer.states
-  while explorer.findings.is_empty() and explorer.states <= budget {
-    if explorer.queued() == 0 {
-      earlier_states = explorer.states
-      explorer.start_next_round()
-      if explorer.queued() == 0 { return Report { par: :safe, states: explorer.states } }
-    }
-
-    explorer.advance()
+  machine = Machine.new(level, layout)
+  symmetry = Symmetry.new(level, layout)
+  if not symmetry.is_empty() {
+    var sorted = Explorer.new<n>(machine, symmetry, start, batch_size)
+    if explore(edit sorted, budget) is none { return Report { par: :safe, states: sorted.states } }
   }
+
+  var explorer = Explorer.new<n>(machine, Symmetry.ignored(), start, batch_size)
+  last_batch = explore(edit explorer, budget)
+    else return Report { par: :safe, states: explorer.states }
 
   // A mishap comes ahead of everything else in its group of visits, so finish the last group.
   end = explorer.trail.entries.size + group_size * max_cooks
@@ -91,12 +91,27 @@ fn search_packed<n>(layout: Layout, level: Level, budget: Budget, batch_size: Ba
   if explorer.findings.outgrown is some(pot) { fail Outgrown { pot, states: explorer.states } }
 
   past_budget: Move? = if explorer.states > budget {
-    explorer.trail.discoverer(budget - earlier_states)
+    explorer.trail.discoverer(last_batch.move, budget - last_batch.states)
   } else {
     none
   }
 
   conclude(explorer, budget, past_budget)
+}
+
+// A move, and how many states there were before it.
+data Checkpoint { move: Move, states: Size }
+
+// Runs until a batch finds something or passes the budget, and returns where that batch began.
+// Returns none if it runs out of moves first.
+fn explore<n>(edit explorer: Explorer<n>, budget: Budget) -> Checkpoint? {
+  loop {
+    if explorer.queued() == 0 { explorer.start_next_round() }
+    if explorer.queued() == 0 { return none }
+    start = Checkpoint { move: explorer.trail.entries.size, states: explorer.states }
+    explorer.advance()
+    if not explorer.findings.is_empty() or explorer.states > budget { return start }
+  }
 }
 
 // Reports whichever came first: a mishap, a ruined kitchen or the first kitchen past the budget.

@@ -42,9 +42,9 @@ pub fn Trail.add_round(edit self, seed_count: Size) {
 // How many kitchens this move and the later ones discovered.
 pub fn Trail.discoveries_since(self, move: Move) -> Int { count(@entries[move..], :discoveries) }
 
-// The move that made one of the current round's discoveries, which are counted from 0.
-pub fn Trail.discoverer(self, number: Int) -> Move {
-  @skip(@rounds[@round()].first_move, number + 1, :discoveries) - 1
+// The move that made one of the discoveries since `first`, which are counted from 0.
+pub fn Trail.discoverer(self, first: Move, number: Int) -> Move {
+  @skip(first, number + 1, :discoveries) - 1
 }
 
 // The schedule that ends with this move of the current round.
@@ -58,8 +58,7 @@ pub fn Trail.route(self, last: Move) -> Route {
 
     route.push(cooks.reversed())
     if number > 0 {
-      seed = cursor.at - round.first_seed
-      move = @skip(@rounds[number - 1].first_move, seed + 1, :discoveries) - 1
+      move = @discoverer(@rounds[number - 1].first_move, cursor.at - round.first_seed)
     }
   }
 

@@ -16,6 +16,7 @@ fn some_cooks(edit rng: random.Rng) -> Bits {
 fn check_round(edit trail: Trail, take seeds: List<Visit>, edit rng: random.Rng) -> List<Route> {
   var queue = Deque.of(seeds.filter(visit => visit.cooks != 0)), discoveries = List<Route>()
   var moves = List<(Move, Route, Move)>(), discoverers = List<Move>()
+  first_move = trail.entries.size
   while not queue.is_empty() {
     group_start = trail.entries.size
     for _ in 0..min(queue.size, group_size) {
@@ -43,7 +44,7 @@ fn check_round(edit trail: Trail, take seeds: List<Visit>, edit rng: random.Rng)
   }
 
   for number, move in discoverers {
-    expect trail.discoverer(number) == move
+    expect trail.discoverer(first_move, number) == move
     expect trail.discoveries_since(move) == discoverers.size - number
   }
 

@@ -1,0 +1,101 @@
+// Cooks who share a recipe can trade records without changing what can happen next, or what it
+// costs. So a search need only follow the kitchens in which their records are sorted, and can count
+// each of those as all the kitchens that sort to it. With five such cooks, that's up to 120.
+import cpu/simd512
+import ./layout { Layout }
+import ./level { Level, max_cooks }
+import ./machine { Block, bits_at, placed }
+
+// Two cooks who share a recipe, and where their records are.
+data Pair { cooks: [u8; 2], positions: [u64; 2], mask: u64 }
+
+pub type Symmetry {
+  swaps: List<Pair> = [],      // Putting each of these pairs in order, in turn, sorts a kitchen.
+  neighbors: List<Pair> = [],  // Each cook, and the one before it who has the same recipe.
+  // How many kitchens sort to one, given a bit for each pair of neighbors whose records are equal.
+  weights: List<Int> = [1],
+}
+
+// Treats every cook as different.
+pub fn Symmetry.ignored() -> Symmetry { Symmetry {} }
+
+pub fn Symmetry.new(level: Level, layout: Layout) -> Symmetry {
+  var symmetry = Symmetry {}, teams = List<List<u8>>()
+  recipes = level.recipes.map(recipe => recipe.steps.map(step => step.action))
+  for cook, recipe in recipes {
+    if edit teams.first_where(team => recipes[team[0]] == recipe) is some(team) {
+      team.push(u8(cook))
+    } else {
+      teams.push([u8(cook)])
+    }
+  }
+
+  for team in teams {
+    for last in 1..team.size {
+      symmetry.neighbors.push(pair(layout, team[last - 1], team[last]))
+      for at in reverse 0..last { symmetry.swaps.push(pair(layout, team[at], team[at + 1])) }
+    }
+  }
+
+  symmetry.weights = List.filled_by(1 << symmetry.neighbors.size, ties => orderings(teams, ties))
+  symmetry
+}
+
+fn pair(layout: Layout, first: u8, second: u8) -> Pair {
+  records = [layout.cooks[first].record, layout.cooks[second].record]
+  Pair {
+    cooks: [first, second],
+    positions: [u64(records[0].position()), u64(records[1].position())],
+    mask: u64(records[0].largest()),
+  }
+}
+
+// For each team, that's the factorial of its size over those of its runs of equal records.
+fn orderings(teams: [List<u8>], ties: Int) -> Int {
+  var count = 1, rest = ties
+  for team in teams {
+    var run = 1
+    for size in 2..=team.size {
+      run = if rest & 1 != 0 { run + 1 } else { 1 }
+      count = count * size / run
+      rest >>= 1
+    }
+  }
+
+  count
+}
+
+pub fn Symmetry.is_empty(self) -> Bool { @swaps.is_empty() }
+
+// A cook's mark goes with its record. Of equal records, the marked ones come last.
+pub simd fn Symmetry.sort<n>(self, edit block: Block<n>) {
+  simd512.enable()
+  for index in 0..@swaps.size {
+    Pair { cooks, positions, mask } = @swaps[index]
+    (first, second) = (u64(cooks[0]) & 7, u64(cooks[1]) & 7)
+    for at in 0..block.size {
+      marks = block.words[0][at]
+      a = ((bits_at(block.words, at, positions[0]) & mask) <<% 1) | ((marks >> first) & 1)
+      b = ((bits_at(block.words, at, positions[1]) & mask) <<% 1) | ((marks >> second) & 1)
+      flips = if a > b { a ^ b } else { 0 }
+      for word in 0..n {
+        var change =
+          placed<n>(flips >> 1, positions[0], word) | placed<n>(flips >> 1, positions[1], word)
+        if word == 0 { change |= ((flips & 1) << first) | ((flips & 1) << second) }
+        block.words[word][at] ^= change
+      }
+    }
+  }
+}
+
+// How many kitchens this sorted one stands for.
+pub inline fn Symmetry.weight<n>(self, kitchen: [u64; n]) -> Int {
+  var ties = 0
+  for pair in reverse @neighbors {
+    difference =
+      machine.bits_of(kitchen, pair.positions[0]) ^ machine.bits_of(kitchen, pair.positions[1])
+    ties = 2 * ties + Int(difference & pair.mask == 0)
+  }
+
+  @weights[ties]
+}
