@@ -11,14 +11,14 @@ import ./lane { Findings, Job, Lane }
 import ./machine { Block, Machine, marks, with_marks }
 import ./state_table { Shard, hash_of, shard_count, shard_for }
 import ./symmetry { Symmetry }
-import ./trail { Trail, new_bit }
+import ./trail { Move, Trail, new_bit }
 import ./visit_queue { VisitQueue }
 
 const lane_count = 8
 
 // How many visits make a batch. With fewer than `least` in the queue, one core does them all.
 // These only change the speed, and tests pass small ones to reach the code for large searches.
-pub data BatchSize { least: Size = 256, most: Size = 32_768 }
+pub data BatchSize { least: Size = 256, most: Size where it > 0 = 32_768 }
 
 pub type Explorer<n> {
   machine: Machine,
@@ -57,10 +57,46 @@ pub fn Explorer.new<n>(
 pub fn Explorer.queued<n>(self) -> Size { @queue.size }
 
 // Makes the moves of some visits at the front of the queue, and queues the free moves from there.
-pub fn Explorer.advance<n>(edit self) {
-  count = min(@queue.size, @batch_size.most)
+pub fn Explorer.advance<n>(edit self) { @advance_by(min(@queue.size, @batch_size.most)) }
+
+// Makes the moves of all the visits that are queued now, and no others.
+pub fn Explorer.advance_one_step<n>(edit self) {
+  queued = @queue.size
+  for done in 0..queued by @batch_size.most { @advance_by(min(queued - done, @batch_size.most)) }
+}
+
+// Carries on until every move before this one has been made, or the round is over.
+pub fn Explorer.advance_to<n>(edit self, end: Move) {
+  while @queue.size > 0 and @trail.entries.size < end {
+    @advance_by(min(min(@queue.size, @batch_size.most), end - @trail.entries.size))
+  }
+}
+
+fn Explorer.advance_by<n>(edit self, count: Size) {
   @run_batch(:make_moves, count)
   @queue.remove_first(count)
+}
+
+// The kitchens that this move of the current round and the later ones discovered, in order.
+pub fn Explorer.discovered_since<n>(self, move: Move) -> List<[u64; n]> {
+  count = @trail.discoveries_since(move)
+  var queued = List<[u64; n]>(), all = List<[u64; n]>()
+  first = max(@queue.size - (@trail.entries.size - move), 0)  // A move queues at most one visit.
+  @queue.each_run(first, @queue.size, run => {
+    queued.append(run.filter(visit => marks(visit) >= new_bit))
+  })
+
+  @spent.each_run(@spent.size - max(count - queued.size, 0), @spent.size, run => all.extend(run))
+  all.extend(queued.last_items(count))
+  all
+}
+
+// Gives up the rest of the round, and has the next start only from what was discovered since then.
+pub fn Explorer.keep_only_since<n>(edit self, move: Move) {
+  kept = @discovered_since(move)
+  @queue = VisitQueue.new<n>()
+  @spent = VisitQueue.new<n>()
+  @spent.add(kept)
 }
 
 // Once a round is over, any move that it left untried costs an interruption. This queues them all.

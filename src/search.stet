@@ -13,7 +13,7 @@ import ./layout { Layout, Room }
 import ./level { CookId, Level, PotId, max_cooks }
 import ./machine { Machine }
 import ./symmetry { Symmetry }
-import ./trail { Move, group_size }
+import ./trail { Band, Move, group_size }
 
 // How many different kitchens a search may look at.
 pub type Budget = Int where 1 <= it <= 500_000_000
@@ -42,11 +42,11 @@ fn ruins_dinner(level: Level, schedule: [CookId], interruptions: Size) -> Bool {
   game.outcome is :ruined(_) and game.interruptions == interruptions
 }
 
-// A pot needed more bits than the layout gave it, when the search had this many states.
-data Outgrown { pot: PotId, states: Size }
+// A pot needed more bits than the layout gave it, when the search had made about this many moves.
+data Outgrown { pot: PotId, moves: Size }
 
 // Up to here it's cheap to start again, so it's worth trying the same words shared out differently.
-const early_states = 100_000
+const early_moves = 100_000
 
 fn search(level: Level, budget: Budget, batch_size: BatchSize) -> Report {
   if Kitchen.new(level).outcome(level) is :ruined(_) {
@@ -58,7 +58,7 @@ fn search(level: Level, budget: Budget, batch_size: BatchSize) -> Report {
     layout = Layout.new(level, room)
     return search_in(layout, level, budget, batch_size) catch Outgrown(outgrown) {
       room.widths[outgrown.pot] = layout.pots[outgrown.pot].width + 1
-      if outgrown.states > early_states { room.words = layout.words + 1 }
+      if outgrown.moves > early_moves { room.words = layout.words + 1 }
       continue
     }
   }
@@ -74,67 +74,137 @@ fn search_in(layout: Layout, level: Level, budget: Budget, batch_size: BatchSize
 
 fn search_packed<n>(layout: Layout, level: Level, budget: Budget, batch_size: BatchSize) -> Report {
   start = layout.pack<n>(Kitchen.new(level)) else panic("a layout has room for the start")
-  machine = Machine.new(level, layout)
+  search = Search { machine: Machine.new(level, layout), start, budget, batch_size }
   symmetry = Symmetry.new(level, layout)
-  if not symmetry.is_empty() {
-    var sorted = Explorer.new<n>(machine, symmetry, start, batch_size)
-    if explore(edit sorted, budget) is none { return Report { par: :safe, states: sorted.states } }
-  }
-
-  var explorer = Explorer.new<n>(machine, Symmetry.ignored(), start, batch_size)
-  last_batch = explore(edit explorer, budget)
-    else return Report { par: :safe, states: explorer.states }
-
-  // A mishap comes ahead of everything else in its group of visits, so finish the last group.
-  end = explorer.trail.entries.size + group_size * max_cooks
-  while explorer.queued() > 0 and explorer.trail.entries.size < end { explorer.advance() }
-  if explorer.findings.outgrown is some(pot) { fail Outgrown { pot, states: explorer.states } }
-
-  past_budget: Move? = if explorer.states > budget {
-    explorer.trail.discoverer(last_batch.move, budget - last_batch.states)
-  } else {
-    none
-  }
-
-  conclude(explorer, budget, past_budget)
+  if not symmetry.is_empty() and search.run_sorted(symmetry) is some(report) { return report }
+  search.run()
 }
 
-// A move, and how many states there were before it.
-data Checkpoint { move: Move, states: Size }
+type Search<n> { machine: Machine, start: [u64; n], budget: Budget, batch_size: BatchSize }
 
-// Runs until a batch finds something or passes the budget, and returns where that batch began.
-// Returns none if it runs out of moves first.
-fn explore<n>(edit explorer: Explorer<n>, budget: Budget) -> Checkpoint? {
-  loop {
-    if explorer.queued() == 0 { explorer.start_next_round() }
-    if explorer.queued() == 0 { return none }
-    start = Checkpoint { move: explorer.trail.entries.size, states: explorer.states }
-    explorer.advance()
-    if not explorer.findings.is_empty() or explorer.states > budget { return start }
-  }
-}
+// A mishap comes ahead of everything else in its group of visits, which has at most this many
+// moves.
+const moves_in_a_group = group_size * max_cooks
 
-// Reports whichever came first: a mishap, a ruined kitchen or the first kitchen past the budget.
-fn conclude<n>(explorer: Explorer<n>, budget: Budget, past_budget: Move?) -> Report {
-  ruin = explorer.findings.ruin
+// Reports whichever comes first: a mishap, a ruined kitchen or the first kitchen past the budget.
+fn Search.run<n>(self) -> Report {
+  var explorer = @explorer(Symmetry.ignored())
+  last_batch = @explore(edit explorer) else return Report { par: :safe, states: explorer.states }
+  explorer.advance_to(explorer.trail.entries.size + moves_in_a_group)
+  check_layout(explorer)
+
+  (ruin, past_budget) = (explorer.findings.ruin, @first_past_budget(explorer, last_batch))
   if explorer.findings.mishap is some(mishap) {
     start = explorer.trail.start_of_group(mishap)
     if start <= (ruin else start) and start <= (past_budget else start) {
-      return solution(explorer, mishap, start)
+      return solution(explorer, mishap, states_before(explorer, start))
     }
   }
 
   if ruin is some(move) and move <= (past_budget else move) {
-    return solution(explorer, move, move + 1)
+    return solution(explorer, move, states_before(explorer, move + 1))
   }
 
-  Report { par: :unknown(explorer.trail.round()), states: budget + 1 }
+  @out_of_budget(explorer)
 }
 
-// The states that are counted are those from before the move `end`.
-fn solution<n>(explorer: Explorer<n>, last: Move, end: Move) -> Report {
-  Report {
-    par: :found(explorer.trail.round(), explorer.trail.route(last).flatten()),
-    states: explorer.states - explorer.trail.discoveries_since(end),
+// Gives `run`'s report from a search of sorted kitchens. Trading records keeps a move in its band,
+// so both searches discover the same kitchens in each band, though in another order. Only the band
+// where the search ends has to be played again in `run`'s order.
+//
+// Returns none if there's a mishap near there, since its group depends on the order in every band.
+fn Search.run_sorted<n>(self, symmetry: Symmetry) -> Report? {
+  var explorer = @explorer(symmetry)
+  last_batch = @explore(edit explorer) else return Report { par: :safe, states: explorer.states }
+  check_layout(explorer)
+  if explorer.findings.mishap is not none { return none }
+  ends = [explorer.findings.ruin, @first_past_budget(explorer, last_batch)].filter_map(end => end)
+  band = explorer.trail.band(ends.min() else panic("something stopped the search"))
+
+  // Look for a mishap in the band, and in whole bands after it that make at least a group's moves.
+  explorer.advance_to(band.end)
+  enough = states_before(explorer, band.end) + moves_in_a_group
+  while explorer.queued() > 0 and explorer.states < enough { explorer.advance() }
+  explorer.advance_to(explorer.trail.band(explorer.trail.entries.size - 1).end)
+  check_layout(explorer)
+  if explorer.findings.mishap is not none { return none }
+
+  is_ruined = explorer.findings.ruin is some(move) and move < band.end
+  if is_ruined { @replay_band(explorer, band) } else { @out_of_budget(explorer) }
+}
+
+// Finds the first ruined kitchen in a band, by following just the routes that have its lengths.
+// Some of those lead to kitchens that earlier bands have counted already.
+fn Search.replay_band<n>(self, sorted: Explorer<n>, band: Band) -> Report {
+  var explorer = @explorer(Symmetry.ignored()), last_step = 0
+  for round, length in band.lengths {
+    if round > 0 {
+      explorer.keep_only_since(last_step)
+      explorer.start_next_round()
+    }
+
+    for _ in 0..length {
+      last_step = explorer.trail.entries.size
+      explorer.advance_one_step()
+    }
   }
+
+  ruin = explorer.findings.ruin else panic("the band has a ruined kitchen")
+  new_in_band = Set.of(sorted.symmetry.sorted(discovered(sorted, band.first, band.end)))
+  reached = sorted.symmetry.sorted(discovered(explorer, last_step, ruin + 1))
+  states = states_before(sorted, band.first) + reached.count(kitchen => new_in_band.has(kitchen))
+  if states > @budget + 1 { @out_of_budget(explorer) } else { solution(explorer, ruin, states) }
+}
+
+fn Search.explorer<n>(self, symmetry: Symmetry) -> Explorer<n> {
+  Explorer.new<n>(@machine, symmetry, @start, @batch_size)
+}
+
+// Runs until a batch finds something or passes the budget, and returns that batch's first move.
+// Returns none if it runs out of moves first.
+fn Search.explore<n>(self, edit explorer: Explorer<n>) -> Move? {
+  loop {
+    if explorer.queued() == 0 { explorer.start_next_round() }
+    if explorer.queued() == 0 { return none }
+    first = explorer.trail.entries.size
+    explorer.advance()
+    if not explorer.findings.is_empty() or explorer.states > @budget { return first }
+  }
+}
+
+// The move that took the states past the budget, which none before `first` did.
+fn Search.first_past_budget<n>(self, explorer: Explorer<n>, first: Move) -> Move? {
+  var states = explorer.states
+  if states <= @budget { return none }
+  for number, kitchen in reverse explorer.discovered_since(first) {
+    states -= explorer.symmetry.weight(kitchen)
+    if states <= @budget { return explorer.trail.discoverer(first, number) }
+  }
+
+  panic("the states were within the budget before then")
+}
+
+fn Search.out_of_budget<n>(self, explorer: Explorer<n>) -> Report {
+  Report { par: :unknown(explorer.trail.round()), states: @budget + 1 }
+}
+
+fn solution<n>(explorer: Explorer<n>, last: Move, states: Size) -> Report {
+  Report { par: :found(explorer.trail.round(), explorer.trail.route(last).flatten()), states }
+}
+
+fn check_layout<n>(explorer: Explorer<n>) {
+  if explorer.findings.outgrown is some(pot) {
+    fail Outgrown { pot, moves: explorer.trail.entries.size }
+  }
+}
+
+fn states_before<n>(explorer: Explorer<n>, move: Move) -> Size {
+  later = explorer.discovered_since(move)
+  explorer.states - later.sum(kitchen => explorer.symmetry.weight(kitchen))
+}
+
+fn discovered<n>(explorer: Explorer<n>, first: Move, end: Move) -> List<[u64; n]> {
+  var kitchens = explorer.discovered_since(first)
+  kitchens.truncate(kitchens.size - explorer.trail.discoveries_since(end))
+  kitchens
 }

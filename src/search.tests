@@ -178,3 +178,38 @@ test "the report is exactly the plain search's, on levels of any shape" (seed: u
 test "the report is exactly the plain search's, on the built-in levels" {
   for course in menu.courses() { expect_plain_report(course.level, 20_000) }
 }
+
+// These all end in a band that has many moves, so the order within it decides the count.
+test "cooks who share a recipe get the plain report, whatever the budget" {
+  set_time_limit(120s)
+  tally = "taste a\na = seen + 1\n"
+  source = each(
+    "ruined at the end if a = 2\ncook Ada Bo Cy\n{tally}{tally}",
+    "ruined if a = 3\ncook Ada Bo Cy Di\ngrab t\n{tally}drop t\na -= 1",
+    "ruined if a = 4\ncook Ada\n{tally}a = 0\ncook Bo\na += 2\na = 0\ncook Cy\n{tally}a = 0",
+    "ruined if a = 3\ncook Ada Bo Cy\na += 1\nneed a < 3\na -= 1",
+    "cook Ada Bo Cy\na += 1\ntaste a\nneed a < 3\na -= 1",
+  )
+
+  level = parser.parse("pot a 0\ntool t\n{source}")
+  full = plain_search.find_par(level, plenty)
+  expect full.par is :found(_, _)
+  for budget in max(full.states - 25, 1)..=full.states + 1 { expect_plain_report(level, budget) }
+}
+
+test "a search starts again when a pot outgrows its bits" {
+  level = parser.parse("""
+    pot a 0
+    pot b 0
+    ruined if a = 250
+    cook Ada Bo Cy Di Ed
+      taste b
+      taste a
+      b = seen
+      a += 50
+      if seen = 255 go to 1
+    """)
+
+  expect Layout.new(level, Room {}).pots[0].largest() < 250
+  expect_plain_report(level, plenty)
+}

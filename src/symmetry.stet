@@ -3,8 +3,8 @@
 // each of those as all the kitchens that sort to it. With five such cooks, that's up to 120.
 import cpu/simd512
 import ./layout { Layout }
-import ./level { Level, max_cooks }
-import ./machine { Block, bits_at, placed }
+import ./level { Level }
+import ./machine { Block, bits_at, bits_of, block_size, placed, with_marks }
 
 // Two cooks who share a recipe, and where their records are.
 data Pair { cooks: [u8; 2], positions: [u64; 2], mask: u64 }
@@ -88,12 +88,23 @@ pub simd fn Symmetry.sort<n>(self, edit block: Block<n>) {
   }
 }
 
+// Returns each kitchen in its sorted form, with no marks.
+pub fn Symmetry.sorted<n>(self, kitchens: [[u64; n]]) -> List<[u64; n]> {
+  var block = Block.new<n>(), all = List<[u64; n]>()
+  for part in kitchens.chunks(block_size) {
+    block.fill(part)
+    @sort(edit block)
+    for at in 0..block.size { all.push(with_marks(block.kitchen(at), 0)) }
+  }
+
+  all
+}
+
 // How many kitchens this sorted one stands for.
 pub inline fn Symmetry.weight<n>(self, kitchen: [u64; n]) -> Int {
   var ties = 0
   for pair in reverse @neighbors {
-    difference =
-      machine.bits_of(kitchen, pair.positions[0]) ^ machine.bits_of(kitchen, pair.positions[1])
+    difference = bits_of(kitchen, pair.positions[0]) ^ bits_of(kitchen, pair.positions[1])
     ties = 2 * ties + Int(difference & pair.mask == 0)
   }
 

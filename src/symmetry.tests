@@ -1,8 +1,8 @@
 import random
 import ./kitchen { Kitchen }
 import ./layout { Room }
-import ./level { CookId }
-import ./machine { marks, with_marks }
+import ./level { CookId, max_cooks }
+import ./machine { marks }
 import ./parser
 
 // Each cook reads a pot that never changes, so that its record is any one of three.

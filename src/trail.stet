@@ -34,9 +34,12 @@ pub fn Trail.new(first_movers: Bits) -> Trail {
 // How many interruptions the moves of the current round have cost.
 pub fn Trail.round(self) -> Size { @rounds.size - 1 }
 
-// Starts a round, whose seeds will be the next entries.
+// Starts a round with seeds for the last few discoveries, which will be the next entries. Any
+// earlier discoveries get empty seeds.
 pub fn Trail.add_round(edit self, seed_count: Size) {
-  @rounds.push(Round { first_seed: @entries.size, first_move: @entries.size + seed_count })
+  all = @discoveries_since(@rounds[@round()].first_move)
+  @rounds.push(Round { first_seed: @entries.size, first_move: @entries.size + all })
+  @entries.grow_by(all - seed_count, 0)
 }
 
 // How many kitchens this move and the later ones discovered.
@@ -64,6 +67,35 @@ pub fn Trail.route(self, last: Move) -> Route {
 
   route.reverse()
   route
+}
+
+// The moves whose routes have these many moves in each round. They're always next to each other.
+pub data Band { lengths: List<Size>, first: Move, end: Move }
+
+// The band of a move of the current round. The end of it may not have been made yet.
+pub fn Trail.band(self, move: Move) -> Band {
+  lengths: List<Size> = @route(move).map(cooks => cooks.size)
+  var first = 0, end = 1
+  for number, round in @rounds {
+    if number > 0 {
+      before = count(@entries[@rounds[number - 1].first_move..first], :discoveries)
+      size = count(@entries[first..end], :discoveries)
+      (first, end) = (round.first_seed + before, round.first_seed + before + size)
+    }
+
+    var cursor = @cursor(round, first)
+    for _ in 0..lengths[number] {
+      cursor = Cursor {
+        at: first,
+        queued: cursor.queued + count(@entries[cursor.at..first], :cooks),
+      }
+
+      size = count(@entries[first..end], :cooks)
+      (first, end) = (round.first_move + cursor.queued, round.first_move + cursor.queued + size)
+    }
+  }
+
+  Band { lengths, first, end }
 }
 
 // The first move of the group of visits that this move of the current round belongs to. A group is

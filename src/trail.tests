@@ -41,6 +41,9 @@ fn check_round(edit trail: Trail, take seeds: List<Visit>, edit rng: random.Rng)
 
   for (move, route, group_start) in moves {
     expect trail.route(move) == route and trail.start_of_group(move) == group_start
+    lengths: List<Size> = route.map(cooks => cooks.size)
+    alike = moves.filter(other => other.1.map(cooks => Size(cooks.size)) == lengths)
+    expect trail.band(move) == Band { lengths, first: alike[0].0, end: alike[0].0 + alike.size }
   }
 
   for number, move in discoverers {
@@ -51,7 +54,7 @@ fn check_round(edit trail: Trail, take seeds: List<Visit>, edit rng: random.Rng)
   discoveries
 }
 
-test "counting finds the same routes and groups as keeping them does" (seed: u64) {
+test "counting finds the same routes, groups and bands as keeping them does" (seed: u64) {
   var rng = random.new(seed), trail = Trail.new(0b11101)
   var seeds: List<Visit> = [Visit { route: [[]], cooks: 0b11101 }]
   for _ in 0..3 {
