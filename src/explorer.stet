@@ -18,7 +18,7 @@ const lane_count = 8
 
 // How many visits make a batch. With fewer than `least` in the queue, one core does them all.
 // These only change the speed, and tests pass small ones to reach the code for large searches.
-pub data BatchSize { least: Size = 256, most: Size where it > 0 = 32_768 }
+pub data BatchSize { least: Size = 256, most: Size where it > 0 = 65_536 }
 
 pub type Explorer<n> {
   machine: Machine,
@@ -31,6 +31,7 @@ pub type Explorer<n> {
   // kept after their moves are made, since the next round starts from them.
   queue: VisitQueue<n> = VisitQueue.new<n>(),
   spent: VisitQueue<n> = VisitQueue.new<n>(),
+  fresh: List<[u64; n]> = [],  // Space for the visits that a small batch queues.
   pub readonly trail: Trail,
   pub readonly findings: Findings = Findings {},
   pub readonly states: Size = 1,  // This includes the kitchens that the sorted ones stand for.
@@ -116,7 +117,7 @@ fn Explorer.run_batch<n>(edit self, job: Job, count: Size) {
 }
 
 simd fn Explorer.run_alone<n>(edit self, job: Job, count: Size) {
-  var visits = List<[u64; n]>()
+  @fresh.clear()
   first_move = @trail.entries.size
   edit lane = @lanes[0]
   lane.clear()
@@ -135,15 +136,15 @@ simd fn Explorer.run_alone<n>(edit self, job: Job, count: Size) {
         hash = hash_of(kitchen)
         entry = @shards[shard_for(hash)].arrive(kitchen, hash)
         @trail.entries.push(entry)
-        if entry != 0 { visits.push(with_marks(kitchen, entry)) }
+        if entry != 0 { @fresh.push(with_marks(kitchen, entry)) }
         if entry >= new_bit { @states += @symmetry.weight(kitchen) }
       }
     }
   })
 
   @findings.add(lane.findings, first_move)
-  @queue.add(visits)
-  @spent.add(copy lane.spent_discoveries())
+  @queue.extend(@fresh)
+  @spent.extend(lane.spent_discoveries())
 }
 
 fn Explorer.run_together<n>(edit self, job: Job, count: Size) {

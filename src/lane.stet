@@ -137,7 +137,14 @@ simd fn check_stops<n>(machine: Machine, edit block: Block<n>) -> Findings {
   var findings = Findings {}
   for first in 0..block.size by 32 {
     column = block.words[0][first..first + 32]
-    var stops = masks.bitmask_x32(k => Int.wrap(column[k] & mark_bits) <= new_bit)
+
+    // Reading a whole row just after one word of it was written would stall.
+    var stops = if block.size == 1 {
+      u32(Int(is_stop(column[0])))
+    } else {
+      masks.bitmask_x32(k => is_stop(column[k]))
+    }
+
     while stops != 0 {
       move = first + stops.trailing_zeros()
       stops &= stops - 1
@@ -159,6 +166,8 @@ simd fn check_stops<n>(machine: Machine, edit block: Block<n>) -> Findings {
 
   findings
 }
+
+inline fn is_stop(first_word: u64) -> Bool { Int.wrap(first_word & mark_bits) <= new_bit }
 
 simd fn keep_discoveries<n>(visits: [[u64; n]], edit kept: [[u64; n]]) -> Size {
   var count: Size = 0

@@ -3,7 +3,7 @@
 // loops that run them are vectorized, and the loops that look the numbers up are kept apart.
 import arrays
 import cpu/simd512
-import ./kitchen { Bits, bit }
+import ./kitchen { bit }
 import ./layout { Field, Layout, Place, mark_bits }
 import ./level { Action, CookId, Level, PotId, Test, Timing, max_cooks }
 import ./trail { Entry, cook_bits, new_bit }
@@ -43,7 +43,8 @@ pub inline fn Block.kitchen<n>(self, at: Int) -> [u64; n] {
   arrays.filled_by(word => @words[word][at])
 }
 
-// Returns the bits of one of the kitchens, from this position up.
+// Returns the bits of one of the kitchens, from this position up. Here and below, only a position's
+// lowest byte counts, so a word that has one there can be passed whole.
 pub inline fn bits_at<n>(words: [Column; n], at: Int, position: u64) -> u64 {
   var word = words[0][at]
   for index in 1..n {
@@ -148,6 +149,8 @@ pub type Machine {
 // otherwise any that can. If the move can't be made, the kitchen is left as it came.
 pub simd fn Machine.advance<n>(self, edit block: Block<n>) {
   simd512.enable()
+
+  // Find each cook's step.
   (positions, widths) = (@positions, @widths)
   for at in 0..block.size {
     cook = block.words[0][at] & mark_bits
@@ -163,6 +166,7 @@ pub simd fn Machine.advance<n>(self, edit block: Block<n>) {
     (block.ops[at], block.jumps[at]) = (step.op, step.jumps)
   }
 
+  // Take it. The half of the jumps that applies is moved to the top, with `must_pass` as its sign.
   for at in 0..block.size {
     (op, target) = (block.ops[at], block.ops[at] >> 16)
     source = bits_at(block.words, at, op)
@@ -177,6 +181,7 @@ pub simd fn Machine.advance<n>(self, edit block: Block<n>) {
     }
   }
 
+  // See who may move next.
   @find_ready(edit block)
   for at in 0..block.size {
     (first, ready) = (block.words[0][at], block.ready[at])
@@ -195,6 +200,8 @@ pub simd fn Machine.mark_ready<n>(self, edit block: Block<n>) {
   }
 }
 
+// Fills `block.ready`. A cook who never waits can move until it has finished, so it needs no
+// lookup.
 inline fn Machine.find_ready<n>(self, edit block: Block<n>) {
   block.ready[..block.size].fill(0)
   for id in 0..@cooks.size {

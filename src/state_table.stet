@@ -8,30 +8,29 @@
 // A bucket fills from its start. Once it's full, its kitchens spill into the buckets whose numbers
 // are its own XOR 1, 2, 3 and so on. The number of buckets is a power of two.
 import hint
+import cpu/simd512
 import ./layout { mark_bits }
-import ./machine { marks, with_marks }
+import ./machine { marks }
 import ./trail { Entry, new_bit }
 
-pub const shard_count = 16
+const shard_bits = 4
+
+pub const shard_count = 1 << shard_bits
 
 pub type ShardId = u8 where it < shard_count
 
-// Its low bits choose a shard, and its high bits a bucket.
+// Its top bits choose a shard, and the ones below them a bucket.
 pub type Hash = u64
 
+// This has no wide multiplication, so that a loop of it can be vectorized.
 pub inline fn hash_of<n>(kitchen: [u64; n]) -> Hash {
   factor = u64(0x9e37_79b9_7f4a_7c15)  // This is 2^64 over the golden ratio.
-  unmarked = with_marks(kitchen, 0)
-  var hash: Hash = 0
-  for word in 0..n {
-    hash ^= unmarked[word]
-    hash = (hash *% factor) ^ hash.mul_high(factor)
-  }
-
-  hash
+  var hash = (kitchen[0] & ~mark_bits) *% factor
+  for word in 1..n { hash = (hash ^ (hash >> 32) ^ kitchen[word]) *% factor }
+  (hash ^ (hash >> 32)) *% factor
 }
 
-pub inline fn shard_for(hash: Hash) -> ShardId { ShardId(hash % shard_count) }
+pub inline fn shard_for(hash: Hash) -> ShardId { ShardId(hash >> (64 - shard_bits)) }
 
 const bucket_size = 8
 const most_per_bucket = 7   // On average. Past this, too many would spill.
@@ -43,8 +42,8 @@ const lookahead = 32
 // Each word of the kitchens has a row, which is one cache line.
 data Bucket<n> { rows: [[u64; bucket_size]; n] = [[0; bucket_size]; n] }
 
-// One of the inbox's kitchens, and the bucket where it belongs.
-data Probe { index: u32, home: u32 }
+// The index of one of the inbox's kitchens, and in the top half the bucket where it belongs.
+type Probe = u64
 
 pub type Shard<n> {
   buckets: List<Bucket<n>> = [Bucket<n> {}],
@@ -77,7 +76,7 @@ pub simd fn Shard.reply<n>(edit self) {
   @make_room(@inbox.size)
   @replies.grow_to(@inbox.size, 0)
   @replies.truncate(@inbox.size)
-  @probes.grow_to(@inbox.size + lookahead, Probe { index: 0, home: 0 })
+  @probes.grow_to(@inbox.size + lookahead, 0)
   list_probes(@buckets, @inbox, edit @probes[..@inbox.size])
 
   var left = @inbox.size, attempt: u32 = 0
@@ -94,8 +93,9 @@ pub simd fn Shard.reply<n>(edit self) {
 simd fn list_probes<n>(buckets: [Bucket<n>], kitchens: [[u64; n]], edit probes: [Probe]) {
   require probes.size == kitchens.size
 
+  simd512.enable()
   for at in 0..kitchens.size {
-    probes[at] = Probe { index: u32(at), home: u32(home(buckets, hash_of(kitchens[at]))) }
+    probes[at] = (u64.wrap(home(buckets, hash_of(kitchens[at]))) <<% 32) | u64(at)
   }
 }
 
@@ -111,20 +111,23 @@ simd fn probe_once<n>(
 
   hint.no_inline()
   count = probes.size - lookahead
-  for probe in probes[..min(lookahead, count)] { buckets.prefetch(probe.home ^ attempt) }
+  for probe in probes[..min(lookahead, count)] { buckets.prefetch(bucket_to_try(probe, attempt)) }
   var left: Size = 0
   for at in 0..count {
-    buckets.prefetch(probes[at + lookahead].home ^ attempt)
+    buckets.prefetch(bucket_to_try(probes[at + lookahead], attempt))
     probe = probes[at]
-    edit bucket = buckets[probe.home ^ attempt]
-    slots = bucket.slots_for(kitchens[probe.index])
-    entries[probe.index] = bucket.merge(slots, kitchens[probe.index])
+    index = u32.wrap(probe)
+    edit bucket = buckets[bucket_to_try(probe, attempt)]
+    slots = bucket.slots_for(kitchens[index])
+    entries[index] = bucket.merge(slots, kitchens[index])
     probes[left] = probe
     left += Int(slots == 0)
   }
 
   left
 }
+
+inline fn bucket_to_try(probe: Probe, attempt: u32) -> u32 { u32(probe >> 32) ^ attempt }
 
 inline fn store<n>(edit buckets: [Bucket<n>], first: Int, kitchen: [u64; n]) -> Entry {
   for attempt in 0..buckets.size {
@@ -201,5 +204,5 @@ simd fn move_all<n>(from: [Bucket<n>], edit to: [Bucket<n>]) {
 }
 
 inline fn home<n>(buckets: [Bucket<n>], hash: Hash) -> Int {
-  Int.wrap(hash.mul_high(u64(buckets.size)))
+  Int.wrap((((hash >> (32 - shard_bits)) & 0xffff_ffff) *% u64(u32.wrap(buckets.size))) >> 32)
 }

@@ -1,3 +1,4 @@
+import ./machine { with_marks }
 import ./trail { cook_bits }
 
 fn kitchen_with(amount: Int, cooks: u8) -> [u64; 2] { [u64(cooks | new_bit), u64(amount)] }
@@ -31,7 +32,10 @@ test "kitchens with one bucket are told apart, as they spill and the table grows
   top_bits = each(u64(0), 63)
   var crowd = List<[u64; 2]>(), amount = 0
   while crowd.size < 100 {
-    if hash_of(kitchen_with(amount, 0)) >> 58 == top_bits { crowd.push(kitchen_with(amount, 1)) }
+    if (hash_of(kitchen_with(amount, 0)) <<% shard_bits) >> 58 == top_bits {
+      crowd.push(kitchen_with(amount, 1))
+    }
+
     amount += 1
   }
 

@@ -155,22 +155,19 @@ fn Trail.skip(self, from: Int, how_many: Int, what: Counted) -> Int {
   at
 }
 
+// A part's sum fits in 16 bits, which lets a vector add many at once.
 simd fn count(entries: [Entry], what: Counted) -> Int {
   var total = 0
-  whole = entries.size - entries.size % 8
-  for at in 0..whole by 8 { total += count_in_word(entries.load_le64(at), what) }
-  for entry in entries[whole..] { total += count_in_word(entry, what) }
-  total
-}
+  for part in entries.chunks(4096) {
+    var sum: u16 = 0
+    match what {
+      :cooks => for entry in part { sum = sum +% u16.wrap((entry & cook_bits).count_ones()) }
+      :visits => for entry in part { sum = sum +% u16.wrap(Int(entry & cook_bits != 0)) }
+      :discoveries => for entry in part { sum = sum +% u16(entry >> max_cooks) }
+    }
 
-inline fn count_in_word(eight: u64, what: Counted) -> Int {
-  each_byte = u64(0x0101_0101_0101_0101)
-  (cooks, news) = (each_byte * cook_bits, each_byte * new_bit)
-  bits = match what {
-    :cooks => eight & cooks
-    :visits => ((eight & cooks) + cooks) & news  // Any set but the empty one carries into that bit.
-    :discoveries => eight & news
+    total += sum
   }
 
-  bits.count_ones()
+  total
 }

@@ -13,12 +13,19 @@ pub type VisitQueue<n> {
 pub fn VisitQueue.new<n>() -> VisitQueue<n> { VisitQueue<n> {} }
 
 pub fn VisitQueue.add<n>(edit self, take parcel: List<[u64; n]>) {
-  if parcel.is_empty() { return }
+  if parcel.size < least_parcel { return @extend(parcel) }
   @size += parcel.size
-  if edit @parcels.last() is some(last) and last.size + parcel.size < least_parcel {
-    last.extend(parcel)
+  @parcels.push_back(parcel)
+}
+
+// Copies in a few visits.
+pub inline fn VisitQueue.extend<n>(edit self, visits: [[u64; n]]) {
+  if visits.is_empty() { return }
+  @size += visits.size
+  if edit @parcels.last() is some(last) and last.size < least_parcel {
+    last.extend(visits)
   } else {
-    @parcels.push_back(parcel)
+    @parcels.push_back(copy visits)
   }
 }
 

@@ -1,5 +1,5 @@
 #!/bin/sh
-# Solves a level with four cooks and millions of states. That takes a second or two, and the time
+# Solves a level with four cooks and millions of states. That takes under a second, and the time
 # limit leaves room for a slow, busy machine.
 set -eu
 
@@ -25,6 +25,46 @@ grep -q '^Par is 4\.' solved
 up_and_down 51 > safe.kitchen
 timeout 30 "$PROGRAM" solve safe.kitchen > solved
 grep -q 'no schedule can ruin this dinner. States searched: 4,084,101\.$' solved
+
+# Cooks who each add a different amount can't stand in for each other, so this visits them all.
+{
+  printf 'pot heat 0\nruined if heat > 150\n'
+  for n in $(seq 5); do
+    echo "cook c$n"
+    for _ in $(seq 10); do echo "heat += $n"; done
+    for _ in $(seq 10); do echo "heat -= $n"; done
+  done
+} > unlike.kitchen
+timeout 30 "$PROGRAM" solve unlike.kitchen > solved
+grep -q 'no schedule can ruin this dinner. States searched: 4,084,101\.$' solved
+
+# These reports came from a search that made one move at a time. They hold on any number of cores.
+expect_report() {
+  for cores in 1 3 8; do
+    STET_CORES=$cores timeout 30 "$PROGRAM" solve "$1" > solved
+    [ "$(head -n 2 solved | tr '\n' ' ')" = "$2 " ]
+  done
+}
+
+expect_report banquet 'Par is 5. States searched: 5,585,701. Schedule: 1142222223331111112444443332'
+
+{
+  printf 'pot tally 0\nruined at the end if tally < 3\ncook Ada Bo Cy Di\n'
+  for _ in $(seq 4); do printf 'check tally\ntally = seen + 1\n'; done
+} > tally.kitchen
+expect_report tally.kitchen \
+  'Par is 4. States searched: 6,916,825. Schedule: 12222222233333333444444114111114'
+
+# This one's kitchens take two words, and it ends with a step that goes wrong.
+{
+  printf 'pot a 0\npot b 0\npot c 0\npot d 100\n'
+  for n in $(seq 5); do
+    printf 'cook c%s\ntaste d\ntaste a\nb = seen + %s\ntaste c\nd = seen + 1\n' "$n" "$n"
+    printf 'taste b\nc = seen + 2\ntaste d\na = seen + 1\na += 9\na -= 9\nneed a != 69\n'
+  done
+} > wide.kitchen
+expect_report wide.kitchen \
+  'Par is 1. States searched: 43,364. Schedule: 11111111112222222222221'
 
 # The largest kitchen that the language allows uses up the whole default budget.
 {
