@@ -3,7 +3,6 @@
 //
 // Each job is a short loop of its own, and counts where it could branch, since which cooks move and
 // which kitchens are new is too hard for the processor to guess.
-import arrays
 import masks
 import ./layout { mark_bits }
 import ./level { CookId, PotId, max_cooks }
@@ -101,16 +100,21 @@ fn Lane.make_moves<n>(edit self, machine: Machine, symmetry: Symmetry, visits: [
 const row_size = 8
 
 // The cooks in each set, in order.
-const members: [[u64; row_size]; 32] = arrays.filled_by(set => {
-  var cooks = [u64(0); row_size], count = 0
-  for cook in 0..max_cooks {
-    if (set >> cook) & 1 == 0 { continue }
-    cooks[count] = u64(cook)
-    count += 1
+const members = list_members()
+
+fn list_members() -> [[u64; row_size]; 1 << max_cooks] {
+  var rows = [[u64(0); row_size]; 1 << max_cooks]
+  for set, edit row in rows {
+    var count = 0
+    for cook in 0..max_cooks {
+      if (set >> cook) & 1 == 0 { continue }
+      row[count] = u64(cook)
+      count += 1
+    }
   }
 
-  cooks
-})
+  rows
+}
 
 // Fills the block with a copy of each kitchen for each of its cooks, with that cook's id in place
 // of its marks. Returns how many visits it had room for.

@@ -1,7 +1,6 @@
 // A level compiled for the search. It does what kitchen.stet does, but to a block of packed
 // kitchens at once. Every kind of step is the same few instructions with different numbers, so the
 // loops that run them are vectorized, and the loops that look the numbers up are kept apart.
-import arrays
 import cpu/simd512
 import ./kitchen { bit }
 import ./layout { Field, Layout, Place, mark_bits }
@@ -40,7 +39,9 @@ pub simd fn Block.fill<n>(edit self, kitchens: [[u64; n]]) {
 }
 
 pub inline fn Block.kitchen<n>(self, at: Int) -> [u64; n] {
-  arrays.filled_by(word => @words[word][at])
+  var kitchen = [u64(0); n]
+  for word in 0..n { kitchen[word] = @words[word][at] }
+  kitchen
 }
 
 // Returns the bits of one of the kitchens, from this position up. Here and below, only a position's

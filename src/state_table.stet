@@ -7,7 +7,6 @@
 //
 // A bucket fills from its start. Once it's full, its kitchens spill into the buckets whose numbers
 // are its own XOR 1, 2, 3 and so on. The number of buckets is a power of two.
-import hint
 import cpu/simd512
 import ./layout { mark_bits }
 import ./machine { marks }
@@ -109,7 +108,6 @@ simd fn probe_once<n>(
 ) -> Size {
   require kitchens.size == entries.size, probes.size >= lookahead
 
-  hint.no_inline()
   count = probes.size - lookahead
   for probe in probes[..min(lookahead, count)] { buckets.prefetch(bucket_to_try(probe, attempt)) }
   var left: Size = 0

@@ -60,11 +60,12 @@ expect_report tally.kitchen \
   printf 'pot a 0\npot b 0\npot c 0\npot d 100\n'
   for n in $(seq 5); do
     printf 'cook c%s\ntaste d\ntaste a\nb = seen + %s\ntaste c\nd = seen + 1\n' "$n" "$n"
-    printf 'taste b\nc = seen + 2\ntaste d\na = seen + 1\na += 9\na -= 9\nneed a != 69\n'
+    printf 'taste b\nc = seen + 2\ntaste d\na = seen + 1\n'
+    printf 'if seen != 18 stop\nneed b != 1\n'
   done
 } > wide.kitchen
 expect_report wide.kitchen \
-  'Par is 1. States searched: 43,364. Schedule: 11111111112222222222221'
+  'Par is 1. States searched: 162,219. Schedule: 112222222222444444444433333333335555555555111111111'
 
 # The largest kitchen that the language allows uses up the whole default budget.
 {
