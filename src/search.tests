@@ -175,6 +175,15 @@ test "the report is exactly the plain search's, on levels of any shape" (seed: u
   }
 }
 
+test "the report is the same when kitchens take four words" (seed: u64) {
+  var rng = random.new(seed)
+  level = model.busy_level(edit rng)
+  if Kitchen.new(level).outcome(level) is :ruined(_) { return }
+  layout = Layout.new(level, Room { words: 4 })
+  expect search_in(layout, level, 1000, BatchSize { least: 20, most: 100 })
+    == plain_search.find_par(level, 1000)
+}
+
 test "the report is exactly the plain search's, on the built-in levels" {
   for course in menu.courses() { expect_plain_report(course.level, 20_000) }
 }
