@@ -24,6 +24,9 @@
 - A search that has tried every schedule without a disaster says that there's no par, which isn't
   the same as unknown. One that runs out of budget says how many interruptions it has ruled out.
 - A search stops at the first state past its budget. If that state is a disaster, it still gives par.
+- A search takes its queue up to 32 entries at a time. A step that goes wrong comes ahead of a broken
+  rule, a deadlock or the budget in the same 32, and the states that those reach aren't counted.
+- Par, the schedule and the count of states are the same on any number of cores.
 - `s` starts the level again if the player's moves aren't the start of the solution.
 - A built-in level's name wins over a file's. Write `./soup` for the file.
 - Nothing is saved between runs.

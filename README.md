@@ -19,8 +19,19 @@ one, then two.
 In the game, `1` to `5` move a cook, `u` undoes a move, `r` restarts, `s` plays the solution's next
 move, `n` and `p` change level, and `q` quits. It fits a terminal of 80 by 24.
 
-The budget is 10 million kitchen states unless you say otherwise. A kitchen is 23 bytes, and a
-search needs about 75 bytes for each. The banquet's 5.6 million took 1.3 seconds on one core.
+The budget is 10 million kitchen states unless you say otherwise. The banquet's 5.6 million take
+about 0.1 seconds on four cores, or 0.25 on one, and 135 MB. `STET_CORES=1` keeps it to one core.
+
+## How the search is fast
+- It packs a kitchen into one 64-bit word if it can, and otherwise two or four (src/layout.stet). A
+  search then needs roughly 25, 50 or 100 bytes for each state.
+- It makes moves a block at a time in vector loops (src/machine.stet), and on all cores, in an order
+  that doesn't depend on how many there are (src/explorer.stet).
+- It keeps one byte for each move, and works the schedule out by counting (src/trail.stet).
+- Where cooks share a recipe, it follows one kitchen for all the ways to swap them, and still counts
+  each (src/symmetry.stet). If a step itself goes wrong there, it has to search again without that.
+
+`bench/time.sh tmp/ruin-dinner` times it on the banquet and the levels in bench/load/.
 
 ## Writing a level
 Name a file in place of a built-in level. The files in levels/ are more examples.
@@ -55,7 +66,7 @@ also ruined by a deadlock, by a pot that would go outside 0 to 255, and by dropp
 cook doesn't hold.
 
 ## What's proved, and what isn't
-Proved, for every level:
+Proved, for every level, of the moves that a player or a replay makes:
 - A move costs one interruption if the cook who moved last is somebody else and can still move, and
   otherwise nothing. Working out who can move is only tested.
 - A move is accepted exactly when dinner is still cooking and that cook can move. One that's refused
@@ -70,6 +81,11 @@ Only tested:
 - No schedule beats par. On tiny kitchens, par is compared with trying every interleaving on a
   separate model. With loops, and on every built-in level but the banquet, it's compared with a
   plain search, and at millions of states with answers worked out by hand.
+- The search's packed kitchens follow the same rules as a player's. They're compared move by move on
+  random levels.
+- The search reports the same par, schedule and count of states as the plain one in
+  src/plain_search.tests, on random levels and budgets. Three large reports are pinned, on 1, 3 and
+  8 cores.
 - A search that runs out of budget says that par is unknown.
 - Replaying a schedule gives the same dinner. The compiler also checks that a move can't reach a
   clock, a random number or anything else outside.

@@ -1,5 +1,5 @@
-// The state of a kitchen, and what one move does to it. A Kitchen is 23 bytes with no pointers, so
-// the search copies one for every move that it tries.
+// The state of a kitchen, and what one move does to it. A Kitchen is 23 bytes with no pointers.
+// The search packs it smaller still, so a change to these rules has to be made in machine.stet too.
 import ./level {
   Action, Amount, Condition, CookId, Level, PotId, Test, ToolId, max_cooks, max_pots,
 }
