@@ -1,7 +1,9 @@
 // The state of a kitchen, and what one move does to it. A Kitchen is 23 bytes with no pointers.
 // The search packs it smaller still, so a change to these rules has to be made in machine.stet too.
+part rules
+
 import ./level {
-  Action, Amount, Condition, CookId, Level, PotId, Test, ToolId, max_cooks, max_pots,
+  Action, Amount, Condition, CookId, Level, PotId, Rule, Test, ToolId, max_cooks, max_pots,
 }
 
 // A set of cooks or of tools, with a bit for each.
@@ -33,6 +35,8 @@ pub type Disaster =
 pub type Outcome = cooking | served | ruined(Disaster)
 
 pub fn Kitchen.new(level: Level) -> Kitchen {
+  claim result == start_of(level)
+
   var pots = [Amount(0); max_pots]
   for id, pot in level.pots { pots[id] = pot.start }
   Kitchen { pots, cooks: [Cook {}; max_cooks] }
@@ -40,12 +44,16 @@ pub fn Kitchen.new(level: Level) -> Kitchen {
 
 // Returns none if the cook has finished, or isn't in this level.
 pub inline fn Kitchen.next_action(self, level: Level, cook: CookId) -> Action? {
+  claim if @has_work(level, cook) { result == @action_of(level, cook) } else { result is none }
+
   recipe = try level.recipes.get(cook)
   step = try recipe.steps.get(@cooks[cook].step)
   step.action
 }
 
 pub inline fn Kitchen.can_move(self, level: Level, cook: CookId) -> Bool {
+  claim result == @is_ready(level, cook)
+
   action = @next_action(level, cook) else return false
   match action {
     :grab(tool) => @tools_in_use() & bit(tool) == 0
@@ -55,6 +63,8 @@ pub inline fn Kitchen.can_move(self, level: Level, cook: CookId) -> Bool {
 }
 
 pub inline fn Kitchen.ready_cooks(self, level: Level) -> Bits {
+  claim every cook in 0..max_cooks { has_member(result, cook) == @is_ready(level, CookId(cook)) }
+
   var ready: Bits = 0
   for cook in 0..max_cooks {
     if @can_move(level, CookId(cook)) { ready |= bit(u8(cook)) }
@@ -66,6 +76,8 @@ pub inline fn Kitchen.ready_cooks(self, level: Level) -> Bits {
 // Resumes a cook for one step. If the step itself goes wrong, this returns how and changes nothing.
 pub inline fn Kitchen.advance(edit self, level: Level, cook: CookId) -> Disaster? {
   proved require @can_move(level, cook)
+  claim result == (old self).mishap(level, cook)
+  claim self == (old self).after(level, cook)
   claim if result is not none { self == old self }
   claim every other in 0..max_cooks { other == cook or @cooks[other] == (old @cooks)[other] }
   claim never allocates
@@ -83,10 +95,12 @@ pub inline fn Kitchen.advance(edit self, level: Level, cook: CookId) -> Disaster
     :set(pot, amount) => @pots[pot] = amount
     :grab(tool) => {
       prove every other in 0..max_cooks { @cooks[other].tools & bit(tool) == 0 }
+      prove next.tools | bit(tool) == next.tools ^ (u8(1) << tool)
       next.tools |= bit(tool)
     }
     :put_back(tool) => {
       if next.tools & bit(tool) == 0 { return :fumbled(cook, tool) }
+      prove next.tools & ~bit(tool) == next.tools ^ (u8(1) << tool)
       next.tools &= ~bit(tool)
     }
     :wait(_) => {}
@@ -95,14 +109,21 @@ pub inline fn Kitchen.advance(edit self, level: Level, cook: CookId) -> Disaster
   }
 
   prove every other in 0..max_cooks { other == cook or @cooks[other].tools & next.tools == 0 }
+  prove next == (old self).after(level, cook).cooks[cook]
   @cooks[cook] = next
   none
 }
 
 // If several rules are broken, the first one counts, and it counts before a deadlock.
 pub inline fn Kitchen.outcome(self, level: Level) -> Outcome {
+  claim result == @verdict(level)
+  claim (result is :ruined(_)) == @is_ruined(level)
+
   var is_over = true, is_stuck = true
   for cook in 0..level.recipes.size {
+    invariant is_over == every done in 0..cook { not @has_work(level, CookId(done)) }
+    invariant is_stuck and every done in 0..cook { not @is_ready(level, CookId(done)) }
+
     if @next_action(level, CookId(cook)) is not none { is_over = false }
     if @can_move(level, CookId(cook)) {
       is_stuck = false
@@ -110,7 +131,10 @@ pub inline fn Kitchen.outcome(self, level: Level) -> Outcome {
     }
   }
 
+  prove is_over == @is_finished(level), is_stuck == @is_stuck(level)
   for index, rule in level.rules {
+    invariant every done in 0..index { not @breaks(level, level.rules[done]) }
+
     applies = is_over or rule.timing is :at_any_time
     if applies and rule.conditions.all(each => @meets(each)) { return :ruined(:broke_rule(index)) }
   }

@@ -1,0 +1,122 @@
+// The kitchen's rules, as README.md gives them. Nothing here runs. It's what the code in
+// kitchen.stet is proved to do, so it mustn't call any of that code.
+part of kitchen
+
+pub spec fn is_true_of(test: Test, value: Int) -> Bool {
+  (test.comparison is :equal and value == test.amount)
+    or (test.comparison is :unequal and value != test.amount)
+    or (test.comparison is :less and value < test.amount)
+    or (test.comparison is :greater and value > test.amount)
+}
+
+pub spec fn has_member(set: Bits, id: Int) -> Bool { 0 <= id < 8 and (set >> id) & 1 == 1 }
+
+// Each pot has its starting amount. Each cook is at its first step, has seen 0 and holds nothing.
+pub spec fn start_of(level: Level) -> Kitchen {
+  var pots = [Amount(0); max_pots]
+  for id in 0..max_pots {
+    if id < level.pots.size { pots[id] = level.pots[id].start }
+  }
+
+  Kitchen { pots, cooks: [Cook { step: 0, memory: 0, tools: 0 }; max_cooks] }
+}
+
+pub spec fn Kitchen.satisfies(self, condition: Condition) -> Bool {
+  is_true_of(condition.test, @pots[condition.pot])
+}
+
+pub spec fn Kitchen.is_taken(self, tool: ToolId) -> Bool {
+  any cook in 0..max_cooks { has_member(@cooks[cook].tools, tool) }
+}
+
+pub spec fn Kitchen.has_work(self, level: Level, cook: CookId) -> Bool {
+  cook < level.recipes.size and @cooks[cook].step < level.recipes[cook].steps.size
+}
+
+pub spec fn Kitchen.action_of(self, level: Level, cook: CookId) -> Action {
+  require @has_work(level, cook)
+
+  level.recipes[cook].steps[@cooks[cook].step].action
+}
+
+// A cook who has work can move, unless it's waiting for a tool or a pot.
+pub spec fn Kitchen.is_ready(self, level: Level, cook: CookId) -> Bool {
+  @has_work(level, cook) and match @action_of(level, cook) {
+    :grab(tool) => not @is_taken(tool)
+    :wait(condition) => @satisfies(condition)
+    else => true
+  }
+}
+
+// How the cook's next step would go wrong by itself.
+pub spec fn Kitchen.mishap(self, level: Level, cook: CookId) -> Disaster? {
+  if not @has_work(level, cook) { return none }
+  match @action_of(level, cook) {
+    :add(pot, change) => spill(pot, Int(@pots[pot]) + change)
+    :set_from_memory(pot, change) => spill(pot, Int(@cooks[cook].memory) + change)
+    :put_back(tool) if not has_member(@cooks[cook].tools, tool) => :fumbled(cook, tool)
+    :need(condition) if not @satisfies(condition) => :unmet_need(cook)
+    else => none
+  }
+}
+
+spec fn spill(pot: PotId, amount: Int) -> Disaster? {
+  if amount < 0 { :burned_dry(pot) } else if amount > 255 { :boiled_over(pot) } else { none }
+}
+
+// The kitchen after the cook's next step. One that can't be made, or goes wrong, changes nothing.
+pub spec fn Kitchen.after(self, level: Level, cook: CookId) -> Kitchen {
+  if not @is_ready(level, cook) or @mishap(level, cook) is not none { return self }
+  var pots = @pots, cooks = @cooks
+  Cook { step, memory, tools } = @cooks[cook]
+  cooks[cook].step = step + 1
+  match @action_of(level, cook) {
+    :look(pot) => cooks[cook].memory = pots[pot]
+    :add(pot, change) => pots[pot] = Amount(Int(pots[pot]) + change)
+    :set(pot, amount) => pots[pot] = amount
+    :set_from_memory(pot, change) => pots[pot] = Amount(Int(memory) + change)
+    :grab(tool) | :put_back(tool) => cooks[cook].tools = tools ^ (u8(1) << tool)
+    :jump(none, to) => cooks[cook].step = to
+    :jump(some(test), to) => if is_true_of(test, memory) { cooks[cook].step = to }
+    :wait(_) | :need(_) => {}
+  }
+
+  Kitchen { pots, cooks }
+}
+
+pub spec fn Kitchen.is_finished(self, level: Level) -> Bool {
+  every cook in 0..max_cooks { not @has_work(level, CookId(cook)) }
+}
+
+pub spec fn Kitchen.is_stuck(self, level: Level) -> Bool {
+  every cook in 0..max_cooks { not @is_ready(level, CookId(cook)) }
+}
+
+pub spec fn Kitchen.satisfies_all(self, conditions: [Condition]) -> Bool {
+  every condition in conditions { @satisfies(condition) }
+}
+
+pub spec fn Kitchen.breaks(self, level: Level, rule: Rule) -> Bool {
+  (rule.timing is :at_any_time or @is_finished(level)) and @satisfies_all(rule.conditions)
+}
+
+// It breaks a rule, or somebody has work left and nobody can move.
+pub spec fn Kitchen.is_ruined(self, level: Level) -> Bool {
+  (any rule in level.rules { @breaks(level, rule) })
+    or (@is_stuck(level) and not @is_finished(level))
+}
+
+// The first rule that's broken is the one that counts, and it counts ahead of a deadlock.
+pub spec fn Kitchen.verdict(self, level: Level) -> Outcome {
+  if level.rules.find_where(rule => @breaks(level, rule)) is some(index) {
+    return :ruined(:broke_rule(index))
+  }
+
+  if @is_finished(level) {
+    :served
+  } else if @is_stuck(level) {
+    :ruined(:deadlock)
+  } else {
+    :cooking
+  }
+}
