@@ -1,5 +1,6 @@
 // One dinner, played a move at a time. The player, a replay and the check on the search's answer
 // all go through `play`, so they're all charged for interruptions by the same rule.
+import ./dinner { Dinner, dinner_after }
 import ./kitchen { Kitchen, Outcome }
 import ./level { CookId, Level }
 
@@ -10,6 +11,13 @@ pub type Game {
   pub readonly interruptions: Size,
   pub readonly outcome: Outcome,
 }
+  // However a game got here, it's the one dinner that the rules give for its level and schedule.
+  claim dinner_after(@level, @schedule) == Dinner {
+    kitchen: @kitchen,
+    outcome: @outcome,
+    last: @schedule.last(),
+    interruptions: @interruptions,
+  }
 
 pub type Refusal = dinner_is_over | no_such_cook | finished | waiting
 
@@ -30,10 +38,17 @@ pub fn Game.new(level: Level) -> Game uses nothing {
 }
 
 pub fn Game.replay(level: Level, schedule: [CookId]) -> Game uses nothing {
+  claim succeeds == (dinner_after(level, schedule) is not none)
   claim if succeeds { result.level == level and result.schedule == schedule }
 
   var game = Game.new(level)
   for index, cook in schedule {
+    invariant game.level == level and game.schedule == schedule[..index]
+
+    proof if dinner_after(level, schedule) is not none {
+      dinner.a_playable_schedule_has_a_playable_start(level, schedule, index + 1)
+    }
+
     game.play(cook) catch refusal { fail IllegalMove { number: index + 1, cook, refusal } }
   }
 
@@ -42,6 +57,8 @@ pub fn Game.replay(level: Level, schedule: [CookId]) -> Game uses nothing {
 
 // Returns the cook who would be interrupted if this one moved next.
 pub fn Game.interrupted_by(self, cook: CookId) -> CookId? {
+  claim (result is not none) == interrupts(self, cook)
+
   last = try @schedule.last()
   if last != cook and @kitchen.can_move(@level, last) { last } else { none }
 }
@@ -54,7 +71,7 @@ pub fn Game.refusal(self, cook: CookId) -> Refusal? {
 }
 
 pub fn Game.play(edit self, cook: CookId) uses nothing {
-  claim succeeds == (old @outcome == :cooking and (old @kitchen).can_move(@level, cook))
+  claim succeeds == (old @outcome == :cooking and (old @kitchen).is_ready(@level, cook))
   claim if fails { self == old self }
   claim if succeeds { @level == old @level and @schedule == old @schedule + [cook] }
 
@@ -77,6 +94,8 @@ pub fn Game.play(edit self, cook: CookId) uses nothing {
 
 // Takes back the last move, if there is one.
 pub fn Game.undo(edit self) {
+  claim @level == old @level and @schedule == (old @schedule)[..max(old @schedule.size - 1, 0)]
+
   if @schedule.is_empty() { return }
   self = Game.replay(@level, @schedule[..@schedule.size - 1]) catch _ {
     panic("moves that were made once can be made again")
@@ -84,5 +103,11 @@ pub fn Game.undo(edit self) {
 }
 
 spec fn interrupts(game: Game, cook: CookId) -> Bool {
-  game.schedule.last() is some(last) and last != cook and game.kitchen.can_move(game.level, last)
+  game.schedule.last() is some(last) and last != cook and game.kitchen.is_ready(game.level, last)
+}
+
+// Two games of one level with the same schedule are alike in every way.
+pub proof fn a_schedule_always_gives_the_same_dinner(first: Game, second: Game) {
+  require first.level == second.level, first.schedule == second.schedule
+  claim first == second
 }

@@ -66,6 +66,8 @@ spec fn spill(pot: PotId, amount: Int) -> Disaster? {
 
 // The kitchen after the cook's next step. One that can't be made, or goes wrong, changes nothing.
 pub spec fn Kitchen.after(self, level: Level, cook: CookId) -> Kitchen {
+  claim every other in 0..max_cooks { other == cook or result.cooks[other] == @cooks[other] }
+
   if not @is_ready(level, cook) or @mishap(level, cook) is not none { return self }
   var pots = @pots, cooks = @cooks
   Cook { step, memory, tools } = @cooks[cook]
@@ -79,6 +81,10 @@ pub spec fn Kitchen.after(self, level: Level, cook: CookId) -> Kitchen {
     :jump(none, to) => cooks[cook].step = to
     :jump(some(test), to) => if is_true_of(test, memory) { cooks[cook].step = to }
     :wait(_) | :need(_) => {}
+  }
+
+  prove every other in 0..max_cooks {
+    other == cook or @cooks[other].tools & cooks[cook].tools == 0
   }
 
   Kitchen { pots, cooks }

@@ -6,6 +6,7 @@
 //
 // The explorer makes moves in large batches, and so goes a little too far. The report is worked out
 // from its trail, and is exactly that of the search in plain_search.tests, which stops at once.
+import ./dinner { is_ruinous }
 import ./explorer { BatchSize, Explorer }
 import ./game { Game }
 import ./kitchen { Kitchen }
@@ -26,7 +27,7 @@ pub type Par =
 pub data Report { par: Par, states: Size }
 
 pub fn find_par(level: Level, budget: Budget) -> Report uses nothing {
-  claim if result.par is :found(par, schedule) { ruins_dinner(level, schedule, par) }
+  claim if result.par is :found(par, schedule) { is_ruinous(level, schedule, par) }
 
   report = search(level, budget, BatchSize {})
   if report.par is :found(par, schedule) and not ruins_dinner(level, schedule, par) {
@@ -38,6 +39,8 @@ pub fn find_par(level: Level, budget: Budget) -> Report uses nothing {
 
 // Plays the schedule as a player would.
 fn ruins_dinner(level: Level, schedule: [CookId], interruptions: Size) -> Bool {
+  claim result == is_ruinous(level, schedule, interruptions)
+
   game = Game.replay(level, schedule) catch _ { return false }
   game.outcome is :ruined(_) and game.interruptions == interruptions
 }
