@@ -7,6 +7,8 @@ pub spec data Dinner { kitchen: Kitchen, outcome: Outcome, last: CookId?, interr
 
 // Returns none if one of the moves can't be made.
 pub spec fn dinner_after(level: Level, schedule: [CookId]) -> Dinner? {
+  claim if result is some(dinner) { dinner.interruptions >= 0 }
+
   cook = schedule.last() else {
     start = start_of(level)
     return Dinner { kitchen: start, outcome: start.verdict(level), last: none, interruptions: 0 }
@@ -29,11 +31,21 @@ pub spec fn cost(level: Level, kitchen: Kitchen, last: CookId?, cook: CookId) ->
   if last is some(other) and other != cook and kitchen.is_ready(level, other) { 1 } else { 0 }
 }
 
-// The schedule can be played, ruins dinner, and takes exactly this many interruptions.
-pub spec fn is_ruinous(level: Level, schedule: [CookId], interruptions: Int) -> Bool {
-  dinner_after(level, schedule) is some(dinner)
-    and dinner.outcome is :ruined(_)
-    and dinner.interruptions == interruptions
+// How many interruptions the schedule takes, if it can be played and ruins dinner.
+pub spec fn ruin_cost(level: Level, schedule: [CookId]) -> Int? {
+  dinner = try dinner_after(level, schedule)
+  if dinner.outcome is :ruined(_) { dinner.interruptions } else { none }
+}
+
+// No schedule, however long, ruins dinner in fewer interruptions than this.
+pub spec fn is_floor(level: Level, floor: Int) -> Bool {
+  every schedule: List<CookId> {
+    if ruin_cost(level, schedule) is some(interruptions) { interruptions >= floor }
+  }
+}
+
+pub spec fn is_safe(level: Level) -> Bool {
+  every schedule: List<CookId> { ruin_cost(level, schedule) is none }
 }
 
 pub proof fn a_playable_schedule_has_a_playable_start(level: Level, schedule: [CookId], size: Int) {

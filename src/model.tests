@@ -78,6 +78,18 @@ pub fn Model.is_ruined(self, level: Level) -> Bool {
   })
 }
 
+// Tries every interleaving to its end, remembering nothing. The level can't have loops.
+pub fn cheapest_of_all(level: Level, from: Model) -> Int? {
+  if from.is_ruined(level) { return from.interruptions }
+  costs = from.movers(level).filter_map(cook => {
+    var next = copy from
+    next.play(level, cook)
+    cheapest_of_all(level, next)
+  })
+
+  costs.min()
+}
+
 // Recipes are made of these pieces. Steps drawn one at a time would nearly always ruin dinner with
 // no interruptions, or never.
 const pieces: List<Text> = [

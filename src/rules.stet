@@ -114,6 +114,8 @@ pub spec fn Kitchen.is_ruined(self, level: Level) -> Bool {
 
 // The first rule that's broken is the one that counts, and it counts ahead of a deadlock.
 pub spec fn Kitchen.verdict(self, level: Level) -> Outcome {
+  claim (result is :ruined(_)) == @is_ruined(level)
+
   if level.rules.find_where(rule => @breaks(level, rule)) is some(index) {
     return :ruined(:broke_rule(index))
   }

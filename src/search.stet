@@ -6,7 +6,8 @@
 //
 // The explorer makes moves in large batches, and so goes a little too far. The report is worked out
 // from its trail, and is exactly that of the search in plain_search.tests, which stops at once.
-import ./dinner { is_ruinous }
+import ./audit { audit }
+import ./dinner { is_floor, is_safe, ruin_cost }
 import ./explorer { BatchSize, Explorer }
 import ./game { Game }
 import ./kitchen { Kitchen }
@@ -26,20 +27,45 @@ pub type Par =
 
 pub data Report { par: Par, states: Size }
 
+// A search of up to this many states is audited, which adds a few milliseconds.
+const audit_limit = 10_000
+
 pub fn find_par(level: Level, budget: Budget) -> Report uses nothing {
-  claim if result.par is :found(par, schedule) { is_ruinous(level, schedule, par) }
+  claim if result.states <= audit_limit { is_unbeaten(level, result.par) }
+  claim if result.par is :found(par, schedule) { ruin_cost(level, schedule) == par }
 
   report = search(level, budget, BatchSize {})
   if report.par is :found(par, schedule) and not ruins_dinner(level, schedule, par) {
     panic("the search's schedule doesn't ruin dinner at par")
   }
 
+  if report.states <= audit_limit and not passes_audit(level, report) {
+    panic("the audit doesn't confirm the search's answer")
+  }
+
   report
+}
+
+spec fn is_unbeaten(level: Level, par: Par) -> Bool {
+  match par {
+    :found(floor, _) | :unknown(floor) => is_floor(level, floor)
+    :safe => is_safe(level)
+  }
+}
+
+// If the report is right, it counted every kitchen that the audit needs to see.
+pub fn passes_audit(level: Level, report: Report) -> Bool {
+  claim if result { is_unbeaten(level, report.par) }
+
+  match report.par {
+    :found(floor, _) | :unknown(floor) => audit(level, floor, report.states) == :none_below(floor)
+    :safe => audit(level, none, report.states) == :safe
+  }
 }
 
 // Plays the schedule as a player would.
 fn ruins_dinner(level: Level, schedule: [CookId], interruptions: Size) -> Bool {
-  claim result == is_ruinous(level, schedule, interruptions)
+  claim result == (ruin_cost(level, schedule) == interruptions)
 
   game = Game.replay(level, schedule) catch _ { return false }
   game.outcome is :ruined(_) and game.interruptions == interruptions

@@ -6,18 +6,6 @@ import ./plain_search
 
 const plenty = 1_000_000
 
-// Tries every interleaving to its end, remembering nothing. The level can't have loops.
-fn cheapest_of_all(level: Level, from: Model) -> Int? {
-  if from.is_ruined(level) { return from.interruptions }
-  costs = from.movers(level).filter_map(cook => {
-    var next = copy from
-    next.play(level, cook)
-    cheapest_of_all(level, next)
-  })
-
-  costs.min()
-}
-
 // A level with loops has endless interleavings. This tries them all, but drops one that comes back
 // to a position at no lower cost than before.
 fn cheapest_with_loops(level: Level) -> Int? {
@@ -60,7 +48,7 @@ fn checked_par(level: Level) -> Int? {
 test "par agrees with trying every interleaving" (seed: u64) {
   var rng = random.new(seed)
   level = model.tiny_level(edit rng)
-  expect checked_par(level) == cheapest_of_all(level, Model.new(level))
+  expect checked_par(level) == model.cheapest_of_all(level, Model.new(level))
 }
 
 test "par agrees with a plain search when recipes loop" (seed: u64) {
@@ -98,7 +86,7 @@ test "par is right for every way to lose updates" {
     pair = lossy_level([[1, 2, 4], [8, 16, 32]], total)
     trio = lossy_level([[1, 2], [4, 8], [16, 32]], total)
     par = checked_par(pair)
-    expect par == cheapest_of_all(pair, Model.new(pair))
+    expect par == model.cheapest_of_all(pair, Model.new(pair))
     expect checked_par(trio) == cheapest_with_loops(trio)
     if par is some(found) { highest = max(highest, found) }
   }
@@ -142,6 +130,16 @@ test "the check on a solution rejects a wrong count, a good dinner and an illega
   expect not ruins_dinner(level, [0, 1], 0)
   expect not ruins_dinner(level, [0, 0, 1, 1], 0)
   expect not ruins_dinner(level, [0, 1, 1], 1)
+}
+
+test "the audit rejects a par or a floor that's too high, a false safety and too few states" {
+  level = parser.parse("pot salt 0\nruined if salt = 2\ncook Ada Bo\nsalt += 1\nsalt -= 1")
+  expect passes_audit(level, Report { par: :found(1, [0, 1]), states: 9 })
+  expect passes_audit(level, Report { par: :unknown(1), states: 9 })
+  expect not passes_audit(level, Report { par: :found(2, []), states: 9 })
+  expect not passes_audit(level, Report { par: :unknown(2), states: 9 })
+  expect not passes_audit(level, Report { par: :safe, states: 9 })
+  expect not passes_audit(level, Report { par: :found(1, [0, 1]), states: 2 })
 }
 
 // The banquet is too large for a plain search, so test/large.sh solves that one.
