@@ -28,7 +28,7 @@ pub type Par =
 pub data Report { par: Par, states: Size }
 
 // A search of up to this many states is audited, which adds a few milliseconds.
-const audit_limit = 10_000
+pub const audit_limit = 10_000
 
 pub fn find_par(level: Level, budget: Budget) -> Report uses nothing {
   claim if result.states <= audit_limit { is_unbeaten(level, result.par) }

@@ -142,7 +142,7 @@ test "the audit rejects a par or a floor that's too high, a false safety and too
   expect not passes_audit(level, Report { par: :found(1, [0, 1]), states: 2 })
 }
 
-// The banquet is too large for a plain search, so test/large.sh solves that one.
+// The banquet is too large for a plain search, so test/audit.stet confirms its par.
 test "the built-in levels have the pars that they were written for" {
   var pars = List<Int?>()
   for course in menu.courses() {
