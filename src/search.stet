@@ -31,10 +31,14 @@ pub data Report { par: Par, states: Size }
 pub const audit_limit = 10_000
 
 pub fn find_par(level: Level, budget: Budget) -> Report uses nothing {
+  // Past its budget it only gives par, and only if the very next state was the disaster.
+  claim if result.states > budget { result.states == budget + 1 and result.par is not :safe }
+  claim if result.par is :unknown(_) { result.states > budget }
   claim if result.states <= audit_limit { is_unbeaten(level, result.par) }
   claim if result.par is :found(par, schedule) { ruin_cost(level, schedule) == par }
 
   report = search(level, budget, BatchSize {})
+  if not keeps_to_budget(report, budget) { panic("the search didn't keep to its budget") }
   if report.par is :found(par, schedule) and not ruins_dinner(level, schedule, par) {
     panic("the search's schedule doesn't ruin dinner at par")
   }
@@ -44,6 +48,14 @@ pub fn find_par(level: Level, budget: Budget) -> Report uses nothing {
   }
 
   report
+}
+
+fn keeps_to_budget(report: Report, budget: Budget) -> Bool {
+  match report.par {
+    :found(_, _) => report.states <= budget + 1
+    :safe => report.states <= budget
+    :unknown(_) => report.states == budget + 1
+  }
 }
 
 spec fn is_unbeaten(level: Level, par: Par) -> Bool {

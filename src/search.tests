@@ -7,19 +7,15 @@ import ./plain_search
 const plenty = 1_000_000
 
 // A level with loops has endless interleavings. This tries them all, but drops one that comes back
-// to a position at no lower cost than before.
-fn cheapest_with_loops(level: Level) -> Int? {
-  var lowest = Map<Model, Int>(), costs = List<Int>(), pending = Deque<Model>()
+// to a position at no lower cost than before. Returns the lowest cost of each position.
+fn lowest_costs(level: Level) -> Map<Model, Int> {
+  var lowest = Map<Model, Int>(), pending = Deque<Model>()
   pending.push_back(Model.new(level))
   while pending.pop_front() is some(from) {
     position = Model { ..from, interruptions: 0 }
     if lowest.get(position) is some(cost) and cost <= from.interruptions { continue }
     lowest[position] = from.interruptions
-    if from.is_ruined(level) {
-      costs.push(from.interruptions)
-      continue
-    }
-
+    if from.is_ruined(level) { continue }
     for cook in from.movers(level) {
       var next = from
       next.play(level, cook)
@@ -27,7 +23,24 @@ fn cheapest_with_loops(level: Level) -> Int? {
     }
   }
 
-  costs.min()
+  lowest
+}
+
+fn cheapest_with_loops(level: Level) -> Int? {
+  costs = lowest_costs(level)
+  costs.filter_map((position, cost) => if position.is_ruined(level) { cost } else { none }).min()
+}
+
+// The lowest cost of each kitchen, whoever moved last. A step that goes wrong leads to none.
+fn kitchen_costs(level: Level) -> List<Int> {
+  var lowest = Map<Model, Int>()
+  for position, cost in lowest_costs(level) {
+    if position.had_mishap or position.pots.any(amount => amount < 0 or amount > 255) { continue }
+    edit known = lowest.get_or_insert(Model { ..position, last: none }, cost)
+    known = min(known, cost)
+  }
+
+  lowest.values()
 }
 
 // Returns the search's par, or none if it's safe, and checks its solution on the model.
@@ -106,6 +119,27 @@ test "a small budget gives the same answer, or says unknown" (seed: u64) {
   } else {
     expect short == full and full.states <= budget + 1
   }
+}
+
+test "the floor is the first round whose kitchens don't fit in the budget" (seed: u64) {
+  var rng = random.new(seed)
+  level = model.tiny_level(edit rng)
+  costs = kitchen_costs(level)
+  for budget in [1, 1 + rng.below(costs.size), max(costs.size - 1, 1), costs.size] {
+    report = find_par(level, budget)
+    match report.par {
+      :unknown(floor) =>
+        expect costs.count(cost => cost < floor) <= budget < costs.count(cost => cost <= floor)
+      :found(par, _) => expect costs.count(cost => cost < par) <= budget
+      :safe => expect report.states == costs.size and costs.size <= budget
+    }
+  }
+}
+
+test "the check on the budget rejects a guess, and giving up early" {
+  expect not keeps_to_budget(Report { par: :safe, states: 11 }, 10)
+  expect not keeps_to_budget(Report { par: :found(1, []), states: 12 }, 10)
+  expect not keeps_to_budget(Report { par: :unknown(1), states: 10 }, 10)
 }
 
 test "a kitchen is called safe only if the budget covers all of its states" {
