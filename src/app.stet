@@ -1,9 +1,10 @@
 // A player's sitting: which level is open, and what each key does. It knows nothing of the screen.
+import ./dinner
 import ./game { Game }
 import ./level { CookId }
 import ./menu { Course }
 import ./narration
-import ./search { Budget, Par }
+import ./search { Budget, Par, Report, is_confirmed }
 
 pub type App {
   pub readonly courses: List<Course>,
@@ -11,8 +12,13 @@ pub type App {
   pub readonly game: Game,
   pub readonly notice: Text = "",  // A reply to the last key.
   budget: Budget,
-  pars: Map<Size, Par> = Map(),
+  reports: Map<Size, Report> = Map(),
 }
+  // The game is of the open level, and each report is of its own level.
+  claim @current < @courses.size and @game.level == @courses[@current].level
+  claim every index, report in @reports {
+    index < @courses.size and is_confirmed(@courses[index].level, report)
+  }
 
 pub fn App.new(take courses: List<Course>, current: Size, budget: Budget) -> App {
   require current < courses.size
@@ -22,14 +28,24 @@ pub fn App.new(take courses: List<Course>, current: Size, budget: Budget) -> App
 }
 
 // Returns none until `find_par` has been called for this level.
-pub fn App.par(self) -> Par? { @pars.get(@current) }
+pub fn App.par(self) -> Par? {
+  claim if result is some(par) {
+    @reports.get(@current) is some(report)
+      and report.par == par
+      and is_confirmed(@game.level, report)
+  }
+
+  @reports.get(@current)?.par
+}
 
 // Each level is searched just once.
 pub fn App.find_par(edit self) -> Par {
+  claim @par() == result and @game == old @game
+
   if @par() is some(known) { return known }
-  par = search.find_par(@game.level, @budget).par
-  @pars[@current] = par
-  par
+  report = search.find_par(@game.level, @budget)
+  @reports[@current] = report
+  report.par
 }
 
 pub fn App.move_cook(edit self, cook: CookId) {
@@ -49,12 +65,18 @@ pub fn App.restart(edit self) {
 
 // The first level comes after the last.
 pub fn App.change_level(edit self, offset: Int) {
-  @current = (@current + offset).floor_mod(@courses.size)
-  @restart()
+  next = (@current + offset).floor_mod(@courses.size)
+  (@current, @game, @notice) = (next, Game.new(@courses[next].level), "")
 }
 
 // Makes the solution's next move. If the player has left the solution, it starts over.
 pub fn App.step_solution(edit self) {
+  claim @par() is not none
+  claim if @par() is some(:found(_, solution)) {
+    done = if (old @game.schedule).is_prefix_of(solution) { old @game.schedule.size } else { 0 }
+    @game.schedule == solution[..min(done + 1, solution.size)]
+  }
+
   par = @find_par()
   :found(_, schedule) = par else {
     @notice = narration.par(par)
@@ -62,6 +84,11 @@ pub fn App.step_solution(edit self) {
   }
 
   if schedule.first_items(@game.schedule.size) != @game.schedule { @restart() }
+  proof dinner.a_playable_schedule_has_a_playable_start(
+    @game.level,
+    schedule,
+    min(@game.schedule.size + 1, schedule.size),
+  )
   if schedule.get(@game.schedule.size) is some(cook) { @move_cook(cook) }
   if @game.outcome is :cooking {
     @notice = "The solution: move {@game.schedule.size} of {schedule.size}."

@@ -31,11 +31,11 @@ pub data Report { par: Par, states: Size }
 pub const audit_limit = 10_000
 
 pub fn find_par(level: Level, budget: Budget) -> Report uses nothing {
+  claim is_confirmed(level, result)
+
   // Past its budget it only gives par, and only if the very next state was the disaster.
   claim if result.states > budget { result.states == budget + 1 and result.par is not :safe }
   claim if result.par is :unknown(_) { result.states > budget }
-  claim if result.states <= audit_limit { is_unbeaten(level, result.par) }
-  claim if result.par is :found(par, schedule) { ruin_cost(level, schedule) == par }
 
   report = search(level, budget, BatchSize {})
   if not keeps_to_budget(report, budget) { panic("the search didn't keep to its budget") }
@@ -56,6 +56,12 @@ fn keeps_to_budget(report: Report, budget: Budget) -> Bool {
     :safe => report.states <= budget
     :unknown(_) => report.states == budget + 1
   }
+}
+
+// The solution ruins dinner in exactly par, and if the search was small, no schedule beats it.
+pub spec fn is_confirmed(level: Level, report: Report) -> Bool {
+  (report.states > audit_limit or is_unbeaten(level, report.par))
+    and if report.par is :found(par, schedule) { ruin_cost(level, schedule) == par } else { true }
 }
 
 spec fn is_unbeaten(level: Level, par: Par) -> Bool {
