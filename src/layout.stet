@@ -2,8 +2,10 @@
 //
 // Nothing can tell in advance how full a pot in a loop will get, so a layout may be a guess. If a
 // pot outgrows it, the search starts again with a `Room` that asks for more.
+part packing
+
 import ./kitchen { Bits, Kitchen, bit }
-import ./level { Action, Level, PotId, Recipe, max_cooks, max_pots }
+import ./level { Action, CookId, Level, PotId, Recipe, ToolId, max_cooks, max_pots, max_tools }
 
 // The lowest bits of the first word aren't part of the kitchen. They're its marks, which are an
 // entry of the trail: a bit for each cook, and one more.
@@ -20,23 +22,28 @@ const full_width = 8
 pub data Place { step: u8, tools: Bits }
 
 pub data Field { word: Size = 0, shift: Size = 0, width: Size = 0 }
+  where word < 4, shift < 64, width < 32, shift + width <= 64
 
-pub fn Field.largest(self) -> Int { (1 << @width) - 1 }
+pub fn Field.largest(self) -> Int {
+  claim result == @mask()
+
+  (1 << @width) - 1
+}
 
 // Its lowest bit, counting through all of the words.
 pub fn Field.position(self) -> Int { 64 * @word + @shift }
 
-pub fn Field.bit(self, index: Size) -> Field { Field { ..self, shift: @shift + index, width: 1 } }
+// Some of its bits, counted from its lowest.
+fn Field.part(self, first: Size, width: Size) -> Field {
+  if width == 0 { Field {} } else { Field { word: @word, shift: @shift + first, width } }
+}
 
 // A cook's record has the number of its place in the low bits, and its memory above them.
-pub data CookLayout { places: List<Place>, record: Field = Field {} }
-
-pub fn CookLayout.place(self) -> Field { Field { ..@record, width: bits_for(@places.size - 1) } }
-
-pub fn CookLayout.memory(self) -> Field {
-  below = @place().width
-  if below == @record.width { return Field {} }
-  Field { word: @record.word, shift: @record.shift + below, width: @record.width - below }
+pub data CookLayout {
+  places: List<Place>,
+  record: Field = Field {},
+  place: Field = Field {},
+  memory: Field = Field {},
 }
 
 // The least that a layout has to offer: how many words, and how many bits for each pot.
@@ -44,10 +51,10 @@ pub data Room { words: Size = 1, widths: [Size; max_pots] = [0; max_pots] }
 
 pub data Layout {
   words: Size,
-  cooks: List<CookLayout>,  // There are always `max_cooks`. One who isn't in the level has no bits.
+  cooks: List<CookLayout>,  // One who isn't in the level has no bits.
   pots: [Field; max_pots] = [Field {}; max_pots],
-  tools_in_use: Field = Field {},
-}
+  tools: [Field; max_tools] = [Field {}; max_tools],  // Each has a bit that says it's in use.
+} where cooks.size == max_cooks
 
 // Uses as few words as it can, and shares their spare bits among the pots that could use them.
 pub fn Layout.new(level: Level, room: Room) -> Layout {
@@ -94,12 +101,16 @@ fn Layout.arrange(edit self, level: Level, widths: [Size; max_pots]) -> Bool {
       if step.action is :look(pot) { memory = max(memory, widths[pot]) }
     }
 
-    width = @cooks[cook].place().width + memory
-    @cooks[cook].record = allot(edit used, width) else return false
+    place = bits_for(@cooks[cook].places.size - 1)
+    record = allot(edit used, place + memory) else return false
+    @cooks[cook].record = record
+    @cooks[cook].place = record.part(0, place)
+    @cooks[cook].memory = record.part(place, memory)
   }
 
   for pot, width in widths { @pots[pot] = allot(edit used, width) else return false }
-  @tools_in_use = allot(edit used, level.tools.size) else return false
+  tools = allot(edit used, level.tools.size) else return false
+  for tool in 0..level.tools.size { @tools[tool] = tools.part(tool, 1) }
   true
 }
 
@@ -113,24 +124,36 @@ fn allot(edit used: [Size], width: Size) -> Field? {
 // Returns none if a pot or a memory is too large for its field.
 pub fn Layout.pack<n>(self, kitchen: Kitchen) -> [u64; n]? {
   require n == @words
+  claim if @is_sound() and result is some(words) { @is_packing(words, kitchen) }
 
-  var values = List<(Field, Int)>(), tools: Bits = 0
-  for pot, amount in kitchen.pots { values.push((@pots[pot], amount)) }
-  for id, cook in kitchen.cooks {
-    place = try @cooks[id].places.find(Place { step: cook.step, tools: cook.tools })
-    values.push((@cooks[id].place(), place))
-    values.push((@cooks[id].memory(), cook.memory))
-    tools |= cook.tools
-  }
-
-  values.push((@tools_in_use, tools))
   var words = [u64(0); n]
-  for (field, value) in values {
+  parts = all_parts()
+  for at, part in parts {
+    invariant if @is_sound() {
+      every done in parts[..at] { @agrees(kitchen, done, @field(done).read(words)) }
+    }
+
+    (field, value) = (@field(part), try @value_of(kitchen, part))
     if value > field.largest() { return none }
-    words[field.word] |= u64(value) << field.shift
+    field.write(edit words, u64(value))
   }
 
   words
+}
+
+fn Layout.value_of(self, kitchen: Kitchen, part: Part) -> Size? {
+  claim if result is some(value) { @agrees(kitchen, part, value) }
+
+  match part {
+    :marks => 0
+    :pot(pot) => Size(kitchen.pots[pot])
+    :tool(tool) => if kitchen.cooks.any(cook => cook.tools & bit(tool) != 0) { 1 } else { 0 }
+    :place(id) => try @cooks[id].places.find(Place {
+      step: kitchen.cooks[id].step,
+      tools: kitchen.cooks[id].tools,
+    })
+    :memory(id) => Size(kitchen.cooks[id].memory)
+  }
 }
 
 // The places that a cook might reach, in the order of their steps.

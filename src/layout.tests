@@ -51,3 +51,16 @@ test "two kitchens pack alike only if they're the same" (seed: u64) {
     }
   }
 }
+
+test "the check on a layout rejects fields that overlap, or are on the marks or past the words" {
+  var layout = Layout.new(parser.parse("pot a 3\npot b 3\ncook Ada\ntaste a"), Room {})
+  expect layout.check_fields()
+  layout.pots[1] = each(
+    Field { ..layout.pots[0], shift: layout.pots[0].shift + 1 },
+    layout.cooks[0].memory,
+    Field { shift: mark_width - 1, width: 1 },
+    Field { word: 1, width: 2 },
+  )
+
+  expect not layout.check_fields()
+}

@@ -269,6 +269,7 @@ pub inline fn Machine.ends_badly<n>(self, kitchen: [u64; n]) -> Bool {
 inline fn Cook.place<n>(self, kitchen: [u64; n]) -> u64 { bits_of(kitchen, @position) & @mask }
 
 pub fn Machine.new(level: Level, layout: Layout) -> Machine {
+  if not layout.check_fields() { panic("a layout's fields never overlap") }
   size = max_cooks * (layout.cooks.map(cook => cook.places.size).max() else 0)
   var machine = Machine {
     steps: List.filled(size, Step {}),
@@ -292,7 +293,7 @@ fn compile_rules(level: Level, layout: Layout, timing: Timing) -> List<List<Chec
 }
 
 fn Machine.add_cook(edit self, layout: Layout, cook: CookId, actions: [Action]) {
-  (places, field) = (layout.cooks[cook].places, layout.cooks[cook].place())
+  (places, field) = (layout.cooks[cook].places, layout.cooks[cook].place)
   @positions |= u64(field.position()) << (8 * cook)
   @widths |= u64(field.width) << (8 * cook)
   @cooks.push(Cook {
@@ -323,22 +324,22 @@ fn Machine.add_cook(edit self, layout: Layout, cook: CookId, actions: [Action]) 
 
 fn compile_gate(layout: Layout, action: Action) -> Check {
   match action {
-    :grab(tool) => between(layout.tools_in_use.bit(tool), 0, 0)
+    :grab(tool) => between(layout.tools[tool], 0, 0)
     :wait(condition) => compile_test(layout.pots[condition.pot], condition.test)
     else => constant(true)
   }
 }
 
 fn compile_op(layout: Layout, cook: CookId, place: Place, action: Action) -> Op {
-  memory = layout.cooks[cook].memory()
+  memory = layout.cooks[cook].memory
   match action {
     :look(pot) => assignment(memory, layout.pots[pot], 0)
     :add(pot, change) => assignment(layout.pots[pot], layout.pots[pot], change)
     :set_from_memory(pot, change) => assignment(layout.pots[pot], memory, change)
     :set(pot, amount) => assignment(layout.pots[pot], Field {}, amount)
-    :grab(tool) => assignment(layout.tools_in_use.bit(tool), Field {}, 1)
+    :grab(tool) => assignment(layout.tools[tool], Field {}, 1)
     :put_back(tool) if place.tools & bit(tool) == 0 => constant(false)
-    :put_back(tool) => assignment(layout.tools_in_use.bit(tool), Field {}, 0)
+    :put_back(tool) => assignment(layout.tools[tool], Field {}, 0)
     :need(condition) => compile_test(layout.pots[condition.pot], condition.test)
     :jump(some(test), _) => compile_test(memory, test)
     :wait(_) | :jump(none, _) => constant(true)
@@ -350,7 +351,7 @@ fn compile_limit(layout: Layout, cook: CookId, action: Action) -> Limit {
     :add(pot, change) => Limit { pot, fits_a_pot: between(layout.pots[pot], -change, 255 - change) }
     :set_from_memory(pot, change) => Limit {
       pot,
-      fits_a_pot: between(layout.cooks[cook].memory(), -change, 255 - change),
+      fits_a_pot: between(layout.cooks[cook].memory, -change, 255 - change),
     }
     else => Limit {}
   }
