@@ -1,10 +1,12 @@
 // A level compiled for the search. It does what kitchen.stet does, but to a block of packed
 // kitchens at once. Every kind of step is the same few instructions with different numbers, so the
 // loops that run them are vectorized, and the loops that look the numbers up are kept apart.
+part proofs/checks, proofs/ready
+
 import cpu/simd512
-import ./kitchen { bit }
-import ./layout { Field, Layout, Place, mark_bits }
-import ./level { Action, CookId, Level, PotId, Test, Timing, max_cooks }
+import ./kitchen { Kitchen, bit, is_true_of }
+import ./layout { CookLayout, Field, Layout, Place, mark_bits }
+import ./level { Action, Condition, CookId, Level, PotId, Test, Timing, max_cooks }
 import ./trail { Entry, cook_bits, new_bit }
 
 pub inline fn marks<n>(kitchen: [u64; n]) -> Entry { Entry(kitchen[0] & mark_bits) }
@@ -47,6 +49,8 @@ pub inline fn Block.kitchen<n>(self, at: Int) -> [u64; n] {
 // Returns the bits of one of the kitchens, from this position up. Here and below, only a position's
 // lowest byte counts, so a word that has one there can be passed whole.
 pub inline fn bits_at<n>(words: [Column; n], at: Int, position: u64) -> u64 {
+  claim if 0 <= at < block_size { result == bits_from(row(words, at), position) }
+
   var word = words[0][at]
   for index in 1..n {
     word = if is_in_word<n>(position, index) { words[index][at] } else { word }
@@ -56,6 +60,8 @@ pub inline fn bits_at<n>(words: [Column; n], at: Int, position: u64) -> u64 {
 }
 
 pub inline fn bits_of<n>(kitchen: [u64; n], position: u64) -> u64 {
+  claim result == bits_from(kitchen, position)
+
   kitchen[if n == 1 { 0 } else { Int((position >> 6) & 3) }] >> (position & 63)
 }
 
@@ -73,29 +79,48 @@ inline fn is_in_word<n>(position: u64, word: Int) -> Bool {
 type Check = u64
 
 fn check(field: Field, start: Int, size: Int) -> Check {
+  require field.width <= 8, 0 <= start <= 255, 1 <= size <= 256
+  claim only_reads(result, field) and result >> 56 == start and (result >> 48) & 0xff == size - 1
+
   u64(field.position() | (field.largest() << 8)) | (u64((start << 8) | (size - 1)) << 48)
 }
 
 // How far the field is past the start of the range, in the top byte, where subtraction wraps.
 inline fn distance(bits: u64, given: Check) -> u64 {
+  claim result == offset(given, bits & mask_of(given)) << 56
+
   ((bits & (given >> 8)) <<% 56) -% (given & (0xff << 56))
 }
 
-inline fn passes(bits: u64, given: Check) -> Bool { distance(bits, given) <= given <<% 8 }
+inline fn passes(bits: u64, given: Check) -> Bool {
+  claim result == accepts(given, bits & mask_of(given))
+
+  distance(bits, given) <= given <<% 8
+}
 
 inline fn holds<n>(kitchen: [u64; n], given: Check) -> Bool {
+  claim result == is_passed(kitchen, given)
+
   passes(bits_of(kitchen, given), given)
 }
 
 // Both ends are included, and either may be outside what a field can hold.
 fn between(field: Field, low: Int, high: Int) -> Check {
+  claim is_between(result, field, low, high)
+
   (first, last) = (max(low, 0), min(high, 255))
   if first > last { constant(false) } else { check(field, first, last - first + 1) }
 }
 
-fn constant(passing: Bool) -> Check { check(Field {}, Int(not passing), 1) }
+fn constant(passing: Bool) -> Check {
+  claim is_constant(result, passing)
+
+  check(Field {}, Int(not passing), 1)
+}
 
 fn compile_test(field: Field, test: Test) -> Check {
+  claim is_test(result, field, test)
+
   amount = Int(test.amount)
   match test.comparison {
     :equal => between(field, amount, amount)
@@ -130,19 +155,34 @@ pub type Trouble = mishap | outgrew(PotId)
 data Limit { pot: PotId = 0, fits_a_pot: Check = constant(false) }
 
 // The places from `working` on are those where the cook has finished.
-data Cook { position: u64, mask: u64, working: u64, may_wait: Bool }
+data Cook {
+  position: u64,
+  mask: u64,
+  working: u64,
+  may_wait: Bool,
+  gates: List<Check>,  // Whether it can move, in each of its places.
+}
 
 // `steps` and `limits` have an item for each place of each cook, at the place's number times
 // `max_cooks` plus the cook's id.
 pub type Machine {
-  cooks: List<Cook> = [],
+  pub readonly level: ProofOnly<Level>,
+  pub readonly layout: ProofOnly<Layout>,
+  cooks: List<Cook>,
   positions: u64 = 0,  // Each cook's byte of these says where its place is, and how wide.
   widths: u64 = 0,
-  gates: List<List<Check>> = [],  // Whether each cook can move, in each of its places.
   steps: List<Step>,
   limits: List<Limit>,
   rules_at_any_time: List<List<Check>>,
   rules_at_the_end: List<List<Check>>,
+}
+  claim @layout.is_sound() and @cooks.size == @level.recipes.size
+  claim every id in 0..@cooks.size { @cooks[id].is_for(@level, @layout, CookId(id)) }
+
+// The cooks in this set are exactly those who can move.
+pub spec fn Machine.are_ready(self, cooks: u64, kitchen: Kitchen) -> Bool {
+  cooks < new_bit
+    and every id in 0..max_cooks { has_bit(cooks, id) == kitchen.is_ready(@level, CookId(id)) }
 }
 
 // Each kitchen comes with a cook's id in place of its marks. This makes that cook's move, and marks
@@ -194,39 +234,91 @@ pub simd fn Machine.advance<n>(self, edit block: Block<n>) {
 
 // Marks each kitchen with every cook who can move there.
 pub simd fn Machine.mark_ready<n>(self, edit block: Block<n>) {
+  claim block.size == old block.size
+  claim every at in 0..block.size {
+    every kitchen: Kitchen {
+      if @layout.is_packing(row(old block.words, at), kitchen) {
+        @layout.is_packing(row(block.words, at), kitchen)
+          and @are_ready(block.words[0][at] & cook_bits, kitchen)
+      }
+    }
+  } by {
+    marking_keeps_the_kitchen(self, row(old block.words, at), row(block.words, at), kitchen)
+  }
+
   simd512.enable()
   @find_ready(edit block)
   for at in 0..block.size {
+    invariant every word in 1..n { block.words[word] == (old block.words)[word] }
+    invariant every i in at..block.size { block.words[0][i] == (old block.words)[0][i] }
+    invariant every i in 0..at {
+      block.words[0][i] == ((old block.words)[0][i] & ~u64(cook_bits)) | block.ready[i]
+    }
+
     block.words[0][at] = (block.words[0][at] & ~u64(cook_bits)) | block.ready[at]
   }
 }
 
-// Fills `block.ready`. A cook who never waits can move until it has finished, so it needs no
-// lookup.
+// Fills `block.ready`.
 inline fn Machine.find_ready<n>(self, edit block: Block<n>) {
+  claim block.size == old block.size and block.words == old block.words
+  claim every at in 0..block.size { block.ready[at] == @going(row(block.words, at), @cooks.size) }
+
   block.ready[..block.size].fill(0)
   for id in 0..@cooks.size {
-    Cook { position, mask, working, may_wait } = @cooks[id]
-    own = u64(1) << id
-    word = Int(position >> 6)
-    if not may_wait {
-      for at in 0..block.size {
-        place = (block.words[word][at] >> (position & 63)) & mask
-        block.ready[at] |= if Int.wrap(place) < Int.wrap(working) { own } else { 0 }
+    invariant every at in 0..block.size { block.ready[at] == @going(row(block.words, at), id) }
+
+    prove @cooks[id].is_for(@level, @layout, CookId(id))
+    @cooks[id].add_if_ready(u64(1) << id, edit block)
+  }
+}
+
+// A cook who never waits can move until it has finished, so it needs no lookup.
+inline fn Cook.add_if_ready<n>(self, own: u64, edit block: Block<n>) {
+  proved require @position < 256, @mask < 1 << 32, @working < 1 << 63
+  claim block.size == old block.size and block.words == old block.words
+  claim every at in 0..block.size {
+    block.ready[at] == (old block.ready)[at] | if @may_go(row(block.words, at)) { own } else { 0 }
+  }
+
+  (position, mask, working) = (@position, @mask, @working)
+  word = Int(position >> 6)
+  if not @may_wait {
+    for at in 0..block.size {
+      invariant every i in at..block.size { block.ready[i] == (old block.ready)[i] }
+      invariant every i in 0..at {
+        block.ready[i] == (old block.ready)[i] | if @may_go(row(block.words, i)) { own } else { 0 }
       }
 
-      continue
+      place = (block.words[word][at] >> (position & 63)) & mask
+      prove @may_go(row(block.words, at)) == (Int.wrap(place) < Int.wrap(working)) by {
+        unfold @may_go(row(block.words, at))
+      }
+
+      block.ready[at] |= if Int.wrap(place) < Int.wrap(working) { own } else { 0 }
     }
 
-    gates = @gates[id][..]
-    for at in 0..block.size {
-      block.ops[at] = gates[Int.wrap((block.words[word][at] >> (position & 63)) & mask)]
+    return
+  }
+
+  gates = @gates[..]
+  for at in 0..block.size {
+    invariant every i in 0..at {
+      @may_go(row(block.words, i)) == is_passed(row(block.words, i), block.ops[i])
     }
 
-    for at in 0..block.size {
-      gate = block.ops[at]
-      block.ready[at] |= if passes(bits_at(block.words, at, gate), gate) { own } else { 0 }
+    proof unfold @may_go(row(block.words, at))
+    block.ops[at] = gates[Int.wrap((block.words[word][at] >> (position & 63)) & mask)]
+  }
+
+  for at in 0..block.size {
+    invariant every i in at..block.size { block.ready[i] == (old block.ready)[i] }
+    invariant every i in 0..at {
+      block.ready[i] == (old block.ready)[i] | if @may_go(row(block.words, i)) { own } else { 0 }
     }
+
+    gate = block.ops[at]
+    block.ready[at] |= if passes(bits_at(block.words, at, gate), gate) { own } else { 0 }
   }
 }
 
@@ -269,9 +361,14 @@ pub inline fn Machine.ends_badly<n>(self, kitchen: [u64; n]) -> Bool {
 inline fn Cook.place<n>(self, kitchen: [u64; n]) -> u64 { bits_of(kitchen, @position) & @mask }
 
 pub fn Machine.new(level: Level, layout: Layout) -> Machine {
+  claim result.level == level and result.layout == layout
+
   if not layout.check_fields() { panic("a layout's fields never overlap") }
   size = max_cooks * (layout.cooks.map(cook => cook.places.size).max() else 0)
   var machine = Machine {
+    level: proof_only(level),
+    layout: proof_only(layout),
+    cooks: List.filled_by(level.recipes.size, cook => Cook.new(level, layout, CookId(cook))),
     steps: List.filled(size, Step {}),
     limits: List.filled(size, Limit {}),
     rules_at_any_time: compile_rules(level, layout, :at_any_time),
@@ -296,20 +393,11 @@ fn Machine.add_cook(edit self, layout: Layout, cook: CookId, actions: [Action]) 
   (places, field) = (layout.cooks[cook].places, layout.cooks[cook].place)
   @positions |= u64(field.position()) << (8 * cook)
   @widths |= u64(field.width) << (8 * cook)
-  @cooks.push(Cook {
-    position: u64(field.position()),
-    mask: u64(field.largest()),
-    working: u64(places.count(place => place.step < actions.size)),
-    may_wait: actions.any(action => action is :grab(_) | :wait(_)),
-  })
-
-  @gates.push(List.filled(places.size, constant(false)))
   var numbers = Map<Place, Int>()
   for number, place in places { numbers[place] = number }
   for number, place in places {
     action = actions.get(place.step) else continue
     item = number * max_cooks + cook
-    @gates[cook][number] = compile_gate(layout, action)
     @steps[item].op = compile_op(layout, cook, place, action)
     @limits[item] = compile_limit(layout, cook, action)
 
@@ -322,7 +410,35 @@ fn Machine.add_cook(edit self, layout: Layout, cook: CookId, actions: [Action]) 
   }
 }
 
-fn compile_gate(layout: Layout, action: Action) -> Check {
+fn Cook.new(level: Level, layout: Layout, id: CookId) -> Cook {
+  claim result.is_for(level, layout, id)
+
+  CookLayout { places, place, .. } = layout.cooks[id]
+  actions = places.map(each => action_at(level, id, each))
+  working = actions.find_where(action => action is none) else actions.size
+  if actions[working..].any(action => action is not none) { panic("places are in order of step") }
+  prove every number in working..places.size { actions[working..][number - working] is none }
+  Cook {
+    position: u64(place.position()),
+    mask: u64(place.largest()),
+    working: u64(working),
+    may_wait: actions.any(action => action is some(:grab(_) | :wait(_))),
+    gates: actions.map(action => compile_gate(layout, action)),
+  }
+}
+
+fn action_at(level: Level, cook: CookId, place: Place) -> Action? {
+  claim result == planned(level, cook, place)
+
+  recipe = try level.recipes.get(cook)
+  step = try recipe.steps.get(place.step)
+  step.action
+}
+
+fn compile_gate(layout: Layout, next: Action?) -> Check {
+  claim is_gate(result, layout, next)
+
+  action = next else return constant(false)
   match action {
     :grab(tool) => between(layout.tools[tool], 0, 0)
     :wait(condition) => compile_test(layout.pots[condition.pot], condition.test)

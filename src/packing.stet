@@ -26,7 +26,7 @@ pub spec fn Field.read(self, words: [u64]) -> u64 {
 }
 
 pub spec fn Layout.is_packing(self, words: [u64], kitchen: Kitchen) -> Bool {
-  every part: Part { @agrees(kitchen, part, @field(part).read(words)) }
+  words.size == @words and every part: Part { @agrees(kitchen, part, @field(part).read(words)) }
 }
 
 pub spec fn Layout.agrees(self, kitchen: Kitchen, part: Part, value: Int) -> Bool {
@@ -54,6 +54,11 @@ pub spec fn Layout.is_sound(self) -> Bool {
   (every part: Part { @field(part).word < @words }) and every a: Part {
     every b: Part { a == b or are_apart(@field(a), @field(b)) }
   }
+}
+
+pub proof fn Layout.has_part(self, words: [u64], kitchen: Kitchen, part: Part) {
+  require @is_sound(), @is_packing(words, kitchen)
+  claim @field(part).word < words.size and @agrees(kitchen, part, @field(part).read(words))
 }
 
 pub fn Layout.check_fields(self) -> Bool {
@@ -154,4 +159,26 @@ pub proof fn flip_changes_one_field(words: [u64], field: Field, bits: u64) {
   }
 
   flip_in_word(words[field.word], field, bits, field)
+}
+
+pub proof fn Layout.flip_changes_one_part(self, words: [u64], part: Part, bits: u64) {
+  require @is_sound(), words.size == @words, bits <= @field(part).mask()
+
+  spec flipped = @field(part).flip(words, bits)
+  claim flipped.size == words.size and @field(part).read(flipped) == @field(part).read(words) ^ bits
+  claim every other: Part {
+    other == part or @field(other).read(flipped) == @field(other).read(words)
+  }
+
+  flip_changes_one_field(words, @field(part), bits)
+}
+
+pub proof fn Layout.marks_are_not_the_kitchen(self, before: [u64], after: [u64], kitchen: Kitchen) {
+  require @is_sound(), @is_packing(before, kitchen), after.size == before.size, before.size > 0
+  require after[0] ^ before[0] <= mark_bits,
+    every word in 1..before.size { after[word] == before[word] }
+  claim @is_packing(after, kitchen)
+
+  @flip_changes_one_part(before, :marks, after[0] ^ before[0])
+  prove after == @field(:marks).flip(before, after[0] ^ before[0])
 }

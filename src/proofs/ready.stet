@@ -1,0 +1,155 @@
+// That the machine's tables say who can move, and which kitchens are ruined.
+part of machine
+
+spec fn planned(level: Level, cook: CookId, place: Place) -> Action? {
+  if cook < level.recipes.size and place.step < level.recipes[cook].steps.size {
+    level.recipes[cook].steps[place.step].action
+  } else {
+    none
+  }
+}
+
+spec fn is_gate(gate: Check, layout: Layout, action: Action?) -> Bool {
+  match action {
+    none => is_constant(gate, false)
+    some(:grab(tool)) => is_between(gate, layout.tools[tool], 0, 0)
+    some(:wait(condition)) => is_test(gate, layout.pots[condition.pot], condition.test)
+    else => is_constant(gate, true)
+  }
+}
+
+spec fn Cook.is_for(self, level: Level, layout: Layout, id: CookId) -> Bool {
+  CookLayout { places, place, .. } = layout.cooks[id]
+  is_at(@position, place)
+    and @position < 256
+    and @mask == place.mask()
+    and @working <= places.size
+    and @gates.size == places.size
+    and every number in 0..places.size {
+      (number < @working) == (planned(level, id, places[number]) is not none)
+        and is_gate(@gates[number], layout, planned(level, id, places[number]))
+        and (@may_wait or planned(level, id, places[number]) is not some(:grab(_) | :wait(_)))
+    }
+}
+
+spec fn Cook.number(self, words: [u64]) -> u64 { bits_from(words, @position) & @mask }
+
+spec fn Cook.may_go(self, words: [u64]) -> Bool {
+  opaque
+  if not @may_wait { return @number(words) < @working }
+  @gates.get(Int.wrap(@number(words))) is some(gate) and is_passed(words, gate)
+}
+
+// The set of those among the first few cooks whose tables let them move.
+spec fn Machine.going(self, words: [u64], count: Int) -> u64 {
+  require 0 <= count <= @cooks.size
+
+  if count == 0 { return 0 }
+  @going(words, count - 1) | if @cooks[count - 1].may_go(words) { u64(1) << (count - 1) } else { 0 }
+}
+
+// The words have the cook's place, and so its next action.
+proof fn finds_the_place(
+  level: Level,
+  layout: Layout,
+  cook: Cook,
+  id: CookId,
+  words: [u64],
+  kitchen: Kitchen,
+) {
+  require layout.is_sound(), layout.is_packing(words, kitchen), cook.is_for(level, layout, id)
+
+  spec number = cook.number(words)
+  claim number == layout.cooks[id].place.read(words) and number < layout.cooks[id].places.size
+  claim if kitchen.has_work(level, id) {
+    planned(level, id, layout.cooks[id].places[number]) == kitchen.action_of(level, id)
+  } else {
+    planned(level, id, layout.cooks[id].places[number]) is none
+  }
+
+  claim (number < cook.working) == kitchen.has_work(level, id)
+
+  layout.has_part(words, kitchen, :place(id))
+  reads_the_field(words, cook.position, layout.cooks[id].place)
+}
+
+proof fn tests_the_pot(
+  layout: Layout,
+  words: [u64],
+  kitchen: Kitchen,
+  given: Check,
+  condition: Condition,
+) {
+  require layout.is_sound(), layout.is_packing(words, kitchen)
+  require is_test(given, layout.pots[condition.pot], condition.test)
+  claim is_passed(words, given) == kitchen.satisfies(condition)
+
+  layout.has_part(words, kitchen, :pot(condition.pot))
+  tests_the_field(words, given, layout.pots[condition.pot], condition.test)
+}
+
+proof fn goes_when_ready(
+  level: Level,
+  layout: Layout,
+  cook: Cook,
+  id: CookId,
+  words: [u64],
+  kitchen: Kitchen,
+) {
+  require layout.is_sound(), layout.is_packing(words, kitchen), cook.is_for(level, layout, id)
+  claim cook.may_go(words) == kitchen.is_ready(level, id)
+
+  unfold cook.may_go(words)
+  finds_the_place(level, layout, cook, id, words, kitchen)
+  gate = cook.gates[cook.number(words)]
+  action = planned(level, id, layout.cooks[id].places[cook.number(words)])
+  prove is_gate(gate, layout, action)
+  if action is some(:grab(tool)) {
+    layout.has_part(words, kitchen, :tool(tool))
+    tests_the_range(words, gate, layout.tools[tool], 0, 0)
+  } else if action is some(:wait(condition)) {
+    tests_the_pot(layout, words, kitchen, gate, condition)
+  } else {
+    ignores_the_kitchen(words, gate, action is not none)
+  }
+}
+
+proof fn finds_who_is_ready(machine: Machine, words: [u64], kitchen: Kitchen, count: Int) {
+  require machine.layout.is_packing(words, kitchen), 0 <= count <= machine.cooks.size
+  claim machine.going(words, count) < 1 << count
+  claim every id in 0..max_cooks {
+    has_bit(machine.going(words, count), id)
+      == (id < count and kitchen.is_ready(machine.level, CookId(id)))
+  }
+
+  if count > 0 {
+    finds_who_is_ready(machine, words, kitchen, count - 1)
+    goes_when_ready(
+      machine.level,
+      machine.layout,
+      machine.cooks[count - 1],
+      CookId(count - 1),
+      words,
+      kitchen,
+    )
+    set_bit_if(machine.going(words, count - 1), count - 1, machine.cooks[count - 1].may_go(words))
+  }
+}
+
+proof fn marking_keeps_the_kitchen(
+  machine: Machine,
+  before: [u64],
+  after: [u64],
+  kitchen: Kitchen,
+) {
+  require machine.layout.is_packing(before, kitchen), after.size == before.size, before.size > 0
+  require after[0] == (before[0] & ~u64(cook_bits)) | machine.going(before, machine.cooks.size)
+  require every word in 1..before.size { after[word] == before[word] }
+  claim machine.layout.is_packing(after, kitchen)
+    and machine.are_ready(after[0] & cook_bits, kitchen)
+
+  finds_who_is_ready(machine, before, kitchen, machine.cooks.size)
+  prove machine.going(before, machine.cooks.size) < 32
+  prove after[0] & cook_bits == machine.going(before, machine.cooks.size)
+  machine.layout.marks_are_not_the_kitchen(before, after, kitchen)
+}
