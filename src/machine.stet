@@ -1,7 +1,7 @@
 // A level compiled for the search. It does what kitchen.stet does, but to a block of packed
 // kitchens at once. Every kind of step is the same few instructions with different numbers, so the
 // loops that run them are vectorized, and the loops that look the numbers up are kept apart.
-part proofs/checks, proofs/ready
+part proofs/checks, proofs/ready, proofs/ruin
 
 import cpu/simd512
 import ./kitchen { Kitchen, bit, is_true_of }
@@ -178,6 +178,8 @@ pub type Machine {
 }
   claim @layout.is_sound() and @cooks.size == @level.recipes.size
   claim every id in 0..@cooks.size { @cooks[id].is_for(@level, @layout, CookId(id)) }
+  claim are_rules(@rules_at_any_time, @level, @layout, :at_any_time)
+  claim are_rules(@rules_at_the_end, @level, @layout, :at_the_end)
 
 // The cooks in this set are exactly those who can move.
 pub spec fn Machine.are_ready(self, cooks: u64, kitchen: Kitchen) -> Bool {
@@ -329,31 +331,89 @@ pub fn Machine.trouble<n>(self, kitchen: [u64; n], cook: CookId) -> Trouble {
 
 // Returns the first kitchen that breaks a rule which holds at any time.
 pub simd fn Machine.find_broken_rule<n>(self, edit block: Block<n>) -> Int? {
+  claim block.size == old block.size and block.words == old block.words
+  claim if result is some(at) { 0 <= at < block.size }
+  claim every at in 0..block.size {
+    every kitchen: Kitchen {
+      if at <= (result else at) and @layout.is_packing(row(block.words, at), kitchen) {
+        meets_a_rule(kitchen, @level, :at_any_time) == (result == at)
+      }
+    }
+  } by {
+    tests_the_rules(
+      @level,
+      @layout,
+      row(block.words, at),
+      kitchen,
+      @rules_at_any_time,
+      :at_any_time,
+    )
+  }
+
   simd512.enable()
   var first: Int? = none
-  for rule in @rules_at_any_time {
-    block.ready[..block.size].fill(1)
-    var any: u64 = 1
-    for index in 0..rule.size {
-      condition = rule[index]
-      any = 0
-      for at in 0..block.size {
-        is_met = passes(bits_at(block.words, at, condition), condition)
-        block.ready[at] = if is_met { block.ready[at] } else { 0 }
-        any |= block.ready[at]
-      }
-
-      if any == 0 { break }
+  for index, rule in @rules_at_any_time {
+    invariant if first is some(at) {
+      0 <= at < block.size and passes_any(row(block.words, at), @rules_at_any_time)
     }
 
-    if any != 0 and block.ready[..first else block.size].find(1) is some(at) { first = at }
+    invariant every at in 0..(first else block.size) {
+      every done in 0..index {
+        not passes_all(row(block.words, at), @rules_at_any_time[done])
+      }
+    }
+
+    if mark_matches(rule, edit block) and block.ready[..first else block.size].find(1) is some(at) {
+      first = at
+    }
   }
 
   first
 }
 
+// Leaves a 1 in `block.ready` for each kitchen that passes every check. Returns false if none does.
+inline fn mark_matches<n>(rule: [Check], edit block: Block<n>) -> Bool {
+  claim block.size == old block.size and block.words == old block.words
+  claim every at in 0..block.size {
+    (result and block.ready[at] == 1) == passes_all(row(block.words, at), rule)
+  }
+
+  block.ready[..block.size].fill(1)
+  for index in 0..rule.size {
+    invariant every at in 0..block.size {
+      (block.ready[at] == 1) == passes_all(row(block.words, at), rule[..index])
+    }
+
+    condition = rule[index]
+    spec before = block.ready
+    var any: u64 = 0
+    for at in 0..block.size {
+      invariant every i in at..block.size { block.ready[i] == before[i] }
+      invariant every i in 0..at {
+        block.ready[i] == if is_passed(row(block.words, i), condition) { before[i] } else { 0 }
+      }
+
+      invariant any != 0 or every i in 0..at { block.ready[i] == 0 }
+
+      is_met = passes(bits_at(block.words, at, condition), condition)
+      block.ready[at] = if is_met { block.ready[at] } else { 0 }
+      any |= block.ready[at]
+    }
+
+    if any == 0 { return false }
+  }
+
+  true
+}
+
 // For a kitchen where nobody can move: is it a deadlock, or does it break a rule for the end?
 pub inline fn Machine.ends_badly<n>(self, kitchen: [u64; n]) -> Bool {
+  claim every unpacked: Kitchen {
+    if @layout.is_packing(kitchen, unpacked) { result == stops_badly(unpacked, @level) }
+  } by {
+    sees_how_it_ends(self, kitchen, unpacked)
+  }
+
   @cooks.any(cook => cook.place(kitchen) < cook.working)
     or @rules_at_the_end.any(rule => rule.all(condition => holds(kitchen, condition)))
 }
@@ -383,10 +443,17 @@ pub fn Machine.new(level: Level, layout: Layout) -> Machine {
 }
 
 fn compile_rules(level: Level, layout: Layout, timing: Timing) -> List<List<Check>> {
-  level.rules.filter_map(rule => {
-    if rule.timing != timing { return none }
-    rule.conditions.map(each => compile_test(layout.pots[each.pot], each.test))
-  })
+  claim are_rules(result, level, layout, timing)
+
+  level.rules
+    .filter(rule => rule.timing == timing)
+    .map(rule => compile_rule(layout, rule.conditions))
+}
+
+fn compile_rule(layout: Layout, conditions: [Condition]) -> List<Check> {
+  claim is_rule(result, layout, conditions)
+
+  conditions.map(each => compile_test(layout.pots[each.pot], each.test))
 }
 
 fn Machine.add_cook(edit self, layout: Layout, cook: CookId, actions: [Action]) {

@@ -1,4 +1,4 @@
-// That the machine's tables say who can move, and which kitchens are ruined.
+// That the machine's tables say who can move.
 part of machine
 
 spec fn planned(level: Level, cook: CookId, place: Place) -> Action? {
