@@ -1,11 +1,11 @@
 // A level compiled for the search. It does what kitchen.stet does, but to a block of packed
 // kitchens at once. Every kind of step is the same few instructions with different numbers, so the
 // loops that run them are vectorized, and the loops that look the numbers up are kept apart.
-part proofs/checks, proofs/ready, proofs/ruin
+part proofs/checks, proofs/ready, proofs/ruin, proofs/steps
 
 import cpu/simd512
-import ./kitchen { Kitchen, bit, is_true_of }
-import ./layout { CookLayout, Field, Layout, Place, mark_bits }
+import ./kitchen { Bits, Kitchen, bit, has_member, is_true_of }
+import ./layout { CookLayout, Field, Layout, Part, Place, mark_bits }
 import ./level { Action, Condition, CookId, Level, PotId, Test, Timing, max_cooks }
 import ./trail { Entry, cook_bits, new_bit }
 
@@ -67,6 +67,8 @@ pub inline fn bits_of<n>(kitchen: [u64; n], position: u64) -> u64 {
 
 // Returns these bits in their position if that's in this word, and otherwise 0.
 pub inline fn placed<n>(bits: u64, position: u64, word: Int) -> u64 {
+  claim if 0 <= word < n { result == in_word(n, bits, position, word) }
+
   if is_in_word<n>(position, word) { bits <<% (position & 63) } else { 0 }
 }
 
@@ -135,9 +137,21 @@ fn compile_test(field: Field, test: Test) -> Check {
 type Op = u64
 
 // Sets `to` to `from` plus the change, and checks that the sum fits there.
-fn assignment(to: Field, from: Field, change: Int) -> Op {
-  target = u64(to.position() | (to.largest() << 8) | (max(change, 0) << 16))
-  between(from, -change, to.largest() - change) | (target << 16)
+fn assignment(to: Field, from: Field, change: i16) -> Op {
+  require to.width <= 8
+  claim is_assignment(result, to, from, change)
+
+  test = between(from, -Int(change), to.largest() - change)
+  with_target(test, u8(to.position()), u8(to.largest()), u16(max(change, 0)))
+}
+
+fn with_target(test: Check, position: u8, mask: u8, base: u16) -> Op {
+  proved require (test >> 16) & 0xffff_ffff == 0
+  claim result & 0xffff_0000_0000_ffff == test and mask_of(target_of(result)) == mask
+  claim (target_of(result) >> 6) & 3 == position >> 6 and target_of(result) & 63 == position & 63
+  claim base > 255 or (result >> 32) & 0xff == base
+
+  test | (u64(position) << 16) | (u64(mask) << 24) | (u64(base) << 32)
 }
 
 // The bits to flip in the number of the cook's place: the low half if the step's check passes, and
@@ -161,23 +175,28 @@ data Cook {
   working: u64,
   may_wait: Bool,
   gates: List<Check>,  // Whether it can move, in each of its places.
+  limits: List<Limit>,
 }
 
-// `steps` and `limits` have an item for each place of each cook, at the place's number times
-// `max_cooks` plus the cook's id.
+// `steps` has an item for each place of each cook, at the place's number times `max_cooks` plus the
+// cook's id.
 pub type Machine {
   pub readonly level: ProofOnly<Level>,
   pub readonly layout: ProofOnly<Layout>,
   cooks: List<Cook>,
-  positions: u64 = 0,  // Each cook's byte of these says where its place is, and how wide.
-  widths: u64 = 0,
+  positions: u64,  // Each cook's byte of these says where its place is, and how wide.
+  widths: u64,
   steps: List<Step>,
-  limits: List<Limit>,
   rules_at_any_time: List<List<Check>>,
   rules_at_the_end: List<List<Check>>,
 }
   claim @layout.is_sound() and @cooks.size == @level.recipes.size
   claim every id in 0..@cooks.size { @cooks[id].is_for(@level, @layout, CookId(id)) }
+  claim every id in 0..max_cooks {
+    is_at(@positions >> (8 * id), @layout.cooks[id].place)
+      and (@widths >> (8 * id)) & 0xff == @layout.cooks[id].place.width
+  }
+  claim are_steps(@steps, @level, @layout)
   claim are_rules(@rules_at_any_time, @level, @layout, :at_any_time)
   claim are_rules(@rules_at_the_end, @level, @layout, :at_the_end)
 
@@ -325,7 +344,7 @@ inline fn Cook.add_if_ready<n>(self, own: u64, edit block: Block<n>) {
 }
 
 pub fn Machine.trouble<n>(self, kitchen: [u64; n], cook: CookId) -> Trouble {
-  limit = @limits[Int(@cooks[cook].place(kitchen)) * max_cooks + cook]
+  limit = @cooks[cook].limits[Int(@cooks[cook].place(kitchen))]
   if holds(kitchen, limit.fits_a_pot) { :outgrew(limit.pot) } else { :mishap }
 }
 
@@ -424,22 +443,25 @@ pub fn Machine.new(level: Level, layout: Layout) -> Machine {
   claim result.level == level and result.layout == layout
 
   if not layout.check_fields() { panic("a layout's fields never overlap") }
-  size = max_cooks * (layout.cooks.map(cook => cook.places.size).max() else 0)
-  var machine = Machine {
+  Machine {
     level: proof_only(level),
     layout: proof_only(layout),
     cooks: List.filled_by(level.recipes.size, cook => Cook.new(level, layout, CookId(cook))),
-    steps: List.filled(size, Step {}),
-    limits: List.filled(size, Limit {}),
+    positions: byte_for_each_cook(layout.cooks.map(cook => u8(cook.place.position()))),
+    widths: byte_for_each_cook(layout.cooks.map(cook => u8(cook.place.width))),
+    steps: compile_steps(level, layout),
     rules_at_any_time: compile_rules(level, layout, :at_any_time),
     rules_at_the_end: compile_rules(level, layout, :at_the_end),
   }
+}
 
-  for cook, recipe in level.recipes {
-    machine.add_cook(layout, CookId(cook), recipe.steps.map(step => step.action))
-  }
+fn byte_for_each_cook(bytes: [u8]) -> u64 {
+  require bytes.size == max_cooks
+  claim every id in 0..max_cooks { (result >> (8 * id)) & 0xff == bytes[id] }
 
-  machine
+  var word: u64 = 0
+  for id in 0..max_cooks { word |= u64(bytes[id]) << (8 * id) }
+  word
 }
 
 fn compile_rules(level: Level, layout: Layout, timing: Timing) -> List<List<Check>> {
@@ -456,25 +478,63 @@ fn compile_rule(layout: Layout, conditions: [Condition]) -> List<Check> {
   conditions.map(each => compile_test(layout.pots[each.pot], each.test))
 }
 
-fn Machine.add_cook(edit self, layout: Layout, cook: CookId, actions: [Action]) {
-  (places, field) = (layout.cooks[cook].places, layout.cooks[cook].place)
-  @positions |= u64(field.position()) << (8 * cook)
-  @widths |= u64(field.width) << (8 * cook)
-  var numbers = Map<Place, Int>()
-  for number, place in places { numbers[place] = number }
+fn compile_steps(level: Level, layout: Layout) -> List<Step> {
+  claim are_steps(result, level, layout)
+
+  numbers = layout.cooks.map(cook => number_places(cook.places))
+  most_places = layout.cooks.map(cook => cook.places.size).max() else 0
+  List.filled_by(most_places * max_cooks, item => {
+    cook = CookId(item % max_cooks)
+    compile_step(level, layout, cook, item / max_cooks, numbers[cook])
+  })
+}
+
+fn number_places(places: [Place]) -> Map<Place, Size> {
+  claim are_numbers(result, places)
+
+  var numbers = Map<Place, Size>()
   for number, place in places {
-    action = actions.get(place.step) else continue
-    item = number * max_cooks + cook
-    @steps[item].op = compile_op(layout, cook, place, action)
-    @limits[item] = compile_limit(layout, cook, action)
+    invariant are_numbers(numbers, places)
 
-    flips = place.next(action).map(next => {
-      u64(number ^ (numbers.get(next) else panic("every place has a number")))
-    })
-
-    @steps[item].jumps = flips[0]
-      | if flips.get(1) is some(other) { other << 32 } else { must_pass }
+    numbers[place] = number
   }
+
+  numbers
+}
+
+fn compile_step(
+  level: Level,
+  layout: Layout,
+  cook: CookId,
+  number: Size,
+  numbers: Map<Place, Size>,
+) -> Step {
+  proved require are_numbers(numbers, layout.cooks[cook].places)
+  claim result.is_for(level, layout, cook, number) by {
+    unfold result.is_for(level, layout, cook, number)
+  }
+
+  place = layout.cooks[cook].places.get(number) else return Step {}
+  action = action_at(level, cook, place) else return Step {}
+  next = place.next(action)
+  passed = flips_to(layout.cooks[cook], number, next[0], numbers)
+  jumps = if next.get(1) is some(other) {
+    passed | (flips_to(layout.cooks[cook], number, other, numbers) << 32)
+  } else {
+    passed | must_pass
+  }
+
+  prove are_jumps(jumps, layout.cooks[cook], number, place, action)
+  Step { op: compile_op(layout, cook, place, action), jumps }
+}
+
+fn flips_to(cook: CookLayout, number: Size, next: Place, numbers: Map<Place, Size>) -> u64 {
+  proved require are_numbers(numbers, cook.places)
+  claim leads_to(cook, number, result, next.step, next.tools) and result < 1 << 31
+
+  flips = u64(number) ^ u64(numbers.get(next) else panic("every place has a number"))
+  if flips > cook.place.largest() { panic("every number fits in its field") }
+  flips
 }
 
 fn Cook.new(level: Level, layout: Layout, id: CookId) -> Cook {
@@ -491,6 +551,7 @@ fn Cook.new(level: Level, layout: Layout, id: CookId) -> Cook {
     working: u64(working),
     may_wait: actions.any(action => action is some(:grab(_) | :wait(_))),
     gates: actions.map(action => compile_gate(layout, action)),
+    limits: actions.map(action => compile_limit(layout, id, action)),
   }
 }
 
@@ -514,6 +575,9 @@ fn compile_gate(layout: Layout, next: Action?) -> Check {
 }
 
 fn compile_op(layout: Layout, cook: CookId, place: Place, action: Action) -> Op {
+  require has_bits_for(layout, cook, action)
+  claim is_op(result, layout, cook, place, action)
+
   memory = layout.cooks[cook].memory
   match action {
     :look(pot) => assignment(memory, layout.pots[pot], 0)
@@ -529,7 +593,18 @@ fn compile_op(layout: Layout, cook: CookId, place: Place, action: Action) -> Op 
   }
 }
 
-fn compile_limit(layout: Layout, cook: CookId, action: Action) -> Limit {
+// Only a sum may outgrow its field.
+fn has_bits_for(layout: Layout, cook: CookId, action: Action) -> Bool {
+  match action {
+    :look(pot) => layout.pots[pot].largest() <= layout.cooks[cook].memory.largest()
+    :set(pot, amount) => amount <= layout.pots[pot].largest()
+    :grab(tool) => layout.tools[tool].largest() >= 1
+    else => true
+  }
+}
+
+fn compile_limit(layout: Layout, cook: CookId, next: Action?) -> Limit {
+  action = next else return Limit {}
   match action {
     :add(pot, change) => Limit { pot, fits_a_pot: between(layout.pots[pot], -change, 255 - change) }
     :set_from_memory(pot, change) => Limit {

@@ -21,6 +21,10 @@ pub spec fn is_at(position: u64, field: Field) -> Bool {
   (position >> 6) & 3 == field.word and position & 63 == field.shift
 }
 
+pub spec fn in_word(count: Int, bits: u64, position: u64, word: Int) -> u64 {
+  if count == 1 or (position >> 6) & 3 == word { bits <<% (position & 63) } else { 0 }
+}
+
 spec fn mask_of(given: Check) -> u64 { (given >> 8) & 0xff }
 
 spec fn names(given: Check, field: Field) -> Bool {
