@@ -1,12 +1,13 @@
 // A level compiled for the search. It does what kitchen.stet does, but to a block of packed
 // kitchens at once. Every kind of step is the same few instructions with different numbers, so the
 // loops that run them are vectorized, and the loops that look the numbers up are kept apart.
-part proofs/checks, proofs/ready, proofs/ruin, proofs/steps
+part proofs/checks, proofs/ready, proofs/ruin, proofs/steps, proofs/running, proofs/moves
 
 import cpu/simd512
+import ./dinner { cost }
 import ./kitchen { Bits, Kitchen, bit, has_member, is_true_of }
 import ./layout { CookLayout, Field, Layout, Part, Place, mark_bits }
-import ./level { Action, Condition, CookId, Level, PotId, Test, Timing, max_cooks }
+import ./level { Action, Condition, CookId, Level, PotId, Test, Timing, ToolId, max_cooks }
 import ./trail { Entry, cook_bits, new_bit }
 
 pub inline fn marks<n>(kitchen: [u64; n]) -> Entry { Entry(kitchen[0] & mark_bits) }
@@ -206,50 +207,205 @@ pub spec fn Machine.are_ready(self, cooks: u64, kitchen: Kitchen) -> Bool {
     and every id in 0..max_cooks { has_bit(cooks, id) == kitchen.is_ready(@level, CookId(id)) }
 }
 
+// The words hold this kitchen, with the id of a cook who can move in place of their marks.
+pub spec fn Machine.is_asked_to_move(self, words: [u64], kitchen: Kitchen, cook: CookId) -> Bool {
+  @layout.is_packing(words, kitchen)
+    and words.size > 0
+    and words[0] & mark_bits == cook
+    and kitchen.is_ready(@level, cook)
+}
+
+// The step doesn't go wrong, and every pot still fits in its field.
+pub spec fn can_follow(level: Level, layout: Layout, kitchen: Kitchen, cook: CookId) -> Bool {
+  kitchen.mishap(level, cook) is none and every pot: PotId {
+    kitchen.after(level, cook).pots[pot] <= layout.pots[pot].mask()
+  }
+}
+
+// The words now hold the kitchen that the rules give. They're marked with `new_bit`, and with just
+// those cooks who can move next at no cost. If the move can't be made, they're as they were.
+pub spec fn Machine.has_moved(
+  self,
+  before: [u64],
+  after: [u64],
+  kitchen: Kitchen,
+  cook: CookId,
+) -> Bool {
+  if not can_follow(@level, @layout, kitchen, cook) { return after == before }
+  next = kitchen.after(@level, cook)
+  @layout.is_packing(after, next)
+    and after.size > 0
+    and after[0] & new_bit != 0
+    and every id in 0..max_cooks {
+      has_bit(after[0], id)
+        == (next.is_ready(@level, CookId(id)) and cost(@level, next, cook, CookId(id)) == 0)
+    }
+}
+
 // Each kitchen comes with a cook's id in place of its marks. This makes that cook's move, and marks
 // the kitchen with `new_bit` and the cooks who may move next for free: the same one if it can, and
 // otherwise any that can. If the move can't be made, the kitchen is left as it came.
 pub simd fn Machine.advance<n>(self, edit block: Block<n>) {
-  simd512.enable()
+  claim block.size == old block.size
+  claim every at in 0..block.size {
+    every kitchen: Kitchen {
+      every cook: CookId {
+        if @is_asked_to_move(row(old block.words, at), kitchen, cook) {
+          @has_moved(row(old block.words, at), row(block.words, at), kitchen, cook)
+        }
+      }
+    }
+  }
 
-  // Find each cook's step.
+  simd512.enable()
+  @find_steps(edit block)
+  spec found = block
+  take_steps(edit block)
+  spec stepped = block.words
+  @find_ready(edit block)
+  mark_free_moves(edit block)
+  prove every at in 0..block.size {
+    every kitchen: Kitchen {
+      every cook: CookId {
+        if @is_asked_to_move(row(old block.words, at), kitchen, cook) {
+          @has_moved(row(old block.words, at), row(block.words, at), kitchen, cook)
+        }
+      }
+    }
+  } by {
+    advances_by_the_rules(
+      self,
+      row(found.words, at),
+      row(stepped, at),
+      row(block.words, at),
+      kitchen,
+      cook,
+      found.step(at),
+      found.positions[at],
+    )
+  }
+}
+
+spec fn Block.step<n>(self, at: Int) -> Step {
+  require 0 <= at < block_size
+
+  Step { op: @ops[at], jumps: @jumps[at] }
+}
+
+inline fn Machine.find_steps<n>(self, edit block: Block<n>) {
+  claim block.size == old block.size and block.words == old block.words
+  claim every at in 0..block.size {
+    @is_next_step(row(block.words, at), block.step(at), block.positions[at])
+  }
+
   (positions, widths) = (@positions, @widths)
   for at in 0..block.size {
+    invariant every i in 0..at {
+      @finds(row(block.words, i), block.ops[i], block.positions[i])
+    }
+
     cook = block.words[0][at] & mark_bits
     position = positions >> ((cook << 3) & 63)
     mask = ~(u64.max_value() <<% ((widths >> ((cook << 3) & 63)) & 63))
     place = bits_at(block.words, at, position) & mask
     block.positions[at] = position
     block.ops[at] = place *% max_cooks +% cook
+    proof finds_the_step(self, row(block.words, at), cook, position, mask, Int.wrap(block.ops[at]))
   }
 
   for at in 0..block.size {
+    invariant every i in at..block.size {
+      @finds(row(block.words, i), block.ops[i], block.positions[i])
+    }
+
+    invariant every i in 0..at {
+      @is_next_step(row(block.words, i), block.step(i), block.positions[i])
+    }
+
     step = @steps[Int.wrap(block.ops[at])]
     (block.ops[at], block.jumps[at]) = (step.op, step.jumps)
   }
+}
 
-  // Take it. The half of the jumps that applies is moved to the top, with `must_pass` as its sign.
-  for at in 0..block.size {
-    (op, target) = (block.ops[at], block.ops[at] >> 16)
-    source = bits_at(block.words, at, op)
-    amount = (distance(source, op) >> 56) +% (op >> 32)
-    change = (bits_at(block.words, at, target) ^ amount) & (op >> 24) & 0xff
-    jump = if passes(source, op) { block.jumps[at] <<% 32 } else { block.jumps[at] }
-    is_made = Int.wrap(jump) >= 0
-    for word in 0..n {
-      var flips = placed<n>(change, target, word) | placed<n>(jump >> 32, block.positions[at], word)
-      if word == 0 { flips |= new_bit }
-      block.words[word][at] ^= if is_made { flips } else { 0 }
-    }
+inline fn take_steps<n>(edit block: Block<n>) {
+  claim block.size == old block.size
+  claim every at in 0..block.size {
+    is_stepped(
+      row(old block.words, at),
+      row(block.words, at),
+      (old block).step(at),
+      (old block.positions)[at],
+    )
   }
 
-  // See who may move next.
-  @find_ready(edit block)
+  spec before = block.words
   for at in 0..block.size {
+    invariant every word in 0..n {
+      every i in at..block.size { block.words[word][i] == before[word][i] }
+    }
+
+    invariant every word in 0..n {
+      every i in 0..at {
+        block.words[word][i] == word_after(row(before, i), block.step(i), block.positions[i], word)
+      }
+    }
+
+    spec words = row(before, at)
+    prove row(block.words, at) == words
+    (op, target) = (block.ops[at], block.ops[at] >> 16)
+    source = bits_at(block.words, at, op)
+    change = change_to(bits_at(block.words, at, target), source, op)
+
+    // The half of the jumps that applies is moved to the top, with `must_pass` as its sign.
+    jump = if passes(source, op) { block.jumps[at] <<% 32 } else { block.jumps[at] }
+    is_allowed = Int.wrap(jump) >= 0
+    prove change == change_for(words, op), jump >> 32 == flips_for(words, block.step(at))
+    prove is_allowed == (jump >> 32 < 1 << 31)
+    spec so_far = block.words
+    for word in 0..n {
+      invariant every other in word..n { block.words[other] == so_far[other] }
+      invariant every done in 0..word {
+        block.words[done][at] == word_after(words, block.step(at), block.positions[at], done)
+          and every i in 0..block_size { i == at or block.words[done][i] == so_far[done][i] }
+      }
+
+      var flips = placed<n>(change, target, word) ^ placed<n>(jump >> 32, block.positions[at], word)
+      if word == 0 { flips ^= new_bit }
+      prove flips == flips_in_word(words, block.step(at), block.positions[at], word)
+      proof unfold word_after(words, block.step(at), block.positions[at], word)
+      block.words[word][at] ^= if is_allowed { flips } else { 0 }
+    }
+  }
+}
+
+// The bits to flip in a step's target.
+inline fn change_to(target: u64, source: u64, op: Op) -> u64 {
+  claim result
+    == (target & mask_of(target_of(op)))
+      ^ ((offset(op, source & mask_of(op)) +% (op >> 32)) & mask_of(target_of(op)))
+
+  amount = (distance(source, op) >> 56) +% (op >> 32)
+  (target ^ amount) & (op >> 24) & 0xff
+}
+
+inline fn mark_free_moves<n>(edit block: Block<n>) {
+  claim block.size == old block.size
+    and every word in 1..n { block.words[word] == (old block.words)[word] }
+  claim every at in 0..block.size {
+    block.words[0][at] == marked((old block.words)[0][at], (old block.ready)[at])
+  }
+
+  for at in 0..block.size {
+    invariant every word in 1..n { block.words[word] == (old block.words)[word] }
+    invariant every i in at..block.size { block.words[0][i] == (old block.words)[0][i] }
+    invariant every i in 0..at {
+      block.words[0][i] == marked((old block.words)[0][i], block.ready[i])
+    }
+
     (first, ready) = (block.words[0][at], block.ready[at])
     same = ready & (u64(1) <<% (first & cook_bits))
-    marked = (first & ~u64(cook_bits)) | if same != 0 { same } else { ready }
-    block.words[0][at] = if first & new_bit != 0 { marked } else { first }
+    next = (first & ~u64(cook_bits)) | if same != 0 { same } else { ready }
+    block.words[0][at] = if first & new_bit != 0 { next } else { first }
   }
 }
 
