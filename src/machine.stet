@@ -499,7 +499,20 @@ inline fn Cook.add_if_ready<n>(self, own: u64, edit block: Block<n>) {
   }
 }
 
+// For a move that `advance` couldn't make.
 pub fn Machine.trouble<n>(self, kitchen: [u64; n], cook: CookId) -> Trouble {
+  claim every unpacked: Kitchen {
+    if @is_asked_to_move(kitchen, unpacked, cook)
+        and not can_follow(@level, @layout, unpacked, cook) {
+      match result {
+        :mishap => unpacked.mishap(@level, cook) is not none
+        :outgrew(pot) => unpacked.after(@level, cook).pots[pot] > @layout.pots[pot].mask()
+      }
+    }
+  } by {
+    tells_the_troubles_apart(self, kitchen, unpacked, cook)
+  }
+
   limit = @cooks[cook].limits[Int(@cooks[cook].place(kitchen))]
   if holds(kitchen, limit.fits_a_pot) { :outgrew(limit.pot) } else { :mishap }
 }
@@ -760,6 +773,9 @@ fn has_bits_for(layout: Layout, cook: CookId, action: Action) -> Bool {
 }
 
 fn compile_limit(layout: Layout, cook: CookId, next: Action?) -> Limit {
+  require if next is some(action) { has_bits_for(layout, cook, action) }
+  claim result.is_for(layout, cook, next)
+
   action = next else return Limit {}
   match action {
     :add(pot, change) => Limit { pot, fits_a_pot: between(layout.pots[pot], -change, 255 - change) }

@@ -291,3 +291,35 @@ proof fn advances_by_the_rules(
     prove after == before
   }
 }
+
+proof fn tells_the_troubles_apart(machine: Machine, words: [u64], kitchen: Kitchen, cook: CookId) {
+  require machine.is_asked_to_move(words, kitchen, cook),
+    not can_follow(machine.level, machine.layout, kitchen, cook)
+
+  spec tables = machine.cooks[cook]
+  claim tables.limits.get(tables.number(words)) is some(limit)
+    and if is_passed(words, limit.fits_a_pot) {
+      kitchen.after(machine.level, cook).pots[limit.pot] > machine.layout.pots[limit.pot].mask()
+    } else {
+      kitchen.mishap(machine.level, cook) is not none
+    }
+
+  layout = machine.layout
+  finds_the_place(machine.level, layout, tables, cook, words, kitchen)
+  action = kitchen.action_of(machine.level, cook)
+  limit = tables.limits[tables.number(words)]
+  prove limit.is_for(layout, cook, action)
+  prove every pot: PotId { kitchen.pots[pot] <= layout.pots[pot].mask() } by {
+    layout.has_part(words, kitchen, :pot(pot))
+  }
+
+  if action is :add(pot, change) {
+    layout.has_part(words, kitchen, :pot(pot))
+    tests_the_range(words, limit.fits_a_pot, layout.pots[pot], -change, 255 - change)
+  } else if action is :set_from_memory(_, change) {
+    layout.has_part(words, kitchen, :memory(cook))
+    tests_the_range(words, limit.fits_a_pot, layout.cooks[cook].memory, -change, 255 - change)
+  } else {
+    ignores_the_kitchen(words, limit.fits_a_pot, false)
+  }
+}

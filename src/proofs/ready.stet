@@ -25,9 +25,11 @@ spec fn Cook.is_for(self, level: Level, layout: Layout, id: CookId) -> Bool {
     and @mask == place.mask()
     and @working <= places.size
     and @gates.size == places.size
+    and @limits.size == places.size
     and every number in 0..places.size {
       (number < @working) == (planned(level, id, places[number]) is not none)
         and is_gate(@gates[number], layout, planned(level, id, places[number]))
+        and @limits[number].is_for(layout, id, planned(level, id, places[number]))
         and (@may_wait or planned(level, id, places[number]) is not some(:grab(_) | :wait(_)))
     }
 }

@@ -77,3 +77,14 @@ spec fn are_steps(steps: [Step], level: Level, layout: Layout) -> Bool {
     steps[item].is_for(level, layout, CookId(item % max_cooks), item / max_cooks)
   }
 }
+
+spec fn Limit.is_for(self, layout: Layout, cook: CookId, action: Action?) -> Bool {
+  match action {
+    some(:add(pot, change)) =>
+      @pot == pot and is_between(@fits_a_pot, layout.pots[pot], -change, 255 - change)
+    some(:set_from_memory(pot, change)) =>
+      @pot == pot and is_between(@fits_a_pot, layout.cooks[cook].memory, -change, 255 - change)
+    some(:set(pot, amount)) => is_constant(@fits_a_pot, false) and amount <= layout.pots[pot].mask()
+    else => is_constant(@fits_a_pot, false)
+  }
+}
