@@ -1,13 +1,17 @@
 // Cooks who share a recipe can trade records without changing what can happen next, or what it
 // costs. So a search need only follow the kitchens in which their records are sorted, and can count
 // each of those as all the kitchens that sort to it. With five such cooks, that's up to 120.
+part proofs/trading
+
 import cpu/simd512
+import ./dinner { cost }
+import ./kitchen { Kitchen }
 import ./layout { Layout }
-import ./level { Level }
+import ./level { CookId, Level, ToolId, max_cooks }
 import ./machine { Block, bits_at, bits_of, block_size, placed, with_marks }
 
 // Two cooks who share a recipe, and where their records are.
-data Pair { cooks: [u8; 2], positions: [u64; 2], mask: u64 }
+data Pair { cooks: [CookId; 2], positions: [u64; 2], mask: u64 }
 
 pub type Symmetry {
   swaps: List<Pair> = [],      // Putting each of these pairs in order, in turn, sorts a kitchen.
@@ -20,20 +24,16 @@ pub type Symmetry {
 pub fn Symmetry.ignored() -> Symmetry { Symmetry {} }
 
 pub fn Symmetry.new(level: Level, layout: Layout) -> Symmetry {
-  var symmetry = Symmetry {}, teams = List<List<u8>>()
-  recipes = level.recipes.map(recipe => recipe.steps.map(step => step.action))
-  for cook, recipe in recipes {
-    if edit teams.first_where(team => recipes[team[0]] == recipe) is some(team) {
-      team.push(u8(cook))
-    } else {
-      teams.push([u8(cook)])
-    }
-  }
+  claim every pair in result.swaps { share_a_recipe(level, pair.cooks[0], pair.cooks[1]) }
 
+  var symmetry = Symmetry {}
+  teams = find_teams(level)
   for team in teams {
     for last in 1..team.size {
-      symmetry.neighbors.push(pair(layout, team[last - 1], team[last]))
-      for at in reverse 0..last { symmetry.swaps.push(pair(layout, team[at], team[at + 1])) }
+      symmetry.neighbors.push(pair(level, layout, team[last - 1], team[last]))
+      for at in reverse 0..last {
+        symmetry.swaps.push(pair(level, layout, team[at], team[at + 1]))
+      }
     }
   }
 
@@ -41,7 +41,31 @@ pub fn Symmetry.new(level: Level, layout: Layout) -> Symmetry {
   symmetry
 }
 
-fn pair(layout: Layout, first: u8, second: u8) -> Pair {
+fn find_teams(level: Level) -> List<List<CookId>> {
+  var teams = List<List<CookId>>()
+  for id in 0..level.recipes.size {
+    cook = CookId(id)
+    if edit teams.first_where(team => have_one_recipe(level, team[0], cook)) is some(team) {
+      team.push(cook)
+    } else {
+      teams.push([cook])
+    }
+  }
+
+  teams
+}
+
+fn have_one_recipe(level: Level, a: CookId, b: CookId) -> Bool {
+  claim result == share_a_recipe(level, a, b)
+
+  (first, second) = (level.recipes[a].steps, level.recipes[b].steps)
+  first.size == second.size and every at in 0..first.size { first[at].action == second[at].action }
+}
+
+fn pair(level: Level, layout: Layout, first: CookId, second: CookId) -> Pair {
+  require have_one_recipe(level, first, second)
+  claim share_a_recipe(level, result.cooks[0], result.cooks[1])
+
   records = [layout.cooks[first].record, layout.cooks[second].record]
   Pair {
     cooks: [first, second],
@@ -51,7 +75,7 @@ fn pair(layout: Layout, first: u8, second: u8) -> Pair {
 }
 
 // For each team, that's the factorial of its size over those of its runs of equal records.
-fn orderings(teams: [List<u8>], ties: Int) -> Int {
+fn orderings(teams: [List<CookId>], ties: Int) -> Int {
   var count = 1, rest = ties
   for team in teams {
     var run = 1

@@ -1,7 +1,5 @@
 import random
-import ./kitchen { Kitchen }
 import ./layout { Room }
-import ./level { CookId, max_cooks }
 import ./machine { marks }
 import ./parser
 

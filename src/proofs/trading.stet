@@ -1,0 +1,114 @@
+// Why cooks who share a recipe can be searched as one. A new kind of step that told them apart
+// would break this proof.
+part of symmetry
+
+pub spec fn share_a_recipe(level: Level, a: CookId, b: CookId) -> Bool {
+  a < level.recipes.size
+    and b < level.recipes.size
+    and level.recipes[a].steps.size == level.recipes[b].steps.size
+    and every at in 0..level.recipes[a].steps.size {
+      level.recipes[a].steps[at].action == level.recipes[b].steps[at].action
+    }
+}
+
+pub spec fn partner(cook: CookId, a: CookId, b: CookId) -> CookId {
+  if cook == a { b } else if cook == b { a } else { cook }
+}
+
+// The kitchens are alike, except that two cooks have traded records.
+pub spec fn are_traded(first: Kitchen, second: Kitchen, a: CookId, b: CookId) -> Bool {
+  first.pots == second.pots
+    and every cook: CookId { second.cooks[partner(cook, a, b)] == first.cooks[cook] }
+}
+
+// Each move has a twin in the traded kitchen. It costs the same, goes wrong if the other does, and
+// leaves the kitchens traded. So the same number of interruptions ruins both, or neither.
+pub proof fn trading_changes_nothing(
+  level: Level,
+  first: Kitchen,
+  second: Kitchen,
+  a: CookId,
+  b: CookId,
+  last: CookId,
+  cook: CookId,
+) {
+  require share_a_recipe(level, a, b), are_traded(first, second, a, b)
+
+  spec twin = partner(cook, a, b)
+  claim second.is_ruined(level) == first.is_ruined(level)
+  claim second.is_ready(level, twin) == first.is_ready(level, cook)
+  claim cost(level, second, partner(last, a, b), twin) == cost(level, first, last, cook)
+  claim (second.mishap(level, twin) is none) == (first.mishap(level, cook) is none)
+  claim are_traded(first.after(level, cook), second.after(level, twin), a, b)
+
+  twins_are_alike(level, first, second, a, b, cook)
+  twins_are_alike(level, first, second, a, b, last)
+  traded_kitchens_end_alike(level, first, second, a, b)
+  twins_move_alike(level, first, second, cook, twin)
+}
+
+proof fn twins_are_alike(
+  level: Level,
+  first: Kitchen,
+  second: Kitchen,
+  a: CookId,
+  b: CookId,
+  cook: CookId,
+) {
+  require share_a_recipe(level, a, b), are_traded(first, second, a, b)
+
+  spec twin = partner(cook, a, b)
+  claim second.cooks[twin] == first.cooks[cook]
+    and second.has_work(level, twin) == first.has_work(level, cook)
+  claim if first.has_work(level, cook) {
+    second.action_of(level, twin) == first.action_of(level, cook)
+  }
+
+  claim second.is_ready(level, twin) == first.is_ready(level, cook)
+
+  prove every id in 0..max_cooks {
+    second.cooks[partner(CookId(id), a, b)] == first.cooks[id]
+      and second.cooks[id] == first.cooks[partner(CookId(id), a, b)]
+  }
+
+  prove every tool: ToolId { second.is_taken(tool) == first.is_taken(tool) }
+}
+
+proof fn traded_kitchens_end_alike(
+  level: Level,
+  first: Kitchen,
+  second: Kitchen,
+  a: CookId,
+  b: CookId,
+) {
+  require share_a_recipe(level, a, b), are_traded(first, second, a, b)
+  claim second.is_ruined(level) == first.is_ruined(level)
+
+  twins_are_alike(level, first, second, a, b, 0)
+  twins_are_alike(level, first, second, a, b, 1)
+  twins_are_alike(level, first, second, a, b, 2)
+  twins_are_alike(level, first, second, a, b, 3)
+  twins_are_alike(level, first, second, a, b, 4)
+  prove second.is_stuck(level) == first.is_stuck(level)
+  prove second.is_finished(level) == first.is_finished(level)
+  prove every rule in level.rules { second.breaks(level, rule) == first.breaks(level, rule) }
+}
+
+proof fn twins_move_alike(
+  level: Level,
+  first: Kitchen,
+  second: Kitchen,
+  cook: CookId,
+  twin: CookId,
+) {
+  require first.pots == second.pots, second.cooks[twin] == first.cooks[cook]
+  require second.has_work(level, twin) == first.has_work(level, cook),
+    second.is_ready(level, twin) == first.is_ready(level, cook)
+  require if first.has_work(level, cook) {
+    second.action_of(level, twin) == first.action_of(level, cook)
+  }
+
+  claim (second.mishap(level, twin) is none) == (first.mishap(level, cook) is none)
+  claim second.after(level, twin).pots == first.after(level, cook).pots
+  claim second.after(level, twin).cooks[twin] == first.after(level, cook).cooks[cook]
+}
