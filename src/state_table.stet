@@ -8,6 +8,7 @@
 // A bucket fills from its start. Once it's full, its kitchens spill into the buckets whose numbers
 // are its own XOR 1, 2, 3 and so on. The number of buckets is a power of two.
 import cpu/simd512
+import ./kitchen { has_member }
 import ./layout { mark_bits }
 import ./machine { marks }
 import ./trail { Entry, new_bit }
@@ -136,8 +137,19 @@ inline fn store<n>(edit buckets: [Bucket<n>], first: Int, kitchen: [u64; n]) -> 
   panic("a shard is never full")
 }
 
+spec fn Bucket.holds<n>(self, slot: Int, kitchen: [u64; n]) -> Bool {
+  require 0 <= slot < bucket_size
+
+  @rows[0][slot] & ~mark_bits == kitchen[0] & ~mark_bits
+    and every word in 1..n { @rows[word][slot] == kitchen[word] }
+}
+
 // Returns a bit for each slot that's empty or has this kitchen.
 inline fn Bucket.slots_for<n>(self, kitchen: [u64; n]) -> u8 {
+  claim every slot in 0..bucket_size {
+    has_member(result, slot) == (@rows[0][slot] == 0 or @holds(slot, kitchen))
+  }
+
   var difference = [u64(0); bucket_size], slots: u8 = 0
   for slot in 0..bucket_size {
     difference[slot] = (@rows[0][slot] ^ kitchen[0]) & ~mark_bits
@@ -147,7 +159,12 @@ inline fn Bucket.slots_for<n>(self, kitchen: [u64; n]) -> u8 {
     for slot in 0..bucket_size { difference[slot] |= @rows[word][slot] ^ kitchen[word] }
   }
 
+  prove every slot in 0..bucket_size { (difference[slot] == 0) == @holds(slot, kitchen) }
   for slot in 0..bucket_size {
+    invariant every each in 0..bucket_size {
+      has_member(slots, each) == (each < slot and (difference[each] == 0 or @rows[0][each] == 0))
+    }
+
     slots |= if (difference[slot] == 0) | (@rows[0][slot] == 0) { u8(1) << slot } else { 0 }
   }
 
@@ -157,8 +174,17 @@ inline fn Bucket.slots_for<n>(self, kitchen: [u64; n]) -> u8 {
 // With no slots, this changes nothing, and its entry means nothing. The whole row is written back,
 // so that the processor knows where the write goes without waiting for the comparison.
 inline fn Bucket.merge<n>(edit self, slots: u8, kitchen: [u64; n]) -> Entry {
+  spec chosen = slots.trailing_zeros()
+  claim if slots != 0 { result == kitchen[0] & mark_bits & ~(old @rows)[0][chosen] }
+  claim every word in 0..n {
+    every slot in 0..bucket_size {
+      @rows[word][slot] == (old @rows)[word][slot] | if slot == chosen { kitchen[word] } else { 0 }
+    }
+  }
+
   before = @rows[0][slots.trailing_zeros() % bucket_size]
   first = slots & ~(slots -% 1)
+  prove every slot in 0..bucket_size { ((first >> slot) & 1 != 0) == (slot == chosen) }
   for word in 0..n {
     for slot in 0..bucket_size {
       @rows[word][slot] |= if (first >> slot) & 1 != 0 { kitchen[word] } else { 0 }

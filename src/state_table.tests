@@ -4,8 +4,8 @@ import ./trail { cook_bits }
 fn kitchen_with(amount: Int, cooks: u8) -> [u64; 2] { [u64(cooks | new_bit), u64(amount)] }
 
 // Each batch is sent to one shard a kitchen at a time, and to another all together.
-fn expect_plain_entries(batches: [List<[u64; 2]>]) {
-  var single = Shard.new<2>(), batched = Shard.new<2>(), plain = Map<[u64; 2], Entry>()
+fn expect_plain_entries<n>(batches: [List<[u64; n]>]) {
+  var single = Shard.new<n>(), batched = Shard.new<n>(), plain = Map<[u64; n], Entry>()
   for batch in batches {
     var entries = List<Entry>()
     for kitchen in batch {
@@ -46,4 +46,23 @@ test "kitchens with one bucket are told apart, as they spill and the table grows
 test "every kitchen is found again after the table has grown" {
   all = List.filled_by(3000, amount => kitchen_with(amount, 0))
   expect_plain_entries(all.chunks(100).map(part => part.list()) + [all])
+}
+
+// With one kitchen for each bit that's set, the table grows several times.
+fn expect_every_bit_to_count<n>() {
+  var all: List<[u64; n]> = [with_marks([u64(0); n], new_bit | 1)]
+  for position in mark_bits.count_ones()..64 * n {
+    var kitchen = all[0]
+    kitchen[position / 64] |= u64(1) << (position % 64)
+    all.push(kitchen)
+  }
+
+  again = all.map(kitchen => with_marks(kitchen, new_bit | 3))
+  expect_plain_entries(all.chunks(5).map(part => part.list()) + [again, again])
+}
+
+test "kitchens that differ in any one bit stay apart as the table grows, whatever their width" {
+  expect_every_bit_to_count<1>()
+  expect_every_bit_to_count<2>()
+  expect_every_bit_to_count<4>()
 }
