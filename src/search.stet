@@ -95,7 +95,12 @@ data Outgrown { pot: PotId, moves: Size }
 // Up to here it's cheap to start again, so it's worth trying the same words shared out differently.
 const early_moves = 100_000
 
-fn search(level: Level, budget: Budget, batch_size: BatchSize) -> Report {
+fn search(
+  level: Level,
+  budget: Budget,
+  batch_size: BatchSize,
+  early: Size = early_moves,
+) -> Report {
   if Kitchen.new(level).outcome(level) is :ruined(_) {
     return Report { par: :found(0, []), states: 0 }
   }
@@ -105,7 +110,7 @@ fn search(level: Level, budget: Budget, batch_size: BatchSize) -> Report {
     layout = Layout.new(level, room)
     return search_in(layout, level, budget, batch_size) catch Outgrown(outgrown) {
       room.widths[outgrown.pot] = layout.pots[outgrown.pot].width + 1
-      if outgrown.moves > early_moves { room.words = layout.words + 1 }
+      if outgrown.moves > early { room.words = layout.words + 1 }
       continue
     }
   }

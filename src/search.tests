@@ -19,7 +19,11 @@ fn lowest_costs(level: Level) -> Map<Model, Int> {
     for cook in from.movers(level) {
       var next = from
       next.play(level, cook)
-      pending.push_back(next)
+      if next.interruptions == from.interruptions {
+        pending.push_front(next)
+      } else {
+        pending.push_back(next)
+      }
     }
   }
 
@@ -253,4 +257,7 @@ test "a search starts again when a pot outgrows its bits" {
 
   expect Layout.new(level, Room {}).pots[0].largest() < 250
   expect_plain_report(level, plenty)
+
+  // Late in a search, it goes straight to more words.
+  expect search(level, plenty, BatchSize {}, early: 0) == plain_search.find_par(level, plenty)
 }
