@@ -1,4 +1,5 @@
 import random
+import ./game { Game }
 import ./layout { Room }
 import ./machine { marks }
 import ./parser
@@ -67,4 +68,14 @@ test "sorting only swaps cooks of one team, and a weight counts the kitchens tha
       if cook_count < max_cooks { check_teams<1>(recipes, edit rng) }
     }
   }
+}
+
+test "records that differ only in their highest bit are told apart" {
+  level = parser.parse("pot a 128\ncook Ada Bo\ntaste a\n{"a = 0\n".repeat(254)}")
+  layout = Layout.new(level, Room {})
+  packed = layout.pack<1>(Game.replay(level, [0, 0, 1, 1]).kitchen) else panic("it fits")
+  mirror = layout.pack<1>(Game.replay(level, [1, 1, 0, 0]).kitchen) else panic("it fits")
+  symmetry = Symmetry.new(level, layout)
+  expect layout.cooks[0].record.width == 16
+  expect symmetry.sorted([packed, mirror]) == [mirror, mirror] and symmetry.weight(mirror) == 2
 }
