@@ -26,6 +26,7 @@
 - A search stops at the first state past its budget. If that state is a disaster, it still gives par.
 - A search takes its queue up to 32 entries at a time. A step that goes wrong comes ahead of a broken
   rule, a deadlock or the budget in the same 32, and the states that those reach aren't counted.
+- If one of the checks on a search's answer fails, the program panics and shows no par.
 - Par, the schedule and the count of states are the same on any number of cores.
 - `s` starts the level again if the player's moves aren't the start of the solution.
 - A built-in level's name wins over a file's. Write `./soup` for the file.

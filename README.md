@@ -66,27 +66,52 @@ also ruined by a deadlock, by a pot that would go outside 0 to 255, and by dropp
 cook doesn't hold.
 
 ## What's proved, and what isn't
-Proved, for every level, of the moves that a player or a replay makes:
+The proofs are about the rules as src/rules.stet and src/dinner.stet write them down. They start
+from a level that has been read, and stop short of the words on the screen.
+
+**Proved, for every level, of a player's moves and a replay's:**
+- Who can move, what each step does and what counts as a disaster all follow the rules.
 - A move costs one interruption if the cook who moved last is somebody else and can still move, and
-  otherwise nothing. Working out who can move is only tested.
+  otherwise nothing.
 - A move is accepted exactly when dinner is still cooking and that cook can move. One that's refused
   changes nothing.
 - Two cooks never hold the same tool.
 - A step changes no other cook's record, and stepping a kitchen allocates no memory.
+- A level and a schedule always give the same dinner, whether it was played, replayed or undone to.
+- The game's par belongs to the level that's open, and `s` makes that solution's next move.
 
-Checked on every search: the solution is replayed by the player's rules before it's shown, and has
-to ruin dinner in exactly par interruptions.
+**Proved of parts of the fast search:**
+- Its packed kitchens follow the same rules, in one, two or four words: who can move, what a step
+  does, which next moves are free, and which kitchens are ruined. So there too, no tool is shared and
+  a step changes no other cook.
+- A pot that outgrows its bits never wraps around, and is never mistaken for a disaster.
+- A bucket of the hash table never takes one kitchen for another.
+- The cooks that it picks to treat as one have the same steps, and when such cooks trade records,
+  each move has a twin with the same cost and the same result.
 
-Only tested:
-- No schedule beats par. On tiny kitchens, par is compared with trying every interleaving on a
-  separate model. With loops, and on every built-in level but the banquet, it's compared with a
-  plain search, and at millions of states with answers worked out by hand.
-- The search's packed kitchens follow the same rules as a player's. They're compared move by move on
-  random levels.
-- The search reports the same par, schedule and count of states as the plain one in
-  src/plain_search.tests, on random levels and budgets. Three large reports are pinned, on 1, 3 and
-  8 cores.
-- A search that runs out of budget says that par is unknown.
-- Replaying a schedule gives the same dinner. The compiler also checks that a move can't reach a
-  clock, a random number or anything else outside.
-- What each step does, what counts as a disaster, reading levels, the narration and the screen.
+These don't add up to a proof of the whole search. The code that joins them is only tested.
+
+**Checked as the program runs,** which panics sooner than give an answer that fails:
+- On every search, the solution is replayed, and has to ruin dinner in exactly par interruptions.
+- On every search, a kitchen is called safe only if its count of states is within the budget, and
+  par is called unknown only if the count is past it. The counting itself is only tested.
+- On a search of up to 10,000 states, which is every built-in level but the banquet, a second and
+  slower search (src/audit.stet) has to confirm the answer. It's proved that if it does, then no
+  schedule of any length beats par, gets under the floor of an unknown par, or ruins a safe kitchen.
+- Before each search, its layout has to have room for each step, in fields that don't overlap.
+
+**Only tested:**
+- On a search of more than 10,000 states, that no schedule beats par or the floor, or ruins a safe
+  kitchen. test/audit.stet has the proved audit confirm the banquet's par and four other large
+  answers, and test/large.sh has some that were worked out by hand.
+- The rest of the fast search: its queues, lanes and trail, probing and growing the hash table,
+  sorting cooks' records, and starting again with more bits. It reports the same par, schedule and
+  count of states as src/plain_search.tests on random levels and budgets, and three large reports
+  are pinned on 1, 3 and 8 cores.
+- That a search ends, passes those checks, and rules out all that its budget allows. On tiny
+  kitchens, par, the floor and the audit are compared with trying every interleaving on a separate
+  model.
+- That millions of states take only seconds.
+- Reading levels, the narration and the screen.
+
+To read a file without its proofs, run `stet doc src/machine.stet --code`.

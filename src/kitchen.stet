@@ -1,5 +1,6 @@
 // The state of a kitchen, and what one move does to it. A Kitchen is 23 bytes with no pointers.
-// The search packs it smaller still, so a change to these rules has to be made in machine.stet too.
+// The search packs it smaller still. Both forms are proved to follow rules.stet, so a change to the
+// rules has to be made there, here and in machine.stet.
 part rules
 
 import ./level {

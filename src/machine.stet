@@ -1,6 +1,8 @@
 // A level compiled for the search. It does what kitchen.stet does, but to a block of packed
 // kitchens at once. Every kind of step is the same few instructions with different numbers, so the
 // loops that run them are vectorized, and the loops that look the numbers up are kept apart.
+//
+// It's proved to follow rules.stet. The parts in proofs/ say what its tables mean, and why.
 part proofs/checks, proofs/ready, proofs/ruin, proofs/steps, proofs/running, proofs/moves
 
 import cpu/simd512
