@@ -34,8 +34,8 @@ pub fn audit(level: Level, goal: Size?, budget: Int) -> Verdict uses nothing {
   if start.outcome(level) is :ruined(_) { return :none_below(0) }
   var search = Audit {}
   search.offer(level, start, none)
-  prove is_floor(level, 0) by { nothing_is_below_zero(level) }
   while goal != Size(search.round) and search.prices.size <= budget {
+    // No move that has a price is ever forgotten, so each round that ends raises the floor.
     invariant search.is_in_order(level) and is_offered(level, search.prices, start, none, 0)
     invariant is_floor(level, search.round)
 
@@ -62,11 +62,9 @@ fn Audit.make_next_move(edit self, level: Level) -> Bool {
 
   // If it's any cheaper than this round, it was made in the last one.
   if @prices.get(kitchen) is some(row) and row[cook] == @round {
-    prove price_of(@prices, kitchen, cook) == @round
     var next = copy kitchen
     if next.advance(level, cook) is not none or next.outcome(level) is :ruined(_) { return false }
     @offer(level, next, cook)
-    prove is_made(level, @prices, kitchen, cook, @round)
   }
 
   @done += 1
@@ -82,12 +80,6 @@ fn Audit.offer(edit self, level: Level, kitchen: Kitchen, last: CookId?) {
 
   is_running = last is some(running) and kitchen.can_move(level, running)
   for id in 0..max_cooks {
-    invariant @is_in_order(level) and are_no_higher(@prices, old @prices)
-    invariant @round == old @round and @done == old @done and (old @due).is_prefix_of(@due)
-    invariant every c in 0..id {
-      is_offered_to(level, @prices, kitchen, last, @round, CookId(c))
-    }
-
     cook = CookId(id)
     if kitchen.can_move(level, cook) {
       @lower_price(level, Move { kitchen, cook }, is_running and last != cook)
@@ -177,8 +169,6 @@ spec fn Audit.is_in_order(self, level: Level) -> Bool {
     }
   }
 }
-
-proof fn nothing_is_below_zero(level: Level) { claim is_floor(level, 0) }
 
 proof fn a_finished_round_rules_out_its_price(level: Level, search: Audit) {
   require search.is_in_order(level), search.done >= search.due.size

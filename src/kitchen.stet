@@ -96,7 +96,6 @@ pub inline fn Kitchen.advance(edit self, level: Level, cook: CookId) -> Disaster
     :set(pot, amount) => @pots[pot] = amount
     :grab(tool) => {
       prove every other in 0..max_cooks { @cooks[other].tools & bit(tool) == 0 }
-      prove next.tools | bit(tool) == next.tools ^ (u8(1) << tool)
       next.tools |= bit(tool)
     }
     :put_back(tool) => {
@@ -109,8 +108,6 @@ pub inline fn Kitchen.advance(edit self, level: Level, cook: CookId) -> Disaster
     :jump(test, to) => if next.would_jump(test) { next.step = to }
   }
 
-  prove every other in 0..max_cooks { other == cook or @cooks[other].tools & next.tools == 0 }
-  prove next == (old self).after(level, cook).cooks[cook]
   @cooks[cook] = next
   none
 }
@@ -132,7 +129,6 @@ pub inline fn Kitchen.outcome(self, level: Level) -> Outcome {
     }
   }
 
-  prove is_over == @is_finished(level), is_stuck == @is_stuck(level)
   for index, rule in level.rules {
     invariant every done in 0..index { not @breaks(level, level.rules[done]) }
 

@@ -316,10 +316,6 @@ inline fn Machine.find_steps<n>(self, edit block: Block<n>) {
   }
 
   for at in 0..block.size {
-    invariant every i in at..block.size {
-      @finds(row(block.words, i), block.ops[i], block.positions[i])
-    }
-
     invariant every i in 0..at {
       @is_next_step(row(block.words, i), block.step(i), block.positions[i])
     }
@@ -398,12 +394,6 @@ inline fn mark_free_moves<n>(edit block: Block<n>) {
   }
 
   for at in 0..block.size {
-    invariant every word in 1..n { block.words[word] == (old block.words)[word] }
-    invariant every i in at..block.size { block.words[0][i] == (old block.words)[0][i] }
-    invariant every i in 0..at {
-      block.words[0][i] == marked((old block.words)[0][i], block.ready[i])
-    }
-
     (first, ready) = (block.words[0][at], block.ready[at])
     same = ready & (u64(1) <<% (first & cook_bits))
     next = (first & ~u64(cook_bits)) | if same != 0 { same } else { ready }
@@ -428,7 +418,6 @@ pub simd fn Machine.mark_ready<n>(self, edit block: Block<n>) {
   simd512.enable()
   @find_ready(edit block)
   for at in 0..block.size {
-    invariant every word in 1..n { block.words[word] == (old block.words)[word] }
     invariant every i in at..block.size { block.words[0][i] == (old block.words)[0][i] }
     invariant every i in 0..at {
       block.words[0][i] == ((old block.words)[0][i] & ~u64(cook_bits)) | block.ready[i]
@@ -444,12 +433,7 @@ inline fn Machine.find_ready<n>(self, edit block: Block<n>) {
   claim every at in 0..block.size { block.ready[at] == @going(row(block.words, at), @cooks.size) }
 
   block.ready[..block.size].fill(0)
-  for id in 0..@cooks.size {
-    invariant every at in 0..block.size { block.ready[at] == @going(row(block.words, at), id) }
-
-    prove @cooks[id].is_for(@level, @layout, CookId(id))
-    @cooks[id].add_if_ready(u64(1) << id, edit block)
-  }
+  for id in 0..@cooks.size { @cooks[id].add_if_ready(u64(1) << id, edit block) }
 }
 
 // A cook who never waits can move until it has finished, so it needs no lookup.
@@ -464,11 +448,6 @@ inline fn Cook.add_if_ready<n>(self, own: u64, edit block: Block<n>) {
   word = Int(position >> 6)
   if not @may_wait {
     for at in 0..block.size {
-      invariant every i in at..block.size { block.ready[i] == (old block.ready)[i] }
-      invariant every i in 0..at {
-        block.ready[i] == (old block.ready)[i] | if @may_go(row(block.words, i)) { own } else { 0 }
-      }
-
       place = (block.words[word][at] >> (position & 63)) & mask
       prove @may_go(row(block.words, at)) == (Int.wrap(place) < Int.wrap(working)) by {
         unfold @may_go(row(block.words, at))
@@ -578,7 +557,6 @@ inline fn mark_matches<n>(rule: [Check], edit block: Block<n>) -> Bool {
     spec before = block.ready
     var any: u64 = 0
     for at in 0..block.size {
-      invariant every i in at..block.size { block.ready[i] == before[i] }
       invariant every i in 0..at {
         block.ready[i] == if is_passed(row(block.words, i), condition) { before[i] } else { 0 }
       }
@@ -664,11 +642,7 @@ fn number_places(places: [Place]) -> Map<Place, Size> {
   claim are_numbers(result, places)
 
   var numbers = Map<Place, Size>()
-  for number, place in places {
-    invariant are_numbers(numbers, places)
-
-    numbers[place] = number
-  }
+  for number, place in places { numbers[place] = number }
 
   numbers
 }
@@ -681,9 +655,7 @@ fn compile_step(
   numbers: Map<Place, Size>,
 ) -> Step {
   proved require are_numbers(numbers, layout.cooks[cook].places)
-  claim result.is_for(level, layout, cook, number) by {
-    unfold result.is_for(level, layout, cook, number)
-  }
+  claim result.is_for(level, layout, cook, number)
 
   place = layout.cooks[cook].places.get(number) else return Step {}
   action = action_at(level, cook, place) else return Step {}
@@ -695,7 +667,6 @@ fn compile_step(
     passed | must_pass
   }
 
-  prove are_jumps(jumps, layout.cooks[cook], number, place, action)
   Step { op: compile_op(layout, cook, place, action), jumps }
 }
 
@@ -715,7 +686,6 @@ fn Cook.new(level: Level, layout: Layout, id: CookId) -> Cook {
   actions = places.map(each => action_at(level, id, each))
   working = actions.find_where(action => action is none) else actions.size
   if actions[working..].any(action => action is not none) { panic("places are in order of step") }
-  prove every number in working..places.size { actions[working..][number - working] is none }
   Cook {
     position: u64(place.position()),
     mask: u64(place.largest()),

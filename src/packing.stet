@@ -80,11 +80,7 @@ fn all_parts() -> List<Part> {
   claim every part: Part { result.has(part) }
 
   var parts: List<Part> = [:marks]
-  for id in 0..max_pots {
-    invariant parts.has(:marks) and every done in 0..id { parts.has(:pot(PotId(done))) }
-
-    parts.push(:pot(PotId(id)))
-  }
+  for id in 0..max_pots { parts.push(:pot(PotId(id))) }
 
   for id in 0..max_tools { parts.push(:tool(ToolId(id))) }
   for id in 0..max_cooks { parts.push(:place(CookId(id))) }
@@ -103,14 +99,12 @@ pub proof fn flip_in_word(word: u64, field: Field, bits: u64, other: Field) {
   if field.word == other.word and are_apart(field, other) {
     flips = bits <<% field.shift
     prove other.in_word(word ^ flips) == other.in_word(word) ^ other.in_word(flips)
-    if field.width == 0 or other.width == 0 {
-      prove other.in_word(flips) == 0
-    } else if field.shift < other.shift {
+    if field.width > 0 and other.width > 0 and field.shift < other.shift {
       prove flips >> other.shift == 0 by {
         stays_below(bits, field.shift, field.width, other.shift)
       }
     } else {
-      prove other.in_word(flips) == 0 by { stays_above(bits, field.shift, other) }
+      prove other.in_word(flips) == 0
     }
   }
 }
@@ -118,11 +112,6 @@ pub proof fn flip_in_word(word: u64, field: Field, bits: u64, other: Field) {
 proof fn stays_below(bits: u64, shift: Size, width: Size, end: Size) {
   require shift + width <= end < 64, bits <= ~(u64.max_value() <<% width)
   claim (bits <<% shift) >> end == 0
-}
-
-proof fn stays_above(bits: u64, shift: Size, field: Field) {
-  require field.shift + field.width <= shift < 64
-  claim field.in_word(bits <<% shift) == 0
 }
 
 pub spec fn Field.flip(self, words: [u64], bits: u64) -> [u64] {
@@ -143,7 +132,6 @@ fn Field.write(self, edit words: [u64], value: u64) {
 
   was = (words[@word] >> @shift) & u64(@largest())
   prove was == @read(words)
-  prove was ^ value <= @mask()
   proof flip_changes_one_field(words, self, was ^ value)
   words[@word] ^= (was ^ value) <<% @shift
   prove words == @flip(old words, was ^ value)
@@ -180,5 +168,4 @@ pub proof fn Layout.marks_are_not_the_kitchen(self, before: [u64], after: [u64],
   claim @is_packing(after, kitchen)
 
   @flip_changes_one_part(before, :marks, after[0] ^ before[0])
-  prove after == @field(:marks).flip(before, after[0] ^ before[0])
 }

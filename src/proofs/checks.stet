@@ -75,8 +75,6 @@ pub proof fn reads_the_field(words: [u64], position: u64, field: Field) {
 proof fn checks_the_field(words: [u64], given: Check, field: Field) {
   require names(given, field), field.word < words.size
   claim value_for(words, given) == field.read(words) and field.read(words) <= 255
-
-  reads_the_field(words, given, field)
 }
 
 proof fn ignores_the_kitchen(words: [u64], given: Check, passing: Bool) {
@@ -87,17 +85,9 @@ proof fn ignores_the_kitchen(words: [u64], given: Check, passing: Bool) {
 proof fn tests_the_range(words: [u64], given: Check, field: Field, low: Int, high: Int) {
   require is_between(given, field, low, high), field.word < words.size, field.read(words) <= 255
   claim is_passed(words, given) == (low <= field.read(words) <= high)
-
-  if max(low, 0) <= min(high, 255) { checks_the_field(words, given, field) }
 }
 
 proof fn tests_the_field(words: [u64], given: Check, field: Field, test: Test) {
   require is_test(given, field, test), field.word < words.size, field.read(words) <= 255
   claim is_passed(words, given) == is_true_of(test, field.read(words))
-
-  amount = Int(test.amount)
-  if test.comparison is :equal { tests_the_range(words, given, field, amount, amount) }
-  if test.comparison is :less { tests_the_range(words, given, field, 0, amount - 1) }
-  if test.comparison is :greater { tests_the_range(words, given, field, amount + 1, 255) }
-  if test.comparison is :unequal { checks_the_field(words, given, field) }
 }

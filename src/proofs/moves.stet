@@ -93,31 +93,6 @@ proof fn changes_one_tool(level: Level, kitchen: Kitchen, cook: CookId, tool: To
   spec next = kitchen.after(level, cook)
   claim next.is_taken(tool)
     == (action == :grab(tool) or (kitchen.is_taken(tool) and action != :put_back(tool)))
-
-  prove has_member(next.cooks[cook].tools, tool)
-    == (action == :grab(tool)
-      or (has_member(kitchen.cooks[cook].tools, tool) and action != :put_back(tool)))
-  prove every other in 0..max_cooks {
-    other == cook
-      or not has_member(kitchen.cooks[cook].tools, tool)
-      or not has_member(kitchen.cooks[other].tools, tool)
-  }
-}
-
-proof fn leaves_other_parts(
-  level: Level,
-  layout: Layout,
-  kitchen: Kitchen,
-  cook: CookId,
-  part: Part,
-  value: Int,
-) {
-  require kitchen.is_ready(level, cook), kitchen.mishap(level, cook) is none
-  require part != :place(cook), target_part(cook, kitchen.action_of(level, cook)) != part
-  require layout.agrees(kitchen, part, value)
-  claim layout.agrees(kitchen.after(level, cook), part, value)
-
-  if part is :tool(tool) { changes_one_tool(level, kitchen, cook, tool) }
 }
 
 proof fn jumps_to_the_right_place(
@@ -143,7 +118,6 @@ proof fn jumps_to_the_right_place(
   }
 
   writes_the_right_value(level, layout, words, kitchen, cook, step.op)
-  prove layout.cooks[cook].place.mask() < 1 << 31
   prove if kitchen.mishap(level, cook) is none {
     next.tools == tools_after(kitchen.cooks[cook].tools, action)
   }
@@ -175,18 +149,10 @@ proof fn steps_by_the_rules(
 
   layout.has_part(before, kitchen, :place(cook))
   action = kitchen.action_of(level, cook)
-  prove layout.cooks[cook].places[number] == place_of(kitchen, cook)
-  prove planned(level, cook, place_of(kitchen, cook)) == action
-  prove is_op(step.op, layout, cook, place_of(kitchen, cook), action)
-      and are_jumps(step.jumps, layout.cooks[cook], number, place_of(kitchen, cook), action) by {
-    unfold step.is_for(level, layout, cook, number)
-  }
 
   jumps_to_the_right_place(level, layout, before, kitchen, cook, step, number)
   if not is_made(before, step) {
-    prove every word in 0..before.size { after[word] == before[word] } by {
-      unfold word_after(before, step, position, word)
-    }
+    prove every word in 0..before.size { after[word] == before[word] }
 
     return
   }
@@ -195,11 +161,6 @@ proof fn steps_by_the_rules(
   changes_three_parts(layout, before, after, step, position, cook, target_part(cook, action))
   prove every part: Part {
     layout.agrees(kitchen.after(level, cook), part, layout.field(part).read(after))
-  } by {
-    if part is not :marks and part != :place(cook) and target_part(cook, action) != part {
-      layout.has_part(before, kitchen, part)
-      leaves_other_parts(level, layout, kitchen, cook, part, layout.field(part).read(before))
-    }
   }
 }
 
@@ -232,17 +193,13 @@ proof fn finds_the_step(
   claim if machine.steps.get(item) is some(step) { machine.is_next_step(words, step, position) }
 
   if machine.steps.get(item) is some(step) {
-    unfold machine.is_next_step(words, step, position)
     if cook < max_cooks and words.size == machine.layout.words {
       place = machine.layout.cooks[cook].place
       prove (cook << 3) & 63 == 8 * cook
-      prove is_at(position, place), (machine.widths >> (8 * cook)) & 0xff == place.width
       prove mask == place.mask()
       prove machine.layout.field(:place(CookId(cook))).word < words.size
       reads_the_field(words, position, place)
-      prove place.read(words) < 1 << 32
       prove item == place.read(words) * max_cooks + cook
-      prove item % max_cooks == cook, item / max_cooks == place.read(words)
     }
   }
 }
@@ -279,7 +236,6 @@ proof fn advances_by_the_rules(
   require after[0] == marked(stepped[0], machine.going(stepped, machine.cooks.size))
   claim machine.has_moved(before, after, kitchen, cook)
 
-  unfold machine.is_next_step(before, step, position)
   steps_by_the_rules(machine.level, machine.layout, before, stepped, kitchen, cook, step, position)
   if can_follow(machine.level, machine.layout, kitchen, cook) {
     next = kitchen.after(machine.level, cook)
@@ -288,7 +244,6 @@ proof fn advances_by_the_rules(
     machine.layout.marks_are_not_the_kitchen(stepped, after, next)
   } else {
     prove stepped[0] & new_bit == 0
-    prove after == before
   }
 }
 

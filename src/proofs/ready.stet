@@ -72,7 +72,6 @@ proof fn finds_the_place(
   claim (number < cook.working) == kitchen.has_work(level, id)
 
   layout.has_part(words, kitchen, :place(id))
-  reads_the_field(words, cook.position, layout.cooks[id].place)
 }
 
 proof fn tests_the_pot(
@@ -101,18 +100,14 @@ proof fn goes_when_ready(
   require layout.is_sound(), layout.is_packing(words, kitchen), cook.is_for(level, layout, id)
   claim cook.may_go(words) == kitchen.is_ready(level, id)
 
-  unfold cook.may_go(words)
   finds_the_place(level, layout, cook, id, words, kitchen)
   gate = cook.gates[cook.number(words)]
   action = planned(level, id, layout.cooks[id].places[cook.number(words)])
   prove is_gate(gate, layout, action)
   if action is some(:grab(tool)) {
     layout.has_part(words, kitchen, :tool(tool))
-    tests_the_range(words, gate, layout.tools[tool], 0, 0)
   } else if action is some(:wait(condition)) {
     tests_the_pot(layout, words, kitchen, gate, condition)
-  } else {
-    ignores_the_kitchen(words, gate, action is not none)
   }
 }
 
@@ -134,7 +129,6 @@ proof fn finds_who_is_ready(machine: Machine, words: [u64], kitchen: Kitchen, co
       words,
       kitchen,
     )
-    set_bit_if(machine.going(words, count - 1), count - 1, machine.cooks[count - 1].may_go(words))
   }
 }
 
@@ -151,7 +145,5 @@ proof fn marking_keeps_the_kitchen(
     and machine.are_ready(after[0] & cook_bits, kitchen)
 
   finds_who_is_ready(machine, before, kitchen, machine.cooks.size)
-  prove machine.going(before, machine.cooks.size) < 32
-  prove after[0] & cook_bits == machine.going(before, machine.cooks.size)
   machine.layout.marks_are_not_the_kitchen(before, after, kitchen)
 }

@@ -63,9 +63,6 @@ proof fn tests_the_rules(
   } by {
     tests_the_rule(layout, words, kitchen, compiled[at], rules[at].conditions)
   }
-
-  prove meets_a_rule(kitchen, level, timing)
-    == any rule in rules { kitchen.satisfies_all(rule.conditions) }
 }
 
 // So between them, `find_broken_rule` and `ends_badly` see every ruined kitchen, and no other.

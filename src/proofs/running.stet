@@ -116,12 +116,10 @@ proof fn changes_three_parts(
   flips_the_field(second, layout.field(:marks), 0, new_bit)
   layout.flip_changes_one_part(second, :marks, new_bit)
   prove every word in 0..before.size { after[word] == third[word] } by {
-    unfold word_after(before, step, position, word)
     in_target = in_word(before.size, change, target_of(step.op), word)
     in_place = in_word(before.size, flips_for(before, step), position, word)
     in_marks = in_word(before.size, new_bit, 0, word)
     prove in_marks == if word == 0 { u64(new_bit) } else { 0 }
-    prove third[word] == ((before[word] ^ in_target) ^ in_place) ^ in_marks
     prove flips_in_word(before, step, position, word) == (in_target ^ in_place) ^ in_marks
     flips_add_up(before[word], in_target, in_place, in_marks)
   }

@@ -44,7 +44,6 @@ pub proof fn trading_changes_nothing(
   twins_are_alike(level, first, second, a, b, cook)
   twins_are_alike(level, first, second, a, b, last)
   traded_kitchens_end_alike(level, first, second, a, b)
-  twins_move_alike(level, first, second, cook, twin)
 }
 
 proof fn twins_are_alike(
@@ -70,8 +69,6 @@ proof fn twins_are_alike(
     second.cooks[partner(CookId(id), a, b)] == first.cooks[id]
       and second.cooks[id] == first.cooks[partner(CookId(id), a, b)]
   }
-
-  prove every tool: ToolId { second.is_taken(tool) == first.is_taken(tool) }
 }
 
 proof fn traded_kitchens_end_alike(
@@ -89,26 +86,5 @@ proof fn traded_kitchens_end_alike(
   twins_are_alike(level, first, second, a, b, 2)
   twins_are_alike(level, first, second, a, b, 3)
   twins_are_alike(level, first, second, a, b, 4)
-  prove second.is_stuck(level) == first.is_stuck(level)
-  prove second.is_finished(level) == first.is_finished(level)
   prove every rule in level.rules { second.breaks(level, rule) == first.breaks(level, rule) }
-}
-
-proof fn twins_move_alike(
-  level: Level,
-  first: Kitchen,
-  second: Kitchen,
-  cook: CookId,
-  twin: CookId,
-) {
-  require first.pots == second.pots, second.cooks[twin] == first.cooks[cook]
-  require second.has_work(level, twin) == first.has_work(level, cook),
-    second.is_ready(level, twin) == first.is_ready(level, cook)
-  require if first.has_work(level, cook) {
-    second.action_of(level, twin) == first.action_of(level, cook)
-  }
-
-  claim (second.mishap(level, twin) is none) == (first.mishap(level, cook) is none)
-  claim second.after(level, twin).pots == first.after(level, cook).pots
-  claim second.after(level, twin).cooks[twin] == first.after(level, cook).cooks[cook]
 }
