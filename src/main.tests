@@ -85,3 +85,10 @@ test "each failure has a message and an exit code" with scenarios {
     expect run_command("show bad") == failed(2, "bad:2: no cook knows how to \"sulk\"")
   })
 }
+
+test "a remark after the cooks' names doesn't hire more cooks" with scenarios {
+  level = "pot salt 0\nruined at the end if salt = 2\ncook Ada Bo # two cooks\nsalt += 1"
+  scenarios.run(main, autostart: false, files: [("pair", level)], () => {
+    expect run_command("solve pair") == failed(2, "pair:3: a cook can't be named #")
+  })
+}
