@@ -84,3 +84,81 @@ test "the largest kitchen is accepted, and a larger one isn't" {
 
 expect parse("") fails ParseError { line: 1, message: "a kitchen needs a cook" }
 expect parse("stop") fails ParseError { line: 1, message: "name a cook before the first step" }
+
+const every_kind_of_line = """
+  pot POT 1
+  tool TOOL
+  ruined if POT > 3 and POT < 9
+  ruined at the end if POT = 0
+  cook Ada COOK
+    grab TOOL
+    taste POT
+    if seen > 2 stop
+    POT = seen + 1
+    POT += 1
+    POT = 2
+    drop TOOL
+    await POT > 0
+    need POT != 5
+    go to 2
+  """
+
+fn lines_with(pot: Str = "salt", tool: Str = "spoon", cook: Str = "Bo") -> List<Text> {
+  source = every_kind_of_line.replace("POT", pot).replace("TOOL", tool).replace("COOK", cook)
+  source.lines().map(line => "{line}")
+}
+
+// All of a level that its par depends on.
+data Puzzle {
+  pots: List<Amount>,
+  tool_count: Size,
+  recipes: List<List<Action>>,
+  rules: List<(Timing, List<Condition>)>,
+}
+
+// Returns none if the level is refused.
+fn puzzle_in(lines: [Text]) -> Puzzle? {
+  level = parse(lines.join("\n")) catch _ { return none }
+  Puzzle {
+    pots: level.pots.map(pot => pot.start),
+    tool_count: level.tools.size,
+    recipes: level.recipes.map(recipe => recipe.steps.map(step => step.action)),
+    rules: level.rules.map(rule => (rule.timing, rule.conditions)),
+  }
+}
+
+fn expect_same_puzzle_or_refusal(lines: [Text]) {
+  plain = puzzle_in(lines_with()) else panic("the plain level is accepted")
+  if puzzle_in(lines) is some(puzzle) { expect puzzle == plain }
+}
+
+const punctuation = `!"#$%&'()*+,-./:;<=>?@[\]^{|}~`
+
+test "a remark at the end of a line never changes the puzzle" {
+  var lines = lines_with()
+  at = each(0..lines.size)
+  for mark in punctuation.chars {
+    for remark in [" {mark} so there", " {mark}{mark} so", " {mark}so"] {
+      lines[at] = lines_with()[at] + remark
+      expect_same_puzzle_or_refusal(lines)
+    }
+  }
+}
+
+test "a way of listing two cooks never makes a third" {
+  expect_same_puzzle_or_refusal(lines_with(cook: each("and Bo", "& Bo", "Mr. Bo", "Bo# note")))
+}
+
+test "what a pot, a tool or a cook is called never changes the puzzle" {
+  words = "title story pot tool cook ruined at end if and seen taste grab await need go to stop 7"
+  for name in words.words().map(word => "{word}") + punctuation.char_list().map(c => "{c}1") {
+    expect_same_puzzle_or_refusal(lines_with(pot: name))
+    expect_same_puzzle_or_refusal(lines_with(tool: name))
+    expect_same_puzzle_or_refusal(lines_with(cook: name))
+  }
+}
+
+test "ordinary names are accepted" {
+  name = each("pot", "2nd", "_left_pan", "Jean-Luc", "O'Neil", "crème", "鍋", "🍅")
+  expect puzzle_in(lines_with(name, name, name)) == puzzle_in(lines_with())
+}
