@@ -51,6 +51,9 @@ and tools before you use them. `ruined if …` is tested at the start and after 
 `ruined at the end if …` when every cook has finished. A condition uses `=`, `!=`, `<` or `>`, and a
 rule can join several with `and`. A line that begins with `#` is a comment.
 
+A name is one word other than `and`. It may have `_` in it, and `-` or `'` after its first character,
+but no other ASCII punctuation. So `cook Ada Bo` is two cooks, and a comment needs a line of its own.
+
 | Step | What the cook does |
 |-|-|
 | `taste salt`, `check salt` | Remembers what the pot holds, as `seen` |

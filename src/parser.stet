@@ -88,6 +88,7 @@ fn Parser.start_recipe(edit self, cooks: [Str]) {
 }
 
 fn check_new_name(kind: Str, name: Str, taken: [Text], limit: Int) {
+  if not is_name(name) { fail Mistake { message: "a {kind} can't be named {name}" } }
   if taken.any(each => each == name) {
     fail Mistake { message: "there's already a {kind} named {name}" }
   }
@@ -95,6 +96,14 @@ fn check_new_name(kind: Str, name: Str, taken: [Text], limit: Int) {
   if taken.size >= limit {
     fail Mistake { message: "a kitchen has room for {limit} {kind}s" }
   }
+}
+
+// Every word after `cook` is a cook, so a remark or an "and" there mustn't pass for a name.
+fn is_name(word: Str) -> Bool {
+  word != "and"
+    and not word.starts_with("-")
+    and not word.starts_with("'")
+    and word.bytes.all(c => c.is_letter() or c.is_digit() or c is '_' | '-' | '\'' | 0x80..=0xff)
 }
 
 fn Parser.end_recipe(edit self) {

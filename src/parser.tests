@@ -129,7 +129,7 @@ fn puzzle_in(lines: [Text]) -> Puzzle? {
 
 fn expect_same_puzzle_or_refusal(lines: [Text]) {
   plain = puzzle_in(lines_with()) else panic("the plain level is accepted")
-  if puzzle_in(lines) is some(puzzle) { expect puzzle == plain }
+  expect (puzzle_in(lines) else plain) == plain
 }
 
 const punctuation = `!"#$%&'()*+,-./:;<=>?@[\]^{|}~`
