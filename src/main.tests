@@ -92,3 +92,11 @@ test "a remark after the cooks' names doesn't hire more cooks" with scenarios {
     expect run_command("solve pair") == failed(2, "pair:3: a cook can't be named #")
   })
 }
+
+test "a step on a cook's own line isn't thrown away" with scenarios {
+  level = "pot salt 0\nruined if salt > 1\ncook Ada: salt += 1\ncook Bo: salt += 1"
+  scenarios.run(main, autostart: false, files: [("pair", level)], () => {
+    expect run_command("solve pair")
+      == failed(2, "pair:3: a cook line can't have anything after a colon")
+  })
+}
