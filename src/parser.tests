@@ -145,6 +145,18 @@ test "a remark at the end of a line never changes the puzzle" {
   }
 }
 
+test "what follows a colon is kept, or the level is refused" {
+  var lines = lines_with()
+  at = each(0..lines.size)
+  plain = parse(lines.join("\n"))
+  lines[at] += ":"
+  expect parse(lines.join("\n")) == plain
+
+  lines[at] += " salt += 1"
+  level = parse(lines.join("\n")) catch _ { return }
+  expect level != plain
+}
+
 test "a way of listing two cooks never makes a third" {
   expect_same_puzzle_or_refusal(lines_with(cook: each("and Bo", "& Bo", "Mr. Bo", "Bo# note")))
 }
