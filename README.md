@@ -64,9 +64,9 @@ but no other ASCII punctuation. So `cook Ada Bo` is two cooks, and a comment nee
 | `need salt > 0` | Ruins dinner unless that's so |
 | `go to 2`, `stop`, `if seen > 0 go to 2`, `if seen > 0 stop` | Jumps to a step, or finishes |
 
-Narration follows a colon. For an `if` or a `need`, write `when it's so | when it isn't`. Dinner is
-also ruined by a deadlock, by a pot that would go outside 0 to 255, and by dropping a tool that the
-cook doesn't hold.
+A step's or a rule's narration follows a colon. Pots, tools and cooks have none. For an `if` or a
+`need`, write `when it's so | when it isn't`. Dinner is also ruined by a deadlock, by a pot that
+would go outside 0 to 255, and by dropping a tool that the cook doesn't hold.
 
 ## What's proved, and what isn't
 The proofs are about the rules as src/rules.stet and src/dinner.stet write them down. They start

@@ -54,6 +54,9 @@ fn Parser.read_line(edit self, line: Str) {
     ["lesson"] => add_prose(edit @level.lesson, prose)
     // A pot may be named "pot", "tool" or "cook", so look for an assignment first.
     [_, "=" | "+=" | "-=", ..] => @add_step(words, prose)
+    ["pot" | "tool" | "cook", ..] if not prose.is_empty() => fail Mistake {
+      message: "a {words[0]} line can't have anything after a colon",
+    }
     ["pot", name, start] => @add_pot(name, parse_amount(start))
     ["tool", name] => @add_tool(name)
     ["cook", _, ..] => @start_recipe(words[1..])
