@@ -46,7 +46,8 @@ test "a refusal says why" {
 fn first_line(step: Str) -> Text { story(played("cook Ada\n{step}", [0]))[0].text }
 
 test first_line {
-  "need salt = 0: beams | faints" => "Ada beams."
-  "need salt = 1: beams | faints" => "Ada faints."
-  "if seen = 1 stop: ponders"     => "Ada ponders."
+  "need salt = 0: beams | faints"  => "Ada beams."
+  "need salt = 1: beams | faints"  => "Ada faints."
+  "if seen = 1 stop: ponders"      => "Ada ponders."
+  "salt = 1: picks the S|P shaker" => "Ada picks the S|P shaker. (salt is 1)"
 }
