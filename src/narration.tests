@@ -51,3 +51,27 @@ test first_line {
   "if seen = 1 stop: ponders"      => "Ada ponders."
   "salt = 1: picks the S|P shaker" => "Ada picks the S|P shaker. (salt is 1)"
 }
+
+test "whatever the step, no part of its narration goes untold" {
+  step = each(
+    "taste salt",
+    "salt += 1",
+    "salt = 1",
+    "salt = seen",
+    "grab fork",
+    "drop knife",
+    "await salt < 2",
+    "need salt = 1",
+    "if seen = 1 stop",
+    "go to 1",
+    "stop",
+  )
+
+  var told = ""
+  for salt in 0..2 {
+    source = "tool fork\ncook Ada\ngrab knife\nsalt = {salt}\ntaste salt\n{step}: hums | whistles"
+    told.add(story(played(source, [0, 0, 0, 0]))[3].text)
+  }
+
+  expect told.contains("hums") and told.contains("whistles")
+}
