@@ -139,7 +139,7 @@ pub inline fn Kitchen.outcome(self, level: Level) -> Outcome {
   if is_over { :served } else if is_stuck { :ruined(:deadlock) } else { :cooking }
 }
 
-pub inline fn Cook.would_jump(self, test: Test?) -> Bool {
+inline fn Cook.would_jump(self, test: Test?) -> Bool {
   if test is some(given) { given.passes(@memory) } else { true }
 }
 

@@ -42,15 +42,12 @@ fn describe_move(before: Kitchen, after: Game, cook: CookId) -> Text {
   name = level.recipes[cook].cook
   step = next_step(level, before, cook)
 
-  // A step that can go two ways has a narration for each, on either side of a bar.
-  (first, second) = step.narration.cut('|')
-  went_first_way = match step.action {
-    :jump(test, _) => before.cooks[cook].would_jump(test)
-    :need(_) => after.outcome is not :ruined(:unmet_need(_))
-    else => true
+  deed = match step.action {
+    :jump(some(test), _) => way_taken(step.narration, test.passes(before.cooks[cook].memory))
+    :need(_) => way_taken(step.narration, after.outcome is not :ruined(:unmet_need(_)))
+    else => step.narration[..]
   }
 
-  deed = (if went_first_way { first } else { second else first }).trim()
   sentence = if deed.is_empty() { "{name}: {step.text}" } else { "{name} {deed}." }
   match step.action {
     :look(pot) => "{sentence} (sees {before.pots[pot]})"
@@ -58,6 +55,12 @@ fn describe_move(before: Kitchen, after: Game, cook: CookId) -> Text {
       "{sentence} ({level.pots[pot].name} is {after.kitchen.pots[pot]})"
     else => sentence
   }
+}
+
+// A step that can go two ways has a narration for each, on either side of a bar.
+fn way_taken(narration: Str, is_so: Bool) -> Str {
+  (first, second) = narration.cut('|')
+  (if is_so { first } else { second else first }).trim()
 }
 
 // Returns none while dinner is still cooking.
