@@ -208,3 +208,30 @@ fn busy_recipe(edit rng: random.Rng, pot_count: Int) -> Text {
 
   recipe
 }
+
+const growing_pieces: List<Text> = [
+  "a += N",
+  "a += N\na -= N",
+  "taste a\na = seen + N",
+  "taste a",
+  "need a != N",
+  "need a != M",
+  "await a != N",
+]
+
+// Returns a level whose cooks all add to one empty pot, and mostly share a recipe. It can often be
+// ruined in several ways that take about as many moves.
+pub fn crowded_level(edit rng: random.Rng) -> Level {
+  var source = "pot a 0\nruined if a = {2 + rng.below(14)}\n"
+  for cooks in [["Ada", "Ada Bo", "Ada Bo Cy"][rng.below(3)], ["Di", "Di Ed"][rng.below(2)]] {
+    source.add("cook {cooks}\n")
+    for _ in 0..1 + rng.below(4) {
+      piece = growing_pieces[rng.below(growing_pieces.size)]
+      source.add(
+        piece.replace("N", "{1 + rng.below(4)}").replace("M", "{4 + rng.below(12)}") + "\n"
+      )
+    }
+  }
+
+  parser.parse(source)
+}

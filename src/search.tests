@@ -261,3 +261,27 @@ test "a search starts again when a pot outgrows its bits" {
   // Late in a search, it goes straight to more words.
   expect search(level, plenty, BatchSize {}, early: 0) == plain_search.find_par(level, plenty)
 }
+
+// A layout with few bits for its sums, and batches of one visit, so that a pot often outgrows its
+// bits or a step goes wrong just before or just after the search stops.
+fn expect_plain_report_unless_outgrown(level: Level, width: Size, budget: Budget) {
+  var layout = Layout.new(level, Room {})
+  layout.pots[0].width = min(layout.pots[0].width, width)
+  plain = plain_search.find_par(level, budget)
+  for batch_size in [BatchSize { most: 1 }, BatchSize {}] {
+    expect (search_in(layout, level, budget, batch_size) catch Outgrown(_) { plain }) == plain
+  }
+}
+
+test "a search that comes close to outgrowing a pot starts again, or gives the plain report" {
+  set_time_limit(120s)
+  var rng = random.new(1)
+  for _ in 0..3000 {
+    level = model.crowded_level(edit rng)
+    width = 2 + rng.below(3)
+    states = plain_search.find_par(level, 1000).states
+    for budget in [1000, max(states - 1, 1), 1 + rng.below(states)] {
+      expect_plain_report_unless_outgrown(level, width, budget)
+    }
+  }
+}
