@@ -262,6 +262,19 @@ test "a search starts again when a pot outgrows its bits" {
   expect search(level, plenty, BatchSize {}, early: 0) == plain_search.find_par(level, plenty)
 }
 
+test "a search that outgrows two words late starts again with four" {
+  var source = "", recipe = "cook Ada Bo Cy Di Ed\n"
+  for id in 0..8 {
+    source.add("pot p{id} 30\ntool t{id}\n")
+    recipe.add("p{id} += 44\ngrab t{id}\ntaste p{id}\ndrop t{id}\n")
+  }
+
+  level = parser.parse("{source}ruined if p7 = 250\n{recipe}")
+  layout = Layout.new(level, Room {})
+  expect layout.words == 2 and layout.pots[7].largest() < 250
+  expect search(level, plenty, BatchSize {}, early: 0) == plain_search.find_par(level, plenty)
+}
+
 // A layout with few bits for its sums, and batches of one visit, so that a pot often outgrows its
 // bits or a step goes wrong just before or just after the search stops.
 fn expect_plain_report_unless_outgrown(level: Level, width: Size, budget: Budget) {

@@ -27,16 +27,23 @@ timeout 30 "$PROGRAM" solve safe.kitchen > solved
 grep -q 'no schedule can ruin this dinner. States searched: 4,084,101\.$' solved
 
 # Cooks who each add a different amount can't stand in for each other, so this visits them all.
-{
-  printf 'pot heat 0\nruined if heat > 150\n'
+unlike() {
+  printf 'pot heat 0\nruined if heat > %s\n' $((15 * $1))
   for n in $(seq 5); do
     echo "cook c$n"
-    for _ in $(seq 10); do echo "heat += $n"; done
-    for _ in $(seq 10); do echo "heat -= $n"; done
+    for _ in $(seq "$1"); do echo "heat += $n"; done
+    for _ in $(seq "$1"); do echo "heat -= $n"; done
   done
-} > unlike.kitchen
+}
+
+unlike 10 > unlike.kitchen
 timeout 30 "$PROGRAM" solve unlike.kitchen > solved
 grep -q 'no schedule can ruin this dinner. States searched: 4,084,101\.$' solved
+
+# With 25^5 states, the hash table passes the size at which it starts to grow in smaller steps.
+unlike 12 > unlike.kitchen
+timeout 30 "$PROGRAM" solve unlike.kitchen > solved
+grep -q 'no schedule can ruin this dinner. States searched: 9,765,625\.$' solved
 
 # These reports came from a search that made one move at a time. They hold on any number of cores.
 expect_report() {
