@@ -1,3 +1,4 @@
+import random
 import ./menu
 
 type Screen { app: App, session: ui.Session }
@@ -48,6 +49,16 @@ test "nothing in a built-in level is cut off at 80 by 24, all through its soluti
   var screen = Screen.new(level: each(0..12))
   expect not screen.draw().contains("…")
   for _ in 0..20 { expect not screen.press("s").contains("…") }
+}
+
+// The test above has too small a budget to solve the banquet, and a player can leave the solution.
+test "nothing in a built-in level is cut off at 80 by 24, whoever is moved" {
+  var screen = Screen.new(level: each(0..12)), rng = random.new(1)
+  for _ in 0..150 {
+    was_over = screen.app.game.outcome is not :cooking
+    expect not screen.press("{1 + rng.below(screen.app.game.level.recipes.size)}").contains("…")
+    if was_over { _ = screen.press("r") }
+  }
 }
 
 table Key  | typed: Str {
