@@ -17,7 +17,8 @@ one, then two.
     tmp/ruin-dinner solve banquet --budget 1000  # par is unknown
 
 In the game, `1` to `5` move a cook, `u` undoes a move, `r` restarts, `s` plays the solution's next
-move, `n` and `p` change level, and `q` quits. It fits a terminal of 80 by 24.
+move, `n` and `p` change level, and `q` quits. The built-in levels fit a terminal of 80 by 24. One
+of your own may need a larger one, and `show` prints its recipes in full.
 
 The budget is 10 million kitchen states unless you say otherwise. The banquet's 5.6 million take
 about 0.1 seconds on four cores, or 0.25 on one, and 135 MB. `STET_CORES=1` keeps it to one core.
@@ -51,8 +52,9 @@ and tools before you use them. `ruined if …` is tested at the start and after 
 `ruined at the end if …` when every cook has finished. A condition uses `=`, `!=`, `<` or `>`, and a
 rule can join several with `and`. A line that begins with `#` is a comment.
 
-A name is one word other than `and`. It may have `_` in it, and `-` or `'` after its first character,
-but no other ASCII punctuation. So `cook Ada Bo` is two cooks, and a comment needs a line of its own.
+A name is one word other than `and`. It may have `_` in it, and `-` or `'` after its first
+character, but no other ASCII punctuation. `cook Ada Bo` is two cooks who share a recipe. A comment
+needs a line of its own.
 
 | Step | What the cook does |
 |-|-|
@@ -115,6 +117,6 @@ These don't add up to a proof of the whole search. The code that joins them is o
   kitchens, par, the floor and the audit are compared with trying every interleaving on a separate
   model.
 - That millions of states take only seconds.
-- Reading levels, the narration and the screen.
+- Reading levels, which key does what, the score against par, the narration and the screen.
 
 To read a file without its proofs, run `stet doc src/machine.stet --code`.
