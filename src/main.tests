@@ -100,3 +100,122 @@ test "a step on a cook's own line isn't thrown away" with scenarios {
       == failed(2, "pair:3: a cook line can't have anything after a colon")
   })
 }
+
+// Runs a command in which the file `mine` holds this level.
+fn expect_output(level: Str, command: Str, lines: [Str]) {
+  scenarios.run(main, autostart: false, files: [("mine", level)], () => {
+    expect run_command(command) == CommandResult { stdout: "{lines.join("\n")}\n" }
+  })
+}
+
+const flags = """
+  pot a 0
+  pot b 0
+  cook Ada
+    a = 1
+    check b
+    if seen = 1 go to 2
+    a = 0
+  cook Bo
+    b = 1
+    check a
+    if seen = 1 go to 2
+    b = 0
+  """
+
+const both_circle = "RUINED! Deadlock: Ada goes round in circles, Bo goes round in circles. The guests send out for pizza."
+const ada_circles = "RUINED! Deadlock: Ada goes round in circles. The guests send out for pizza."
+
+test "cooks who each wait in a loop for the other's flag deadlock at par 1" with scenarios {
+  scenarios.run(main, autostart: false, files: [("flags", flags)], () => {
+    solved = run_command("solve flags").stdout
+    expect solved.starts_with("Par is 1.") and solved.contains("\nSchedule: 12\n")
+  })
+}
+
+test "a replay ends once both flags are up" with scenarios {
+  expect_output(flags, "replay mine 12", [
+    "  1 Ada: a = 1 (a is 1)",
+    "  ! Ada is cornered by a man selling napkins.",
+    "  2 Bo: b = 1 (b is 1)",
+    both_circle,
+    "That took 1 interruption.",
+  ])
+}
+
+test "a cook who remembers that the flag was down gets out of the loop" with scenarios {
+  expect_output(flags, "replay mine 11211222", [
+    "  1 Ada: a = 1 (a is 1)",
+    "  1 Ada: check b (sees 0)",
+    "  ! Ada has to look at a picture of somebody's dog.",
+    "  2 Bo: b = 1 (b is 1)",
+    "  ! Bo is asked to move a van.",
+    "  1 Ada: if seen = 1 go to 2",
+    "  1 Ada: a = 0 (a is 0)",
+    "  2 Bo: check a (sees 0)",
+    "  2 Bo: if seen = 1 go to 2",
+    "  2 Bo: b = 0 (b is 0)",
+    "Dinner is served. It is, regrettably, delicious.",
+    "That took 2 interruptions.",
+  ])
+}
+
+test "one cook may go round in circles while another waits" with scenarios {
+  ada = "cook Ada\ngrab knife\ncheck a\nif seen = 0 go to 2\ndrop knife"
+  bo = "cook Bo\ngrab knife\na = 1\ndrop knife"
+  expect_output("pot a 0\ntool knife\n{ada}\n{bo}", "replay mine 1", [
+    "  1 Ada: grab knife",
+    "RUINED! Deadlock: Ada goes round in circles, Bo waits for Ada's knife. The guests send out for pizza.",
+    "That took 0 interruptions.",
+  ])
+}
+
+test "a cook may go round in circles from the start" with scenarios {
+  expect_output("pot a 0\ncook Ada\ncheck a\nif seen = 0 go to 1", "solve mine", [
+    "Par is 0. States searched: 0.",
+    "Schedule: ",
+    ada_circles,
+    "That took 0 interruptions.",
+  ])
+}
+
+test "writing what a pot already holds changes nothing" with scenarios {
+  expect_output("pot a 0\ncook Ada\na = 1\ngo to 1", "replay mine 1", [
+    "  1 Ada: a = 1 (a is 1)",
+    ada_circles,
+    "That took 0 interruptions.",
+  ])
+}
+
+test "a cook who has finished has no part in a deadlock" with scenarios {
+  level = "pot a 0\ncook Ada Bo Cy\na += 1\ncheck a\nif seen > 1 go to 2\na -= 1"
+  expect_output(level, "replay mine 333312", [
+    "  3 Cy: a += 1 (a is 1)",
+    "  3 Cy: check a (sees 1)",
+    "  3 Cy: if seen > 1 go to 2",
+    "  3 Cy: a -= 1 (a is 0)",
+    "  1 Ada: a += 1 (a is 1)",
+    "  ! Ada chases a pigeon out of the pantry.",
+    "  2 Bo: a += 1 (a is 2)",
+    both_circle,
+    "That took 1 interruption.",
+  ])
+}
+
+test "Peterson's lock waits in a loop, and is safe" with scenarios {
+  var level = "pot a 0\npot b 0\npot turn 0\npot pans 0\nruined if pans > 1\n"
+  for (cook, own, other, turn) in [("Ada", "a", "b", 2), ("Bo", "b", "a", 1)] {
+    level.add("cook {cook}\n{own} = 1\nturn = {turn}\ncheck {other}\nif seen = 0 go to 7\n")
+    level.add("check turn\nif seen = {turn} go to 3\npans += 1\npans -= 1\n{own} = 0\n")
+  }
+
+  expect_output(level, "solve mine", [
+    "There's no par: no schedule can ruin this dinner. States searched: 206.",
+  ])
+}
+
+test "a loop that keeps changing a pot is no disaster" with scenarios {
+  expect_output("pot a 0\ncook Ada\na = 1\na = 0\ngo to 1", "solve mine", [
+    "There's no par: no schedule can ruin this dinner. States searched: 3.",
+  ])
+}
