@@ -3,8 +3,6 @@
 ## Open questions
 - SPEC.md doesn't say what the search's budget counts. Here it counts different kitchen states and
   not seconds, so a search gives the same answer on every machine.
-- SPEC.md doesn't say whether cooks who go round a loop forever have ruined dinner. Here they
-  haven't: it's a deadlock only when somebody has work left and nobody can move.
 - SPEC.md doesn't say whether the game has to answer keys while it looks for par. Here every key
   waits for the search, even `q` and Ctrl-C. That's usually a few seconds at most, but longer with a
   large `--budget` or hundreds of rules. The alternative is to search in the background.
@@ -18,11 +16,15 @@
 4. No schedule beats par, and no schedule ruins a kitchen that the game calls safe.
 5. A search that runs out of budget says that par is unknown. It never guesses.
 6. Two cooks never hold the same tool.
-7. A level with a few cooks and a few million states is solved in seconds.
+7. A level with a few cooks and a few million states is solved in seconds, even if it has loops.
+8. A kitchen is never called safe if some schedule leaves all of its unfinished cooks waiting or
+   going round in circles, and no such schedule beats par.
+9. I'm never told of a deadlock when some schedule could still get dinner served.
 
 ## Other rules
 - Every line of a recipe is one move, even an `if`. `seen` starts at 0.
 - Only the cook who moved last can be interrupted, so the first move is free.
+- An `await` that's already so isn't a wait, so a cook can go round in circles through one.
 - A cook who finishes while holding a tool keeps it.
 - Dinner ends at the first disaster. A step that goes wrong leaves the kitchen as it was. If several
   rules break at once the first is reported, and a broken rule is reported ahead of a deadlock.

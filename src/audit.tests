@@ -23,6 +23,7 @@ test "it stops at its goal, at a disaster or past its budget" {
 }
 
 test "it ends when cooks loop forever, and sees a dinner that's ruined before it starts" {
-  expect audit(parser.parse("cook Ada Bo\ngo to 1"), none, plenty) == :safe
+  expect audit(parser.parse("pot a 0\ncook Ada Bo\na = 1\na = 0\ngo to 1"), none, plenty) == :safe
+  expect audit(parser.parse("cook Ada Bo\ngo to 1"), none, plenty) == :none_below(0)
   expect audit(parser.parse("tool t\npot a 0\ncook Ada\nawait a > 0"), none, 1) == :none_below(0)
 }

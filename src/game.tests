@@ -18,6 +18,12 @@ test "leaving a cook who has finished is free" { expect cost([0, 0, 0, 1]) == 0 
 test "leaving a cook who has to wait is free" { expect cost([0, 0, 1, 0]) == cost([0, 0, 1]) }
 test "leaving a cook who could carry on costs one each time" { expect cost([0, 1, 0]) == 2 }
 
+test "a cook who's going round in circles can be moved, and costs one to leave" {
+  level = parser.parse("pot a 0\ncook Ada\ncheck a\nif seen = 0 go to 1\ncook Bo\na = 1")
+  game = Game.replay(level, [0, 0, 0, 0, 1, 0, 0])
+  expect game.outcome == :served and game.interruptions == 1
+}
+
 test "a replay names the first move that can't be made" {
   expect cost([2]) fails IllegalMove { number: 1, cook: 2, refusal: :no_such_cook }
   expect cost([0, 0, 1, 1]) fails IllegalMove { number: 4, cook: 1, refusal: :waiting }
@@ -25,10 +31,10 @@ test "a replay names the first move that can't be made" {
   expect cost([0, 0, 0, 1, 1, 1, 1]) fails IllegalMove { number: 7, refusal: :dinner_is_over, .. }
 }
 
-test "every move agrees with the model, with a replay, and with undoing it" (seed: u64) {
-  var rng = random.new(seed)
-  level = model.tiny_level(edit rng, has_loops: true)
+// Makes the same random moves in a game and in the model, and compares them after each.
+fn play_at_random(level: Level, edit rng: random.Rng) -> (Game, Model) {
   var game = Game.new(level), plain = Model.new(level)
+  expect (game.outcome is :ruined(_)) == plain.is_ruined(level)
   while game.outcome is :cooking and game.schedule.size < 30 {
     movers = plain.movers(level)
     for cook in 0..5 {
@@ -47,5 +53,30 @@ test "every move agrees with the model, with a replay, and with undoing it" (see
     expect again == game
     again.undo()
     expect again == before
+  }
+
+  (game, plain)
+}
+
+test "every move agrees with the model, with a replay, and with undoing it" (seed: u64) {
+  var rng = random.new(seed)
+  for level in [model.tiny_level(edit rng, has_loops: true), model.spinning_level(edit rng)] {
+    _ = play_at_random(level, edit rng)
+  }
+}
+
+test "after a deadlock, no schedule could have got dinner served" (seed: u64) {
+  var rng = random.new(seed)
+  level = model.spinning_level(edit rng)
+  (game, plain) = play_at_random(level, edit rng)
+  if game.outcome != :ruined(:deadlock) { return }
+  var pending: List<Model> = [plain], seen = Set<Model>()
+  while pending.pop() is some(from) {
+    expect not from.is_over(level)
+    for cook in from.movers(level) {
+      var next = Model { ..from, last: none }
+      next.play(level, cook)
+      if seen.add(next) { pending.push(next) }
+    }
   }
 }

@@ -64,14 +64,26 @@ pub fn Model.play(edit self, level: Level, cook: CookId) {
   }
 }
 
-pub fn Model.is_ruined(self, level: Level) -> Bool {
-  if @had_mishap or @pots.any(amount => amount < 0 or amount > 255) { return true }
-  var is_over = true
-  for cook, recipe in level.recipes {
-    if @places[cook] < recipe.steps.size { is_over = false }
+// Moves the cook alone, until something else changes or the cook is back where it has been.
+pub fn Model.is_circling(self, level: Level, cook: CookId) -> Bool {
+  var alone = copy self, been = Set<(Int, Int)>()
+  while been.add((alone.places[cook], alone.memories[cook])) {
+    if not alone.movers(level).has(cook) { return false }
+    alone.play(level, cook)
+    if alone.had_mishap or alone.pots != @pots or alone.holders != @holders { return false }
   }
 
-  if not is_over and @movers(level).is_empty() { return true }
+  true
+}
+
+pub fn Model.is_over(self, level: Level) -> Bool {
+  every cook, recipe in level.recipes { @places[cook] >= recipe.steps.size }
+}
+
+pub fn Model.is_ruined(self, level: Level) -> Bool {
+  if @had_mishap or @pots.any(amount => amount < 0 or amount > 255) { return true }
+  is_over = @is_over(level)
+  if not is_over and @movers(level).all(cook => @is_circling(level, cook)) { return true }
   level.rules.any(rule => {
     (is_over or rule.timing == :at_any_time)
       and rule.conditions.all(each => holds(each.test, @pots[each.pot]))
@@ -231,6 +243,60 @@ pub fn crowded_level(edit rng: random.Rng) -> Level {
         piece.replace("N", "{1 + rng.below(4)}").replace("M", "{4 + rng.below(12)}") + "\n"
       )
     }
+  }
+
+  parser.parse(source)
+}
+
+// HERE is the piece's first step, and ANY is any step of the recipe.
+const spinning_pieces: List<Text> = [
+  "P = 1\ntaste Q\nif seen = 1 go to HERE\nP = 0",
+  "P = 1\ntaste Q\nif seen = 1 go to HERE\nP = 0",
+  "P = 2\nP = 0",
+  "taste P\nif seen = N go to HERE",
+  "taste P\nQ = seen\nif seen = N go to HERE",
+  "grab P\ntaste Q\ndrop P\nif seen = N go to HERE",
+  "await P != N\ntaste Q\nif seen > 0 go to HERE",
+  "need P != N\ntaste Q\nif seen > 0 go to HERE",
+  "if seen = N go to HERE",
+  "if seen = N go to ANY",
+  "taste P",
+  "P = N",
+]
+
+const odd_pieces: List<Text> = [
+  "go to ANY",
+  "go to ANY",
+  "if seen < N go to ANY",
+  "if seen = N stop",
+  "P += 0",
+  "P -= 1",
+  "P = seen - 1",
+  "if seen > 1 stop\nP = seen + 1",
+  "grab P",
+  "drop P",
+  "await P = N",
+]
+
+// Returns a level of up to three cooks who wait in loops, and often share a recipe.
+pub fn spinning_level(edit rng: random.Rng) -> Level {
+  var source = "pot a 0\npot b 0\ntool a\ntool b\nruined if a = 2 and b = {1 + rng.below(3)}\n"
+  teams = ["Ada", "Ada,Bo", "Ada,Bo", "Ada Bo", "Ada Bo,Cy", "Ada,Bo,Cy"][rng.below(6)]
+  for cooks in teams.split(',') {
+    var recipe = ""
+    for _ in 0..1 + rng.below(3) {
+      choices = if rng.below(5) == 0 { odd_pieces } else { spinning_pieces }
+      (first, second) = if rng.below(2) == 0 { ("b", "a") } else { ("a", "b") }
+      piece = choices[rng.below(choices.size)]
+        .replace("HERE", "{recipe.count("\n") + 1}")
+        .replace(" N", " {1 + rng.below(2)}")
+        .replace("P", first)
+        .replace("Q", second)
+
+      recipe.add("{piece}\n")
+    }
+
+    source.add("cook {cooks}\n{recipe.replace("ANY", "{1 + rng.below(recipe.count("\n"))}")}")
   }
 
   parser.parse(source)

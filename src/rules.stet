@@ -94,8 +94,37 @@ pub spec fn Kitchen.is_finished(self, level: Level) -> Bool {
   every cook in 0..max_cooks { not @has_work(level, CookId(cook)) }
 }
 
+// The cook can make a step that doesn't go wrong, handle a tool or change what any pot holds.
+pub spec fn Kitchen.idles(self, level: Level, cook: CookId) -> Bool {
+  @is_ready(level, cook)
+    and @mishap(level, cook) is none
+    and @action_of(level, cook) is not :grab(_) | :put_back(_)
+    and @after(level, cook).pots == @pots
+}
+
+// Moving alone, the cook would make at least this many such steps.
+pub spec fn Kitchen.idles_for(self, level: Level, cook: CookId, moves: Int) -> Bool {
+  decreases max(moves, 0)
+
+  moves <= 0 or (@idles(level, cook) and @after(level, cook).idles_for(level, cook, moves - 1))
+}
+
+// Unlike an Int, this has no limit.
+pub spec data Moves { count: Int }
+
+// The cook is going round in circles: moving alone, it would idle forever.
+pub spec fn Kitchen.is_circling(self, level: Level, cook: CookId) -> Bool {
+  opaque
+  every moves: Moves { @idles_for(level, cook, moves.count) }
+}
+
+// The cook can't move, or is going round in circles.
+pub spec fn Kitchen.gets_nowhere(self, level: Level, cook: CookId) -> Bool {
+  not @is_ready(level, cook) or @is_circling(level, cook)
+}
+
 pub spec fn Kitchen.is_stuck(self, level: Level) -> Bool {
-  every cook in 0..max_cooks { not @is_ready(level, CookId(cook)) }
+  every cook in 0..max_cooks { @gets_nowhere(level, CookId(cook)) }
 }
 
 pub spec fn Kitchen.satisfies_all(self, conditions: [Condition]) -> Bool {
@@ -106,7 +135,7 @@ pub spec fn Kitchen.breaks(self, level: Level, rule: Rule) -> Bool {
   (rule.timing is :at_any_time or @is_finished(level)) and @satisfies_all(rule.conditions)
 }
 
-// It breaks a rule, or somebody has work left and nobody can move.
+// It breaks a rule, or somebody has work left and nobody is getting anywhere.
 pub spec fn Kitchen.is_ruined(self, level: Level) -> Bool {
   (any rule in level.rules { @breaks(level, rule) })
     or (@is_stuck(level) and not @is_finished(level))

@@ -75,6 +75,13 @@ test "par agrees with a plain search when recipes loop" (seed: u64) {
   expect checked_par(level) == cheapest_with_loops(level)
 }
 
+test "par agrees with the model when cooks wait in loops" (seed: u64) {
+  set_time_limit(120s)
+  var rng = random.new(seed)
+  level = model.spinning_level(edit rng)
+  expect checked_par(level) == cheapest_with_loops(level)
+}
+
 test "the tiny levels include safe ones, and pars from 0 to 2" {
   var rng = random.new(1), counts = Map<Int, Int>()
   for _ in 0..500 {
@@ -158,8 +165,14 @@ test "a dinner may be ruined before it starts" {
   expect find_par(level, 1).par == :found(0, [])
 }
 
-test "cooks who loop forever haven't ruined dinner" {
-  expect find_par(parser.parse("cook Ada Bo\ngo to 1"), plenty).par == :safe
+fn par_of(recipes: Str) -> Par {
+  find_par(parser.parse("pot a 0\ntool t\n{recipes}"), plenty).par
+}
+
+test "cooks who loop forever have ruined dinner, unless they keep changing a pot or a tool" {
+  expect par_of("cook Ada Bo\ngo to 1") == :found(0, [])
+  expect par_of("cook Ada Bo\na = 1\na = 0\ngo to 1") == :safe
+  expect par_of("cook Ada Bo\ngrab t\ndrop t\ngo to 1") == :safe
 }
 
 test "the check on a solution rejects a wrong count, a good dinner and an illegal move" {
@@ -209,6 +222,18 @@ test "the report is exactly the plain search's, on levels of any shape" (seed: u
   for budget in [1 + rng.below(states + 1), states - 2, states - 1, states] {
     if budget >= 1 { expect_plain_report(level, budget) }
   }
+}
+
+test "the report is exactly the plain search's, when cooks wait in loops" (seed: u64) {
+  var rng = random.new(seed)
+  level = model.spinning_level(edit rng)
+  plain = plain_search.find_par(level, 3000)
+  for budget in [3000, 1 + rng.below(plain.states + 1), max(plain.states - 1, 1)] {
+    expect_plain_report(level, budget)
+  }
+
+  if Kitchen.new(level).outcome(level) is :ruined(_) { return }
+  expect search_in(Layout.new(level, Room { words: 4 }), level, 3000, BatchSize {}) == plain
 }
 
 test "the report is the same when kitchens take four words" (seed: u64) {
