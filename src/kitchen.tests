@@ -1,4 +1,5 @@
 import ./level { Pot, Recipe, Rule, Step, Test }
+import ./parser
 
 // A level with one pot that starts at 1, one tool, and a cook for each list of actions.
 fn level_of(recipes: [List<Action>], rules: List<Rule> = []) -> Level {
@@ -80,4 +81,38 @@ test mishap {
   :put_back(0)            => :fumbled(0, 0)
   :need(soup_is(1))       => none
   :need(soup_is(2))       => :unmet_need(0)
+}
+
+fn circles(recipe: Str) -> Bool {
+  level = parser.parse("pot a 0\npot b 1\ntool t\ncook Ada\n{recipe.replace(", ", "\n")}")
+  Kitchen.new(level).goes_round_in_circles(level, 0)
+}
+
+test circles {
+  "go to 1"                                   => true
+  "taste b, taste a, if seen = 0 go to 2"     => true
+  "a = 0, a += 0, taste b, b = seen, go to 1" => true
+  "await b = 1, need a = 0, go to 1"          => true
+  "taste b, if seen = 0 go to 1"              => false
+  "if seen = 1 stop, taste b, go to 1"        => false
+  "a = seen, taste b, go to 1"                => false
+  "a = 1, a = 0, go to 1"                     => false
+  "grab t, drop t, go to 1"                   => false
+  "grab t, go to 2"                           => false
+  "taste a, await a = 1, go to 1"             => false
+  "taste a, need a = 1, go to 1"              => false
+  "taste a, a -= 1, go to 1"                  => false
+}
+
+// Each lap of this recipe tastes the next pot, so it's some 1,900 moves before anything repeats.
+test "a circle may be many laps long, and a cook may get out on the last of them" {
+  way_out = each("stop", "go to 1")
+  var source = "", recipe = "await p1 = 1\n".repeat(225)
+  for pot in 1..=8 {
+    source.add("pot p{pot} {pot}\n")
+    recipe.add("if seen != {pot - 1} go to {226 + 3 * pot}\ntaste p{pot}\ngo to 1\n")
+  }
+
+  level = parser.parse("{source}cook Ada\n{recipe}taste p1\n{way_out}")
+  expect Kitchen.new(level).goes_round_in_circles(level, 0) == (way_out != "stop")
 }

@@ -94,8 +94,12 @@ fn describe_disaster(game: Game, disaster: Disaster) -> Text {
 
 fn describe_waits(game: Game) -> Text {
   var waits = List<Text>()
-  for cook in 0..game.level.recipes.size {
-    if describe_wait(game, CookId(cook)) is some(text) { waits.push(text) }
+  for cook, recipe in game.level.recipes {
+    if game.kitchen.goes_round_in_circles(game.level, CookId(cook)) {
+      waits.push("{recipe.cook} goes round in circles")
+    } else if describe_wait(game, CookId(cook)) is some(text) {
+      waits.push(text)
+    }
   }
 
   waits.join(", ")

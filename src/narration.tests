@@ -35,6 +35,11 @@ test "a deadlock names everyone who's waiting" {
     == "RUINED! Deadlock: Bo waits for Ada's knife, Cy waits for the salt. The guests send out for pizza."
 }
 
+test "a broken rule is reported ahead of a cook who goes round in circles" {
+  expect after_one_move("ruined if salt = 1: Brine.\ncook Ada\nsalt = 1\ngo to 1")
+    == "RUINED! Brine."
+}
+
 test "a refusal says why" {
   game = played("cook Ada Bo\ngrab knife\ncook Cy\nstop", [0])
   expect refusal(game, 0, :finished) == "Ada has finished."
