@@ -19,7 +19,7 @@ pub fn Kitchen.goes_round_in_circles(self, level: Level, cook: CookId) -> Bool {
 }
 
 // Moves the cook, and returns whether the step went well and left the pots and tools as they were.
-inline fn Kitchen.try_to_idle(edit self, level: Level, cook: CookId) -> Bool {
+pub inline fn Kitchen.try_to_idle(edit self, level: Level, cook: CookId) -> Bool {
   claim result == (old self).idles(level, cook)
   claim if result { self == (old self).after(level, cook) }
 

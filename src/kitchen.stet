@@ -43,6 +43,15 @@ pub fn Kitchen.new(level: Level) -> Kitchen {
   Kitchen { pots, cooks: [Cook {}; max_cooks] }
 }
 
+// The other cooks are as they started.
+pub inline fn Kitchen.of_one_cook(pots: [Amount; max_pots], id: CookId, cook: Cook) -> Kitchen {
+  claim result.pots == pots and result.cooks[id] == cook
+
+  var cooks = [Cook {}; max_cooks]
+  cooks[id] = cook
+  Kitchen { pots, cooks }
+}
+
 // Returns none if the cook has finished, or isn't in this level.
 pub inline fn Kitchen.next_action(self, level: Level, cook: CookId) -> Action? {
   claim if @has_work(level, cook) { result == @action_of(level, cook) } else { result is none }

@@ -32,8 +32,9 @@ pub type Job =
 // The lists keep their largest sizes, so that they needn't be filled again for each batch.
 pub type Lane<n> {
   pub readonly block: Block<n> = Block.new<n>(),
-  pub readonly size: Size = 0,                    // How many arrivals it has made in this batch.
+  pub readonly size: Size = 0,  // How many arrivals it has made in this batch.
   pub readonly findings: Findings = Findings {},  // Its moves are counted from the lane's first.
+  asked: List<[u64; n]> = [],  // If the level has loops, the block as it was before its moves.
   kept: List<[u64; n]> = [],
   kept_count: Size = 0,
 
@@ -84,9 +85,14 @@ pub fn Lane.fill_block<n>(
 
 fn Lane.make_moves<n>(edit self, machine: Machine, symmetry: Symmetry, visits: [[u64; n]]) -> Size {
   done = list_moves(visits, edit @block)
+  if machine.has_loops { @keep_asked() }
   machine.advance(edit @block)
   var findings = check_stops(machine, edit @block)
   if machine.find_broken_rule(edit @block) is some(move) {
+    findings.ruin = min(move, findings.ruin else move)
+  }
+
+  if machine.has_loops and find_circles(machine, @asked, @block) is some(move) {
     findings.ruin = min(move, findings.ruin else move)
   }
 
@@ -95,6 +101,24 @@ fn Lane.make_moves<n>(edit self, machine: Machine, symmetry: Symmetry, visits: [
   @kept.grow_to(@kept_count + done, [0; n])
   @kept_count += keep_discoveries(visits[..done], edit @kept[@kept_count..@kept_count + done])
   done
+}
+
+fn Lane.keep_asked<n>(edit self) {
+  @asked.clear()
+  for move in 0..@block.size { @asked.push(@block.kitchen(move)) }
+}
+
+// The first move after which some cooks can move, but all of those go round in circles. It may pass
+// over a move from a kitchen that was stuck already, but the move that led there comes first.
+fn find_circles<n>(machine: Machine, asked: [[u64; n]], block: Block<n>) -> Move? {
+  for move, before in asked {
+    after = block.kitchen(move)
+    if not is_stop(after[0]) and machine.has_got_stuck(before, after, CookId(marks(before))) {
+      return move
+    }
+  }
+
+  none
 }
 
 const row_size = 8

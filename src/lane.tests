@@ -3,7 +3,8 @@ import ./level { Level }
 import ./layout { Layout, Room }
 import ./parser
 
-// Only the first cook is harmless. The others deadlock, break a rule and fail a need.
+// Only the first cook is harmless. The others wait forever, go round in circles, break a rule and
+// fail a need.
 const source = """
   pot a 0
   tool knife
@@ -14,6 +15,9 @@ const source = """
   cook Stuck
     grab knife
     await a = 1
+  cook Dizzy
+    grab knife
+    go to 2
   cook Salty
     grab knife
     a = 7
@@ -24,12 +28,13 @@ const source = """
 
 const fine = 0
 const stuck = 1
-const salty = 2
-const clumsy = 3
+const dizzy = 2
+const salty = 3
+const clumsy = 4
 
 // A visit for each cook, just before the move that shows what that cook is like.
 fn visits_of(level: Level, layout: Layout) -> List<[u64; 1]> {
-  List.filled_by(4, cook => {
+  List.filled_by(5, cook => {
     game = Game.replay(level, if cook < salty { [] } else { [CookId(cook)] }) catch _ {
       panic("the knife is free")
     }
@@ -53,13 +58,14 @@ test "a disaster is found wherever it falls in a block, or in the next" {
   expect findings_with([]).is_empty()
   for at in 0..block_size + 20 {
     expect findings_with([(at, stuck)]) == Findings { ruin: at }
+    expect findings_with([(at, dizzy)]) == Findings { ruin: at }
     expect findings_with([(at, salty)]) == Findings { ruin: at }
     expect findings_with([(at, clumsy)]) == Findings { mishap: at }
   }
 }
 
 test "the first ruined kitchen counts, whether it's a deadlock or breaks a rule" {
-  (first, second) = (each(stuck, salty), each(stuck, salty))
+  (first, second) = (each(stuck, dizzy, salty), each(stuck, dizzy, salty))
   expect findings_with([(3, first), (each(4, 40, block_size + 5), second)]).ruin == 3
 }
 

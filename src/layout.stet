@@ -4,8 +4,10 @@
 // pot outgrows it, the search starts again with a `Room` that asks for more.
 part packing
 
-import ./kitchen { Bits, Kitchen, bit }
-import ./level { Action, CookId, Level, PotId, Recipe, ToolId, max_cooks, max_pots, max_tools }
+import ./kitchen { Bits, Cook, Kitchen, bit }
+import ./level {
+  Action, Amount, CookId, Level, PotId, Recipe, ToolId, max_cooks, max_pots, max_tools,
+}
 
 // The lowest bits of the first word aren't part of the kitchen. They're its marks, which are an
 // entry of the trail: a bit for each cook, and one more.
@@ -139,6 +141,15 @@ pub fn Layout.pack<n>(self, kitchen: Kitchen) -> [u64; n]? {
   }
 
   words
+}
+
+// Unpacks just the pots and one cook's record.
+pub inline fn Layout.unpack_for<n>(self, words: [u64; n], id: CookId) -> Kitchen {
+  var pots = [Amount(0); max_pots]
+  for pot in 0..max_pots { pots[pot] = Amount(@pots[pot].value_in(words)) }
+  Place { step, tools } = @cooks[id].places[@cooks[id].place.value_in(words)]
+  memory = Amount(@cooks[id].memory.value_in(words))
+  Kitchen.of_one_cook(pots, id, Cook { step, memory, tools })
 }
 
 fn Layout.value_of(self, kitchen: Kitchen, part: Part) -> Size? {

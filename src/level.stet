@@ -51,6 +51,10 @@ pub data Step { action: Action, text: Text = "", narration: Text = "" }
 
 pub data Recipe { cook: Text, steps: List<Step> = [] } where steps.size <= max_steps
 
+pub fn Recipe.has_loop(self) -> Bool {
+  any index, step in @steps { step.action is :jump(_, to) and to <= index }
+}
+
 // A pot is anything shared that holds a number, such as a soup, an oven or a chalkboard.
 pub data Pot { name: Text, start: Amount }
 

@@ -184,8 +184,9 @@ data Cook {
 // `steps` has an item for each place of each cook, at the place's number times `max_cooks` plus the
 // cook's id.
 pub type Machine {
-  pub readonly level: ProofOnly<Level>,
-  pub readonly layout: ProofOnly<Layout>,
+  pub readonly level: Level,
+  pub readonly layout: Layout,
+  pub readonly has_loops: Bool,
   cooks: List<Cook>,
   positions: u64,  // Each cook's byte of these says where its place is, and how wide.
   widths: u64,
@@ -586,6 +587,26 @@ pub inline fn Machine.ends_badly<n>(self, kitchen: [u64; n]) -> Bool {
     or @rules_at_the_end.any(rule => rule.all(condition => holds(kitchen, condition)))
 }
 
+// Takes a kitchen that wasn't stuck, before and after `advance` made this cook's move. Is every
+// cook who can still move now going round in circles?
+//
+// Following a cook may take thousands of steps, so it mustn't be done at each step of a long
+// recipe. An idle step can't lead into a circle, since the cook would have been going round it
+// already. After any other step the mover is followed first, and usually settles it.
+pub fn Machine.has_got_stuck<n>(self, before: [u64; n], after: [u64; n], cook: CookId) -> Bool {
+  if marks(after) & bit(cook) != 0 {
+    var alone = @layout.unpack_for(before, cook)
+    if alone.try_to_idle(@level, cook) or not @gets_nowhere(after, cook) { return false }
+  }
+
+  every other in 0..@cooks.size { other == cook or @gets_nowhere(after, CookId(other)) }
+}
+
+inline fn Machine.gets_nowhere<n>(self, kitchen: [u64; n], cook: CookId) -> Bool {
+  not holds(kitchen, @cooks[cook].gates[@cooks[cook].place(kitchen)])
+    or @layout.unpack_for(kitchen, cook).goes_round_in_circles(@level, cook)
+}
+
 inline fn Cook.place<n>(self, kitchen: [u64; n]) -> u64 { bits_of(kitchen, @position) & @mask }
 
 pub fn Machine.new(level: Level, layout: Layout) -> Machine {
@@ -593,8 +614,9 @@ pub fn Machine.new(level: Level, layout: Layout) -> Machine {
 
   if not layout.check_fields() { panic("a layout's fields never overlap") }
   Machine {
-    level: proof_only(level),
-    layout: proof_only(layout),
+    level,
+    layout,
+    has_loops: level.recipes.any(recipe => recipe.has_loop()),
     cooks: List.filled_by(level.recipes.size, cook => Cook.new(level, layout, CookId(cook))),
     positions: byte_for_each_cook(layout.cooks.map(cook => u8(cook.place.position()))),
     widths: byte_for_each_cook(layout.cooks.map(cook => u8(cook.place.width))),

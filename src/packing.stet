@@ -122,6 +122,12 @@ pub spec fn Field.flip(self, words: [u64], bits: u64) -> [u64] {
   }
 }
 
+inline fn Field.value_in(self, words: [u64]) -> u64 {
+  claim result == @read(words)
+
+  (words[@word] >> @shift) & u64(@largest())
+}
+
 // Writes a value that fits, and leaves the other fields alone.
 fn Field.write(self, edit words: [u64], value: u64) {
   proved require value <= @mask()
@@ -130,8 +136,7 @@ fn Field.write(self, edit words: [u64], value: u64) {
     if are_apart(self, other) { other.read(words) == other.read(old words) }
   }
 
-  was = (words[@word] >> @shift) & u64(@largest())
-  prove was == @read(words)
+  was = @value_in(words)
   proof flip_changes_one_field(words, self, was ^ value)
   words[@word] ^= (was ^ value) <<% @shift
   prove words == @flip(old words, was ^ value)
