@@ -28,3 +28,22 @@ pub inline fn Kitchen.try_to_idle(edit self, level: Level, cook: CookId) -> Bool
   pots = @pots
   @advance(level, cook) is none and @pots == pots
 }
+
+// A search asks about one cook's record and pots again for every place that the others can be in.
+pub type CircleCache { pub readonly level: Level, answers: Map<(Kitchen, CookId), Bool> = Map() }
+  claim every asked, answer in @answers { answer == asked.0.is_circling(@level, asked.1) }
+
+// It forgets everything once it has this many answers, so that it stays within a few megabytes.
+const most_answers = 32_768
+
+pub fn CircleCache.new(level: Level) -> CircleCache { CircleCache { level } }
+
+pub fn CircleCache.goes_round_in_circles(edit self, kitchen: Kitchen, cook: CookId) -> Bool {
+  claim @level == old @level and result == kitchen.is_circling(@level, cook)
+
+  if @answers.get((kitchen, cook)) is some(known) { return known }
+  if @answers.size == most_answers { @answers.clear() }
+  answer = kitchen.goes_round_in_circles(@level, cook)
+  @answers[(kitchen, cook)] = answer
+  answer
+}

@@ -25,7 +25,7 @@ pub type Explorer<n> {
   pub readonly symmetry: Symmetry,
   batch_size: BatchSize,
   shards: List<Shard<n>> = List.filled(shard_count, Shard.new<n>()),
-  lanes: List<Lane<n>> = List.filled(lane_count, Lane.new<n>()),
+  lanes: List<Lane<n>>,
 
   // Each visit is a kitchen that's marked with its entry in the trail. The round's discoveries are
   // kept after their moves are made, since the next round starts from them.
@@ -47,7 +47,8 @@ pub fn Explorer.new<n>(
   block.fill([start])
   machine.mark_ready(edit block)
   ready = marks(block.kitchen(0))
-  var explorer = Explorer<n> { machine, symmetry, batch_size, trail: Trail.new(ready) }
+  lanes = List.filled(lane_count, Lane.new<n>(machine.level))
+  var explorer = Explorer<n> { machine, symmetry, batch_size, lanes, trail: Trail.new(ready) }
   hash = hash_of(start)
   _ = explorer.shards[shard_for(hash)].arrive(with_marks(start, ready | new_bit), hash)
   explorer.queue.add([with_marks(start, ready)])

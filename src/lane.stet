@@ -4,8 +4,9 @@
 // Each job is a short loop of its own, and counts where it could branch, since which cooks move and
 // which kitchens are new is too hard for the processor to guess.
 import masks
+import ./kitchen { CircleCache }
 import ./layout { mark_bits }
-import ./level { CookId, PotId, max_cooks }
+import ./level { CookId, Level, PotId, max_cooks }
 import ./machine { Block, Machine, block_size, marks, with_marks }
 import ./state_table { Shard, hash_of, shard_count, shard_for }
 import ./symmetry { Symmetry }
@@ -32,11 +33,14 @@ pub type Job =
 // The lists keep their largest sizes, so that they needn't be filled again for each batch.
 pub type Lane<n> {
   pub readonly block: Block<n> = Block.new<n>(),
-  pub readonly size: Size = 0,  // How many arrivals it has made in this batch.
+  pub readonly size: Size = 0,                    // How many arrivals it has made in this batch.
   pub readonly findings: Findings = Findings {},  // Its moves are counted from the lane's first.
-  asked: List<[u64; n]> = [],  // If the level has loops, the block as it was before its moves.
   kept: List<[u64; n]> = [],
   kept_count: Size = 0,
+
+  // These are only used if the level has loops. `asked` is the block as it was before its moves.
+  asked: List<[u64; n]> = [],
+  circles: CircleCache,
 
   // Each shard has `stride` items of the outbox and of the replies, and uses them up to its end.
   outbox: List<[u64; n]> = [],
@@ -52,7 +56,7 @@ pub type Lane<n> {
   pub spent: List<[u64; n]> = [],
 }
 
-pub fn Lane.new<n>() -> Lane<n> { Lane<n> {} }
+pub fn Lane.new<n>(level: Level) -> Lane<n> { Lane<n> { circles: CircleCache.new(level) } }
 
 pub fn Lane.clear<n>(edit self) {
   @size = 0
@@ -92,7 +96,7 @@ fn Lane.make_moves<n>(edit self, machine: Machine, symmetry: Symmetry, visits: [
     findings.ruin = min(move, findings.ruin else move)
   }
 
-  if machine.has_loops and find_circles(machine, @asked, @block) is some(move) {
+  if machine.has_loops and @find_circles(machine) is some(move) {
     findings.ruin = min(move, findings.ruin else move)
   }
 
@@ -110,12 +114,11 @@ fn Lane.keep_asked<n>(edit self) {
 
 // The first move after which some cooks can move, but all of those go round in circles. It may pass
 // over a move from a kitchen that was stuck already, but the move that led there comes first.
-fn find_circles<n>(machine: Machine, asked: [[u64; n]], block: Block<n>) -> Move? {
-  for move, before in asked {
-    after = block.kitchen(move)
-    if not is_stop(after[0]) and machine.has_got_stuck(before, after, CookId(marks(before))) {
-      return move
-    }
+fn Lane.find_circles<n>(edit self, machine: Machine) -> Move? {
+  for move, before in @asked {
+    after = @block.kitchen(move)
+    if is_stop(after[0]) { continue }
+    if machine.has_got_stuck(before, after, CookId(marks(before)), edit @circles) { return move }
   }
 
   none

@@ -48,7 +48,7 @@ fn findings_with(exceptions: [(Int, Int)]) -> Findings {
   level = parser.parse(source)
   layout = Layout.new(level, Room {})
   choices = visits_of(level, layout)
-  var visits = List.filled(block_size + 20, choices[fine]), lane = Lane.new<1>()
+  var visits = List.filled(block_size + 20, choices[fine]), lane = Lane.new<1>(level)
   for (at, cook) in exceptions { visits[at] = choices[cook] }
   lane.send(:make_moves, Machine.new(level, layout), Symmetry.ignored(), visits)
   lane.findings

@@ -7,7 +7,7 @@ part proofs/checks, proofs/ready, proofs/ruin, proofs/steps, proofs/running, pro
 
 import cpu/simd512
 import ./dinner { cost }
-import ./kitchen { Bits, Kitchen, bit, has_member, is_true_of }
+import ./kitchen { Bits, CircleCache, Kitchen, bit, has_member, is_true_of }
 import ./layout { CookLayout, Field, Layout, Part, Place, mark_bits }
 import ./level { Action, Condition, CookId, Level, PotId, Test, Timing, ToolId, max_cooks }
 import ./trail { Entry, cook_bits, new_bit }
@@ -590,21 +590,33 @@ pub inline fn Machine.ends_badly<n>(self, kitchen: [u64; n]) -> Bool {
 // Takes a kitchen that wasn't stuck, before and after `advance` made this cook's move. Is every
 // cook who can still move now going round in circles?
 //
-// Following a cook may take thousands of steps, so it mustn't be done at each step of a long
-// recipe. An idle step can't lead into a circle, since the cook would have been going round it
-// already. After any other step the mover is followed first, and usually settles it.
-pub fn Machine.has_got_stuck<n>(self, before: [u64; n], after: [u64; n], cook: CookId) -> Bool {
+// Following a cook may take thousands of steps, so it isn't done after an idle one. That can't lead
+// into a circle, since the cook would have been going round it already. After any other step the
+// mover is followed first, and usually settles it.
+pub fn Machine.has_got_stuck<n>(
+  self,
+  before: [u64; n],
+  after: [u64; n],
+  cook: CookId,
+  edit cache: CircleCache,
+) -> Bool {
   if marks(after) & bit(cook) != 0 {
     var alone = @layout.unpack_for(before, cook)
-    if alone.try_to_idle(@level, cook) or not @gets_nowhere(after, cook) { return false }
+    if alone.try_to_idle(@level, cook) { return false }
+    if not @layout.unpack_for(after, cook).goes_round_in_circles(@level, cook) { return false }
   }
 
-  every other in 0..@cooks.size { other == cook or @gets_nowhere(after, CookId(other)) }
+  @is_stuck(after, edit cache)
 }
 
-inline fn Machine.gets_nowhere<n>(self, kitchen: [u64; n], cook: CookId) -> Bool {
-  not holds(kitchen, @cooks[cook].gates[@cooks[cook].place(kitchen)])
-    or @layout.unpack_for(kitchen, cook).goes_round_in_circles(@level, cook)
+fn Machine.is_stuck<n>(self, kitchen: [u64; n], edit cache: CircleCache) -> Bool {
+  for id, tables in @cooks {
+    cook = CookId(id)
+    if not holds(kitchen, tables.gates[tables.place(kitchen)]) { continue }
+    if not cache.goes_round_in_circles(@layout.unpack_for(kitchen, cook), cook) { return false }
+  }
+
+  true
 }
 
 inline fn Cook.place<n>(self, kitchen: [u64; n]) -> u64 { bits_of(kitchen, @position) & @mask }

@@ -74,6 +74,33 @@ expect_report tally.kitchen \
 expect_report wide.kitchen \
   'Par is 1. States searched: 162,219. Schedule: 112222222222444444444433333333335555555555111111111'
 
+# Two cooks go round long circles, and two more take turns, each of which ends in a wait. So the
+# search has to rule out a deadlock at every turn. The count came from a search that didn't look
+# for circles.
+circlers() {
+  printf 'pot a 0\npot turn 0\n'
+  for size in 249 250; do
+    echo "cook c$size"
+    for _ in $(seq "$size"); do echo 'taste a'; done
+    echo 'go to 1'
+  done
+  for n in 0 1; do
+    echo "cook c$n"
+    for _ in $(seq 22); do printf 'await turn = %s\nturn = %s\n' "$n" $((1 - n)); done
+    echo "$1"
+  done
+}
+
+circlers 'go to 1' > circlers.kitchen
+timeout 30 "$PROGRAM" solve circlers.kitchen > solved
+grep -q 'no schedule can ruin this dinner. States searched: 5,961,250\.$' solved
+
+# If those two finish, the first two are left going round.
+circlers stop > circlers.kitchen
+timeout 30 "$PROGRAM" solve circlers.kitchen > solved
+grep -q '^Par is 0\.' solved
+grep -q 'Deadlock: c249 goes round in circles, c250 goes round in circles\.' solved
+
 # The largest kitchen that the language allows uses up the whole default budget.
 {
   for n in $(seq 8); do printf 'pot p%s 0\ntool t%s\n' "$n" "$n"; done
