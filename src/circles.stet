@@ -9,13 +9,24 @@ pub fn Kitchen.goes_round_in_circles(self, level: Level, cook: CookId) -> Bool {
   claim result == @is_circling(level, cook)
 
   var alone = copy self, landmark = copy self, moves = 0
-  while alone.try_to_idle(level, cook) {
-    if alone.cooks[cook] == landmark.cooks[cook] { return true }
+  loop {
+    invariant alone.is_circling(level, cook) == @is_circling(level, cook)
+    invariant landmark.outlasts(level, cook, alone, 0) and alone.pots == landmark.pots
+    invariant every id in 0..max_cooks { id == cook or alone.cooks[id] == landmark.cooks[id] }
+
+    spec before = alone
+    proof circles_one_step_at_a_time(level, alone, cook)
+    if not alone.try_to_idle(level, cook) { return false }
+    proof idling_uses_up_a_move(level, landmark, before, cook)
+    if alone.cooks[cook] == landmark.cooks[cook] {
+      prove alone == landmark
+      proof coming_back_makes_a_circle(level, alone, cook)
+      return true
+    }
+
     moves += 1
     if moves & (moves - 1) == 0 { landmark = alone }
   }
-
-  false
 }
 
 // Moves the cook, and returns whether the step went well and left the pots and tools as they were.

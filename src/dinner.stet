@@ -56,3 +56,23 @@ pub proof fn a_playable_schedule_has_a_playable_start(level: Level, schedule: [C
     a_playable_schedule_has_a_playable_start(level, schedule[..schedule.size - 1], size)
   }
 }
+
+// The kitchen if these cooks were moved in turn, with no disaster to stop them.
+spec fn carried_on(level: Level, from: Kitchen, schedule: [CookId]) -> Kitchen {
+  cook = schedule.last() else return from
+  carried_on(level, from, schedule[..schedule.size - 1]).after(level, cook)
+}
+
+// Nobody is told of a deadlock when some schedule could still get dinner served.
+pub proof fn a_deadlock_is_for_good(level: Level, from: Kitchen, schedule: [CookId]) {
+  require from.verdict(level) == :ruined(:deadlock)
+
+  spec later = carried_on(level, from, schedule)
+  claim later.is_stuck(level) and not later.is_finished(level)
+
+  if schedule.last() is some(cook) {
+    earlier = schedule[..schedule.size - 1]
+    a_deadlock_is_for_good(level, from, earlier)
+    kitchen.no_move_ends_a_deadlock(level, carried_on(level, from, earlier), cook)
+  }
+}

@@ -1,7 +1,7 @@
 // The state of a kitchen, and what one move does to it. A Kitchen is 23 bytes with no pointers.
 // The search packs it smaller still. Both forms are proved to follow rules.stet, so a change to the
 // rules has to be made there, here and in machine.stet.
-part rules, circles
+part rules, circles, proofs/idling
 
 import ./level {
   Action, Amount, Condition, CookId, Level, PotId, Rule, Test, ToolId, max_cooks, max_pots,
@@ -129,7 +129,7 @@ pub inline fn Kitchen.outcome(self, level: Level) -> Outcome {
   var is_over = true, is_stuck = true
   for cook in 0..level.recipes.size {
     invariant is_over == every done in 0..cook { not @has_work(level, CookId(done)) }
-    invariant is_stuck and every done in 0..cook { not @is_ready(level, CookId(done)) }
+    invariant is_stuck and every done in 0..cook { @gets_nowhere(level, CookId(done)) }
 
     if @next_action(level, CookId(cook)) is not none { is_over = false }
     if @can_move(level, CookId(cook)) and not @goes_round_in_circles(level, CookId(cook)) {

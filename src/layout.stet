@@ -145,6 +145,18 @@ pub fn Layout.pack<n>(self, kitchen: Kitchen) -> [u64; n]? {
 
 // Unpacks just the pots and one cook's record.
 pub inline fn Layout.unpack_for<n>(self, words: [u64; n], id: CookId) -> Kitchen {
+  claim every kitchen: Kitchen {
+    if @is_sound() and @is_packing(words, kitchen) {
+      result.pots == kitchen.pots and result.cooks[id] == kitchen.cooks[id]
+    }
+  } by {
+    @has_part(words, kitchen, :place(id))
+    @has_part(words, kitchen, :memory(id))
+    prove every pot in 0..max_pots { result.pots[pot] == kitchen.pots[pot] } by {
+      @has_part(words, kitchen, :pot(PotId(pot)))
+    }
+  }
+
   var pots = [Amount(0); max_pots]
   for pot in 0..max_pots { pots[pot] = Amount(@pots[pot].value_in(words)) }
   Place { step, tools } = @cooks[id].places[@cooks[id].place.value_in(words)]

@@ -7,7 +7,10 @@ part proofs/checks, proofs/ready, proofs/ruin, proofs/steps, proofs/running, pro
 
 import cpu/simd512
 import ./dinner { cost }
-import ./kitchen { Bits, CircleCache, Kitchen, bit, has_member, is_true_of }
+import ./kitchen {
+  Bits, CircleCache, Kitchen, a_circle_needs_a_loop, bit, circles_ignore_the_others, has_member,
+  idling_changes_nothing, is_true_of,
+}
 import ./layout { CookLayout, Field, Layout, Part, Place, mark_bits }
 import ./level { Action, Condition, CookId, Level, PotId, Test, Timing, ToolId, max_cooks }
 import ./trail { Entry, cook_bits, new_bit }
@@ -200,6 +203,7 @@ pub type Machine {
     is_at(@positions >> (8 * id), @layout.cooks[id].place)
       and (@widths >> (8 * id)) & 0xff == @layout.cooks[id].place.width
   }
+  claim @has_loops == @level.recipes.any(recipe => recipe.has_loop())
   claim are_steps(@steps, @level, @layout)
   claim are_rules(@rules_at_any_time, @level, @layout, :at_any_time)
   claim are_rules(@rules_at_the_end, @level, @layout, :at_the_end)
@@ -600,23 +604,85 @@ pub fn Machine.has_got_stuck<n>(
   cook: CookId,
   edit cache: CircleCache,
 ) -> Bool {
-  if marks(after) & bit(cook) != 0 {
-    var alone = @layout.unpack_for(before, cook)
-    if alone.try_to_idle(@level, cook) { return false }
-    if not @layout.unpack_for(after, cook).goes_round_in_circles(@level, cook) { return false }
+  claim every kitchen: Kitchen {
+    if (old cache).level == @level
+        and not kitchen.is_stuck(@level)
+        and @is_asked_to_move(before, kitchen, cook)
+        and can_follow(@level, @layout, kitchen, cook)
+        and @has_moved(before, after, kitchen, cook) {
+      result == kitchen.after(@level, cook).is_stuck(@level)
+    }
+  } by {
+    the_mover_may_settle_it(self, before, after, kitchen, cook)
   }
 
+  can_go_on = marks(after) & bit(cook) != 0
+  if can_go_on and (@idles(before, cook) or not @is_circling(after, cook)) { return false }
   @is_stuck(after, edit cache)
 }
 
+inline fn Machine.idles<n>(self, kitchen: [u64; n], cook: CookId) -> Bool {
+  claim every unpacked: Kitchen {
+    if @layout.is_packing(kitchen, unpacked) { result == unpacked.idles(@level, cook) }
+  }
+
+  var alone = @kitchen_for(kitchen, cook)
+  alone.try_to_idle(@level, cook)
+}
+
+inline fn Machine.is_circling<n>(self, kitchen: [u64; n], cook: CookId) -> Bool {
+  claim every unpacked: Kitchen {
+    if @layout.is_packing(kitchen, unpacked) { result == unpacked.is_circling(@level, cook) }
+  }
+
+  @kitchen_for(kitchen, cook).goes_round_in_circles(@level, cook)
+}
+
+// As much of a kitchen as it takes to follow this cook while it idles.
+inline fn Machine.kitchen_for<n>(self, kitchen: [u64; n], cook: CookId) -> Kitchen {
+  claim every unpacked: Kitchen {
+    if @layout.is_packing(kitchen, unpacked) {
+      result.idles(@level, cook) == unpacked.idles(@level, cook)
+        and result.is_circling(@level, cook) == unpacked.is_circling(@level, cook)
+    }
+  } by {
+    circles_ignore_the_others(@level, result, cook, unpacked, cook)
+  }
+
+  @layout.unpack_for(kitchen, cook)
+}
+
 fn Machine.is_stuck<n>(self, kitchen: [u64; n], edit cache: CircleCache) -> Bool {
-  for id, tables in @cooks {
+  claim every unpacked: Kitchen {
+    if (old cache).level == @level and @layout.is_packing(kitchen, unpacked) {
+      result == unpacked.is_stuck(@level)
+    }
+  }
+
+  for id in 0..@cooks.size {
+    invariant cache.level == (old cache).level
+    invariant every unpacked: Kitchen {
+      if cache.level == @level and @layout.is_packing(kitchen, unpacked) {
+        every done in 0..id { unpacked.gets_nowhere(@level, CookId(done)) }
+      }
+    }
+
     cook = CookId(id)
-    if not holds(kitchen, tables.gates[tables.place(kitchen)]) { continue }
-    if not cache.goes_round_in_circles(@layout.unpack_for(kitchen, cook), cook) { return false }
+    if not @can_move(kitchen, cook) { continue }
+    if not cache.goes_round_in_circles(@kitchen_for(kitchen, cook), cook) { return false }
   }
 
   true
+}
+
+inline fn Machine.can_move<n>(self, kitchen: [u64; n], cook: CookId) -> Bool {
+  claim every unpacked: Kitchen {
+    if @layout.is_packing(kitchen, unpacked) { result == unpacked.is_ready(@level, cook) }
+  } by {
+    goes_when_ready(@level, @layout, @cooks[cook], cook, kitchen, unpacked)
+  }
+
+  holds(kitchen, @cooks[cook].gates[@cooks[cook].place(kitchen)])
 }
 
 inline fn Cook.place<n>(self, kitchen: [u64; n]) -> u64 { bits_of(kitchen, @position) & @mask }

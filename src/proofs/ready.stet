@@ -99,6 +99,8 @@ proof fn goes_when_ready(
 ) {
   require layout.is_sound(), layout.is_packing(words, kitchen), cook.is_for(level, layout, id)
   claim cook.may_go(words) == kitchen.is_ready(level, id)
+  claim cook.gates.get(cook.number(words)) is some(found)
+    and is_passed(words, found) == kitchen.is_ready(level, id)
 
   finds_the_place(level, layout, cook, id, words, kitchen)
   gate = cook.gates[cook.number(words)]

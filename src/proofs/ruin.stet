@@ -65,7 +65,8 @@ proof fn tests_the_rules(
   }
 }
 
-// So between them, `find_broken_rule` and `ends_badly` see every ruined kitchen, and no other.
+// So between them, `find_broken_rule`, `ends_badly` and `has_got_stuck` see every ruined kitchen,
+// and no other.
 pub proof fn a_kitchen_is_ruined_in_two_ways(level: Level, kitchen: Kitchen) {
   claim kitchen.is_ruined(level)
     == (meets_a_rule(kitchen, level, :at_any_time)
@@ -91,5 +92,40 @@ proof fn sees_how_it_ends(machine: Machine, words: [u64], kitchen: Kitchen) {
       == kitchen.has_work(machine.level, CookId(id))
   } by {
     finds_the_place(machine.level, machine.layout, machine.cooks[id], CookId(id), words, kitchen)
+  }
+}
+
+// So a level with no loops has no need of `has_got_stuck`.
+pub proof fn without_loops_only_waiting_is_stuck(machine: Machine, kitchen: Kitchen) {
+  require not machine.has_loops
+  claim kitchen.is_stuck(machine.level)
+    == every cook in 0..max_cooks { not kitchen.is_ready(machine.level, CookId(cook)) }
+
+  prove every cook in 0..max_cooks { not kitchen.is_circling(machine.level, CookId(cook)) } by {
+    a_circle_needs_a_loop(machine.level, kitchen, CookId(cook))
+  }
+}
+
+proof fn the_mover_may_settle_it(
+  machine: Machine,
+  before: [u64],
+  after: [u64],
+  kitchen: Kitchen,
+  cook: CookId,
+) {
+  spec level = machine.level
+  spec next = kitchen.after(level, cook)
+
+  require can_follow(level, machine.layout, kitchen, cook), not kitchen.is_stuck(level)
+  require machine.has_moved(before, after, kitchen, cook)
+
+  claim machine.layout.is_packing(after, next) and after.size > 0
+  claim if has_bit(after[0], cook) and next.is_stuck(level) {
+    next.is_circling(level, cook) and not kitchen.idles(level, cook)
+  }
+
+  prove has_bit(after[0], cook) == next.is_ready(level, cook)
+  if kitchen.idles(level, cook) and next.is_ready(level, cook) {
+    idling_changes_nothing(level, kitchen, cook)
   }
 }

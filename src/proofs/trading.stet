@@ -2,15 +2,6 @@
 // would break this proof.
 part of symmetry
 
-pub spec fn share_a_recipe(level: Level, a: CookId, b: CookId) -> Bool {
-  a < level.recipes.size
-    and b < level.recipes.size
-    and level.recipes[a].steps.size == level.recipes[b].steps.size
-    and every at in 0..level.recipes[a].steps.size {
-      level.recipes[a].steps[at].action == level.recipes[b].steps[at].action
-    }
-}
-
 pub spec fn partner(cook: CookId, a: CookId, b: CookId) -> CookId {
   if cook == a { b } else if cook == b { a } else { cook }
 }
@@ -64,7 +55,9 @@ proof fn twins_are_alike(
   }
 
   claim second.is_ready(level, twin) == first.is_ready(level, cook)
+  claim second.is_circling(level, twin) == first.is_circling(level, cook)
 
+  circles_ignore_the_others(level, first, cook, second, twin)
   prove every id in 0..max_cooks {
     second.cooks[partner(CookId(id), a, b)] == first.cooks[id]
       and second.cooks[id] == first.cooks[partner(CookId(id), a, b)]
