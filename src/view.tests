@@ -1,10 +1,16 @@
 import random
-import ./menu
+import ./menu { Course }
+import ./parser
 
 type Screen { app: App, session: ui.Session }
 
 fn Screen.new(size: (Int, Int) = (80, 24), level: Size = 0) -> Screen {
   Screen { app: App.new(menu.courses(), level, 2000), session: ui.Session.new(size) }
+}
+
+fn Screen.of(source: Str, size: (Int, Int) = (80, 24)) -> Screen {
+  course = Course { name: "mine", level: parser.parse(source) }
+  Screen { app: App.new([course], 0, 2000), session: ui.Session.new(size) }
 }
 
 // Types the keys, gives the search time to start, and returns what's on the screen.
@@ -77,4 +83,22 @@ test "any keys at any size leave a game that replays" (keys: Keys, columns: u8, 
   var screen = Screen.new((columns, rows))
   _ = screen.press(keys.map(key => key.typed).join(""))
   expect Game.replay(screen.app.game.level, screen.app.game.schedule) == screen.app.game
+}
+
+const soup: [u8] = embed "../levels/01-soup.kitchen"
+
+fn soup_with_rules(count: Int) -> Text {
+  soup.utf8_lossy() + List.filled_by(count, at => "ruined if salt = {11 + at}\n").join("")
+}
+
+test "more rules for the soup don't hide the cooks, the ending or the keys" {
+  var screen = Screen.of(soup_with_rules(each(14, 20)))
+  start = screen.press("")
+  expect start.count("1>taste salt") == 2 and start.count("free") == 2 and start.contains("q quit")
+
+  end = screen.press("112221")
+  expect end.count("done") == 2
+  for part in ["[salt 2]", "(salt is 2)", "RUINED!", "that's par", "q quit"] {
+    expect end.contains(part)
+  }
 }
