@@ -20,6 +20,7 @@
 8. A kitchen is never called safe if some schedule leaves all of its unfinished cooks waiting or
    going round in circles, and no such schedule beats par.
 9. I'm never told of a deadlock when some schedule could still get dinner served.
+10. A long story or many rules never hide the cooks or the ending.
 
 ## Other rules
 - Every line of a recipe is one move, even an `if`. `seen` starts at 0.

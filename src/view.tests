@@ -102,3 +102,70 @@ test "more rules for the soup don't hide the cooks, the ending or the keys" {
     expect end.contains(part)
   }
 }
+
+fn random_prose(edit rng: random.Rng, first_word: Str) -> Text {
+  words = ["a", "pinch", "of", "well-seasoned", "味噌汁", "bouillabaisse,", "m".repeat(90)]
+  count = rng.below([1, 10, 60, 400][rng.below(4)])
+  if count == 0 { return "" }
+  "{first_word} {List.filled_by(count, _ => words[rng.below(words.size)]).join(" ")}"
+}
+
+// A level with any amount of story, rules and lesson, whose dinner may end in any way.
+fn wordy_source(edit rng: random.Rng) -> Text {
+  var source = "story: {random_prose(edit rng, "Once")}\nlesson: {random_prose(edit rng, "So")}\n"
+  for id in 0..1 + rng.below(8) { source.add("pot p{id} 0\ntool t{id}\n") }
+  for index in 0..rng.below([3, 20, 60][rng.below(3)]) {
+    source.add("ruined if p0 = {2 + index}{" and p0 > 0".repeat([0, 0, 0, 6, 20][rng.below(5)])}\n")
+  }
+
+  steps = ["p0 += 1", "p0 = 0", "grab t0", "grab t0\ndrop t0", "await p0 < 9\n".repeat(12)]
+  for cook in 0..1 + rng.below(max_cooks) {
+    source.add("cook c{cook}\n")
+    for _ in 0..1 + rng.below(3) { source.add("{steps[rng.below(steps.size)]}\n") }
+  }
+
+  source
+}
+
+// Is all of this on the screen, however it's wrapped?
+fn has_whole(screen: Str, text: Str) -> Bool {
+  screen.replace("\n", "").replace(" ", "").contains(text.replace(" ", ""))
+}
+
+fn expect_the_game(screen: Str, app: App) {
+  game = app.game
+  latest = narration.story(game).last()?.text
+  for part in [narration.counter(game), latest else "", narration.ending(game) else ""] {
+    expect has_whole(screen, part)
+  }
+
+  for part in [app.score() else "", app.notice, "q quit"] { expect has_whole(screen, part) }
+  rows = screen.lines().filter(row => row.starts_with("│"))
+  for cook in 0..game.level.recipes.size {
+    panel: List<Text> = rows.map(row => row.split_text("│").list()[2 * cook + 1])
+    expect panel.last() is some(row) and row.starts_with(status(game, CookId(cook)))
+    if game.kitchen.next_action(game.level, CookId(cook)) is none { continue }
+    expect panel.any(row => row.starts_with("{game.kitchen.cooks[cook].step + 1}>"))
+  }
+}
+
+fn expect_what_gave_way(screen: Str, app: App) {
+  level = app.game.level
+  shown = screen.count("Ruined if")
+  for rule in level.rules[..shown] { expect has_whole(screen, narration.goal(rule)) }
+  if shown < level.rules.size { expect not screen.contains("Once") }
+  has_all = shown == level.rules.size and has_whole(screen, level.story)
+  expect screen.count("show has the rest") == if has_all { 0 } else { 1 }
+}
+
+test "no story, rules or lesson hide the game, and the story gives way first" (seed: u64) {
+  set_time_limit(120s)
+  var rng = random.new(seed)
+  var screen = Screen.of(wordy_source(edit rng)), key = ""
+  for _ in 0..8 {
+    text = screen.press(key)
+    expect_the_game(text, screen.app)
+    expect_what_gave_way(text, screen.app)
+    key = ["1", "1", "2", "3", "4", "5", "s", "u"][rng.below(8)]
+  }
+}
