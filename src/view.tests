@@ -51,10 +51,12 @@ test "a ruined dinner shows the last move, the disaster, the score and the lesso
   )
 }
 
+fn is_cut_off(screen: Str) -> Bool { screen.contains("…") or screen.contains("show has the rest") }
+
 test "nothing in a built-in level is cut off at 80 by 24, all through its solution" {
   var screen = Screen.new(level: each(0..12))
-  expect not screen.draw().contains("…")
-  for _ in 0..20 { expect not screen.press("s").contains("…") }
+  expect not is_cut_off(screen.draw())
+  for _ in 0..20 { expect not is_cut_off(screen.press("s")) }
 }
 
 // The test above has too small a budget to solve the banquet, and a player can leave the solution.
@@ -62,7 +64,7 @@ test "nothing in a built-in level is cut off at 80 by 24, whoever is moved" {
   var screen = Screen.new(level: each(0..12)), rng = random.new(1)
   for _ in 0..150 {
     was_over = screen.app.game.outcome is not :cooking
-    expect not screen.press("{1 + rng.below(screen.app.game.level.recipes.size)}").contains("…")
+    expect not is_cut_off(screen.press("{1 + rng.below(screen.app.game.level.recipes.size)}"))
     if was_over { _ = screen.press("r") }
   }
 }
@@ -168,4 +170,19 @@ test "no story, rules or lesson hide the game, and the story gives way first" (s
     expect_what_gave_way(text, screen.app)
     key = ["1", "1", "2", "3", "4", "5", "s", "u"][rng.below(8)]
   }
+}
+
+// Once it's ruined, the soup has 12 rows for its rules and its story, which takes two.
+fn what_stays(extra_rules: Int, rows: Int) -> (Bool, Int, Bool) {
+  var screen = Screen.of(soup_with_rules(extra_rules), (80, rows))
+  text = screen.press("112221")
+  (text.contains("The soup needs"), text.count("Ruined if"), text.contains("show has the rest"))
+}
+
+test what_stays {
+  9, 24  => (true, 10, false)
+  10, 24 => (false, 11, true)
+  11, 24 => (false, 11, true)
+  20, 24 => (false, 11, true)
+  20, 35 => (true, 21, false)
 }
