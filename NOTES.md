@@ -1,13 +1,7 @@
 # Notes
 
 ## Open questions
-- SPEC.md doesn't say what the search's budget counts. Here it counts different kitchen states and
-  not seconds, so a search gives the same answer on every machine.
-- SPEC.md doesn't say whether the game has to answer keys while it looks for par. Here every key
-  waits for the search, even `q` and Ctrl-C. That's usually a few seconds at most, but longer with a
-  large `--budget` or hundreds of rules. The alternative is to search in the background.
-- SPEC.md doesn't say how a level that's too large for the screen is shown. Here long steps end in
-  an ellipsis, and a long story or many rules squeeze out the cooks. The alternative is to scroll.
+None.
 
 ## Rules that must always hold
 1. Replaying a schedule always gives the same dinner.
@@ -42,5 +36,6 @@
 - The exit code is 1 for a move that can't be made or for playing with no terminal, and 2 for a bad
   level or command line. It's 101 for a panic or output that can't be written, and 102 if memory
   runs out. Otherwise it's 0, even if par is unknown or the player leaves by Ctrl-C.
-- The budget doesn't limit memory, so a large one can ask for more than the machine has.
+- The story and the rules only give way once the recipes are down to one step each, and the moves
+  to the latest. A rule is shown whole or not at all.
 - `seen` in an `if` or after `=` is always the cook's memory, even if a pot has that name.

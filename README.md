@@ -18,10 +18,18 @@ one, then two.
 
 In the game, `1` to `5` move a cook, `u` undoes a move, `r` restarts, `s` plays the solution's next
 move, `n` and `p` change level, and `q` quits. The built-in levels fit a terminal of 80 by 24. One
-of your own may need a larger one, and `show` prints its recipes in full.
+of your own may need a larger one, and `show` prints its story, rules and recipes in full.
+
+When room is short the story gives way, and then the rules, from the last, and one line says that
+`show` has the rest. So they never hide the pots, a cook's next step and status, the latest move,
+the ending and score, or the keys. A lesson that still doesn't fit ends in an ellipsis, and so does a
+step that's too wide. An ending is never shortened, so one of more than a dozen rows may need a
+taller terminal. A long recipe follows its cook, but you can't scroll anything.
 
 The budget is 10 million kitchen states unless you say otherwise. The banquet's 5.6 million take
 about 0.1 seconds on four cores, or 0.25 on one, and 135 MB. `STET_CORES=1` keeps it to one core.
+The budget counts states, and limits neither time nor memory, so a large one can ask for more than
+the machine has. In the game, every key waits while par is being found, even `q` and Ctrl-C.
 
 ## How the search is fast
 - It packs a kitchen into one 64-bit word if it can, and otherwise two or four (src/layout.stet). A
@@ -31,6 +39,8 @@ about 0.1 seconds on four cores, or 0.25 on one, and 135 MB. `STET_CORES=1` keep
 - It keeps one byte for each move, and works the schedule out by counting (src/trail.stet).
 - Where cooks share a recipe, it follows one kitchen for all the ways to swap them, and still counts
   each (src/symmetry.stet). If a step itself goes wrong there, it has to search again without that.
+- It only looks for cooks who go round in circles if the level has a loop, and only after a move
+  that could have left everyone stuck. That makes such a level up to about three times as slow.
 
 `bench/time.sh tmp/ruin-dinner` times it on the banquet and the levels in bench/load/.
 
@@ -70,12 +80,21 @@ A step's or a rule's narration follows a colon. Pots, tools and cooks have none.
 `need`, write `when it's so | when it isn't`. Dinner is also ruined by a deadlock, by a pot that
 would go outside 0 to 255, and by dropping a tool that the cook doesn't hold.
 
+It's a deadlock when somebody has work left, and every such cook either can't move or is *going round
+in circles*. That means that, moving alone from here, the cook would go on forever without changing
+what any pot holds, and without grabbing or dropping a tool. Writing the amount that a pot already
+holds changes nothing. A loop that keeps changing a pot or handling a tool is no disaster, so a
+kitchen may be called safe though its dinner is never served. While dinner is cooking, a cook who's
+going round in circles can still be moved, and switching away still costs an interruption.
+
 ## What's proved, and what isn't
 The proofs are about the rules as src/rules.stet and src/dinner.stet write them down. They start
 from a level that has been read, and stop short of the words on the screen.
 
 **Proved, for every level, of a player's moves and a replay's:**
-- Who can move, what each step does and what counts as a disaster all follow the rules.
+- Who can move, what each step does and what counts as a disaster all follow the rules. That includes
+  going round in circles, however long the circle.
+- After a deadlock, no schedule of any length could have got dinner served.
 - A move costs one interruption if the cook who moved last is somebody else and can still move, and
   otherwise nothing.
 - A move is accepted exactly when dinner is still cooking and that cook can move. One that's refused
@@ -88,7 +107,8 @@ from a level that has been read, and stop short of the words on the screen.
 **Proved of parts of the fast search:**
 - Its packed kitchens follow the same rules, in one, two or four words: who can move, what a step
   does, which next moves are free, and which kitchens are ruined. So there too, no tool is shared and
-  a step changes no other cook.
+  a step changes no other cook. A deadlock with cooks who go round in circles is recognized at the
+  move that leads into it, and a level with no loop can't have one.
 - A pot that outgrows its bits never wraps around, and is never mistaken for a disaster.
 - A bucket of the hash table never takes one kitchen for another.
 - The cooks that it picks to treat as one have the same steps, and when such cooks trade records,
@@ -116,7 +136,8 @@ These don't add up to a proof of the whole search. The code that joins them is o
 - That a search ends, passes those checks, and rules out all that its budget allows. On tiny
   kitchens, par, the floor and the audit are compared with trying every interleaving on a separate
   model.
-- That millions of states take only seconds.
+- That following a cook to see whether it goes round in circles comes to an end.
+- That millions of states take only seconds, with loops or without.
 - Reading levels, which key does what, the score against par, the narration and the screen.
 
 To read a file without its proofs, run `stet doc src/machine.stet --code`.
