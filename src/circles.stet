@@ -19,7 +19,6 @@ pub fn Kitchen.goes_round_in_circles(self, level: Level, cook: CookId) -> Bool {
     if not alone.try_to_idle(level, cook) { return false }
     proof idling_uses_up_a_move(level, landmark, before, cook)
     if alone.cooks[cook] == landmark.cooks[cook] {
-      prove alone == landmark
       proof coming_back_makes_a_circle(level, alone, cook)
       return true
     }

@@ -660,7 +660,6 @@ fn Machine.is_stuck<n>(self, kitchen: [u64; n], edit cache: CircleCache) -> Bool
   }
 
   for id in 0..@cooks.size {
-    invariant cache.level == (old cache).level
     invariant every unpacked: Kitchen {
       if cache.level == @level and @layout.is_packing(kitchen, unpacked) {
         every done in 0..id { unpacked.gets_nowhere(@level, CookId(done)) }

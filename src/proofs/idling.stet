@@ -24,8 +24,6 @@ proof fn circles_one_step_at_a_time(level: Level, kitchen: Kitchen, cook: CookId
 proof fn idles_that_long(level: Level, kitchen: Kitchen, cook: CookId, moves: Moves) {
   require kitchen.is_circling(level, cook)
   claim kitchen.idles_for(level, cook, moves.count)
-
-  unfold kitchen.is_circling(level, cook)
 }
 
 // However long the cook can idle in the later kitchen, it can idle so much longer in this one.
@@ -47,22 +45,7 @@ proof fn idling_uses_up_a_move(level: Level, earlier: Kitchen, kitchen: Kitchen,
         and earlier.idles_for(level, cook, moves.count)
     }
   } by {
-    outlasts_that_long(level, earlier, kitchen, cook, 0, Moves { count: moves.count + 1 })
     idles_for_less(level, earlier, cook, moves.count)
-  }
-}
-
-proof fn outlasts_that_long(
-  level: Level,
-  earlier: Kitchen,
-  later: Kitchen,
-  cook: CookId,
-  extra: Int,
-  moves: Moves,
-) {
-  require earlier.outlasts(level, cook, later, extra)
-  claim if later.idles_for(level, cook, moves.count) {
-    earlier.idles_for(level, cook, moves.count + extra)
   }
 }
 
@@ -89,10 +72,7 @@ proof fn goes_round_again(level: Level, kitchen: Kitchen, cook: CookId, moves: I
   decreases max(moves, 0)
   claim kitchen.idles_for(level, cook, moves)
 
-  if moves > 0 {
-    goes_round_again(level, kitchen, cook, moves - 1)
-    outlasts_that_long(level, kitchen, kitchen, cook, 1, Moves { count: moves - 1 })
-  }
+  if moves > 0 { goes_round_again(level, kitchen, cook, moves - 1) }
 }
 
 pub spec fn share_a_recipe(level: Level, a: CookId, b: CookId) -> Bool {
@@ -117,7 +97,6 @@ pub proof fn circles_ignore_the_others(
   claim first.idles(level, a) == second.idles(level, b)
   claim first.is_circling(level, a) == second.is_circling(level, b)
 
-  take_the_same_step(level, first, a, second, b)
   prove every moves: Moves {
     first.idles_for(level, a, moves.count) == second.idles_for(level, b, moves.count)
   } by {
@@ -138,18 +117,8 @@ proof fn idle_equally_long(
   decreases max(moves, 0)
   claim first.idles_for(level, a, moves) == second.idles_for(level, b, moves)
 
-  take_the_same_step(level, first, a, second, b)
   if moves > 0 and first.idles(level, a) {
     idle_equally_long(level, first.after(level, a), a, second.after(level, b), b, moves - 1)
-  }
-}
-
-proof fn take_the_same_step(level: Level, first: Kitchen, a: CookId, second: Kitchen, b: CookId) {
-  require a == b or share_a_recipe(level, a, b)
-  require first.pots == second.pots, first.cooks[a] == second.cooks[b]
-  claim first.idles(level, a) == second.idles(level, b)
-  claim if first.idles(level, a) {
-    first.after(level, a).cooks[a] == second.after(level, b).cooks[b]
   }
 }
 
@@ -186,8 +155,6 @@ proof fn idling_helps_nobody(level: Level, kitchen: Kitchen, cook: CookId, other
   spec next = kitchen.after(level, cook)
   claim next.gets_nowhere(level, other) == kitchen.gets_nowhere(level, other)
 
-  prove every id in 0..max_cooks { next.cooks[id].tools == kitchen.cooks[id].tools }
-  prove next.is_ready(level, other) == kitchen.is_ready(level, other)
   circles_ignore_the_others(level, kitchen, other, next, other)
 }
 
@@ -198,8 +165,6 @@ pub proof fn no_move_ends_a_deadlock(level: Level, kitchen: Kitchen, cook: CookI
   claim next.is_stuck(level) and not next.is_finished(level)
 
   if kitchen.is_ready(level, cook) {
-    prove kitchen.gets_nowhere(level, cook)
-    circles_one_step_at_a_time(level, kitchen, cook)
     circles_one_step_at_a_time(level, next, cook)
     idling_changes_nothing(level, kitchen, cook)
   }

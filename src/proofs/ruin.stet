@@ -124,7 +124,6 @@ proof fn the_mover_may_settle_it(
     next.is_circling(level, cook) and not kitchen.idles(level, cook)
   }
 
-  prove has_bit(after[0], cook) == next.is_ready(level, cook)
   if kitchen.idles(level, cook) and next.is_ready(level, cook) {
     idling_changes_nothing(level, kitchen, cook)
   }
