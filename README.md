@@ -22,8 +22,8 @@ of your own may need a larger one, and `show` prints its story, rules and recipe
 
 When room is short the story gives way, and then the rules, from the last, and one line says that
 `show` has the rest. So they never hide the pots, a cook's next step and status, the latest move,
-the ending and score, or the keys. A lesson that still doesn't fit ends in an ellipsis, and so does a
-step that's too wide. An ending is never shortened, so one of more than a dozen rows may need a
+the ending and score, or the keys. A lesson that still doesn't fit ends in an ellipsis, and so does
+a step that's too wide. An ending is never shortened, so one of more than a dozen rows may need a
 taller terminal. A long recipe follows its cook, but you can't scroll anything.
 
 The budget is 10 million kitchen states unless you say otherwise. The banquet's 5.6 million take
@@ -40,7 +40,7 @@ the machine has. In the game, every key waits while par is being found, even `q`
 - Where cooks share a recipe, it follows one kitchen for all the ways to swap them, and still counts
   each (src/symmetry.stet). If a step itself goes wrong there, it has to search again without that.
 - It only looks for cooks who go round in circles if the level has a loop, and only after a move
-  that could have left everyone stuck. That makes such a level up to about three times as slow.
+  that could have left everyone stuck. That usually doubles or triples such a search's time.
 
 `bench/time.sh tmp/ruin-dinner` times it on the banquet and the levels in bench/load/.
 
@@ -80,20 +80,20 @@ A step's or a rule's narration follows a colon. Pots, tools and cooks have none.
 `need`, write `when it's so | when it isn't`. Dinner is also ruined by a deadlock, by a pot that
 would go outside 0 to 255, and by dropping a tool that the cook doesn't hold.
 
-It's a deadlock when somebody has work left, and every such cook either can't move or is *going round
-in circles*. That means that, moving alone from here, the cook would go on forever without changing
-what any pot holds, and without grabbing or dropping a tool. Writing the amount that a pot already
-holds changes nothing. A loop that keeps changing a pot or handling a tool is no disaster, so a
-kitchen may be called safe though its dinner is never served. While dinner is cooking, a cook who's
-going round in circles can still be moved, and switching away still costs an interruption.
+It's a deadlock when somebody has work left, and every such cook either can't move or is *going
+round in circles*. That means that, moving alone from here, the cook would go on forever without
+changing what any pot holds, and without grabbing or dropping a tool. Writing the amount that a pot
+already holds changes nothing. A loop that keeps changing a pot or handling a tool is no disaster,
+so a kitchen may be called safe though its dinner is never served. While dinner is cooking, a cook
+who's going round in circles can still be moved, and switching away still costs an interruption.
 
 ## What's proved, and what isn't
 The proofs are about the rules as src/rules.stet and src/dinner.stet write them down. They start
 from a level that has been read, and stop short of the words on the screen.
 
 **Proved, for every level, of a player's moves and a replay's:**
-- Who can move, what each step does and what counts as a disaster all follow the rules. That includes
-  going round in circles, however long the circle.
+- Who can move, what each step does and what counts as a disaster all follow the rules. That
+  includes going round in circles, however long the circle.
 - After a deadlock, no schedule of any length could have got dinner served.
 - A move costs one interruption if the cook who moved last is somebody else and can still move, and
   otherwise nothing.
