@@ -12,17 +12,27 @@ None.
 6. Two cooks never hold the same tool.
 7. A level with a few cooks and a few million states is solved in seconds, even if it has loops.
 8. A kitchen is never called safe if some schedule leaves all of its unfinished cooks waiting or
-   going round in circles, and no such schedule beats par.
+   going round in circles, and no such schedule beats par. A wait for the hat counts only if its
+   wearer, moving alone, would never take it off.
 9. I'm never told of a deadlock when some schedule could still get dinner served.
 10. A long story or many rules never hide the cooks or the ending.
+11. Two cooks never wear the hat, and nobody makes a step under it while another wears it.
+12. No schedule ruins a kitchen that I'm told is mended, or one with the hat that `mend` gives.
+13. No hat of fewer steps than `mend`'s would do, and it never says that no hat can save a dinner
+    when one can.
+14. Rules 1 to 10 hold with a hat too.
 
 ## Other rules
 - Every line of a recipe is one move, even an `if`. `seen` starts at 0.
 - Only the cook who moved last can be interrupted, so the first move is free.
 - An `await` that's already so isn't a wait, so a cook can go round in circles through one.
 - A cook who finishes while holding a tool keeps it.
-- Dinner ends at the first disaster. A step that goes wrong leaves the kitchen as it was. If several
-  rules break at once the first is reported, and a broken rule is reported ahead of a deadlock.
+- Dinner ends at the first disaster. A step that goes wrong leaves the kitchen as it was, hat and
+  all. If several rules break at once the first is reported, and a broken rule is reported ahead of
+  a deadlock.
+- In a deadlock, a cook who waits for the hat but would go round in circles without it is said to go
+  round in circles. A move by that cook is refused as a wait for the hat.
+- A second `--hat` is refused, and so is an empty one.
 - A search that has tried every schedule without a disaster says that there's no par, which isn't
   the same as unknown. One that runs out of budget says how many interruptions it has ruled out.
 - A search stops at the first state past its budget. If that state is a disaster, it still gives par.
