@@ -1,5 +1,5 @@
-// Tells whether a cook is going round in circles, by moving that cook alone in a copy of the
-// kitchen.
+// Tells whether a cook is going round in circles, or would never take the hat off, by moving that
+// cook alone in a copy of the kitchen.
 part of kitchen
 
 // While a cook idles, only its own record changes, so it's going round in circles once that
@@ -8,9 +8,11 @@ part of kitchen
 pub fn Kitchen.goes_round_in_circles(self, level: Level, cook: CookId) -> Bool {
   claim result == @is_circling(level, cook)
 
-  var alone = copy self, landmark = copy self, moves = 0
+  var alone = copy self
+  for id in 0..max_cooks { alone.cooks[id].wears_hat = false }
+  var landmark = copy alone, moves = 0
   loop {
-    invariant alone.is_circling(level, cook) == @is_circling(level, cook)
+    invariant alone.idles_forever(level, cook) == @is_circling(level, cook)
     invariant landmark.outlasts(level, cook, alone, 0) and alone.pots == landmark.pots
     invariant every id in 0..max_cooks { id == cook or alone.cooks[id] == landmark.cooks[id] }
 
@@ -37,6 +39,23 @@ pub inline fn Kitchen.try_to_idle(edit self, level: Level, cook: CookId) -> Bool
   if @next_action(level, cook) is some(:grab(_) | :put_back(_)) { return false }
   pots = @pots
   @advance(level, cook) is none and @pots == pots
+}
+
+// This looks for a repeat in the same way. It's only asked of a wearer who waits or goes round in
+// circles, so one comes soon.
+pub fn Kitchen.never_takes_hat_off(self, level: Level, cook: CookId) -> Bool {
+  claim result == @wears_hat_forever(level, cook)
+
+  var alone = copy self, landmark = copy self, moves = 0
+  while alone.cooks[cook].wears_hat {
+    if not alone.can_move(level, cook) { return true }
+    _ = alone.advance(level, cook)
+    if alone.cooks[cook] == landmark.cooks[cook] and alone.pots == landmark.pots { return true }
+    moves += 1
+    if moves & (moves - 1) == 0 { landmark = alone }
+  }
+
+  false
 }
 
 // A search asks about one cook's record and pots again for every place that the others can be in.

@@ -48,6 +48,7 @@ fn play_at_random(level: Level, edit rng: random.Rng) -> (Game, Model) {
     expect game.interruptions == plain.interruptions
     expect (game.outcome is :ruined(_)) == plain.is_ruined(level)
     expect plain.is_ruined(level) or game.kitchen.pots[..2].map(amount => Int(amount)) == plain.pots
+    expect plain.is_ruined(level) or game.kitchen.wearer() == plain.wearer
 
     var again = Game.replay(level, game.schedule)
     expect again == game
@@ -62,12 +63,14 @@ test "every move agrees with the model, with a replay, and with undoing it" (see
   var rng = random.new(seed)
   for level in [model.tiny_level(edit rng, has_loops: true), model.spinning_level(edit rng)] {
     _ = play_at_random(level, edit rng)
+    _ = play_at_random(model.with_random_hat(level, edit rng), edit rng)
   }
 }
 
 test "after a deadlock, no schedule could have got dinner served" (seed: u64) {
   var rng = random.new(seed)
-  level = model.spinning_level(edit rng)
+  bare = model.spinning_level(edit rng)
+  level = if each(false, true) { model.with_random_hat(bare, edit rng) } else { bare }
   (game, plain) = play_at_random(level, edit rng)
   if game.outcome != :ruined(:deadlock) { return }
   var pending: List<Model> = [plain], seen = Set<Model>()

@@ -1,4 +1,4 @@
-// The state of a kitchen, and what one move does to it. A Kitchen is 23 bytes with no pointers.
+// The state of a kitchen, and what one move does to it. A Kitchen is 28 bytes with no pointers.
 // The search packs it smaller still. Both forms are proved to follow rules.stet, so a change to the
 // rules has to be made there, here and in machine.stet.
 part rules, circles, proofs/idling
@@ -17,12 +17,17 @@ pub inline fn bit(id: u8) -> Bits {
 }
 
 // A suspended coroutine: where it resumes, its one local variable and the locks that it holds.
-pub data Cook { step: u8 = 0, memory: Amount = 0, tools: Bits = 0 }
+pub data Cook { step: u8 = 0, memory: Amount = 0, tools: Bits = 0, wears_hat: Bool = false }
 
 pub type Kitchen { pub readonly pots: [Amount; max_pots], pub readonly cooks: [Cook; max_cooks] }
   // Two cooks never hold the same tool.
   claim every a in 0..max_cooks {
     every b in 0..max_cooks { a == b or @cooks[a].tools & @cooks[b].tools == 0 }
+  }
+
+  // Two cooks never wear the hat.
+  claim every a in 0..max_cooks {
+    every b in 0..max_cooks { a == b or not (@cooks[a].wears_hat and @cooks[b].wears_hat) }
   }
 
 pub type Disaster =
@@ -64,12 +69,30 @@ pub inline fn Kitchen.next_action(self, level: Level, cook: CookId) -> Action? {
 pub inline fn Kitchen.can_move(self, level: Level, cook: CookId) -> Bool {
   claim result == @is_ready(level, cook)
 
+  @can_move_but_for_hat(level, cook) and not @lacks_hat(level, cook)
+}
+
+pub inline fn Kitchen.can_move_but_for_hat(self, level: Level, cook: CookId) -> Bool {
+  claim result == @is_ready_but_for_hat(level, cook)
+
   action = @next_action(level, cook) else return false
   match action {
     :grab(tool) => @tools_in_use() & bit(tool) == 0
     :wait(condition) => @meets(condition)
     else => true
   }
+}
+
+inline fn Kitchen.lacks_hat(self, level: Level, cook: CookId) -> Bool {
+  claim result == @waits_for_hat(level, cook)
+
+  level.needs_hat(cook, @cooks[cook].step) and @wearer() is some(other) and other != cook
+}
+
+pub inline fn Kitchen.wearer(self) -> CookId? {
+  claim every cook in 0..max_cooks { @cooks[cook].wears_hat == (result == CookId(cook)) }
+
+  CookId(try @cooks.find_where(cook => cook.wears_hat))
 }
 
 pub inline fn Kitchen.ready_cooks(self, level: Level) -> Bits {
@@ -117,6 +140,7 @@ pub inline fn Kitchen.advance(edit self, level: Level, cook: CookId) -> Disaster
     :jump(test, to) => if next.would_jump(test) { next.step = to }
   }
 
+  next.wears_hat = level.needs_hat(cook, @cooks[cook].step) and level.needs_hat(cook, next.step)
   @cooks[cook] = next
   none
 }
@@ -126,18 +150,7 @@ pub inline fn Kitchen.outcome(self, level: Level) -> Outcome {
   claim result == @verdict(level)
   claim (result is :ruined(_)) == @is_ruined(level)
 
-  var is_over = true, is_stuck = true
-  for cook in 0..level.recipes.size {
-    invariant is_over == every done in 0..cook { not @has_work(level, CookId(done)) }
-    invariant is_stuck and every done in 0..cook { @gets_nowhere(level, CookId(done)) }
-
-    if @next_action(level, CookId(cook)) is not none { is_over = false }
-    if @can_move(level, CookId(cook)) and not @goes_round_in_circles(level, CookId(cook)) {
-      is_stuck = false
-      break
-    }
-  }
-
+  is_over = every cook in 0..max_cooks { @next_action(level, CookId(cook)) is none }
   for index, rule in level.rules {
     invariant every done in 0..index { not @breaks(level, level.rules[done]) }
 
@@ -145,7 +158,21 @@ pub inline fn Kitchen.outcome(self, level: Level) -> Outcome {
     if applies and rule.conditions.all(each => @meets(each)) { return :ruined(:broke_rule(index)) }
   }
 
-  if is_over { :served } else if is_stuck { :ruined(:deadlock) } else { :cooking }
+  if is_over { :served } else if @is_at_a_standstill(level) { :ruined(:deadlock) } else { :cooking }
+}
+
+inline fn Kitchen.is_at_a_standstill(self, level: Level) -> Bool {
+  claim result == @is_stuck(level)
+
+  var is_hat_wanted = false
+  for id in 0..level.recipes.size {
+    cook = CookId(id)
+    if not @can_move_but_for_hat(level, cook) or @goes_round_in_circles(level, cook) { continue }
+    if not @lacks_hat(level, cook) { return false }
+    is_hat_wanted = true
+  }
+
+  not is_hat_wanted or (@wearer() is some(wearer) and @never_takes_hat_off(level, wearer))
 }
 
 inline fn Cook.would_jump(self, test: Test?) -> Bool {

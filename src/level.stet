@@ -1,7 +1,8 @@
 // A level is everything about a dinner that doesn't change while it's cooked: the pots, the tools,
-// each cook's recipe and the rules that say when it's ruined.
+// each cook's recipe, the steps under the hat and the rules that say when it's ruined.
+import ./hat { Hat }
 
-// These limits are what let a whole kitchen fit in 23 bytes.
+// These limits are what let a whole kitchen fit in 28 bytes.
 pub const max_cooks = 5
 pub const max_pots = 8
 pub const max_tools = 8
@@ -71,4 +72,18 @@ pub data Level {
   tools: List<Text> = [],
   recipes: List<Recipe> = [],
   rules: List<Rule> = [],
+  hat: Hat = Hat {},  // This comes from the player, and never from the level's file.
 } where pots.size <= max_pots, tools.size <= max_tools, recipes.size <= max_cooks
+
+pub fn Level.with_hat(self, hat: Hat) -> Level { Level { ..self, hat } }
+
+// A cook who has finished is at no step, and so isn't under the hat.
+pub inline fn Level.needs_hat(self, cook: CookId, step: u8) -> Bool {
+  @hat.stretches[cook] is some(stretch)
+    and stretch.first <= step <= stretch.last
+    and @has_step(cook, step)
+}
+
+pub inline fn Level.has_step(self, cook: CookId, step: Int) -> Bool {
+  cook < @recipes.size and 0 <= step < @recipes[cook].steps.size
+}

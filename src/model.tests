@@ -1,6 +1,7 @@
 // A slow, plain version of the game for tests to compare with, and random levels to try it on. It
 // reads a Level's fields, and calls none of the code that it checks.
 import random
+import ./hat { Hat, Stretch }
 import ./level { CookId, Level, Test }
 import ./parser
 
@@ -9,6 +10,7 @@ pub data Model {
   holders: List<CookId?>,
   places: List<Int>,
   memories: List<Int>,
+  wearer: CookId? = none,
   last: CookId? = none,
   interruptions: Int = 0,
   had_mishap: Bool = false,
@@ -32,6 +34,10 @@ fn holds(test: Test, value: Int) -> Bool {
   }
 }
 
+fn Model.is_under_hat(self, level: Level, cook: CookId) -> Bool {
+  level.hat.stretches[cook] is some(stretch) and stretch.first <= @places[cook] <= stretch.last
+}
+
 pub fn Model.movers(self, level: Level) -> List<CookId> {
   var movers = List<CookId>()
   for cook, recipe in level.recipes {
@@ -39,6 +45,7 @@ pub fn Model.movers(self, level: Level) -> List<CookId> {
     action = recipe.steps[@places[cook]].action
     if action is :grab(tool) and @holders[tool] is not none { continue }
     if action is :wait(until) and not holds(until.test, @pots[until.pot]) { continue }
+    if @wearer is some(other) and other != cook and @is_under_hat(level, CookId(cook)) { continue }
     movers.push(CookId(cook))
   }
 
@@ -49,6 +56,7 @@ pub fn Model.play(edit self, level: Level, cook: CookId) {
   if @last is some(last) and last != cook and @movers(level).has(last) { @interruptions += 1 }
   @last = cook
   action = level.recipes[cook].steps[@places[cook]].action
+  if @is_under_hat(level, cook) { @wearer = cook }
   @places[cook] += 1
   match action {
     :look(pot) => @memories[cook] = @pots[pot]
@@ -62,11 +70,13 @@ pub fn Model.play(edit self, level: Level, cook: CookId) {
     :jump(none, to) => @places[cook] = to
     :jump(some(test), to) => if holds(test, @memories[cook]) { @places[cook] = to }
   }
+
+  if @wearer == cook and not @is_under_hat(level, cook) { @wearer = none }
 }
 
 // Moves the cook alone, until something else changes or the cook is back where it has been.
 pub fn Model.is_circling(self, level: Level, cook: CookId) -> Bool {
-  var alone = copy self, been = Set<(Int, Int)>()
+  var alone = Model { ..self, wearer: none }, been = Set<(Int, Int)>()
   while been.add((alone.places[cook], alone.memories[cook])) {
     if not alone.movers(level).has(cook) { return false }
     alone.play(level, cook)
@@ -76,6 +86,22 @@ pub fn Model.is_circling(self, level: Level, cook: CookId) -> Bool {
   true
 }
 
+fn Model.would_hat_come_off(self, level: Level) -> Bool {
+  var alone = Model { ..self, last: none }, been = Set<Model>()
+  while alone.wearer is some(cook) {
+    if not been.add(alone) or not alone.movers(level).has(cook) { return false }
+    alone.play(level, cook)
+  }
+
+  true
+}
+
+fn Model.is_stuck(self, level: Level) -> Bool {
+  if not @movers(level).all(cook => @is_circling(level, cook)) { return false }
+  not @would_hat_come_off(level)
+    or Model { ..self, wearer: none }.movers(level).all(cook => @is_circling(level, cook))
+}
+
 pub fn Model.is_over(self, level: Level) -> Bool {
   every cook, recipe in level.recipes { @places[cook] >= recipe.steps.size }
 }
@@ -83,7 +109,7 @@ pub fn Model.is_over(self, level: Level) -> Bool {
 pub fn Model.is_ruined(self, level: Level) -> Bool {
   if @had_mishap or @pots.any(amount => amount < 0 or amount > 255) { return true }
   is_over = @is_over(level)
-  if not is_over and @movers(level).all(cook => @is_circling(level, cook)) { return true }
+  if not is_over and @is_stuck(level) { return true }
   level.rules.any(rule => {
     (is_over or rule.timing == :at_any_time)
       and rule.conditions.all(each => holds(each.test, @pots[each.pot]))
@@ -300,4 +326,21 @@ pub fn spinning_level(edit rng: random.Rng) -> Level {
   }
 
   parser.parse(source)
+}
+
+// Most cooks get a stretch. It's often the same as the last cook's, so that teams stay alike.
+pub fn with_random_hat(level: Level, edit rng: random.Rng) -> Level {
+  var hat = Hat {}
+  for cook, recipe in level.recipes {
+    size = recipe.steps.size
+    if size == 0 or rng.below(6) == 0 { continue }
+    (a, b) = (u8(rng.below(size)), u8(rng.below(size)))
+    hat.stretches[cook] = match rng.below(4) {
+      0 => Stretch { first: 0, last: u8(size - 1) }
+      1 | 2 if cook > 0 and hat.stretches[cook - 1] is some(same) and same.last < size => same
+      else => Stretch { first: min(a, b), last: max(a, b) }
+    }
+  }
+
+  Level { ..level, hat }
 }

@@ -109,6 +109,10 @@ fn describe_waits(game: Game) -> Text {
 fn describe_wait(game: Game, cook: CookId) -> Text? {
   level = game.level
   wanted = match try game.kitchen.next_action(level, cook) {
+    _ if game.kitchen.can_move_but_for_hat(level, cook) => {
+      wearer = game.kitchen.wearer() else panic("nobody waits for a hat that's free")
+      "{level.recipes[wearer].cook}'s hat"
+    }
     :grab(tool) => {
       holder = holder_name(game, tool) else panic("nobody waits for a tool that's free")
       "{holder}'s {level.tools[tool]}"

@@ -1,3 +1,4 @@
+import ./hat { Stretch }
 import ./parser
 
 fn played(source: Str, schedule: [CookId]) -> Game {
@@ -79,4 +80,40 @@ test "whatever the step, no part of its narration goes untold" {
   }
 
   expect told.contains("hums") and told.contains("whistles")
+}
+
+// Ada makes one move, with every step of both recipes under the hat.
+fn under_the_hat(ada: Str, bo: Str) -> Game {
+  var level = parser.parse("pot salt 0\ntool knife\ncook Ada\n{ada}\ncook Bo\n{bo}")
+  for cook in 0..2 {
+    level.hat.stretches[cook] = Stretch { first: 0, last: u8(level.recipes[cook].steps.size - 1) }
+  }
+
+  Game.replay(level, [0])
+}
+
+fn why_bo_cannot_move(bo: Str) -> Text {
+  refusal(under_the_hat("grab knife\ndrop knife", bo), 1, :waiting)
+}
+
+test why_bo_cannot_move {
+  "salt = 1"       => "Bo waits for Ada's hat."
+  "await salt = 0" => "Bo waits for Ada's hat."
+  "go to 1"        => "Bo waits for Ada's hat."
+  "await salt = 1" => "Bo waits for the salt."
+  "grab knife"     => "Bo waits for Ada's knife."
+}
+
+fn deadlock(ada: Str, bo: Str) -> Text? {
+  game = under_the_hat(ada, bo)
+  if game.outcome == :ruined(:deadlock) { describe_waits(game) } else { none }
+}
+
+test deadlock {
+  "salt = 1\nawait salt = 0", "grab knife"  => "Ada waits for the salt, Bo waits for Ada's hat"
+  "salt = 1\nawait salt = 0", "go to 1"     => "Ada waits for the salt, Bo goes round in circles"
+  "grab knife\ngo to 2", "grab knife"       => "Ada goes round in circles, Bo waits for Ada's knife"
+  "go to 1", "salt = 1"                     => "Ada goes round in circles, Bo waits for Ada's hat"
+  "salt = 1\nsalt = 0\ngo to 1", "salt = 1" => none
+  "stop\nsalt = 1", "salt = 1"              => none
 }

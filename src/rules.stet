@@ -12,13 +12,14 @@ pub spec fn is_true_of(test: Test, value: Int) -> Bool {
 pub spec fn has_member(set: Bits, id: Int) -> Bool { 0 <= id < 8 and (set >> id) & 1 == 1 }
 
 // Each pot has its starting amount. Each cook is at its first step, has seen 0 and holds nothing.
+// Nobody wears the hat.
 pub spec fn start_of(level: Level) -> Kitchen {
   var pots = [Amount(0); max_pots]
   for id in 0..max_pots {
     if id < level.pots.size { pots[id] = level.pots[id].start }
   }
 
-  Kitchen { pots, cooks: [Cook { step: 0, memory: 0, tools: 0 }; max_cooks] }
+  Kitchen { pots, cooks: [Cook { step: 0, memory: 0, tools: 0, wears_hat: false }; max_cooks] }
 }
 
 pub spec fn Kitchen.satisfies(self, condition: Condition) -> Bool {
@@ -39,13 +40,30 @@ pub spec fn Kitchen.action_of(self, level: Level, cook: CookId) -> Action {
   level.recipes[cook].steps[@cooks[cook].step].action
 }
 
-// A cook who has work can move, unless it's waiting for a tool or a pot.
-pub spec fn Kitchen.is_ready(self, level: Level, cook: CookId) -> Bool {
+// But for the hat, a cook who has work can move, unless it's waiting for a tool or a pot.
+pub spec fn Kitchen.is_ready_but_for_hat(self, level: Level, cook: CookId) -> Bool {
   @has_work(level, cook) and match @action_of(level, cook) {
     :grab(tool) => not @is_taken(tool)
     :wait(condition) => @satisfies(condition)
     else => true
   }
+}
+
+pub spec fn is_under_hat(level: Level, cook: CookId, step: Int) -> Bool {
+  cook < level.recipes.size
+    and step < level.recipes[cook].steps.size
+    and level.hat.stretches[cook] is some(stretch)
+    and stretch.first <= step <= stretch.last
+}
+
+// The cook's next step is under the hat, and another cook wears it.
+pub spec fn Kitchen.waits_for_hat(self, level: Level, cook: CookId) -> Bool {
+  is_under_hat(level, cook, @cooks[cook].step)
+    and any other in 0..max_cooks { other != cook and @cooks[other].wears_hat }
+}
+
+pub spec fn Kitchen.is_ready(self, level: Level, cook: CookId) -> Bool {
+  @is_ready_but_for_hat(level, cook) and not @waits_for_hat(level, cook)
 }
 
 // How the cook's next step would go wrong by itself.
@@ -70,7 +88,7 @@ pub spec fn Kitchen.after(self, level: Level, cook: CookId) -> Kitchen {
 
   if not @is_ready(level, cook) or @mishap(level, cook) is not none { return self }
   var pots = @pots, cooks = @cooks
-  Cook { step, memory, tools } = @cooks[cook]
+  Cook { step, memory, tools, .. } = @cooks[cook]
   cooks[cook].step = step + 1
   match @action_of(level, cook) {
     :look(pot) => cooks[cook].memory = pots[pot]
@@ -82,6 +100,9 @@ pub spec fn Kitchen.after(self, level: Level, cook: CookId) -> Kitchen {
     :jump(some(test), to) => if is_true_of(test, memory) { cooks[cook].step = to }
     :wait(_) | :need(_) => {}
   }
+
+  cooks[cook].wears_hat =
+    is_under_hat(level, cook, step) and is_under_hat(level, cook, cooks[cook].step)
 
   prove every other in 0..max_cooks {
     other == cook or @cooks[other].tools & cooks[cook].tools == 0
@@ -112,15 +133,50 @@ pub spec fn Kitchen.idles_for(self, level: Level, cook: CookId, moves: Int) -> B
 // Unlike an Int, this has no limit.
 pub spec data Moves { count: Int }
 
-// The cook is going round in circles: moving alone, it would idle forever.
-pub spec fn Kitchen.is_circling(self, level: Level, cook: CookId) -> Bool {
+pub spec fn Kitchen.idles_forever(self, level: Level, cook: CookId) -> Bool {
   opaque
   every moves: Moves { @idles_for(level, cook, moves.count) }
 }
 
-// The cook can't move, or is going round in circles.
+pub spec fn Kitchen.bareheaded(self) -> Kitchen {
+  var cooks = @cooks
+  for id in 0..max_cooks { cooks[id].wears_hat = false }
+  Kitchen { pots: @pots, cooks }
+}
+
+// The cook is going round in circles: moving alone, it would idle forever. Once nobody wears the
+// hat, it can't hold up a cook who moves alone, so this is as if there were no hat.
+pub spec fn Kitchen.is_circling(self, level: Level, cook: CookId) -> Bool {
+  @bareheaded().idles_forever(level, cook)
+}
+
+// Moving alone, the cook would wear the hat through this many steps, or as many as it can make.
+pub spec fn Kitchen.wears_hat_for(self, level: Level, cook: CookId, moves: Int) -> Bool {
+  decreases max(moves, 0)
+
+  @cooks[cook].wears_hat
+    and (moves <= 0 or @after(level, cook).wears_hat_for(level, cook, moves - 1))
+}
+
+pub spec fn Kitchen.wears_hat_forever(self, level: Level, cook: CookId) -> Bool {
+  opaque
+  every moves: Moves { @wears_hat_for(level, cook, moves.count) }
+}
+
+// The hat's wearer, moving alone, would never take it off.
+pub spec fn Kitchen.is_hat_kept(self, level: Level) -> Bool {
+  any cook in 0..max_cooks {
+    @cooks[cook].wears_hat and @wears_hat_forever(level, CookId(cook))
+  }
+}
+
+// Even with no hat, the cook couldn't move or would be going round in circles.
+pub spec fn Kitchen.is_stalled(self, level: Level, cook: CookId) -> Bool {
+  not @is_ready_but_for_hat(level, cook) or @is_circling(level, cook)
+}
+
 pub spec fn Kitchen.gets_nowhere(self, level: Level, cook: CookId) -> Bool {
-  not @is_ready(level, cook) or @is_circling(level, cook)
+  @is_stalled(level, cook) or (@waits_for_hat(level, cook) and @is_hat_kept(level))
 }
 
 pub spec fn Kitchen.is_stuck(self, level: Level) -> Bool {
