@@ -59,8 +59,14 @@ pub fn Kitchen.never_takes_hat_off(self, level: Level, cook: CookId) -> Bool {
 }
 
 // A search asks about one cook's record and pots again for every place that the others can be in.
-pub type CircleCache { pub readonly level: Level, answers: Map<(Kitchen, CookId), Bool> = Map() }
-  claim every asked, answer in @answers { answer == asked.0.is_circling(@level, asked.1) }
+pub type CircleCache { pub readonly level: Level, answers: Map<Question, Bool> = Map() }
+  claim every asked, answer in @answers {
+    answer == asked.kitchen().is_circling(@level, asked.cook)
+  }
+
+data Question { pots: [Amount; max_pots], cook: CookId, record: Cook }
+
+spec fn Question.kitchen(self) -> Kitchen { Kitchen.of_one_cook(@pots, @cook, @record) }
 
 // It forgets everything once it has this many answers, so that it stays within a few megabytes.
 const most_answers = 32_768
@@ -70,9 +76,10 @@ pub fn CircleCache.new(level: Level) -> CircleCache { CircleCache { level } }
 pub fn CircleCache.goes_round_in_circles(edit self, kitchen: Kitchen, cook: CookId) -> Bool {
   claim @level == old @level and result == kitchen.is_circling(@level, cook)
 
-  if @answers.get((kitchen, cook)) is some(known) { return known }
+  asked = Question { pots: kitchen.pots, cook, record: kitchen.cooks[cook] }
+  if @answers.get(asked) is some(known) { return known }
   if @answers.size == most_answers { @answers.clear() }
   answer = kitchen.goes_round_in_circles(@level, cook)
-  @answers[(kitchen, cook)] = answer
+  @answers[asked] = answer
   answer
 }

@@ -6,3 +6,5 @@ import ./level { max_cooks }
 pub data Stretch { first: u8, last: u8 } where first <= last
 
 pub data Hat { stretches: [Stretch?; max_cooks] = [none; max_cooks] }
+
+pub fn Hat.is_empty(self) -> Bool { @stretches.all(stretch => stretch is none) }

@@ -5,9 +5,7 @@
 part packing
 
 import ./kitchen { Bits, Cook, Kitchen, bit }
-import ./level {
-  Action, Amount, CookId, Level, PotId, Recipe, ToolId, max_cooks, max_pots, max_tools,
-}
+import ./level { Action, Amount, CookId, Level, PotId, ToolId, max_cooks, max_pots, max_tools }
 
 // The lowest bits of the first word aren't part of the kitchen. They're its marks, which are an
 // entry of the trail: a bit for each cook, and one more.
@@ -19,9 +17,9 @@ pub const mark_bits: u64 = (1 << mark_width) - 1
 const word_counts = [1, 2, 4]
 const full_width = 8
 
-// Where a cook resumes, and the tools that it holds there. The step nearly always decides the
-// tools, so numbering the pairs takes fewer bits than storing both.
-pub data Place { step: u8, tools: Bits }
+// Where a cook resumes, and what it holds and wears there. The step nearly always decides the rest,
+// so numbering the places takes fewer bits than storing their parts.
+pub data Place { step: u8, tools: Bits, wears_hat: Bool }
 
 pub data Field { word: Size = 0, shift: Size = 0, width: Size = 0 }
   where word < 4, shift < 64, width < 32, shift + width <= 64
@@ -60,9 +58,7 @@ pub data Layout {
 
 // Uses as few words as it can, and shares their spare bits among the pots that could use them.
 pub fn Layout.new(level: Level, room: Room) -> Layout {
-  cooks = List.filled_by(max_cooks, cook => CookLayout {
-    places: places_of(level.recipes.get(cook) else Recipe { cook: "" }),
-  })
+  cooks = List.filled_by(max_cooks, cook => CookLayout { places: places_of(level, CookId(cook)) })
 
   var widths = room.widths
   for pot in 0..level.pots.size {
@@ -159,9 +155,9 @@ pub inline fn Layout.unpack_for<n>(self, words: [u64; n], id: CookId) -> Kitchen
 
   var pots = [Amount(0); max_pots]
   for pot in 0..max_pots { pots[pot] = Amount(@pots[pot].value_in(words)) }
-  Place { step, tools } = @cooks[id].places[@cooks[id].place.value_in(words)]
+  Place { step, tools, wears_hat } = @cooks[id].places[@cooks[id].place.value_in(words)]
   memory = Amount(@cooks[id].memory.value_in(words))
-  Kitchen.of_one_cook(pots, id, Cook { step, memory, tools })
+  Kitchen.of_one_cook(pots, id, Cook { step, memory, tools, wears_hat })
 }
 
 fn Layout.value_of(self, kitchen: Kitchen, part: Part) -> Size? {
@@ -174,20 +170,21 @@ fn Layout.value_of(self, kitchen: Kitchen, part: Part) -> Size? {
     :place(id) => try @cooks[id].places.find(Place {
       step: kitchen.cooks[id].step,
       tools: kitchen.cooks[id].tools,
+      wears_hat: kitchen.cooks[id].wears_hat,
     })
     :memory(id) => Size(kitchen.cooks[id].memory)
   }
 }
 
 // The places that a cook might reach, in the order of their steps.
-fn places_of(recipe: Recipe) -> List<Place> {
-  var places: List<Place> = [Place { step: 0, tools: 0 }], index = 0
+fn places_of(level: Level, cook: CookId) -> List<Place> {
+  var places: List<Place> = [Place { step: 0, tools: 0, wears_hat: false }], index = 0
   var seen = Set.of(places)
   while index < places.size {
     place = places[index]
     index += 1
-    step = recipe.steps.get(place.step) else continue
-    for next in place.next(step.action) {
+    if not level.has_step(cook, place.step) { continue }
+    for next in place.next(level, cook, level.recipes[cook].steps[place.step].action) {
       if seen.add(next) { places.push(next) }
     }
   }
@@ -196,15 +193,19 @@ fn places_of(recipe: Recipe) -> List<Place> {
 }
 
 // Where a step leads. For a jump with a test, that's if it passes, and then if it fails.
-pub fn Place.next(self, action: Action) -> List<Place> {
-  next = Place { ..self, step: @step + 1 }
+pub fn Place.next(self, level: Level, cook: CookId, action: Action) -> List<Place> {
+  next = @moved_to(level, cook, @step + 1)
   match action {
     :grab(tool) => [Place { ..next, tools: @tools | bit(tool) }]
     :put_back(tool) => [Place { ..next, tools: @tools & ~bit(tool) }]
-    :jump(none, to) => [Place { ..self, step: to }]
-    :jump(some(_), to) => [Place { ..self, step: to }, next]
+    :jump(none, to) => [@moved_to(level, cook, to)]
+    :jump(some(_), to) => [@moved_to(level, cook, to), next]
     else => [next]
   }
+}
+
+fn Place.moved_to(self, level: Level, cook: CookId, step: u8) -> Place {
+  Place { ..self, step, wears_hat: level.needs_hat(cook, @step) and level.needs_hat(cook, step) }
 }
 
 // The most that the pot starts with, or is set to.

@@ -1,4 +1,5 @@
 import random
+import ./hat { Hat, Stretch }
 import ./level { CookId }
 import ./menu
 import ./model
@@ -35,6 +36,20 @@ test "a cook who may skip any grab has a place for each set of tools, and still 
 
   layout = Layout.new(parser.parse(source + recipe + "taste p0\n".repeat(231)), Room {})
   expect layout.words == 4 and layout.cooks[0].record.width == 24
+}
+
+test "a cook who may jump in under the hat has more places, and still fits" {
+  var source = "", recipe = "cook Ada Bo Cy Di Ed\n"
+  for id in 0..8 {
+    source.add("pot p{id} 255\ntool t{id}\n")
+    recipe.add("taste p{id}\nif seen = 0 go to {3 * id + 4}\ngrab t{id}\n")
+  }
+
+  for step in 156..=255 { recipe.add("if seen = 1 go to {step}\n") }
+  hat = Hat { stretches: [Stretch { first: 124, last: 254 }; max_cooks] }
+  level = parser.parse(source + recipe + "taste p0\n".repeat(131)).with_hat(hat)
+  layout = Layout.new(level, Room {})
+  expect layout.words == 4 and layout.cooks[0].record.width == 25
 }
 
 test "two kitchens pack alike only if they're the same" (seed: u64) {

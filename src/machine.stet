@@ -180,7 +180,7 @@ data Cook {
   mask: u64,
   working: u64,
   may_wait: Bool,
-  gates: List<Check>,  // Whether it can move, in each of its places.
+  gates: List<Check>,  // Whether it can move but for the hat, in each of its places.
   limits: List<Limit>,
 }
 
@@ -190,6 +190,7 @@ pub type Machine {
   pub readonly level: Level,
   pub readonly layout: Layout,
   pub readonly has_loops: Bool,
+  has_hat: Bool,
   cooks: List<Cook>,
   positions: u64,  // Each cook's byte of these says where its place is, and how wide.
   widths: u64,
@@ -204,6 +205,7 @@ pub type Machine {
       and (@widths >> (8 * id)) & 0xff == @layout.cooks[id].place.width
   }
   claim @has_loops == @level.recipes.any(recipe => recipe.has_loop())
+  claim @has_hat == not @level.hat.is_empty()
   claim are_steps(@steps, @level, @layout)
   claim are_rules(@rules_at_any_time, @level, @layout, :at_any_time)
   claim are_rules(@rules_at_the_end, @level, @layout, :at_the_end)
@@ -439,6 +441,38 @@ inline fn Machine.find_ready<n>(self, edit block: Block<n>) {
 
   block.ready[..block.size].fill(0)
   for id in 0..@cooks.size { @cooks[id].add_if_ready(u64(1) << id, edit block) }
+  if @has_hat { @hold_back_for_hat(edit block) }
+}
+
+fn Machine.hold_back_for_hat<n>(self, edit block: Block<n>) {
+  for at in 0..block.size { block.ready[at] &= ~@waiting_for_hat(block.kitchen(at)) }
+}
+
+// Returns a bit for each cook whose next step is under the hat while another wears it.
+inline fn Machine.waiting_for_hat<n>(self, kitchen: [u64; n]) -> u64 {
+  wearer = @wearer(kitchen) else return 0
+  var waiting: u64 = 0
+  for id in 0..@cooks.size {
+    cook = CookId(id)
+    if cook != wearer and @level.needs_hat(cook, @place(kitchen, cook).step) {
+      waiting |= u64(1) << id
+    }
+  }
+
+  waiting
+}
+
+inline fn Machine.wearer<n>(self, kitchen: [u64; n]) -> CookId? {
+  if not @has_hat { return none }
+  for id in 0..@cooks.size {
+    if @place(kitchen, CookId(id)).wears_hat { return CookId(id) }
+  }
+
+  none
+}
+
+inline fn Machine.place<n>(self, kitchen: [u64; n], cook: CookId) -> Place {
+  @layout.cooks[cook].places[@cooks[cook].place(kitchen)]
 }
 
 // A cook who never waits can move until it has finished, so it needs no lookup.
@@ -591,12 +625,13 @@ pub inline fn Machine.ends_badly<n>(self, kitchen: [u64; n]) -> Bool {
     or @rules_at_the_end.any(rule => rule.all(condition => holds(kitchen, condition)))
 }
 
-// Takes a kitchen that wasn't stuck, before and after `advance` made this cook's move. Is every
-// cook who can still move now going round in circles?
+// Takes a kitchen that wasn't stuck, before and after `advance` made this cook's move. Is it stuck
+// now, though some cooks may still go round in circles?
 //
 // Following a cook may take thousands of steps, so it isn't done after an idle one. That can't lead
-// into a circle, since the cook would have been going round it already. After any other step the
-// mover is followed first, and usually settles it.
+// into a circle, since the cook would have been going round it already. After any other step, or
+// one that puts on the hat and so may shut others out, the mover is followed first, and usually
+// settles it.
 pub fn Machine.has_got_stuck<n>(
   self,
   before: [u64; n],
@@ -617,7 +652,9 @@ pub fn Machine.has_got_stuck<n>(
   }
 
   can_go_on = marks(after) & bit(cook) != 0
-  if can_go_on and (@idles(before, cook) or not @is_circling(after, cook)) { return false }
+  puts_hat_on = @has_hat and @place(after, cook).wears_hat and not @place(before, cook).wears_hat
+  if can_go_on and not puts_hat_on and @idles(before, cook) { return false }
+  if can_go_on and not @is_circling(after, cook) { return false }
   @is_stuck(after, edit cache)
 }
 
@@ -659,6 +696,8 @@ fn Machine.is_stuck<n>(self, kitchen: [u64; n], edit cache: CircleCache) -> Bool
     }
   }
 
+  waiting = @waiting_for_hat(kitchen)
+  var is_hat_wanted = false
   for id in 0..@cooks.size {
     invariant every unpacked: Kitchen {
       if cache.level == @level and @layout.is_packing(kitchen, unpacked) {
@@ -667,16 +706,23 @@ fn Machine.is_stuck<n>(self, kitchen: [u64; n], edit cache: CircleCache) -> Bool
     }
 
     cook = CookId(id)
-    if not @can_move(kitchen, cook) { continue }
-    if not cache.goes_round_in_circles(@kitchen_for(kitchen, cook), cook) { return false }
+    if not @can_move_but_for_hat(kitchen, cook) { continue }
+    if cache.goes_round_in_circles(@kitchen_for(kitchen, cook), cook) { continue }
+    if (waiting >> id) & 1 == 0 { return false }
+    is_hat_wanted = true
   }
 
-  true
+  not is_hat_wanted
+    or (@wearer(kitchen) is some(wearer)
+      and (not @can_move_but_for_hat(kitchen, wearer)
+        or @kitchen_for(kitchen, wearer).never_takes_hat_off(@level, wearer)))
 }
 
-inline fn Machine.can_move<n>(self, kitchen: [u64; n], cook: CookId) -> Bool {
+inline fn Machine.can_move_but_for_hat<n>(self, kitchen: [u64; n], cook: CookId) -> Bool {
   claim every unpacked: Kitchen {
-    if @layout.is_packing(kitchen, unpacked) { result == unpacked.is_ready(@level, cook) }
+    if @layout.is_packing(kitchen, unpacked) {
+      result == unpacked.is_ready_but_for_hat(@level, cook)
+    }
   } by {
     goes_when_ready(@level, @layout, @cooks[cook], cook, kitchen, unpacked)
   }
@@ -694,6 +740,7 @@ pub fn Machine.new(level: Level, layout: Layout) -> Machine {
     level,
     layout,
     has_loops: level.recipes.any(recipe => recipe.has_loop()),
+    has_hat: not level.hat.is_empty(),
     cooks: List.filled_by(level.recipes.size, cook => Cook.new(level, layout, CookId(cook))),
     positions: byte_for_each_cook(layout.cooks.map(cook => u8(cook.place.position()))),
     widths: byte_for_each_cook(layout.cooks.map(cook => u8(cook.place.width))),
@@ -758,7 +805,7 @@ fn compile_step(
 
   place = layout.cooks[cook].places.get(number) else return Step {}
   action = action_at(level, cook, place) else return Step {}
-  next = place.next(action)
+  next = place.next(level, cook, action)
   passed = flips_to(layout.cooks[cook], number, next[0], numbers)
   jumps = if next.get(1) is some(other) {
     passed | (flips_to(layout.cooks[cook], number, other, numbers) << 32)

@@ -62,7 +62,8 @@ fn breaks_a_rule(kitchen: Kitchen, level: Level) -> Bool {
 
 test "a packed kitchen does what a Kitchen does" (seed: u64) {
   var rng = random.new(seed)
-  level = model.busy_level(edit rng)
+  bare = model.busy_level(edit rng)
+  level = if each(false, true) { model.with_random_hat(bare, edit rng) } else { bare }
   for words in [1, 2, 4] {
     layout = Layout.new(level, Room { words })
     match layout.words {

@@ -37,6 +37,7 @@ pub spec fn Layout.agrees(self, kitchen: Kitchen, part: Part, value: Int) -> Boo
     :place(cook) => @cooks[cook].places.get(value) is some(place)
       and place.step == kitchen.cooks[cook].step
       and place.tools == kitchen.cooks[cook].tools
+      and place.wears_hat == kitchen.cooks[cook].wears_hat
     :memory(cook) => value == kitchen.cooks[cook].memory
   }
 }

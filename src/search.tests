@@ -82,6 +82,19 @@ test "par agrees with the model when cooks wait in loops" (seed: u64) {
   expect checked_par(level) == cheapest_with_loops(level)
 }
 
+test "with a hat, par agrees with trying every interleaving" (seed: u64) {
+  var rng = random.new(seed)
+  level = model.with_random_hat(model.tiny_level(edit rng), edit rng)
+  expect checked_par(level) == model.cheapest_of_all(level, Model.new(level))
+}
+
+test "with a hat, par agrees with the model when cooks wait in loops" (seed: u64) {
+  set_time_limit(120s)
+  var rng = random.new(seed)
+  level = model.with_random_hat(model.spinning_level(edit rng), edit rng)
+  expect checked_par(level) == cheapest_with_loops(level)
+}
+
 test "the tiny levels include safe ones, and pars from 0 to 2" {
   var rng = random.new(1), counts = Map<Int, Int>()
   for _ in 0..500 {
@@ -234,6 +247,22 @@ test "the report is exactly the plain search's, when cooks wait in loops" (seed:
 
   if Kitchen.new(level).outcome(level) is :ruined(_) { return }
   expect search_in(Layout.new(level, Room { words: 4 }), level, 3000, BatchSize {}) == plain
+}
+
+test "the report is exactly the plain search's, with a hat" (seed: u64) {
+  set_time_limit(120s)
+  var rng = random.new(seed)
+  for bare in [
+    model.busy_level(edit rng),
+    model.spinning_level(edit rng),
+    model.crowded_level(edit rng),
+  ] {
+    level = model.with_random_hat(bare, edit rng)
+    plain = plain_search.find_par(level, 2000)
+    for budget in [2000, 1 + rng.below(plain.states + 1)] { expect_plain_report(level, budget) }
+    if Kitchen.new(level).outcome(level) is :ruined(_) { continue }
+    expect search_in(Layout.new(level, Room { words: 4 }), level, 2000, BatchSize {}) == plain
+  }
 }
 
 test "the report is the same when kitchens take four words" (seed: u64) {

@@ -1,6 +1,7 @@
 // Cooks who share a recipe can trade records without changing what can happen next, or what it
 // costs. So a search need only follow the kitchens in which their records are sorted, and can count
 // each of those as all the kitchens that sort to it. With five such cooks, that's up to 120.
+// They need the same steps under the hat, too.
 part proofs/trading
 
 import cpu/simd512
@@ -59,7 +60,9 @@ fn have_one_recipe(level: Level, a: CookId, b: CookId) -> Bool {
   claim result == share_a_recipe(level, a, b)
 
   (first, second) = (level.recipes[a].steps, level.recipes[b].steps)
-  first.size == second.size and every at in 0..first.size { first[at].action == second[at].action }
+  level.hat.stretches[a] == level.hat.stretches[b]
+    and first.size == second.size
+    and every at in 0..first.size { first[at].action == second[at].action }
 }
 
 fn pair(level: Level, layout: Layout, first: CookId, second: CookId) -> Pair {

@@ -78,6 +78,7 @@ proof fn goes_round_again(level: Level, kitchen: Kitchen, cook: CookId, moves: I
 pub spec fn share_a_recipe(level: Level, a: CookId, b: CookId) -> Bool {
   a < level.recipes.size
     and b < level.recipes.size
+    and level.hat.stretches[a] == level.hat.stretches[b]
     and level.recipes[a].steps.size == level.recipes[b].steps.size
     and every at in 0..level.recipes[a].steps.size {
       level.recipes[a].steps[at].action == level.recipes[b].steps[at].action

@@ -15,7 +15,8 @@ spec fn target_field(layout: Layout, cook: CookId, action: Action) -> Field {
 }
 
 spec fn place_of(kitchen: Kitchen, cook: CookId) -> Place {
-  Place { step: kitchen.cooks[cook].step, tools: kitchen.cooks[cook].tools }
+  record = kitchen.cooks[cook]
+  Place { step: record.step, tools: record.tools, wears_hat: record.wears_hat }
 }
 
 // The step writes the value that the rules give, unless it goes wrong or that has no room.
