@@ -10,6 +10,7 @@ import terminal
 import extra/term_ui as ui
 import ./app { App }
 import ./game { Game }
+import ./hat
 import ./level { Level, max_cooks }
 import ./menu { Course }
 import ./narration
@@ -22,6 +23,7 @@ import ./view
 // or else a file. With no command, the game starts at the first level.
 data Options {
   budget: Budget = 10_000_000,  // give up on par after N kitchen states
+  hat: List<Text>,              // for solve and replay, put steps under the hat, as in 1:1-3,2:2-2
   command: Command?,
 }
 
@@ -32,7 +34,7 @@ type Command =
   | solve(level: cli.File)                   // find par, and a schedule that makes it
   | replay(level: cli.File, schedule: Text)  // cook a schedule, which has a digit for each move
 
-Options is cli.Cli { command as "COMMAND" }
+Options is cli.Cli { hat as "--hat STRETCHES", command as "COMMAND" }
 
 // Each case holds the message for the user.
 type Failure = illegal_move(Text) | no_terminal(Text) | bad_input(Text)
@@ -54,15 +56,22 @@ fn main() -> u8 {
 }
 
 fn run(options: Options) {
+  if options.hat.size > 1 { fail Failure.bad_input("--hat can only be given once") }
+  stretches = options.hat.first()
+  if stretches is not none and options.command is not some(:solve(_) | :replay(_, _)) {
+    fail Failure.bad_input("--hat is only for solve and replay")
+  }
+
   match options.command else :play(none) {
     :play(name) => play(new_app(name, options.budget))
     :levels => print(printout.level_list(menu.courses()))
     :show(name) => print(printout.puzzle(load(name)))
     :solve(name) => {
-      level = load(name)
+      level = load_with_hat(name, stretches)
       print(printout.solution(level, search.find_par(level, options.budget)))
     }
-    :replay(name, schedule) => print(printout.dinner(replay(load(name), schedule)))
+    :replay(name, schedule) =>
+      print(printout.dinner(replay(load_with_hat(name, stretches), schedule)))
   }
 }
 
@@ -105,6 +114,12 @@ fn load(name: cli.File) -> Level {
   parser.parse(source) catch e {
     fail Failure.bad_input("{name.text()}:{e.line}: {e.message}")
   }
+}
+
+fn load_with_hat(name: cli.File, stretches: Text?) -> Level {
+  level = load(name)
+  text = stretches else return level
+  level.with_hat(hat.parse(text, level)) catch e { fail Failure.bad_input("--hat: {e.reason}") }
 }
 
 fn replay(level: Level, digits: Str) -> Game {

@@ -219,3 +219,64 @@ test "a loop that keeps changing a pot is no disaster" with scenarios {
     "There's no par: no schedule can ruin this dinner. States searched: 3.",
   ])
 }
+
+test "a hat that leaves out the tasting doesn't save the soup, and waiting for it is free"
+    with scenarios {
+  expect_output("", "replay soup 112122 --hat 2:2-3,1:2-3", [
+    "  1 Ada tastes the soup. (sees 0)",
+    "  1 Ada finds it bland, and gets the salt.",
+    "  ! Ada has to look at a picture of somebody's dog.",
+    "  2 Bo tastes the soup. (sees 0)",
+    "  1 Ada salts it from a great height. (salt is 1)",
+    "  2 Bo finds it bland, and gets the salt.",
+    "  2 Bo salts it from a great height. (salt is 2)",
+    "RUINED! The soup is now legally a sea. A gull lands on it.",
+    "That took 1 interruption.",
+  ])
+}
+
+test "solve attacks the hat" with scenarios {
+  with_tool(() => {
+    expect run_command("solve soup --hat 1:2-3,2:2-3").stdout.starts_with("Par is 1.")
+    expect run_command("solve soup --hat 1:1-3,2:1-3").stdout
+      == "There's no par: no schedule can ruin this dinner. States searched: 11.\n"
+  })
+}
+
+test "a move under another's hat is refused, and so is a bad or misplaced --hat" with scenarios {
+  with_tool(() => {
+    expect run_command("replay soup 12 --hat 1:1-3,2:1-1")
+      == failed(1, "move 2 can't be made. Bo waits for Ada's hat.")
+    expect run_command("solve soup --hat 3:1-1") == failed(2, "--hat: there's no cook 3")
+    expect run_command("replay soup 1 --hat 1:1-4") == failed(2, "--hat: cook 1 has no step 4")
+    expect run_command("solve soup --hat 1:1-3 --hat 2:1-3")
+      == failed(2, "--hat can only be given once")
+    for command in ["", "play soup ", "levels ", "show soup "] {
+      expect run_command("{command}--hat 1:1-1") == failed(2, "--hat is only for solve and replay")
+    }
+  })
+}
+
+const bell = "pot bell 0\ncook Ada\ncheck bell\nif seen = 1 stop\ngo to 1\ncook Bo\nbell = 1"
+
+test "waiting for a hat that goes round in circles is a deadlock" with scenarios {
+  expect_output(bell, "replay mine 1 --hat 1:1-3,2:1-1", [
+    "  1 Ada: check bell (sees 0)",
+    "RUINED! Deadlock: Ada goes round in circles, Bo waits for Ada's hat. The guests send out for pizza.",
+    "That took 0 interruptions.",
+  ])
+}
+
+test "it's no deadlock if the hat comes off on the way round" with scenarios {
+  expect_output(bell, "replay mine 112111 --hat 1:1-2,2:1-1", [
+    "  1 Ada: check bell (sees 0)",
+    "  1 Ada: if seen = 1 stop",
+    "  ! Ada has to look at a picture of somebody's dog.",
+    "  2 Bo: bell = 1 (bell is 1)",
+    "  1 Ada: go to 1",
+    "  1 Ada: check bell (sees 1)",
+    "  1 Ada: if seen = 1 stop",
+    "Dinner is served. It is, regrettably, delicious.",
+    "That took 1 interruption.",
+  ])
+}
