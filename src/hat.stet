@@ -5,9 +5,74 @@ import ./level { CookId, Level, max_cooks }
 // Steps are counted from 0, and both ends are included.
 pub data Stretch { first: u8, last: u8 } where first <= last
 
+pub fn Stretch.between(a: u8, b: u8) -> Stretch { Stretch { first: min(a, b), last: max(a, b) } }
+
 pub data Hat { stretches: [Stretch?; max_cooks] = [none; max_cooks] }
 
 pub fn Hat.is_empty(self) -> Bool { @stretches.all(stretch => stretch is none) }
+
+// How many steps are under it, summed over the cooks.
+pub fn Hat.steps(self) -> Int {
+  var total = 0
+  for cook in 0..max_cooks { total += length(@stretches[cook]) }
+  total
+}
+
+fn length(stretch: Stretch?) -> Int {
+  if stretch is some(given) { Int(given.last) - given.first + 1 } else { 0 }
+}
+
+// Is every step that's under the other hat under this one too?
+pub fn Hat.includes(self, other: Hat) -> Bool {
+  every cook in 0..max_cooks { covers(@stretches[cook], other.stretches[cook]) }
+}
+
+fn covers(outer: Stretch?, inner: Stretch?) -> Bool {
+  part = inner else return true
+  outer is some(whole) and whole.first <= part.first and part.last <= whole.last
+}
+
+// The smallest hat that includes both.
+pub fn Hat.joined(self, other: Hat) -> Hat {
+  var both = Hat {}
+  for cook in 0..max_cooks {
+    both.stretches[cook] = span(@stretches[cook], other.stretches[cook])
+  }
+
+  both
+}
+
+pub fn span(one: Stretch?, other: Stretch?) -> Stretch? {
+  a = one else return other
+  b = other else return one
+  Stretch { first: min(a.first, b.first), last: max(a.last, b.last) }
+}
+
+// Fewer steps win, and ties go by each cook's stretch in turn.
+pub fn is_better(a: Hat, b: Hat) -> Bool {
+  if a.steps() != b.steps() { return a.steps() < b.steps() }
+  for cook in 0..max_cooks {
+    (mine, theirs) = (rank(a.stretches[cook]), rank(b.stretches[cook]))
+    if mine != theirs { return mine < theirs }
+  }
+
+  false
+}
+
+// Having none comes first, then the lower first step, and then the lower last.
+fn rank(stretch: Stretch?) -> Int {
+  if stretch is some(given) { 256 * Int(given.first) + given.last } else { -1 }
+}
+
+// Writes what `parse` reads.
+pub fn Hat.text(self) -> Text {
+  var parts = List<Text>()
+  for cook, stretch in @stretches {
+    if stretch is some(given) { parts.push("{cook + 1}:{given.first + 1}-{given.last + 1}") }
+  }
+
+  parts.join(",")
+}
 
 pub data BadHat { reason: Text }
 

@@ -50,6 +50,20 @@ pub fn find_par(level: Level, budget: Budget) -> Report uses nothing {
   report
 }
 
+// For a caller who searches one level with many hats, and replays each schedule itself. So this
+// only audits a safe kitchen, and keeps the room that the pots have needed for the next search.
+pub fn find_ruin(level: Level, budget: Budget, edit room: Room) -> Report uses nothing {
+  claim if result.par is :safe { is_confirmed(level, result) and result.states <= budget }
+
+  report = search_with(edit room, level, budget, BatchSize {}, early_moves)
+  if not keeps_to_budget(report, budget) { panic("the search didn't keep to its budget") }
+  if report.par is :safe and report.states <= audit_limit and not passes_audit(level, report) {
+    panic("the audit doesn't confirm the search's answer")
+  }
+
+  report
+}
+
 fn keeps_to_budget(report: Report, budget: Budget) -> Bool {
   match report.par {
     :found(_, _) => report.states <= budget + 1
@@ -101,11 +115,21 @@ fn search(
   batch_size: BatchSize,
   early: Size = early_moves,
 ) -> Report {
+  var room = Room {}
+  search_with(edit room, level, budget, batch_size, early)
+}
+
+fn search_with(
+  edit room: Room,
+  level: Level,
+  budget: Budget,
+  batch_size: BatchSize,
+  early: Size,
+) -> Report {
   if Kitchen.new(level).outcome(level) is :ruined(_) {
     return Report { par: :found(0, []), states: 0 }
   }
 
-  var room = Room {}
   loop {
     layout = Layout.new(level, room)
     return search_in(layout, level, budget, batch_size) catch Outgrown(outgrown) {

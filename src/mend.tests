@@ -1,0 +1,110 @@
+import random
+import ./hat { Stretch }
+import ./menu
+import ./model { Model }
+import ./parser
+
+fn can_be_ruined(level: Level) -> Bool {
+  var pending: List<Model> = [Model.new(level)], seen = Set<Model>()
+  while pending.pop() is some(from) {
+    if from.is_ruined(level) { return true }
+    for cook in from.movers(level) {
+      var next = copy from
+      next.play(level, cook)
+      next.last = none
+      if seen.add(next) { pending.push(next) }
+    }
+  }
+
+  false
+}
+
+// In order of their steps, and then in the order that breaks ties.
+fn every_hat(level: Level) -> List<Hat> {
+  var hats: List<(Int, Hat)> = [(0, Hat {})]
+  for cook, recipe in level.recipes {
+    for (steps, so_far) in hats.take() {
+      hats.push((steps, so_far))
+      for first in 0..recipe.steps.size {
+        for last in first..recipe.steps.size {
+          var next = copy so_far
+          next.stretches[cook] = Stretch { first: u8(first), last: u8(last) }
+          hats.push((steps + last - first + 1, next))
+        }
+      }
+    }
+  }
+
+  hats.sorted_by(each => each.0).map(each => each.1)
+}
+
+fn by_trying_every_hat(level: Level) -> Remedy {
+  for hat in every_hat(level) {
+    if not can_be_ruined(Level { ..level, hat }) { return :best(hat) }
+  }
+
+  :hopeless
+}
+
+const plenty = 10_000_000
+
+// Draws levels until one has few enough hats to try them all.
+fn small_level(edit rng: random.Rng) -> Level {
+  loop {
+    level = if rng.below(2) == 0 {
+      model.tiny_level(edit rng)
+    } else {
+      model.spinning_level(edit rng)
+    }
+
+    var hats = 1
+    for recipe in level.recipes { hats *= 1 + recipe.steps.size * (recipe.steps.size + 1) / 2 }
+    if hats <= 1000 { return level }
+  }
+}
+
+test "the remedy agrees with trying every hat on the model" (seed: u64) {
+  set_time_limit(120s)
+  var rng = random.new(seed)
+  level = small_level(edit rng)
+  expect find_remedy(level, plenty) == by_trying_every_hat(level)
+}
+
+// Most random levels are safe, or are ruined with no interruptions.
+test "it also agrees on levels that take an interruption to ruin" {
+  set_time_limit(120s)
+  var rng = random.new(1), mended = 0, hopeless = 0
+  while mended < 200 or hopeless < 5 {
+    level = small_level(edit rng)
+    if search.find_par(level, plenty).par is :safe | :found(0, _) { continue }
+    remedy = find_remedy(level, plenty)
+    expect remedy == by_trying_every_hat(level)
+    if remedy is :hopeless { hopeless += 1 } else { mended += 1 }
+  }
+}
+
+test "it agrees on the built-in levels, apart from the banquet" {
+  set_time_limit(120s)
+  for course in menu.courses() {
+    if course.name == "banquet" { continue }
+    expect find_remedy(course.level, plenty) == by_trying_every_hat(course.level)
+  }
+}
+
+test "a small budget gives the same remedy, or says unknown" (seed: u64) {
+  var rng = random.new(seed)
+  level = small_level(edit rng)
+  short = find_remedy(level, 1 + rng.below([30, 1000][rng.below(2)]))
+  expect short is :unknown or short == find_remedy(level, plenty)
+}
+
+test "one budget covers every search" {
+  soup = menu.courses()[0].level
+  most = every_hat(soup).map(hat => search.find_par(soup.with_hat(hat), plenty).states).max()
+  expect most is some(budget) and find_remedy(soup, budget) == :unknown
+}
+
+test "a kitchen needs no hat on the same budget that shows it's safe" {
+  level = parser.parse("pot salt 0\ncook Ada Bo\nsalt += 1\nsalt += 1")
+  expect find_remedy(level, 9) == :best(Hat {}) and find_remedy(level, 8) == :unknown
+}
