@@ -12,6 +12,7 @@ import ./app { App }
 import ./game { Game }
 import ./hat
 import ./level { Level, max_cooks }
+import ./mend
 import ./menu { Course }
 import ./narration
 import ./parser
@@ -22,7 +23,7 @@ import ./view
 // Schedule the cooks so as to ruin dinner in few interruptions. LEVEL is a built-in level's name,
 // or else a file. With no command, the game starts at the first level.
 data Options {
-  budget: Budget = 10_000_000,  // give up on par after N kitchen states
+  budget: Budget = 10_000_000,  // give up on par or the best hat after N kitchen states
   hat: List<Text>,              // for solve and replay, put steps under the hat, as in 1:1-3,2:2-2
   command: Command?,
 }
@@ -33,6 +34,7 @@ type Command =
   | show(level: cli.File)                    // print a level's recipes
   | solve(level: cli.File)                   // find par, and a schedule that makes it
   | replay(level: cli.File, schedule: Text)  // cook a schedule, which has a digit for each move
+  | mend(level: cli.File)                    // find the fewest steps under the hat that save dinner
 
 Options is cli.Cli { hat as "--hat STRETCHES", command as "COMMAND" }
 
@@ -72,6 +74,7 @@ fn run(options: Options) {
     }
     :replay(name, schedule) =>
       print(printout.dinner(replay(load_with_hat(name, stretches), schedule)))
+    :mend(name) => print(printout.remedy(mend.find_remedy(load(name), options.budget)))
   }
 }
 

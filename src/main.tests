@@ -251,7 +251,7 @@ test "a move under another's hat is refused, and so is a bad or misplaced --hat"
     expect run_command("replay soup 1 --hat 1:1-4") == failed(2, "--hat: cook 1 has no step 4")
     expect run_command("solve soup --hat 1:1-3 --hat 2:1-3")
       == failed(2, "--hat can only be given once")
-    for command in ["", "play soup ", "levels ", "show soup "] {
+    for command in ["", "play soup ", "levels ", "show soup ", "mend soup "] {
       expect run_command("{command}--hat 1:1-1") == failed(2, "--hat is only for solve and replay")
     }
   })
@@ -279,4 +279,17 @@ test "it's no deadlock if the hat comes off on the way round" with scenarios {
     "Dinner is served. It is, regrettably, delicious.",
     "That took 1 interruption.",
   ])
+}
+
+test "mend gives the best hat, or says why there's none" with scenarios {
+  (command, answer) = each(
+    ("mend soup", "Fewest steps under the hat: 6.\n--hat 1:1-3,2:1-3"),
+    ("mend salad", "Fewest steps under the hat: 4.\n--hat 4:1-2,5:1-2"),
+    ("mend mine", "Fewest steps under the hat: 4.\n--hat 1:1-2,2:1-2"),
+    ("mend inspection", "This kitchen needs no hat."),
+    ("mend souffle", "No hat can save this dinner."),
+    ("mend soup --budget 5", "The best hat is unknown: the search ran out of budget."),
+  )
+
+  expect_output(flags, command, [answer])
 }

@@ -2,6 +2,7 @@
 import unicode
 import ./game { Game }
 import ./level { CookId, Level }
+import ./mend { Remedy }
 import ./menu { Course }
 import ./narration
 import ./search { Report }
@@ -56,4 +57,13 @@ pub fn solution(level: Level, report: Report) -> Text {
   }
 
   out
+}
+
+pub fn remedy(found: Remedy) -> Text {
+  match found {
+    :best(hat) if hat.is_empty() => "This kitchen needs no hat."
+    :best(hat) => "Fewest steps under the hat: {hat.steps()}.\n--hat {hat.text()}"
+    :hopeless => "No hat can save this dinner."
+    :unknown => "The best hat is unknown: the search ran out of budget."
+  }
 }

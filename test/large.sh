@@ -115,3 +115,32 @@ grep -q '^Par is unknown' solved
 schedule=$(for cook in 1 2 3 4 5; do for _ in $(seq 255); do printf %s "$cook"; done; done)
 "$PROGRAM" replay largest.kitchen "$schedule" > replayed
 grep -q '^Dinner is served' replayed
+timeout 60 "$PROGRAM" solve largest.kitchen --hat 1:1-2,2:4-5,3:1-6,4:7-9,5:250-255 > solved
+grep -q '^Par is unknown' solved
+timeout 60 "$PROGRAM" mend largest.kitchen > mended
+grep -q '^The best hat is unknown' mended
+
+# With two steps each under the hat, at most one cook is between them. That's 20^5 + 5 * 20^4 states.
+unlike 10 > unlike.kitchen
+timeout 30 "$PROGRAM" solve unlike.kitchen --hat 1:1-2,2:3-4,3:5-6,4:7-8,5:19-20 > solved
+grep -q 'no schedule can ruin this dinner. States searched: 4,000,000\.$' solved
+
+# The circlers put the hat on and take it off on every lap, while the others wait for it.
+circlers 'go to 1' > circlers.kitchen
+timeout 30 "$PROGRAM" solve circlers.kitchen --hat 1:1-100,2:1-100,3:1-1,4:1-1 > solved
+grep -q 'no schedule can ruin this dinner. States searched: [3-9],...,...\.$' solved
+
+# Five recipes of 255 steps have some 10^22 hats.
+long_recipes() {
+  printf 'pot a 0\nruined if a > 1\ncook Ada Bo Cy Di Ed\na += 1\n'
+  for _ in $(seq 252); do echo 'taste a'; done
+  printf '%s\n%s\n' "$1" "$2"
+}
+
+long_recipes 'a -= 1' 'go to 1' > long.kitchen
+timeout 60 "$PROGRAM" mend long.kitchen > mended
+grep -q '^--hat 1:1-254,2:1-254,3:1-254,4:1-254,5:1-254$' mended
+
+long_recipes 'taste a' stop > long.kitchen
+timeout 60 "$PROGRAM" mend long.kitchen > mended
+grep -q '^No hat can save' mended

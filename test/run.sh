@@ -13,6 +13,15 @@ for level in $("$PROGRAM" levels | cut -d ' ' -f 1); do
   grep -q "^That took $par interruption" replayed
 done
 
+# Only the banquet's best hat may be unknown, and solve can't ruin one that mend gives.
+for level in $("$PROGRAM" levels | cut -d ' ' -f 1); do
+  timeout 30 "$PROGRAM" mend "$level" > mended
+  if grep -q unknown mended; then [ "$level" = banquet ]; fi
+  if ! grep -q '^Fewest' mended; then continue; fi
+  "$PROGRAM" solve "$level" --hat "$(sed -n 's/^--hat //p' mended)" > solved
+  grep -q 'no schedule can ruin' solved
+done
+
 printf 'tool knife\ncook Ada Bo\ngrab knife\n' > mine.kitchen
 "$PROGRAM" solve mine.kitchen > solved
 grep -q "Deadlock: Bo waits for Ada's knife" solved
