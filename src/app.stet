@@ -1,5 +1,6 @@
 // A player's sitting: which level is open, and what each key does. It knows nothing of the screen.
 import ./dinner
+import ./fitting { Alteration, Fitting }
 import ./game { Game }
 import ./level { CookId }
 import ./menu { Course }
@@ -11,6 +12,7 @@ pub type App {
   pub readonly current: Size,
   pub readonly game: Game,
   pub readonly notice: Text = "",  // A reply to the last key.
+  pub readonly fitting: Fitting? = none,
   budget: Budget,
   reports: Map<Size, Report> = Map(),
 }
@@ -38,7 +40,7 @@ pub fn App.par(self) -> Par? {
   @reports.get(@current)?.par
 }
 
-// Each level is searched just once.
+// A level is only searched again if its hat changes.
 pub fn App.find_par(edit self) -> Par {
   claim @par() == result and @game == old @game
 
@@ -66,7 +68,23 @@ pub fn App.restart(edit self) {
 // The first level comes after the last.
 pub fn App.change_level(edit self, offset: Int) {
   next = (@current + offset).floor_mod(@courses.size)
-  (@current, @game, @notice) = (next, Game.new(@courses[next].level), "")
+  (@current, @game, @notice, @fitting) = (next, Game.new(@courses[next].level), "", none)
+}
+
+pub fn App.start_fitting(edit self) { @fitting = Fitting { hat: @game.level.hat } }
+
+pub fn App.alter_hat(edit self, alteration: Alteration) {
+  if edit @fitting is some(draft) { draft.alter(@game.level, alteration) }
+}
+
+pub fn App.cancel_fitting(edit self) { @fitting = none }
+
+// The hat becomes part of the level, so it's still there when the player comes back.
+pub fn App.accept_fitting(edit self) {
+  draft = @fitting.take() else return
+  if draft.hat != @game.level.hat { _ = @reports.swap_remove(@current) }
+  @courses[@current].level.hat = draft.hat
+  (@game, @notice) = (Game.new(@courses[@current].level), "")
 }
 
 // Makes the solution's next move. If the player has left the solution, it starts over.

@@ -11,6 +11,10 @@ pub data Hat { stretches: [Stretch?; max_cooks] = [none; max_cooks] }
 
 pub fn Hat.is_empty(self) -> Bool { @stretches.all(stretch => stretch is none) }
 
+pub inline fn Hat.has(self, cook: CookId, step: u8) -> Bool {
+  @stretches[cook] is some(stretch) and stretch.first <= step <= stretch.last
+}
+
 // How many steps are under it, summed over the cooks.
 pub fn Hat.steps(self) -> Int {
   var total = 0

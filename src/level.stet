@@ -79,9 +79,7 @@ pub fn Level.with_hat(self, hat: Hat) -> Level { Level { ..self, hat } }
 
 // A cook who has finished is at no step, and so isn't under the hat.
 pub inline fn Level.needs_hat(self, cook: CookId, step: u8) -> Bool {
-  @hat.stretches[cook] is some(stretch)
-    and stretch.first <= step <= stretch.last
-    and @has_step(cook, step)
+  @hat.has(cook, step) and @has_step(cook, step)
 }
 
 pub inline fn Level.has_step(self, cook: CookId, step: Int) -> Bool {

@@ -77,6 +77,11 @@ table Key  | typed: Str {
   undo     | "u"
   solution | "s"
   next     | "n"
+  hat      | "h"
+  down     | "\u{1b}[B"
+  extend   | " "
+  clear    | "c"
+  accept   | "\r"
 }
 
 type Keys = List<Key> where it.size <= 30
@@ -185,4 +190,106 @@ test what_stays {
   11, 24 => (false, 11, true)
   20, 24 => (false, 11, true)
   20, 35 => (true, 21, false)
+}
+
+const up = "\u{1b}[A"
+const down = "\u{1b}[B"
+const escape = "\u{1b}"
+
+// The keys that give a cook this stretch. All three are counted from 1.
+fn stretch_keys(cook: Int, first: Int, last: Int) -> Text {
+  "{cook}c{down.repeat(first - 1)} {down.repeat(last - first)} "
+}
+
+fn whole_recipes(level: Level) -> Text {
+  recipes = level.recipes
+  List.filled_by(recipes.size, cook => stretch_keys(cook + 1, 1, recipes[cook].steps.size)).join("")
+}
+
+fn hat_after(keys: Str) -> Text {
+  var screen = Screen.of("cook Ada Bo\nstop\nstop\nstop\ncook Cy")
+  _ = screen.press("h{keys.replace("v", down).replace("^", up)}\r")
+  screen.app.game.level.hat.text()
+}
+
+test hat_after {
+  ""         => ""
+  "v "       => "1:2-2"
+  " vv 2v "  => "1:1-3,2:2-2"
+  "vvvvv ^ " => "1:2-3"
+  "^^ "      => "1:1-1"
+  " 2 1c"    => "2:1-1"
+  " \rh2 "   => "1:1-1,2:1-1"
+  "3 v "     => ""
+  "5nsur "   => "1:1-1"
+}
+
+test "accepting a hat restarts the level, marks its steps and shows who wears it" {
+  var screen = Screen.new()
+  start = screen.press("12")
+  expect start.contains("h hat") and not start.contains("^")
+  expect has_whole(screen.press("h"), how_to_fit)
+  text = screen.press("{whole_recipes(screen.app.game.level)}\r")
+  expect text.contains("Interruptions: 0  Par: none") and text.contains("Nobody wears the hat")
+  expect text.count("1>^taste salt") == 2 and text.count("3 ^salt += 1") == 2
+  expect screen.press("1").contains("Ada wears the hat")
+  expect screen.press("2").contains("Bo waits for Ada's hat.")
+}
+
+test "while the numbers choose a cook, the screen doesn't say that they move one" {
+  var screen = Screen.new()
+  expect has_whole(screen.press(""), how_to_play) and not has_whole(screen.press("h"), how_to_play)
+}
+
+test "s follows the solution for the hat" {
+  var screen = Screen.new()
+  _ = screen.press("")
+  _ = screen.press("h{stretch_keys(1, 2, 3)}{stretch_keys(2, 2, 3)}\r")
+  expect screen.press("ssssss").contains("that's par")
+  expect screen.app.game.schedule == [0, 0, 1, 0, 1, 1]  // With no hat, Bo would salt first.
+}
+
+test "cancelling leaves the game as it was" {
+  var screen = Screen.new()
+  before = screen.press("h \r12")
+  _ = screen.press("h{whole_recipes(screen.app.game.level)}")
+  _ = screen.press(each("h", escape))
+  expect screen.draw() == before
+}
+
+test "each level keeps its own hat" {
+  var screen = Screen.new()
+  before = screen.press("h{whole_recipes(screen.app.game.level)}\r")
+  expect not screen.press("n").contains("^")
+  expect screen.press("p") == before and screen.press("1r") == before
+  cleared = screen.press("hc2c\r")
+  expect cleared.contains("Par: 1") and not cleared.contains("the hat")
+}
+
+test "nothing in a built-in level is cut off at 80 by 24, with every step under the hat" {
+  set_time_limit(120s)
+  var screen = Screen.new(level: each(0..12)), rng = random.new(1)
+  expect not is_cut_off(screen.press("h{whole_recipes(screen.app.game.level)}"))
+  expect not is_cut_off(screen.press("\r"))
+  for _ in 0..150 {
+    expect not is_cut_off(screen.press("{1 + rng.below(screen.app.game.level.recipes.size)}"))
+  }
+
+  expect not is_cut_off(screen.press("h"))
+}
+
+test "no story, rules or lesson hide the game or the hat" (seed: u64) {
+  set_time_limit(120s)
+  var rng = random.new(seed)
+  var screen = Screen.of(wordy_source(edit rng))
+  for keys in ["h {down} 2 ", "\r", "1", "2", "ssss", "h"] {
+    text = screen.press(keys)
+    expect has_whole(text, hat_note(screen.app)) and text.contains("q quit")
+    expect_what_gave_way(text, screen.app)
+    if screen.app.fitting is none {
+      expect_the_game(text, screen.app)
+    } else {
+      expect text.count("*") == 2
+    }
+  }
 }
