@@ -2,7 +2,9 @@
 import ./dinner
 import ./fitting { Alteration, Fitting }
 import ./game { Game }
+import ./hat { Hat }
 import ./level { CookId }
+import ./mend { Remedy }
 import ./menu { Course }
 import ./narration
 import ./search { Budget, Par, Report, is_confirmed }
@@ -15,6 +17,7 @@ pub type App {
   pub readonly fitting: Fitting? = none,
   budget: Budget,
   reports: Map<Size, Report> = Map(),
+  remedies: Map<Size, Remedy> = Map(),
 }
   // The game is of the open level, and each report is of its own level.
   claim @current < @courses.size and @game.level == @courses[@current].level
@@ -125,6 +128,30 @@ pub fn App.score(self) -> Text? {
     :unknown(_) => "That took {cost}, and par is unknown."
     :safe => panic("a dinner that the search called safe was ruined")
   }
+}
+
+pub fn App.is_mended(self) -> Bool { not @game.level.hat.is_empty() and @par() == :safe }
+
+pub fn App.needs_remedy(self) -> Bool { @is_mended() and not @remedies.has(@current) }
+
+// The best hat doesn't depend on the player's, so each level's is found just once.
+pub fn App.find_remedy(edit self) {
+  @remedies[@current] = mend.find_remedy(@game.level.with_hat(Hat {}), @budget)
+}
+
+// Compares a hat that mends the kitchen with the best one, without saying which steps that has.
+pub fn App.hat_score(self) -> Text? {
+  if not @is_mended() { return none }
+  steps = @game.level.hat.steps()
+  comparison = match @remedies.get(@current) {
+    none => "The fewest is being found"
+    some(:unknown) => "The fewest is unknown"
+    some(:best(best)) if best.steps() == steps => "That's the fewest"
+    some(:best(best)) if best.steps() < steps => "The fewest is {best.steps()}"
+    some(:best(_) | :hopeless) => panic("the player's hat beats the best one")
+  }
+
+  "This kitchen is mended, with {steps.with_noun("step", "steps")} under the hat. {comparison}."
 }
 
 // The lesson would spoil the puzzle, so it waits until there's nothing left to find out.

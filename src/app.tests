@@ -54,3 +54,40 @@ test "serving dinner earns the lesson only if it can't be ruined" {
   expect not app_after("soup", [0, 0, 0, 1, 1]).has_earned_lesson()
   expect app_after("inspection", [0, 0, 0, 0, 0, 1, 1, 1, 1, 2, 2, 2, 2]).has_earned_lesson()
 }
+
+fn App.fit(edit self, stretches: Str) {
+  @fitting = Fitting { hat: hat.parse(stretches, @game.level) }
+  @accept_fitting()
+  _ = @find_par()
+  if @needs_remedy() { @find_remedy() }
+}
+
+fn hat_score(name: Str, stretches: Str, budget: Budget) -> Text? {
+  var app = app_after(name, [], budget)
+  app.fit(stretches)
+  app.hat_score()?.trim_prefix("This kitchen is mended, with ")
+}
+
+test hat_score {
+  "soup", "1:1-3,2:1-3", 10_000   => "6 steps under the hat. That's the fewest."
+  "onions", "1:1-3,2:1-2", 10_000 => "5 steps under the hat. The fewest is 4."
+  "inspection", "1:1-1", 10_000   => "1 step under the hat. The fewest is 0."
+  "soup", "1:1-3,2:1-3", 11       => "6 steps under the hat. The fewest is unknown."
+  "soup", "1:1-3,2:1-3", 10       => none
+  "soup", "1:2-3,2:2-3", 10_000   => none
+}
+
+test "a kitchen that's safe with no hat isn't called mended" {
+  app = app_after("inspection", [])
+  expect app.par() == :safe and app.hat_score() is none and not app.needs_remedy()
+}
+
+test "each level has its own fewest steps, and a new hat is searched afresh" {
+  var app = app_after("soup", [])
+  app.fit("1:1-3,2:1-3")
+  app.change_level(1)
+  app.fit("1:1-4,2:1-4")
+  expect app.hat_score() == "This kitchen is mended, with 8 steps under the hat. That's the fewest."
+  app.fit("1:1-4")
+  expect app.hat_score() is none and app.par() is some(:found(1, _))
+}

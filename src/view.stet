@@ -27,6 +27,8 @@ pub fn show(edit app: App) {
   if app.par() is none and ui.after("par {app.current} {app.game.level.hat.text()}", 100ms) {
     _ = app.find_par()
   }
+
+  if app.needs_remedy() and ui.after("remedy {app.current}", 100ms) { app.find_remedy() }
 }
 
 fn handle_keys(edit app: App) {
@@ -122,7 +124,8 @@ fn hat_note(app: App) -> Text {
     "Nobody"
   }
 
-  "Steps marked ^ are under the hat. {wearer} wears the hat."
+  note = "Steps marked ^ are under the hat. {wearer} wears the hat."
+  if app.hat_score() is some(score) { "{note}\n{score}" } else { note }
 }
 
 // If they don't fit, the story gives way, and then the rules from the last.

@@ -17,6 +17,10 @@ fn Screen.of(source: Str, size: (Int, Int) = (80, 24)) -> Screen {
 fn Screen.press(edit self, keys: Str) -> Text {
   @session.send_keys(keys)
   _ = @draw()
+  @wait()
+}
+
+fn Screen.wait(edit self) -> Text {
   @session.advance(1s)
   @draw()
 }
@@ -249,6 +253,18 @@ test "s follows the solution for the hat" {
   expect screen.app.game.schedule == [0, 0, 1, 0, 1, 1]  // With no hat, Bo would salt first.
 }
 
+test "a mended kitchen is drawn before the fewest steps are found, and doesn't give them away" {
+  var screen = Screen.new(level: 3)
+  _ = screen.press("")
+  expect screen.press("h{stretch_keys(1, 1, 3)}{stretch_keys(2, 1, 2)}\r")
+    .contains("This kitchen is mended, with 5 steps under the hat. The fewest is being found.")
+
+  text = screen.wait()
+  expect text.contains("This kitchen is mended, with 5 steps under the hat. The fewest is 4.")
+  expect text.count("^") == 1 + 5 and not text.contains("1-2,")
+  expect not screen.press("h2c\r").contains("mended")
+}
+
 test "cancelling leaves the game as it was" {
   var screen = Screen.new()
   before = screen.press("h \r12")
@@ -259,7 +275,9 @@ test "cancelling leaves the game as it was" {
 
 test "each level keeps its own hat" {
   var screen = Screen.new()
-  before = screen.press("h{whole_recipes(screen.app.game.level)}\r")
+  expect screen.press("").contains("Par: 1")
+  _ = screen.press("h{whole_recipes(screen.app.game.level)}\r")
+  before = screen.wait()
   expect not screen.press("n").contains("^")
   expect screen.press("p") == before and screen.press("1r") == before
   cleared = screen.press("hc2c\r")
@@ -284,7 +302,8 @@ test "no story, rules or lesson hide the game or the hat" (seed: u64) {
   var screen = Screen.of(wordy_source(edit rng))
   for keys in ["h {down} 2 ", "\r", "1", "2", "ssss", "h"] {
     text = screen.press(keys)
-    expect has_whole(text, hat_note(screen.app)) and text.contains("q quit")
+    for line in hat_note(screen.app).lines() { expect has_whole(text, line) }
+    expect text.contains("q quit")
     expect_what_gave_way(text, screen.app)
     if screen.app.fitting is none {
       expect_the_game(text, screen.app)

@@ -1,4 +1,4 @@
-// Ruins the soup in the built program, PROGRAM, on a terminal of its own.
+// Ruins the soup and then mends it in the built program, PROGRAM, on a terminal of its own.
 import exec
 import net
 import settings
@@ -29,6 +29,8 @@ fn main() {
   wait_for(terminal, edit screen, "Par: 1")
   terminal.add("122211".bytes)
   wait_for(terminal, edit screen, "that's par")
+  terminal.add("h \u{1b}[B\u{1b}[B 2 \u{1b}[B\u{1b}[B \r".bytes)
+  wait_for(terminal, edit screen, "mended, with 6 steps under the hat. That's the fewest.")
   terminal.add("q".bytes)
 
   // Read to the end, since it can't end while the terminal's buffer is full.
