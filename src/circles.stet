@@ -10,6 +10,7 @@ pub fn Kitchen.goes_round_in_circles(self, level: Level, cook: CookId) -> Bool {
 
   var alone = copy self
   for id in 0..max_cooks { alone.cooks[id].wears_hat = false }
+  prove alone == @bareheaded()
   var landmark = copy alone, moves = 0
   loop {
     invariant alone.idles_forever(level, cook) == @is_circling(level, cook)
@@ -17,7 +18,7 @@ pub fn Kitchen.goes_round_in_circles(self, level: Level, cook: CookId) -> Bool {
     invariant every id in 0..max_cooks { id == cook or alone.cooks[id] == landmark.cooks[id] }
 
     spec before = alone
-    proof circles_one_step_at_a_time(level, alone, cook)
+    proof idles_one_step_at_a_time(level, alone, cook)
     if not alone.try_to_idle(level, cook) { return false }
     proof idling_uses_up_a_move(level, landmark, before, cook)
     if alone.cooks[cook] == landmark.cooks[cook] {
@@ -48,13 +49,22 @@ pub fn Kitchen.never_takes_hat_off(self, level: Level, cook: CookId) -> Bool {
 
   var alone = copy self, landmark = copy self, moves = 0
   while alone.cooks[cook].wears_hat {
-    if not alone.can_move(level, cook) { return true }
-    _ = alone.advance(level, cook)
-    if alone.cooks[cook] == landmark.cooks[cook] and alone.pots == landmark.pots { return true }
+    invariant alone.wears_hat_forever(level, cook) == @wears_hat_forever(level, cook)
+    invariant landmark.outwears(level, cook, alone, 0)
+
+    proof wears_one_step_at_a_time(level, alone, cook)
+    proof wearing_uses_up_a_move(level, landmark, alone, cook)
+    if alone.can_move(level, cook) { _ = alone.advance(level, cook) }
+    if alone.cooks[cook].wears_hat and alone == landmark {
+      proof coming_back_keeps_the_hat(level, alone, cook)
+      return true
+    }
+
     moves += 1
     if moves & (moves - 1) == 0 { landmark = alone }
   }
 
+  proof wears_one_step_at_a_time(level, alone, cook)
   false
 }
 
@@ -77,6 +87,7 @@ pub fn CircleCache.goes_round_in_circles(edit self, kitchen: Kitchen, cook: Cook
   claim @level == old @level and result == kitchen.is_circling(@level, cook)
 
   asked = Question { pots: kitchen.pots, cook, record: kitchen.cooks[cook] }
+  proof circles_ignore_the_others(@level, kitchen, cook, @level, asked.kitchen(), cook)
   if @answers.get(asked) is some(known) { return known }
   if @answers.size == most_answers { @answers.clear() }
   answer = kitchen.goes_round_in_circles(@level, cook)

@@ -2,7 +2,7 @@
 // all go through `play`, so they're all charged for interruptions by the same rule.
 import ./dinner { Dinner, dinner_after }
 import ./kitchen { Kitchen, Outcome }
-import ./level { CookId, Level }
+import ./level { CookId, Level, max_cooks }
 
 pub type Game {
   pub readonly level: Level,
@@ -78,6 +78,11 @@ pub fn Game.play(edit self, cook: CookId) uses nothing {
   // Switching away from a cook who could carry on costs one interruption, and nothing else does.
   claim if succeeds {
     @interruptions == old @interruptions + if interrupts(old self, cook) { 1 } else { 0 }
+  }
+
+  // Nobody makes a step under the hat while another wears it.
+  claim if succeeds and @level.hat.has(cook, (old @kitchen).cooks[cook].step) {
+    every other in 0..max_cooks { other == cook or not (old @kitchen).cooks[other].wears_hat }
   }
 
   // Nobody pays for a move when there was no other to make.

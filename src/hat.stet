@@ -31,7 +31,7 @@ pub fn Hat.includes(self, other: Hat) -> Bool {
   every cook in 0..max_cooks { covers(@stretches[cook], other.stretches[cook]) }
 }
 
-fn covers(outer: Stretch?, inner: Stretch?) -> Bool {
+pub fn covers(outer: Stretch?, inner: Stretch?) -> Bool {
   part = inner else return true
   outer is some(whole) and whole.first <= part.first and part.last <= whole.last
 }

@@ -1,8 +1,9 @@
 // The state of a kitchen, and what one move does to it. A Kitchen is 28 bytes with no pointers.
 // The search packs it smaller still. Both forms are proved to follow rules.stet, so a change to the
 // rules has to be made there, here and in machine.stet.
-part rules, circles, proofs/idling
+part rules, circles, proofs/idling, proofs/wearing
 
+import ./hat { covers }
 import ./level {
   Action, Amount, Condition, CookId, Level, PotId, Rule, Test, ToolId, max_cooks, max_pots,
 }
@@ -141,6 +142,11 @@ pub inline fn Kitchen.advance(edit self, level: Level, cook: CookId) -> Disaster
   }
 
   next.wears_hat = level.needs_hat(cook, @cooks[cook].step) and level.needs_hat(cook, next.step)
+
+  // Taking the record a part at a time keeps this proof quick.
+  spec expected = (old self).after(level, cook).cooks[cook]
+  prove next.step == expected.step, next.memory == expected.memory, next.tools == expected.tools
+  prove next.wears_hat == expected.wears_hat
   @cooks[cook] = next
   none
 }

@@ -139,6 +139,16 @@ pub fn Layout.pack<n>(self, kitchen: Kitchen) -> [u64; n]? {
   words
 }
 
+pub inline fn Layout.place_in<n>(self, words: [u64; n], id: CookId) -> Place {
+  claim every kitchen: Kitchen {
+    if @is_sound() and @is_packing(words, kitchen) { result == place_of(kitchen, id) }
+  } by {
+    @has_part(words, kitchen, :place(id))
+  }
+
+  @cooks[id].places[@cooks[id].place.value_in(words)]
+}
+
 // Unpacks just the pots and one cook's record.
 pub inline fn Layout.unpack_for<n>(self, words: [u64; n], id: CookId) -> Kitchen {
   claim every kitchen: Kitchen {
@@ -146,7 +156,6 @@ pub inline fn Layout.unpack_for<n>(self, words: [u64; n], id: CookId) -> Kitchen
       result.pots == kitchen.pots and result.cooks[id] == kitchen.cooks[id]
     }
   } by {
-    @has_part(words, kitchen, :place(id))
     @has_part(words, kitchen, :memory(id))
     prove every pot in 0..max_pots { result.pots[pot] == kitchen.pots[pot] } by {
       @has_part(words, kitchen, :pot(PotId(pot)))
@@ -155,7 +164,7 @@ pub inline fn Layout.unpack_for<n>(self, words: [u64; n], id: CookId) -> Kitchen
 
   var pots = [Amount(0); max_pots]
   for pot in 0..max_pots { pots[pot] = Amount(@pots[pot].value_in(words)) }
-  Place { step, tools, wears_hat } = @cooks[id].places[@cooks[id].place.value_in(words)]
+  Place { step, tools, wears_hat } = @place_in(words, id)
   memory = Amount(@cooks[id].memory.value_in(words))
   Kitchen.of_one_cook(pots, id, Cook { step, memory, tools, wears_hat })
 }

@@ -8,10 +8,11 @@ part proofs/checks, proofs/ready, proofs/ruin, proofs/steps, proofs/running, pro
 import cpu/simd512
 import ./dinner { cost }
 import ./kitchen {
-  Bits, CircleCache, Kitchen, a_circle_needs_a_loop, bit, circles_ignore_the_others, has_member,
-  idling_changes_nothing, is_true_of,
+  Bits, CircleCache, Kitchen, a_circle_needs_a_loop, a_wearer_who_waits_keeps_the_hat, bit,
+  circles_ignore_the_others, has_member, idling_changes_nothing, is_true_of, is_under_hat,
+  keeping_ignores_the_others, steps_alike, waiting_is_stuck,
 }
-import ./layout { CookLayout, Field, Layout, Part, Place, mark_bits }
+import ./layout { CookLayout, Field, Layout, Part, Place, mark_bits, place_of }
 import ./level { Action, Condition, CookId, Level, PotId, Test, Timing, ToolId, max_cooks }
 import ./trail { Entry, cook_bits, new_bit }
 
@@ -47,6 +48,8 @@ pub simd fn Block.fill<n>(edit self, kitchens: [[u64; n]]) {
 }
 
 pub inline fn Block.kitchen<n>(self, at: Int) -> [u64; n] {
+  claim if 0 <= at < block_size { result[..] == row(@words, at) }
+
   var kitchen = [u64(0); n]
   for word in 0..n { kitchen[word] = @words[word][at] }
   kitchen
@@ -272,6 +275,7 @@ pub simd fn Machine.advance<n>(self, edit block: Block<n>) {
   take_steps(edit block)
   spec stepped = block.words
   @find_ready(edit block)
+  spec ready = block.ready
   mark_free_moves(edit block)
   prove every at in 0..block.size {
     every kitchen: Kitchen {
@@ -291,6 +295,7 @@ pub simd fn Machine.advance<n>(self, edit block: Block<n>) {
       cook,
       found.step(at),
       found.positions[at],
+      ready[at],
     )
   }
 }
@@ -419,7 +424,13 @@ pub simd fn Machine.mark_ready<n>(self, edit block: Block<n>) {
       }
     }
   } by {
-    marking_keeps_the_kitchen(self, row(old block.words, at), row(block.words, at), kitchen)
+    marking_keeps_the_kitchen(
+      self,
+      row(old block.words, at),
+      row(block.words, at),
+      kitchen,
+      block.ready[at],
+    )
   }
 
   simd512.enable()
@@ -437,24 +448,60 @@ pub simd fn Machine.mark_ready<n>(self, edit block: Block<n>) {
 // Fills `block.ready`.
 inline fn Machine.find_ready<n>(self, edit block: Block<n>) {
   claim block.size == old block.size and block.words == old block.words
-  claim every at in 0..block.size { block.ready[at] == @going(row(block.words, at), @cooks.size) }
+  claim every at in 0..block.size { @are_ready_in(block.ready[at], row(block.words, at)) }
 
   block.ready[..block.size].fill(0)
-  for id in 0..@cooks.size { @cooks[id].add_if_ready(u64(1) << id, edit block) }
-  if @has_hat { @hold_back_for_hat(edit block) }
+  for id in 0..@cooks.size {
+    invariant every at in 0..block.size { block.ready[at] == @going(row(block.words, at), id) }
+
+    @cooks[id].add_if_ready(u64(1) << id, edit block)
+  }
+
+  if @has_hat {
+    @hold_back_for_hat(edit block)
+  } else {
+    prove every at in 0..block.size { @are_ready_in(block.ready[at], row(block.words, at)) } by {
+      the_rest_are_ready(self, row(block.words, at), 0)
+    }
+  }
 }
 
 fn Machine.hold_back_for_hat<n>(self, edit block: Block<n>) {
-  for at in 0..block.size { block.ready[at] &= ~@waiting_for_hat(block.kitchen(at)) }
+  proved require every at in 0..block.size {
+    block.ready[at] == @going(row(block.words, at), @cooks.size)
+  }
+
+  claim block.size == old block.size and block.words == old block.words
+  claim every at in 0..block.size { @are_ready_in(block.ready[at], row(block.words, at)) }
+
+  for at in 0..block.size {
+    invariant every i in at..block.size { block.ready[i] == (old block.ready)[i] }
+    invariant every i in 0..at { @are_ready_in(block.ready[i], row(block.words, i)) }
+
+    waiting = @waiting_for_hat(block.kitchen(at))
+    proof the_rest_are_ready(self, row(block.words, at), waiting)
+    block.ready[at] &= ~waiting
+  }
 }
 
 // Returns a bit for each cook whose next step is under the hat while another wears it.
 inline fn Machine.waiting_for_hat<n>(self, kitchen: [u64; n]) -> u64 {
+  claim @are_held_back_in(result, kitchen)
+
+  if not @has_hat { return 0 }
   wearer = @wearer(kitchen) else return 0
   var waiting: u64 = 0
   for id in 0..@cooks.size {
+    invariant every unpacked: Kitchen {
+      if @layout.is_packing(kitchen, unpacked) {
+        every each in 0..max_cooks {
+          has_bit(waiting, each) == (each < id and unpacked.waits_for_hat(@level, CookId(each)))
+        }
+      }
+    }
+
     cook = CookId(id)
-    if cook != wearer and @level.needs_hat(cook, @place(kitchen, cook).step) {
+    if cook != wearer and @level.needs_hat(cook, @layout.place_in(kitchen, cook).step) {
       waiting |= u64(1) << id
     }
   }
@@ -463,16 +510,17 @@ inline fn Machine.waiting_for_hat<n>(self, kitchen: [u64; n]) -> u64 {
 }
 
 inline fn Machine.wearer<n>(self, kitchen: [u64; n]) -> CookId? {
-  if not @has_hat { return none }
-  for id in 0..@cooks.size {
-    if @place(kitchen, CookId(id)).wears_hat { return CookId(id) }
+  claim every unpacked: Kitchen {
+    if @layout.is_packing(kitchen, unpacked) {
+      every id in 0..max_cooks { unpacked.cooks[id].wears_hat == (result == CookId(id)) }
+    }
+  }
+
+  for id in 0..max_cooks {
+    if @layout.place_in(kitchen, CookId(id)).wears_hat { return CookId(id) }
   }
 
   none
-}
-
-inline fn Machine.place<n>(self, kitchen: [u64; n], cook: CookId) -> Place {
-  @layout.cooks[cook].places[@cooks[cook].place(kitchen)]
 }
 
 // A cook who never waits can move until it has finished, so it needs no lookup.
@@ -652,7 +700,10 @@ pub fn Machine.has_got_stuck<n>(
   }
 
   can_go_on = marks(after) & bit(cook) != 0
-  puts_hat_on = @has_hat and @place(after, cook).wears_hat and not @place(before, cook).wears_hat
+  puts_hat_on = @has_hat
+    and @layout.place_in(after, cook).wears_hat
+    and not @layout.place_in(before, cook).wears_hat
+
   if can_go_on and not puts_hat_on and @idles(before, cook) { return false }
   if can_go_on and not @is_circling(after, cook) { return false }
   @is_stuck(after, edit cache)
@@ -660,7 +711,9 @@ pub fn Machine.has_got_stuck<n>(
 
 inline fn Machine.idles<n>(self, kitchen: [u64; n], cook: CookId) -> Bool {
   claim every unpacked: Kitchen {
-    if @layout.is_packing(kitchen, unpacked) { result == unpacked.idles(@level, cook) }
+    if @layout.is_packing(kitchen, unpacked) and not unpacked.waits_for_hat(@level, cook) {
+      result == unpacked.idles(@level, cook)
+    }
   }
 
   var alone = @kitchen_for(kitchen, cook)
@@ -679,11 +732,13 @@ inline fn Machine.is_circling<n>(self, kitchen: [u64; n], cook: CookId) -> Bool 
 inline fn Machine.kitchen_for<n>(self, kitchen: [u64; n], cook: CookId) -> Kitchen {
   claim every unpacked: Kitchen {
     if @layout.is_packing(kitchen, unpacked) {
-      result.idles(@level, cook) == unpacked.idles(@level, cook)
+      (unpacked.waits_for_hat(@level, cook)
+          or result.idles(@level, cook) == unpacked.idles(@level, cook))
         and result.is_circling(@level, cook) == unpacked.is_circling(@level, cook)
     }
   } by {
-    circles_ignore_the_others(@level, result, cook, unpacked, cook)
+    steps_alike(@level, result, cook, @level, unpacked, cook)
+    circles_ignore_the_others(@level, result, cook, @level, unpacked, cook)
   }
 
   @layout.unpack_for(kitchen, cook)
@@ -701,7 +756,9 @@ fn Machine.is_stuck<n>(self, kitchen: [u64; n], edit cache: CircleCache) -> Bool
   for id in 0..@cooks.size {
     invariant every unpacked: Kitchen {
       if cache.level == @level and @layout.is_packing(kitchen, unpacked) {
-        every done in 0..id { unpacked.gets_nowhere(@level, CookId(done)) }
+        (every done in 0..id {
+          unpacked.is_stalled(@level, CookId(done)) or unpacked.waits_for_hat(@level, CookId(done))
+        }) and is_hat_wanted == any done in 0..id { not unpacked.is_stalled(@level, CookId(done)) }
       }
     }
 
@@ -712,10 +769,33 @@ fn Machine.is_stuck<n>(self, kitchen: [u64; n], edit cache: CircleCache) -> Bool
     is_hat_wanted = true
   }
 
-  not is_hat_wanted
-    or (@wearer(kitchen) is some(wearer)
-      and (not @can_move_but_for_hat(kitchen, wearer)
-        or @kitchen_for(kitchen, wearer).never_takes_hat_off(@level, wearer)))
+  not is_hat_wanted or (@wearer(kitchen) is some(wearer) and @keeps_hat(kitchen, wearer))
+}
+
+// For a wearer who waits or goes round in circles.
+inline fn Machine.keeps_hat<n>(self, kitchen: [u64; n], wearer: CookId) -> Bool {
+  claim every unpacked: Kitchen {
+    if @layout.is_packing(kitchen, unpacked)
+        and unpacked.cooks[wearer].wears_hat
+        and unpacked.is_stalled(@level, wearer) {
+      result == unpacked.wears_hat_forever(@level, wearer)
+    }
+  } by {
+    if unpacked.is_ready_but_for_hat(@level, wearer) {
+      keeping_ignores_the_others(
+        @level,
+        unpacked,
+        wearer,
+        @layout.unpack_for(kitchen, wearer),
+        wearer,
+      )
+    } else {
+      a_wearer_who_waits_keeps_the_hat(@level, unpacked, wearer)
+    }
+  }
+
+  alone = @layout.unpack_for(kitchen, wearer)
+  not @can_move_but_for_hat(kitchen, wearer) or alone.never_takes_hat_off(@level, wearer)
 }
 
 inline fn Machine.can_move_but_for_hat<n>(self, kitchen: [u64; n], cook: CookId) -> Bool {
@@ -818,7 +898,7 @@ fn compile_step(
 
 fn flips_to(cook: CookLayout, number: Size, next: Place, numbers: Map<Place, Size>) -> u64 {
   proved require are_numbers(numbers, cook.places)
-  claim leads_to(cook, number, result, next.step, next.tools) and result < 1 << 31
+  claim leads_to(cook, number, result, next) and result < 1 << 31
 
   flips = u64(number) ^ u64(numbers.get(next) else panic("every place has a number"))
   if flips > cook.place.largest() { panic("every number fits in its field") }

@@ -42,6 +42,11 @@ pub spec fn Layout.agrees(self, kitchen: Kitchen, part: Part, value: Int) -> Boo
   }
 }
 
+pub spec fn place_of(kitchen: Kitchen, cook: CookId) -> Place {
+  record = kitchen.cooks[cook]
+  Place { step: record.step, tools: record.tools, wears_hat: record.wears_hat }
+}
+
 pub spec fn are_apart(a: Field, b: Field) -> Bool {
   a.width == 0
     or b.width == 0

@@ -139,6 +139,9 @@ pub spec fn Kitchen.idles_forever(self, level: Level, cook: CookId) -> Bool {
 }
 
 pub spec fn Kitchen.bareheaded(self) -> Kitchen {
+  claim result.pots == @pots
+  claim every id in 0..max_cooks { result.cooks[id] == Cook { ..@cooks[id], wears_hat: false } }
+
   var cooks = @cooks
   for id in 0..max_cooks { cooks[id].wears_hat = false }
   Kitchen { pots: @pots, cooks }

@@ -6,7 +6,7 @@ part proofs/trading
 
 import cpu/simd512
 import ./dinner { cost }
-import ./kitchen { Kitchen, circles_ignore_the_others, share_a_recipe }
+import ./kitchen { Kitchen, circles_ignore_the_others, keeping_ignores_the_others, share_a_recipe }
 import ./layout { Layout }
 import ./level { CookId, Level, ToolId, max_cooks }
 import ./machine { Block, bits_at, bits_of, block_size, placed, with_marks }

@@ -14,11 +14,6 @@ spec fn target_field(layout: Layout, cook: CookId, action: Action) -> Field {
   if target_part(cook, action) is some(part) { layout.field(part) } else { Field {} }
 }
 
-spec fn place_of(kitchen: Kitchen, cook: CookId) -> Place {
-  record = kitchen.cooks[cook]
-  Place { step: record.step, tools: record.tools, wears_hat: record.wears_hat }
-}
-
 // The step writes the value that the rules give, unless it goes wrong or that has no room.
 proof fn writes_the_right_value(
   level: Level,
@@ -110,18 +105,24 @@ proof fn jumps_to_the_right_place(
   spec action = kitchen.action_of(level, cook)
 
   require is_op(step.op, layout, cook, place_of(kitchen, cook), action)
-  require are_jumps(step.jumps, layout.cooks[cook], number, place_of(kitchen, cook), action)
+  require are_jumps(step.jumps, level, layout, cook, number, place_of(kitchen, cook), action)
 
-  spec next = kitchen.after(level, cook).cooks[cook]
+  spec next = place_of(kitchen.after(level, cook), cook)
   claim is_made(words, step) == can_follow(level, layout, kitchen, cook)
   claim if is_made(words, step) {
-    leads_to(layout.cooks[cook], number, flips_for(words, step), next.step, next.tools)
+    leads_to(layout.cooks[cook], number, flips_for(words, step), next)
   }
 
   writes_the_right_value(level, layout, words, kitchen, cook, step.op)
-  prove if kitchen.mishap(level, cook) is none {
-    next.tools == tools_after(kitchen.cooks[cook].tools, action)
-  }
+  if kitchen.mishap(level, cook) is none { arrives_by_the_rules(level, kitchen, cook) }
+}
+
+proof fn arrives_by_the_rules(level: Level, kitchen: Kitchen, cook: CookId) {
+  require kitchen.is_ready(level, cook), kitchen.mishap(level, cook) is none
+
+  spec next = place_of(kitchen.after(level, cook), cook)
+  claim next.tools == tools_after(kitchen.cooks[cook].tools, kitchen.action_of(level, cook))
+  claim next == arrival(level, cook, place_of(kitchen, cook), next.step, next.tools)
 }
 
 proof fn steps_by_the_rules(
@@ -230,18 +231,19 @@ proof fn advances_by_the_rules(
   cook: CookId,
   step: Step,
   position: u64,
+  ready: u64,
 ) {
   require machine.is_asked_to_move(before, kitchen, cook)
   require machine.is_next_step(before, step, position), is_stepped(before, stepped, step, position)
   require after.size == before.size, every word in 1..after.size { after[word] == stepped[word] }
-  require after[0] == marked(stepped[0], machine.going(stepped, machine.cooks.size))
+  require after[0] == marked(stepped[0], ready), machine.are_ready_in(ready, stepped)
   claim machine.has_moved(before, after, kitchen, cook)
 
   steps_by_the_rules(machine.level, machine.layout, before, stepped, kitchen, cook, step, position)
   if can_follow(machine.level, machine.layout, kitchen, cook) {
     next = kitchen.after(machine.level, cook)
-    finds_who_is_ready(machine, stepped, next, machine.cooks.size)
-    marks_the_free_moves(stepped[0], machine.going(stepped, machine.cooks.size), cook)
+    prove machine.are_ready(ready, next)
+    marks_the_free_moves(stepped[0], ready, cook)
     machine.layout.marks_are_not_the_kitchen(stepped, after, next)
   } else {
     prove stepped[0] & new_bit == 0

@@ -42,7 +42,7 @@ spec fn Cook.may_go(self, words: [u64]) -> Bool {
   @gates.get(Int.wrap(@number(words))) is some(gate) and is_passed(words, gate)
 }
 
-// The set of those among the first few cooks whose tables let them move.
+// The set of those among the first few cooks whose tables let them move, but for the hat.
 spec fn Machine.going(self, words: [u64], count: Int) -> u64 {
   require 0 <= count <= @cooks.size
 
@@ -98,9 +98,9 @@ proof fn goes_when_ready(
   kitchen: Kitchen,
 ) {
   require layout.is_sound(), layout.is_packing(words, kitchen), cook.is_for(level, layout, id)
-  claim cook.may_go(words) == kitchen.is_ready(level, id)
+  claim cook.may_go(words) == kitchen.is_ready_but_for_hat(level, id)
   claim cook.gates.get(cook.number(words)) is some(found)
-    and is_passed(words, found) == kitchen.is_ready(level, id)
+    and is_passed(words, found) == kitchen.is_ready_but_for_hat(level, id)
 
   finds_the_place(level, layout, cook, id, words, kitchen)
   gate = cook.gates[cook.number(words)]
@@ -118,7 +118,7 @@ proof fn finds_who_is_ready(machine: Machine, words: [u64], kitchen: Kitchen, co
   claim machine.going(words, count) < 1 << count
   claim every id in 0..max_cooks {
     has_bit(machine.going(words, count), id)
-      == (id < count and kitchen.is_ready(machine.level, CookId(id)))
+      == (id < count and kitchen.is_ready_but_for_hat(machine.level, CookId(id)))
   }
 
   if count > 0 {
@@ -134,18 +134,55 @@ proof fn finds_who_is_ready(machine: Machine, words: [u64], kitchen: Kitchen, co
   }
 }
 
+// The cooks in this set are exactly those who can move in the kitchen that the words hold.
+spec fn Machine.are_ready_in(self, cooks: u64, words: [u64]) -> Bool {
+  opaque
+  every kitchen: Kitchen {
+    if @layout.is_packing(words, kitchen) { @are_ready(cooks, kitchen) }
+  }
+}
+
+// And these are exactly those who wait for the hat there.
+spec fn Machine.are_held_back_in(self, cooks: u64, words: [u64]) -> Bool {
+  every kitchen: Kitchen {
+    if @layout.is_packing(words, kitchen) {
+      every id in 0..max_cooks {
+        has_bit(cooks, id) == kitchen.waits_for_hat(@level, CookId(id))
+      }
+    }
+  }
+}
+
+proof fn the_rest_are_ready(machine: Machine, words: [u64], waiting: u64) {
+  require machine.are_held_back_in(waiting, words)
+
+  spec going = machine.going(words, machine.cooks.size)
+  claim machine.are_ready_in(going & ~waiting, words)
+
+  prove every kitchen: Kitchen {
+    if machine.layout.is_packing(words, kitchen) { machine.are_ready(going & ~waiting, kitchen) }
+  } by {
+    finds_who_is_ready(machine, words, kitchen, machine.cooks.size)
+    prove every id in 0..max_cooks {
+      has_bit(going & ~waiting, id) == (has_bit(going, id) and not has_bit(waiting, id))
+    }
+  }
+}
+
 proof fn marking_keeps_the_kitchen(
   machine: Machine,
   before: [u64],
   after: [u64],
   kitchen: Kitchen,
+  ready: u64,
 ) {
   require machine.layout.is_packing(before, kitchen), after.size == before.size, before.size > 0
-  require after[0] == (before[0] & ~u64(cook_bits)) | machine.going(before, machine.cooks.size)
+  require after[0] == (before[0] & ~u64(cook_bits)) | ready, machine.are_ready_in(ready, before)
   require every word in 1..before.size { after[word] == before[word] }
   claim machine.layout.is_packing(after, kitchen)
     and machine.are_ready(after[0] & cook_bits, kitchen)
 
-  finds_who_is_ready(machine, before, kitchen, machine.cooks.size)
+  prove machine.are_ready(ready, kitchen)
+
   machine.layout.marks_are_not_the_kitchen(before, after, kitchen)
 }

@@ -104,6 +104,10 @@ pub proof fn without_loops_only_waiting_is_stuck(machine: Machine, kitchen: Kitc
   prove every cook in 0..max_cooks { not kitchen.is_circling(machine.level, CookId(cook)) } by {
     a_circle_needs_a_loop(machine.level, kitchen, CookId(cook))
   }
+
+  if every cook in 0..max_cooks { not kitchen.is_ready(machine.level, CookId(cook)) } {
+    waiting_is_stuck(machine.level, kitchen)
+  }
 }
 
 proof fn the_mover_may_settle_it(
@@ -121,10 +125,15 @@ proof fn the_mover_may_settle_it(
 
   claim machine.layout.is_packing(after, next) and after.size > 0
   claim if has_bit(after[0], cook) and next.is_stuck(level) {
-    next.is_circling(level, cook) and not kitchen.idles(level, cook)
+    next.is_circling(level, cook)
+      and (kitchen.puts_hat_on(level, cook) or not kitchen.idles(level, cook))
   }
 
-  if kitchen.idles(level, cook) and next.is_ready(level, cook) {
+  claim machine.has_hat or not kitchen.puts_hat_on(level, cook)
+
+  if kitchen.idles(level, cook)
+      and next.is_ready(level, cook)
+      and not kitchen.puts_hat_on(level, cook) {
     idling_changes_nothing(level, kitchen, cook)
   }
 }

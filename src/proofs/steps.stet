@@ -33,11 +33,14 @@ spec fn are_numbers(numbers: Map<Place, Size>, places: [Place]) -> Bool {
 }
 
 // Flipping these bits of a place's number gives the number of that place.
-spec fn leads_to(cook: CookLayout, number: Size, flips: u64, step: Int, tools: Bits) -> Bool {
-  flips <= cook.place.mask()
-    and cook.places.get(u64(number) ^ flips) is some(place)
-    and place.step == step
-    and place.tools == tools
+spec fn leads_to(cook: CookLayout, number: Size, flips: u64, place: Place) -> Bool {
+  flips <= cook.place.mask() and cook.places.get(u64(number) ^ flips) == place
+}
+
+// A cook's place once it has gone from another to this step.
+spec fn arrival(level: Level, cook: CookId, from: Place, step: u8, tools: Bits) -> Place {
+  wears_hat = is_under_hat(level, cook, from.step) and is_under_hat(level, cook, step)
+  Place { step, tools, wears_hat }
 }
 
 spec fn tools_after(tools: Bits, action: Action) -> Bits {
@@ -50,15 +53,20 @@ spec fn tools_after(tools: Bits, action: Action) -> Bits {
 
 spec fn are_jumps(
   jumps: Jumps,
-  cook: CookLayout,
+  level: Level,
+  layout: Layout,
+  cook: CookId,
   number: Size,
   place: Place,
   action: Action,
 ) -> Bool {
-  step: Int = if action is :jump(_, to) { to } else { place.step + 1 }
-  leads_to(cook, number, jumps & 0xffff_ffff, step, tools_after(place.tools, action))
+  following = u8.of(Int(place.step) + 1) else return false
+  step = if action is :jump(_, to) { to } else { following }
+  passed = arrival(level, cook, place, step, tools_after(place.tools, action))
+  failed = arrival(level, cook, place, following, place.tools)
+  leads_to(layout.cooks[cook], number, jumps & 0xffff_ffff, passed)
     and if action is :jump(some(_), _) {
-      leads_to(cook, number, jumps >> 32, place.step + 1, place.tools)
+      leads_to(layout.cooks[cook], number, jumps >> 32, failed)
     } else {
       jumps >> 32 >= 1 << 31
     }
@@ -69,7 +77,7 @@ spec fn Step.is_for(self, level: Level, layout: Layout, cook: CookId, number: Si
   place = layout.cooks[cook].places.get(number) else return true
   action = planned(level, cook, place) else return true
   is_op(@op, layout, cook, place, action)
-    and are_jumps(@jumps, layout.cooks[cook], number, place, action)
+    and are_jumps(@jumps, level, layout, cook, number, place, action)
 }
 
 spec fn are_steps(steps: [Step], level: Level, layout: Layout) -> Bool {

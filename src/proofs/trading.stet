@@ -55,13 +55,17 @@ proof fn twins_are_alike(
   }
 
   claim second.is_ready(level, twin) == first.is_ready(level, cook)
-  claim second.is_circling(level, twin) == first.is_circling(level, cook)
+  claim second.is_stalled(level, twin) == first.is_stalled(level, cook)
+  claim second.waits_for_hat(level, twin) == first.waits_for_hat(level, cook)
+  claim second.wears_hat_forever(level, twin) == first.wears_hat_forever(level, cook)
 
-  circles_ignore_the_others(level, first, cook, second, twin)
+  circles_ignore_the_others(level, first, cook, level, second, twin)
   prove every id in 0..max_cooks {
     second.cooks[partner(CookId(id), a, b)] == first.cooks[id]
       and second.cooks[id] == first.cooks[partner(CookId(id), a, b)]
   }
+
+  keeping_ignores_the_others(level, first, cook, second, twin)
 }
 
 proof fn traded_kitchens_end_alike(
@@ -79,5 +83,8 @@ proof fn traded_kitchens_end_alike(
   twins_are_alike(level, first, second, a, b, 2)
   twins_are_alike(level, first, second, a, b, 3)
   twins_are_alike(level, first, second, a, b, 4)
+  prove second.is_hat_kept(level) == first.is_hat_kept(level)
+  prove second.is_stuck(level) == first.is_stuck(level)
+  prove second.is_finished(level) == first.is_finished(level)
   prove every rule in level.rules { second.breaks(level, rule) == first.breaks(level, rule) }
 }
