@@ -31,6 +31,8 @@ pub fn Hat.includes(self, other: Hat) -> Bool {
   every cook in 0..max_cooks { covers(@stretches[cook], other.stretches[cook]) }
 }
 
+pub fn Hat.includes_any(self, hats: [Hat]) -> Bool { hats.any(other => @includes(other)) }
+
 pub fn covers(outer: Stretch?, inner: Stretch?) -> Bool {
   part = inner else return true
   outer is some(whole) and whole.first <= part.first and part.last <= whole.last
@@ -38,6 +40,10 @@ pub fn covers(outer: Stretch?, inner: Stretch?) -> Bool {
 
 // The smallest hat that includes both.
 pub fn Hat.joined(self, other: Hat) -> Hat {
+  claim every hat: Hat {
+    hat.includes(result) == (hat.includes(self) and hat.includes(other))
+  }
+
   var both = Hat {}
   for cook in 0..max_cooks {
     both.stretches[cook] = span(@stretches[cook], other.stretches[cook])
