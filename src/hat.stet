@@ -59,19 +59,24 @@ pub fn span(one: Stretch?, other: Stretch?) -> Stretch? {
 }
 
 // Fewer steps win, and ties go by each cook's stretch in turn.
-pub fn is_better(a: Hat, b: Hat) -> Bool {
-  if a.steps() != b.steps() { return a.steps() < b.steps() }
-  for cook in 0..max_cooks {
-    (mine, theirs) = (rank(a.stretches[cook]), rank(b.stretches[cook]))
-    if mine != theirs { return mine < theirs }
-  }
+pub fn is_better(a: Hat, b: Hat) -> Bool { a.standing() < b.standing() }
 
-  false
+pub proof fn fewer_steps_are_better(a: Hat, b: Hat) {
+  claim if a.steps() < b.steps() { is_better(a, b) }
 }
+
+// Its steps and then each cook's rank, as the digits of one number.
+fn Hat.standing(self) -> i128 {
+  var number = i128(@steps())
+  for cook in 0..max_cooks { number = number * rank_count + rank(@stretches[cook]) }
+  number
+}
+
+const rank_count = 1 + 256 * 256
 
 // Having none comes first, then the lower first step, and then the lower last.
 fn rank(stretch: Stretch?) -> Int {
-  if stretch is some(given) { 256 * Int(given.first) + given.last } else { -1 }
+  if stretch is some(given) { 1 + 256 * Int(given.first) + given.last } else { 0 }
 }
 
 // Writes what `parse` reads.

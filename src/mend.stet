@@ -4,7 +4,9 @@
 // So this starts with no hat, and replaces each hat that has a flaw by the smallest ones that
 // patch it. Every hat that saves dinner then always includes one that's queued, and the best in the
 // queue is tried first.
-import ./flaw { Flaw }
+part proofs/remedies
+
+import ./flaw { Flaw, saves_dinner }
 import ./hat { Hat }
 import ./layout { Layout, Room }
 import ./level { Level }
@@ -20,10 +22,30 @@ pub type Remedy =
 const work_per_state = 100
 
 pub fn find_remedy(level: Level, budget: Budget) -> Remedy uses nothing {
+  claim if result is :best(best) {
+    every other: Hat {
+      if other.steps() < best.steps() { not saves_dinner(level, other) }
+    }
+  }
+
+  claim if result is :hopeless {
+    every other: Hat { not saves_dinner(level, other) }
+  }
+
+  // A larger search isn't audited, so that the hat saves dinner is then only tested.
+  claim if result is :best(best) and budget <= search.audit_limit { saves_dinner(level, best) }
+
   setup = setup_cost(level)
   var queue = Heap<Hat>(), flaws = List<Flaw>(), room = Room {}, work = 0
   queue.push(Hat {}, hat.is_better)
-  while queue.pop(hat.is_better) is some(candidate) {
+  loop {
+    invariant is_heap(queue.items(), hat.is_better) and work >= 0
+    invariant every each in flaws { each.is_real(level) }
+    invariant leads_to_every_remedy(level, queue.items())
+
+    spec queued = queue.items()
+    candidate = pop_best(edit queue) else return :hopeless
+    proof no_remedy_is_smaller(level, queued, candidate)
     if queue.peek() == candidate { continue }
     left = Budget.of(budget - work / work_per_state) else return :unknown
     var known = find_flaw(flaws, candidate, edit work)
@@ -37,13 +59,41 @@ pub fn find_remedy(level: Level, budget: Budget) -> Remedy uses nothing {
       }
     }
 
-    for larger in patched(candidate, flaws[known else flaws.size - 1], edit work) {
-      queue.push(larger, hat.is_better)
-      work += work_per_state
-    }
+    flaw = flaws[known else flaws.size - 1]
+    larger = patched(candidate, flaw, edit work)
+    push_all(edit queue, larger)
+    proof patching_loses_no_remedy(level, queued, candidate, flaw, larger, queue.items())
+    work += larger.size * work_per_state
+  }
+}
+
+fn pop_best(edit queue: Heap<Hat>) -> Hat? {
+  proved require is_heap(queue.items(), hat.is_better)
+  claim is_heap(queue.items(), hat.is_better)
+  claim every each in (old queue).items() {
+    result is some(best)
+      and best.steps() <= each.steps()
+      and (each == best or queue.items().has(each))
+  } by {
+    if result is some(best) { hat.fewer_steps_are_better(each, best) }
   }
 
-  :hopeless
+  queue.pop(hat.is_better)
+}
+
+fn push_all(edit queue: Heap<Hat>, hats: [Hat]) {
+  proved require is_heap(queue.items(), hat.is_better)
+  claim is_heap(queue.items(), hat.is_better)
+  claim every each in (old queue).items() { queue.items().has(each) }
+  claim every each in hats { queue.items().has(each) }
+
+  for at, next in hats {
+    invariant is_heap(queue.items(), hat.is_better)
+    invariant every each in (old queue).items() { queue.items().has(each) }
+    invariant every each in hats[..at] { queue.items().has(each) }
+
+    queue.push(next, hat.is_better)
+  }
 }
 
 // About how many states a search could look at in the time that it takes to start.
@@ -55,6 +105,9 @@ fn setup_cost(level: Level) -> Int {
 }
 
 fn find_flaw(flaws: [Flaw], candidate: Hat, edit work: Int) -> Size? {
+  claim work >= old work
+  claim if result is some(index) { index < flaws.size and flaws[index].is_in(candidate) }
+
   for index, flaw in flaws {
     work += 1 + flaw.patches.size
     if flaw.is_in(candidate) { return index }
@@ -65,8 +118,14 @@ fn find_flaw(flaws: [Flaw], candidate: Hat, edit work: Int) -> Size? {
 
 // Adds each patch to the hat, and leaves out any result that includes another.
 fn patched(candidate: Hat, flaw: Flaw, edit work: Int) -> List<Hat> {
+  claim work >= old work
+  claim stand_in_for(result, candidate, flaw.patches)
+
   var smallest = List<Hat>()
-  for patch in flaw.patches {
+  for at, patch in flaw.patches {
+    invariant work >= old work
+    invariant stand_in_for(smallest, candidate, flaw.patches[..at])
+
     larger = candidate.joined(patch)
     work += 1 + 2 * smallest.size
     if smallest.any(other => larger.includes(other)) { continue }
