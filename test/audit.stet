@@ -1,7 +1,9 @@
 // The program only audits small searches. This has the proved audit confirm some large ones: the
-// banquet, and one for each of the search's shortcuts.
+// banquet, one for each of the search's shortcuts, and some with a hat.
+import /src/hat
 import /src/layout { Layout, Room }
 import /src/level { Level }
+import /src/mend
 import /src/menu
 import /src/parser
 import /src/search { Budget, Par }
@@ -55,4 +57,26 @@ fn main() {
 
   check(Layout.new(growing, Room {}).pots[0].largest() < 250, "the first layout to be too small")
   check(confirmed_par(growing) is :found(1, _), "a par of 1 once the pot has grown")
+
+  // A hat that covers only part of the team's work still leaves it to be ruined.
+  partly = lossy.with_hat(hat.parse("1:1-2,2:1-2,3:5-6", lossy))
+  check(confirmed_par(partly) is :found(4, _), "a par of 4 for the team with a hat")
+
+  // Each cook spins while another is at the stove, and two at the stove would spin forever.
+  spinning = parser.parse("""
+    title: spinning
+    pot stove 0
+    pot a 0
+    cook Ada Bo Cy Di
+      stove += 1
+      check stove
+      if seen > 1 go to 2
+      stove -= 1
+      taste a
+      a = seen + 1
+      taste a
+    """)
+
+  :best(best) = mend.find_remedy(spinning, 10_000_000) else panic("expected a hat for the stove")
+  check(confirmed_par(spinning.with_hat(best)) == :safe, "the best hat to save the spinning cooks")
 }
