@@ -37,6 +37,8 @@ pub fn audit(level: Level, goal: Size?, budget: Int) -> Verdict uses nothing {
   while goal != Size(search.round) and search.prices.size <= budget {
     // No move that has a price is ever forgotten, so each round that ends raises the floor.
     invariant search.is_in_order(level) and is_offered(level, search.prices, start, none, 0)
+
+    // So no schedule beats the rounds that have ended.
     invariant is_floor(level, search.round)
 
     if search.done < search.due.size {

@@ -10,7 +10,6 @@ pub fn Kitchen.goes_round_in_circles(self, level: Level, cook: CookId) -> Bool {
 
   var alone = copy self
   for id in 0..max_cooks { alone.cooks[id].wears_hat = false }
-  prove alone == @bareheaded()
   var landmark = copy alone, moves = 0
   loop {
     invariant alone.idles_forever(level, cook) == @is_circling(level, cook)
@@ -50,6 +49,8 @@ pub fn Kitchen.never_takes_hat_off(self, level: Level, cook: CookId) -> Bool {
   var alone = copy self, landmark = copy self, moves = 0
   while alone.cooks[cook].wears_hat {
     invariant alone.wears_hat_forever(level, cook) == @wears_hat_forever(level, cook)
+
+    // The cook has worn the hat all the way from the landmark to here.
     invariant landmark.outwears(level, cook, alone, 0)
 
     proof wears_one_step_at_a_time(level, alone, cook)
@@ -64,7 +65,6 @@ pub fn Kitchen.never_takes_hat_off(self, level: Level, cook: CookId) -> Bool {
     if moves & (moves - 1) == 0 { landmark = alone }
   }
 
-  proof wears_one_step_at_a_time(level, alone, cook)
   false
 }
 

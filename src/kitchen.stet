@@ -146,7 +146,6 @@ pub inline fn Kitchen.advance(edit self, level: Level, cook: CookId) -> Disaster
   // Taking the record a part at a time keeps this proof quick.
   spec expected = (old self).after(level, cook).cooks[cook]
   prove next.step == expected.step, next.memory == expected.memory, next.tools == expected.tools
-  prove next.wears_hat == expected.wears_hat
   @cooks[cook] = next
   none
 }
@@ -158,8 +157,6 @@ pub inline fn Kitchen.outcome(self, level: Level) -> Outcome {
 
   is_over = every cook in 0..max_cooks { @next_action(level, CookId(cook)) is none }
   for index, rule in level.rules {
-    invariant every done in 0..index { not @breaks(level, level.rules[done]) }
-
     applies = is_over or rule.timing is :at_any_time
     if applies and rule.conditions.all(each => @meets(each)) { return :ruined(:broke_rule(index)) }
   }

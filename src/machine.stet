@@ -10,7 +10,7 @@ import ./dinner { cost }
 import ./kitchen {
   Bits, CircleCache, Kitchen, a_circle_needs_a_loop, a_wearer_who_waits_keeps_the_hat, bit,
   circles_ignore_the_others, has_member, idling_changes_nothing, is_true_of, is_under_hat,
-  keeping_ignores_the_others, steps_alike, waiting_is_stuck,
+  keeping_ignores_the_others, waiting_is_stuck,
 }
 import ./layout { CookLayout, Field, Layout, Part, Place, mark_bits, place_of }
 import ./level { Action, Condition, CookId, Level, PotId, Test, Timing, ToolId, max_cooks }
@@ -475,9 +475,6 @@ fn Machine.hold_back_for_hat<n>(self, edit block: Block<n>) {
   claim every at in 0..block.size { @are_ready_in(block.ready[at], row(block.words, at)) }
 
   for at in 0..block.size {
-    invariant every i in at..block.size { block.ready[i] == (old block.ready)[i] }
-    invariant every i in 0..at { @are_ready_in(block.ready[i], row(block.words, i)) }
-
     waiting = @waiting_for_hat(block.kitchen(at))
     proof the_rest_are_ready(self, row(block.words, at), waiting)
     block.ready[at] &= ~waiting
@@ -737,7 +734,6 @@ inline fn Machine.kitchen_for<n>(self, kitchen: [u64; n], cook: CookId) -> Kitch
         and result.is_circling(@level, cook) == unpacked.is_circling(@level, cook)
     }
   } by {
-    steps_alike(@level, result, cook, @level, unpacked, cook)
     circles_ignore_the_others(@level, result, cook, @level, unpacked, cook)
   }
 

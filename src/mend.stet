@@ -40,8 +40,10 @@ pub fn find_remedy(level: Level, budget: Budget) -> Remedy uses nothing {
   queue.push(Hat {}, hat.is_better)
   loop {
     invariant is_heap(queue.items(), hat.is_better) and work >= 0
-    invariant every each in flaws { each.is_real(level) }
     invariant leads_to_every_remedy(level, queue.items())
+
+    // A flaw that was found with one hat can be used on others, with no more searching.
+    invariant every each in flaws { each.is_real(level) }
 
     spec queued = queue.items()
     candidate = pop_best(edit queue) else return :hopeless
@@ -87,13 +89,7 @@ fn push_all(edit queue: Heap<Hat>, hats: [Hat]) {
   claim every each in (old queue).items() { queue.items().has(each) }
   claim every each in hats { queue.items().has(each) }
 
-  for at, next in hats {
-    invariant is_heap(queue.items(), hat.is_better)
-    invariant every each in (old queue).items() { queue.items().has(each) }
-    invariant every each in hats[..at] { queue.items().has(each) }
-
-    queue.push(next, hat.is_better)
-  }
+  for next in hats { queue.push(next, hat.is_better) }
 }
 
 // About how many states a search could look at in the time that it takes to start.

@@ -98,7 +98,6 @@ proof fn every_hat_allows_the_move(
         )
     }
   } by {
-    prove schedule[..at + 1][..at] == schedule[..at]
     allows_the_move(bare, base, hat, schedule[..at + 1], kitchen, pauses)
   }
 }
@@ -132,17 +131,11 @@ proof fn allows_the_move(
     pauses_after(level, kitchen, cook, pauses),
   )
 
-  is_never_ruined(bare, hat, earlier)
   is_never_ruined(bare, hat, moves)
   if dinner_after(larger, earlier) is some(dinner) {
     second = dinner.kitchen
     cooks_fare_alike(bare, base, hat, kitchen, second, cook)
     prove not second.waits_for_hat(larger, cook)
-    prove dinner.outcome == :cooking
-    prove second.mishap(larger, cook) is none
-    prove dinner_after(larger, moves) is some(next)
-      and next.kitchen == second.after(larger, cook)
-      and next.outcome == next.kitchen.verdict(larger)
     still_resemble(bare, base, hat, kitchen, second, cook, pauses)
   }
 }
@@ -152,8 +145,6 @@ proof fn is_never_ruined(bare: Level, hat: Hat, moves: [CookId]) {
   claim if dinner_after(hatted(bare, hat), moves) is some(dinner) {
     dinner.outcome is not :ruined(_)
   }
-
-  prove ruin_cost(hatted(bare, hat), moves) is none
 }
 
 proof fn still_resemble(
@@ -179,8 +170,6 @@ proof fn still_resemble(
   }
 
   steps_alike(level, first, cook, larger, second, cook)
-  prove covers(hat.stretches[cook], base.stretches[cook])
-  prove next.cooks[cook].wears_hat or not first.after(level, cook).cooks[cook].wears_hat
 }
 
 proof fn cooks_fare_alike(
@@ -205,7 +194,6 @@ proof fn cooks_fare_alike(
   }
 
   prove every id in 0..max_cooks { first.cooks[id].tools == second.cooks[id].tools }
-  prove covers(hat.stretches[cook], base.stretches[cook])
   circles_ignore_the_others(level, first, cook, larger, second, cook)
   if first.cooks[cook].wears_hat {
     a_shadow_keeps_the_hat(level, first, cook, larger, second, cook)
@@ -226,7 +214,6 @@ proof fn ruin_carries_over(bare: Level, base: Hat, hat: Hat, first: Kitchen, sec
   cooks_fare_alike(bare, base, hat, first, second, 3)
   cooks_fare_alike(bare, base, hat, first, second, 4)
   prove second.is_finished(larger) == first.is_finished(level)
-  prove if first.is_hat_kept(level) { second.is_hat_kept(larger) }
   prove if first.is_stuck(level) { second.is_stuck(larger) }
   prove every rule in bare.rules { second.breaks(larger, rule) == first.breaks(level, rule) }
 }
@@ -249,7 +236,6 @@ proof fn every_hat_ends_alike(
   claim every hat: Hat {
     if is_unpatched(bare, base, patches, hat) { not kitchen.is_ruined(hatted(bare, base)) }
   } by {
-    is_never_ruined(bare, hat, schedule)
     if kitchen.is_ruined(hatted(bare, base))
         and dinner_after(hatted(bare, hat), schedule) is some(dinner) {
       ruin_carries_over(bare, base, hat, kitchen, dinner.kitchen)

@@ -266,8 +266,6 @@ proof fn idling_helps_nobody(level: Level, kitchen: Kitchen, cook: CookId, other
   }
 
   waits_for_a_keeper(level, kitchen, other)
-  waits_for_a_keeper(level, next, other)
-  wears_one_step_at_a_time(level, kitchen, cook)
 }
 
 pub proof fn no_move_ends_a_deadlock(level: Level, kitchen: Kitchen, cook: CookId) {

@@ -200,8 +200,6 @@ proof fn finds_the_step(
       prove (cook << 3) & 63 == 8 * cook
       prove mask == place.mask()
       prove machine.layout.field(:place(CookId(cook))).word < words.size
-      reads_the_field(words, position, place)
-      prove item == place.read(words) * max_cooks + cook
     }
   }
 }

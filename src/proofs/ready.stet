@@ -163,9 +163,6 @@ proof fn the_rest_are_ready(machine: Machine, words: [u64], waiting: u64) {
     if machine.layout.is_packing(words, kitchen) { machine.are_ready(going & ~waiting, kitchen) }
   } by {
     finds_who_is_ready(machine, words, kitchen, machine.cooks.size)
-    prove every id in 0..max_cooks {
-      has_bit(going & ~waiting, id) == (has_bit(going, id) and not has_bit(waiting, id))
-    }
   }
 }
 
@@ -181,8 +178,6 @@ proof fn marking_keeps_the_kitchen(
   require every word in 1..before.size { after[word] == before[word] }
   claim machine.layout.is_packing(after, kitchen)
     and machine.are_ready(after[0] & cook_bits, kitchen)
-
-  prove machine.are_ready(ready, kitchen)
 
   machine.layout.marks_are_not_the_kitchen(before, after, kitchen)
 }

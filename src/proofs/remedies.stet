@@ -46,15 +46,4 @@ proof fn patching_loses_no_remedy(
   require every each in before { each == candidate or after.has(each) }
   require every each in larger { after.has(each) }
   claim leads_to_every_remedy(level, after)
-
-  prove every other: Hat {
-    if saves_dinner(level, other) {
-      any each in after { other.includes(each) }
-    }
-  } by {
-    if other.includes(candidate) {
-      prove other.includes(flaw.base)
-      prove other.includes_any(larger)
-    }
-  }
 }

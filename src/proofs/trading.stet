@@ -86,5 +86,4 @@ proof fn traded_kitchens_end_alike(
   prove second.is_hat_kept(level) == first.is_hat_kept(level)
   prove second.is_stuck(level) == first.is_stuck(level)
   prove second.is_finished(level) == first.is_finished(level)
-  prove every rule in level.rules { second.breaks(level, rule) == first.breaks(level, rule) }
 }

@@ -46,8 +46,6 @@ proof fn wearing_uses_up_a_move(level: Level, earlier: Kitchen, kitchen: Kitchen
         and earlier.wears_hat_for(level, cook, moves.count)
     }
   } by {
-    longer = Moves { count: moves.count + 1 }
-    prove kitchen.wears_hat_for(level, cook, longer.count)
     wears_for_less(level, earlier, cook, moves.count)
   }
 }
@@ -84,7 +82,6 @@ pub proof fn a_wearer_who_waits_keeps_the_hat(level: Level, kitchen: Kitchen, co
   require kitchen.cooks[cook].wears_hat, not kitchen.is_ready(level, cook)
   claim kitchen.wears_hat_forever(level, cook)
 
-  wearing_uses_up_a_move(level, kitchen, kitchen, cook)
   coming_back_keeps_the_hat(level, kitchen, cook)
 }
 
@@ -93,12 +90,6 @@ pub proof fn waits_for_a_keeper(level: Level, kitchen: Kitchen, cook: CookId) {
     == (is_under_hat(level, cook, kitchen.cooks[cook].step) and any other in 0..max_cooks {
       other != cook and kitchen.wears_hat_forever(level, CookId(other))
     })
-
-  prove every other in 0..max_cooks {
-    kitchen.cooks[other].wears_hat or not kitchen.wears_hat_forever(level, CookId(other))
-  } by {
-    wears_one_step_at_a_time(level, kitchen, CookId(other))
-  }
 }
 
 // So a kitchen where nobody can move is stuck, even if some only wait for the hat.
@@ -145,7 +136,6 @@ pub proof fn a_shadow_keeps_the_hat(
 
   if first.wears_hat_forever(level, a) {
     prove every moves: Moves { second.wears_hat_for(other, b, moves.count) } by {
-      wears_that_long(level, first, a, moves)
       a_shadow_wears_it_as_long(level, first, a, other, second, b, moves.count)
     }
   }
@@ -166,7 +156,6 @@ proof fn a_shadow_wears_it_as_long(
 
   if moves > 0 {
     (next, shadow) = (first.after(level, a), second.after(other, b))
-    prove next.wears_hat_for(level, a, moves - 1)
     a_shadow_follows(level, first, a, other, second, b)
     a_shadow_wears_it_as_long(level, next, a, other, shadow, b, moves - 1)
   }
@@ -192,15 +181,7 @@ proof fn a_shadow_follows(
   circles_one_step_at_a_time(level, first, a)
   prove not second.waits_for_hat(other, b)
   if first.has_work(level, a) and first.action_of(level, a) is :grab(tool) {
-    prove first.is_with_another(tool, a) == second.is_with_another(tool, b)
     prove first.is_taken(tool) == second.is_taken(tool)
-  }
-
-  prove first.is_ready(level, a) == second.is_ready(other, b)
-  prove shadow.cooks[b].wears_hat
-  prove every tool: ToolId {
-    next.is_with_another(tool, a) == first.is_with_another(tool, a)
-      and shadow.is_with_another(tool, b) == second.is_with_another(tool, b)
   }
 }
 
@@ -224,9 +205,6 @@ pub proof fn keeping_ignores_the_others(
     circles_ignore_the_others(level, first, a, level, second, b)
     a_shadow_keeps_the_hat(level, first, a, level, second, b)
     a_shadow_keeps_the_hat(level, second, b, level, first, a)
-  } else {
-    wears_one_step_at_a_time(level, first, a)
-    wears_one_step_at_a_time(level, second, b)
   }
 }
 
@@ -239,7 +217,6 @@ proof fn idling_leaves_the_hat_kept(level: Level, kitchen: Kitchen, cook: CookId
 
   if wearer == cook {
     wears_one_step_at_a_time(level, kitchen, cook)
-    wears_one_step_at_a_time(level, next, cook)
   } else {
     prove every id in 0..max_cooks { next.cooks[id].tools == kitchen.cooks[id].tools }
     keeping_ignores_the_others(level, kitchen, wearer, next, wearer)
