@@ -33,6 +33,11 @@ None.
 - In a deadlock, a cook who waits for the hat but would go round in circles without it is said to go
   round in circles. A move by that cook is refused as a wait for the hat.
 - A second `--hat` is refused, and so is an empty one.
+- `mend`'s budget pays for starting each search and for comparing hats, as well as for states. The
+  game gives it a budget apart from par's, so the fewest steps there are the same as `mend`'s.
+- The game only calls a kitchen mended if it has a stretch. If it needed none, the fewest is 0.
+- Serving a dinner that can't be ruined shows the lesson, even if it's the hat that made it safe.
+- While the hat is being fitted, the only keys that work are those on the bottom line.
 - A search that has tried every schedule without a disaster says that there's no par, which isn't
   the same as unknown. One that runs out of budget says how many interruptions it has ruled out.
 - A search stops at the first state past its budget. If that state is a disaster, it still gives par.

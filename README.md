@@ -4,7 +4,7 @@ A terminal puzzle about race conditions. Two cooks each taste the soup, find it 
 You decide who moves next, and you want dinner to burn, curdle or deadlock. Switching away from a
 cook who could carry on costs an interruption, and other switches are free. Par is the fewest
 interruptions that will do it, which the game finds by searching every schedule with none, then
-one, then two.
+one, then two. You can also mend the kitchen with a lock, and have the search attack that.
 
     stet build -o tmp/ruin-dinner
 
@@ -15,10 +15,12 @@ one, then two.
     tmp/ruin-dinner solve soup                   # find par, and tell the story
     tmp/ruin-dinner replay soup 122211           # each digit moves that cook one step
     tmp/ruin-dinner solve banquet --budget 1000  # par is unknown
+    tmp/ruin-dinner mend soup                    # find the fewest steps to put under the hat
 
 In the game, `1` to `5` move a cook, `u` undoes a move, `r` restarts, `s` plays the solution's next
-move, `n` and `p` change level, and `q` quits. The built-in levels fit a terminal of 80 by 24. One
-of your own may need a larger one, and `show` prints its story, rules and recipes in full.
+move, `h` fits the hat, `n` and `p` change level, and `q` quits. The built-in levels fit a terminal
+of 80 by 24. One of your own may need a larger one, and `show` prints its story, rules and recipes
+in full.
 
 When room is short the story gives way, and then the rules, from the last, and one line says that
 `show` has the rest. So they never hide the pots, a cook's next step and status, the latest move,
@@ -29,7 +31,38 @@ taller terminal. A long recipe follows its cook, but you can't scroll anything.
 The budget is 10 million kitchen states unless you say otherwise. The banquet's 5.6 million take
 about 0.1 seconds on four cores, or 0.25 on one, and 135 MB. `STET_CORES=1` keeps it to one core.
 The budget counts states, and limits neither time nor memory, so a large one can ask for more than
-the machine has. In the game, every key waits while par is being found, even `q` and Ctrl-C.
+the machine has. In the game, every key waits while par or the best hat is being found, even `q` and
+Ctrl-C.
+
+## Mending the soup
+There's one chef's hat, and each cook may have one stretch of steps under it. A cook can't make such
+a step while another wears the hat. That's a wait, so switching away is free. Making such a step
+puts the hat on, and it comes off in the same move unless the cook's next step is under it too.
+
+`--hat` gives `solve` or `replay` a stretch for each cook that it names. If only the deciding and
+the salting are under the hat, both cooks can still taste first. With the tasting too, they can't:
+
+    $ tmp/ruin-dinner solve soup --hat 1:2-3,2:2-3
+    Par is 1. States searched: 19.
+    …
+    $ tmp/ruin-dinner solve soup --hat 1:1-3,2:1-3
+    There's no par: no schedule can ruin this dinner. States searched: 11.
+    $ tmp/ruin-dinner mend soup
+    Fewest steps under the hat: 6.
+    --hat 1:1-3,2:1-3
+
+`mend` may also say that the kitchen needs no hat, that no hat can save it, or that the best hat is
+unknown, as the banquet's is. One budget covers all of its work. Ties go by cook 1's stretch, then
+cook 2's, and so on: having none wins, then the lower first step, then the lower last.
+
+In the game, press `h`. A number chooses a cook, up and down move the `*`, space stretches that
+cook's hat as far as the `*`, and `c` clears it. Enter accepts and restarts the level, and Esc or
+`h` cancels. So for the soup, press `h`, then `1`, space, down, down and space, then the same with
+`2`, and then Enter. Steps under the hat are marked `^`. If no schedule can ruin dinner, the screen
+says that the kitchen is mended, and how your count of steps compares with the fewest.
+
+A hat can cause a deadlock of its own. A wait for it counts toward one only if its wearer, moving
+alone, would never take it off. Going round in circles is judged as if there were no hat.
 
 ## How the search is fast
 - It packs a kitchen into one 64-bit word if it can, and otherwise two or four (src/layout.stet). A
@@ -41,6 +74,8 @@ the machine has. In the game, every key waits while par is being found, even `q`
   each (src/symmetry.stet). If a step itself goes wrong there, it has to search again without that.
 - It only looks for cooks who go round in circles if the level has a loop, and only after a move
   that could have left everyone stuck. That usually doubles or triples such a search's time.
+- `mend` doesn't try every hat. Each ruinous schedule rules out all the hats that would allow it
+  (src/flaw.stet), and only the smallest that are left get searched (src/mend.stet).
 
 `bench/time.sh tmp/ruin-dinner` times it on the banquet and the levels in bench/load/.
 
@@ -91,7 +126,7 @@ who's going round in circles can still be moved, and switching away still costs 
 The proofs are about the rules as src/rules.stet and src/dinner.stet write them down. They start
 from a level that has been read, and stop short of the words on the screen.
 
-**Proved, for every level, of a player's moves and a replay's:**
+**Proved, for every level and hat, of a player's moves and a replay's:**
 - Who can move, what each step does and what counts as a disaster all follow the rules. That
   includes going round in circles, however long the circle.
 - After a deadlock, no schedule of any length could have got dinner served.
@@ -100,35 +135,49 @@ from a level that has been read, and stop short of the words on the screen.
 - A move is accepted exactly when dinner is still cooking and that cook can move. One that's refused
   changes nothing.
 - Two cooks never hold the same tool.
+- Two cooks never wear the hat, and nobody makes a step under it while another wears it.
 - A step changes no other cook's record, and stepping a kitchen allocates no memory.
 - A level and a schedule always give the same dinner, whether it was played, replayed or undone to.
-- The game's par belongs to the level that's open, and `s` makes that solution's next move.
+- The game's par belongs to the level that's open and its hat, and `s` makes that solution's next
+  move.
+
+**Proved of `mend`, for every level and budget,** even if the fast search were wrong:
+- Every hat of fewer steps than the one that it gives can be ruined by some schedule.
+- If it says that no hat can save a dinner, then every hat can be ruined.
+
+That the hat which it gives does save dinner is the search's answer, like any other safe kitchen.
 
 **Proved of parts of the fast search:**
 - Its packed kitchens follow the same rules, in one, two or four words: who can move, what a step
-  does, which next moves are free, and which kitchens are ruined. So there too, no tool is shared and
-  a step changes no other cook. A deadlock with cooks who go round in circles is recognized at the
-  move that leads into it, and a level with no loop can't have one.
+  does, which next moves are free, and which kitchens are ruined. So there too, no tool or hat is
+  shared and a step changes no other cook. A deadlock with cooks who go round in circles is
+  recognized at the move that leads into it, and a level with no loop can't have one.
 - A pot that outgrows its bits never wraps around, and is never mistaken for a disaster.
 - A bucket of the hash table never takes one kitchen for another.
-- The cooks that it picks to treat as one have the same steps, and when such cooks trade records,
-  each move has a twin with the same cost and the same result.
+- The cooks that it picks to treat as one have the same steps and the same stretch, and when such
+  cooks trade records, each move has a twin with the same cost and the same result.
 
 These don't add up to a proof of the whole search. The code that joins them is only tested.
 
 **Checked as the program runs,** which panics sooner than give an answer that fails:
-- On every search, the solution is replayed, and has to ruin dinner in exactly par interruptions.
+- On every search for par, the solution is replayed, and has to ruin dinner in exactly par
+  interruptions. `mend` replays each schedule that it uses, which has to ruin dinner.
 - On every search, a kitchen is called safe only if its count of states is within the budget, and
   par is called unknown only if the count is past it. The counting itself is only tested.
 - On a search of up to 10,000 states, which is every built-in level but the banquet, a second and
   slower search (src/audit.stet) has to confirm the answer. It's proved that if it does, then no
   schedule of any length beats par, gets under the floor of an unknown par, or ruins a safe kitchen.
+  That includes a kitchen that the game calls mended. Of `mend`'s searches, only the last is
+  audited, which is the one that finds its hat safe.
 - Before each search, its layout has to have room for each step, in fields that don't overlap.
 
 **Only tested:**
 - On a search of more than 10,000 states, that no schedule beats par or the floor, or ruins a safe
-  kitchen. test/audit.stet has the proved audit confirm the banquet's par and four other large
-  answers, and test/large.sh has some that were worked out by hand.
+  or mended kitchen. test/audit.stet has the proved audit confirm the banquet's par and six other
+  large answers, and test/large.sh has some that were worked out by hand.
+- How `mend` breaks ties, that one budget covers its work, and that it reaches an answer. On small
+  kitchens and the built-in ones but the banquet, it's compared with trying every hat on a separate
+  model.
 - The rest of the fast search: its queues, lanes and trail, probing and growing the hash table,
   sorting cooks' records, and starting again with more bits. It reports the same par, schedule and
   count of states as src/plain_search.tests on random levels and budgets, and three large reports
@@ -136,8 +185,9 @@ These don't add up to a proof of the whole search. The code that joins them is o
 - That a search ends, passes those checks, and rules out all that its budget allows. On tiny
   kitchens, par, the floor and the audit are compared with trying every interleaving on a separate
   model.
-- That following a cook to see whether it goes round in circles comes to an end.
-- That millions of states take only seconds, with loops or without.
-- Reading levels, which key does what, the score against par, the narration and the screen.
+- That following a cook, to see whether it goes round in circles or keeps the hat, comes to an end.
+- That millions of states take only seconds, with loops, a hat or neither.
+- Reading levels and `--hat`, which key does what, the score against par or the fewest steps, the
+  narration and the screen.
 
 To read a file without its proofs, run `stet doc src/machine.stet --code`.
