@@ -51,7 +51,7 @@ pub fn Kitchen.new(level: Level) -> Kitchen {
 
 // The other cooks are as they started.
 pub inline fn Kitchen.of_one_cook(pots: [Amount; max_pots], id: CookId, cook: Cook) -> Kitchen {
-  claim result.pots == pots and result.cooks[id] == cook
+  claim result.pots == pots and result.cooks[id] == cook and result.has_no_rival(id)
 
   var cooks = [Cook {}; max_cooks]
   cooks[id] = cook

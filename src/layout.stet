@@ -151,6 +151,7 @@ pub inline fn Layout.place_in<n>(self, words: [u64; n], id: CookId) -> Place {
 
 // Unpacks just the pots and one cook's record.
 pub inline fn Layout.unpack_for<n>(self, words: [u64; n], id: CookId) -> Kitchen {
+  claim result.has_no_rival(id)
   claim every kitchen: Kitchen {
     if @is_sound() and @is_packing(words, kitchen) {
       result.pots == kitchen.pots and result.cooks[id] == kitchen.cooks[id]

@@ -10,7 +10,7 @@ import ./dinner { cost }
 import ./kitchen {
   Bits, CircleCache, Kitchen, a_circle_needs_a_loop, a_wearer_who_waits_keeps_the_hat, bit,
   circles_ignore_the_others, has_member, idling_changes_nothing, is_true_of, is_under_hat,
-  keeping_ignores_the_others, waiting_is_stuck,
+  keeping_ignores_the_others, steps_alike, waiting_is_stuck,
 }
 import ./layout { CookLayout, Field, Layout, Part, Place, mark_bits, place_of }
 import ./level { Action, Condition, CookId, Level, PotId, Test, Timing, ToolId, max_cooks }
@@ -735,6 +735,10 @@ inline fn Machine.kitchen_for<n>(self, kitchen: [u64; n], cook: CookId) -> Kitch
     }
   } by {
     circles_ignore_the_others(@level, result, cook, @level, unpacked, cook)
+
+    // Nobody else in the result wears the hat, so the cook's next step is the same there.
+    prove not result.waits_for_hat(@level, cook)
+    steps_alike(@level, result, cook, @level, unpacked, cook)
   }
 
   @layout.unpack_for(kitchen, cook)

@@ -101,7 +101,7 @@ pub spec fn are_alike(first: Kitchen, a: CookId, second: Kitchen, b: CookId) -> 
     and first.cooks[a].tools == second.cooks[b].tools
 }
 
-spec fn Kitchen.has_no_rival(self, cook: CookId) -> Bool {
+pub spec fn Kitchen.has_no_rival(self, cook: CookId) -> Bool {
   every other in 0..max_cooks { other == cook or not @cooks[other].wears_hat }
 }
 
