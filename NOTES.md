@@ -6,7 +6,8 @@ None.
 ## Rules that must always hold
 1. Replaying a schedule always gives the same dinner.
 2. I pay one interruption when I switch away from a cook who could carry on, and never otherwise.
-3. The solution that I'm shown really ruins dinner, in exactly par interruptions.
+3. The solution that I'm shown really ruins dinner. That takes exactly par interruptions, unless it
+   carries on from my moves, and then it takes as few further ones as it can.
 4. No schedule beats par, and no schedule ruins a kitchen that the game calls safe.
 5. A search that runs out of budget says that par is unknown. It never guesses.
 6. Two cooks never hold the same tool.
@@ -21,6 +22,9 @@ None.
 13. No hat of fewer steps than `mend`'s would do, and it never says that no hat can save a dinner
     when one can.
 14. Rules 1 to 10 hold with a hat too.
+15. Unless I'm told that the solution is starting over, none of my moves is changed or dropped.
+16. The same level, hat, budget and moves always give the same answer from `solve`.
+17. If dinner has a par, pressing `s` again and again reaches the disaster.
 
 ## Other rules
 - Every line of a recipe is one move, even an `if`. `seen` starts at 0.
@@ -33,6 +37,8 @@ None.
 - In a deadlock, a cook who waits for the hat but would go round in circles without it is said to go
   round in circles. A move by that cook is refused as a wait for the hat.
 - A second `--hat` is refused, and so is an empty one.
+- A second `--from` is refused. An empty one is no moves.
+- The budget for a way on counts kitchens from the one that my moves lead to.
 - `mend`'s budget pays for starting each search and for comparing hats, as well as for states. The
   game gives it a budget apart from par's, so the fewest steps there are the same as `mend`'s.
 - The game only calls a kitchen mended if it has a stretch. If it needed none, the fewest is 0.
@@ -45,7 +51,10 @@ None.
   rule, a deadlock or the budget in the same 32, and the states that those reach aren't counted.
 - If one of the checks on a search's answer fails, the program panics and shows no par.
 - Par, the schedule and the count of states are the same on any number of cores.
-- `s` starts the level again if the player's moves aren't the start of the solution.
+- `s` keeps to the way on that it has found, and only looks for another if I leave that one, undo a
+  move that it was found for, or change the level or the hat.
+- When `s` starts over, the same press makes the solution's first move. It does that after a dinner
+  that was served, too. It makes no move if dinner is already ruined, or par is none or unknown.
 - A built-in level's name wins over a file's. Write `./soup` for the file.
 - Nothing is saved between runs.
 - The exit code is 1 for a move that can't be made or for playing with no terminal, and 2 for a bad
