@@ -7,8 +7,9 @@
 // A batch of visits is split into lanes, which make their moves side by side. Then the shards look
 // up the kitchens side by side, and each takes its own in the queue's order. So everything comes
 // out as it would one move at a time, on any number of cores.
+import ./kitchen { Bits }
 import ./lane { Findings, Job, Lane }
-import ./machine { Block, Machine, marks, with_marks }
+import ./machine { Machine, marks, with_marks }
 import ./state_table { Shard, hash_of, shard_count, shard_for }
 import ./symmetry { Symmetry }
 import ./trail { Move, Trail, new_bit }
@@ -37,21 +38,19 @@ pub type Explorer<n> {
   pub readonly states: Size = 1,  // This includes the kitchens that the sorted ones stand for.
 }
 
+// `free` has the cooks who can make the first move without an interruption.
 pub fn Explorer.new<n>(
   take machine: Machine,
   take symmetry: Symmetry,
   start: [u64; n],
+  free: Bits,
   batch_size: BatchSize,
 ) -> Explorer<n> {
-  var block = Block.new<n>()
-  block.fill([start])
-  machine.mark_ready(edit block)
-  ready = marks(block.kitchen(0))
   lanes = List.filled(lane_count, Lane.new<n>(machine.level))
-  var explorer = Explorer<n> { machine, symmetry, batch_size, lanes, trail: Trail.new(ready) }
-  hash = hash_of(start)
-  _ = explorer.shards[shard_for(hash)].arrive(with_marks(start, ready | new_bit), hash)
-  explorer.queue.add([with_marks(start, ready)])
+  var explorer = Explorer<n> { machine, symmetry, batch_size, lanes, trail: Trail.new(free) }
+  (visit, hash) = (with_marks(start, free | new_bit), hash_of(start))
+  _ = explorer.shards[shard_for(hash)].arrive(visit, hash)
+  explorer.queue.add([visit])
   explorer
 }
 

@@ -1,7 +1,7 @@
 // One dinner, played a move at a time. The player, a replay and the check on the search's answer
 // all go through `play`, so they're all charged for interruptions by the same rule.
 import ./dinner { Dinner, dinner_after }
-import ./kitchen { Kitchen, Outcome }
+import ./kitchen { Bits, Kitchen, Outcome }
 import ./level { CookId, Level, max_cooks }
 
 pub type Game {
@@ -61,6 +61,12 @@ pub fn Game.interrupted_by(self, cook: CookId) -> CookId? {
 
   last = try @schedule.last()
   if last != cook and @kitchen.can_move(@level, last) { last } else { none }
+}
+
+// The cooks who can move next without an interruption.
+pub fn Game.free_movers(self) -> Bits {
+  if @schedule.last() is some(last) and @kitchen.can_move(@level, last) { return kitchen.bit(last) }
+  @kitchen.ready_cooks(@level)
 }
 
 pub fn Game.refusal(self, cook: CookId) -> Refusal? {

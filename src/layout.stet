@@ -4,6 +4,7 @@
 // pot outgrows it, the search starts again with a `Room` that asks for more.
 part packing
 
+import arrays
 import ./kitchen { Bits, Cook, Kitchen, bit }
 import ./level { Action, Amount, CookId, Level, PotId, ToolId, max_cooks, max_pots, max_tools }
 
@@ -48,6 +49,19 @@ pub data CookLayout {
 
 // The least that a layout has to offer: how many words, and how many bits for each pot.
 pub data Room { words: Size = 1, widths: [Size; max_pots] = [0; max_pots] }
+
+// Enough room to pack this kitchen. A cook's memory is as wide as the pots that it looks at.
+pub fn Room.for_kitchen(level: Level, kitchen: Kitchen) -> Room {
+  var widths = arrays.map(kitchen.pots, amount => bits_for(amount))
+  for cook, recipe in level.recipes {
+    memory = bits_for(kitchen.cooks[cook].memory)
+    for step in recipe.steps {
+      if step.action is :look(pot) { widths[pot] = max(widths[pot], memory) }
+    }
+  }
+
+  Room { widths }
+}
 
 pub data Layout {
   words: Size,

@@ -128,6 +128,20 @@ pub fn cheapest_of_all(level: Level, from: Model) -> Int? {
   costs.min()
 }
 
+// Returns up to this many moves that can be made from the start. They stop if dinner ends.
+pub fn random_opening(level: Level, most: Int, edit rng: random.Rng) -> List<CookId> {
+  var moves = List<CookId>(), position = Model.new(level)
+  for _ in 0..rng.below(most + 1) {
+    if position.is_ruined(level) { break }
+    movers = position.movers(level)
+    cook = rng.choice(movers) else break
+    moves.push(cook)
+    position.play(level, cook)
+  }
+
+  moves
+}
+
 // Recipes are made of these pieces. Steps drawn one at a time would nearly always ruin dinner with
 // no interruptions, or never.
 const pieces: List<Text> = [

@@ -1,5 +1,6 @@
 // The search in its plain form, which says exactly what the fast one has to report: the same par,
 // the same schedule and the same count of states.
+import ./game { Game }
 import ./kitchen { Bits, Kitchen, bit }
 import ./level { CookId, Level }
 import ./search { Par, Report }
@@ -15,22 +16,34 @@ const group_size = 32
 
 type Search {
   budget: Int,
-  round: Size = 0,
+  opening: List<CookId>,                // The moves that were made before the search began.
+  round: Size,                          // This counts their interruptions too.
   untried: Map<Kitchen, Bits> = Map(),  // The cooks who can move and aren't in any visit yet.
   visits: List<Visit> = [],             // This is both the queue and the record of how to get back.
 }
 
-pub fn find_par(level: Level, budget: Int) -> Report {
-  var search = Search { budget }
-  par = search.run(level)
+pub fn find_par(level: Level, budget: Int) -> Report { find_way_on(Game.new(level), budget) }
+
+pub fn find_way_on(from: Game, budget: Int) -> Report {
+  if from.outcome is :ruined(_) {
+    return Report { par: :found(from.interruptions, from.schedule), states: 0 }
+  }
+
+  var search = Search { budget, opening: from.schedule, round: from.interruptions }
+  par = search.run(from.level, from.kitchen)
   Report { par, states: search.untried.size }
 }
 
-fn Search.run(edit self, level: Level) -> Par {
-  start = Kitchen.new(level)
-  if start.outcome(level) is :ruined(_) { return :found(0, []) }
-  @untried[start] = 0
-  @visits.push(Visit { kitchen: start, arrival: none, movers: start.ready_cooks(level) })
+fn Search.run(edit self, level: Level, start: Kitchen) -> Par {
+  @untried[start] = start.ready_cooks(level)
+  free = if @opening.last() is some(last) and start.can_move(level, last) {
+    bit(last)
+  } else {
+    0xff
+  }
+
+  first_movers = @claim_moves(start, free)
+  @visits.push(Visit { kitchen: start, arrival: none, movers: first_movers })
 
   var next = 0
   while next < @visits.size {
@@ -97,5 +110,5 @@ fn Search.solution(self, last: Move) -> Par {
   }
 
   schedule.reverse()
-  :found(@round, schedule)
+  :found(@round, @opening + schedule)
 }

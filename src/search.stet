@@ -4,13 +4,14 @@
 // the round before it passed up, and then follows every free move from there. So round n tries
 // what takes exactly n interruptions, and the first disaster that turns up is at par.
 //
+// A search may also start partway through a game, to find the cheapest way on from there.
+//
 // The explorer makes moves in large batches, and so goes a little too far. The report is worked out
 // from its trail, and is exactly that of the search in plain_search.tests, which stops at once.
 import ./audit { audit }
 import ./dinner { is_floor, is_safe, ruin_cost }
 import ./explorer { BatchSize, Explorer }
 import ./game { Game }
-import ./kitchen { Kitchen }
 import ./layout { Layout, Room }
 import ./level { CookId, Level, PotId, max_cooks }
 import ./machine { Machine }
@@ -37,7 +38,7 @@ pub fn find_par(level: Level, budget: Budget) -> Report uses nothing {
   claim if result.states > budget { result.states == budget + 1 and result.par is not :safe }
   claim if result.par is :unknown(_) { result.states > budget }
 
-  report = search(level, budget, BatchSize {})
+  report = search(Game.new(level), budget, BatchSize {})
   if not keeps_to_budget(report, budget) { panic("the search didn't keep to its budget") }
   if report.par is :found(par, schedule) and not ruins_dinner(level, schedule, par) {
     panic("the search's schedule doesn't ruin dinner at par")
@@ -55,7 +56,7 @@ pub fn find_par(level: Level, budget: Budget) -> Report uses nothing {
 pub fn find_ruin(level: Level, budget: Budget, edit room: Room) -> Report uses nothing {
   claim if result.par is :safe { is_confirmed(level, result) and result.states <= budget }
 
-  report = search_with(edit room, level, budget, BatchSize {}, early_moves)
+  report = search_with(edit room, Game.new(level), budget, BatchSize {}, early_moves)
   if not keeps_to_budget(report, budget) { panic("the search didn't keep to its budget") }
   if report.par is :safe and report.states <= audit_limit and not passes_audit(level, report) {
     panic("the audit doesn't confirm the search's answer")
@@ -109,30 +110,26 @@ data Outgrown { pot: PotId, moves: Size }
 // Up to here it's cheap to start again, so it's worth trying the same words shared out differently.
 const early_moves = 100_000
 
-fn search(
-  level: Level,
-  budget: Budget,
-  batch_size: BatchSize,
-  early: Size = early_moves,
-) -> Report {
-  var room = Room {}
-  search_with(edit room, level, budget, batch_size, early)
+// The report's schedule and interruptions include the game's own.
+fn search(from: Game, budget: Budget, batch_size: BatchSize, early: Size = early_moves) -> Report {
+  var room = Room.for_kitchen(from.level, from.kitchen)
+  search_with(edit room, from, budget, batch_size, early)
 }
 
 fn search_with(
   edit room: Room,
-  level: Level,
+  from: Game,
   budget: Budget,
   batch_size: BatchSize,
   early: Size,
 ) -> Report {
-  if Kitchen.new(level).outcome(level) is :ruined(_) {
-    return Report { par: :found(0, []), states: 0 }
+  if from.outcome is :ruined(_) {
+    return Report { par: :found(from.interruptions, from.schedule), states: 0 }
   }
 
   loop {
-    layout = Layout.new(level, room)
-    return search_in(layout, level, budget, batch_size) catch Outgrown(outgrown) {
+    layout = Layout.new(from.level, room)
+    return search_in(layout, from, budget, batch_size) catch Outgrown(outgrown) {
       room.widths[outgrown.pot] = layout.pots[outgrown.pot].width + 1
       if outgrown.moves > early { room.words = layout.words + 1 }
       continue
@@ -140,23 +137,32 @@ fn search_with(
   }
 }
 
-fn search_in(layout: Layout, level: Level, budget: Budget, batch_size: BatchSize) -> Report {
+fn search_in(layout: Layout, from: Game, budget: Budget, batch_size: BatchSize) -> Report {
   match layout.words {
-    1 => search_packed<1>(layout, level, budget, batch_size)
-    2 => search_packed<2>(layout, level, budget, batch_size)
-    else => search_packed<4>(layout, level, budget, batch_size)
+    1 => search_packed<1>(layout, from, budget, batch_size)
+    2 => search_packed<2>(layout, from, budget, batch_size)
+    else => search_packed<4>(layout, from, budget, batch_size)
   }
 }
 
-fn search_packed<n>(layout: Layout, level: Level, budget: Budget, batch_size: BatchSize) -> Report {
-  start = layout.pack<n>(Kitchen.new(level)) else panic("a layout has room for the start")
-  search = Search { machine: Machine.new(level, layout), start, budget, batch_size }
-  symmetry = Symmetry.new(level, layout)
+fn search_packed<n>(layout: Layout, from: Game, budget: Budget, batch_size: BatchSize) -> Report {
+  start = layout.pack<n>(from.kitchen) else panic("a layout has room for the start")
+  search = Search { machine: Machine.new(from.level, layout), from, start, budget, batch_size }
+
+  // Once somebody has moved, a kitchen may be within reach when the ones that sort to it aren't.
+  if not from.schedule.is_empty() { return search.run() }
+  symmetry = Symmetry.new(from.level, layout)
   if not symmetry.is_empty() and search.run_sorted(symmetry) is some(report) { return report }
   search.run()
 }
 
-type Search<n> { machine: Machine, start: [u64; n], budget: Budget, batch_size: BatchSize }
+type Search<n> {
+  machine: Machine,
+  from: read Game,
+  start: [u64; n],  // The game's kitchen, packed.
+  budget: Budget,
+  batch_size: BatchSize,
+}
 
 // A mishap comes ahead of everything else in its group of visits, which has at most this many
 // moves.
@@ -173,12 +179,12 @@ fn Search.run<n>(self) -> Report {
   if explorer.findings.mishap is some(mishap) {
     start = explorer.trail.start_of_group(mishap)
     if start <= (ruin else start) and start <= (past_budget else start) {
-      return solution(explorer, mishap, states_before(explorer, start))
+      return @solution(explorer, mishap, states_before(explorer, start))
     }
   }
 
   if ruin is some(move) and move <= (past_budget else move) {
-    return solution(explorer, move, states_before(explorer, move + 1))
+    return @solution(explorer, move, states_before(explorer, move + 1))
   }
 
   @out_of_budget(explorer)
@@ -229,11 +235,11 @@ fn Search.replay_band<n>(self, sorted: Explorer<n>, band: Band) -> Report {
   new_in_band = Set.of(sorted.symmetry.sorted(discovered(sorted, band.first, band.end)))
   reached = sorted.symmetry.sorted(discovered(explorer, last_step, ruin + 1))
   states = states_before(sorted, band.first) + reached.count(kitchen => new_in_band.has(kitchen))
-  if states > @budget + 1 { @out_of_budget(explorer) } else { solution(explorer, ruin, states) }
+  if states > @budget + 1 { @out_of_budget(explorer) } else { @solution(explorer, ruin, states) }
 }
 
 fn Search.explorer<n>(self, symmetry: Symmetry) -> Explorer<n> {
-  Explorer.new<n>(@machine, symmetry, @start, @batch_size)
+  Explorer.new<n>(@machine, symmetry, @start, @from.free_movers(), @batch_size)
 }
 
 // Runs until a batch finds something or passes the budget, and returns that batch's first move.
@@ -261,11 +267,12 @@ fn Search.first_past_budget<n>(self, explorer: Explorer<n>, first: Move) -> Move
 }
 
 fn Search.out_of_budget<n>(self, explorer: Explorer<n>) -> Report {
-  Report { par: :unknown(explorer.trail.round()), states: @budget + 1 }
+  Report { par: :unknown(@from.interruptions + explorer.trail.round()), states: @budget + 1 }
 }
 
-fn solution<n>(explorer: Explorer<n>, last: Move, states: Size) -> Report {
-  Report { par: :found(explorer.trail.round(), explorer.trail.route(last).flatten()), states }
+fn Search.solution<n>(self, explorer: Explorer<n>, last: Move, states: Size) -> Report {
+  schedule = @from.schedule + explorer.trail.route(last).flatten()
+  Report { par: :found(@from.interruptions + explorer.trail.round(), schedule), states }
 }
 
 fn check_layout<n>(explorer: Explorer<n>) {

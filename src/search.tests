@@ -1,4 +1,5 @@
 import random
+import ./kitchen { Kitchen }
 import ./menu
 import ./model { Model }
 import ./parser
@@ -222,7 +223,7 @@ test "the built-in levels have the pars that they were written for" {
 fn expect_plain_report(level: Level, budget: Budget) {
   plain = plain_search.find_par(level, budget)
   expect find_par(level, budget) == plain
-  expect search(level, budget, BatchSize { least: 3, most: 50 }) == plain
+  expect search(Game.new(level), budget, BatchSize { least: 3, most: 50 }) == plain
 }
 
 test "the report is exactly the plain search's, on levels of any shape" (seed: u64) {
@@ -246,7 +247,8 @@ test "the report is exactly the plain search's, when cooks wait in loops" (seed:
   }
 
   if Kitchen.new(level).outcome(level) is :ruined(_) { return }
-  expect search_in(Layout.new(level, Room { words: 4 }), level, 3000, BatchSize {}) == plain
+  expect search_in(Layout.new(level, Room { words: 4 }), Game.new(level), 3000, BatchSize {})
+    == plain
 }
 
 test "the report is exactly the plain search's, with a hat" (seed: u64) {
@@ -261,7 +263,8 @@ test "the report is exactly the plain search's, with a hat" (seed: u64) {
     plain = plain_search.find_par(level, 2000)
     for budget in [2000, 1 + rng.below(plain.states + 1)] { expect_plain_report(level, budget) }
     if Kitchen.new(level).outcome(level) is :ruined(_) { continue }
-    expect search_in(Layout.new(level, Room { words: 4 }), level, 2000, BatchSize {}) == plain
+    expect search_in(Layout.new(level, Room { words: 4 }), Game.new(level), 2000, BatchSize {})
+      == plain
   }
 }
 
@@ -270,7 +273,7 @@ test "the report is the same when kitchens take four words" (seed: u64) {
   level = model.busy_level(edit rng)
   if Kitchen.new(level).outcome(level) is :ruined(_) { return }
   layout = Layout.new(level, Room { words: 4 })
-  expect search_in(layout, level, 1000, BatchSize { least: 20, most: 100 })
+  expect search_in(layout, Game.new(level), 1000, BatchSize { least: 20, most: 100 })
     == plain_search.find_par(level, 1000)
 }
 
@@ -313,7 +316,8 @@ test "a search starts again when a pot outgrows its bits" {
   expect_plain_report(level, plenty)
 
   // Late in a search, it goes straight to more words.
-  expect search(level, plenty, BatchSize {}, early: 0) == plain_search.find_par(level, plenty)
+  expect search(Game.new(level), plenty, BatchSize {}, early: 0)
+    == plain_search.find_par(level, plenty)
 }
 
 test "a search that outgrows two words late starts again with four" {
@@ -326,7 +330,8 @@ test "a search that outgrows two words late starts again with four" {
   level = parser.parse("{source}ruined if p7 = 250\n{recipe}")
   layout = Layout.new(level, Room {})
   expect layout.words == 2 and layout.pots[7].largest() < 250
-  expect search(level, plenty, BatchSize {}, early: 0) == plain_search.find_par(level, plenty)
+  expect search(Game.new(level), plenty, BatchSize {}, early: 0)
+    == plain_search.find_par(level, plenty)
 }
 
 // A layout with few bits for its sums, and batches of one visit, so that a pot often outgrows its
@@ -336,7 +341,8 @@ fn expect_plain_report_unless_outgrown(level: Level, width: Size, budget: Budget
   layout.pots[0].width = min(layout.pots[0].width, width)
   plain = plain_search.find_par(level, budget)
   for batch_size in [BatchSize { most: 1 }, BatchSize {}] {
-    expect (search_in(layout, level, budget, batch_size) catch Outgrown(_) { plain }) == plain
+    expect (search_in(layout, Game.new(level), budget, batch_size) catch Outgrown(_) { plain })
+      == plain
   }
 }
 
@@ -351,4 +357,36 @@ test "a search that comes close to outgrowing a pot starts again, or gives the p
       expect_plain_report_unless_outgrown(level, width, budget)
     }
   }
+}
+
+fn expect_plain_way_on(from: Game, budget: Budget) {
+  plain = plain_search.find_way_on(from, budget)
+  expect search(from, budget, BatchSize {}) == plain
+  expect search(from, budget, BatchSize { least: 3, most: 50 }) == plain
+}
+
+test "partway through a game, the report is exactly the plain search's" (seed: u64) {
+  set_time_limit(120s)
+  var rng = random.new(seed)
+  for bare in [
+    model.busy_level(edit rng),
+    model.spinning_level(edit rng),
+    model.crowded_level(edit rng),
+  ] {
+    level = if rng.below(3) == 0 { model.with_random_hat(bare, edit rng) } else { bare }
+    from = Game.replay(level, model.random_opening(level, 12, edit rng))
+    states = plain_search.find_way_on(from, 2000).states
+    for budget in [2000, 1 + rng.below(states + 1), max(states - 1, 1)] {
+      expect_plain_way_on(from, budget)
+    }
+  }
+}
+
+test "a search may start with a pot or a memory that the first layout has no room for" {
+  recipe = "taste b\ntaste a\nb = seen\na += 50\nif seen = 255 go to 1"
+  level = parser.parse("pot a 0\npot b 0\ncook Ada Bo Cy Di\n{recipe}\ncook Ed\na = 0\n{recipe}")
+  filled = [0, 0, 0, 0, 1, 1, 1, 1, 2, 2, 2, 2].map(cook => CookId(cook))
+  from = Game.replay(level, filled + each([], [3, 3, 4]))
+  expect Layout.new(level, Room {}).pack<1>(from.kitchen) is none
+  expect_plain_way_on(from, plenty)
 }

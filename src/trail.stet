@@ -4,6 +4,8 @@
 // an entry for each move that it makes. Every entry has the set of cooks who were queued to move
 // next from there. Moves are made in the order that they were queued, so a round's nth move comes
 // from the nth cook in its entries, and counting takes the place of a pointer back.
+//
+// The first round's one seed is the start. No other seed counts as a discovery.
 import ./kitchen { Bits }
 import ./level { CookId, max_cooks }
 
@@ -17,6 +19,7 @@ pub const cook_bits: Entry = new_bit - 1
 pub type Move = Int
 
 // The cooks who move in each round of a schedule. Each round after the first costs an interruption.
+// The first has no moves if the schedule begins with one.
 pub type Route = List<List<CookId>>
 
 // A kitchen and the cooks who were queued there make a visit. Visits are taken in groups of up to
@@ -28,7 +31,7 @@ data Round { first_seed: Int, first_move: Move }
 pub type Trail { pub entries: List<Entry>, rounds: List<Round> }
 
 pub fn Trail.new(first_movers: Bits) -> Trail {
-  Trail { entries: [first_movers], rounds: [Round { first_seed: 0, first_move: 1 }] }
+  Trail { entries: [first_movers | new_bit], rounds: [Round { first_seed: 0, first_move: 1 }] }
 }
 
 // How many interruptions the moves of the current round have cost.
@@ -37,7 +40,7 @@ pub fn Trail.round(self) -> Size { @rounds.size - 1 }
 // Starts a round with seeds for the last few discoveries, which will be the next entries. Any
 // earlier discoveries get empty seeds.
 pub fn Trail.add_round(edit self, seed_count: Size) {
-  all = @discoveries_since(@rounds[@round()].first_move)
+  all = @discoveries_since(@rounds[@round()].first_seed)
   @rounds.push(Round { first_seed: @entries.size, first_move: @entries.size + all })
   @entries.grow_by(all - seed_count, 0)
 }
@@ -61,7 +64,7 @@ pub fn Trail.route(self, last: Move) -> Route {
 
     route.push(cooks.reversed())
     if number > 0 {
-      move = @discoverer(@rounds[number - 1].first_move, cursor.at - round.first_seed)
+      move = @discoverer(@rounds[number - 1].first_seed, cursor.at - round.first_seed)
     }
   }
 
@@ -78,7 +81,7 @@ pub fn Trail.band(self, move: Move) -> Band {
   var first = 0, end = 1
   for number, round in @rounds {
     if number > 0 {
-      before = count(@entries[@rounds[number - 1].first_move..first], :discoveries)
+      before = count(@entries[@rounds[number - 1].first_seed..first], :discoveries)
       size = count(@entries[first..end], :discoveries)
       (first, end) = (round.first_seed + before, round.first_seed + before + size)
     }

@@ -57,8 +57,9 @@ fn check_round(edit trail: Trail, take seeds: List<Visit>, edit rng: random.Rng)
 test "counting finds the same routes, groups and bands as keeping them does" (seed: u64) {
   var rng = random.new(seed), trail = Trail.new(0b11101)
   var seeds: List<Visit> = [Visit { route: [[]], cooks: 0b11101 }]
-  for _ in 0..3 {
-    routes = check_round(edit trail, seeds, edit rng)
+  for round in 0..3 {
+    var routes = check_round(edit trail, seeds, edit rng)
+    if round == 0 { routes.insert(0, [[]]) }  // The start is a discovery too.
     seeds = routes.map(route => Visit { route: route + [[]], cooks: some_cooks(edit rng) })
     trail.add_round(seeds.size)
     for visit in seeds { trail.entries.push(visit.cooks) }
