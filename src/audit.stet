@@ -2,9 +2,11 @@
 // the one in search.stet, and makes its moves as a player does.
 //
 // It gives each move from each kitchen a price: the fewest interruptions that it knows of for a
-// schedule that ends with that move. Round n makes the moves whose price is n.
-import ./dinner { cost, dinner_after, is_floor, is_safe, ruin_cost }
-import ./kitchen { Kitchen, start_of }
+// schedule that ends with that move. Round n makes the moves whose price is n. It only looks at the
+// schedules that begin with a game's moves, which for par is a new game.
+import ./dinner { cost, dinner_after, is_floor_after, is_safe_after, ruin_cost }
+import ./game { Game }
+import ./kitchen { Kitchen }
 import ./level { CookId, Level, max_cooks }
 
 pub type Verdict =
@@ -18,7 +20,7 @@ data Move { kitchen: Kitchen, cook: CookId }
 
 type Audit {
   prices: Prices = Map(),
-  round: Price = 0,
+  round: Price,
   due: List<Move> = [],    // The moves of this round,
   done: Size = 0,          // how many of those it has made,
   later: List<Move> = [],  // and the moves of the next.
@@ -26,27 +28,28 @@ type Audit {
 
 // Rules out every number of interruptions below `goal`, or every number if there's no goal. It
 // stops short at a disaster, or once it has seen more than `budget` kitchens.
-pub fn audit(level: Level, goal: Size?, budget: Int) -> Verdict uses nothing {
-  claim if result is :safe { is_safe(level) }
-  claim if result is :none_below(floor) { is_floor(level, floor) }
+pub fn audit(from: Game, goal: Size?, budget: Int) -> Verdict uses nothing {
+  claim if result is :safe { is_safe_after(from.level, from.schedule) }
+  claim if result is :none_below(floor) { is_floor_after(from.level, from.schedule, floor) }
 
-  start = Kitchen.new(level)
-  if start.outcome(level) is :ruined(_) { return :none_below(0) }
-  var search = Audit {}
-  search.offer(level, start, none)
+  level = from.level
+  proof no_way_on_costs_less(from)
+  if from.outcome is :ruined(_) { return :none_below(from.interruptions) }
+  var search = Audit { round: Price(from.interruptions) }
+  search.offer(level, from.kitchen, from.schedule.last())
   while goal != Size(search.round) and search.prices.size <= budget {
     // No move that has a price is ever forgotten, so each round that ends raises the floor.
-    invariant search.is_in_order(level) and is_offered(level, search.prices, start, none, 0)
+    invariant search.is_in_order(level) and has_begun(search.prices, from)
 
     // So no schedule beats the rounds that have ended.
-    invariant is_floor(level, search.round)
+    invariant is_floor_after(level, from.schedule, search.round)
 
     if search.done < search.due.size {
       if not search.make_next_move(level) { break }
       continue
     }
 
-    proof a_finished_round_rules_out_its_price(level, search)
+    proof a_finished_round_rules_out_its_price(from, search)
     if search.later.is_empty() { return :safe }
     search.start_next_round(level)
   }
@@ -172,32 +175,59 @@ spec fn Audit.is_in_order(self, level: Level) -> Bool {
   }
 }
 
-proof fn a_finished_round_rules_out_its_price(level: Level, search: Audit) {
-  require search.is_in_order(level), search.done >= search.due.size
-  require not start_of(level).is_ruined(level),
-    is_offered(level, search.prices, start_of(level), none, 0)
-  claim is_floor(level, search.round + 1)
-  claim if search.later.is_empty() { is_safe(level) }
+// The moves that can follow the game's own have been priced.
+spec fn has_begun(prices: Prices, from: Game) -> Bool {
+  is_offered(from.level, prices, from.kitchen, from.schedule.last(), from.interruptions)
+}
+
+proof fn no_way_on_costs_less(from: Game) {
+  claim is_floor_after(from.level, from.schedule, from.interruptions)
 
   prove every schedule: List<CookId> {
-    if ruin_cost(level, schedule) is some(spent) {
+    if from.schedule.is_prefix_of(schedule) and ruin_cost(from.level, schedule) is some(spent) {
+      spent >= from.interruptions
+    }
+  } by {
+    interruptions_only_add_up(from, schedule)
+  }
+}
+
+proof fn interruptions_only_add_up(from: Game, schedule: [CookId]) {
+  claim if from.schedule.is_prefix_of(schedule)
+      and dinner_after(from.level, schedule) is some(dinner) {
+    dinner.interruptions >= from.interruptions
+  }
+
+  if schedule.size > from.schedule.size {
+    interruptions_only_add_up(from, schedule[..schedule.size - 1])
+  }
+}
+
+proof fn a_finished_round_rules_out_its_price(from: Game, search: Audit) {
+  require search.is_in_order(from.level), search.done >= search.due.size
+  require from.outcome is not :ruined(_), has_begun(search.prices, from)
+  claim is_floor_after(from.level, from.schedule, search.round + 1)
+  claim if search.later.is_empty() { is_safe_after(from.level, from.schedule) }
+
+  prove every schedule: List<CookId> {
+    if from.schedule.is_prefix_of(schedule) and ruin_cost(from.level, schedule) is some(spent) {
       spent > search.round and not search.later.is_empty()
     }
   } by {
-    follow(level, search, schedule)
+    follow(from, search, schedule)
   }
 }
 
 // By induction, each move of a schedule that the finished rounds could afford has been made.
-proof fn follow(level: Level, search: Audit, schedule: [CookId]) {
-  require search.is_in_order(level), search.done >= search.due.size
-  require not start_of(level).is_ruined(level),
-    is_offered(level, search.prices, start_of(level), none, 0)
-  claim if dinner_after(level, schedule) is some(dinner)
+proof fn follow(from: Game, search: Audit, schedule: [CookId]) {
+  require search.is_in_order(from.level), search.done >= search.due.size
+  require from.outcome is not :ruined(_), has_begun(search.prices, from)
+  claim if from.schedule.is_prefix_of(schedule)
+      and dinner_after(from.level, schedule) is some(dinner)
       and (dinner.interruptions <= search.round or search.later.is_empty()) {
     dinner.outcome is not :ruined(_)
-      and is_offered(level, search.prices, dinner.kitchen, dinner.last, dinner.interruptions)
+      and is_offered(from.level, search.prices, dinner.kitchen, dinner.last, dinner.interruptions)
   }
 
-  if schedule.last() is some(cook) { follow(level, search, schedule[..schedule.size - 1]) }
+  if schedule.size > from.schedule.size { follow(from, search, schedule[..schedule.size - 1]) }
 }

@@ -48,6 +48,21 @@ pub spec fn is_safe(level: Level) -> Bool {
   every schedule: List<CookId> { ruin_cost(level, schedule) is none }
 }
 
+// The same two, of just the schedules that begin with these moves.
+pub spec fn is_floor_after(level: Level, opening: [CookId], floor: Int) -> Bool {
+  every schedule: List<CookId> {
+    if opening.is_prefix_of(schedule) and ruin_cost(level, schedule) is some(interruptions) {
+      interruptions >= floor
+    }
+  }
+}
+
+pub spec fn is_safe_after(level: Level, opening: [CookId]) -> Bool {
+  every schedule: List<CookId> {
+    if opening.is_prefix_of(schedule) { ruin_cost(level, schedule) is none }
+  }
+}
+
 pub proof fn a_playable_schedule_has_a_playable_start(level: Level, schedule: [CookId], size: Int) {
   require 0 <= size <= schedule.size, dinner_after(level, schedule) is not none
   claim dinner_after(level, schedule[..size]) is not none

@@ -74,6 +74,16 @@ pub fn Model.play(edit self, level: Level, cook: CookId) {
   if @wearer == cook and not @is_under_hat(level, cook) { @wearer = none }
 }
 
+pub fn Model.after(level: Level, schedule: [CookId]) -> Model {
+  var position = Model.new(level)
+  for cook in schedule {
+    expect not position.is_ruined(level) and position.movers(level).has(cook)
+    position.play(level, cook)
+  }
+
+  position
+}
+
 // Moves the cook alone, until something else changes or the cook is back where it has been.
 pub fn Model.is_circling(self, level: Level, cook: CookId) -> Bool {
   var alone = Model { ..self, wearer: none }, been = Set<(Int, Int)>()

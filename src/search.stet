@@ -9,7 +9,7 @@
 // The explorer makes moves in large batches, and so goes a little too far. The report is worked out
 // from its trail, and is exactly that of the search in plain_search.tests, which stops at once.
 import ./audit { audit }
-import ./dinner { is_floor, is_safe, ruin_cost }
+import ./dinner { is_floor, is_floor_after, is_safe, is_safe_after, ruin_cost }
 import ./explorer { BatchSize, Explorer }
 import ./game { Game }
 import ./layout { Layout, Room }
@@ -38,13 +38,29 @@ pub fn find_par(level: Level, budget: Budget) -> Report uses nothing {
   claim if result.states > budget { result.states == budget + 1 and result.par is not :safe }
   claim if result.par is :unknown(_) { result.states > budget }
 
-  report = search(Game.new(level), budget, BatchSize {})
-  if not keeps_to_budget(report, budget) { panic("the search didn't keep to its budget") }
-  if report.par is :found(par, schedule) and not ruins_dinner(level, schedule, par) {
-    panic("the search's schedule doesn't ruin dinner at par")
+  find_way_on(Game.new(level), budget)
+}
+
+// Finds par among the schedules that begin with the game's moves, and counts their interruptions.
+pub fn find_way_on(from: Game, budget: Budget) -> Report uses nothing {
+  claim if result.par is :found(par, schedule) {
+    from.schedule.is_prefix_of(schedule) and ruin_cost(from.level, schedule) == par
   }
 
-  if report.states <= audit_limit and not passes_audit(level, report) {
+  claim if result.states <= audit_limit { is_unbeaten_after(from, result.par) }
+  claim if result.states > budget { result.states == budget + 1 and result.par is not :safe }
+  claim if result.par is :unknown(_) { result.states > budget }
+
+  report = search(from, budget, BatchSize {})
+  if not keeps_to_budget(report, budget) { panic("the search didn't keep to its budget") }
+  if report.par is :found(par, schedule) {
+    if not from.leads_to(schedule) { panic("the search's schedule changes the game's moves") }
+    if not ruins_dinner(from.level, schedule, par) {
+      panic("the search's schedule doesn't ruin dinner at par")
+    }
+  }
+
+  if report.states <= audit_limit and not passes_audit(from, report) {
     panic("the audit doesn't confirm the search's answer")
   }
 
@@ -56,9 +72,10 @@ pub fn find_par(level: Level, budget: Budget) -> Report uses nothing {
 pub fn find_ruin(level: Level, budget: Budget, edit room: Room) -> Report uses nothing {
   claim if result.par is :safe { is_confirmed(level, result) and result.states <= budget }
 
-  report = search_with(edit room, Game.new(level), budget, BatchSize {}, early_moves)
+  start = Game.new(level)
+  report = search_with(edit room, start, budget, BatchSize {}, early_moves)
   if not keeps_to_budget(report, budget) { panic("the search didn't keep to its budget") }
-  if report.par is :safe and report.states <= audit_limit and not passes_audit(level, report) {
+  if report.par is :safe and report.states <= audit_limit and not passes_audit(start, report) {
     panic("the audit doesn't confirm the search's answer")
   }
 
@@ -86,13 +103,20 @@ spec fn is_unbeaten(level: Level, par: Par) -> Bool {
   }
 }
 
+spec fn is_unbeaten_after(from: Game, par: Par) -> Bool {
+  match par {
+    :found(floor, _) | :unknown(floor) => is_floor_after(from.level, from.schedule, floor)
+    :safe => is_safe_after(from.level, from.schedule)
+  }
+}
+
 // If the report is right, it counted every kitchen that the audit needs to see.
-pub fn passes_audit(level: Level, report: Report) -> Bool {
-  claim if result { is_unbeaten(level, report.par) }
+pub fn passes_audit(from: Game, report: Report) -> Bool {
+  claim if result { is_unbeaten_after(from, report.par) }
 
   match report.par {
-    :found(floor, _) | :unknown(floor) => audit(level, floor, report.states) == :none_below(floor)
-    :safe => audit(level, none, report.states) == :safe
+    :found(floor, _) | :unknown(floor) => audit(from, floor, report.states) == :none_below(floor)
+    :safe => audit(from, none, report.states) == :safe
   }
 }
 

@@ -9,9 +9,9 @@ const plenty = 1_000_000
 
 // A level with loops has endless interleavings. This tries them all, but drops one that comes back
 // to a position at no lower cost than before. Returns the lowest cost of each position.
-fn lowest_costs(level: Level) -> Map<Model, Int> {
+fn lowest_costs(level: Level, opening: [CookId] = []) -> Map<Model, Int> {
   var lowest = Map<Model, Int>(), pending = Deque<Model>()
-  pending.push_back(Model.new(level))
+  pending.push_back(Model.after(level, opening))
   while pending.pop_front() is some(from) {
     position = Model { ..from, interruptions: 0 }
     if lowest.get(position) is some(cost) and cost <= from.interruptions { continue }
@@ -31,8 +31,8 @@ fn lowest_costs(level: Level) -> Map<Model, Int> {
   lowest
 }
 
-fn cheapest_with_loops(level: Level) -> Int? {
-  costs = lowest_costs(level)
+fn cheapest_with_loops(level: Level, opening: [CookId] = []) -> Int? {
+  costs = lowest_costs(level, opening)
   costs.filter_map((position, cost) => if position.is_ruined(level) { cost } else { none }).min()
 }
 
@@ -53,12 +53,7 @@ fn checked_par(level: Level) -> Int? {
   par = find_par(level, plenty).par
   if par is :safe { return none }
   :found(interruptions, schedule) = par else panic("the budget ran out")
-  var plain = Model.new(level)
-  for cook in schedule {
-    expect not plain.is_ruined(level) and plain.movers(level).has(cook)
-    plain.play(level, cook)
-  }
-
+  plain = Model.after(level, schedule)
   expect plain.is_ruined(level) and plain.interruptions == interruptions
   interruptions
 }
@@ -199,12 +194,13 @@ test "the check on a solution rejects a wrong count, a good dinner and an illega
 
 test "the audit rejects a par or a floor that's too high, a false safety and too few states" {
   level = parser.parse("pot salt 0\nruined if salt = 2\ncook Ada Bo\nsalt += 1\nsalt -= 1")
-  expect passes_audit(level, Report { par: :found(1, [0, 1]), states: 9 })
-  expect passes_audit(level, Report { par: :unknown(1), states: 9 })
-  expect not passes_audit(level, Report { par: :found(2, []), states: 9 })
-  expect not passes_audit(level, Report { par: :unknown(2), states: 9 })
-  expect not passes_audit(level, Report { par: :safe, states: 9 })
-  expect not passes_audit(level, Report { par: :found(1, [0, 1]), states: 2 })
+  start = Game.new(level)
+  expect passes_audit(start, Report { par: :found(1, [0, 1]), states: 9 })
+  expect passes_audit(start, Report { par: :unknown(1), states: 9 })
+  expect not passes_audit(start, Report { par: :found(2, []), states: 9 })
+  expect not passes_audit(start, Report { par: :unknown(2), states: 9 })
+  expect not passes_audit(start, Report { par: :safe, states: 9 })
+  expect not passes_audit(start, Report { par: :found(1, [0, 1]), states: 2 })
 }
 
 // The banquet is too large for a plain search, so test/audit.stet confirms its par.
@@ -389,4 +385,40 @@ test "a search may start with a pot or a memory that the first layout has no roo
   from = Game.replay(level, filled + each([], [3, 3, 4]))
   expect Layout.new(level, Room {}).pack<1>(from.kitchen) is none
   expect_plain_way_on(from, plenty)
+}
+
+// Returns what the way on costs, or none if there's none, and checks it on the model.
+fn checked_way_on(level: Level, opening: [CookId]) -> Int? {
+  par = find_way_on(Game.replay(level, opening), plenty).par
+  if par is :safe { return none }
+  :found(interruptions, schedule) = par else panic("the budget ran out")
+  plain = Model.after(level, schedule)
+  expect schedule[..opening.size] == opening
+  expect plain.is_ruined(level) and plain.interruptions == interruptions
+  interruptions
+}
+
+test "the way on agrees with trying every interleaving from there" (seed: u64) {
+  var rng = random.new(seed)
+  bare = model.tiny_level(edit rng)
+  for level in [bare, model.with_random_hat(bare, edit rng)] {
+    opening = model.random_opening(level, 8, edit rng)
+    expect checked_way_on(level, opening)
+      == model.cheapest_of_all(level, Model.after(level, opening))
+  }
+}
+
+test "the way on agrees with the model when cooks wait in loops" (seed: u64) {
+  set_time_limit(120s)
+  var rng = random.new(seed)
+  bare = model.spinning_level(edit rng)
+  for level in [bare, model.with_random_hat(bare, edit rng)] {
+    opening = model.random_opening(level, 12, edit rng)
+    expect checked_way_on(level, opening) == cheapest_with_loops(level, opening)
+  }
+}
+
+test "a way on may have to begin with an interruption" {
+  level = parser.parse("pot salt 0\nruined if salt = 2\ncook Ada Bo\nsalt += 1\nsalt -= 1")
+  expect find_way_on(Game.replay(level, [1]), plenty).par == :found(1, [1, 0])
 }

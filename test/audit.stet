@@ -1,5 +1,6 @@
 // The program only audits small searches. This has the proved audit confirm some large ones: the
 // banquet, one for each of the search's shortcuts, and some with a hat.
+import /src/game { Game }
 import /src/hat
 import /src/layout { Layout, Room }
 import /src/level { Level }
@@ -11,7 +12,7 @@ import /src/search { Budget, Par }
 fn confirmed_par(level: Level, budget: Budget = 10_000_000) -> Par {
   report = search.find_par(level, budget)
   check(report.states > search.audit_limit, "{level.title} to be too large for the program's audit")
-  check(search.passes_audit(level, report), "the audit to confirm {level.title}")
+  check(search.passes_audit(Game.new(level), report), "the audit to confirm {level.title}")
   report.par
 }
 
