@@ -25,6 +25,7 @@ import ./view
 data Options {
   budget: Budget = 10_000_000,  // give up on par or the best hat after N kitchen states
   hat: List<Text>,              // for solve and replay, put steps under the hat, as in 1:1-3,2:2-2
+  from: List<Text>,             // for solve, carry on from these moves, written as for replay
   command: Command?,
 }
 
@@ -36,7 +37,9 @@ type Command =
   | replay(level: cli.File, schedule: Text)  // cook a schedule, which has a digit for each move
   | mend(level: cli.File)                    // find the fewest steps under the hat that save dinner
 
-Options is cli.Cli { hat as "--hat STRETCHES", command as "COMMAND" }
+Options is cli.Cli {
+  hat as "--hat STRETCHES", from as "--from MOVES", command as "COMMAND"
+}
 
 // Each case holds the message for the user.
 type Failure = illegal_move(Text) | no_terminal(Text) | bad_input(Text)
@@ -64,13 +67,19 @@ fn run(options: Options) {
     fail Failure.bad_input("--hat is only for solve and replay")
   }
 
+  if options.from.size > 1 { fail Failure.bad_input("--from can only be given once") }
+  moves = options.from.first()
+  if moves is not none and options.command is not some(:solve(_)) {
+    fail Failure.bad_input("--from is only for solve")
+  }
+
   match options.command else :play(none) {
     :play(name) => play(new_app(name, options.budget))
     :levels => print(printout.level_list(menu.courses()))
     :show(name) => print(printout.puzzle(load(name)))
     :solve(name) => {
-      level = load_with_hat(name, stretches)
-      print(printout.solution(level, search.find_par(level, options.budget)))
+      mine = replay(load_with_hat(name, stretches), moves else "")
+      print(solve(mine, options.budget))
     }
     :replay(name, schedule) =>
       print(printout.dinner(replay(load_with_hat(name, stretches), schedule)))
@@ -98,6 +107,12 @@ fn play(take app: App) {
   }
 
   if received is some(signal) { Signals.exit_with_signal(signal) }
+}
+
+fn solve(mine: Game, budget: Budget) -> Text {
+  report = search.find_par(mine.level, budget)
+  :found(_, best) = report.par else return printout.par(report)
+  printout.par(report) + printout.solution(mine, search.solution_from(mine, best, budget))
 }
 
 fn load(name: cli.File) -> Level {

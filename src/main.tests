@@ -293,3 +293,154 @@ test "mend gives the best hat, or says why there's none" with scenarios {
 
   expect_output(flags, command, [answer])
 }
+
+test "the solution carries on from my moves" with scenarios {
+  expect_output("", "solve soup --from 21", [
+    "Par is 1. States searched: 20.",
+    "Schedule: 211122",
+    "  2 Bo tastes the soup. (sees 0)",
+    "  ! Bo is cornered by a man selling napkins.",
+    "  1 Ada tastes the soup. (sees 0)",
+    "  1 Ada finds it bland, and gets the salt.",
+    "  1 Ada salts it from a great height. (salt is 1)",
+    "  2 Bo finds it bland, and gets the salt.",
+    "  2 Bo salts it from a great height. (salt is 2)",
+    "RUINED! The soup is now legally a sea. A gull lands on it.",
+    "That took 1 interruption.",
+  ])
+}
+
+test "a solution that carries on may end in a step that goes wrong" with scenarios {
+  expect_output("", "solve gravy --from 132", [
+    "Par is 2. States searched: 56.",
+    "Schedule: 13222233",
+    "  1 Ada makes some gravy. (gravy is 1)",
+    "  ! Ada is cornered by a man selling napkins.",
+    "  3 Cy smells gravy.",
+    "  ! Cy stops to wonder whether cereal is a soup.",
+    "  2 Bo smells gravy.",
+    "  2 Bo takes the ladle.",
+    "  2 Bo scoops without looking. (gravy is 0)",
+    "  2 Bo puts the ladle back.",
+    "  3 Cy takes the ladle.",
+    "  3 Cy scoops without looking. (gravy is 0)",
+    "RUINED! The gravy pot goes below 0, and the bottom burns out.",
+    "That took 2 interruptions.",
+  ])
+}
+
+test "the solution carries on under a hat" with scenarios {
+  expect_output("", "solve soup --from 22 --hat 1:2-3,2:2-3", [
+    "Par is 1. States searched: 19.",
+    "Schedule: 221211",
+    "  2 Bo tastes the soup. (sees 0)",
+    "  2 Bo finds it bland, and gets the salt.",
+    "  ! Bo has to look at a picture of somebody's dog.",
+    "  1 Ada tastes the soup. (sees 0)",
+    "  2 Bo salts it from a great height. (salt is 1)",
+    "  1 Ada finds it bland, and gets the salt.",
+    "  1 Ada salts it from a great height. (salt is 2)",
+    "RUINED! The soup is now legally a sea. A gull lands on it.",
+    "That took 1 interruption.",
+  ])
+}
+
+test "moves that already ruin dinner need nothing added" with scenarios {
+  expect_output("", "solve onions --from 21", [
+    "Par is 1. States searched: 21.",
+    "Schedule: 21",
+    "  2 Bo takes the board.",
+    "  ! Bo is cornered by a man selling napkins.",
+    "  1 Ada takes the good knife.",
+    "RUINED! Deadlock: Ada waits for Bo's board, Bo waits for Ada's knife. The guests send out for pizza.",
+    "That took 1 interruption.",
+  ])
+}
+
+test "the solution starts over once dinner can't be ruined" with scenarios {
+  expect_output("", "solve soup --from 111", [
+    "Par is 1. States searched: 20.",
+    "Starting over.",
+    "Schedule: 112221",
+    "  1 Ada tastes the soup. (sees 0)",
+    "  1 Ada finds it bland, and gets the salt.",
+    "  ! Ada has to look at a picture of somebody's dog.",
+    "  2 Bo tastes the soup. (sees 0)",
+    "  2 Bo finds it bland, and gets the salt.",
+    "  2 Bo salts it from a great height. (salt is 1)",
+    "  1 Ada salts it from a great height. (salt is 2)",
+    "RUINED! The soup is now legally a sea. A gull lands on it.",
+    "That took 1 interruption.",
+  ])
+}
+
+test "the last line counts my interruptions too" with scenarios {
+  with_tool(() => {
+    solved = run_command("solve soup --from 1212").stdout
+    expect solved.starts_with("Par is 1. States searched: 20.\nSchedule: 121221\n")
+    expect solved.ends_with("\nThat took 3 interruptions.\n")
+  })
+}
+
+test "no moves, or the start of the solution, change nothing" with scenarios {
+  with_tool(() => {
+    plain = run_command("solve gravy")
+    schedule = plain.stdout.lines()[1].trim_prefix("Schedule: ")
+    for size in 0..=schedule.size {
+      expect run_command("solve gravy --from={schedule[..size]}") == plain
+    }
+  })
+}
+
+test "with no par, or an unknown one, that's the whole answer" with scenarios {
+  with_tool(() => {
+    expect run_command("solve inspection --from 11").stdout
+      == "There's no par: no schedule can ruin this dinner. States searched: 61.\n"
+    expect run_command("solve soup --budget 3 --from 122211")
+      == run_command("solve soup --budget 3")
+  })
+}
+
+test "the solution starts over after a dinner that was served" with scenarios {
+  with_tool(() => {
+    expect run_command("solve soup --from 11122") == run_command("solve soup --from 111")
+  })
+}
+
+// Ada ruins this at once. After Bo's first move, the disaster is the eighth kitchen of the way on.
+const detour = "pot a 0\nruined if a = 8\ncook Ada\na += 8\ncook Bo\n" + "a += 1\n".repeat(8)
+
+test "the way on has a budget of its own, and starts over if that runs out" with scenarios {
+  (budget, answer) = each((7, "Schedule: 22222222\n"), (6, "Starting over.\nSchedule: 1\n"))
+  scenarios.run(main, autostart: false, files: [("detour", detour)], () => {
+    expect run_command("solve detour --from 2 --budget {budget}").stdout
+      .starts_with("Par is 0. States searched: 2.\n{answer}")
+  })
+}
+
+test "--from refuses what replay does, whatever par is" with scenarios {
+  with_tool(() => {
+    expect run_command("solve soup --from 1111")
+      == failed(1, "move 4 can't be made. Ada has finished.")
+    for (level, moves) in [
+      ("soup", "3"),
+      ("soup", "10"),
+      ("soup", "1122211"),
+      ("soup --budget 1", "1111"),
+      ("soup --hat 1:1-3,2:1-3", "12"),
+      ("toast", "12"),
+    ] {
+      refused = run_command("replay {level} {moves}")
+      expect refused.exit_code != 0 and run_command("solve {level} --from {moves}") == refused
+    }
+  })
+}
+
+test "a second or misplaced --from is refused" with scenarios {
+  with_tool(() => {
+    expect run_command("solve soup --from 2 --from 1") == failed(2, "--from can only be given once")
+    for command in ["", "play soup ", "levels ", "show soup ", "replay soup 1 ", "mend soup "] {
+      expect run_command("{command}--from 1") == failed(2, "--from is only for solve")
+    }
+  })
+}

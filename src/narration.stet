@@ -162,6 +162,9 @@ pub fn par(found: Par) -> Text {
   }
 }
 
+// Said whenever the solution doesn't begin with the player's moves.
+pub const starting_over = "Starting over."
+
 pub fn interruptions(count: Int) -> Text { count.with_noun("interruption", "interruptions") }
 
 fn holder_name(game: Game, tool: ToolId) -> Text? {

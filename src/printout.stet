@@ -49,14 +49,14 @@ pub fn dinner(game: Game) -> Text {
   out
 }
 
-pub fn solution(level: Level, report: Report) -> Text {
-  var out = "{narration.par(report.par)} States searched: {report.states.with_commas()}.\n"
-  if report.par is :found(_, schedule) {
-    game = Game.replay(level, schedule) catch _ { panic("the search has replayed this already") }
-    out.add("Schedule: {schedule_text(schedule)}\n{dinner(game)}")
-  }
+pub fn par(report: Report) -> Text {
+  "{narration.par(report.par)} States searched: {report.states.with_commas()}.\n"
+}
 
-  out
+pub fn solution(mine: Game, schedule: [CookId]) -> Text {
+  game = Game.replay(mine.level, schedule) catch _ { panic("the search has replayed this already") }
+  warning = if mine.leads_to(schedule) { "" } else { "{narration.starting_over}\n" }
+  "{warning}Schedule: {schedule_text(schedule)}\n{dinner(game)}"
 }
 
 pub fn remedy(found: Remedy) -> Text {

@@ -67,6 +67,20 @@ pub fn find_way_on(from: Game, budget: Budget) -> Report uses nothing {
   report
 }
 
+// The solution to show a player who has made these moves. `best` is the one that `find_par` gave,
+// and is also the answer if no way on is found. It then doesn't begin with the player's moves.
+pub fn solution_from(mine: Game, best: [CookId], budget: Budget) -> List<CookId> uses nothing {
+  claim if mine.schedule.is_prefix_of(best) { result == best }
+  claim result == best
+    or (mine.schedule.is_prefix_of(result) and ruin_cost(mine.level, result) is not none)
+
+  if not mine.leads_to(best) and find_way_on(mine, budget).par is :found(_, schedule) {
+    return schedule
+  }
+
+  copy best
+}
+
 // For a caller who searches one level with many hats, and replays each schedule itself. So this
 // only audits a safe kitchen, and keeps the room that the pots have needed for the next search.
 pub fn find_ruin(level: Level, budget: Budget, edit room: Room) -> Report uses nothing {
