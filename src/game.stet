@@ -63,13 +63,6 @@ pub fn Game.interrupted_by(self, cook: CookId) -> CookId? {
   if last != cook and @kitchen.can_move(@level, last) { last } else { none }
 }
 
-// Does the schedule begin with the moves so far?
-pub fn Game.leads_to(self, schedule: [CookId]) -> Bool {
-  claim result == @schedule.is_prefix_of(schedule)
-
-  schedule.first_items(@schedule.size) == @schedule
-}
-
 // The cooks who can move next without an interruption.
 pub fn Game.free_movers(self) -> Bits {
   if @schedule.last() is some(last) and @kitchen.can_move(@level, last) { return kitchen.bit(last) }

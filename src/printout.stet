@@ -55,7 +55,7 @@ pub fn par(report: Report) -> Text {
 
 pub fn solution(mine: Game, schedule: [CookId]) -> Text {
   game = Game.replay(mine.level, schedule) catch _ { panic("the search has replayed this already") }
-  warning = if mine.leads_to(schedule) { "" } else { "{narration.starting_over}\n" }
+  warning = if schedule.starts_with(mine.schedule) { "" } else { "{narration.starting_over}\n" }
   "{warning}Schedule: {schedule_text(schedule)}\n{dinner(game)}"
 }
 

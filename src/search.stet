@@ -54,7 +54,10 @@ pub fn find_way_on(from: Game, budget: Budget) -> Report uses nothing {
   report = search(from, budget, BatchSize {})
   if not keeps_to_budget(report, budget) { panic("the search didn't keep to its budget") }
   if report.par is :found(par, schedule) {
-    if not from.leads_to(schedule) { panic("the search's schedule changes the game's moves") }
+    if not schedule.starts_with(from.schedule) {
+      panic("the search's schedule changes the game's moves")
+    }
+
     if not ruins_dinner(from.level, schedule, par) {
       panic("the search's schedule doesn't ruin dinner at par")
     }
@@ -74,11 +77,8 @@ pub fn solution_from(mine: Game, best: [CookId], budget: Budget) -> List<CookId>
   claim result == best
     or (mine.schedule.is_prefix_of(result) and ruin_cost(mine.level, result) is not none)
 
-  if not mine.leads_to(best) and find_way_on(mine, budget).par is :found(_, schedule) {
-    return schedule
-  }
-
-  copy best
+  if best.starts_with(mine.schedule) { return best }
+  if find_way_on(mine, budget).par is :found(_, schedule) { schedule } else { best }
 }
 
 // For a caller who searches one level with many hats, and replays each schedule itself. So this
