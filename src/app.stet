@@ -1,5 +1,5 @@
 // A player's sitting: which level is open, and what each key does. It knows nothing of the screen.
-import ./dinner
+import ./dinner { ruin_cost }
 import ./fitting { Alteration, Fitting }
 import ./game { Game }
 import ./hat { Hat }
@@ -8,6 +8,10 @@ import ./mend { Remedy }
 import ./menu { Course }
 import ./narration
 import ./search { Budget, Par, Report, is_confirmed }
+
+// A solution that carries on from some of the player's moves. With fewer than those it was `given`,
+// there may be a cheaper one.
+data WayOn { schedule: List<CookId>, given: Size }
 
 pub type App {
   pub readonly courses: List<Course>,
@@ -18,12 +22,16 @@ pub type App {
   budget: Budget,
   reports: Map<Size, Report> = Map(),
   remedies: Map<Size, Remedy> = Map(),
+  way_on: WayOn? = none,  // This is kept, since searching again could run out of budget halfway.
 }
   // The game is of the open level, and each report is of its own level.
   claim @current < @courses.size and @game.level == @courses[@current].level
   claim every index, report in @reports {
     index < @courses.size and is_confirmed(@courses[index].level, report)
   }
+
+  // The way on ruins this level with this hat.
+  claim if @way_on is some(way) { ruin_cost(@game.level, way.schedule) is not none }
 
 pub fn App.new(take courses: List<Course>, current: Size, budget: Budget) -> App {
   require current < courses.size
@@ -72,6 +80,7 @@ pub fn App.restart(edit self) {
 pub fn App.change_level(edit self, offset: Int) {
   next = (@current + offset).floor_mod(@courses.size)
   (@current, @game, @notice, @fitting) = (next, Game.new(@courses[next].level), "", none)
+  @way_on = none
 }
 
 pub fn App.start_fitting(edit self) { @fitting = Fitting { hat: @game.level.hat } }
@@ -87,33 +96,72 @@ pub fn App.accept_fitting(edit self) {
   draft = @fitting.take() else return
   if draft.hat != @game.level.hat { _ = @reports.swap_remove(@current) }
   @courses[@current].level.hat = draft.hat
-  (@game, @notice) = (Game.new(@courses[@current].level), "")
+  (@game, @notice, @way_on) = (Game.new(@courses[@current].level), "", none)
 }
 
-// Makes the solution's next move. If the player has left the solution, it starts over.
+// The solution that the moves so far are part of, if it takes no more searching to find.
+fn App.known_solution(self) -> List<CookId>? {
+  some(:found(_, best)) = @par() else return none
+  if best.starts_with(@game.schedule) { return best }
+  way = try @way_on
+  is_on_it = way.schedule.starts_with(@game.schedule) and @game.schedule.size >= way.given
+  if is_on_it { way.schedule } else { none }
+}
+
+// Makes the next move of a solution that carries on from the player's moves, or else starts over.
 pub fn App.step_solution(edit self) {
   claim @par() is not none
-  claim if @par() is some(:found(_, solution)) {
-    done = if (old @game.schedule).is_prefix_of(solution) { old @game.schedule.size } else { 0 }
-    @game.schedule == solution[..min(done + 1, solution.size)]
+
+  // A player who hasn't left par's solution gets its next move.
+  claim if @par() is some(:found(_, best)) and (old @game.schedule).is_prefix_of(best) {
+    @game.schedule == best[..min(old @game.schedule.size + 1, best.size)]
   }
 
+  // It makes one more move of a schedule that ruins dinner, and the next call keeps to that one.
+  claim if @par() is some(:found(_, best)) {
+    @known_solution() is some(solution)
+      and ruin_cost(@game.level, solution) is not none
+      and if (old @game.schedule).is_prefix_of(solution) {
+        @game.schedule == solution[..min(old @game.schedule.size + 1, solution.size)]
+      } else {
+        solution == best and @game.schedule == best[..min(1, best.size)]
+      }
+  }
+
+  claim if (old self).known_solution() is some(solution) { @known_solution() == solution }
+
+  // Nobody loses a move without being told.
+  claim (old @game.schedule).is_prefix_of(@game.schedule)
+    or @notice.starts_with(narration.starting_over)
+
   par = @find_par()
-  :found(_, schedule) = par else {
+  :found(_, best) = par else {
     @notice = narration.par(par)
     return
   }
 
-  if schedule.first_items(@game.schedule.size) != @game.schedule { @restart() }
+  schedule = @known_solution() else @find_solution(best)
+  starts_over = not schedule.starts_with(@game.schedule)
+  if starts_over { @restart() }
   proof dinner.a_playable_schedule_has_a_playable_start(
     @game.level,
     schedule,
     min(@game.schedule.size + 1, schedule.size),
   )
   if schedule.get(@game.schedule.size) is some(cook) { @move_cook(cook) }
-  if @game.outcome is :cooking {
-    @notice = "The solution: move {@game.schedule.size} of {schedule.size}."
+  progress = if @game.outcome is :cooking {
+    "The solution: move {@game.schedule.size} of {schedule.size}."
+  } else {
+    ""
   }
+
+  @notice = if starts_over { "{narration.starting_over} {progress}".trim_end() } else { progress }
+}
+
+fn App.find_solution(edit self, best: [CookId]) -> List<CookId> {
+  schedule = search.solution_from(@game, best, @budget)
+  if schedule != best { @way_on = WayOn { schedule, given: @game.schedule.size } }
+  schedule
 }
 
 // Compares a ruined dinner with par.

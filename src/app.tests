@@ -1,3 +1,8 @@
+import random
+import ./level { Level }
+import ./model { Model }
+import ./parser
+
 fn app_after(name: Str, schedule: [CookId], budget: Budget = 10_000) -> App {
   courses = menu.courses()
   index = courses.find_where(course => course.name == name) else panic("there's no such level")
@@ -21,11 +26,71 @@ test "the solution carries on from the player's moves, or else starts over" {
   var app = app_after("soup", [0, 0])
   app.step_solution()
   expect app.game.schedule == [0, 0, 1] and app.notice == "The solution: move 3 of 6."
+  app.undo()
   app.move_cook(0)
   app.step_solution()
-  expect app.game.schedule == [0]
+  expect app.game.schedule == [0] and app.notice == "Starting over. The solution: move 1 of 6."
   for _ in 0..9 { app.step_solution() }
   expect app.game.outcome is :ruined(_) and app.game.interruptions == 1
+}
+
+test "the solution carries on from moves that aren't its own" {
+  var app = app_after("soup", [1, 0])
+  app.step_solution()
+  expect app.game.schedule == [1, 0, 0] and app.notice == "The solution: move 3 of 6."
+  for _ in 0..9 { app.step_solution() }
+  expect app.game.schedule == [1, 0, 0, 0, 1, 1] and app.notice == ""
+}
+
+fn app_of(level: Level, schedule: [CookId], budget: Budget = 10_000) -> App {
+  var app = App.new([Course { name: "mine", level }], 0, budget)
+  for cook in schedule { app.move_cook(cook) }
+  app
+}
+
+test "the player is told of starting over, even if the first move ruins dinner" {
+  var app = app_of(parser.parse("pot a 0\ncook Ada\nneed a = 1\ncook Bo\na = 1"), [1])
+  app.step_solution()
+  expect app.game.schedule == [0] and app.notice == "Starting over."
+}
+
+test "undoing a move that the way on was found for may allow a cheaper one" {
+  var app = app_after("soup", [1, 0, 1])
+  app.step_solution()
+  app.undo()
+  app.undo()
+  for _ in 0..4 { app.step_solution() }
+  expect app.game.outcome is :ruined(_) and app.game.interruptions == 1
+}
+
+test "a way on isn't used for another level or another hat" {
+  var app = app_after("soup", [1, 1])
+  app.step_solution()
+  if each(false, true) { app.change_level(1) } else { app.fit("1:2-3,2:2-3") }
+  for _ in 0..2 { app.move_cook(1) }
+  for _ in 0..9 { app.step_solution() }
+  expect app.game.schedule == search.solution_from(
+    Game.replay(app.game.level, [1, 1]),
+    if app.par() is some(:found(_, best)) { best } else { panic("it has a par") },
+    10_000,
+  )
+}
+
+test "pressing s again and again plays solve's answer, at any budget" (seed: u64) {
+  var rng = random.new(seed)
+  bare = if each(false, true) { model.spinning_level(edit rng) } else { model.busy_level(edit rng) }
+  level = if rng.below(3) == 0 { model.with_random_hat(bare, edit rng) } else { bare }
+  (opening, budget) = (model.random_opening(level, 8, edit rng), 1 + rng.below(300))
+  var app = app_of(level, opening, budget)
+  :found(_, best) = app.find_par() else return
+  solution = search.solution_from(app.game, best, budget)
+  starts_over = not solution.starts_with(opening)
+  for press in 0..=solution.size {
+    app.step_solution()
+    expect app.notice.contains("Starting over.") == (starts_over and press == 0)
+  }
+
+  expect app.game.schedule == solution and Model.after(level, solution).is_ruined(level)
 }
 
 test "there's no solution to show when par is unknown" {

@@ -55,6 +55,15 @@ test "a ruined dinner shows the last move, the disaster, the score and the lesso
   )
 }
 
+test "s carries on from the player's moves, and the screen says if it starts over" {
+  var screen = Screen.new()
+  expect screen.press("21s").contains("The solution: move 3 of 6.")
+  end = screen.press("sss")
+  expect end.contains("that's par") and screen.app.game.schedule == [1, 0, 0, 0, 1, 1]
+  expect screen.press("r111s").contains("Starting over.")
+  expect not screen.press("s").contains("Starting over.")
+}
+
 fn is_cut_off(screen: Str) -> Bool { screen.contains("…") or screen.contains("show has the rest") }
 
 test "nothing in a built-in level is cut off at 80 by 24, all through its solution" {
