@@ -21,6 +21,13 @@ up_and_down 50 > peak.kitchen
 timeout 30 "$PROGRAM" solve peak.kitchen > solved
 grep -q '^Par is 4\.' solved
 
+# Stopping Ada on her way up wastes one interruption, and once she's on her way down it's too late.
+timeout 30 "$PROGRAM" solve peak.kitchen --from 12 > solved
+grep -q '^Schedule: 12' solved
+grep -q '^That took 5 interruptions' solved
+timeout 30 "$PROGRAM" solve peak.kitchen --from 11111111111 > solved
+grep -q '^Starting over\.$' solved
+
 # Nothing reaches 51, so the search has to count each of the 21^5 states exactly once.
 up_and_down 51 > safe.kitchen
 timeout 30 "$PROGRAM" solve safe.kitchen > solved
@@ -54,6 +61,13 @@ expect_report() {
 }
 
 expect_report banquet 'Par is 5. States searched: 5,585,701. Schedule: 1142222223331111112444443332'
+
+# So does a way on.
+for cores in 1 3 8; do
+  STET_CORES=$cores timeout 30 "$PROGRAM" solve banquet --from 4 > solved
+  [ "$(head -n 2 solved | tr '\n' ' ')" = \
+    'Par is 5. States searched: 5,585,701. Schedule: 4222333323111111244444112223 ' ]
+done
 
 {
   printf 'pot tally 0\nruined at the end if tally < 3\ncook Ada Bo Cy Di\n'
@@ -119,6 +133,12 @@ timeout 60 "$PROGRAM" solve largest.kitchen --hat 1:1-2,2:4-5,3:1-6,4:7-9,5:250-
 grep -q '^Par is unknown' solved
 timeout 60 "$PROGRAM" mend largest.kitchen > mended
 grep -q '^The best hat is unknown' mended
+
+# Here Flo ruins dinner at once unless Bo moves first. The way on then uses up the whole budget.
+sed -e 's/^cook Ada Bo Cy Di Ed$/cook Flo\nneed p1 = 1\ncook Bo\np1 = 1\ncook Cy Di Ed/' \
+  largest.kitchen > late.kitchen
+timeout 60 "$PROGRAM" solve late.kitchen --from 2 --hat 3:1-6,4:7-9 > solved
+grep -q '^Starting over\.$' solved
 
 # With two steps each under the hat, at most one cook is between them. That's 20^5 + 5 * 20^4 states.
 unlike 10 > unlike.kitchen
