@@ -14,6 +14,7 @@ one, then two. You can also mend the kitchen with a lock, and have the search at
     tmp/ruin-dinner show soup                    # print the recipes
     tmp/ruin-dinner solve soup                   # find par, and tell the story
     tmp/ruin-dinner replay soup 122211           # each digit moves that cook one step
+    tmp/ruin-dinner solve soup --from 21         # carry on from your own moves
     tmp/ruin-dinner solve banquet --budget 1000  # par is unknown
     tmp/ruin-dinner mend soup                    # find the fewest steps to put under the hat
 
@@ -31,8 +32,28 @@ taller terminal. A long recipe follows its cook, but you can't scroll anything.
 The budget is 10 million kitchen states unless you say otherwise. The banquet's 5.6 million take
 about 0.1 seconds on four cores, or 0.25 on one, and 135 MB. `STET_CORES=1` keeps it to one core.
 The budget counts states, and limits neither time nor memory, so a large one can ask for more than
-the machine has. In the game, every key waits while par or the best hat is being found, even `q` and
-Ctrl-C.
+the machine has. In the game, every key waits while par, a way on or the best hat is being found,
+even `q` and Ctrl-C.
+
+## Carrying on from your moves
+`--from` gives `solve` your moves, written as for `replay`. The schedule begins with them, and goes
+on to ruin dinner with as few further interruptions as it can. The first line is still about par,
+and the story and the last line cover the whole dinner. It works with `--hat` and `--budget`.
+
+    $ tmp/ruin-dinner solve soup --from 21
+    Par is 1. States searched: 20.
+    Schedule: 211122
+    …
+    $ tmp/ruin-dinner solve soup --from 111
+    Par is 1. States searched: 20.
+    Starting over.
+    Schedule: 112221
+    …
+
+Looking for a way on has a budget of its own, as large as par's. If that runs out, or dinner can no
+longer be ruined, it says `Starting over.` and gives par's solution. In the game, `s` does the same
+with the moves that you've made, one move for each press. On the banquet, a press that has to
+search takes under a second.
 
 ## Mending the soup
 There's one chef's hat, and each cook may have one stretch of steps under it. A cook can't make such
@@ -72,6 +93,7 @@ alone, would never take it off. Going round in circles is judged as if there wer
 - It keeps one byte for each move, and works the schedule out by counting (src/trail.stet).
 - Where cooks share a recipe, it follows one kitchen for all the ways to swap them, and still counts
   each (src/symmetry.stet). If a step itself goes wrong there, it has to search again without that.
+  A search for a way on does without it too, so there it may take more time and memory than par's.
 - It only looks for cooks who go round in circles if the level has a loop, and only after a move
   that could have left everyone stuck. That usually doubles or triples such a search's time.
 - `mend` doesn't try every hat. Each ruinous schedule rules out all the hats that would allow it
@@ -138,8 +160,11 @@ from a level that has been read, and stop short of the words on the screen.
 - Two cooks never wear the hat, and nobody makes a step under it while another wears it.
 - A step changes no other cook's record, and stepping a kitchen allocates no memory.
 - A level and a schedule always give the same dinner, whether it was played, replayed or undone to.
-- The game's par belongs to the level that's open and its hat, and `s` makes that solution's next
-  move.
+- The game's par belongs to the level that's open and its hat. If the moves so far are the start of
+  that solution, `s` makes its next move.
+- If there's a par, presses of `s` keep to one schedule, a move at a time, until it ruins dinner.
+  That it does so rests on the replay below.
+- `s` never changes or drops a move unless its notice begins with "Starting over."
 
 **Proved of `mend`, for every level and budget,** even if the fast search were wrong:
 - Every hat of fewer steps than the one that it gives can be ruined by some schedule.
@@ -161,33 +186,38 @@ These don't add up to a proof of the whole search. The code that joins them is o
 
 **Checked as the program runs,** which panics sooner than give an answer that fails:
 - On every search for par, the solution is replayed, and has to ruin dinner in exactly par
-  interruptions. `mend` replays each schedule that it uses, which has to ruin dinner.
+  interruptions. A way on has to begin with the player's moves, and ruin dinner in as many as its
+  search counted. `mend` replays each schedule that it uses, which has to ruin dinner.
 - On every search, a kitchen is called safe only if its count of states is within the budget, and
   par is called unknown only if the count is past it. The counting itself is only tested.
 - On a search of up to 10,000 states, which is every built-in level but the banquet, a second and
   slower search (src/audit.stet) has to confirm the answer. It's proved that if it does, then no
   schedule of any length beats par, gets under the floor of an unknown par, or ruins a safe kitchen.
   That includes a kitchen that the game calls mended. Of `mend`'s searches, only the last is
-  audited, which is the one that finds its hat safe.
+  audited, which is the one that finds its hat safe. For a way on, the same is proved of the
+  schedules that begin with the player's moves.
 - Before each search, its layout has to have room for each step, in fields that don't overlap.
 
 **Only tested:**
 - On a search of more than 10,000 states, that no schedule beats par or the floor, or ruins a safe
-  or mended kitchen. test/audit.stet has the proved audit confirm the banquet's par and six other
-  large answers, and test/large.sh has some that were worked out by hand.
+  or mended kitchen, and that no way on is cheaper or was missed. test/audit.stet has the proved
+  audit confirm the banquet's par and seven other large answers, and test/large.sh has some that
+  were worked out by hand.
+- That `solve` and `s` carry on whenever the search finds a way, and that `s` looks for a cheaper
+  one after you undo a move of your own.
 - How `mend` breaks ties, that one budget covers its work, and that it reaches an answer. On small
   kitchens and the built-in ones but the banquet, it's compared with trying every hat on a separate
   model.
 - The rest of the fast search: its queues, lanes and trail, probing and growing the hash table,
   sorting cooks' records, and starting again with more bits. It reports the same par, schedule and
-  count of states as src/plain_search.tests on random levels and budgets, and three large reports
-  are pinned on 1, 3 and 8 cores.
+  count of states as src/plain_search.tests on random levels, opening moves and budgets. Three large
+  reports and a way on are pinned on 1, 3 and 8 cores.
 - That a search ends, passes those checks, and rules out all that its budget allows. On tiny
-  kitchens, par, the floor and the audit are compared with trying every interleaving on a separate
-  model.
+  kitchens, par, the floor, the way on and the audit are compared with trying every interleaving on
+  a separate model.
 - That following a cook, to see whether it goes round in circles or keeps the hat, comes to an end.
 - That millions of states take only seconds, with loops, a hat or neither.
-- Reading levels and `--hat`, which key does what, the score against par or the fewest steps, the
-  narration and the screen.
+- Reading levels, `--hat` and `--from`, which key does what, the score against par or the fewest
+  steps, the narration, what `solve` prints and the screen.
 
 To read a file without its proofs, run `stet doc src/machine.stet --code`.
