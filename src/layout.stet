@@ -4,7 +4,6 @@
 // pot outgrows it, the search starts again with a `Room` that asks for more.
 part packing
 
-import arrays
 import ./kitchen { Bits, Cook, Kitchen, bit }
 import ./level { Action, Amount, CookId, Level, PotId, ToolId, max_cooks, max_pots, max_tools }
 
@@ -52,7 +51,8 @@ pub data Room { words: Size = 1, widths: [Size; max_pots] = [0; max_pots] }
 
 // Enough room to pack this kitchen. A cook's memory is as wide as the pots that it looks at.
 pub fn Room.for_kitchen(level: Level, kitchen: Kitchen) -> Room {
-  var widths = arrays.map(kitchen.pots, amount => bits_for(amount))
+  var widths = [Size(0); max_pots]
+  for pot, amount in kitchen.pots { widths[pot] = bits_for(amount) }
   for cook, recipe in level.recipes {
     memory = bits_for(kitchen.cooks[cook].memory)
     for step in recipe.steps {
