@@ -148,6 +148,9 @@ who's going round in circles can still be moved, and switching away still costs 
 The proofs are about the rules as src/rules.stet and src/dinner.stet write them down. They start
 from a level that has been read, and stop short of the words on the screen.
 
+"Safe", "mended" and "saves dinner" all mean that no schedule ruins dinner. They don't promise that
+it gets served: a cook who keeps changing a pot or handling a tool can hold the others up forever.
+
 **Proved, for every level and hat, of a player's moves and a replay's:**
 - Who can move, what each step does and what counts as a disaster all follow the rules. That
   includes going round in circles, however long the circle.
@@ -160,17 +163,18 @@ from a level that has been read, and stop short of the words on the screen.
 - Two cooks never wear the hat, and nobody makes a step under it while another wears it.
 - A step changes no other cook's record, and stepping a kitchen allocates no memory.
 - A level and a schedule always give the same dinner, whether it was played, replayed or undone to.
-- The game's par belongs to the level that's open and its hat. If the moves so far are the start of
-  that solution, `s` makes its next move.
-- If there's a par, presses of `s` keep to one schedule, a move at a time, until it ruins dinner.
-  That it does so rests on the replay below.
+- The game's par is right for the level that's open and its hat, as far as the checks below go.
+- If there's a par, pressing `s` again and again plays one schedule to its end, a move at a time. If
+  your moves are the start of par's solution, it's that one. That it ruins dinner is checked on
+  every search.
 - `s` never changes or drops a move unless its notice begins with "Starting over."
 
 **Proved of `mend`, for every level and budget,** even if the fast search were wrong:
 - Every hat of fewer steps than the one that it gives can be ruined by some schedule.
 - If it says that no hat can save a dinner, then every hat can be ruined.
 
-That the hat which it gives does save dinner is the search's answer, like any other safe kitchen.
+It isn't proved that its own hat saves dinner. Like any safe kitchen, that's audited on a small
+search and only tested on a large one.
 
 **Proved of parts of the fast search:**
 - Its packed kitchens follow the same rules, in one, two or four words: who can move, what a step
@@ -185,17 +189,19 @@ That the hat which it gives does save dinner is the search's answer, like any ot
 These don't add up to a proof of the whole search. The code that joins them is only tested.
 
 **Checked as the program runs,** which panics sooner than give an answer that fails:
-- On every search for par, the solution is replayed, and has to ruin dinner in exactly par
-  interruptions. A way on has to begin with the player's moves, and ruin dinner in as many as its
-  search counted. `mend` replays each schedule that it uses, which has to ruin dinner.
+- Every solution is replayed, and has to ruin dinner. Par's has to take exactly par interruptions.
+  A way on has to begin with your moves, and take as many interruptions as its search said. `mend`
+  replays the schedules that it uses, too.
 - On every search, a kitchen is called safe only if its count of states is within the budget, and
   par is called unknown only if the count is past it. The counting itself is only tested.
-- On a search of up to 10,000 states, which is every built-in level but the banquet, a second and
-  slower search (src/audit.stet) has to confirm the answer. It's proved that if it does, then no
-  schedule of any length beats par, gets under the floor of an unknown par, or ruins a safe kitchen.
-  That includes a kitchen that the game calls mended. Of `mend`'s searches, only the last is
-  audited, which is the one that finds its hat safe. For a way on, the same is proved of the
-  schedules that begin with the player's moves.
+- A search of up to 10,000 states, as on every built-in level but the banquet, has to be confirmed
+  by the *audit*, a second and slower search (src/audit.stet). Of `mend`'s searches, only the one
+  that finds its hat safe is audited. It's proved that if the audit agrees, then no schedule of any
+  length:
+  - beats par, or the *floor* of an unknown par, which is the N in "It isn't below N"
+  - ruins a kitchen that's called safe or mended
+  - ruins dinner from your moves more cheaply than the way on
+  - ruins dinner from your moves when the search, within its budget, found that none does
 - Before each search, its layout has to have room for each step, in fields that don't overlap.
 
 **Only tested:**
@@ -205,9 +211,10 @@ These don't add up to a proof of the whole search. The code that joins them is o
   were worked out by hand.
 - That `solve` and `s` carry on whenever the search finds a way, and that `s` looks for a cheaper
   one after you undo a move of your own.
-- How `mend` breaks ties, that one budget covers its work, and that it reaches an answer. On small
-  kitchens and the built-in ones but the banquet, it's compared with trying every hat on a separate
-  model.
+- How `mend` counts a hat's steps and breaks ties, and that it reaches an answer. On small kitchens
+  and the built-in ones but the banquet, it's compared with trying every hat on a separate model.
+- That one budget covers all of `mend`'s searches. Its other work can run far past the budget, as
+  REVIEWS.md shows.
 - The rest of the fast search: its queues, lanes and trail, probing and growing the hash table,
   sorting cooks' records, and starting again with more bits. It reports the same par, schedule and
   count of states as src/plain_search.tests on random levels, opening moves and budgets. Three large
