@@ -81,3 +81,67 @@ These look deliberate, but could mislead or hold up a player.
   allowed.
 - **A status can be cut short.** With five cooks in 80 columns, one who has seen 100 or more shows
   `waiti…seen 180`. No built-in level does.
+
+## 2027-01-07, at 64e60d5
+
+The code is the same as at the review above, so its two bugs are still open. This one looked
+elsewhere, and found no wrong par, schedule or hat.
+
+### What I tried
+- About 3,500 random levels, each written four ways that mean the same: with shared recipes or ones
+  that differ only in unreachable steps, and with or without unused pots and tools that widen a
+  kitchen. The output was always identical, including on 177 searches of over a million states.
+- Another 177 searches gave the same output under valgrind, which hides AVX-512.
+- `mend` on 962 levels of three to five cooks took 1.2 s at most. On 52 of them, `solve` ruined every
+  hat that would have won the tie, and couldn't ruin `mend`'s. It also takes under a second on lost
+  updates of up to five cooks and 20 steps.
+- Every hat on `after-you`, the one built-in level with a loop, against a separate model. The 214
+  that are called safe are safe, and with none of them can dinner hang for good.
+- The banquet with 250 random hats and openings, which took under a second each.
+- 121 games of 30 random actions in an 80 by 24 terminal, with hats, Japanese text, emoji, and long
+  names, stories and rules. After each action the screen agreed with `replay` and `solve --from`,
+  and showed every cook's status, the ending and the keys.
+- SIGTERM, SIGHUP and SIGINT in the game, and SIGTERM during a search. Each restored the terminal.
+- Half-written rules, odd numbers, text that isn't UTF-8, a folder as the level, and unwritable output.
+
+### Bugs
+**3. `--help` says that `--hat` and `--from` "can be repeated", and they can't.** It's a small one,
+but it invites a `--hat` for each cook.
+
+    ruin-dinner --help
+    ruin-dinner solve soup --hat 1:1-3 --hat 2:1-3
+
+- Right answer: help that doesn't say so, since NOTES.md says that a second one is refused.
+- What it did: both options' lines end in `(can be repeated)`. The second command says `--hat can
+  only be given once`, with exit code 2.
+
+**More cases of bug 1.** Non-ASCII punctuation does the same as a non-ASCII space. In that bug's
+level, `cook Ada，Bo` with a full-width comma is one cook, and dinner is called safe. With `ruined if
+salt > 2`, `cook Ada Bo — twins` is four cooks, who ruin it. README.md allows such names, but both
+lines are refused if they have `,` or `-`.
+
+### For the owner to decide
+- **A story can tell of something that didn't happen.** An `if` or a `need` whose narration has no
+  `|` is told the same either way, and nothing warns the level's author. Take the soup, with just
+  `finds it perfect, and leaves` on its `if`. Then `replay` of `111` has Ada taste 0, find it perfect
+  and leave, and then salt it. Should the other way show the step's own text?
+- **Long idle loops can cost far more than README.md's "doubles or triples".** The level below has
+  4,533,563 states, and takes 16 s on four cores. With `seq 1` it has just as many, and takes 2 s.
+  Circles of several laps made it 48 s. Another level, with no hat and 5.4 million states, took 13 s
+  on four cores and 47 s on one. All were built to be slow. Is that still "seconds" for rule 7?
+
+      {
+        printf 'pot %s 0\n' open turn a b c
+        echo 'cook Ada Bo Cy'
+        for _ in $(seq 250); do echo 'await open = 1'; done
+        printf '%s\n' 'go to 1' 'cook Di' 'open = 1'
+        for p in a b c; do
+          printf '%s\n' "$p += 1" 'turn = 1' 'await turn = 0' "check $p" 'if seen < 70 go to 2' "$p = 0"
+        done
+        printf '%s\n' 'go to 2' 'cook Ed' 'await turn = 1' 'turn = 0' 'go to 1'
+      } > idle.kitchen
+      ruin-dinner solve idle.kitchen --hat 1:1-1,2:1-1,3:1-1,4:1-20
+
+- **A level can't be piped into the game, and the reason given is unclear.** In a working terminal,
+  `cat my.kitchen | ruin-dinner play /dev/stdin` says `can't use the terminal: the path or the
+  operation is invalid`.
