@@ -42,6 +42,14 @@ test "the solution carries on from moves that aren't its own" {
   expect app.game.schedule == [1, 0, 0, 0, 1, 1] and app.notice == ""
 }
 
+test "s starts over if the player's moves can only ruin dinner over par, or already have" {
+  var app = app_after("soup", if each(false, true) { [0, 1, 0] } else { [0, 1, 0, 1, 0, 1] })
+  app.step_solution()
+  expect app.game.schedule == [0] and app.notice == "Starting over. The solution: move 1 of 6."
+  for _ in 0..9 { app.step_solution() }
+  expect app.score() == "That took 1 interruption, and that's par. A model of efficiency."
+}
+
 fn app_of(level: Level, schedule: [CookId], budget: Budget = 10_000) -> App {
   var app = App.new([Course { name: "mine", level }], 0, budget)
   for cook in schedule { app.move_cook(cook) }

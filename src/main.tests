@@ -374,6 +374,31 @@ test "the solution starts over once dinner can't be ruined" with scenarios {
   ])
 }
 
+test "the solution starts over if my moves can only ruin dinner over par, or already have"
+    with scenarios {
+  moves = each("121", "1212", "121212")
+  with_tool(() => {
+    expect run_command("solve soup --from {moves}") == run_command("solve soup --from 111")
+  })
+}
+
+test "moves that ruined dinner at par are the solution, though they aren't par's own"
+    with scenarios {
+  expect_output("", "solve soup --from 122211", [
+    "Par is 1. States searched: 20.",
+    "Schedule: 122211",
+    "  1 Ada tastes the soup. (sees 0)",
+    "  ! Ada is cornered by a man selling napkins.",
+    "  2 Bo tastes the soup. (sees 0)",
+    "  2 Bo finds it bland, and gets the salt.",
+    "  2 Bo salts it from a great height. (salt is 1)",
+    "  1 Ada finds it bland, and gets the salt.",
+    "  1 Ada salts it from a great height. (salt is 2)",
+    "RUINED! The soup is now legally a sea. A gull lands on it.",
+    "That took 1 interruption.",
+  ])
+}
+
 test "the last line counts my interruptions too" with scenarios {
   with_tool(() => {
     solved = run_command("solve soup --from 1212").stdout
