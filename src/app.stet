@@ -30,8 +30,11 @@ pub type App {
     index < @courses.size and is_confirmed(@courses[index].level, report)
   }
 
-  // The way on ruins this level with this hat.
-  claim if @way_on is some(way) { ruin_cost(@game.level, way.schedule) is not none }
+  // The way on ruins this level with this hat, at par.
+  claim if @way_on is some(way) {
+    @reports.get(@current)?.par is some(:found(par, _))
+      and ruin_cost(@game.level, way.schedule) == par
+  }
 
 pub fn App.new(take courses: List<Course>, current: Size, budget: Budget) -> App {
   require current < courses.size
@@ -117,10 +120,10 @@ pub fn App.step_solution(edit self) {
     @game.schedule == best[..min(old @game.schedule.size + 1, best.size)]
   }
 
-  // It makes one more move of a schedule that ruins dinner, and the next call keeps to that one.
-  claim if @par() is some(:found(_, best)) {
+  // It makes one more move of a schedule that ruins dinner at par, and the next call keeps to that.
+  claim if @par() is some(:found(par, best)) {
     @known_solution() is some(solution)
-      and ruin_cost(@game.level, solution) is not none
+      and ruin_cost(@game.level, solution) == par
       and if (old @game.schedule).is_prefix_of(solution) {
         @game.schedule == solution[..min(old @game.schedule.size + 1, solution.size)]
       } else {

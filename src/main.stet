@@ -9,6 +9,7 @@ import system
 import terminal
 import extra/term_ui as ui
 import ./app { App }
+import ./dinner { ruin_cost }
 import ./game { Game }
 import ./hat
 import ./level { Level, max_cooks }
@@ -43,6 +44,13 @@ Options is cli.Cli {
 
 // Each case holds the message for the user.
 type Failure = illegal_move(Text) | no_terminal(Text) | bad_input(Text)
+
+// Whatever prints a solution, it ruins dinner in exactly the par that was printed last.
+claim before printout.solution(mine, schedule) {
+  last printout.par(report) returned _
+    and report.par is :found(par, _)
+    and ruin_cost(mine.level, schedule) == par
+}
 
 // How long the game has to put the terminal back after a signal such as SIGTERM.
 const time_to_stop = 5s

@@ -418,6 +418,24 @@ test "the way on agrees with the model when cooks wait in loops" (seed: u64) {
   }
 }
 
+test "the solution is at par, and keeps my moves if any schedule at par does" (seed: u64) {
+  set_time_limit(120s)
+  var rng = random.new(seed)
+  bare = if each(false, true) { model.spinning_level(edit rng) } else { model.tiny_level(edit rng) }
+  for level in [bare, model.with_random_hat(bare, edit rng)] {
+    :found(par, best) = find_par(level, plenty).par else continue
+    opening = model.random_opening(level, 8, edit rng)
+    solution = solution_from(Game.replay(level, opening), best, plenty)
+    plain = Model.after(level, solution)
+    expect plain.is_ruined(level) and plain.interruptions == par
+    if cheapest_with_loops(level, opening) == par {
+      expect solution.starts_with(opening)
+    } else {
+      expect solution == best and not solution.starts_with(opening)
+    }
+  }
+}
+
 test "a way on may have to begin with an interruption" {
   level = parser.parse("pot salt 0\nruined if salt = 2\ncook Ada Bo\nsalt += 1\nsalt -= 1")
   expect find_way_on(Game.replay(level, [1]), plenty).par == :found(1, [1, 0])
