@@ -6,8 +6,7 @@ None.
 ## Rules that must always hold
 1. Replaying a schedule always gives the same dinner.
 2. I pay one interruption when I switch away from a cook who could carry on, and never otherwise.
-3. The solution that I'm shown really ruins dinner. That takes exactly par interruptions, unless it
-   carries on from my moves, and then it takes as few further ones as it can.
+3. The solution that I'm shown always ruins dinner in exactly par interruptions.
 4. No schedule beats par, and no schedule ruins a kitchen that the game calls safe.
 5. A search that runs out of budget says that par is unknown. It never guesses.
 6. Two cooks never hold the same tool.
@@ -54,7 +53,8 @@ None.
 - `s` keeps to the way on that it has found, and only looks for another if I leave that one, undo a
   move that it was found for, or change the level or the hat.
 - When `s` starts over, the same press makes the solution's first move. It does that after a dinner
-  that was served, too. It makes no move if dinner is already ruined, or par is none or unknown.
+  that was served, too. It makes no move if dinner is already ruined at par, or if par is none or
+  unknown.
 - A built-in level's name wins over a file's. Write `./soup` for the file.
 - Nothing is saved between runs.
 - The exit code is 1 for a move that can't be made or for playing with no terminal, and 2 for a bad

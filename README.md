@@ -37,23 +37,24 @@ even `q` and Ctrl-C.
 
 ## Carrying on from your moves
 `--from` gives `solve` your moves, written as for `replay`. The schedule begins with them, and goes
-on to ruin dinner with as few further interruptions as it can. The first line is still about par,
-and the story and the last line cover the whole dinner. It works with `--hat` and `--budget`.
+on to ruin dinner at exactly par, if it still can. Moves that ruined it at par need nothing added.
+The story and the last line cover the whole dinner. It works with `--hat` and `--budget`.
 
     $ tmp/ruin-dinner solve soup --from 21
     Par is 1. States searched: 20.
     Schedule: 211122
     …
-    $ tmp/ruin-dinner solve soup --from 111
+    $ tmp/ruin-dinner solve soup --from 121
     Par is 1. States searched: 20.
     Starting over.
     Schedule: 112221
     …
 
-Looking for a way on has a budget of its own, as large as par's. If that runs out, or dinner can no
-longer be ruined, it says `Starting over.` and gives par's solution. In the game, `s` does the same
-with the moves that you've made, one move for each press. On the banquet, a press that has to
-search takes under a second.
+If your moves can no longer end in ruin at par, it says `Starting over.` and gives par's solution,
+even if they've already ruined dinner over par. Looking for a way on has a budget of its own, as
+large as par's, and it also starts over if that runs out. In the game, `s` does the same with the
+moves that you've made, one move for each press. On the banquet, a press that has to search takes
+under a second.
 
 ## Mending the soup
 There's one chef's hat, and each cook may have one stretch of steps under it. A cook can't make such
@@ -165,8 +166,9 @@ it gets served: a cook who keeps changing a pot or handling a tool can hold the 
 - A level and a schedule always give the same dinner, whether it was played, replayed or undone to.
 - The game's par is right for the level that's open and its hat, as far as the checks below go.
 - If there's a par, pressing `s` again and again plays one schedule to its end, a move at a time. If
-  your moves are the start of par's solution, it's that one. That it ruins dinner is checked on
-  every search.
+  your moves are the start of par's solution, it's that one.
+- That schedule, and the one that `solve` prints, ruin dinner in exactly par interruptions, whatever
+  moves you've made. This rests on the replay below, which is checked on every search.
 - `s` never changes or drops a move unless its notice begins with "Starting over."
 
 **Proved of `mend`, for every level and budget,** even if the fast search were wrong:
@@ -190,8 +192,8 @@ These don't add up to a proof of the whole search. The code that joins them is o
 
 **Checked as the program runs,** which panics sooner than give an answer that fails:
 - Every solution is replayed, and has to ruin dinner. Par's has to take exactly par interruptions.
-  A way on has to begin with your moves, and take as many interruptions as its search said. `mend`
-  replays the schedules that it uses, too.
+  A way on has to begin with your moves, and take as many interruptions as its search said, which
+  can't be fewer than par. `mend` replays the schedules that it uses, too.
 - On every search, a kitchen is called safe only if its count of states is within the budget, and
   par is called unknown only if the count is past it. The counting itself is only tested.
 - A search of up to 10,000 states, as on every built-in level but the banquet, has to be confirmed
@@ -209,8 +211,8 @@ These don't add up to a proof of the whole search. The code that joins them is o
   or mended kitchen, and that no way on is cheaper or was missed. test/audit.stet has the proved
   audit confirm the banquet's par and seven other large answers, and test/large.sh has some that
   were worked out by hand.
-- That `solve` and `s` carry on whenever the search finds a way, and that `s` looks for a cheaper
-  one after you undo a move of your own.
+- That `solve` and `s` carry on whenever the search finds a way at par, and that `s` looks afresh
+  after you undo a move of your own.
 - How `mend` counts a hat's steps and breaks ties, and that it reaches an answer. On small kitchens
   and the built-in ones but the banquet, it's compared with trying every hat on a separate model.
 - That one budget covers all of `mend`'s searches. Its other work can run far past the budget, as

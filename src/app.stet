@@ -10,7 +10,7 @@ import ./narration
 import ./search { Budget, Par, Report, is_confirmed }
 
 // A solution that carries on from some of the player's moves. With fewer than those it was `given`,
-// there may be a cheaper one.
+// `solve` may give another.
 data WayOn { schedule: List<CookId>, given: Size }
 
 pub type App {
@@ -137,13 +137,13 @@ pub fn App.step_solution(edit self) {
   claim (old @game.schedule).is_prefix_of(@game.schedule)
     or @notice.starts_with(narration.starting_over)
 
-  par = @find_par()
-  :found(_, best) = par else {
-    @notice = narration.par(par)
+  found = @find_par()
+  :found(par, best) = found else {
+    @notice = narration.par(found)
     return
   }
 
-  schedule = @known_solution() else @find_solution(best)
+  schedule = @known_solution() else @find_solution(par, best)
   starts_over = not schedule.starts_with(@game.schedule)
   if starts_over { @restart() }
   proof dinner.a_playable_schedule_has_a_playable_start(
@@ -161,8 +161,10 @@ pub fn App.step_solution(edit self) {
   @notice = if starts_over { "{narration.starting_over} {progress}".trim_end() } else { progress }
 }
 
-fn App.find_solution(edit self, best: [CookId]) -> List<CookId> {
-  schedule = search.solution_from(@game, best, @budget)
+fn App.find_solution(edit self, par: Size, best: [CookId]) -> List<CookId> {
+  proved require @par() is some(:found(known, solution)) and known == par and solution == best
+
+  schedule = search.solution_from(@game, par, best, @budget)
   if schedule != best { @way_on = WayOn { schedule, given: @game.schedule.size } }
   schedule
 }

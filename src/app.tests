@@ -62,12 +62,13 @@ test "the player is told of starting over, even if the first move ruins dinner" 
   expect app.game.schedule == [0] and app.notice == "Starting over."
 }
 
-test "undoing a move that the way on was found for may allow a cheaper one" {
-  var app = app_after("soup", [1, 0, 1])
+test "after undoing a move that the way on was found for, s looks for one afresh" {
+  var app = app_after("soup", [1, 0])
   app.step_solution()
   app.undo()
   app.undo()
-  for _ in 0..4 { app.step_solution() }
+  for _ in 0..5 { app.step_solution() }
+  expect app.game.schedule == [1, 1, 0, 0, 0, 1]
   expect app.game.outcome is :ruined(_) and app.game.interruptions == 1
 }
 
@@ -77,11 +78,9 @@ test "a way on isn't used for another level or another hat" {
   if each(false, true) { app.change_level(1) } else { app.fit("1:2-3,2:2-3") }
   for _ in 0..2 { app.move_cook(1) }
   for _ in 0..9 { app.step_solution() }
-  expect app.game.schedule == search.solution_from(
-    Game.replay(app.game.level, [1, 1]),
-    if app.par() is some(:found(_, best)) { best } else { panic("it has a par") },
-    10_000,
-  )
+  :found(par, best) = app.find_par() else panic("it has a par")
+  mine = Game.replay(app.game.level, [1, 1])
+  expect app.game.schedule == search.solution_from(mine, par, best, 10_000)
 }
 
 test "pressing s again and again plays solve's answer, at any budget" (seed: u64) {
@@ -90,15 +89,16 @@ test "pressing s again and again plays solve's answer, at any budget" (seed: u64
   level = if rng.below(3) == 0 { model.with_random_hat(bare, edit rng) } else { bare }
   (opening, budget) = (model.random_opening(level, 8, edit rng), 1 + rng.below(300))
   var app = app_of(level, opening, budget)
-  :found(_, best) = app.find_par() else return
-  solution = search.solution_from(app.game, best, budget)
+  :found(par, best) = app.find_par() else return
+  solution = search.solution_from(app.game, par, best, budget)
   starts_over = not solution.starts_with(opening)
   for press in 0..=solution.size {
     app.step_solution()
     expect app.notice.contains("Starting over.") == (starts_over and press == 0)
   }
 
-  expect app.game.schedule == solution and Model.after(level, solution).is_ruined(level)
+  plain = Model.after(level, solution)
+  expect app.game.schedule == solution and plain.is_ruined(level) and plain.interruptions == par
 }
 
 test "there's no solution to show when par is unknown" {

@@ -119,8 +119,8 @@ fn play(take app: App) {
 
 fn solve(mine: Game, budget: Budget) -> Text {
   report = search.find_par(mine.level, budget)
-  :found(_, best) = report.par else return printout.par(report)
-  printout.par(report) + printout.solution(mine, search.solution_from(mine, best, budget))
+  :found(par, best) = report.par else return printout.par(report)
+  printout.par(report) + printout.solution(mine, search.solution_from(mine, par, best, budget))
 }
 
 fn load(name: cli.File) -> Level {

@@ -401,9 +401,9 @@ test "moves that ruined dinner at par are the solution, though they aren't par's
 
 test "the last line counts my interruptions too" with scenarios {
   with_tool(() => {
-    solved = run_command("solve soup --from 1212").stdout
-    expect solved.starts_with("Par is 1. States searched: 20.\nSchedule: 121221\n")
-    expect solved.ends_with("\nThat took 3 interruptions.\n")
+    solved = run_command("solve soup --from 12").stdout
+    expect solved.starts_with("Par is 1. States searched: 20.\nSchedule: 122211\n")
+    expect solved.ends_with("\nThat took 1 interruption.\n")
   })
 }
 

@@ -70,15 +70,19 @@ pub fn find_way_on(from: Game, budget: Budget) -> Report uses nothing {
   report
 }
 
-// The solution to show a player who has made these moves. `best` is the one that `find_par` gave,
-// and is also the answer if no way on is found. It then doesn't begin with the player's moves.
-pub fn solution_from(mine: Game, best: [CookId], budget: Budget) -> List<CookId> uses nothing {
+// The solution to show a player who has made these moves. `par` and `best` come from `find_par`.
+// With no way on at par, the answer is `best`, which then doesn't begin with the player's moves.
+pub fn solution_from(mine: Game, par: Size, best: [CookId], budget: Budget) -> List<CookId>
+    uses nothing {
+  proved require ruin_cost(mine.level, best) == par
+  claim ruin_cost(mine.level, result) == par
   claim if mine.schedule.is_prefix_of(best) { result == best }
-  claim result == best
-    or (mine.schedule.is_prefix_of(result) and ruin_cost(mine.level, result) is not none)
+  claim result == best or mine.schedule.is_prefix_of(result)
 
   if best.starts_with(mine.schedule) { return best }
-  if find_way_on(mine, budget).par is :found(_, schedule) { schedule } else { best }
+  :found(interruptions, schedule) = find_way_on(mine, budget).par else return best
+  if interruptions < par { panic("the way on beats par") }
+  if interruptions == par { schedule } else { best }
 }
 
 // For a caller who searches one level with many hats, and replays each schedule itself. So this

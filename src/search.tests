@@ -425,7 +425,7 @@ test "the solution is at par, and keeps my moves if any schedule at par does" (s
   for level in [bare, model.with_random_hat(bare, edit rng)] {
     :found(par, best) = find_par(level, plenty).par else continue
     opening = model.random_opening(level, 8, edit rng)
-    solution = solution_from(Game.replay(level, opening), best, plenty)
+    solution = solution_from(Game.replay(level, opening), par, best, plenty)
     plain = Model.after(level, solution)
     expect plain.is_ruined(level) and plain.interruptions == par
     if cheapest_with_loops(level, opening) == par {

@@ -21,12 +21,17 @@ up_and_down 50 > peak.kitchen
 timeout 30 "$PROGRAM" solve peak.kitchen > solved
 grep -q '^Par is 4\.' solved
 
+# Bo may go first as well as Ada.
+timeout 30 "$PROGRAM" solve peak.kitchen --from 2 > solved
+grep -q '^Schedule: 2' solved
+grep -q '^That took 4 interruptions' solved
+
 # Stopping Ada on her way up wastes one interruption, and once she's on her way down it's too late.
-timeout 30 "$PROGRAM" solve peak.kitchen --from 12 > solved
-grep -q '^Schedule: 12' solved
-grep -q '^That took 5 interruptions' solved
-timeout 30 "$PROGRAM" solve peak.kitchen --from 11111111111 > solved
-grep -q '^Starting over\.$' solved
+for moves in 12 11111111111; do
+  timeout 30 "$PROGRAM" solve peak.kitchen --from $moves > solved
+  grep -q '^Starting over\.$' solved
+  grep -q '^That took 4 interruptions' solved
+done
 
 # Nothing reaches 51, so the search has to count each of the 21^5 states exactly once.
 up_and_down 51 > safe.kitchen
@@ -64,9 +69,9 @@ expect_report banquet 'Par is 5. States searched: 5,585,701. Schedule: 114222222
 
 # So does a way on.
 for cores in 1 3 8; do
-  STET_CORES=$cores timeout 30 "$PROGRAM" solve banquet --from 4 > solved
+  STET_CORES=$cores timeout 30 "$PROGRAM" solve banquet --from 11422223 > solved
   [ "$(head -n 2 solved | tr '\n' ' ')" = \
-    'Par is 5. States searched: 5,585,701. Schedule: 4222333323111111244444112223 ' ]
+    'Par is 5. States searched: 5,585,701. Schedule: 1142222333111111222444443332 ' ]
 done
 
 {

@@ -38,11 +38,11 @@ fn main() {
   wait_for(terminal, edit screen, "mended, with 6 steps under the hat. That's the fewest.")
   terminal.add("pp".bytes)
   wait_for(terminal, edit screen, "Par: 5", search_limit)
-  terminal.add("4s".bytes)
-  wait_for(terminal, edit screen, "The solution: move 2 of 28.", search_limit)
-  terminal.add("s".repeat(26).bytes)
-  wait_for(terminal, edit screen, "That took 7 interruptions, 2 over par.")
-  terminal.add("r1234s".bytes)
+  terminal.add("11422223s".bytes)
+  wait_for(terminal, edit screen, "The solution: move 9 of 28.", search_limit)
+  terminal.add("s".repeat(19).bytes)
+  wait_for(terminal, edit screen, "That took 5 interruptions, and that's par.")
+  terminal.add("r4s".bytes)
   wait_for(terminal, edit screen, "Starting over.", search_limit)
   terminal.add("q".bytes)
 
