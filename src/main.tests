@@ -108,6 +108,40 @@ fn expect_output(level: Str, command: Str, lines: [Str]) {
   })
 }
 
+test "a pasted level has the cooks that it seems to have" with scenarios {
+  level =
+    "pot salt 0\nruined if salt > 1\ncook Ada\u{a0}Bo \u{3000}\n\u{a0}\u{a0}salt\u{3000}+= 1\n"
+  expect_output(level, "solve mine", [
+    "Par is 0. States searched: 4.",
+    "Schedule: 12",
+    "  1 Ada: salt += 1 (salt is 1)",
+    "  2 Bo: salt += 1 (salt is 2)",
+    "RUINED! It has come to this: salt > 1.",
+    "That took 0 interruptions.",
+  ])
+}
+
+test "non-ASCII punctuation, or an invisible word, doesn't pass for a cook" with scenarios {
+  (cooks, name) =
+    each(("Ada，Bo", "Ada，Bo"), ("Ada Bo — twins", "—"), ("Ada Bo \u{200b}", "U+200B"))
+  level = "pot salt 0\nruined if salt > 1\ncook {cooks}\nsalt += 1\n"
+  scenarios.run(main, autostart: false, files: [("pair", level)], () => {
+    expect run_command("solve pair") == failed(2, "pair:3: a cook can't be named {name}")
+  })
+}
+
+test "names may be in any script" with scenarios {
+  level = "pot 塩 0\nruined if 塩 > 3\ncook Zoë 花子 🐙 O’Neil\n塩 += 1\n"
+  expect_output(level, "replay mine 1234", [
+    "  1 Zoë: 塩 += 1 (塩 is 1)",
+    "  2 花子: 塩 += 1 (塩 is 2)",
+    "  3 🐙: 塩 += 1 (塩 is 3)",
+    "  4 O’Neil: 塩 += 1 (塩 is 4)",
+    "RUINED! It has come to this: 塩 > 3.",
+    "That took 0 interruptions.",
+  ])
+}
+
 const flags = """
   pot a 0
   pot b 0
