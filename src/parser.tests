@@ -1,3 +1,6 @@
+import random
+import unicode
+
 const opening = "pot oven 200\npot salt 0\ntool whisk\ntool knife\ncook Ada\n"
 
 fn action_of(line: Str) -> Action { parse("{opening}{line}").recipes[0].steps[0].action }
@@ -173,4 +176,119 @@ test "what a pot, a tool or a cook is called never changes the puzzle" {
 test "ordinary names are accepted" {
   name = each("pot", "2nd", "_left_pan", "Jean-Luc", "O'Neil", "crème", "鍋", "🍅")
   expect puzzle_in(lines_with(name, name, name)) == puzzle_in(lines_with())
+}
+
+// Every character that has this Unicode property.
+fn chars_with(property: Str) -> List<Char> {
+  ranges = unicode.property_ranges(property) else panic("Unicode has no such property")
+  var chars = List<Char>()
+  for range in ranges.chunks(2) {
+    for code in range[0]..=range[1] { chars.push(Char.of(u32(code)) else panic("it's a Char")) }
+  }
+
+  chars
+}
+
+// Each `~` is somewhere that a space may go.
+const roomy_level = """
+  ~#~A~comment.
+  ~title~:~Soup~
+  ~story:~Two~cooks.~
+  ~
+  ~pot~salt~0~
+  ~tool~spoon~:~
+  ~ruined~at~the~end~if~salt~>~1~and~salt~<~9~:~Sea~water.~
+  ~cook~Ada~Bo~
+  ~grab~spoon~:~takes~it~
+  ~if~seen~>~0~go~to~1~:~nods~|~frowns~
+  ~salt~=~seen~+~1~
+  """
+
+fn with_plain_spaces(prose: Str) -> Text { unicode.split_where(prose, c => c.is_space()).join(" ") }
+
+// Prose keeps the spaces that it has between its words.
+fn parse_with_plain_prose(source: Str) -> Level {
+  var level = parse(source)
+  level.story = with_plain_spaces(level.story)
+  for edit rule in level.rules { rule.narration = with_plain_spaces(rule.narration) }
+  for cook in 0..level.recipes.size {
+    for at, step in copy level.recipes[cook].steps {
+      level.recipes[cook].steps[at].narration = with_plain_spaces(step.narration)
+    }
+  }
+
+  level
+}
+
+fn spaces_in_a_line() -> List<Char> { chars_with("White_Space").filter(c => c != '\n') }
+
+test "any kind of white space does all that a plain space does" {
+  plain = parse(roomy_level.replace("~", " "))
+  for space in spaces_in_a_line() {
+    expect parse_with_plain_prose(roomy_level.replace("~", "{space}")) == plain
+  }
+}
+
+test "no mixture of spaces changes the puzzle" (seed: u64) {
+  var rng = random.new(seed), lines = List<Text>()
+  spaces = spaces_in_a_line()
+  for line in lines_with() {
+    var spaced = ""
+    for word in "{line} ".split(' ') {
+      for _ in 0..1 + rng.below(2) { spaced.push_char(spaces[rng.below(spaces.size)]) }
+      spaced.add(word)
+    }
+
+    lines.push(spaced)
+  }
+
+  expect puzzle_in(lines) == puzzle_in(lines_with())
+}
+
+test "a story keeps the spaces that it was written with" {
+  expect parse("story: Oui\u{a0}! 味\u{3000}塩\ncook Ada").story == "Oui\u{a0}! 味\u{3000}塩"
+}
+
+// Whether a cook, a pot and a tool may have this name, on which they have to agree.
+fn is_accepted(name: Str) -> Bool {
+  answers = [complaint("cook {name}"), complaint("pot {name} 0"), complaint("tool {name}")]
+  expect answers.count(answer => answer == "accepted") is 0 | 3
+  answers[0] == "accepted"
+}
+
+test "no punctuation of any script gets into a name, but for the few marks that README.md lists" {
+  for mark in chars_with("Punctuation") {
+    if mark == ':' { continue }  // This ends the name.
+    expect is_accepted("Cy{mark}Di") == "_-'’".chars.has(mark)
+    expect is_accepted("{mark}") == (mark == '_') and is_accepted("{mark}Di") == (mark == '_')
+  }
+}
+
+test "a name has something to see" {
+  blanks = chars_with("Default_Ignorable_Code_Point") + ['\u{301}', '\u{2800}', '\u{fff9}']
+  for blank in blanks {
+    expect not is_accepted("{blank}") and not is_accepted("{blank}\u{200d}")
+  }
+}
+
+test "any letter may be a name, and any accent or emoji may be in one" {
+  set_time_limit(120s)
+  for letter in chars_with("Letter") {
+    if unicode.is_default_ignorable(letter) { continue }
+    expect is_name("{letter}")
+  }
+
+  for accent in chars_with("Mark") { expect is_name("e{accent}") }
+  for emoji in chars_with("Emoji") { expect is_name("{emoji}\u{fe0f}") or Int(emoji) < 128 }
+  for name in [
+    "👩\u{200d}🍳",
+    "🇯🇵",
+    "1\u{fe0f}\u{20e3}",
+    "علی\u{200c}رضا",
+    "प्रिया",
+    "ルーシー",
+    "°C",
+  ] {
+    expect is_accepted(name)
+  }
 }
