@@ -24,6 +24,7 @@ None.
 15. Unless I'm told that the solution is starting over, none of my moves is changed or dropped.
 16. The same level, hat, budget and moves always give the same answer from `solve`.
 17. If dinner has a par, pressing `s` again and again reaches the disaster.
+18. Changing the kind of space between a level's words never changes its cooks, its par or its hat.
 
 ## Other rules
 - Every line of a recipe is one move, even an `if`. `seen` starts at 0.
@@ -63,3 +64,7 @@ None.
 - The story and the rules only give way once the recipes are down to one step each, and the moves
   to the latest. A rule is shown whole or not at all.
 - `seen` in an `if` or after `=` is always the cook's memory, even if a pot has that name.
+- Prose keeps the spaces between its words, such as no-break ones. White space that can't be printed,
+  such as a tab, a lone CR or U+2028, becomes a plain space.
+- A name of only accents or blank braille has nothing visible in it. Its refusal gives code points.
+- `‼`, `⁉`, `〰` and `〽` are punctuation in a name, unless U+FE0F follows and makes them emoji.

@@ -120,9 +120,16 @@ and tools before you use them. `ruined if …` is tested at the start and after 
 `ruined at the end if …` when every cook has finished. A condition uses `=`, `!=`, `<` or `>`, and a
 rule can join several with `and`. A line that begins with `#` is a comment.
 
-A name is one word other than `and`. It may have `_` in it, and `-` or `'` after its first
-character, but no other ASCII punctuation. `cook Ada Bo` is two cooks who share a recipe. A comment
-needs a line of its own.
+`cook Ada Bo` is two cooks who share a recipe. Any Unicode white space separates words or indents a
+line, as a plain space does, and only LF or CR LF ends one. A comment needs a line of its own.
+
+A name is one word other than `and`, with something visible in it. Letters and digits of any script,
+accents and emoji are all allowed. It may have `_` in it, and `-`, `'` or `’` after its first
+character, but no other ASCII symbol and no other punctuation of any script, such as `，`, `—` or `・`.
+
+That rule goes by Unicode's categories, and not by how a line looks. What Unicode calls a symbol,
+such as `→` or `＋`, passes for a name, so `cook Ada ＋ Bo` is three cooks. A zero-width space isn't
+white space, so it doesn't separate two names. `show` lists the cooks that a level really has.
 
 | Step | What the cook does |
 |-|-|

@@ -1,5 +1,6 @@
 // Puts a dinner into words. Even the jokes depend only on the schedule, so a replay tells the same
 // story.
+import unicode
 import ./game { Game, Refusal }
 import ./kitchen { Disaster, Kitchen }
 import ./level { CookId, Level, Rule, Step, ToolId }
@@ -60,7 +61,7 @@ fn describe_move(before: Kitchen, after: Game, cook: CookId) -> Text {
 // A step that can go two ways has a narration for each, on either side of a bar.
 fn way_taken(narration: Str, is_so: Bool) -> Str {
   (first, second) = narration.cut('|')
-  (if is_so { first } else { second else first }).trim()
+  unicode.trim(if is_so { first } else { second else first })
 }
 
 // Returns none while dinner is still cooking.

@@ -54,6 +54,8 @@ fn first_line(step: Str) -> Text { story(played("cook Ada\n{step}", [0]))[0].tex
 test first_line {
   "need salt = 0: beams | faints"  => "Ada beams."
   "need salt = 1: beams | faints"  => "Ada faints."
+  "need salt = 0: hums\u{a0}|"     => "Ada hums."
+  "need salt = 1: |\u{3000}sighs"  => "Ada sighs."
   "if seen = 1 stop: ponders"      => "Ada ponders."
   "salt = 1: picks the S|P shaker" => "Ada picks the S|P shaker. (salt is 1)"
 }

@@ -1,4 +1,5 @@
 // Reads a level from its text, which has one declaration or one step on each line.
+import unicode
 import ./level {
   Action, Amount, Comparison, Condition, Level, Pot, PotId, Recipe, Rule, Step, Test, Timing,
   ToolId, max_cooks, max_pots, max_steps, max_tools,
@@ -39,15 +40,17 @@ type Parser {
 }
 
 fn Parser.read_line(edit self, line: Str) {
-  content = line.replace("\t", " ")
-  if content.is_blank() or content.trim().starts_with("#") { return }
+  // White space that can't be printed, such as a tab, becomes a plain space.
+  spaced = unicode.split_where(line, c => c.is_space() and c.is_unsafe_to_print()).join(" ")
+  content = unicode.trim(spaced)
+  if content.is_empty() or content.starts_with("#") { return }
   if content.chars.any(c => c.is_unsafe_to_print()) {
     fail Mistake { message: "the line has a control character" }
   }
 
   (code, after_colon) = content.cut(':')
-  words = code.words().list()
-  prose = (after_colon else "").trim()
+  words = unicode.words(code)
+  prose = unicode.trim(after_colon else "")
   match words {
     ["title"] => add_prose(edit @level.title, prose)
     ["story"] => add_prose(edit @level.story, prose)
@@ -91,7 +94,10 @@ fn Parser.start_recipe(edit self, cooks: [Str]) {
 }
 
 fn check_new_name(kind: Str, name: Str, taken: [Text], limit: Int) {
-  if not is_name(name) { fail Mistake { message: "a {kind} can't be named {name}" } }
+  if not is_name(name) {
+    fail Mistake { message: "a {kind} can't be named {spelled_out(name)}" }
+  }
+
   if taken.any(each => each == name) {
     fail Mistake { message: "there's already a {kind} named {name}" }
   }
@@ -104,9 +110,37 @@ fn check_new_name(kind: Str, name: Str, taken: [Text], limit: Int) {
 // Every word after `cook` is a cook, so a remark or an "and" there mustn't pass for a name.
 fn is_name(word: Str) -> Bool {
   word != "and"
-    and not word.starts_with("-")
-    and not word.starts_with("'")
-    and word.bytes.all(c => c.is_letter() or c.is_digit() or c is '_' | '-' | '\'' | 0x80..=0xff)
+    and not ["-", "'", "’"].any(mark => word.starts_with(mark))
+    and is_visible(word)
+    and unicode.graphemes(word).all(part => is_emoji_mark(part) or part.chars.all(fits_in_a_name))
+}
+
+fn fits_in_a_name(c: Char) -> Bool {
+  if c is '_' | '-' | '\'' | '’' { return true }
+  if Int(c) < 0x80 { return unicode.is_letter(c) or c.is_digit() }
+  not unicode.category(c).label.starts_with("P")
+}
+
+// Unicode files these four emoji under punctuation, which is how they look without the U+FE0F.
+fn is_emoji_mark(grapheme: Str) -> Bool {
+  grapheme is "‼\u{fe0f}" | "⁉\u{fe0f}" | "〰\u{fe0f}" | "〽\u{fe0f}"
+}
+
+const braille_blank: Char = '\u{2800}'
+
+// An accent doesn't count, since it needs something to go on.
+fn is_visible(word: Str) -> Bool {
+  word.chars.any(c => {
+    unicode.category(c) is not :format | :nonspacing_mark | :enclosing_mark
+      and not unicode.is_default_ignorable(c)
+      and c != braille_blank
+  })
+}
+
+// A message has to give an invisible word by its code points.
+fn spelled_out(word: Str) -> Text {
+  if is_visible(word) { return word }
+  word.char_list().map(c => "U+{Int(c).hex(4).upper_ascii()}").join(" ")
 }
 
 fn Parser.end_recipe(edit self) {
