@@ -169,3 +169,40 @@ grep -q '^--hat 1:1-254,2:1-254,3:1-254,4:1-254,5:1-254$' mended
 long_recipes 'taste a' stop > long.kitchen
 timeout 60 "$PROGRAM" mend long.kitchen > mended
 grep -q '^No hat can save' mended
+
+# Five cooks take turns, each so many times a lap. Their laps drift apart, so the one schedule has
+# tens of thousands of patches, which mend has to compare.
+ring() {
+  printf 'pot turn 0\npot laps 0\nruined if laps = %s\n' "$1"
+  shift
+  n=0
+  for turns in "$@"; do
+    echo "cook c$((n + 1))"
+    for _ in $(seq "$turns"); do printf 'await turn = %s\nturn = %s\n' $n $(((n + 1) % 5)); done
+    if [ $n = 0 ]; then echo 'laps += 1'; fi
+    echo 'go to 1'
+    n=$((n + 1))
+  done
+}
+
+expect_unknown_within() {
+  seconds=$1
+  shift
+  timeout "$seconds" "$PROGRAM" mend "$@" > mended
+  grep -q '^The best hat is unknown' mended
+}
+
+ring 70 60 59 61 53 49 > ring.kitchen
+expect_unknown_within 10 ring.kitchen --budget 40000
+expect_unknown_within 10 ring.kitchen --budget 50000
+ring 130 126 125 127 121 113 > ring.kitchen
+expect_unknown_within 10 ring.kitchen --budget 200000
+expect_unknown_within 100 ring.kitchen
+
+# Each of mend's searches copies the level, and here that has 25 MB of narration.
+long_recipes 'a -= 1' 'go to 1' | sed "s/^taste a$/&: $(printf 'tastes %.0s' $(seq 3000))/" \
+  > wordy.kitchen
+expect_unknown_within 10 wordy.kitchen --budget 1000000
+
+timeout 300 "$PROGRAM" mend banquet --budget 200000000 > mended
+grep -q '^--hat 2:3-4,3:2-2,4:1-2$' mended
