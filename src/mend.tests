@@ -1,4 +1,5 @@
 import random
+import tasks
 import ./hat { Stretch }
 import ./menu
 import ./model { Model }
@@ -107,4 +108,47 @@ test "one budget covers every search" {
 test "a kitchen needs no hat on the same budget that shows it's safe" {
   level = parser.parse("pot salt 0\ncook Ada Bo\nsalt += 1\nsalt += 1")
   expect find_remedy(level, 9) == :best(Hat {}) and find_remedy(level, 8) == :unknown
+}
+
+// Any part of this level may be large: its recipes, its ruinous schedules, its rules or its prose.
+// Its cooks either take turns, or race each other.
+fn laborious_level(edit rng: random.Rng) -> Level {
+  (cook_count, takes_turns) = (2 + rng.below(4), rng.below(2) == 0)
+  var source = "pot turn 0\npot laps 0\npot pans 0\n"
+  source.add("ruined if laps = {1 + rng.below(60)}\n")
+  source.add("ruined if pans > 1\n".repeat([1, 100][rng.below(2)]))
+  for cook in 0..cook_count {
+    source.add("cook c{cook}\n{if takes_turns { "" } else { "pans += 1\n" }}")
+    piece = if takes_turns {
+      "await turn = {cook}\nturn = {(cook + 1) % cook_count}"
+    } else {
+      "check turn\ncheck pans"
+    }
+
+    source.add("{piece}\n".repeat(1 + rng.below(126)))
+    source.add(if takes_turns { "laps += {Int(cook == 0)}\ngo to 1\n" } else { "pans -= 1\n" })
+  }
+
+  var level = parser.parse(source)
+  prose = "stirs ".repeat(2_000_000)
+  match rng.below(8) {
+    0 => level.story = prose
+    1 => level.rules[0].narration = prose
+    2 => level.recipes[0].steps[0].narration = prose
+    else => {}
+  }
+
+  level
+}
+
+// A test measures CPU time by counting steps, so this doesn't depend on the machine.
+test "a small budget means a short wait, whatever is large about the level" (seed: u64) {
+  set_time_limit(120s)
+  var rng = random.new(seed)
+  level = laborious_level(edit rng)
+
+  // This is enough to get past the first search, where there's other work to do.
+  budget = search.find_par(level, 50_000).states + 1 + rng.below(100_000)
+  limits = tasks.Limits { cpu: :total(200ms + 5us * budget) }
+  expect tasks.isolated(limits: limits, () => find_remedy(level, budget)) succeeds
 }
