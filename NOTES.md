@@ -25,6 +25,7 @@ None.
 16. The same level, hat, budget and moves always give the same answer from `solve`.
 17. If dinner has a par, pressing `s` again and again reaches the disaster.
 18. Changing the kind of space between a level's words never changes its cooks, its par or its hat.
+19. `mend`'s budget covers all of its work, so a small budget means a short wait.
 
 ## Other rules
 - Every line of a recipe is one move, even an `if`. `seen` starts at 0.
@@ -39,8 +40,9 @@ None.
 - A second `--hat` is refused, and so is an empty one.
 - A second `--from` is refused. An empty one is no moves.
 - The budget for a way on counts kitchens from the one that my moves lead to.
-- `mend`'s budget pays for starting each search and for comparing hats, as well as for states. The
-  game gives it a budget apart from par's, so the fewest steps there are the same as `mend`'s.
+- `mend`'s budget pays for starting each search and for comparing hats, as well as for states. A
+  search costs more to start on a level with over 10 KB of text. The game gives `mend` a budget apart
+  from par's, so the fewest steps there are the same as `mend`'s.
 - The game only calls a kitchen mended if it has a stretch. If it needed none, the fewest is 0.
 - Serving a dinner that can't be ruined shows the lesson, even if it's the hat that made it safe.
 - While the hat is being fitted, the only keys that work are those on the bottom line.

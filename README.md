@@ -74,8 +74,12 @@ the salting are under the hat, both cooks can still taste first. With the tastin
     --hat 1:1-3,2:1-3
 
 `mend` may also say that the kitchen needs no hat, that no hat can save it, or that the best hat is
-unknown, as the banquet's is. One budget covers all of its work. Ties go by cook 1's stretch, then
-cook 2's, and so on: having none wins, then the lower first step, then the lower last.
+unknown, as the banquet's is. Ties go by cook 1's stretch, then cook 2's, and so on: having none
+wins, then the lower first step, then the lower last.
+
+One budget covers all of its work, so a small one means a short wait, and the default takes a few
+seconds at most on ordinary levels. A state costs `mend` what it costs `solve`, which is more on a
+level with thousands of rules or very long idle loops.
 
 In the game, press `h`. A number chooses a cook, up and down move the `*`, space stretches that
 cook's hat as far as the `*`, and `c` clears it. Enter accepts and restarts the level, and Esc or
@@ -222,8 +226,9 @@ These don't add up to a proof of the whole search. The code that joins them is o
   after you undo a move of your own.
 - How `mend` counts a hat's steps and breaks ties, and that it reaches an answer. On small kitchens
   and the built-in ones but the banquet, it's compared with trying every hat on a separate model.
-- That one budget covers all of `mend`'s searches. Its other work can run far past the budget, as
-  REVIEWS.md shows.
+- That one budget covers all of `mend`'s work. Its time is tested against the budget on levels with
+  long recipes, long schedules, many rules or much prose. Only one part is proved: picking the
+  smallest hats that would stop a schedule takes at most a fixed multiple of the budget that's left.
 - The rest of the fast search: its queues, lanes and trail, probing and growing the hash table,
   sorting cooks' records, and starting again with more bits. It reports the same par, schedule and
   count of states as src/plain_search.tests on random levels, opening moves and budgets. Three large

@@ -77,6 +77,18 @@ pub data Level {
 
 pub fn Level.with_hat(self, hat: Hat) -> Level { Level { ..self, hat } }
 
+// How many bytes its names and prose take.
+pub fn Level.text_size(self) -> Int {
+  @title.size
+    + @story.size
+    + @lesson.size
+    + @pots.sum(pot => pot.name.size)
+    + @tools.sum(tool => tool.size)
+    + @recipes.sum(recipe => recipe.cook.size)
+    + @recipes.sum(recipe => recipe.steps.sum(step => step.text.size + step.narration.size))
+    + @rules.sum(rule => rule.text.size + rule.narration.size)
+}
+
 // A cook who has finished is at no step, and so isn't under the hat.
 pub inline fn Level.needs_hat(self, cook: CookId, step: u8) -> Bool {
   @hat.has(cook, step) and @has_step(cook, step)

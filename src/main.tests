@@ -328,6 +328,19 @@ test "mend gives the best hat, or says why there's none" with scenarios {
   expect_output(flags, command, [answer])
 }
 
+test "mend gives up on a ring of cooks, whether or not the budget covers its first search"
+    with scenarios {
+  var ring = "pot turn 0\npot laps 0\nruined if laps = 70\n"
+  for cook, turns in [60, 59, 61, 53, 49] {
+    ring.add("cook c{cook + 1}\n{"await turn = {cook}\nturn = {(cook + 1) % 5}\n".repeat(turns)}")
+    ring.add(if cook == 0 { "laps += 1\ngo to 1\n" } else { "go to 1\n" })
+  }
+
+  expect_output(ring, "mend mine --budget {each(40_000, 50_000)}", [
+    "The best hat is unknown: the search ran out of budget.",
+  ])
+}
+
 test "the solution carries on from my moves" with scenarios {
   expect_output("", "solve soup --from 21", [
     "Par is 1. States searched: 20.",

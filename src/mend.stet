@@ -6,6 +6,7 @@
 // queue is tried first.
 part proofs/remedies
 
+import cost
 import ./flaw { Flaw, saves_dinner }
 import ./hat { Hat }
 import ./layout { Layout, Room }
@@ -57,12 +58,13 @@ pub fn find_remedy(level: Level, budget: Budget) -> Remedy uses nothing {
       match report.par {
         :safe => return :best(candidate)
         :unknown(_) => return :unknown
+        // The search made each of these moves, so its states pay for replaying them.
         :found(_, schedule) => flaws.push(Flaw.new(level, candidate, schedule))
       }
     }
 
     flaw = flaws[known else flaws.size - 1]
-    larger = patched(candidate, flaw, edit work)
+    larger = patched(candidate, flaw, edit work, budget * work_per_state) else return :unknown
     push_all(edit queue, larger)
     proof patching_loses_no_remedy(level, queued, candidate, flaw, larger, queue.items())
     work += larger.size * work_per_state
@@ -92,9 +94,12 @@ fn push_all(edit queue: Heap<Hat>, hats: [Hat]) {
   for next in hats { queue.push(next, hat.is_better) }
 }
 
+// A search copies its level, and this much of the level's text takes about as long as a state.
+const bytes_per_state = 200
+
 // About how many states a search could look at in the time that it takes to start.
 fn setup_cost(level: Level) -> Int {
-  50
+  max(50, level.text_size() / bytes_per_state)
     + Layout.new(level, Room {}).cooks.sum(cook => cook.places.size)
     + level.recipes.sum(recipe => recipe.steps.size)
     + level.rules.sum(rule => rule.conditions.size)
@@ -112,18 +117,24 @@ fn find_flaw(flaws: [Flaw], candidate: Hat, edit work: Int) -> Size? {
   none
 }
 
-// Adds each patch to the hat, and leaves out any result that includes another.
-fn patched(candidate: Hat, flaw: Flaw, edit work: Int) -> List<Hat> {
+// Adds each patch to the hat, and leaves out any result that includes another. That can take the
+// square of the number of patches, so it returns none sooner than do work that's past the limit.
+fn patched(candidate: Hat, flaw: Flaw, edit work: Int, limit: Int) -> List<Hat>? {
   claim work >= old work
-  claim stand_in_for(result, candidate, flaw.patches)
+  claim if result is some(hats) { stand_in_for(hats, candidate, flaw.patches) }
+
+  // Its time is in proportion to the work that's left, however many patches there are.
+  claim cost.steps() <= 100 * (max(limit - old work, 0) + 1)
 
   var smallest = List<Hat>()
   for at, patch in flaw.patches {
     invariant work >= old work
+    invariant cost.steps() <= 100 * (work - old work) + 10 and work <= max(limit, old work)
     invariant stand_in_for(smallest, candidate, flaw.patches[..at])
 
     larger = candidate.joined(patch)
     work += 1 + 2 * smallest.size
+    if work > limit { return none }
     if smallest.any(other => larger.includes(other)) { continue }
     smallest.retain(other => not other.includes(larger))
     smallest.push(larger)
