@@ -142,6 +142,30 @@ test "names may be in any script" with scenarios {
   ])
 }
 
+test "the story doesn't tell of an if or a need that wasn't so" with scenarios {
+  level = """
+    pot eggs 1
+    cook Ada Bo
+      check eggs
+      if seen = 0 stop: finds no eggs, and goes home
+      need eggs > 0: picks up an egg
+      eggs -= 1
+    """
+  expect_output(level, "replay mine 1221112", [
+    "  1 Ada: check eggs (sees 1)",
+    "  ! Ada is cornered by a man selling napkins.",
+    "  2 Bo: check eggs (sees 1)",
+    "  2 Bo: if seen = 0 stop",
+    "  ! Bo is asked to move a van.",
+    "  1 Ada: if seen = 0 stop",
+    "  1 Ada picks up an egg.",
+    "  1 Ada: eggs -= 1 (eggs is 0)",
+    "  2 Bo: need eggs > 0",
+    "RUINED! Bo really did need eggs > 0.",
+    "That took 2 interruptions.",
+  ])
+}
+
 const flags = """
   pot a 0
   pot b 0
