@@ -84,6 +84,28 @@ test "whatever the step, no part of its narration goes untold" {
   expect told.contains("hums") and told.contains("whistles")
 }
 
+// Ada tastes a pot of this much salt, and then makes the step.
+fn told_of(step: Str, salt: Int) -> Text {
+  story(played("cook Ada\nsalt = {salt}\ntaste salt\n{step}\nsalt = 9", [0, 0, 0]))[2].text
+}
+
+test "an if or a need is only told in the words for the way that it went" {
+  salt = each(0..3)
+  (check, is_so) =
+    each(("= 1", salt == 1), ("!= 1", salt != 1), ("< 1", salt < 1), ("> 1", salt > 1))
+  step = each("if seen {check} stop", "if seen {check} go to 4", "need salt {check}")
+  (yes, no, plain) = ("Ada nods.", "Ada frowns.", "Ada: {step}")
+  for (narration, when_so, otherwise) in [
+    ("", plain, plain),
+    (": nods", yes, plain),
+    (": nods |", yes, plain),
+    (": | frowns", plain, no),
+    (": nods | frowns", yes, no),
+  ] {
+    expect told_of(step + narration, salt) == if is_so { when_so } else { otherwise }
+  }
+}
+
 // Ada makes one move, with every step of both recipes under the hat.
 fn under_the_hat(ada: Str, bo: Str) -> Game {
   var level = parser.parse("pot salt 0\ntool knife\ncook Ada\n{ada}\ncook Bo\n{bo}")
