@@ -146,8 +146,11 @@ white space, so it doesn't separate two names. `show` lists the cooks that a lev
 | `go to 2`, `stop`, `if seen > 0 go to 2`, `if seen > 0 stop` | Jumps to a step, or finishes |
 
 A step's or a rule's narration follows a colon. Pots, tools and cooks have none. For an `if` or a
-`need`, write `when it's so | when it isn't`. Dinner is also ruined by a deadlock, by a pot that
-would go outside 0 to 255, and by dropping a tool that the cook doesn't hold.
+`need`, write `when it's so | when it isn't`. With no `|`, the narration is for when it's so, and
+when it isn't, the step is told as one with no narration is, as in `Bo: need eggs > 0`.
+
+Dinner is also ruined by a deadlock, by a pot that would go outside 0 to 255, and by dropping a tool
+that the cook doesn't hold.
 
 It's a deadlock when somebody has work left, and every such cook either can't move or is *going
 round in circles*. That means that, moving alone from here, the cook would go on forever without

@@ -58,10 +58,11 @@ fn describe_move(before: Kitchen, after: Game, cook: CookId) -> Text {
   }
 }
 
-// A step that can go two ways has a narration for each, on either side of a bar.
+// A step that can go two ways has a narration for each, on either side of a bar. With no bar, it
+// only has one for when it's so.
 fn way_taken(narration: Str, is_so: Bool) -> Str {
   (first, second) = narration.cut('|')
-  unicode.trim(if is_so { first } else { second else first })
+  unicode.trim(if is_so { first } else { second else "" })
 }
 
 // Returns none while dinner is still cooking.

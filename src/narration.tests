@@ -56,7 +56,7 @@ test first_line {
   "need salt = 1: beams | faints"  => "Ada faints."
   "need salt = 0: hums\u{a0}|"     => "Ada hums."
   "need salt = 1: |\u{3000}sighs"  => "Ada sighs."
-  "if seen = 1 stop: ponders"      => "Ada ponders."
+  "if seen = 1 stop: ponders"      => "Ada: if seen = 1 stop"
   "salt = 1: picks the S|P shaker" => "Ada picks the S|P shaker. (salt is 1)"
 }
 
