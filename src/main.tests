@@ -540,3 +540,21 @@ test "a second or misplaced --from is refused" with scenarios {
     }
   })
 }
+
+test "no help says that an option can be repeated" with scenarios {
+  command = each("--help", "-h", "help", "solve --help", "help replay", "mend --help")
+  with_tool(() => {
+    help = run_command(command)
+    expect help.exit_code == 0
+      and help.stderr == ""
+      and help.stdout.starts_with("usage: ruin-dinner")
+    expect not help.stdout.contains("repeat")
+    expect help.stdout.contains("as in 1:1-3,2:2-2\n") and help.stdout.contains("as for replay\n")
+  })
+}
+
+test "the last --budget counts" with scenarios {
+  with_tool(() => {
+    expect run_command("solve soup --budget 1 --budget 100") == run_command("solve soup")
+  })
+}
