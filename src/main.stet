@@ -57,7 +57,12 @@ const time_to_stop = 5s
 
 fn main() -> u8 {
   cores.use_huge_pages()  // The search reads its table at random.
-  options = cli.read<Options>("ruin-dinner") catch e { return cli.report(e) }
+  options = cli.read<Options>("ruin-dinner", prints_help: false) catch e {
+    if e.reason is not :help { return cli.report(e) }
+    print_help(e.help)
+    return 0
+  }
+
   run(options) catch failure {
     return match failure {
       :illegal_move(message) | :no_terminal(message) => report_error(1, message)
@@ -66,6 +71,12 @@ fn main() -> u8 {
   }
 
   0
+}
+
+// std/cli says that any List can be repeated, but --hat and --from are Lists only so that `run` can
+// refuse a second one. Its `reject_repeats` would refuse a second --budget too.
+fn print_help(lines: [LogLine]) {
+  for line in lines { Console.print("{line}".trim_suffix(" (can be repeated)")) }
 }
 
 fn run(options: Options) {
