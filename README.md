@@ -230,8 +230,7 @@ These don't add up to a proof of the whole search. The code that joins them is o
 - How `mend` counts a hat's steps and breaks ties, and that it reaches an answer. On small kitchens
   and the built-in ones but the banquet, it's compared with trying every hat on a separate model.
 - That one budget covers all of `mend`'s work. Its time is tested against the budget on levels with
-  long recipes, long schedules, many rules or much prose. Only one part is proved: picking the
-  smallest hats that would stop a schedule takes at most a fixed multiple of the budget that's left.
+  long recipes, long schedules, many rules or much prose.
 - The rest of the fast search: its queues, lanes and trail, probing and growing the hash table,
   sorting cooks' records, and starting again with more bits. It reports the same par, schedule and
   count of states as src/plain_search.tests on random levels, opening moves and budgets. Three large

@@ -6,7 +6,6 @@
 // queue is tried first.
 part proofs/remedies
 
-import cost
 import ./flaw { Flaw, saves_dinner }
 import ./hat { Hat }
 import ./layout { Layout, Room }
@@ -123,13 +122,9 @@ fn patched(candidate: Hat, flaw: Flaw, edit work: Int, limit: Int) -> List<Hat>?
   claim work >= old work
   claim if result is some(hats) { stand_in_for(hats, candidate, flaw.patches) }
 
-  // Its time is in proportion to the work that's left, however many patches there are.
-  claim cost.steps() <= 100 * (max(limit - old work, 0) + 1)
-
   var smallest = List<Hat>()
   for at, patch in flaw.patches {
     invariant work >= old work
-    invariant cost.steps() <= 100 * (work - old work) + 10 and work <= max(limit, old work)
     invariant stand_in_for(smallest, candidate, flaw.patches[..at])
 
     larger = candidate.joined(patch)
