@@ -41,8 +41,8 @@ None.
 - A second `--from` is refused. An empty one is no moves.
 - The budget for a way on counts kitchens from the one that my moves lead to.
 - `mend`'s budget pays for starting each search and for comparing hats, as well as for states. A
-  search costs more to start on a level with over 10 KB of text. The game gives `mend` a budget apart
-  from par's, so the fewest steps there are the same as `mend`'s.
+  search costs more to start on a level with over 10 KB of text. The game gives `mend` a budget
+  apart from par's, so the fewest steps there are the same as `mend`'s.
 - The game only calls a kitchen mended if it has a stretch. If it needed none, the fewest is 0.
 - Serving a dinner that can't be ruined shows the lesson, even if it's the hat that made it safe.
 - While the hat is being fitted, the only keys that work are those on the bottom line.
@@ -66,7 +66,7 @@ None.
 - The story and the rules only give way once the recipes are down to one step each, and the moves
   to the latest. A rule is shown whole or not at all.
 - `seen` in an `if` or after `=` is always the cook's memory, even if a pot has that name.
-- Prose keeps the spaces between its words, such as no-break ones. White space that can't be printed,
-  such as a tab, a lone CR or U+2028, becomes a plain space.
+- Prose keeps the spaces between its words, such as no-break ones. White space that can't be
+  printed, such as a tab, a lone CR or U+2028, becomes a plain space.
 - A name of only accents or blank braille has nothing visible in it. Its refusal gives code points.
 - `‼`, `⁉`, `〰` and `〽` are punctuation in a name, unless U+FE0F follows and makes them emoji.

@@ -182,7 +182,7 @@ it gets served: a cook who keeps changing a pot or handling a tool can hold the 
 - If there's a par, pressing `s` again and again plays one schedule to its end, a move at a time. If
   your moves are the start of par's solution, it's that one.
 - That schedule, and the one that `solve` prints, ruin dinner in exactly par interruptions, whatever
-  moves you've made. This rests on the replay below, which is checked on every search.
+  moves you've made. That's because every search's schedule is checked by a replay, as below.
 - `s` never changes or drops a move unless its notice begins with "Starting over."
 
 **Proved of `mend`, for every level and budget,** even if the fast search were wrong:
