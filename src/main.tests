@@ -558,3 +558,97 @@ test "the last --budget counts" with scenarios {
     expect run_command("solve soup --budget 1 --budget 100") == run_command("solve soup")
   })
 }
+
+const guarded_toast = """
+  title: Toast
+  story: Two cooks,
+  story: one count of slices.
+  lesson: This is not shown.
+  pot slices 0
+  tool tongs
+  ruined if slices > 4 and slices < 9: Too much toast.
+  ruined at the end if slices < 2
+  cook Ada Bo
+    grab tongs: takes the tongs
+    check slices
+    slices = seen + 1
+    drop tongs
+  """
+
+test "show prints the story, the rules and every recipe, but not the lesson" with scenarios {
+  expect_output(guarded_toast, "show mine", [
+    "Toast",
+    "",
+    "Two cooks, one count of slices.",
+    "",
+    "[slices 0] [tongs: free]",
+    "Ruined if slices > 4 and slices < 9.",
+    "Ruined if slices < 2 once everyone has finished.",
+    "",
+    "Cook 1, Ada",
+    "  1 grab tongs",
+    "  2 check slices",
+    "  3 slices = seen + 1",
+    "  4 drop tongs",
+    "",
+    "Cook 2, Bo",
+    "  1 grab tongs",
+    "  2 check slices",
+    "  3 slices = seen + 1",
+    "  4 drop tongs",
+  ])
+}
+
+test "a kitchen that a tool already guards needs no hat" with scenarios {
+  expect_output(guarded_toast, "mend mine", ["This kitchen needs no hat."])
+}
+
+test "an unknown par says how many interruptions were ruled out" with scenarios {
+  expect_output("pot salt 0\ncook Ada Bo\nsalt += 1\nsalt += 1\n", "solve mine --budget 8", [
+    "Par is unknown: the search ran out of budget. It isn't below 1. States searched: 9.",
+  ])
+}
+
+test "a replay may break a rule for the end" with scenarios {
+  expect_output("", "replay eggs 12222111", [
+    "  1 Ada cracks an egg and reads the board. (sees 0)",
+    "  ! Ada is cornered by a man selling napkins.",
+    "  2 Bo cracks an egg and reads the board. (sees 0)",
+    "  2 Bo chalks up one more. (tally is 1)",
+    "  2 Bo cracks another, one-handed, and reads the board. (sees 1)",
+    "  2 Bo chalks it up with a flourish. (tally is 2)",
+    "  1 Ada chalks up one more. (tally is 1)",
+    "  1 Ada cracks another, one-handed, and reads the board. (sees 1)",
+    "  1 Ada chalks it up with a flourish. (tally is 2)",
+    "RUINED! The chef adds two more eggs. The custard curdles into breakfast.",
+    "That took 1 interruption.",
+  ])
+}
+
+test "a pot may hold 255, and boils over past that" with scenarios {
+  expect_output("pot jam 249\ncook Ada Bo Cy\njam += 3\n", "replay mine 123", [
+    "  1 Ada: jam += 3 (jam is 252)",
+    "  2 Bo: jam += 3 (jam is 255)",
+    "  3 Cy: jam += 3 (jam is 255)",
+    "RUINED! The jam pot goes past 255, and boils over.",
+    "That took 0 interruptions.",
+  ])
+}
+
+test "dropping another cook's tool ruins dinner" with scenarios {
+  level = "tool knife\ncook Ada\ngrab knife\ndrop knife\ncook Bo\ndrop knife\n"
+  expect_output(level, "replay mine 12", [
+    "  1 Ada: grab knife",
+    "  ! Ada is cornered by a man selling napkins.",
+    "  2 Bo: drop knife",
+    "RUINED! Bo drops the knife without holding it, and falls in the trifle.",
+    "That took 1 interruption.",
+  ])
+}
+
+test "a jump past the end of a recipe is refused, though another recipe is longer" with scenarios {
+  level = "pot salt 0\ncook Ada\nsalt += 1\ngo to 3\ncook Bo\nsalt += 1\nsalt += 1\nsalt += 1\n"
+  scenarios.run(main, autostart: false, files: [("mine", level)], () => {
+    expect run_command("solve mine") == failed(2, "mine:4: this recipe has no step 3")
+  })
+}

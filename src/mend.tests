@@ -110,6 +110,24 @@ test "a kitchen needs no hat on the same budget that shows it's safe" {
   expect find_remedy(level, 9) == :best(Hat {}) and find_remedy(level, 8) == :unknown
 }
 
+fn expect_least_budget(level: Level, least: Budget) {
+  expect find_remedy(level, least - 1) == :unknown and find_remedy(level, least) != :unknown
+}
+
+// These numbers change with the price of any part of the work.
+test "each built-in level but the banquet takes an exact budget" {
+  courses = menu.courses().filter(course => course.name != "banquet")
+  budgets = [374, 500, 9, 216, 10_640, 324, 982, 271, 7740, 2753, 61]
+  expect courses.size == budgets.size
+  for index, course in courses { expect_least_budget(course.level, budgets[index]) }
+}
+
+test "a level's text is only charged for past 10 KB" {
+  soup = menu.courses()[0].level
+  expect_least_budget(Level { ..soup, story: "x".repeat(9000) }, 374)
+  expect_least_budget(Level { ..soup, story: "x".repeat(30_000) }, 782)
+}
+
 // Any part of this level may be large: its recipes, its ruinous schedules, its rules or its prose.
 // Its cooks either take turns, or race each other.
 fn laborious_level(edit rng: random.Rng) -> Level {
