@@ -1,5 +1,5 @@
 // A second search, which is proved, to confirm that no schedule beats par. It's much slower than
-// the one in search.stet, and makes its moves as a player does.
+// the one in packed_search.stet, and makes its moves as a player does.
 //
 // It gives each move from each kitchen a price: the fewest interruptions that it knows of for a
 // schedule that ends with that move. Round n makes the moves whose price is n. It only looks at the

@@ -1,5 +1,5 @@
 // Makes a search's moves, and notes the first ones that go wrong. What they add up to is for
-// search.stet to say.
+// packed_search.stet to say.
 //
 // Where a move leads depends only on the kitchen and the cook, and not on who moved last. So each
 // move from each kitchen is tried just once, in the first round that can afford it.

@@ -1,9 +1,7 @@
 import random
-import ./kitchen { Kitchen }
 import ./menu
 import ./model { Model }
 import ./parser
-import ./plain_search
 
 const plenty = 1_000_000
 
@@ -214,177 +212,6 @@ test "the built-in levels have the pars that they were written for" {
   }
 
   expect pars == [1, 1, 0, 1, 2, 2, 1, 2, 1, 4, none]
-}
-
-fn expect_plain_report(level: Level, budget: Budget) {
-  plain = plain_search.find_par(level, budget)
-  expect find_par(level, budget) == plain
-  expect search(Game.new(level), budget, BatchSize { least: 3, most: 50 }) == plain
-}
-
-test "the report is exactly the plain search's, on levels of any shape" (seed: u64) {
-  var rng = random.new(seed)
-  level = model.busy_level(edit rng)
-  expect_plain_report(level, 3000)
-
-  // Stop it anywhere, and then on each side of where it ended.
-  states = find_par(level, 3000).states
-  for budget in [1 + rng.below(states + 1), states - 2, states - 1, states] {
-    if budget >= 1 { expect_plain_report(level, budget) }
-  }
-}
-
-test "the report is exactly the plain search's, when cooks wait in loops" (seed: u64) {
-  var rng = random.new(seed)
-  level = model.spinning_level(edit rng)
-  plain = plain_search.find_par(level, 3000)
-  for budget in [3000, 1 + rng.below(plain.states + 1), max(plain.states - 1, 1)] {
-    expect_plain_report(level, budget)
-  }
-
-  if Kitchen.new(level).outcome(level) is :ruined(_) { return }
-  expect search_in(Layout.new(level, Room { words: 4 }), Game.new(level), 3000, BatchSize {})
-    == plain
-}
-
-test "the report is exactly the plain search's, with a hat" (seed: u64) {
-  set_time_limit(120s)
-  var rng = random.new(seed)
-  for bare in [
-    model.busy_level(edit rng),
-    model.spinning_level(edit rng),
-    model.crowded_level(edit rng),
-  ] {
-    level = model.with_random_hat(bare, edit rng)
-    plain = plain_search.find_par(level, 2000)
-    for budget in [2000, 1 + rng.below(plain.states + 1)] { expect_plain_report(level, budget) }
-    if Kitchen.new(level).outcome(level) is :ruined(_) { continue }
-    expect search_in(Layout.new(level, Room { words: 4 }), Game.new(level), 2000, BatchSize {})
-      == plain
-  }
-}
-
-test "the report is the same when kitchens take four words" (seed: u64) {
-  var rng = random.new(seed)
-  level = model.busy_level(edit rng)
-  if Kitchen.new(level).outcome(level) is :ruined(_) { return }
-  layout = Layout.new(level, Room { words: 4 })
-  expect search_in(layout, Game.new(level), 1000, BatchSize { least: 20, most: 100 })
-    == plain_search.find_par(level, 1000)
-}
-
-test "the report is exactly the plain search's, on the built-in levels" {
-  for course in menu.courses() { expect_plain_report(course.level, 20_000) }
-}
-
-// These all end in a band that has many moves, so the order within it decides the count.
-test "cooks who share a recipe get the plain report, whatever the budget" {
-  set_time_limit(120s)
-  tally = "taste a\na = seen + 1\n"
-  source = each(
-    "ruined at the end if a = 2\ncook Ada Bo Cy\n{tally}{tally}",
-    "ruined if a = 3\ncook Ada Bo Cy Di\ngrab t\n{tally}drop t\na -= 1",
-    "ruined if a = 4\ncook Ada\n{tally}a = 0\ncook Bo\na += 2\na = 0\ncook Cy\n{tally}a = 0",
-    "ruined if a = 3\ncook Ada Bo Cy\na += 1\nneed a < 3\na -= 1",
-    "cook Ada Bo Cy\na += 1\ntaste a\nneed a < 3\na -= 1",
-  )
-
-  level = parser.parse("pot a 0\ntool t\n{source}")
-  full = plain_search.find_par(level, plenty)
-  expect full.par is :found(_, _)
-  for budget in max(full.states - 25, 1)..=full.states + 1 { expect_plain_report(level, budget) }
-}
-
-test "a search starts again when a pot outgrows its bits" {
-  level = parser.parse("""
-    pot a 0
-    pot b 0
-    ruined if a = 250
-    cook Ada Bo Cy Di Ed
-      taste b
-      taste a
-      b = seen
-      a += 50
-      if seen = 255 go to 1
-    """)
-
-  expect Layout.new(level, Room {}).pots[0].largest() < 250
-  expect_plain_report(level, plenty)
-
-  // Late in a search, it goes straight to more words.
-  expect search(Game.new(level), plenty, BatchSize {}, early: 0)
-    == plain_search.find_par(level, plenty)
-}
-
-test "a search that outgrows two words late starts again with four" {
-  var source = "", recipe = "cook Ada Bo Cy Di Ed\n"
-  for id in 0..8 {
-    source.add("pot p{id} 30\ntool t{id}\n")
-    recipe.add("p{id} += 44\ngrab t{id}\ntaste p{id}\ndrop t{id}\n")
-  }
-
-  level = parser.parse("{source}ruined if p7 = 250\n{recipe}")
-  layout = Layout.new(level, Room {})
-  expect layout.words == 2 and layout.pots[7].largest() < 250
-  expect search(Game.new(level), plenty, BatchSize {}, early: 0)
-    == plain_search.find_par(level, plenty)
-}
-
-// A layout with few bits for its sums, and batches of one visit, so that a pot often outgrows its
-// bits or a step goes wrong just before or just after the search stops.
-fn expect_plain_report_unless_outgrown(level: Level, width: Size, budget: Budget) {
-  var layout = Layout.new(level, Room {})
-  layout.pots[0].width = min(layout.pots[0].width, width)
-  plain = plain_search.find_par(level, budget)
-  for batch_size in [BatchSize { most: 1 }, BatchSize {}] {
-    expect (search_in(layout, Game.new(level), budget, batch_size) catch Outgrown(_) { plain })
-      == plain
-  }
-}
-
-test "a search that comes close to outgrowing a pot starts again, or gives the plain report" {
-  set_time_limit(120s)
-  var rng = random.new(1)
-  for _ in 0..3000 {
-    level = model.crowded_level(edit rng)
-    width = 2 + rng.below(3)
-    states = plain_search.find_par(level, 1000).states
-    for budget in [1000, max(states - 1, 1), 1 + rng.below(states)] {
-      expect_plain_report_unless_outgrown(level, width, budget)
-    }
-  }
-}
-
-fn expect_plain_way_on(from: Game, budget: Budget) {
-  plain = plain_search.find_way_on(from, budget)
-  expect search(from, budget, BatchSize {}) == plain
-  expect search(from, budget, BatchSize { least: 3, most: 50 }) == plain
-}
-
-test "partway through a game, the report is exactly the plain search's" (seed: u64) {
-  set_time_limit(120s)
-  var rng = random.new(seed)
-  for bare in [
-    model.busy_level(edit rng),
-    model.spinning_level(edit rng),
-    model.crowded_level(edit rng),
-  ] {
-    level = if rng.below(3) == 0 { model.with_random_hat(bare, edit rng) } else { bare }
-    from = Game.replay(level, model.random_opening(level, 12, edit rng))
-    states = plain_search.find_way_on(from, 2000).states
-    for budget in [2000, 1 + rng.below(states + 1), max(states - 1, 1)] {
-      expect_plain_way_on(from, budget)
-    }
-  }
-}
-
-test "a search may start with a pot or a memory that the first layout has no room for" {
-  recipe = "taste b\ntaste a\nb = seen\na += 50\nif seen = 255 go to 1"
-  level = parser.parse("pot a 0\npot b 0\ncook Ada Bo Cy Di\n{recipe}\ncook Ed\na = 0\n{recipe}")
-  filled = [0, 0, 0, 0, 1, 1, 1, 1, 2, 2, 2, 2].map(cook => CookId(cook))
-  from = Game.replay(level, filled + each([], [3, 3, 4]))
-  expect Layout.new(level, Room {}).pack<1>(from.kitchen) is none
-  expect_plain_way_on(from, plenty)
 }
 
 // Returns what the way on costs, or none if there's none, and checks it on the model.
