@@ -27,7 +27,7 @@ pub type App {
   // The game is of the open level, and each report is of its own level.
   claim @current < @courses.size and @game.level == @courses[@current].level
   claim every index, report in @reports {
-    index < @courses.size and is_confirmed(@courses[index].level, report)
+    index < @courses.size and is_confirmed(@courses[index].level, [], report)
   }
 
   // The way on ruins this level with this hat, at par.
@@ -48,7 +48,7 @@ pub fn App.par(self) -> Par? {
   claim if result is some(par) {
     @reports.get(@current) is some(report)
       and report.par == par
-      and is_confirmed(@game.level, report)
+      and is_confirmed(@game.level, [], report)
   }
 
   @reports.get(@current)?.par

@@ -4,7 +4,7 @@
 // It gives each move from each kitchen a price: the fewest interruptions that it knows of for a
 // schedule that ends with that move. Round n makes the moves whose price is n. It only looks at the
 // schedules that begin with a game's moves, which for par is a new game.
-import ./dinner { cost, dinner_after, is_floor_after, is_safe_after, ruin_cost }
+import ./dinner { cost, dinner_after, is_floor, is_safe, ruin_cost }
 import ./game { Game }
 import ./kitchen { Kitchen }
 import ./level { CookId, Level, max_cooks }
@@ -29,11 +29,11 @@ type Audit {
 // Rules out every number of interruptions below `goal`, or every number if there's no goal. It
 // stops short at a disaster, or once it has seen more than `budget` kitchens.
 pub fn audit(from: Game, goal: Size?, budget: Int) -> Verdict uses nothing {
-  claim if result is :safe { is_safe_after(from.level, from.schedule) }
-  claim if result is :none_below(floor) { is_floor_after(from.level, from.schedule, floor) }
+  claim if result is :safe { is_safe(from.level, from.schedule) }
+  claim if result is :none_below(floor) { is_floor(from.level, from.schedule, floor) }
 
   level = from.level
-  proof no_way_on_costs_less(from)
+  proof carrying_on_costs_no_less(from)
   if from.outcome is :ruined(_) { return :none_below(from.interruptions) }
   var search = Audit { round: Price(from.interruptions) }
   search.offer(level, from.kitchen, from.schedule.last())
@@ -42,7 +42,7 @@ pub fn audit(from: Game, goal: Size?, budget: Int) -> Verdict uses nothing {
     invariant search.is_in_order(level) and has_begun(search.prices, from)
 
     // So no schedule beats the rounds that have ended.
-    invariant is_floor_after(level, from.schedule, search.round)
+    invariant is_floor(level, from.schedule, search.round)
 
     if search.done < search.due.size {
       if not search.make_next_move(level) { break }
@@ -180,8 +180,8 @@ spec fn has_begun(prices: Prices, from: Game) -> Bool {
   is_offered(from.level, prices, from.kitchen, from.schedule.last(), from.interruptions)
 }
 
-proof fn no_way_on_costs_less(from: Game) {
-  claim is_floor_after(from.level, from.schedule, from.interruptions)
+proof fn carrying_on_costs_no_less(from: Game) {
+  claim is_floor(from.level, from.schedule, from.interruptions)
 
   prove every schedule: List<CookId> {
     if from.schedule.is_prefix_of(schedule) and ruin_cost(from.level, schedule) is some(spent) {
@@ -206,8 +206,8 @@ proof fn interruptions_only_add_up(from: Game, schedule: [CookId]) {
 proof fn a_finished_round_rules_out_its_price(from: Game, search: Audit) {
   require search.is_in_order(from.level), search.done >= search.due.size
   require from.outcome is not :ruined(_), has_begun(search.prices, from)
-  claim is_floor_after(from.level, from.schedule, search.round + 1)
-  claim if search.later.is_empty() { is_safe_after(from.level, from.schedule) }
+  claim is_floor(from.level, from.schedule, search.round + 1)
+  claim if search.later.is_empty() { is_safe(from.level, from.schedule) }
 
   prove every schedule: List<CookId> {
     if from.schedule.is_prefix_of(schedule) and ruin_cost(from.level, schedule) is some(spent) {

@@ -31,7 +31,7 @@ test "it ends when cooks loop forever, and sees a dinner that's ruined before it
   expect audit(new_game("tool t\npot a 0\ncook Ada\nawait a > 0"), none, 1) == :none_below(0)
 }
 
-test "partway through a game, it stops at the cheapest of all ways on" (seed: u64) {
+test "partway through a game, it stops at the cheapest ruin from there" (seed: u64) {
   var rng = random.new(seed)
   level = model.tiny_level(edit rng)
   opening = model.random_opening(level, 6, edit rng)

@@ -37,19 +37,9 @@ pub spec fn ruin_cost(level: Level, schedule: [CookId]) -> Int? {
   if dinner.outcome is :ruined(_) { dinner.interruptions } else { none }
 }
 
-// No schedule, however long, ruins dinner in fewer interruptions than this.
-pub spec fn is_floor(level: Level, floor: Int) -> Bool {
-  every schedule: List<CookId> {
-    if ruin_cost(level, schedule) is some(interruptions) { interruptions >= floor }
-  }
-}
-
-pub spec fn is_safe(level: Level) -> Bool {
-  every schedule: List<CookId> { ruin_cost(level, schedule) is none }
-}
-
-// The same two, of just the schedules that begin with these moves.
-pub spec fn is_floor_after(level: Level, opening: [CookId], floor: Int) -> Bool {
+// No schedule that begins with these moves, however long, ruins dinner in fewer interruptions than
+// this. An empty opening covers every schedule.
+pub spec fn is_floor(level: Level, opening: [CookId], floor: Int) -> Bool {
   every schedule: List<CookId> {
     if opening.is_prefix_of(schedule) and ruin_cost(level, schedule) is some(interruptions) {
       interruptions >= floor
@@ -57,7 +47,7 @@ pub spec fn is_floor_after(level: Level, opening: [CookId], floor: Int) -> Bool 
   }
 }
 
-pub spec fn is_safe_after(level: Level, opening: [CookId]) -> Bool {
+pub spec fn is_safe(level: Level, opening: [CookId]) -> Bool {
   every schedule: List<CookId> {
     if opening.is_prefix_of(schedule) { ruin_cost(level, schedule) is none }
   }

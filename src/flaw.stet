@@ -20,7 +20,7 @@ pub spec fn hatted(level: Level, hat: Hat) -> Level { Level { ..level, hat } }
 // With this hat, no schedule of any length ruins dinner.
 pub spec fn saves_dinner(level: Level, hat: Hat) -> Bool {
   opaque
-  is_safe(hatted(level, hat))
+  is_safe(hatted(level, hat), [])
 }
 
 pub spec fn Flaw.is_real(self, level: Level) -> Bool {

@@ -52,7 +52,7 @@ pub fn find_remedy(level: Level, budget: Budget) -> Remedy uses nothing {
     left = Budget.of(budget - work / work_per_state) else return :unknown
     var known = find_flaw(flaws, candidate, edit work)
     if known is none {
-      report = search.find_ruin(level.with_hat(candidate), left, edit room)
+      report = search.attack_hat(level.with_hat(candidate), left, edit room)
       work += (setup + report.states) * work_per_state
       match report.par {
         :safe => return :best(candidate)

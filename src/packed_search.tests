@@ -154,8 +154,8 @@ test "a search that comes close to outgrowing a pot starts again, or gives the p
   }
 }
 
-fn expect_plain_way_on(from: Game, budget: Budget) {
-  plain = plain_search.find_way_on(from, budget)
+fn expect_plain_report_from(from: Game, budget: Budget) {
+  plain = plain_search.find_cheapest(from, budget)
   expect run_afresh(from, budget, Tuning {}) == plain
   expect run_afresh(from, budget, small_batches) == plain
 }
@@ -170,9 +170,9 @@ test "partway through a game, the report is exactly the plain search's" (seed: u
   ] {
     level = if rng.below(3) == 0 { model.with_random_hat(bare, edit rng) } else { bare }
     from = Game.replay(level, model.random_opening(level, 12, edit rng))
-    states = plain_search.find_way_on(from, 2000).states
+    states = plain_search.find_cheapest(from, 2000).states
     for budget in [2000, 1 + rng.below(states + 1), max(states - 1, 1)] {
-      expect_plain_way_on(from, budget)
+      expect_plain_report_from(from, budget)
     }
   }
 }
@@ -183,5 +183,5 @@ test "a search may start with a pot or a memory that the first layout has no roo
   filled = [0, 0, 0, 0, 1, 1, 1, 1, 2, 2, 2, 2].map(cook => CookId(cook))
   from = Game.replay(level, filled + each([], [3, 3, 4]))
   expect Layout.new(level, Room {}).pack<1>(from.kitchen) is none
-  expect_plain_way_on(from, plenty)
+  expect_plain_report_from(from, plenty)
 }

@@ -22,9 +22,9 @@ type Search {
   visits: List<Visit> = [],             // This is both the queue and the record of how to get back.
 }
 
-pub fn find_par(level: Level, budget: Int) -> Report { find_way_on(Game.new(level), budget) }
+pub fn find_par(level: Level, budget: Int) -> Report { find_cheapest(Game.new(level), budget) }
 
-pub fn find_way_on(from: Game, budget: Int) -> Report {
+pub fn find_cheapest(from: Game, budget: Int) -> Report {
   if from.outcome is :ruined(_) {
     return Report { par: :found(from.interruptions, from.schedule), states: 0 }
   }

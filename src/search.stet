@@ -1,7 +1,10 @@
 // Finds par, the fewest interruptions that can ruin dinner. packed_search.stet does the searching,
-// and this checks what it reports.
+// and isn't proved. So its reports are checked here, and each check panics if it fails:
+// - `check_budget`, that it neither gave up early nor went on too long
+// - `check_by_replay`, that its schedule ruins dinner at the cost that it gives
+// - `check_by_audit`, if the search was small, that no schedule is cheaper
 import ./audit { audit }
-import ./dinner { is_floor, is_floor_after, is_safe, is_safe_after, ruin_cost }
+import ./dinner { is_floor, is_safe, ruin_cost }
 import ./game { Game }
 import ./layout { Room }
 import ./level { CookId, Level }
@@ -21,42 +24,33 @@ pub data Report { par: Par, states: Size }
 pub const audit_limit = 10_000
 
 pub fn find_par(level: Level, budget: Budget) -> Report uses nothing {
-  claim is_confirmed(level, result)
+  claim is_confirmed(level, [], result) and is_honest_about(budget, result)
 
-  // Past its budget it only gives par, and only if the very next state was the disaster.
-  claim if result.states > budget { result.states == budget + 1 and result.par is not :safe }
-  claim if result.par is :unknown(_) { result.states > budget }
-
-  find_way_on(Game.new(level), budget)
+  find_cheapest(Game.new(level), budget)
 }
 
-// Finds par among the schedules that begin with the game's moves, and counts their interruptions.
-pub fn find_way_on(from: Game, budget: Budget) -> Report uses nothing {
-  claim if result.par is :found(par, schedule) {
-    from.schedule.is_prefix_of(schedule) and ruin_cost(from.level, schedule) == par
-  }
-
-  claim if result.states <= audit_limit { is_unbeaten_after(from, result.par) }
-  claim if result.states > budget { result.states == budget + 1 and result.par is not :safe }
-  claim if result.par is :unknown(_) { result.states > budget }
+// Finds the cheapest schedule that begins with the game's moves and ruins dinner. Its interruptions
+// include the game's own, and may be over the level's par.
+pub fn find_cheapest(from: Game, budget: Budget) -> Report uses nothing {
+  claim is_confirmed(from.level, from.schedule, result) and is_honest_about(budget, result)
 
   var room = Room.for_kitchen(from.level, from.kitchen)
   report = packed_search.run(from, budget, edit room)
-  if not keeps_to_budget(report, budget) { panic("the search didn't keep to its budget") }
-  if report.par is :found(par, schedule) {
-    if not schedule.starts_with(from.schedule) {
-      panic("the search's schedule changes the game's moves")
-    }
+  check_budget(report, budget)
+  check_by_replay(from, report)
+  check_by_audit(from, report)
+  report
+}
 
-    if not ruins_dinner(from.level, schedule, par) {
-      panic("the search's schedule doesn't ruin dinner at par")
-    }
-  }
+// For `mend`, which searches one level with many hats, and replays each schedule itself. So this
+// only audits a safe kitchen, and keeps the room that the pots have needed for the next search.
+pub fn attack_hat(level: Level, budget: Budget, edit room: Room) -> Report uses nothing {
+  claim if result.par is :safe { is_confirmed(level, [], result) and result.states <= budget }
 
-  if report.states <= audit_limit and not passes_audit(from, report) {
-    panic("the audit doesn't confirm the search's answer")
-  }
-
+  start = Game.new(level)
+  report = packed_search.run(start, budget, edit room)
+  check_budget(report, budget)
+  if report.par is :safe { check_by_audit(start, report) }
   report
 }
 
@@ -70,24 +64,42 @@ pub fn solution_from(mine: Game, par: Size, best: [CookId], budget: Budget) -> L
   claim result == best or mine.schedule.is_prefix_of(result)
 
   if best.starts_with(mine.schedule) { return best }
-  :found(interruptions, schedule) = find_way_on(mine, budget).par else return best
+  :found(interruptions, schedule) = find_cheapest(mine, budget).par else return best
   if interruptions < par { panic("the way on beats par") }
   if interruptions == par { schedule } else { best }
 }
 
-// For a caller who searches one level with many hats, and replays each schedule itself. So this
-// only audits a safe kitchen, and keeps the room that the pots have needed for the next search.
-pub fn find_ruin(level: Level, budget: Budget, edit room: Room) -> Report uses nothing {
-  claim if result.par is :safe { is_confirmed(level, result) and result.states <= budget }
+// The report's schedule is real, and if the search was small, none with this opening beats it.
+pub spec fn is_confirmed(level: Level, opening: [CookId], report: Report) -> Bool {
+  is_achieved(level, opening, report.par)
+    and (report.states > audit_limit or is_unbeaten(level, opening, report.par))
+}
 
-  start = Game.new(level)
-  report = packed_search.run(start, budget, edit room)
-  if not keeps_to_budget(report, budget) { panic("the search didn't keep to its budget") }
-  if report.par is :safe and report.states <= audit_limit and not passes_audit(start, report) {
-    panic("the audit doesn't confirm the search's answer")
+// Par is only unknown past the budget, and is only found there if the next state was the disaster.
+spec fn is_honest_about(budget: Budget, report: Report) -> Bool {
+  if report.states > budget {
+    report.states == budget + 1 and report.par is not :safe
+  } else {
+    report.par is not :unknown(_)
   }
+}
 
-  report
+spec fn is_achieved(level: Level, opening: [CookId], par: Par) -> Bool {
+  :found(interruptions, schedule) = par else return true
+  opening.is_prefix_of(schedule) and ruin_cost(level, schedule) == interruptions
+}
+
+spec fn is_unbeaten(level: Level, opening: [CookId], par: Par) -> Bool {
+  match par {
+    :found(floor, _) | :unknown(floor) => is_floor(level, opening, floor)
+    :safe => is_safe(level, opening)
+  }
+}
+
+fn check_budget(report: Report, budget: Budget) {
+  claim is_honest_about(budget, report)
+
+  if not keeps_to_budget(report, budget) { panic("the search didn't keep to its budget") }
 }
 
 fn keeps_to_budget(report: Report, budget: Budget) -> Bool {
@@ -98,33 +110,16 @@ fn keeps_to_budget(report: Report, budget: Budget) -> Bool {
   }
 }
 
-// The solution ruins dinner in exactly par, and if the search was small, no schedule beats it.
-pub spec fn is_confirmed(level: Level, report: Report) -> Bool {
-  (report.states > audit_limit or is_unbeaten(level, report.par))
-    and if report.par is :found(par, schedule) { ruin_cost(level, schedule) == par } else { true }
-}
+fn check_by_replay(from: Game, report: Report) {
+  claim is_achieved(from.level, from.schedule, report.par)
 
-spec fn is_unbeaten(level: Level, par: Par) -> Bool {
-  match par {
-    :found(floor, _) | :unknown(floor) => is_floor(level, floor)
-    :safe => is_safe(level)
+  :found(par, schedule) = report.par else return
+  if not schedule.starts_with(from.schedule) {
+    panic("the search's schedule changes the game's moves")
   }
-}
 
-spec fn is_unbeaten_after(from: Game, par: Par) -> Bool {
-  match par {
-    :found(floor, _) | :unknown(floor) => is_floor_after(from.level, from.schedule, floor)
-    :safe => is_safe_after(from.level, from.schedule)
-  }
-}
-
-// If the report is right, it counted every kitchen that the audit needs to see.
-pub fn passes_audit(from: Game, report: Report) -> Bool {
-  claim if result { is_unbeaten_after(from, report.par) }
-
-  match report.par {
-    :found(floor, _) | :unknown(floor) => audit(from, floor, report.states) == :none_below(floor)
-    :safe => audit(from, none, report.states) == :safe
+  if not ruins_dinner(from.level, schedule, par) {
+    panic("the search's schedule doesn't ruin dinner at par")
   }
 }
 
@@ -134,4 +129,22 @@ fn ruins_dinner(level: Level, schedule: [CookId], interruptions: Size) -> Bool {
 
   game = Game.replay(level, schedule) catch _ { return false }
   game.outcome is :ruined(_) and game.interruptions == interruptions
+}
+
+fn check_by_audit(from: Game, report: Report) {
+  claim report.states > audit_limit or is_unbeaten(from.level, from.schedule, report.par)
+
+  if report.states <= audit_limit and not passes_audit(from, report) {
+    panic("the audit doesn't confirm the search's answer")
+  }
+}
+
+// If the report is right, it counted every kitchen that the audit needs to see.
+pub fn passes_audit(from: Game, report: Report) -> Bool {
+  claim if result { is_unbeaten(from.level, from.schedule, report.par) }
+
+  match report.par {
+    :found(floor, _) | :unknown(floor) => audit(from, floor, report.states) == :none_below(floor)
+    :safe => audit(from, none, report.states) == :safe
+  }
 }

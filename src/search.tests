@@ -214,9 +214,9 @@ test "the built-in levels have the pars that they were written for" {
   expect pars == [1, 1, 0, 1, 2, 2, 1, 2, 1, 4, none]
 }
 
-// Returns what the way on costs, or none if there's none, and checks it on the model.
-fn checked_way_on(level: Level, opening: [CookId]) -> Int? {
-  par = find_way_on(Game.replay(level, opening), plenty).par
+// Returns the lowest cost of ruin after these moves, if there is one, and checks it on the model.
+fn checked_cheapest(level: Level, opening: [CookId]) -> Int? {
+  par = find_cheapest(Game.replay(level, opening), plenty).par
   if par is :safe { return none }
   :found(interruptions, schedule) = par else panic("the budget ran out")
   plain = Model.after(level, schedule)
@@ -225,23 +225,23 @@ fn checked_way_on(level: Level, opening: [CookId]) -> Int? {
   interruptions
 }
 
-test "the way on agrees with trying every interleaving from there" (seed: u64) {
+test "the cheapest ruin agrees with trying every interleaving from there" (seed: u64) {
   var rng = random.new(seed)
   bare = model.tiny_level(edit rng)
   for level in [bare, model.with_random_hat(bare, edit rng)] {
     opening = model.random_opening(level, 8, edit rng)
-    expect checked_way_on(level, opening)
+    expect checked_cheapest(level, opening)
       == model.cheapest_of_all(level, Model.after(level, opening))
   }
 }
 
-test "the way on agrees with the model when cooks wait in loops" (seed: u64) {
+test "the cheapest ruin agrees with the model when cooks wait in loops" (seed: u64) {
   set_time_limit(120s)
   var rng = random.new(seed)
   bare = model.spinning_level(edit rng)
   for level in [bare, model.with_random_hat(bare, edit rng)] {
     opening = model.random_opening(level, 12, edit rng)
-    expect checked_way_on(level, opening) == cheapest_with_loops(level, opening)
+    expect checked_cheapest(level, opening) == cheapest_with_loops(level, opening)
   }
 }
 
@@ -263,7 +263,7 @@ test "the solution is at par, and keeps my moves if any schedule at par does" (s
   }
 }
 
-test "a way on may have to begin with an interruption" {
+test "a search from partway through may have to begin with an interruption" {
   level = parser.parse("pot salt 0\nruined if salt = 2\ncook Ada Bo\nsalt += 1\nsalt -= 1")
-  expect find_way_on(Game.replay(level, [1]), plenty).par == :found(1, [1, 0])
+  expect find_cheapest(Game.replay(level, [1]), plenty).par == :found(1, [1, 0])
 }

@@ -1,5 +1,6 @@
 // The program only audits small searches. This has the proved audit confirm some large ones: the
-// banquet, a way on in it, one for each of the search's shortcuts, and some with a hat.
+// banquet, from its start and partway through, one for each of the search's shortcuts, and some
+// with a hat.
 import /src/game { Game }
 import /src/hat
 import /src/layout { Layout, Room }
@@ -28,9 +29,9 @@ fn main() {
   check(confirmed_par(banquet.level) is :found(5, _), "a par of 5 for the banquet")
   check(confirmed_par(banquet.level, 500_000) == :unknown(3), "a floor of 3 for the banquet")
   mine = Game.replay(banquet.level, [1, 0])
-  way_on = search.find_way_on(mine, 10_000_000)
-  check(way_on.par is :found(6, _) and way_on.states > search.audit_limit, "a large way on, at 6")
-  check(search.passes_audit(mine, way_on), "the audit to confirm the way on")
+  report = search.find_cheapest(mine, 10_000_000)
+  check(report.par is :found(6, _) and report.states > search.audit_limit, "a large search, to 6")
+  check(search.passes_audit(mine, report), "the audit to confirm the search from partway through")
 
   // Cooks who share a recipe are searched as one.
   team = "pot a 0\ncook Ada Bo Cy Di\n{tally.repeat(3)}"
