@@ -32,10 +32,18 @@ pub type Column = [u64; block_size]
 pub type Block<n> {
   pub words: [Column; n] = [[0; block_size]; n],
   pub size: Size = 0,
-  positions: Column = [0; block_size],
-  ops: Column = [0; block_size],
-  jumps: Column = [0; block_size],
-  ready: Column = [0; block_size],
+
+  // The rest only pass values from one loop to the next. Loops share them, to keep a block small.
+  positions: Column = [0; block_size],  // Where the mover's place is in the kitchen.
+  jumps: Column = [0; block_size],      // The Jumps of the mover's step.
+
+  // What was fetched from a table. `find_steps` puts the index of the mover's step here, and then
+  // replaces it by that step's Op. `add_if_ready` puts a cook's gate here.
+  looked_up: Column = [0; block_size],
+
+  // After `find_ready`, a bit for each cook who can move. After `mark_matches`, 1 if the kitchen
+  // meets the rule.
+  answers: Column = [0; block_size],
 } where size <= block_size
 
 pub fn Block.new<n>() -> Block<n> { Block<n> {} }
@@ -169,7 +177,8 @@ type Jumps = u64
 
 const must_pass: Jumps = 1 << 63
 
-data Step { op: Op = 0, jumps: Jumps = 0 }
+// One step of a recipe, as a cook makes it from one place.
+data CompiledStep { op: Op = 0, jumps: Jumps = 0 }
 
 // A step that can't be made either ruins dinner, or needs more bits than the layout gave a pot.
 pub type Trouble = mishap | outgrew(PotId)
@@ -177,11 +186,11 @@ pub type Trouble = mishap | outgrew(PotId)
 // If a step fails its check and passes this one, it has only outgrown the field of `pot`.
 data Limit { pot: PotId = 0, fits_a_pot: Check = constant(false) }
 
-// The places from `working` on are those where the cook has finished.
-data Cook {
+// Where a cook's place is in a packed kitchen, and tables with an item for each of its places.
+data CompiledCook {
   position: u64,
   mask: u64,
-  working: u64,
+  working: u64,  // The places from this one on are those where the cook has finished.
   may_wait: Bool,
   gates: List<Check>,  // Whether it can move but for the hat, in each of its places.
   limits: List<Limit>,
@@ -194,10 +203,10 @@ pub type Machine {
   pub readonly layout: Layout,
   pub readonly has_loops: Bool,
   has_hat: Bool,
-  cooks: List<Cook>,
+  cooks: List<CompiledCook>,
   positions: u64,  // Each cook's byte of these says where its place is, and how wide.
   widths: u64,
-  steps: List<Step>,
+  steps: List<CompiledStep>,
   rules_at_any_time: List<List<Check>>,
   rules_at_the_end: List<List<Check>>,
 }
@@ -275,7 +284,7 @@ pub simd fn Machine.advance<n>(self, edit block: Block<n>) {
   take_steps(edit block)
   spec stepped = block.words
   @find_ready(edit block)
-  spec ready = block.ready
+  spec ready = block.answers
   mark_free_moves(edit block)
   prove every at in 0..block.size {
     every kitchen: Kitchen {
@@ -300,10 +309,10 @@ pub simd fn Machine.advance<n>(self, edit block: Block<n>) {
   }
 }
 
-spec fn Block.step<n>(self, at: Int) -> Step {
+spec fn Block.step<n>(self, at: Int) -> CompiledStep {
   require 0 <= at < block_size
 
-  Step { op: @ops[at], jumps: @jumps[at] }
+  CompiledStep { op: @looked_up[at], jumps: @jumps[at] }
 }
 
 inline fn Machine.find_steps<n>(self, edit block: Block<n>) {
@@ -315,7 +324,7 @@ inline fn Machine.find_steps<n>(self, edit block: Block<n>) {
   (positions, widths) = (@positions, @widths)
   for at in 0..block.size {
     invariant every i in 0..at {
-      @finds(row(block.words, i), block.ops[i], block.positions[i])
+      @finds(row(block.words, i), block.looked_up[i], block.positions[i])
     }
 
     cook = block.words[0][at] & mark_bits
@@ -323,8 +332,15 @@ inline fn Machine.find_steps<n>(self, edit block: Block<n>) {
     mask = ~(u64.max_value() <<% ((widths >> ((cook << 3) & 63)) & 63))
     place = bits_at(block.words, at, position) & mask
     block.positions[at] = position
-    block.ops[at] = place *% max_cooks +% cook
-    proof finds_the_step(self, row(block.words, at), cook, position, mask, Int.wrap(block.ops[at]))
+    block.looked_up[at] = place *% max_cooks +% cook
+    proof finds_the_step(
+      self,
+      row(block.words, at),
+      cook,
+      position,
+      mask,
+      Int.wrap(block.looked_up[at]),
+    )
   }
 
   for at in 0..block.size {
@@ -332,8 +348,8 @@ inline fn Machine.find_steps<n>(self, edit block: Block<n>) {
       @is_next_step(row(block.words, i), block.step(i), block.positions[i])
     }
 
-    step = @steps[Int.wrap(block.ops[at])]
-    (block.ops[at], block.jumps[at]) = (step.op, step.jumps)
+    step = @steps[Int.wrap(block.looked_up[at])]
+    (block.looked_up[at], block.jumps[at]) = (step.op, step.jumps)
   }
 }
 
@@ -362,7 +378,7 @@ inline fn take_steps<n>(edit block: Block<n>) {
 
     spec words = row(before, at)
     prove row(block.words, at) == words
-    (op, target) = (block.ops[at], block.ops[at] >> 16)
+    (op, target) = (block.looked_up[at], block.looked_up[at] >> 16)
     source = bits_at(block.words, at, op)
     change = change_to(bits_at(block.words, at, target), source, op)
 
@@ -402,11 +418,11 @@ inline fn mark_free_moves<n>(edit block: Block<n>) {
   claim block.size == old block.size
     and every word in 1..n { block.words[word] == (old block.words)[word] }
   claim every at in 0..block.size {
-    block.words[0][at] == marked((old block.words)[0][at], (old block.ready)[at])
+    block.words[0][at] == marked((old block.words)[0][at], (old block.answers)[at])
   }
 
   for at in 0..block.size {
-    (first, ready) = (block.words[0][at], block.ready[at])
+    (first, ready) = (block.words[0][at], block.answers[at])
     same = ready & (u64(1) <<% (first & cook_bits))
     next = (first & ~u64(cook_bits)) | if same != 0 { same } else { ready }
     block.words[0][at] = if first & new_bit != 0 { next } else { first }
@@ -429,7 +445,7 @@ pub simd fn Machine.mark_ready<n>(self, edit block: Block<n>) {
       row(old block.words, at),
       row(block.words, at),
       kitchen,
-      block.ready[at],
+      block.answers[at],
     )
   }
 
@@ -438,21 +454,21 @@ pub simd fn Machine.mark_ready<n>(self, edit block: Block<n>) {
   for at in 0..block.size {
     invariant every i in at..block.size { block.words[0][i] == (old block.words)[0][i] }
     invariant every i in 0..at {
-      block.words[0][i] == ((old block.words)[0][i] & ~u64(cook_bits)) | block.ready[i]
+      block.words[0][i] == ((old block.words)[0][i] & ~u64(cook_bits)) | block.answers[i]
     }
 
-    block.words[0][at] = (block.words[0][at] & ~u64(cook_bits)) | block.ready[at]
+    block.words[0][at] = (block.words[0][at] & ~u64(cook_bits)) | block.answers[at]
   }
 }
 
-// Fills `block.ready`.
+// Fills `block.answers`.
 inline fn Machine.find_ready<n>(self, edit block: Block<n>) {
   claim block.size == old block.size and block.words == old block.words
-  claim every at in 0..block.size { @are_ready_in(block.ready[at], row(block.words, at)) }
+  claim every at in 0..block.size { @are_ready_in(block.answers[at], row(block.words, at)) }
 
-  block.ready[..block.size].fill(0)
+  block.answers[..block.size].fill(0)
   for id in 0..@cooks.size {
-    invariant every at in 0..block.size { block.ready[at] == @going(row(block.words, at), id) }
+    invariant every at in 0..block.size { block.answers[at] == @going(row(block.words, at), id) }
 
     @cooks[id].add_if_ready(u64(1) << id, edit block)
   }
@@ -460,7 +476,7 @@ inline fn Machine.find_ready<n>(self, edit block: Block<n>) {
   if @has_hat {
     @hold_back_for_hat(edit block)
   } else {
-    prove every at in 0..block.size { @are_ready_in(block.ready[at], row(block.words, at)) } by {
+    prove every at in 0..block.size { @are_ready_in(block.answers[at], row(block.words, at)) } by {
       the_rest_are_ready(self, row(block.words, at), 0)
     }
   }
@@ -468,16 +484,16 @@ inline fn Machine.find_ready<n>(self, edit block: Block<n>) {
 
 fn Machine.hold_back_for_hat<n>(self, edit block: Block<n>) {
   proved require every at in 0..block.size {
-    block.ready[at] == @going(row(block.words, at), @cooks.size)
+    block.answers[at] == @going(row(block.words, at), @cooks.size)
   }
 
   claim block.size == old block.size and block.words == old block.words
-  claim every at in 0..block.size { @are_ready_in(block.ready[at], row(block.words, at)) }
+  claim every at in 0..block.size { @are_ready_in(block.answers[at], row(block.words, at)) }
 
   for at in 0..block.size {
     waiting = @waiting_for_hat(block.kitchen(at))
     proof the_rest_are_ready(self, row(block.words, at), waiting)
-    block.ready[at] &= ~waiting
+    block.answers[at] &= ~waiting
   }
 }
 
@@ -521,11 +537,12 @@ inline fn Machine.wearer<n>(self, kitchen: [u64; n]) -> CookId? {
 }
 
 // A cook who never waits can move until it has finished, so it needs no lookup.
-inline fn Cook.add_if_ready<n>(self, own: u64, edit block: Block<n>) {
+inline fn CompiledCook.add_if_ready<n>(self, own: u64, edit block: Block<n>) {
   proved require @position < 256, @mask < 1 << 32, @working < 1 << 63
   claim block.size == old block.size and block.words == old block.words
   claim every at in 0..block.size {
-    block.ready[at] == (old block.ready)[at] | if @may_go(row(block.words, at)) { own } else { 0 }
+    block.answers[at]
+      == (old block.answers)[at] | if @may_go(row(block.words, at)) { own } else { 0 }
   }
 
   (position, mask, working) = (@position, @mask, @working)
@@ -537,7 +554,7 @@ inline fn Cook.add_if_ready<n>(self, own: u64, edit block: Block<n>) {
         unfold @may_go(row(block.words, at))
       }
 
-      block.ready[at] |= if Int.wrap(place) < Int.wrap(working) { own } else { 0 }
+      block.answers[at] |= if Int.wrap(place) < Int.wrap(working) { own } else { 0 }
     }
 
     return
@@ -546,21 +563,22 @@ inline fn Cook.add_if_ready<n>(self, own: u64, edit block: Block<n>) {
   gates = @gates[..]
   for at in 0..block.size {
     invariant every i in 0..at {
-      @may_go(row(block.words, i)) == is_passed(row(block.words, i), block.ops[i])
+      @may_go(row(block.words, i)) == is_passed(row(block.words, i), block.looked_up[i])
     }
 
     proof unfold @may_go(row(block.words, at))
-    block.ops[at] = gates[Int.wrap((block.words[word][at] >> (position & 63)) & mask)]
+    block.looked_up[at] = gates[Int.wrap((block.words[word][at] >> (position & 63)) & mask)]
   }
 
   for at in 0..block.size {
-    invariant every i in at..block.size { block.ready[i] == (old block.ready)[i] }
+    invariant every i in at..block.size { block.answers[i] == (old block.answers)[i] }
     invariant every i in 0..at {
-      block.ready[i] == (old block.ready)[i] | if @may_go(row(block.words, i)) { own } else { 0 }
+      block.answers[i]
+        == (old block.answers)[i] | if @may_go(row(block.words, i)) { own } else { 0 }
     }
 
-    gate = block.ops[at]
-    block.ready[at] |= if passes(bits_at(block.words, at, gate), gate) { own } else { 0 }
+    gate = block.looked_up[at]
+    block.answers[at] |= if passes(bits_at(block.words, at, gate), gate) { own } else { 0 }
   }
 }
 
@@ -616,7 +634,8 @@ pub simd fn Machine.find_broken_rule<n>(self, edit block: Block<n>) -> Int? {
       }
     }
 
-    if mark_matches(rule, edit block) and block.ready[..first else block.size].find(1) is some(at) {
+    if mark_matches(rule, edit block)
+        and block.answers[..first else block.size].find(1) is some(at) {
       first = at
     }
   }
@@ -624,32 +643,32 @@ pub simd fn Machine.find_broken_rule<n>(self, edit block: Block<n>) -> Int? {
   first
 }
 
-// Leaves a 1 in `block.ready` for each kitchen that passes every check. Returns false if none does.
+// Sets `block.answers` to 1 for each kitchen that passes every check. Returns false if none does.
 inline fn mark_matches<n>(rule: [Check], edit block: Block<n>) -> Bool {
   claim block.size == old block.size and block.words == old block.words
   claim every at in 0..block.size {
-    (result and block.ready[at] == 1) == passes_all(row(block.words, at), rule)
+    (result and block.answers[at] == 1) == passes_all(row(block.words, at), rule)
   }
 
-  block.ready[..block.size].fill(1)
+  block.answers[..block.size].fill(1)
   for index in 0..rule.size {
     invariant every at in 0..block.size {
-      (block.ready[at] == 1) == passes_all(row(block.words, at), rule[..index])
+      (block.answers[at] == 1) == passes_all(row(block.words, at), rule[..index])
     }
 
     condition = rule[index]
-    spec before = block.ready
+    spec before = block.answers
     var any: u64 = 0
     for at in 0..block.size {
       invariant every i in 0..at {
-        block.ready[i] == if is_passed(row(block.words, i), condition) { before[i] } else { 0 }
+        block.answers[i] == if is_passed(row(block.words, i), condition) { before[i] } else { 0 }
       }
 
-      invariant any != 0 or every i in 0..at { block.ready[i] == 0 }
+      invariant any != 0 or every i in 0..at { block.answers[i] == 0 }
 
       is_met = passes(bits_at(block.words, at, condition), condition)
-      block.ready[at] = if is_met { block.ready[at] } else { 0 }
-      any |= block.ready[at]
+      block.answers[at] = if is_met { block.answers[at] } else { 0 }
+      any |= block.answers[at]
     }
 
     if any == 0 { return false }
@@ -810,7 +829,9 @@ inline fn Machine.can_move_but_for_hat<n>(self, kitchen: [u64; n], cook: CookId)
   holds(kitchen, @cooks[cook].gates[@cooks[cook].place(kitchen)])
 }
 
-inline fn Cook.place<n>(self, kitchen: [u64; n]) -> u64 { bits_of(kitchen, @position) & @mask }
+inline fn CompiledCook.place<n>(self, kitchen: [u64; n]) -> u64 {
+  bits_of(kitchen, @position) & @mask
+}
 
 pub fn Machine.new(level: Level, layout: Layout) -> Machine {
   claim result.level == level and result.layout == layout
@@ -821,7 +842,10 @@ pub fn Machine.new(level: Level, layout: Layout) -> Machine {
     layout,
     has_loops: level.recipes.any(recipe => recipe.has_loop()),
     has_hat: not level.hat.is_empty(),
-    cooks: List.filled_by(level.recipes.size, cook => Cook.new(level, layout, CookId(cook))),
+    cooks: List.filled_by(
+      level.recipes.size,
+      cook => CompiledCook.new(level, layout, CookId(cook)),
+    ),
     positions: byte_for_each_cook(layout.cooks.map(cook => u8(cook.place.position()))),
     widths: byte_for_each_cook(layout.cooks.map(cook => u8(cook.place.width))),
     steps: compile_steps(level, layout),
@@ -853,7 +877,7 @@ fn compile_rule(layout: Layout, conditions: [Condition]) -> List<Check> {
   conditions.map(each => compile_test(layout.pots[each.pot], each.test))
 }
 
-fn compile_steps(level: Level, layout: Layout) -> List<Step> {
+fn compile_steps(level: Level, layout: Layout) -> List<CompiledStep> {
   claim are_steps(result, level, layout)
 
   numbers = layout.cooks.map(cook => number_places(cook.places))
@@ -879,12 +903,12 @@ fn compile_step(
   cook: CookId,
   number: Size,
   numbers: Map<Place, Size>,
-) -> Step {
+) -> CompiledStep {
   proved require are_numbers(numbers, layout.cooks[cook].places)
   claim result.is_for(level, layout, cook, number)
 
-  place = layout.cooks[cook].places.get(number) else return Step {}
-  action = action_at(level, cook, place) else return Step {}
+  place = layout.cooks[cook].places.get(number) else return CompiledStep {}
+  action = action_at(level, cook, place) else return CompiledStep {}
   next = place.next(level, cook, action)
   passed = flips_to(layout.cooks[cook], number, next[0], numbers)
   jumps = if next.get(1) is some(other) {
@@ -893,7 +917,7 @@ fn compile_step(
     passed | must_pass
   }
 
-  Step { op: compile_op(layout, cook, place, action), jumps }
+  CompiledStep { op: compile_op(layout, cook, place, action), jumps }
 }
 
 fn flips_to(cook: CookLayout, number: Size, next: Place, numbers: Map<Place, Size>) -> u64 {
@@ -905,14 +929,14 @@ fn flips_to(cook: CookLayout, number: Size, next: Place, numbers: Map<Place, Siz
   flips
 }
 
-fn Cook.new(level: Level, layout: Layout, id: CookId) -> Cook {
+fn CompiledCook.new(level: Level, layout: Layout, id: CookId) -> CompiledCook {
   claim result.is_for(level, layout, id)
 
   CookLayout { places, place, .. } = layout.cooks[id]
   actions = places.map(each => action_at(level, id, each))
   working = actions.find_where(action => action is none) else actions.size
   if actions[working..].any(action => action is not none) { panic("places are in order of step") }
-  Cook {
+  CompiledCook {
     position: u64(place.position()),
     mask: u64(place.largest()),
     working: u64(working),

@@ -97,7 +97,7 @@ proof fn jumps_to_the_right_place(
   words: [u64],
   kitchen: Kitchen,
   cook: CookId,
-  step: Step,
+  step: CompiledStep,
   number: Size,
 ) {
   require layout.is_sound(), layout.is_packing(words, kitchen), kitchen.is_ready(level, cook)
@@ -132,7 +132,7 @@ proof fn steps_by_the_rules(
   after: [u64],
   kitchen: Kitchen,
   cook: CookId,
-  step: Step,
+  step: CompiledStep,
   position: u64,
 ) {
   require layout.is_sound(), layout.is_packing(before, kitchen), kitchen.is_ready(level, cook)
@@ -167,7 +167,7 @@ proof fn steps_by_the_rules(
 }
 
 // The step is the one that the kitchen's marks ask for, and the position is that cook's place.
-spec fn Machine.is_next_step(self, words: [u64], step: Step, position: u64) -> Bool {
+spec fn Machine.is_next_step(self, words: [u64], step: CompiledStep, position: u64) -> Bool {
   opaque
   cook = CookId.of((words.first() else 0) & mark_bits) else return true
   place = @layout.cooks[cook].place
@@ -227,7 +227,7 @@ proof fn advances_by_the_rules(
   after: [u64],
   kitchen: Kitchen,
   cook: CookId,
-  step: Step,
+  step: CompiledStep,
   position: u64,
   ready: u64,
 ) {

@@ -18,7 +18,7 @@ spec fn is_gate(gate: Check, layout: Layout, action: Action?) -> Bool {
   }
 }
 
-spec fn Cook.is_for(self, level: Level, layout: Layout, id: CookId) -> Bool {
+spec fn CompiledCook.is_for(self, level: Level, layout: Layout, id: CookId) -> Bool {
   CookLayout { places, place, .. } = layout.cooks[id]
   is_at(@position, place)
     and @position < 256
@@ -34,9 +34,9 @@ spec fn Cook.is_for(self, level: Level, layout: Layout, id: CookId) -> Bool {
     }
 }
 
-spec fn Cook.number(self, words: [u64]) -> u64 { bits_from(words, @position) & @mask }
+spec fn CompiledCook.number(self, words: [u64]) -> u64 { bits_from(words, @position) & @mask }
 
-spec fn Cook.may_go(self, words: [u64]) -> Bool {
+spec fn CompiledCook.may_go(self, words: [u64]) -> Bool {
   opaque
   if not @may_wait { return @number(words) < @working }
   @gates.get(Int.wrap(@number(words))) is some(gate) and is_passed(words, gate)
@@ -54,7 +54,7 @@ spec fn Machine.going(self, words: [u64], count: Int) -> u64 {
 proof fn finds_the_place(
   level: Level,
   layout: Layout,
-  cook: Cook,
+  cook: CompiledCook,
   id: CookId,
   words: [u64],
   kitchen: Kitchen,
@@ -92,7 +92,7 @@ proof fn tests_the_pot(
 proof fn goes_when_ready(
   level: Level,
   layout: Layout,
-  cook: Cook,
+  cook: CompiledCook,
   id: CookId,
   words: [u64],
   kitchen: Kitchen,

@@ -6,18 +6,18 @@ spec fn written(words: [u64], op: Op) -> u64 {
   (offset(op, value_for(words, op)) +% (op >> 32)) & mask_of(target_of(op))
 }
 
-spec fn flips_for(words: [u64], step: Step) -> u64 {
+spec fn flips_for(words: [u64], step: CompiledStep) -> u64 {
   if is_passed(words, step.op) { step.jumps & 0xffff_ffff } else { step.jumps >> 32 }
 }
 
-spec fn is_made(words: [u64], step: Step) -> Bool { flips_for(words, step) < 1 << 31 }
+spec fn is_made(words: [u64], step: CompiledStep) -> Bool { flips_for(words, step) < 1 << 31 }
 
 spec fn change_for(words: [u64], op: Op) -> u64 {
   value_for(words, target_of(op)) ^ written(words, op)
 }
 
 // One word of a kitchen after a step by the cook whose place is at this position.
-spec fn word_after(words: [u64], step: Step, position: u64, word: Int) -> u64 {
+spec fn word_after(words: [u64], step: CompiledStep, position: u64, word: Int) -> u64 {
   opaque
 
   require 0 <= word < words.size
@@ -25,13 +25,13 @@ spec fn word_after(words: [u64], step: Step, position: u64, word: Int) -> u64 {
   words[word] ^ if is_made(words, step) { flips_in_word(words, step, position, word) } else { 0 }
 }
 
-spec fn flips_in_word(words: [u64], step: Step, position: u64, word: Int) -> u64 {
+spec fn flips_in_word(words: [u64], step: CompiledStep, position: u64, word: Int) -> u64 {
   flips = in_word(words.size, change_for(words, step.op), target_of(step.op), word)
     ^ in_word(words.size, flips_for(words, step), position, word)
   if word == 0 { flips ^ new_bit } else { flips }
 }
 
-spec fn is_stepped(before: [u64], after: [u64], step: Step, position: u64) -> Bool {
+spec fn is_stepped(before: [u64], after: [u64], step: CompiledStep, position: u64) -> Bool {
   after.size == before.size
     and every word in 0..before.size { after[word] == word_after(before, step, position, word) }
 }
@@ -69,7 +69,7 @@ proof fn changes_three_parts(
   layout: Layout,
   before: [u64],
   after: [u64],
-  step: Step,
+  step: CompiledStep,
   position: u64,
   cook: CookId,
   target: Part?,

@@ -72,7 +72,13 @@ spec fn are_jumps(
     }
 }
 
-spec fn Step.is_for(self, level: Level, layout: Layout, cook: CookId, number: Size) -> Bool {
+spec fn CompiledStep.is_for(
+  self,
+  level: Level,
+  layout: Layout,
+  cook: CookId,
+  number: Size,
+) -> Bool {
   opaque
   place = layout.cooks[cook].places.get(number) else return true
   action = planned(level, cook, place) else return true
@@ -80,7 +86,7 @@ spec fn Step.is_for(self, level: Level, layout: Layout, cook: CookId, number: Si
     and are_jumps(@jumps, level, layout, cook, number, place, action)
 }
 
-spec fn are_steps(steps: [Step], level: Level, layout: Layout) -> Bool {
+spec fn are_steps(steps: [CompiledStep], level: Level, layout: Layout) -> Bool {
   every item in 0..steps.size {
     steps[item].is_for(level, layout, CookId(item % max_cooks), item / max_cooks)
   }
