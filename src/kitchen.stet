@@ -1,6 +1,6 @@
 // The state of a kitchen, and what one move does to it. A Kitchen is 28 bytes with no pointers.
 // The search packs it smaller still. Both forms are proved to follow rules.stet, so a change to the
-// rules has to be made there, here and in machine.stet.
+// rules has to be made there, here and in machine.stet and its parts.
 part rules, circles, proofs/idling, proofs/wearing
 
 import ./hat { covers }
