@@ -16,6 +16,7 @@ import ./level { Level, max_cooks }
 import ./mend
 import ./menu { Course }
 import ./narration
+import ./notation
 import ./parser
 import ./printout
 import ./search { Budget }
@@ -73,26 +74,18 @@ fn main() -> u8 {
   0
 }
 
-// std/cli says that any List can be repeated, but --hat and --from are Lists only so that `run` can
-// refuse a second one. Its `reject_repeats` would refuse a second --budget too.
+// std/cli says that any List can be repeated, but --hat and --from are Lists only so that a second
+// one can be refused. Its `reject_repeats` would refuse a second --budget too.
 fn print_help(lines: [LogLine]) {
   for line in lines { Console.print("{line}".trim_suffix(" (can be repeated)")) }
 }
 
 fn run(options: Options) {
-  if options.hat.size > 1 { fail Failure.bad_input("--hat can only be given once") }
-  stretches = options.hat.first()
-  if stretches is not none and options.command is not some(:solve(_) | :replay(_, _)) {
-    fail Failure.bad_input("--hat is only for solve and replay")
-  }
-
-  if options.from.size > 1 { fail Failure.bad_input("--from can only be given once") }
-  moves = options.from.first()
-  if moves is not none and options.command is not some(:solve(_)) {
-    fail Failure.bad_input("--from is only for solve")
-  }
-
-  match options.command else :play(none) {
+  command = options.command else :play(none)
+  takes_hat = command is :solve(_) | :replay(_, _)
+  stretches = only_value("--hat", options.hat, "solve and replay", takes_hat)
+  moves = only_value("--from", options.from, "solve", command is :solve(_))
+  match command {
     :play(name) => play(new_app(name, options.budget))
     :levels => print(printout.level_list(menu.courses()))
     :show(name) => print(printout.puzzle(load(name)))
@@ -106,14 +99,17 @@ fn run(options: Options) {
   }
 }
 
-fn new_app(name: cli.File?, budget: Budget) -> App {
-  courses = menu.courses()
-  given = name else return App.new(courses, 0, budget)
-  if courses.find_where(course => course.name == given.text()) is some(index) {
-    return App.new(courses, index, budget)
-  }
+// Refuses an option that's given twice, or to a command other than the `commands` that it's for.
+fn only_value(option: Str, values: [Text], commands: Str, is_allowed: Bool) -> Text? {
+  if values.size > 1 { fail Failure.bad_input("{option} can only be given once") }
+  value = try values.first()
+  if not is_allowed { fail Failure.bad_input("{option} is only for {commands}") }
+  value
+}
 
-  App.new([Course { name: given.text(), level: load(given) }], 0, budget)
+fn new_app(name: cli.File?, budget: Budget) -> App {
+  (courses, index) = if name is some(given) { find_course(given) } else { (menu.courses(), 0) }
+  App.new(courses, index, budget)
 }
 
 fn play(take app: App) {
@@ -134,12 +130,17 @@ fn solve(mine: Game, budget: Budget) -> Text {
   printout.par(report) + printout.solution(mine, search.solution_from(mine, par, best, budget))
 }
 
-fn load(name: cli.File) -> Level {
-  courses = menu.courses()
-  if courses.first_where(course => course.name == name.text()) is some(course) {
-    return course.level
+// Returns the menu that has the named level, and its index there. A file is a menu of its own.
+fn find_course(name: cli.File) -> (List<Course>, Size) {
+  built_in = menu.courses()
+  if built_in.find_where(course => course.name == name.text()) is some(index) {
+    return (built_in, index)
   }
 
+  ([Course { name: name.text(), level: read_level(name) }], 0)
+}
+
+fn read_level(name: cli.File) -> Level {
   source = io.read_text(name.path()) catch e {
     if e.reason is :missing {
       fail Failure.bad_input("there's no level or file named {name.text()}")
@@ -153,6 +154,11 @@ fn load(name: cli.File) -> Level {
   }
 }
 
+fn load(name: cli.File) -> Level {
+  var (courses, index) = find_course(name)
+  courses.swap_remove(index).level
+}
+
 fn load_with_hat(name: cli.File, stretches: Text?) -> Level {
   level = load(name)
   text = stretches else return level
@@ -160,7 +166,7 @@ fn load_with_hat(name: cli.File, stretches: Text?) -> Level {
 }
 
 fn replay(level: Level, digits: Str) -> Game {
-  schedule = printout.parse_schedule(digits)
+  schedule = notation.parse_schedule(digits)
     else fail Failure.bad_input("a schedule has a digit from 1 to {max_cooks} for each move")
 
   Game.replay(level, schedule) catch illegal {

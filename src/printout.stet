@@ -5,16 +5,8 @@ import ./level { CookId, Level }
 import ./mend { Remedy }
 import ./menu { Course }
 import ./narration
+import ./notation
 import ./search { Report }
-
-// A schedule is written with a digit for each move, and its cooks are counted from 1.
-pub fn schedule_text(schedule: [CookId]) -> Text { schedule.map(cook => "{cook + 1}").join("") }
-
-pub fn parse_schedule(text: Str) -> List<CookId>? {
-  var schedule = List<CookId>()
-  for digit in text.bytes { schedule.push(try CookId.of(Int(digit) - Int('1'))) }
-  schedule
-}
 
 pub fn level_list(courses: [Course]) -> Text {
   unicode.format_table(courses.map(course => [course.name, course.level.title]), [:left, :left])
@@ -56,7 +48,7 @@ pub fn par(report: Report) -> Text {
 pub fn solution(mine: Game, schedule: [CookId]) -> Text {
   game = Game.replay(mine.level, schedule) catch _ { panic("the search has replayed this already") }
   warning = if schedule.starts_with(mine.schedule) { "" } else { "{narration.starting_over}\n" }
-  "{warning}Schedule: {schedule_text(schedule)}\n{dinner(game)}"
+  "{warning}Schedule: {notation.schedule_text(schedule)}\n{dinner(game)}"
 }
 
 pub fn remedy(found: Remedy) -> Text {
