@@ -8,10 +8,11 @@ import ./mend { Remedy }
 import ./menu { Course }
 import ./narration
 import ./search { Budget, Par, Report, is_confirmed }
+import ./solution { Solution, solution_from }
 
-// A solution that carries on from some of the player's moves. With fewer than those it was `given`,
-// `solve` may give another.
-data WayOn { schedule: List<CookId>, given: Size }
+// A way on, and how many of its first moves were the player's own when it was found. If one of
+// those is undone, `solve` may find another from the moves that are left, so `s` looks again too.
+data WayOn { schedule: List<CookId>, moves_given: Size }
 
 pub type App {
   pub readonly courses: List<Course>,
@@ -107,7 +108,7 @@ fn App.known_solution(self) -> List<CookId>? {
   some(:found(_, best)) = @par() else return none
   if best.starts_with(@game.schedule) { return best }
   way = try @way_on
-  is_on_it = way.schedule.starts_with(@game.schedule) and @game.schedule.size >= way.given
+  is_on_it = way.schedule.starts_with(@game.schedule) and @game.schedule.size >= way.moves_given
   if is_on_it { way.schedule } else { none }
 }
 
@@ -143,30 +144,37 @@ pub fn App.step_solution(edit self) {
     return
   }
 
-  schedule = @known_solution() else @find_solution(par, best)
-  starts_over = not schedule.starts_with(@game.schedule)
-  if starts_over { @restart() }
+  chosen = @choose_solution(par, best)
+  if chosen.starts_over { @restart() }
+  @make_next_move_of(chosen.schedule)
+  @notice = narration.solution_progress(@game, chosen)
+}
+
+// Only searches if the player has left the known solutions, and keeps any way on that it finds.
+fn App.choose_solution(edit self, par: Size, best: [CookId]) -> Solution {
+  proved require @par() is some(:found(known, schedule)) and known == par and schedule == best
+
+  if @known_solution() is some(schedule) { return Solution { schedule } }
+  chosen = solution_from(@game, par, best, @budget)
+  if not chosen.starts_over {
+    @way_on = WayOn { schedule: chosen.schedule, moves_given: @game.schedule.size }
+  }
+
+  chosen
+}
+
+// Takes a schedule that begins with the moves so far, and does nothing if they're all of it.
+fn App.make_next_move_of(edit self, schedule: [CookId]) {
+  proved require @game.schedule.is_prefix_of(schedule), ruin_cost(@game.level, schedule) is not none
+  claim @game.schedule == schedule[..min(old @game.schedule.size + 1, schedule.size)]
+
+  cook = schedule.get(@game.schedule.size) else return
   proof dinner.a_playable_schedule_has_a_playable_start(
     @game.level,
     schedule,
-    min(@game.schedule.size + 1, schedule.size),
+    @game.schedule.size + 1,
   )
-  if schedule.get(@game.schedule.size) is some(cook) { @move_cook(cook) }
-  progress = if @game.outcome is :cooking {
-    "The solution: move {@game.schedule.size} of {schedule.size}."
-  } else {
-    ""
-  }
-
-  @notice = if starts_over { "{narration.starting_over} {progress}".trim_end() } else { progress }
-}
-
-fn App.find_solution(edit self, par: Size, best: [CookId]) -> List<CookId> {
-  proved require @par() is some(:found(known, solution)) and known == par and solution == best
-
-  schedule = search.solution_from(@game, par, best, @budget)
-  if schedule != best { @way_on = WayOn { schedule, given: @game.schedule.size } }
-  schedule
+  @move_cook(cook)
 }
 
 // Compares a ruined dinner with par.

@@ -80,7 +80,7 @@ test "a way on isn't used for another level or another hat" {
   for _ in 0..9 { app.step_solution() }
   :found(par, best) = app.find_par() else panic("it has a par")
   mine = Game.replay(app.game.level, [1, 1])
-  expect app.game.schedule == search.solution_from(mine, par, best, 10_000)
+  expect app.game.schedule == solution_from(mine, par, best, 10_000).schedule
 }
 
 test "pressing s again and again plays solve's answer, at any budget" (seed: u64) {
@@ -90,15 +90,15 @@ test "pressing s again and again plays solve's answer, at any budget" (seed: u64
   (opening, budget) = (model.random_opening(level, 8, edit rng), 1 + rng.below(300))
   var app = app_of(level, opening, budget)
   :found(par, best) = app.find_par() else return
-  solution = search.solution_from(app.game, par, best, budget)
-  starts_over = not solution.starts_with(opening)
-  for press in 0..=solution.size {
+  schedule = solution_from(app.game, par, best, budget).schedule
+  starts_over = not schedule.starts_with(opening)
+  for press in 0..=schedule.size {
     app.step_solution()
     expect app.notice.contains("Starting over.") == (starts_over and press == 0)
   }
 
-  plain = Model.after(level, solution)
-  expect app.game.schedule == solution and plain.is_ruined(level) and plain.interruptions == par
+  plain = Model.after(level, schedule)
+  expect app.game.schedule == schedule and plain.is_ruined(level) and plain.interruptions == par
 }
 
 test "there's no solution to show when par is unknown" {

@@ -20,6 +20,7 @@ import ./notation
 import ./parser
 import ./printout
 import ./search { Budget }
+import ./solution { solution_from }
 import ./view
 
 // Schedule the cooks so as to ruin dinner in few interruptions. LEVEL is a built-in level's name,
@@ -47,10 +48,10 @@ Options is cli.Cli {
 type Failure = illegal_move(Text) | no_terminal(Text) | bad_input(Text)
 
 // Whatever prints a solution, it ruins dinner in exactly the par that was printed last.
-claim before printout.solution(mine, schedule) {
+claim before printout.solution(played, shown) {
   last printout.par(report) returned _
     and report.par is :found(par, _)
-    and ruin_cost(mine.level, schedule) == par
+    and ruin_cost(played, shown.schedule) == par
 }
 
 // How long the game has to put the terminal back after a signal such as SIGTERM.
@@ -127,7 +128,7 @@ fn play(take app: App) {
 fn solve(mine: Game, budget: Budget) -> Text {
   report = search.find_par(mine.level, budget)
   :found(par, best) = report.par else return printout.par(report)
-  printout.par(report) + printout.solution(mine, search.solution_from(mine, par, best, budget))
+  printout.par(report) + printout.solution(mine.level, solution_from(mine, par, best, budget))
 }
 
 // Returns the menu that has the named level, and its index there. A file is a menu of its own.

@@ -5,6 +5,7 @@ import ./game { Game, Refusal }
 import ./kitchen { Disaster, Kitchen }
 import ./level { CookId, Level, Rule, Step, ToolId }
 import ./search { Par }
+import ./solution { Solution }
 
 const distractions: List<Text> = [
   "is called to the phone",
@@ -166,6 +167,18 @@ pub fn par(found: Par) -> Text {
 
 // Said whenever the solution doesn't begin with the player's moves.
 pub const starting_over = "Starting over."
+
+// Takes a game that has just made one of the solution's moves.
+pub fn solution_progress(game: Game, shown: Solution) -> Text {
+  claim if shown.starts_over { result.starts_with(starting_over) }
+
+  if game.outcome is not :cooking {
+    return if shown.starts_over { starting_over } else { "" }
+  }
+
+  progress = "The solution: move {game.schedule.size} of {shown.schedule.size}."
+  if shown.starts_over { "{starting_over} {progress}" } else { progress }
+}
 
 pub fn interruptions(count: Int) -> Text { count.with_noun("interruption", "interruptions") }
 

@@ -1,12 +1,13 @@
 // What the commands other than `play` print.
 import unicode
 import ./game { Game }
-import ./level { CookId, Level }
+import ./level { Level }
 import ./mend { Remedy }
 import ./menu { Course }
 import ./narration
 import ./notation
 import ./search { Report }
+import ./solution { Solution }
 
 pub fn level_list(courses: [Course]) -> Text {
   unicode.format_table(courses.map(course => [course.name, course.level.title]), [:left, :left])
@@ -45,10 +46,13 @@ pub fn par(report: Report) -> Text {
   "{narration.par(report.par)} States searched: {report.states.with_commas()}.\n"
 }
 
-pub fn solution(mine: Game, schedule: [CookId]) -> Text {
-  game = Game.replay(mine.level, schedule) catch _ { panic("the search has replayed this already") }
-  warning = if schedule.starts_with(mine.schedule) { "" } else { "{narration.starting_over}\n" }
-  "{warning}Schedule: {notation.schedule_text(schedule)}\n{dinner(game)}"
+pub fn solution(level: Level, shown: Solution) -> Text {
+  game = Game.replay(level, shown.schedule) catch _ {
+    panic("the search has replayed this already")
+  }
+
+  warning = if shown.starts_over { "{narration.starting_over}\n" } else { "" }
+  "{warning}Schedule: {notation.schedule_text(shown.schedule)}\n{dinner(game)}"
 }
 
 pub fn remedy(found: Remedy) -> Text {

@@ -54,21 +54,6 @@ pub fn attack_hat(level: Level, budget: Budget, edit room: Room) -> Report uses 
   report
 }
 
-// The solution to show a player who has made these moves. `par` and `best` come from `find_par`.
-// With no way on at par, the answer is `best`, which then doesn't begin with the player's moves.
-pub fn solution_from(mine: Game, par: Size, best: [CookId], budget: Budget) -> List<CookId>
-    uses nothing {
-  proved require ruin_cost(mine.level, best) == par
-  claim ruin_cost(mine.level, result) == par
-  claim if mine.schedule.is_prefix_of(best) { result == best }
-  claim result == best or mine.schedule.is_prefix_of(result)
-
-  if best.starts_with(mine.schedule) { return best }
-  :found(interruptions, schedule) = find_cheapest(mine, budget).par else return best
-  if interruptions < par { panic("the way on beats par") }
-  if interruptions == par { schedule } else { best }
-}
-
 // The report's schedule is real, and if the search was small, none with this opening beats it.
 pub spec fn is_confirmed(level: Level, opening: [CookId], report: Report) -> Bool {
   is_achieved(level, opening, report.par)

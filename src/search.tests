@@ -2,6 +2,7 @@ import random
 import ./menu
 import ./model { Model }
 import ./parser
+import ./solution { solution_from }
 
 const plenty = 1_000_000
 
@@ -252,13 +253,14 @@ test "the solution is at par, and keeps my moves if any schedule at par does" (s
   for level in [bare, model.with_random_hat(bare, edit rng)] {
     :found(par, best) = find_par(level, plenty).par else continue
     opening = model.random_opening(level, 8, edit rng)
-    solution = solution_from(Game.replay(level, opening), par, best, plenty)
-    plain = Model.after(level, solution)
+    shown = solution_from(Game.replay(level, opening), par, best, plenty)
+    plain = Model.after(level, shown.schedule)
+    expect shown.starts_over == not shown.schedule.starts_with(opening)
     expect plain.is_ruined(level) and plain.interruptions == par
     if cheapest_with_loops(level, opening) == par {
-      expect solution.starts_with(opening)
+      expect not shown.starts_over
     } else {
-      expect solution == best and not solution.starts_with(opening)
+      expect shown.schedule == best and shown.starts_over
     }
   }
 }
