@@ -73,13 +73,5 @@ test "after a deadlock, no schedule could have got dinner served" (seed: u64) {
   level = if each(false, true) { model.with_random_hat(bare, edit rng) } else { bare }
   (game, plain) = play_at_random(level, edit rng)
   if game.outcome != :ruined(:deadlock) { return }
-  var pending: List<Model> = [plain], seen = Set<Model>()
-  while pending.pop() is some(from) {
-    expect not from.is_over(level)
-    for cook in from.movers(level) {
-      var next = Model { ..from, last: none }
-      next.play(level, cook)
-      if seen.add(next) { pending.push(next) }
-    }
-  }
+  for position, _ in model.walk(level, plain, _ => true) { expect not position.is_over(level) }
 }

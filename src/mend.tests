@@ -5,19 +5,15 @@ import ./menu
 import ./model { Model }
 import ./parser
 
+// This is asked of every hat, so it stops at the first disaster.
 fn can_be_ruined(level: Level) -> Bool {
-  var pending: List<Model> = [Model.new(level)], seen = Set<Model>()
-  while pending.pop() is some(from) {
-    if from.is_ruined(level) { return true }
-    for cook in from.movers(level) {
-      var next = copy from
-      next.play(level, cook)
-      next.last = none
-      if seen.add(next) { pending.push(next) }
-    }
-  }
+  var is_found = false
+  _ = model.walk(level, Model.new(level), ignores_cost: true, from => {
+    is_found = is_found or from.is_ruined(level)
+    not is_found
+  })
 
-  false
+  is_found
 }
 
 // In order of their steps, and then in the order that breaks ties.

@@ -138,6 +138,45 @@ pub fn cheapest_of_all(level: Level, from: Model) -> Int? {
   costs.min()
 }
 
+// Returns each position that can be reached from the start, and the lowest cost of reaching it. It
+// only makes moves from those where `goes_on` is true.
+//
+// A level with loops has endless interleavings. This tries them all, but drops one that comes back
+// to a position at no lower cost than before. If costs don't matter, `ignores_cost` has it forget
+// who moved last, which leaves far fewer positions.
+pub fn walk(
+  level: Level,
+  start: Model,
+  ignores_cost: Bool = false,
+  goes_on: fn(Model) -> Bool,
+) -> Map<Model, Int> {
+  var lowest = Map<Model, Int>(), pending = Deque<Model>()
+  pending.push_back(start)
+  while pending.pop_front() is some(from) {
+    position = Model { ..from, interruptions: 0 }
+    if lowest.get(position) is some(cost) and cost <= from.interruptions { continue }
+    lowest[position] = from.interruptions
+    if not goes_on(from) { continue }
+    for cook in from.movers(level) {
+      var next = from
+      next.play(level, cook)
+      if ignores_cost { next.last = none }
+      if next.interruptions == from.interruptions {
+        pending.push_front(next)
+      } else {
+        pending.push_back(next)
+      }
+    }
+  }
+
+  lowest
+}
+
+pub fn cheapest_with_loops(level: Level, opening: [CookId] = []) -> Int? {
+  costs = walk(level, Model.after(level, opening), from => not from.is_ruined(level))
+  costs.filter_map((position, cost) => if position.is_ruined(level) { cost } else { none }).min()
+}
+
 // Returns up to this many moves that can be made from the start. They stop if dinner ends.
 pub fn random_opening(level: Level, most: Int, edit rng: random.Rng) -> List<CookId> {
   var moves = List<CookId>(), position = Model.new(level)

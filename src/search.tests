@@ -6,39 +6,10 @@ import ./solution { solution_from }
 
 const plenty = 1_000_000
 
-// A level with loops has endless interleavings. This tries them all, but drops one that comes back
-// to a position at no lower cost than before. Returns the lowest cost of each position.
-fn lowest_costs(level: Level, opening: [CookId] = []) -> Map<Model, Int> {
-  var lowest = Map<Model, Int>(), pending = Deque<Model>()
-  pending.push_back(Model.after(level, opening))
-  while pending.pop_front() is some(from) {
-    position = Model { ..from, interruptions: 0 }
-    if lowest.get(position) is some(cost) and cost <= from.interruptions { continue }
-    lowest[position] = from.interruptions
-    if from.is_ruined(level) { continue }
-    for cook in from.movers(level) {
-      var next = from
-      next.play(level, cook)
-      if next.interruptions == from.interruptions {
-        pending.push_front(next)
-      } else {
-        pending.push_back(next)
-      }
-    }
-  }
-
-  lowest
-}
-
-fn cheapest_with_loops(level: Level, opening: [CookId] = []) -> Int? {
-  costs = lowest_costs(level, opening)
-  costs.filter_map((position, cost) => if position.is_ruined(level) { cost } else { none }).min()
-}
-
 // The lowest cost of each kitchen, whoever moved last. A step that goes wrong leads to none.
 fn kitchen_costs(level: Level) -> List<Int> {
   var lowest = Map<Model, Int>()
-  for position, cost in lowest_costs(level) {
+  for position, cost in model.walk(level, Model.new(level), from => not from.is_ruined(level)) {
     if position.had_mishap or position.pots.any(amount => amount < 0 or amount > 255) { continue }
     edit known = lowest.get_or_insert(Model { ..position, last: none }, cost)
     known = min(known, cost)
@@ -67,14 +38,14 @@ test "par agrees with a plain search when recipes loop" (seed: u64) {
   set_time_limit(120s)
   var rng = random.new(seed)
   level = model.tiny_level(edit rng, has_loops: true)
-  expect checked_par(level) == cheapest_with_loops(level)
+  expect checked_par(level) == model.cheapest_with_loops(level)
 }
 
 test "par agrees with the model when cooks wait in loops" (seed: u64) {
   set_time_limit(120s)
   var rng = random.new(seed)
   level = model.spinning_level(edit rng)
-  expect checked_par(level) == cheapest_with_loops(level)
+  expect checked_par(level) == model.cheapest_with_loops(level)
 }
 
 test "with a hat, par agrees with trying every interleaving" (seed: u64) {
@@ -87,7 +58,7 @@ test "with a hat, par agrees with the model when cooks wait in loops" (seed: u64
   set_time_limit(120s)
   var rng = random.new(seed)
   level = model.with_random_hat(model.spinning_level(edit rng), edit rng)
-  expect checked_par(level) == cheapest_with_loops(level)
+  expect checked_par(level) == model.cheapest_with_loops(level)
 }
 
 test "the tiny levels include safe ones, and pars from 0 to 2" {
@@ -119,7 +90,7 @@ test "par is right for every way to lose updates" {
     trio = lossy_level([[1, 2], [4, 8], [16, 32]], total)
     par = checked_par(pair)
     expect par == model.cheapest_of_all(pair, Model.new(pair))
-    expect checked_par(trio) == cheapest_with_loops(trio)
+    expect checked_par(trio) == model.cheapest_with_loops(trio)
     if par is some(found) { highest = max(highest, found) }
   }
 
@@ -208,7 +179,7 @@ test "the built-in levels have the pars that they were written for" {
   for course in menu.courses() {
     if course.name == "banquet" { continue }
     par = checked_par(course.level)
-    expect par == cheapest_with_loops(course.level)
+    expect par == model.cheapest_with_loops(course.level)
     pars.push(par)
   }
 
@@ -242,7 +213,7 @@ test "the cheapest ruin agrees with the model when cooks wait in loops" (seed: u
   bare = model.spinning_level(edit rng)
   for level in [bare, model.with_random_hat(bare, edit rng)] {
     opening = model.random_opening(level, 12, edit rng)
-    expect checked_cheapest(level, opening) == cheapest_with_loops(level, opening)
+    expect checked_cheapest(level, opening) == model.cheapest_with_loops(level, opening)
   }
 }
 
@@ -257,7 +228,7 @@ test "the solution is at par, and keeps my moves if any schedule at par does" (s
     plain = Model.after(level, shown.schedule)
     expect shown.starts_over == not shown.schedule.starts_with(opening)
     expect plain.is_ruined(level) and plain.interruptions == par
-    if cheapest_with_loops(level, opening) == par {
+    if model.cheapest_with_loops(level, opening) == par {
       expect not shown.starts_over
     } else {
       expect shown.schedule == best and shown.starts_over
