@@ -2,6 +2,7 @@ import random
 import ./level { Level }
 import ./model { Model }
 import ./parser
+import ./random_levels { each_level }
 
 fn app_after(name: Str, schedule: [CookId], budget: Budget = 10_000) -> App {
   courses = menu.courses()
@@ -85,8 +86,7 @@ test "a way on isn't used for another level or another hat" {
 
 test "pressing s again and again plays solve's answer, at any budget" (seed: u64) {
   var rng = random.new(seed)
-  bare = if each(false, true) { model.spinning_level(edit rng) } else { model.busy_level(edit rng) }
-  level = if rng.below(3) == 0 { model.with_random_hat(bare, edit rng) } else { bare }
+  level = each_level([:busy, :spinning], edit rng)
   (opening, budget) = (model.random_opening(level, 8, edit rng), 1 + rng.below(300))
   var app = app_of(level, opening, budget)
   :found(par, best) = app.find_par() else return

@@ -2,6 +2,7 @@
 import random
 import ./model { Model }
 import ./parser
+import ./random_levels { bare_level }
 
 const plenty = 1_000_000
 
@@ -9,7 +10,7 @@ fn new_game(source: Str) -> Game { Game.new(parser.parse(source)) }
 
 test "with no goal, it stops at the cheapest of all interleavings" (seed: u64) {
   var rng = random.new(seed)
-  level = model.tiny_level(edit rng)
+  level = bare_level(:tiny, edit rng)
   expect audit(Game.new(level), none, plenty)
     == match model.cheapest_of_all(level, Model.new(level)) {
       some(par) => :none_below(Size(par))
@@ -33,7 +34,7 @@ test "it ends when cooks loop forever, and sees a dinner that's ruined before it
 
 test "partway through a game, it stops at the cheapest ruin from there" (seed: u64) {
   var rng = random.new(seed)
-  level = model.tiny_level(edit rng)
+  level = bare_level(:tiny, edit rng)
   opening = model.random_opening(level, 6, edit rng)
   cheapest = model.cheapest_of_all(level, Model.after(level, opening))
   expect audit(Game.replay(level, opening), none, plenty) == match cheapest {

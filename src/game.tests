@@ -1,6 +1,7 @@
 import random
 import ./model { Model }
 import ./parser
+import ./random_levels { each_level }
 
 const one_knife = """
   pot salt 0
@@ -61,16 +62,12 @@ fn play_at_random(level: Level, edit rng: random.Rng) -> (Game, Model) {
 
 test "every move agrees with the model, with a replay, and with undoing it" (seed: u64) {
   var rng = random.new(seed)
-  for level in [model.tiny_level(edit rng, has_loops: true), model.spinning_level(edit rng)] {
-    _ = play_at_random(level, edit rng)
-    _ = play_at_random(model.with_random_hat(level, edit rng), edit rng)
-  }
+  _ = play_at_random(each_level([:looping, :spinning], edit rng), edit rng)
 }
 
 test "after a deadlock, no schedule could have got dinner served" (seed: u64) {
   var rng = random.new(seed)
-  bare = model.spinning_level(edit rng)
-  level = if each(false, true) { model.with_random_hat(bare, edit rng) } else { bare }
+  level = each_level([:spinning], edit rng)
   (game, plain) = play_at_random(level, edit rng)
   if game.outcome != :ruined(:deadlock) { return }
   for position, _ in model.walk(level, plain, _ => true) { expect not position.is_over(level) }

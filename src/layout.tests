@@ -2,8 +2,8 @@ import random
 import ./hat { Hat, Stretch }
 import ./level { CookId }
 import ./menu
-import ./model
 import ./parser
+import ./random_levels { bare_level }
 
 fn widths_of(source: Str, room: Room = Room {}) -> List<Int> {
   level = parser.parse(source)
@@ -54,7 +54,7 @@ test "a cook who may jump in under the hat has more places, and still fits" {
 
 test "two kitchens pack alike only if they're the same" (seed: u64) {
   var rng = random.new(seed), seen = Map<[u64; 4], Kitchen>()
-  level = model.busy_level(edit rng)
+  level = bare_level(:busy, edit rng)
   layout = Layout.new(level, Room { words: 4 })
   for _ in 0..10 {
     var kitchen = Kitchen.new(level)

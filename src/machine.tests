@@ -1,8 +1,8 @@
 import random
 import ./kitchen { Kitchen }
 import ./layout { Room }
-import ./model
 import ./parser
+import ./random_levels { each_level }
 
 // Walks some kitchens at random, as Kitchens and packed in a block, and expects the same of both.
 fn compare_walk<n>(level: Level, layout: Layout, edit rng: random.Rng) {
@@ -62,8 +62,7 @@ fn breaks_a_rule(kitchen: Kitchen, level: Level) -> Bool {
 
 test "a packed kitchen does what a Kitchen does" (seed: u64) {
   var rng = random.new(seed)
-  bare = model.busy_level(edit rng)
-  level = if each(false, true) { model.with_random_hat(bare, edit rng) } else { bare }
+  level = each_level([:busy], edit rng)
   for words in [1, 2, 4] {
     layout = Layout.new(level, Room { words })
     match layout.words {

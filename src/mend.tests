@@ -4,6 +4,7 @@ import ./hat { Stretch }
 import ./menu
 import ./model { Model }
 import ./parser
+import ./random_levels { bare_level }
 
 // This is asked of every hat, so it stops at the first disaster.
 fn can_be_ruined(level: Level) -> Bool {
@@ -48,12 +49,7 @@ const plenty = 10_000_000
 // Draws levels until one has few enough hats to try them all.
 fn small_level(edit rng: random.Rng) -> Level {
   loop {
-    level = if rng.below(2) == 0 {
-      model.tiny_level(edit rng)
-    } else {
-      model.spinning_level(edit rng)
-    }
-
+    level = bare_level(if rng.below(2) == 0 { :tiny } else { :spinning }, edit rng)
     var hats = 1
     for recipe in level.recipes { hats *= 1 + recipe.steps.size * (recipe.steps.size + 1) / 2 }
     if hats <= 1000 { return level }

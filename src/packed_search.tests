@@ -6,6 +6,7 @@ import ./menu
 import ./model
 import ./parser
 import ./plain_search
+import ./random_levels { bare_level, each_level }
 
 const plenty = 1_000_000
 const small_batches = Tuning { batch_size: BatchSize { least: 3, most: 50 } }
@@ -22,50 +23,25 @@ fn expect_plain_report(level: Level, budget: Budget) {
 }
 
 test "the report is exactly the plain search's, on levels of any shape" (seed: u64) {
+  set_time_limit(120s)
   var rng = random.new(seed)
-  level = model.busy_level(edit rng)
-  expect_plain_report(level, 3000)
-
-  // Stop it anywhere, and then on each side of where it ended.
-  states = search.find_par(level, 3000).states
-  for budget in [1 + rng.below(states + 1), states - 2, states - 1, states] {
-    if budget >= 1 { expect_plain_report(level, budget) }
-  }
-}
-
-test "the report is exactly the plain search's, when cooks wait in loops" (seed: u64) {
-  var rng = random.new(seed)
-  level = model.spinning_level(edit rng)
+  level = each_level([:busy, :crowded, :spinning], edit rng)
   plain = plain_search.find_par(level, 3000)
-  for budget in [3000, 1 + rng.below(plain.states + 1), max(plain.states - 1, 1)] {
-    expect_plain_report(level, budget)
+
+  // Let it finish, stop it anywhere, and then stop it on each side of where it ended.
+  states = plain.states
+  for budget in [3000, 1 + rng.below(states + 1), states - 2, states - 1, states] {
+    expect_plain_report(level, max(budget, 1))
   }
 
   if Kitchen.new(level).outcome(level) is :ruined(_) { return }
-  expect try_layout(Layout.new(level, Room { words: 4 }), Game.new(level), 3000, BatchSize {})
-    == plain
-}
-
-test "the report is exactly the plain search's, with a hat" (seed: u64) {
-  set_time_limit(120s)
-  var rng = random.new(seed)
-  for bare in [
-    model.busy_level(edit rng),
-    model.spinning_level(edit rng),
-    model.crowded_level(edit rng),
-  ] {
-    level = model.with_random_hat(bare, edit rng)
-    plain = plain_search.find_par(level, 2000)
-    for budget in [2000, 1 + rng.below(plain.states + 1)] { expect_plain_report(level, budget) }
-    if Kitchen.new(level).outcome(level) is :ruined(_) { continue }
-    expect try_layout(Layout.new(level, Room { words: 4 }), Game.new(level), 2000, BatchSize {})
-      == plain
-  }
+  layout = Layout.new(level, Room { words: 4 })
+  expect try_layout(layout, Game.new(level), 3000, BatchSize {}) == plain
 }
 
 test "the report is the same when kitchens take four words" (seed: u64) {
   var rng = random.new(seed)
-  level = model.busy_level(edit rng)
+  level = bare_level(:busy, edit rng)
   if Kitchen.new(level).outcome(level) is :ruined(_) { return }
   layout = Layout.new(level, Room { words: 4 })
   expect try_layout(layout, Game.new(level), 1000, BatchSize { least: 20, most: 100 })
@@ -145,7 +121,7 @@ test "a search that comes close to outgrowing a pot starts again, or gives the p
   set_time_limit(120s)
   var rng = random.new(1)
   for _ in 0..3000 {
-    level = model.crowded_level(edit rng)
+    level = bare_level(:crowded, edit rng)
     width = 2 + rng.below(3)
     states = plain_search.find_par(level, 1000).states
     for budget in [1000, max(states - 1, 1), 1 + rng.below(states)] {
@@ -163,17 +139,11 @@ fn expect_plain_report_from(from: Game, budget: Budget) {
 test "partway through a game, the report is exactly the plain search's" (seed: u64) {
   set_time_limit(120s)
   var rng = random.new(seed)
-  for bare in [
-    model.busy_level(edit rng),
-    model.spinning_level(edit rng),
-    model.crowded_level(edit rng),
-  ] {
-    level = if rng.below(3) == 0 { model.with_random_hat(bare, edit rng) } else { bare }
-    from = Game.replay(level, model.random_opening(level, 12, edit rng))
-    states = plain_search.find_cheapest(from, 2000).states
-    for budget in [2000, 1 + rng.below(states + 1), max(states - 1, 1)] {
-      expect_plain_report_from(from, budget)
-    }
+  level = each_level([:busy, :crowded, :spinning], edit rng)
+  from = Game.replay(level, model.random_opening(level, 12, edit rng))
+  states = plain_search.find_cheapest(from, 2000).states
+  for budget in [2000, 1 + rng.below(states + 1), max(states - 1, 1)] {
+    expect_plain_report_from(from, budget)
   }
 }
 

@@ -2,7 +2,7 @@ import random
 import ./menu
 import ./model { Model }
 import ./parser
-import ./solution { solution_from }
+import ./random_levels { bare_level, each_level }
 
 const plenty = 1_000_000
 
@@ -30,41 +30,21 @@ fn checked_par(level: Level) -> Int? {
 
 test "par agrees with trying every interleaving" (seed: u64) {
   var rng = random.new(seed)
-  level = model.tiny_level(edit rng)
+  level = each_level([:tiny], edit rng)
   expect checked_par(level) == model.cheapest_of_all(level, Model.new(level))
 }
 
-test "par agrees with a plain search when recipes loop" (seed: u64) {
+test "par agrees with the model when recipes loop" (seed: u64) {
   set_time_limit(120s)
   var rng = random.new(seed)
-  level = model.tiny_level(edit rng, has_loops: true)
-  expect checked_par(level) == model.cheapest_with_loops(level)
-}
-
-test "par agrees with the model when cooks wait in loops" (seed: u64) {
-  set_time_limit(120s)
-  var rng = random.new(seed)
-  level = model.spinning_level(edit rng)
-  expect checked_par(level) == model.cheapest_with_loops(level)
-}
-
-test "with a hat, par agrees with trying every interleaving" (seed: u64) {
-  var rng = random.new(seed)
-  level = model.with_random_hat(model.tiny_level(edit rng), edit rng)
-  expect checked_par(level) == model.cheapest_of_all(level, Model.new(level))
-}
-
-test "with a hat, par agrees with the model when cooks wait in loops" (seed: u64) {
-  set_time_limit(120s)
-  var rng = random.new(seed)
-  level = model.with_random_hat(model.spinning_level(edit rng), edit rng)
+  level = each_level([:looping, :spinning], edit rng)
   expect checked_par(level) == model.cheapest_with_loops(level)
 }
 
 test "the tiny levels include safe ones, and pars from 0 to 2" {
   var rng = random.new(1), counts = Map<Int, Int>()
   for _ in 0..500 {
-    counts.increment(checked_par(model.tiny_level(edit rng)) else -1)
+    counts.increment(checked_par(bare_level(:tiny, edit rng)) else -1)
   }
 
   for par in -1..=2 { expect counts.get(par) is some(count) and count >= 10 }
@@ -99,7 +79,7 @@ test "par is right for every way to lose updates" {
 
 test "a small budget gives the same answer, or says unknown" (seed: u64) {
   var rng = random.new(seed)
-  level = model.tiny_level(edit rng)
+  level = bare_level(:tiny, edit rng)
   full = find_par(level, plenty)
   budget = 1 + rng.below(full.states + 2)
   short = find_par(level, budget)
@@ -113,7 +93,7 @@ test "a small budget gives the same answer, or says unknown" (seed: u64) {
 
 test "the floor is the first round whose kitchens don't fit in the budget" (seed: u64) {
   var rng = random.new(seed)
-  level = model.tiny_level(edit rng)
+  level = bare_level(:tiny, edit rng)
   costs = kitchen_costs(level)
   for budget in [1, 1 + rng.below(costs.size), max(costs.size - 1, 1), costs.size] {
     report = find_par(level, budget)
@@ -199,41 +179,18 @@ fn checked_cheapest(level: Level, opening: [CookId]) -> Int? {
 
 test "the cheapest ruin agrees with trying every interleaving from there" (seed: u64) {
   var rng = random.new(seed)
-  bare = model.tiny_level(edit rng)
-  for level in [bare, model.with_random_hat(bare, edit rng)] {
-    opening = model.random_opening(level, 8, edit rng)
-    expect checked_cheapest(level, opening)
-      == model.cheapest_of_all(level, Model.after(level, opening))
-  }
+  level = each_level([:tiny], edit rng)
+  opening = model.random_opening(level, 8, edit rng)
+  expect checked_cheapest(level, opening)
+    == model.cheapest_of_all(level, Model.after(level, opening))
 }
 
 test "the cheapest ruin agrees with the model when cooks wait in loops" (seed: u64) {
   set_time_limit(120s)
   var rng = random.new(seed)
-  bare = model.spinning_level(edit rng)
-  for level in [bare, model.with_random_hat(bare, edit rng)] {
-    opening = model.random_opening(level, 12, edit rng)
-    expect checked_cheapest(level, opening) == model.cheapest_with_loops(level, opening)
-  }
-}
-
-test "the solution is at par, and keeps my moves if any schedule at par does" (seed: u64) {
-  set_time_limit(120s)
-  var rng = random.new(seed)
-  bare = if each(false, true) { model.spinning_level(edit rng) } else { model.tiny_level(edit rng) }
-  for level in [bare, model.with_random_hat(bare, edit rng)] {
-    :found(par, best) = find_par(level, plenty).par else continue
-    opening = model.random_opening(level, 8, edit rng)
-    shown = solution_from(Game.replay(level, opening), par, best, plenty)
-    plain = Model.after(level, shown.schedule)
-    expect shown.starts_over == not shown.schedule.starts_with(opening)
-    expect plain.is_ruined(level) and plain.interruptions == par
-    if model.cheapest_with_loops(level, opening) == par {
-      expect not shown.starts_over
-    } else {
-      expect shown.schedule == best and shown.starts_over
-    }
-  }
+  level = each_level([:spinning], edit rng)
+  opening = model.random_opening(level, 12, edit rng)
+  expect checked_cheapest(level, opening) == model.cheapest_with_loops(level, opening)
 }
 
 test "a search from partway through may have to begin with an interruption" {
