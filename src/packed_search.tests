@@ -16,10 +16,10 @@ fn run_afresh(from: Game, budget: Budget, tuning: Tuning) -> Report {
   run(from, budget, edit room, tuning)
 }
 
-fn expect_plain_report(level: Level, budget: Budget) {
-  plain = plain_search.find_par(level, budget)
-  expect search.find_par(level, budget) == plain
-  expect run_afresh(Game.new(level), budget, small_batches) == plain
+fn expect_plain_report(from: Game, budget: Budget) {
+  plain = plain_search.find_cheapest(from, budget)
+  expect search.find_cheapest(from, budget) == plain
+  expect run_afresh(from, budget, small_batches) == plain
 }
 
 test "the report is exactly the plain search's, on levels of any shape" (seed: u64) {
@@ -31,7 +31,7 @@ test "the report is exactly the plain search's, on levels of any shape" (seed: u
   // Let it finish, stop it anywhere, and then stop it on each side of where it ended.
   states = plain.states
   for budget in [3000, 1 + rng.below(states + 1), states - 2, states - 1, states] {
-    expect_plain_report(level, max(budget, 1))
+    expect_plain_report(Game.new(level), max(budget, 1))
   }
 
   if Kitchen.new(level).outcome(level) is :ruined(_) { return }
@@ -49,7 +49,7 @@ test "the report is the same when kitchens take four words" (seed: u64) {
 }
 
 test "the report is exactly the plain search's, on the built-in levels" {
-  for course in menu.courses() { expect_plain_report(course.level, 20_000) }
+  for course in menu.courses() { expect_plain_report(Game.new(course.level), 20_000) }
 }
 
 // These all end in a band that has many moves, so the order within it decides the count.
@@ -67,7 +67,9 @@ test "cooks who share a recipe get the plain report, whatever the budget" {
   level = parser.parse("pot a 0\ntool t\n{source}")
   full = plain_search.find_par(level, plenty)
   expect full.par is :found(_, _)
-  for budget in max(full.states - 25, 1)..=full.states + 1 { expect_plain_report(level, budget) }
+  for budget in max(full.states - 25, 1)..=full.states + 1 {
+    expect_plain_report(Game.new(level), budget)
+  }
 }
 
 test "a search starts again when a pot outgrows its bits" {
@@ -84,7 +86,7 @@ test "a search starts again when a pot outgrows its bits" {
     """)
 
   expect Layout.new(level, Room {}).pots[0].largest() < 250
-  expect_plain_report(level, plenty)
+  expect_plain_report(Game.new(level), plenty)
 
   // Late in a search, it goes straight to more words.
   expect run_afresh(Game.new(level), plenty, Tuning { early_moves: 0 })
@@ -130,12 +132,6 @@ test "a search that comes close to outgrowing a pot starts again, or gives the p
   }
 }
 
-fn expect_plain_report_from(from: Game, budget: Budget) {
-  plain = plain_search.find_cheapest(from, budget)
-  expect run_afresh(from, budget, Tuning {}) == plain
-  expect run_afresh(from, budget, small_batches) == plain
-}
-
 test "partway through a game, the report is exactly the plain search's" (seed: u64) {
   set_time_limit(120s)
   var rng = random.new(seed)
@@ -143,7 +139,7 @@ test "partway through a game, the report is exactly the plain search's" (seed: u
   from = Game.replay(level, model.random_opening(level, 12, edit rng))
   states = plain_search.find_cheapest(from, 2000).states
   for budget in [2000, 1 + rng.below(states + 1), max(states - 1, 1)] {
-    expect_plain_report_from(from, budget)
+    expect_plain_report(from, budget)
   }
 }
 
@@ -153,5 +149,5 @@ test "a search may start with a pot or a memory that the first layout has no roo
   filled = [0, 0, 0, 0, 1, 1, 1, 1, 2, 2, 2, 2].map(cook => CookId(cook))
   from = Game.replay(level, filled + each([], [3, 3, 4]))
   expect Layout.new(level, Room {}).pack<1>(from.kitchen) is none
-  expect_plain_report_from(from, plenty)
+  expect_plain_report(from, plenty)
 }

@@ -18,12 +18,14 @@ fn kitchen_costs(level: Level) -> List<Int> {
   lowest.values()
 }
 
-// Returns the search's par, or none if it's safe, and checks its solution on the model.
-fn checked_par(level: Level) -> Int? {
-  par = find_par(level, plenty).par
+// Returns the search's lowest cost of ruin after these moves, which with no moves is par, or none
+// if dinner is safe. It checks the search's schedule on the model.
+fn checked_cost(level: Level, opening: [CookId] = []) -> Int? {
+  par = find_cheapest(Game.replay(level, opening), plenty).par
   if par is :safe { return none }
   :found(interruptions, schedule) = par else panic("the budget ran out")
   plain = Model.after(level, schedule)
+  expect schedule.starts_with(opening)
   expect plain.is_ruined(level) and plain.interruptions == interruptions
   interruptions
 }
@@ -31,20 +33,20 @@ fn checked_par(level: Level) -> Int? {
 test "par agrees with trying every interleaving" (seed: u64) {
   var rng = random.new(seed)
   level = each_level([:tiny], edit rng)
-  expect checked_par(level) == model.cheapest_of_all(level, Model.new(level))
+  expect checked_cost(level) == model.cheapest_of_all(level, Model.new(level))
 }
 
 test "par agrees with the model when recipes loop" (seed: u64) {
   set_time_limit(120s)
   var rng = random.new(seed)
   level = each_level([:looping, :spinning], edit rng)
-  expect checked_par(level) == model.cheapest_with_loops(level)
+  expect checked_cost(level) == model.cheapest_with_loops(level)
 }
 
 test "the tiny levels include safe ones, and pars from 0 to 2" {
   var rng = random.new(1), counts = Map<Int, Int>()
   for _ in 0..500 {
-    counts.increment(checked_par(bare_level(:tiny, edit rng)) else -1)
+    counts.increment(checked_cost(bare_level(:tiny, edit rng)) else -1)
   }
 
   for par in -1..=2 { expect counts.get(par) is some(count) and count >= 10 }
@@ -68,9 +70,9 @@ test "par is right for every way to lose updates" {
   for total in 0..64 {
     pair = lossy_level([[1, 2, 4], [8, 16, 32]], total)
     trio = lossy_level([[1, 2], [4, 8], [16, 32]], total)
-    par = checked_par(pair)
+    par = checked_cost(pair)
     expect par == model.cheapest_of_all(pair, Model.new(pair))
-    expect checked_par(trio) == model.cheapest_with_loops(trio)
+    expect checked_cost(trio) == model.cheapest_with_loops(trio)
     if par is some(found) { highest = max(highest, found) }
   }
 
@@ -158,7 +160,7 @@ test "the built-in levels have the pars that they were written for" {
   var pars = List<Int?>()
   for course in menu.courses() {
     if course.name == "banquet" { continue }
-    par = checked_par(course.level)
+    par = checked_cost(course.level)
     expect par == model.cheapest_with_loops(course.level)
     pars.push(par)
   }
@@ -166,23 +168,11 @@ test "the built-in levels have the pars that they were written for" {
   expect pars == [1, 1, 0, 1, 2, 2, 1, 2, 1, 4, none]
 }
 
-// Returns the lowest cost of ruin after these moves, if there is one, and checks it on the model.
-fn checked_cheapest(level: Level, opening: [CookId]) -> Int? {
-  par = find_cheapest(Game.replay(level, opening), plenty).par
-  if par is :safe { return none }
-  :found(interruptions, schedule) = par else panic("the budget ran out")
-  plain = Model.after(level, schedule)
-  expect schedule[..opening.size] == opening
-  expect plain.is_ruined(level) and plain.interruptions == interruptions
-  interruptions
-}
-
 test "the cheapest ruin agrees with trying every interleaving from there" (seed: u64) {
   var rng = random.new(seed)
   level = each_level([:tiny], edit rng)
   opening = model.random_opening(level, 8, edit rng)
-  expect checked_cheapest(level, opening)
-    == model.cheapest_of_all(level, Model.after(level, opening))
+  expect checked_cost(level, opening) == model.cheapest_of_all(level, Model.after(level, opening))
 }
 
 test "the cheapest ruin agrees with the model when cooks wait in loops" (seed: u64) {
@@ -190,7 +180,7 @@ test "the cheapest ruin agrees with the model when cooks wait in loops" (seed: u
   var rng = random.new(seed)
   level = each_level([:spinning], edit rng)
   opening = model.random_opening(level, 12, edit rng)
-  expect checked_cheapest(level, opening) == model.cheapest_with_loops(level, opening)
+  expect checked_cost(level, opening) == model.cheapest_with_loops(level, opening)
 }
 
 test "a search from partway through may have to begin with an interruption" {
