@@ -1,5 +1,21 @@
 // These tests run the real main on a simulated machine.
-import server/scenarios { CommandResult, run_command }
+import server/scenarios { CommandResult }
+
+// Runs the command on a new machine, where the file `mine` holds this level.
+fn run_main(command: Str, mine: Str = "") -> CommandResult {
+  var outcome = CommandResult {}
+  scenarios.run(main, autostart: false, files: [("mine", mine)], () => {
+    outcome = scenarios.run_command(command)
+  })
+
+  outcome
+}
+
+fn printed(lines: [Str]) -> CommandResult { CommandResult { stdout: "{lines.join("\n")}\n" } }
+
+fn failed(exit_code: u8, message: Str) -> CommandResult {
+  CommandResult { exit_code, stderr: "ruin-dinner: {message}\n" }
+}
 
 const toast = """
   title: Toast
@@ -12,10 +28,6 @@ const toast = """
     slices = seen + 1
     drop tongs
   """
-
-fn with_tool(scene: fn()) {
-  scenarios.run(main, autostart: false, files: [("toast", toast), ("bad", "cook Ada\nsulk")], scene)
-}
 
 test "solve shows par, and its schedule replays to the same dinner" with scenarios {
   dinner = """
@@ -30,88 +42,61 @@ test "solve shows par, and its schedule replays to the same dinner" with scenari
     That took 1 interruption.
 
     """
-  with_tool(() => {
-    solved = run_command("solve soup").stdout
-    expect solved.starts_with("Par is 1.") and solved.ends_with("\nSchedule: 112221\n{dinner}")
-    expect run_command("replay soup 112221") == CommandResult { stdout: dinner }
-  })
+  solved = run_main("solve soup").stdout
+  expect solved.starts_with("Par is 1.") and solved.ends_with("\nSchedule: 112221\n{dinner}")
+  expect run_main("replay soup 112221") == CommandResult { stdout: dinner }
 }
 
 test "a replay may end well, or not end" with scenarios {
-  with_tool(() => {
-    expect run_command("replay soup 11122").stdout
-      .ends_with("delicious.\nThat took 0 interruptions.\n")
-    expect run_command("replay soup 12").stdout.ends_with("cooking.\nThat took 1 interruption.\n")
-  })
+  expect run_main("replay soup 11122").stdout.ends_with("delicious.\nThat took 0 interruptions.\n")
+  expect run_main("replay soup 12").stdout.ends_with("cooking.\nThat took 1 interruption.\n")
 }
 
 test "solve tells a safe kitchen from one that it gave up on" with scenarios {
-  with_tool(() => {
-    expect run_command("solve toast").stdout
-      == "There's no par: no schedule can ruin this dinner. States searched: 17.\n"
-    expect run_command("solve toast --budget 5").stdout
-      == "Par is unknown: the search ran out of budget. States searched: 6.\n"
-  })
+  expect run_main("solve mine", toast).stdout
+    == "There's no par: no schedule can ruin this dinner. States searched: 17.\n"
+  expect run_main("solve mine --budget 5", toast).stdout
+    == "Par is unknown: the search ran out of budget. States searched: 6.\n"
 }
 
 test "levels and show describe the puzzles" with scenarios {
-  with_tool(() => {
-    expect run_command("levels").stdout.lines()[0].words().list()
-      == ["soup", "Too", "Many", "Cooks"]
-    expect run_command("show toast").stdout.starts_with("""
-      Toast
+  expect run_main("levels").stdout.lines()[0].words().list() == ["soup", "Too", "Many", "Cooks"]
+  expect run_main("show mine", toast).stdout.starts_with("""
+    Toast
 
-      [slices 0] [tongs: free]
-      Ruined if slices < 2 once everyone has finished.
+    [slices 0] [tongs: free]
+    Ruined if slices < 2 once everyone has finished.
 
-      Cook 1, Ada
-        1 grab tongs
-      """)
-  })
-}
-
-fn failed(exit_code: u8, message: Str) -> CommandResult {
-  CommandResult { exit_code, stderr: "ruin-dinner: {message}\n" }
+    Cook 1, Ada
+      1 grab tongs
+    """)
 }
 
 test "each failure has a message and an exit code" with scenarios {
-  with_tool(() => {
-    expect run_command("replay toast 12")
-      == failed(1, "move 2 can't be made. Bo waits for Ada's tongs.")
-    expect run_command("replay soup 3") == failed(1, "move 1 can't be made. There's no cook 3.")
-    expect run_command("replay soup 10")
-      == failed(2, "a schedule has a digit from 1 to 5 for each move")
-    expect run_command("solve gruel") == failed(2, "there's no level or file named gruel")
-    expect run_command("show bad") == failed(2, "bad:2: no cook knows how to \"sulk\"")
-  })
+  expect run_main("replay mine 12", toast)
+    == failed(1, "move 2 can't be made. Bo waits for Ada's tongs.")
+  expect run_main("replay soup 3") == failed(1, "move 1 can't be made. There's no cook 3.")
+  expect run_main("replay soup 10") == failed(2, "a schedule has a digit from 1 to 5 for each move")
+  expect run_main("solve gruel") == failed(2, "there's no level or file named gruel")
+  expect run_main("show mine", "cook Ada\nsulk")
+    == failed(2, "mine:2: no cook knows how to \"sulk\"")
 }
 
 test "a remark after the cooks' names doesn't hire more cooks" with scenarios {
   level = "pot salt 0\nruined at the end if salt = 2\ncook Ada Bo # two cooks\nsalt += 1"
-  scenarios.run(main, autostart: false, files: [("pair", level)], () => {
-    expect run_command("solve pair") == failed(2, "pair:3: a cook can't be named #")
-  })
+  expect run_main("solve mine", level) == failed(2, "mine:3: a cook can't be named #")
 }
 
 test "a step on a cook's own line isn't thrown away" with scenarios {
   level = "pot salt 0\nruined if salt > 1\ncook Ada: salt += 1\ncook Bo: salt += 1"
-  scenarios.run(main, autostart: false, files: [("pair", level)], () => {
-    expect run_command("solve pair")
-      == failed(2, "pair:3: a cook line can't have anything after a colon")
-  })
-}
-
-// Runs a command in which the file `mine` holds this level.
-fn expect_output(level: Str, command: Str, lines: [Str]) {
-  scenarios.run(main, autostart: false, files: [("mine", level)], () => {
-    expect run_command(command) == CommandResult { stdout: "{lines.join("\n")}\n" }
-  })
+  expect run_main("solve mine", level)
+    == failed(2, "mine:3: a cook line can't have anything after a colon")
 }
 
 test "a pasted level has the cooks that it seems to have" with scenarios {
   level =
     "pot salt 0\nruined if salt > 1\ncook Ada\u{a0}Bo \u{3000}\n\u{a0}\u{a0}salt\u{3000}+= 1\n"
-  expect_output(level, "solve mine", [
+  expect run_main("solve mine", level) == printed([
     "Par is 0. States searched: 4.",
     "Schedule: 12",
     "  1 Ada: salt += 1 (salt is 1)",
@@ -125,14 +110,12 @@ test "non-ASCII punctuation, or an invisible word, doesn't pass for a cook" with
   (cooks, name) =
     each(("Ada，Bo", "Ada，Bo"), ("Ada Bo — twins", "—"), ("Ada Bo \u{200b}", "U+200B"))
   level = "pot salt 0\nruined if salt > 1\ncook {cooks}\nsalt += 1\n"
-  scenarios.run(main, autostart: false, files: [("pair", level)], () => {
-    expect run_command("solve pair") == failed(2, "pair:3: a cook can't be named {name}")
-  })
+  expect run_main("solve mine", level) == failed(2, "mine:3: a cook can't be named {name}")
 }
 
 test "names may be in any script" with scenarios {
   level = "pot 塩 0\nruined if 塩 > 3\ncook Zoë 花子 🐙 O’Neil\n塩 += 1\n"
-  expect_output(level, "replay mine 1234", [
+  expect run_main("replay mine 1234", level) == printed([
     "  1 Zoë: 塩 += 1 (塩 is 1)",
     "  2 花子: 塩 += 1 (塩 is 2)",
     "  3 🐙: 塩 += 1 (塩 is 3)",
@@ -151,7 +134,7 @@ test "the story doesn't tell of an if or a need that wasn't so" with scenarios {
       need eggs > 0: picks up an egg
       eggs -= 1
     """
-  expect_output(level, "replay mine 1221112", [
+  expect run_main("replay mine 1221112", level) == printed([
     "  1 Ada: check eggs (sees 1)",
     "  ! Ada is cornered by a man selling napkins.",
     "  2 Bo: check eggs (sees 1)",
@@ -185,14 +168,12 @@ const both_circle = "RUINED! Deadlock: Ada goes round in circles, Bo goes round 
 const ada_circles = "RUINED! Deadlock: Ada goes round in circles. The guests send out for pizza."
 
 test "cooks who each wait in a loop for the other's flag deadlock at par 1" with scenarios {
-  scenarios.run(main, autostart: false, files: [("flags", flags)], () => {
-    solved = run_command("solve flags").stdout
-    expect solved.starts_with("Par is 1.") and solved.contains("\nSchedule: 12\n")
-  })
+  solved = run_main("solve mine", flags).stdout
+  expect solved.starts_with("Par is 1.") and solved.contains("\nSchedule: 12\n")
 }
 
 test "a replay ends once both flags are up" with scenarios {
-  expect_output(flags, "replay mine 12", [
+  expect run_main("replay mine 12", flags) == printed([
     "  1 Ada: a = 1 (a is 1)",
     "  ! Ada is cornered by a man selling napkins.",
     "  2 Bo: b = 1 (b is 1)",
@@ -202,7 +183,7 @@ test "a replay ends once both flags are up" with scenarios {
 }
 
 test "a cook who remembers that the flag was down gets out of the loop" with scenarios {
-  expect_output(flags, "replay mine 11211222", [
+  expect run_main("replay mine 11211222", flags) == printed([
     "  1 Ada: a = 1 (a is 1)",
     "  1 Ada: check b (sees 0)",
     "  ! Ada has to look at a picture of somebody's dog.",
@@ -221,7 +202,7 @@ test "a cook who remembers that the flag was down gets out of the loop" with sce
 test "one cook may go round in circles while another waits" with scenarios {
   ada = "cook Ada\ngrab knife\ncheck a\nif seen = 0 go to 2\ndrop knife"
   bo = "cook Bo\ngrab knife\na = 1\ndrop knife"
-  expect_output("pot a 0\ntool knife\n{ada}\n{bo}", "replay mine 1", [
+  expect run_main("replay mine 1", "pot a 0\ntool knife\n{ada}\n{bo}") == printed([
     "  1 Ada: grab knife",
     "RUINED! Deadlock: Ada goes round in circles, Bo waits for Ada's knife. The guests send out for pizza.",
     "That took 0 interruptions.",
@@ -229,7 +210,7 @@ test "one cook may go round in circles while another waits" with scenarios {
 }
 
 test "a cook may go round in circles from the start" with scenarios {
-  expect_output("pot a 0\ncook Ada\ncheck a\nif seen = 0 go to 1", "solve mine", [
+  expect run_main("solve mine", "pot a 0\ncook Ada\ncheck a\nif seen = 0 go to 1") == printed([
     "Par is 0. States searched: 0.",
     "Schedule: ",
     ada_circles,
@@ -238,16 +219,13 @@ test "a cook may go round in circles from the start" with scenarios {
 }
 
 test "writing what a pot already holds changes nothing" with scenarios {
-  expect_output("pot a 0\ncook Ada\na = 1\ngo to 1", "replay mine 1", [
-    "  1 Ada: a = 1 (a is 1)",
-    ada_circles,
-    "That took 0 interruptions.",
-  ])
+  expect run_main("replay mine 1", "pot a 0\ncook Ada\na = 1\ngo to 1")
+    == printed(["  1 Ada: a = 1 (a is 1)", ada_circles, "That took 0 interruptions."])
 }
 
 test "a cook who has finished has no part in a deadlock" with scenarios {
   level = "pot a 0\ncook Ada Bo Cy\na += 1\ncheck a\nif seen > 1 go to 2\na -= 1"
-  expect_output(level, "replay mine 333312", [
+  expect run_main("replay mine 333312", level) == printed([
     "  3 Cy: a += 1 (a is 1)",
     "  3 Cy: check a (sees 1)",
     "  3 Cy: if seen > 1 go to 2",
@@ -267,20 +245,18 @@ test "Peterson's lock waits in a loop, and is safe" with scenarios {
     level.add("check turn\nif seen = {turn} go to 3\npans += 1\npans -= 1\n{own} = 0\n")
   }
 
-  expect_output(level, "solve mine", [
-    "There's no par: no schedule can ruin this dinner. States searched: 206.",
-  ])
+  expect run_main("solve mine", level)
+    == printed(["There's no par: no schedule can ruin this dinner. States searched: 206."])
 }
 
 test "a loop that keeps changing a pot is no disaster" with scenarios {
-  expect_output("pot a 0\ncook Ada\na = 1\na = 0\ngo to 1", "solve mine", [
-    "There's no par: no schedule can ruin this dinner. States searched: 3.",
-  ])
+  expect run_main("solve mine", "pot a 0\ncook Ada\na = 1\na = 0\ngo to 1")
+    == printed(["There's no par: no schedule can ruin this dinner. States searched: 3."])
 }
 
 test "a hat that leaves out the tasting doesn't save the soup, and waiting for it is free"
     with scenarios {
-  expect_output("", "replay soup 112122 --hat 2:2-3,1:2-3", [
+  expect run_main("replay soup 112122 --hat 2:2-3,1:2-3") == printed([
     "  1 Ada tastes the soup. (sees 0)",
     "  1 Ada finds it bland, and gets the salt.",
     "  ! Ada has to look at a picture of somebody's dog.",
@@ -294,31 +270,26 @@ test "a hat that leaves out the tasting doesn't save the soup, and waiting for i
 }
 
 test "solve attacks the hat" with scenarios {
-  with_tool(() => {
-    expect run_command("solve soup --hat 1:2-3,2:2-3").stdout.starts_with("Par is 1.")
-    expect run_command("solve soup --hat 1:1-3,2:1-3").stdout
-      == "There's no par: no schedule can ruin this dinner. States searched: 11.\n"
-  })
+  expect run_main("solve soup --hat 1:2-3,2:2-3").stdout.starts_with("Par is 1.")
+  expect run_main("solve soup --hat 1:1-3,2:1-3").stdout
+    == "There's no par: no schedule can ruin this dinner. States searched: 11.\n"
 }
 
 test "a move under another's hat is refused, and so is a bad or misplaced --hat" with scenarios {
-  with_tool(() => {
-    expect run_command("replay soup 12 --hat 1:1-3,2:1-1")
-      == failed(1, "move 2 can't be made. Bo waits for Ada's hat.")
-    expect run_command("solve soup --hat 3:1-1") == failed(2, "--hat: there's no cook 3")
-    expect run_command("replay soup 1 --hat 1:1-4") == failed(2, "--hat: cook 1 has no step 4")
-    expect run_command("solve soup --hat 1:1-3 --hat 2:1-3")
-      == failed(2, "--hat can only be given once")
-    for command in ["", "play soup ", "levels ", "show soup ", "mend soup "] {
-      expect run_command("{command}--hat 1:1-1") == failed(2, "--hat is only for solve and replay")
-    }
-  })
+  expect run_main("replay soup 12 --hat 1:1-3,2:1-1")
+    == failed(1, "move 2 can't be made. Bo waits for Ada's hat.")
+  expect run_main("solve soup --hat 3:1-1") == failed(2, "--hat: there's no cook 3")
+  expect run_main("replay soup 1 --hat 1:1-4") == failed(2, "--hat: cook 1 has no step 4")
+  expect run_main("solve soup --hat 1:1-3 --hat 2:1-3") == failed(2, "--hat can only be given once")
+  for command in ["", "play soup ", "levels ", "show soup ", "mend soup "] {
+    expect run_main("{command}--hat 1:1-1") == failed(2, "--hat is only for solve and replay")
+  }
 }
 
 const bell = "pot bell 0\ncook Ada\ncheck bell\nif seen = 1 stop\ngo to 1\ncook Bo\nbell = 1"
 
 test "waiting for a hat that goes round in circles is a deadlock" with scenarios {
-  expect_output(bell, "replay mine 1 --hat 1:1-3,2:1-1", [
+  expect run_main("replay mine 1 --hat 1:1-3,2:1-1", bell) == printed([
     "  1 Ada: check bell (sees 0)",
     "RUINED! Deadlock: Ada goes round in circles, Bo waits for Ada's hat. The guests send out for pizza.",
     "That took 0 interruptions.",
@@ -326,7 +297,7 @@ test "waiting for a hat that goes round in circles is a deadlock" with scenarios
 }
 
 test "it's no deadlock if the hat comes off on the way round" with scenarios {
-  expect_output(bell, "replay mine 112111 --hat 1:1-2,2:1-1", [
+  expect run_main("replay mine 112111 --hat 1:1-2,2:1-1", bell) == printed([
     "  1 Ada: check bell (sees 0)",
     "  1 Ada: if seen = 1 stop",
     "  ! Ada has to look at a picture of somebody's dog.",
@@ -349,7 +320,7 @@ test "mend gives the best hat, or says why there's none" with scenarios {
     ("mend soup --budget 5", "The best hat is unknown: the search ran out of budget."),
   )
 
-  expect_output(flags, command, [answer])
+  expect run_main(command, flags) == printed([answer])
 }
 
 test "mend gives up on a ring of cooks, whether or not the budget covers its first search"
@@ -360,13 +331,12 @@ test "mend gives up on a ring of cooks, whether or not the budget covers its fir
     ring.add(if cook == 0 { "laps += 1\ngo to 1\n" } else { "go to 1\n" })
   }
 
-  expect_output(ring, "mend mine --budget {each(40_000, 50_000)}", [
-    "The best hat is unknown: the search ran out of budget.",
-  ])
+  expect run_main("mend mine --budget {each(40_000, 50_000)}", ring)
+    == printed(["The best hat is unknown: the search ran out of budget."])
 }
 
 test "the solution carries on from my moves" with scenarios {
-  expect_output("", "solve soup --from 21", [
+  expect run_main("solve soup --from 21") == printed([
     "Par is 1. States searched: 20.",
     "Schedule: 211122",
     "  2 Bo tastes the soup. (sees 0)",
@@ -382,7 +352,7 @@ test "the solution carries on from my moves" with scenarios {
 }
 
 test "a solution that carries on may end in a step that goes wrong" with scenarios {
-  expect_output("", "solve gravy --from 132", [
+  expect run_main("solve gravy --from 132") == printed([
     "Par is 2. States searched: 56.",
     "Schedule: 13222233",
     "  1 Ada makes some gravy. (gravy is 1)",
@@ -401,7 +371,7 @@ test "a solution that carries on may end in a step that goes wrong" with scenari
 }
 
 test "the solution carries on under a hat" with scenarios {
-  expect_output("", "solve soup --from 22 --hat 1:2-3,2:2-3", [
+  expect run_main("solve soup --from 22 --hat 1:2-3,2:2-3") == printed([
     "Par is 1. States searched: 19.",
     "Schedule: 221211",
     "  2 Bo tastes the soup. (sees 0)",
@@ -417,7 +387,7 @@ test "the solution carries on under a hat" with scenarios {
 }
 
 test "moves that already ruin dinner need nothing added" with scenarios {
-  expect_output("", "solve onions --from 21", [
+  expect run_main("solve onions --from 21") == printed([
     "Par is 1. States searched: 21.",
     "Schedule: 21",
     "  2 Bo takes the board.",
@@ -429,7 +399,7 @@ test "moves that already ruin dinner need nothing added" with scenarios {
 }
 
 test "the solution starts over once dinner can't be ruined" with scenarios {
-  expect_output("", "solve soup --from 111", [
+  expect run_main("solve soup --from 111") == printed([
     "Par is 1. States searched: 20.",
     "Starting over.",
     "Schedule: 112221",
@@ -448,14 +418,12 @@ test "the solution starts over once dinner can't be ruined" with scenarios {
 test "the solution starts over if my moves can only ruin dinner over par, or already have"
     with scenarios {
   moves = each("121", "1212", "121212")
-  with_tool(() => {
-    expect run_command("solve soup --from {moves}") == run_command("solve soup --from 111")
-  })
+  expect run_main("solve soup --from {moves}") == run_main("solve soup --from 111")
 }
 
 test "moves that ruined dinner at par are the solution, though they aren't par's own"
     with scenarios {
-  expect_output("", "solve soup --from 122211", [
+  expect run_main("solve soup --from 122211") == printed([
     "Par is 1. States searched: 20.",
     "Schedule: 122211",
     "  1 Ada tastes the soup. (sees 0)",
@@ -471,36 +439,27 @@ test "moves that ruined dinner at par are the solution, though they aren't par's
 }
 
 test "the last line counts my interruptions too" with scenarios {
-  with_tool(() => {
-    solved = run_command("solve soup --from 12").stdout
-    expect solved.starts_with("Par is 1. States searched: 20.\nSchedule: 122211\n")
-    expect solved.ends_with("\nThat took 1 interruption.\n")
-  })
+  solved = run_main("solve soup --from 12").stdout
+  expect solved.starts_with("Par is 1. States searched: 20.\nSchedule: 122211\n")
+  expect solved.ends_with("\nThat took 1 interruption.\n")
 }
 
 test "no moves, or the start of the solution, change nothing" with scenarios {
-  with_tool(() => {
-    plain = run_command("solve gravy")
-    schedule = plain.stdout.lines()[1].trim_prefix("Schedule: ")
-    for size in 0..=schedule.size {
-      expect run_command("solve gravy --from={schedule[..size]}") == plain
-    }
-  })
+  plain = run_main("solve gravy")
+  schedule = plain.stdout.lines()[1].trim_prefix("Schedule: ")
+  for size in 0..=schedule.size {
+    expect run_main("solve gravy --from={schedule[..size]}") == plain
+  }
 }
 
 test "with no par, or an unknown one, that's the whole answer" with scenarios {
-  with_tool(() => {
-    expect run_command("solve inspection --from 11").stdout
-      == "There's no par: no schedule can ruin this dinner. States searched: 61.\n"
-    expect run_command("solve soup --budget 3 --from 122211")
-      == run_command("solve soup --budget 3")
-  })
+  expect run_main("solve inspection --from 11").stdout
+    == "There's no par: no schedule can ruin this dinner. States searched: 61.\n"
+  expect run_main("solve soup --budget 3 --from 122211") == run_main("solve soup --budget 3")
 }
 
 test "the solution starts over after a dinner that was served" with scenarios {
-  with_tool(() => {
-    expect run_command("solve soup --from 11122") == run_command("solve soup --from 111")
-  })
+  expect run_main("solve soup --from 11122") == run_main("solve soup --from 111")
 }
 
 // Ada ruins this at once. After Bo's first move, the disaster is the eighth kitchen of the way on.
@@ -508,55 +467,42 @@ const detour = "pot a 0\nruined if a = 8\ncook Ada\na += 8\ncook Bo\n" + "a += 1
 
 test "the way on has a budget of its own, and starts over if that runs out" with scenarios {
   (budget, answer) = each((7, "Schedule: 22222222\n"), (6, "Starting over.\nSchedule: 1\n"))
-  scenarios.run(main, autostart: false, files: [("detour", detour)], () => {
-    expect run_command("solve detour --from 2 --budget {budget}").stdout
-      .starts_with("Par is 0. States searched: 2.\n{answer}")
-  })
+  expect run_main("solve mine --from 2 --budget {budget}", detour).stdout
+    .starts_with("Par is 0. States searched: 2.\n{answer}")
 }
 
 test "--from refuses what replay does, whatever par is" with scenarios {
-  with_tool(() => {
-    expect run_command("solve soup --from 1111")
-      == failed(1, "move 4 can't be made. Ada has finished.")
-    for (level, moves) in [
-      ("soup", "3"),
-      ("soup", "10"),
-      ("soup", "1122211"),
-      ("soup --budget 1", "1111"),
-      ("soup --hat 1:1-3,2:1-3", "12"),
-      ("toast", "12"),
-    ] {
-      refused = run_command("replay {level} {moves}")
-      expect refused.exit_code != 0 and run_command("solve {level} --from {moves}") == refused
-    }
-  })
+  expect run_main("solve soup --from 1111") == failed(1, "move 4 can't be made. Ada has finished.")
+  for (level, moves) in [
+    ("soup", "3"),
+    ("soup", "10"),
+    ("soup", "1122211"),
+    ("soup --budget 1", "1111"),
+    ("soup --hat 1:1-3,2:1-3", "12"),
+    ("mine", "12"),
+  ] {
+    refused = run_main("replay {level} {moves}", toast)
+    expect refused.exit_code != 0 and run_main("solve {level} --from {moves}", toast) == refused
+  }
 }
 
 test "a second or misplaced --from is refused" with scenarios {
-  with_tool(() => {
-    expect run_command("solve soup --from 2 --from 1") == failed(2, "--from can only be given once")
-    for command in ["", "play soup ", "levels ", "show soup ", "replay soup 1 ", "mend soup "] {
-      expect run_command("{command}--from 1") == failed(2, "--from is only for solve")
-    }
-  })
+  expect run_main("solve soup --from 2 --from 1") == failed(2, "--from can only be given once")
+  for command in ["", "play soup ", "levels ", "show soup ", "replay soup 1 ", "mend soup "] {
+    expect run_main("{command}--from 1") == failed(2, "--from is only for solve")
+  }
 }
 
 test "no help says that an option can be repeated" with scenarios {
   command = each("--help", "-h", "help", "solve --help", "help replay", "mend --help")
-  with_tool(() => {
-    help = run_command(command)
-    expect help.exit_code == 0
-      and help.stderr == ""
-      and help.stdout.starts_with("usage: ruin-dinner")
-    expect not help.stdout.contains("repeat")
-    expect help.stdout.contains("as in 1:1-3,2:2-2\n") and help.stdout.contains("as for replay\n")
-  })
+  help = run_main(command)
+  expect help.exit_code == 0 and help.stderr == "" and help.stdout.starts_with("usage: ruin-dinner")
+  expect not help.stdout.contains("repeat")
+  expect help.stdout.contains("as in 1:1-3,2:2-2\n") and help.stdout.contains("as for replay\n")
 }
 
 test "the last --budget counts" with scenarios {
-  with_tool(() => {
-    expect run_command("solve soup --budget 1 --budget 100") == run_command("solve soup")
-  })
+  expect run_main("solve soup --budget 1 --budget 100") == run_main("solve soup")
 }
 
 const guarded_toast = """
@@ -576,7 +522,7 @@ const guarded_toast = """
   """
 
 test "show prints the story, the rules and every recipe, but not the lesson" with scenarios {
-  expect_output(guarded_toast, "show mine", [
+  expect run_main("show mine", guarded_toast) == printed([
     "Toast",
     "",
     "Two cooks, one count of slices.",
@@ -600,17 +546,18 @@ test "show prints the story, the rules and every recipe, but not the lesson" wit
 }
 
 test "a kitchen that a tool already guards needs no hat" with scenarios {
-  expect_output(guarded_toast, "mend mine", ["This kitchen needs no hat."])
+  expect run_main("mend mine", guarded_toast) == printed(["This kitchen needs no hat."])
 }
 
 test "an unknown par says how many interruptions were ruled out" with scenarios {
-  expect_output("pot salt 0\ncook Ada Bo\nsalt += 1\nsalt += 1\n", "solve mine --budget 8", [
-    "Par is unknown: the search ran out of budget. It isn't below 1. States searched: 9.",
-  ])
+  expect run_main("solve mine --budget 8", "pot salt 0\ncook Ada Bo\nsalt += 1\nsalt += 1\n")
+    == printed([
+      "Par is unknown: the search ran out of budget. It isn't below 1. States searched: 9.",
+    ])
 }
 
 test "a replay may break a rule for the end" with scenarios {
-  expect_output("", "replay eggs 12222111", [
+  expect run_main("replay eggs 12222111") == printed([
     "  1 Ada cracks an egg and reads the board. (sees 0)",
     "  ! Ada is cornered by a man selling napkins.",
     "  2 Bo cracks an egg and reads the board. (sees 0)",
@@ -626,7 +573,7 @@ test "a replay may break a rule for the end" with scenarios {
 }
 
 test "a pot may hold 255, and boils over past that" with scenarios {
-  expect_output("pot jam 249\ncook Ada Bo Cy\njam += 3\n", "replay mine 123", [
+  expect run_main("replay mine 123", "pot jam 249\ncook Ada Bo Cy\njam += 3\n") == printed([
     "  1 Ada: jam += 3 (jam is 252)",
     "  2 Bo: jam += 3 (jam is 255)",
     "  3 Cy: jam += 3 (jam is 255)",
@@ -637,7 +584,7 @@ test "a pot may hold 255, and boils over past that" with scenarios {
 
 test "dropping another cook's tool ruins dinner" with scenarios {
   level = "tool knife\ncook Ada\ngrab knife\ndrop knife\ncook Bo\ndrop knife\n"
-  expect_output(level, "replay mine 12", [
+  expect run_main("replay mine 12", level) == printed([
     "  1 Ada: grab knife",
     "  ! Ada is cornered by a man selling napkins.",
     "  2 Bo: drop knife",
@@ -648,7 +595,5 @@ test "dropping another cook's tool ruins dinner" with scenarios {
 
 test "a jump past the end of a recipe is refused, though another recipe is longer" with scenarios {
   level = "pot salt 0\ncook Ada\nsalt += 1\ngo to 3\ncook Bo\nsalt += 1\nsalt += 1\nsalt += 1\n"
-  scenarios.run(main, autostart: false, files: [("mine", level)], () => {
-    expect run_command("solve mine") == failed(2, "mine:4: this recipe has no step 3")
-  })
+  expect run_main("solve mine", level) == failed(2, "mine:4: this recipe has no step 3")
 }
