@@ -35,8 +35,8 @@ pub fn find_remedy(level: Level, budget: Budget) -> Remedy uses nothing {
   var queue = Heap<Hat>(), flaws = List<Flaw>(), room = Room {}, meter = Meter.new(level, budget)
   queue.push(Hat {}, hat.is_better)
   loop {
-    invariant is_heap(queue.items(), hat.is_better)
-    invariant leads_to_every_remedy(level, queue.items())
+    // The best hat comes out first, and every hat that saves dinner includes one that's queued.
+    invariant is_heap(queue.items(), hat.is_better) and leads_to_every_remedy(level, queue.items())
 
     // A flaw that was found with one hat can be used on others, with no more searching.
     invariant every each in flaws { each.is_real(level) }

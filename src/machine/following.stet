@@ -69,8 +69,10 @@ inline fn Machine.kitchen_for<n>(self, kitchen: [u64; n], cook: CookId) -> Kitch
   } by {
     circles_ignore_the_others(@level, result, cook, @level, unpacked, cook)
 
-    // Nobody else in the result wears the hat, so the cook's next step is the same there.
+    // Nobody else in the result wears the hat.
     prove not result.waits_for_hat(@level, cook)
+
+    // So the cook's next step is the same there.
     steps_alike(@level, result, cook, @level, unpacked, cook)
   }
 

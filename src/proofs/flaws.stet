@@ -213,7 +213,6 @@ proof fn ruin_carries_over(bare: Level, base: Hat, hat: Hat, first: Kitchen, sec
   cooks_fare_alike(bare, base, hat, first, second, 2)
   cooks_fare_alike(bare, base, hat, first, second, 3)
   cooks_fare_alike(bare, base, hat, first, second, 4)
-  prove second.is_finished(larger) == first.is_finished(level)
   prove if first.is_stuck(level) { second.is_stuck(larger) }
   prove every rule in bare.rules { second.breaks(larger, rule) == first.breaks(level, rule) }
 }

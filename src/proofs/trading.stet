@@ -85,5 +85,4 @@ proof fn traded_kitchens_end_alike(
   twins_are_alike(level, first, second, a, b, 4)
   prove second.is_hat_kept(level) == first.is_hat_kept(level)
   prove second.is_stuck(level) == first.is_stuck(level)
-  prove second.is_finished(level) == first.is_finished(level)
 }
